@@ -1,0 +1,32 @@
+// Sorts the characters that a person sees into the kinds that scripts and pictures care about.
+import unicode
+
+pub type Kind = letter | space | hyphen | dash | dot | ellipsis | star | tilde | punctuation
+
+// Anything that may be said aloud counts as a letter, so that "2" and "&" are never dropped.
+pub fn kind(glyph: Str) -> Kind {
+  first = glyph.char_list().first() else panic("a glyph is never empty")
+  if first.is_space() { return :space }
+  match first {
+    '-' | '‐' | '‑' => :hyphen
+    '–' | '—' => :dash
+    '.' => :dot
+    '…' => :ellipsis
+    '*' => :star
+    '~' => :tilde
+    '&' | '%' | '#' | '@' => :letter
+    else => if is_silent(first) { :punctuation } else { :letter }
+  }
+}
+
+fn is_silent(c: Char) -> Bool {
+  unicode.category(c).label.starts_with("P") or unicode.char_width(c) == 0
+}
+
+// Two spellings have the same key if they differ only in capitals, or in how accents are encoded.
+pub fn key(text: Str) -> Text { unicode.fold_simple(unicode.nfc(text)) }
+
+expect kind(each("a", "é", "猫", "7", "&", "+")) == :letter
+expect kind(each("?", "'", "”", "¿", "\u{200b}")) == :punctuation
+expect kind("\u{a0}") == :space
+expect key("E\u{301}") == key("é")

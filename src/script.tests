@@ -1,0 +1,32 @@
+fn texts(line: Str) -> List<Text> {
+  parse(line).map(syllable => syllable.text + syllable.closing)
+}
+
+test "hyphens part syllables, and spaces part words" {
+  line = "Is that an *el-e-phant?"
+  expect texts(line) == ["Is", "that", "an", "el", "e", "phant?"]
+  expect parse(line).map(syllable => syllable.starts_word) == [true, true, true, true, false, false]
+}
+
+test "stars mark stress" {
+  expect parse("*big ba**na-na").map(syllable => syllable.stress)
+    == [:stressed, :plain, :main, :plain]
+}
+
+test "a dash or an ellipsis parts words, and an ellipsis is remembered" {
+  line = parse("...well...no—yes--so… go")
+  expect line.map(syllable => syllable.text) == ["well", "no", "yes", "so", "go"]
+  expect line.all(syllable => syllable.starts_word and syllable.closing == "")
+  expect line.map(syllable => syllable.follows_ellipsis) == [false, true, false, false, true]
+}
+
+expect texts("“Don't,” said Zoë.") == ["Don't,", "said", "Zoë."]
+expect texts("2 cats & 3.5 dogs ?!") == ["2", "cats", "&", "3.5", "dogs?!"]
+expect parse(each("", "?!", " - ")) fails Problem.no_words
+expect parse(each("a *cat*", "*big* cat", "a * cat", "el*-e")) fails Problem.stray_star
+
+test "any text is read into syllables that have letters, or is refused" (line: Text) {
+  found = parse(line) catch _ { return }
+  expect found[0].starts_word
+  expect found.all(syllable => not syllable.text.is_empty())
+}
