@@ -1,0 +1,92 @@
+// Cuts a picture's rows into the pieces that were typed on them, and puts those in speaking order.
+import unicode
+import ./glyphs
+import ./mistakes { Mistake }
+
+// The text is what follows the row's `|`.
+pub data Row { line_number: Int, text: Text }
+
+// A syllable, or more of the one before it, as in "caaat?" or "~~".
+pub data Piece {
+  line_number: Int,
+  pitch: Int,
+  column: Int,
+  width: Int = 0,
+  text: Text = "",
+  sounds: List<Text> = [],  // Its letters and tildes.
+  is_starred: Bool = false,
+  trails_off: Bool = false,  // An ellipsis follows it.
+}
+
+// The rows are listed from the top. The lowest one that has a piece on it has pitch 1.
+pub fn from_rows(rows: [Row]) -> List<Piece> {
+  var found = List<Piece>(), pitch = 1
+  for row in reverse rows {
+    found.append(cut_row(row, pitch))
+    if not found.is_empty() { pitch += 1 }
+  }
+
+  in_column_order(found)
+}
+
+fn in_column_order(typed: [Piece]) -> List<Piece> {
+  ordered = typed.sorted_by(piece => piece.column)
+  for at in 1..ordered.size {
+    if ordered[at - 1].column == ordered[at].column { fail tie(ordered[at - 1], ordered[at]) }
+  }
+
+  ordered
+}
+
+fn tie(lower: Piece, upper: Piece) -> Mistake {
+  Mistake {
+    line_number: upper.line_number,
+    message: "\"{upper.text}\" and \"{lower.text}\" start in the same column, so neither is first",
+  }
+}
+
+fn cut_row(row: Row, pitch: Int) -> List<Piece> {
+  var found = List<Piece>(), column = 0, is_open = false
+  typed = unicode.graphemes(row.text).list()
+  for at, glyph in typed {
+    kind = kind_at(typed, at)
+    width = unicode.display_width(glyph)
+    if edit found.last() is some(piece) and is_open {
+      if kind is :ellipsis { piece.trails_off = true }
+      if kind is :star and not piece.sounds.is_empty() { is_open = false }
+    }
+
+    if kind is :space | :dash | :ellipsis {
+      is_open = false
+    } else {
+      if not is_open {
+        found.push(Piece { line_number: row.line_number, pitch, column })
+      }
+
+      found[found.size - 1].add(glyph, kind, width)
+      is_open = kind is not :hyphen
+    }
+
+    column += width
+  }
+
+  if found.any(piece => piece.is_starred and piece.sounds.is_empty()) {
+    fail Mistake { line_number: row.line_number, message: "a * goes just before its syllable" }
+  }
+
+  found.filter(piece => not piece.sounds.is_empty())
+}
+
+// A dot that's beside another is part of an ellipsis.
+fn kind_at(typed: [Str], at: Int) -> glyphs.Kind {
+  is_in_dots =
+    typed[at] == "." and (typed.get(at - 1) is some(".") or typed.get(at + 1) is some("."))
+  if is_in_dots { :ellipsis } else { glyphs.kind(typed[at]) }
+}
+
+fn Piece.add(edit self, glyph: Str, kind: glyphs.Kind, width: Int) {
+  @text.add(glyph)
+  @width += width
+  if kind is :letter | :tilde { @sounds.push(glyph) }
+  if kind is :star { @is_starred = true }
+}
