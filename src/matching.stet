@@ -1,0 +1,136 @@
+// Matches what a picture says against the script, letter by letter.
+import unicode
+import ./glyphs
+import ./mistakes { Mistake }
+import ./pieces { Piece }
+import ./script { Letter }
+
+// One letter or tilde of the picture.
+pub data Sound {
+  key: Text,
+  piece: Size,            // The index of the piece that it's in.
+  is_first_letter: Bool,  // No letter comes before it in its piece.
+}
+
+// A sound, and the index of the script's letter that it spells or stretches.
+pub data Match { sound: Sound, letter: Int }
+
+// `sound` is the index of the first sound that doesn't fit, or the number of sounds if they ran
+// out.
+type Mismatch { sound: Int, letters_matched: Int }
+
+// `line_number` is where the script line is.
+pub fn against_script(typed: [Piece], letters: [Letter], line_number: Int) -> List<Match> {
+  sounds = sounds_of(typed)
+  places = align(sounds, letters) catch mismatch {
+    fail explain(mismatch, sounds, typed, letters, line_number)
+  }
+
+  matches = List.filled_by(sounds.size, at => Match { sound: sounds[at], letter: places[at] })
+  refuse_doubled_letters(matches, typed, letters)
+  matches
+}
+
+fn sounds_of(typed: [Piece]) -> List<Sound> {
+  var sounds = List<Sound>()
+  for index, piece in typed {
+    first_letter = piece.sounds.find_where(sound => sound != "~")
+    for at, sound in piece.sounds {
+      sounds.push(Sound {
+        key: glyphs.key(sound),
+        piece: index,
+        is_first_letter: first_letter == at,
+      })
+    }
+  }
+
+  sounds
+}
+
+// Returns the index of each sound's letter.
+fn align(sounds: [Sound], letters: [Letter]) -> List<Int> {
+  var places = List<Int>(), matched = 0
+  for at, sound in sounds {
+    if matched < letters.size and spells(sound, letters[matched]) {
+      matched += 1
+    } else if matched == 0 or not stretches(sound, letters[matched - 1]) {
+      fail Mismatch { sound: at, letters_matched: matched }
+    }
+
+    places.push(matched - 1)
+  }
+
+  if matched < letters.size {
+    fail Mismatch { sound: sounds.size, letters_matched: matched }
+  }
+
+  places
+}
+
+// A piece can't run from one word into the next.
+fn spells(sound: Sound, letter: Letter) -> Bool {
+  sound.key == letter.key and (sound.is_first_letter or letter.starts is not :word)
+}
+
+// A repeated digit makes another number, and not a longer sound.
+fn stretches(sound: Sound, letter: Letter) -> Bool {
+  sound.key == "~"
+    or (sound.key == letter.key and not letter.key.chars.any(c => unicode.is_digit(c)))
+}
+
+// "hoop" is another word than "hop", so it takes three of a letter in a row to stretch it.
+fn refuse_doubled_letters(matches: [Match], typed: [Piece], letters: [Letter]) {
+  var words = List<Int>(), word = 0
+  for letter in letters {
+    if letter.starts is :word { word += 1 }
+    words.push(word)
+  }
+
+  spelled = matches.filter(each => each.sound.key != "~")
+  for run in spelled.chunks_by(each => (words[each.letter], each.sound.key[..])) {
+    if run is [first, second] and first.letter == second.letter {
+      difference = differs(typed[second.sound.piece], letters, second.letter)
+      fail Mistake {
+        ..difference,
+        message: "{difference.message} (to stretch a letter, type it three times or add a ~)",
+      }
+    }
+  }
+}
+
+fn explain(
+  mismatch: Mismatch,
+  sounds: [Sound],
+  typed: [Piece],
+  letters: [Letter],
+  line_number: Int,
+) -> Mistake {
+  next = mismatch.letters_matched
+  sound = sounds.get(mismatch.sound) else {
+    message = "the picture stops before the end of \"{word_around(letters, next)}\""
+    return Mistake { line_number, message }
+  }
+
+  piece = typed[sound.piece]
+  if next > 0 and not sound.is_first_letter { return differs(piece, letters, next - 1) }
+  if next < letters.size { return differs(piece, letters, next) }
+  Mistake {
+    line_number: piece.line_number,
+    message: "the picture has \"{piece.text}\" after the script has ended",
+  }
+}
+
+fn differs(piece: Piece, letters: [Letter], at: Int) -> Mistake {
+  Mistake {
+    line_number: piece.line_number,
+    message: "the picture has \"{piece.text}\" where the script has \"{word_around(letters, at)}\"",
+  }
+}
+
+fn word_around(letters: [Letter], at: Int) -> Text {
+  start = letters[..at + 1].find_last_where(letter => letter.starts is :word)
+    else panic("a line's first letter starts a word")
+  var end = at + 1
+  while end < letters.size and letters[end].starts is not :word { end += 1 }
+  letters[start..end].map(letter => letter.text).join("")
+}
