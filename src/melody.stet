@@ -1,0 +1,53 @@
+// How a line is said: each syllable's pitch and length, and the pauses between them.
+import ./script { Syllable }
+
+pub table Pause | dots: Str {
+  no_pause      | ""
+  short         | "..."
+  long          | "......"
+}
+
+// A syllable starts on the first pitch, and slides through any others. 1 is a picture's lowest row.
+pub type Pitches = List<Int> where it.size > 0
+
+pub data Note {
+  syllable: Syllable,
+  pitches: Pitches,
+  stretch: Size = 0,         // How many extra beats it's held for.
+  pause: Pause = :no_pause,  // This comes before the syllable.
+}
+
+pub fn Note.first_pitch(self) -> Int { @pitches[0] }
+pub fn Note.last_pitch(self) -> Int { @pitches[@pitches.size - 1] }
+
+pub type Direction = rise | fall | level
+
+pub fn direction(from: Int, to: Int) -> Direction {
+  if to > from { :rise } else if to < from { :fall } else { :level }
+}
+
+// Every pitch that the voice goes through, in order.
+pub fn contour(notes: [Note]) -> List<Int> { notes.flat_map(note => note.pitches) }
+
+// Returns the two ends of the last change of pitch. They're equal if the pitch never changes.
+pub fn last_move(pitches: [Int]) -> (Int, Int) {
+  require pitches.size > 0
+
+  to = pitches[pitches.size - 1]
+  for pitch in reverse pitches {
+    if pitch != to { return (pitch, to) }
+  }
+
+  (to, to)
+}
+
+pub fn ending(pitches: [Int]) -> Direction {
+  require pitches.size > 0
+
+  (from, to) = last_move(pitches)
+  direction(from, to)
+}
+
+expect ending([3, 1, 2]) == :rise
+expect ending([1, 4, 2, 2, 2]) == :fall
+expect ending([2, 2]) == :level

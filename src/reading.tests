@@ -1,0 +1,39 @@
+fn numbered(rows: List<Text>) -> List<Row> {
+  List.filled_by(rows.size, at => Row { line_number: at + 2, text: rows[at] })
+}
+
+// Writes each syllable with its pause, its pitches and a tilde for each extra beat.
+fn heard(line: Str, rows: List<Text>) -> Text {
+  read_notes(script.letters(line), numbered(rows), 1)
+    .map(note => {
+      pitches = note.pitches.map(pitch => "{pitch}").join("")
+      "{note.pause.dots}{note.syllable.text}{pitches}{"~".repeat(note.stretch)}"
+    })
+    .join(" ")
+}
+
+test "each syllable has its row's pitch, and the script's spelling" {
+  expect heard("Is that an elephant?", ["              phant", "is THAT an   e", "           el"])
+    == "Is2 that2 an2 el1 e2 phant3"
+}
+
+expect heard("an el-e-phant", ["an elephant"]) == "an1 el1 e1 phant1"
+expect heard("a cat", [each("a caaat", "a cat~~", "a ca~~t", "a cat ~ ~")]) == "a1 cat1~~"
+
+test "more of a syllable on another row is a slide" {
+  expect heard("No!", ["No", "     ~~", "   ~"]) == "No312~"
+  expect heard("No!", ["No", "  ooo"]) == "No21~~"
+  expect heard("cat?", ["    at?", "  aa", "ca"]) == "cat123~"
+}
+
+test "a wide gap or an ellipsis is a pause" {
+  expect heard("a cat", [each("a cat", "a  cat", "   a cat...")]) == "a1 cat1"
+  expect heard("a cat", [each("a   cat", "a     cat", "a ... cat", "a…cat")]) == "a1 ...cat1"
+  expect heard("a cat", [each("a      cat", "a ...... cat")]) == "a1 ......cat1"
+  expect heard("a... cat", ["a cat"]) == "a1 ...cat1"
+}
+
+test "a gap isn't a pause if another row fills it" {
+  expect heard("a little cat", ["  little", "a        cat"]) == "a1 little2 cat1"
+  expect heard("elephant a cat", ["  a      cat", "elephant"]) == "elephant1 a2 cat2"
+}
