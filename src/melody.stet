@@ -20,6 +20,15 @@ pub data Note {
 pub fn Note.first_pitch(self) -> Int { @pitches[0] }
 pub fn Note.last_pitch(self) -> Int { @pitches[@pitches.size - 1] }
 
+// `emphasis` is the index of the note with the main emphasis.
+pub data Melody { notes: List<Note>, emphasis: Size } where emphasis < notes.size
+
+// How many rows the voice goes up to reach a note. Nothing comes before the first, so its step
+// is 0.
+pub fn step_to(notes: [Note], at: Int) -> Int {
+  if at == 0 { 0 } else { notes[at].first_pitch() - notes[at - 1].last_pitch() }
+}
+
 pub type Direction = rise | fall | level
 
 pub fn direction(from: Int, to: Int) -> Direction {

@@ -15,6 +15,8 @@ pub data Piece {
   text: Text = "",
   sounds: List<Text> = [],  // Its letters and tildes.
   is_starred: Bool = false,
+  has_upper_case: Bool = false,
+  has_lower_case: Bool = false,
   trails_off: Bool = false,  // An ellipsis follows it.
 }
 
@@ -89,4 +91,8 @@ fn Piece.add(edit self, glyph: Str, kind: glyphs.Kind, width: Int) {
   @width += width
   if kind is :letter | :tilde { @sounds.push(glyph) }
   if kind is :star { @is_starred = true }
+  if glyph.chars.any(c => unicode.is_upper(c)) { @has_upper_case = true }
+  if glyph.chars.any(c => unicode.is_lower(c)) { @has_lower_case = true }
 }
+
+pub fn Piece.is_capitals(self) -> Bool { @has_upper_case and not @has_lower_case }

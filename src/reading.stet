@@ -1,6 +1,8 @@
 // Recovers a line's melody from its picture.
+import unicode
+import ./emphasis
 import ./matching { Match }
-import ./melody { Note, Pause }
+import ./melody { Melody, Note, Pause }
 import ./pieces { Piece, Row }
 import ./script { Letter }
 
@@ -9,7 +11,12 @@ const short_pause_columns = 3
 const long_pause_columns = 6
 
 // `line_number` is where the script line is.
-pub fn read_notes(letters: [Letter], rows: [Row], line_number: Int) -> List<Note> {
+pub fn read(letters: [Letter], rows: [Row], line_number: Int) -> Melody {
+  notes = read_notes(letters, rows, line_number)
+  Melody { emphasis: emphasis.find(notes), notes }
+}
+
+fn read_notes(letters: [Letter], rows: [Row], line_number: Int) -> List<Note> {
   typed = pieces.from_rows(rows)
   matches = matching.against_script(typed, letters, line_number)
   pauses = pauses_before(typed)
@@ -43,9 +50,23 @@ pub fn read_notes(letters: [Letter], rows: [Row], line_number: Int) -> List<Note
         note.stretch += 1
       }
     }
+
+    stress = typed_stress(piece, letters[each.letter])
+    edit current = notes[notes.size - 1].syllable
+    if stress.rank > current.stress.rank { current.stress = stress }
   }
 
   notes
+}
+
+// Capitals only count where the script has none, so that "I" and "TV" aren't taken for emphasis.
+fn typed_stress(piece: Piece, letter: Letter) -> script.Stress {
+  if piece.is_starred { return :main }
+  if piece.is_capitals() and letter.text.chars.any(c => unicode.is_lower(c)) {
+    :stressed
+  } else {
+    :plain
+  }
 }
 
 fn spells_new_letter(matches: [Match], at: Int) -> Bool {

@@ -37,3 +37,25 @@ test "a gap isn't a pause if another row fills it" {
   expect heard("a little cat", ["  little", "a        cat"]) == "a1 little2 cat1"
   expect heard("elephant a cat", ["  a      cat", "elephant"]) == "elephant1 a2 cat2"
 }
+
+fn emphasized(line: Str, rows: List<Text>) -> Text {
+  found = read(script.letters(line), numbered(rows), 1)
+  found.notes[found.emphasis].syllable.text
+}
+
+test "a star in the picture settles the emphasis" {
+  expect emphasized("Is that a *cat?", ["           CAAAT", "Is *that a"]) == "that"
+}
+
+test "capitals or the script's stars come before pitch" {
+  expect emphasized("Is that a cat?", ["          cat", "Is THAT a"]) == "that"
+  expect emphasized("Is *that a cat?", ["          cat", "Is that a"]) == "that"
+  expect emphasized("I like TV", ["  like", "I      TV"]) == "like"
+  expect emphasized("Is that a cat?", ["   THAT", "IS      A CAT"]) == "that"
+}
+
+test "a stretch counts as much as a step" {
+  expect emphasized("a big cat", ["        cat", "a biiig"]) == "big"
+  expect emphasized("a big cat", ["        cat", "", "a biiig"]) == "cat"
+  expect emphasized("hello", ["hel", "   looo"]) == "lo"
+}

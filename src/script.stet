@@ -117,3 +117,16 @@ pub fn syllables(spelled: [Letter]) -> List<Syllable> {
 }
 
 pub fn parse(line: Str) -> List<Syllable> { syllables(letters(line)) }
+
+// Returns the index of each word's first syllable, and the index after its last.
+pub fn word_ranges(line: [Syllable]) -> List<(Int, Int)> {
+  var ranges = List<(Int, Int)>(), start = 0
+  for end in 1..=line.size {
+    if end == line.size or line[end].starts_word {
+      ranges.push((start, end))
+      start = end
+    }
+  }
+
+  ranges
+}

@@ -1,0 +1,62 @@
+// Finds the syllable that carries a pictured line's main emphasis.
+import ./melody { Note }
+import ./script
+
+// The most strongly marked syllables are the candidates, so with no marks they all are. The word
+// that stands out most is chosen first, and then a syllable in it. Later words win ties.
+pub fn find(notes: [Note]) -> Int {
+  require notes.size > 0
+
+  rank = notes.map(note => note.syllable.stress.rank).max() else panic("there's a note")
+  (start, end) = words(notes)
+      .filter(((from, to)) => notes[from..to].any(note => note.syllable.stress.rank == rank))
+      .max_by(((from, to)) => (prominence(notes, from, to), from))
+    else panic("some word has the strongest mark")
+
+  accent = accent_of_word(notes, start, end)
+  best = notes[start..end].find_max_by(note => (note.syllable.stress.rank, length(note)))
+    else panic("a word has a syllable")
+  is_accent_best = notes[accent].syllable.stress.rank == rank
+    and length(notes[accent]) == length(notes[start + best])
+  if is_accent_best { accent } else { start + best }
+}
+
+fn words(notes: [Note]) -> List<(Int, Int)> { script.word_ranges(notes.map(note => note.syllable)) }
+
+// Each row that the voice moves, and each beat that it's held, counts for one.
+fn prominence(notes: [Note], start: Int, end: Int) -> Int {
+  var total = 0
+  for at in start..end {
+    note = notes[at]
+    total += note.stretch
+    for slide in 1..note.pitches.size {
+      total += (note.pitches[slide] - note.pitches[slide - 1]).abs()
+    }
+
+    // A step belongs to the syllable that it reaches, unless it's the drop from a peak.
+    if at > 0 and not is_peak(notes, at - 1) { total += melody.step_to(notes, at).abs() }
+    if is_peak(notes, at) { total -= melody.step_to(notes, at + 1) }
+  }
+
+  total
+}
+
+fn is_peak(notes: [Note], at: Int) -> Bool {
+  (at == 0 or melody.step_to(notes, at) > 0)
+    and at + 1 < notes.size
+    and melody.step_to(notes, at + 1) < 0
+}
+
+fn length(note: Note) -> Int { note.stretch + note.pitches.size }
+
+// A word that climbs is stressed where the climb begins, and any other word at its top.
+fn accent_of_word(notes: [Note], start: Int, end: Int) -> Int {
+  word = List.filled_by(end - start, offset => start + offset)
+  top = word.max_by(at => (notes[at].first_pitch(), melody.step_to(notes, at) > 0, at))
+    else panic("a word has a syllable")
+  falls_after = end < notes.size and melody.step_to(notes, end) < 0
+  if falls_after or notes[end - 1].first_pitch() < notes[top].first_pitch() { return top }
+
+  dip = word.last_where(at => melody.step_to(notes, at) < 0)
+  dip else word.first_where(at => melody.step_to(notes, at) > 0) else start
+}
