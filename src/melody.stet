@@ -57,6 +57,8 @@ pub fn ending(pitches: [Int]) -> Direction {
   direction(from, to)
 }
 
+pub fn Melody.ending(self) -> Direction { ending(contour(@notes)) }
+
 expect ending([3, 1, 2]) == :rise
 expect ending([1, 4, 2, 2, 2]) == :fall
 expect ending([2, 2]) == :level
