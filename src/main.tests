@@ -22,9 +22,15 @@ fn with_tool(scene: fn()) {
 test "a sheet is read from a file or from standard input" with scenarios {
   expected = """
     Is that a cat?
+      |           *cat~~?
+      |
+      | Is that a
       [1]Is that a [3]*cat~~? ↗
 
     No... it's a tiger!
+      | No             *ti-
+      |         it's a
+      |   ~ ...            ger!
       [3]No[1] ... [2]it's a [3]*ti-[1]ger! ↘
 
     """

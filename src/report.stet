@@ -1,4 +1,5 @@
 // Turns a whole sheet into what's printed.
+import ./drawing
 import ./melody { Melody }
 import ./mistakes { Mistake }
 import ./notation
@@ -39,5 +40,11 @@ fn read_entry(entry: Entry) -> Melody {
 }
 
 fn block(line: ScriptLine, tune: Melody) -> Text {
-  "{line.text.replace("*", "")}\n  {notation.write(tune)}\n"
+  var text = "{line.text.replace("*", "")}\n"
+  for row in drawing.draw(tune) {
+    text.add(if row.is_empty() { "  |\n" } else { "  | {row}\n" })
+  }
+
+  text.add("  {notation.write(tune)}\n")
+  text
 }

@@ -1,0 +1,48 @@
+// Small generated lines and melodies, for other modules' tests.
+import ./melody { Melody, Note, Pause }
+import ./script { Stress, Syllable }
+
+// There are few of these, so that two lines often share some, and neighbors often share a letter.
+pub table Spelling | text: Str {
+  a                | "a"
+  at               | "at"
+  too              | "Too"
+  dont             | "don't"
+  wide             | "猫"
+  number           | "10"
+}
+
+pub type Pitch = Int where 1 <= it <= 5
+pub type Beats = Int where 0 <= it <= 3
+
+pub data SampleSyllable { spelling: Spelling, starts_word: Bool, stress: Stress }
+
+pub data SampleNote {
+  syllable: SampleSyllable,
+  pitch: Pitch,
+  slide: Pitch?,
+  second_slide: Pitch?,
+  stretch: Beats,
+  pause: Pause,
+}
+
+pub data SampleMelody { first: SampleNote, rest: List<SampleNote>, emphasis: u8 }
+
+pub fn SampleSyllable.build(self, is_first: Bool) -> Syllable {
+  Syllable { text: @spelling.text, starts_word: is_first or @starts_word, stress: @stress }
+}
+
+fn SampleNote.build(self, is_first: Bool) -> Note {
+  var pitches: List<Int> = [@pitch]
+  if @slide is some(pitch) { pitches.push(pitch) }
+  if @second_slide is some(pitch) { pitches.push(pitch) }
+  pitches.dedup()
+  pause: Pause = if is_first { :no_pause } else { @pause }
+  Note { syllable: @syllable.build(is_first), pitches, stretch: @stretch, pause }
+}
+
+pub fn SampleMelody.build(self) -> Melody {
+  var notes: List<Note> = [@first.build(true)]
+  for note in @rest { notes.push(note.build(false)) }
+  Melody { emphasis: Int(@emphasis) % notes.size, notes }
+}
