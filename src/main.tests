@@ -26,12 +26,23 @@ test "a sheet is read from a file or from standard input" with scenarios {
       |
       | Is that a
       [1]Is that a [3]*cat~~? ↗
+      - Put the main emphasis on "cat" (judged from pitch and length).
+      - Jump up on "cat".
+      - Stretch "cat" by 2 beats.
+      - End on a rise.
 
     No... it's a tiger!
       | No             *ti-
       |         it's a
       |   ~ ...            ger!
       [3]No[1] ... [2]it's a [3]*ti-[1]ger! ↘
+      - Put the main emphasis on "[ti]-ger" (judged from pitch and length).
+      - Slide down on "No".
+      - Pause before "it's".
+      - Step up on "it's".
+      - Step up on "[ti]-ger".
+      - Drop down on "ti-[ger]".
+      - End on a fall.
 
     """
   with_tool(() => {

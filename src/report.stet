@@ -1,4 +1,5 @@
 // Turns a whole sheet into what's printed.
+import ./delivery
 import ./drawing
 import ./melody { Melody }
 import ./mistakes { Mistake }
@@ -46,5 +47,6 @@ fn block(line: ScriptLine, tune: Melody) -> Text {
   }
 
   text.add("  {notation.write(tune)}\n")
+  for advice in delivery.advice(tune) { text.add("  - {advice}\n") }
   text
 }

@@ -1,0 +1,130 @@
+// Tells an actor in words how to say a line.
+import ./glyphs
+import ./melody { Direction, Melody, Note }
+import ./script
+
+// A step of this many rows is called a jump or a drop.
+const leap_rows = 2
+
+table ending_advice(ending: Direction) -> Str {
+  :rise  => "End on a rise."
+  :fall  => "End on a fall."
+  :level => "Keep it level throughout."
+}
+
+// The emphasis comes first and the ending last. The rest is in the order that it's said.
+pub fn advice(tune: Melody) -> List<Text> {
+  notes = tune.notes
+  names = Names.new(notes)
+  is_guess = notes[tune.emphasis].syllable.stress is :plain and notes.size > 1
+  reason = if is_guess { " (judged from pitch and length)" } else { "" }
+  var lines: List<Text> = ["Put the main emphasis on {names.one(tune.emphasis)}{reason}."]
+
+  var run_end = 0
+  for at, note in notes {
+    match note.pause {
+      :no_pause => {}
+      :short => lines.push("Pause before {names.one(at)}.")
+      :long => lines.push("Take a long pause before {names.one(at)}.")
+    }
+
+    step = melody.step_to(notes, at)
+    if step != 0 and at >= run_end {
+      run_end = end_of_run(notes, at)
+      lines.push("{step_advice(step, run_end - at)} {names.span(at, run_end)}.")
+    }
+
+    if note.stretch > 0 {
+      lines.push("Stretch {names.one(at)} by {note.stretch.with_noun("beat", "beats")}.")
+    }
+
+    if note.pitches.size > 1 {
+      lines.push("Slide {slide_directions(note)} on {names.one(at)}.")
+    }
+  }
+
+  lines.push(ending_advice(tune.ending()))
+  lines
+}
+
+// Steps in one direction get one piece of advice, unless a pause or a slide comes between them.
+fn end_of_run(notes: [Note], start: Int) -> Int {
+  sign = melody.step_to(notes, start).sign()
+  for at in start + 1..notes.size {
+    is_interrupted = notes[at].pause is not :no_pause or notes[at - 1].pitches.size > 1
+    if is_interrupted or melody.step_to(notes, at).sign() != sign { return at }
+  }
+
+  notes.size
+}
+
+fn step_advice(step: Int, syllables: Int) -> Str {
+  if syllables > 1 {
+    return if step > 0 { "Climb through" } else { "Come down through" }
+  }
+
+  if step.abs() >= leap_rows {
+    return if step > 0 { "Jump up on" } else { "Drop down on" }
+  }
+
+  if step > 0 { "Step up on" } else { "Step down on" }
+}
+
+fn slide_directions(note: Note) -> Text {
+  var directions = List<Text>()
+  for at in 1..note.pitches.size {
+    directions.push(if note.pitches[at] > note.pitches[at - 1] { "up" } else { "down" })
+  }
+
+  directions.dedup()
+  directions.join(", then ")
+}
+
+// Names syllables so that an actor can find them, as in `"ba-[na]-na"` or `the 2nd "no"`.
+type Names { notes: [Note], words: List<Word>, counts: Map<Text, Int> }
+type Word { start: Int, end: Int, key: Text, occurrence: Int }
+
+fn Names.new(notes: [Note]) -> Names {
+  var words = List<Word>(), counts = Map<Text, Int>()
+  for (start, end) in script.word_ranges(notes.map(note => note.syllable)) {
+    key = glyphs.key(notes[start..end].map(note => note.syllable.text).join(""))
+    edit count = counts.get_or_insert(key, 0)
+    count += 1
+    words.push(Word { start, end, key, occurrence: count })
+  }
+
+  Names { notes, words, counts }
+}
+
+fn Names.one(self, at: Int) -> Text { @span(at, at + 1) }
+
+fn Names.span(self, start: Int, end: Int) -> Text {
+  first = @words[@words.partition_point(word => word.end <= start)]
+  last = @words[@words.partition_point(word => word.end < end)]
+  is_partial = first.start < start or end < last.end
+  var text = ""
+  for at in first.start..last.end {
+    syllable = @notes[at].syllable
+    if at > first.start {
+      text.add(if syllable.starts_word { " " } else { "-" })
+    }
+
+    if is_partial and at == start { text.add("[") }
+    text.add(syllable.text)
+    if is_partial and at == end - 1 { text.add("]") }
+  }
+
+  if @counts.get(first.key) == 1 { return "\"{text}\"" }
+  if first.start == last.start { return "the {ordinal(first.occurrence)} \"{text}\"" }
+  "\"{text}\" (from the {ordinal(first.occurrence)} \"{first.key}\")"
+}
+
+fn ordinal(number: Int) -> Text {
+  if number % 100 is 11..=13 { return "{number}th" }
+  match number % 10 {
+    1 => "{number}st"
+    2 => "{number}nd"
+    3 => "{number}rd"
+    else => "{number}th"
+  }
+}
