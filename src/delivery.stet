@@ -1,7 +1,6 @@
 // Tells an actor in words how to say a line.
-import ./glyphs
 import ./melody { Direction, Melody, Note }
-import ./script
+import ./script { Syllable }
 
 // A step of this many rows is called a jump or a drop.
 const leap_rows = 2
@@ -15,7 +14,7 @@ table ending_advice(ending: Direction) -> Str {
 // The emphasis comes first and the ending last. The rest is in the order that it's said.
 pub fn advice(tune: Melody) -> List<Text> {
   notes = tune.notes
-  names = Names.new(notes)
+  names = Names.new(tune.syllables())
   is_guess = notes[tune.emphasis].syllable.stress is :plain and notes.size > 1
   reason = if is_guess { " (judged from pitch and length)" } else { "" }
   var lines: List<Text> = ["Put the main emphasis on {names.one(tune.emphasis)}{reason}."]
@@ -81,19 +80,19 @@ fn slide_directions(note: Note) -> Text {
 }
 
 // Names syllables so that an actor can find them, as in `"ba-[na]-na"` or `the 2nd "no"`.
-type Names { notes: [Note], words: List<Word>, counts: Map<Text, Int> }
+type Names { line: List<Syllable>, words: List<Word>, counts: Map<Text, Int> }
 type Word { start: Int, end: Int, key: Text, occurrence: Int }
 
-fn Names.new(notes: [Note]) -> Names {
+fn Names.new(take line: List<Syllable>) -> Names {
   var words = List<Word>(), counts = Map<Text, Int>()
-  for (start, end) in script.word_ranges(notes.map(note => note.syllable)) {
-    key = glyphs.key(notes[start..end].map(note => note.syllable.text).join(""))
+  for (start, end) in script.word_ranges(line) {
+    key = script.word_key(line[start..end])
     edit count = counts.get_or_insert(key, 0)
     count += 1
     words.push(Word { start, end, key, occurrence: count })
   }
 
-  Names { notes, words, counts }
+  Names { line, words, counts }
 }
 
 fn Names.one(self, at: Int) -> Text { @span(at, at + 1) }
@@ -104,7 +103,7 @@ fn Names.span(self, start: Int, end: Int) -> Text {
   is_partial = first.start < start or end < last.end
   var text = ""
   for at in first.start..last.end {
-    syllable = @notes[at].syllable
+    syllable = @line[at]
     if at > first.start {
       text.add(if syllable.starts_word { " " } else { "-" })
     }

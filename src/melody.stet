@@ -23,6 +23,8 @@ pub fn Note.last_pitch(self) -> Int { @pitches[@pitches.size - 1] }
 // `emphasis` is the index of the note with the main emphasis.
 pub data Melody { notes: List<Note>, emphasis: Size } where emphasis < notes.size
 
+pub fn Melody.syllables(self) -> List<Syllable> { @notes.map(note => note.syllable) }
+
 // How many rows the voice goes up to reach a note. Nothing comes before the first, so its step
 // is 0.
 pub fn step_to(notes: [Note], at: Int) -> Int {

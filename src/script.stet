@@ -130,3 +130,8 @@ pub fn word_ranges(line: [Syllable]) -> List<(Int, Int)> {
 
   ranges
 }
+
+// A word has the same key however it's hyphenated or capitalized.
+pub fn word_key(word: [Syllable]) -> Text {
+  glyphs.key(word.map(syllable => syllable.text).join(""))
+}

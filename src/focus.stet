@@ -1,0 +1,53 @@
+// Chooses which of a new line's stressed syllables takes over a melody's main emphasis.
+import ./melody { Melody }
+import ./script { Syllable }
+
+pub table Problem | message: Str {
+  no_stress       | "mark at least one stressed syllable with *, as in ba-*na-na"
+  two_main        | "only one syllable can be marked with **"
+}
+
+// A syllable that's marked with `**` wins, and otherwise the one whose word is most like the
+// original's. Ties go to the later syllable, where English tends to put the stronger stress.
+pub fn choose(original: Melody, line: [Syllable]) -> Size {
+  if line.count(syllable => syllable.stress is :main) > 1 { fail Problem.two_main }
+  if line.find_where(syllable => syllable.stress is :main) is some(marked) { return marked }
+
+  likeness = likeness_by_syllable(original, line)
+  var best: Size? = none
+  for at, syllable in line {
+    if syllable.stress is :plain { continue }
+    if best is some(earlier) and likeness[earlier] > likeness[at] { continue }
+    best = at
+  }
+
+  best else fail Problem.no_stress
+}
+
+// Whether it's the same word, whether the same word follows it, and how close it is to the same
+// place.
+type Likeness = (Bool, Bool, Int)
+
+fn likeness_by_syllable(original: Melody, line: [Syllable]) -> List<Likeness> {
+  old_line = original.syllables()
+  old_words = word_keys(old_line)
+  new_words = word_keys(line)
+  old_at = script.word_ranges(old_line).count(((_, end)) => end <= original.emphasis)
+
+  // The place is counted from whichever end of the line the original's word is nearer to.
+  words_after = old_words.size - 1 - old_at
+  same_place = if old_at < words_after { old_at } else { new_words.size - 1 - words_after }
+
+  var likeness = List<Likeness>()
+  for at, (start, end) in script.word_ranges(line) {
+    is_same_word = new_words[at] == old_words[old_at]
+    has_same_next = new_words.get(at + 1) == old_words.get(old_at + 1)
+    likeness.grow_by(end - start, (is_same_word, has_same_next, -(at - same_place).abs()))
+  }
+
+  likeness
+}
+
+fn word_keys(line: [Syllable]) -> List<Text> {
+  script.word_ranges(line).map(((start, end)) => script.word_key(line[start..end]))
+}

@@ -1,0 +1,27 @@
+// In `said`, a star marks the main emphasis.
+fn chosen(said: Str, like: Str) -> Text {
+  notes = script.parse(said).map(syllable => melody.Note { syllable, pitches: [1] })
+  emphasis = notes.find_where(note => note.syllable.stress is :stressed) else panic("no star")
+  line = script.parse(like)
+  line[choose(Melody { notes, emphasis }, line)].text
+}
+
+test "the emphasis stays on the same word" {
+  expect chosen("Is *that a cat?", "So is *that an *el-e-phant?") == "that"
+  expect chosen("Is that a *cat?", "Is *that *cat *here?") == "cat"
+}
+
+test "or else it goes to the word before the same next word" {
+  expect chosen("Is that a *cat?", "Is *that a *big *dog?") == "dog"
+  expect chosen("Is the *dog in the box?", "Is the *big *cat in the *box?") == "cat"
+}
+
+test "or else it goes to the nearest place" {
+  expect chosen("Is the *dog in the box?", "Is the *cat *un-der the *big *bed?") == "cat"
+  expect chosen("Is that a *cat?", "*Where is the *dog now?") == "dog"
+}
+
+expect chosen("a *cat", "a *hip-po-*pot-a-mus") == "pot"
+expect chosen("a *cat", "a **big *cat") == "big"
+expect chosen("a *cat", "a dog") fails Problem.no_stress
+expect chosen("a *cat", "a **big **dog") fails Problem.two_main
