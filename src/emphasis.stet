@@ -34,17 +34,11 @@ fn prominence(notes: [Note], start: Int, end: Int) -> Int {
     }
 
     // A step belongs to the syllable that it reaches, unless it's the drop from a peak.
-    if at > 0 and not is_peak(notes, at - 1) { total += melody.step_to(notes, at).abs() }
-    if is_peak(notes, at) { total -= melody.step_to(notes, at + 1) }
+    if at > 0 and not melody.is_peak(notes, at - 1) { total += melody.step_to(notes, at).abs() }
+    if melody.is_peak(notes, at) { total -= melody.step_to(notes, at + 1) }
   }
 
   total
-}
-
-fn is_peak(notes: [Note], at: Int) -> Bool {
-  (at == 0 or melody.step_to(notes, at) > 0)
-    and at + 1 < notes.size
-    and melody.step_to(notes, at + 1) < 0
 }
 
 fn length(note: Note) -> Int { note.stretch + note.pitches.size }

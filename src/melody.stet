@@ -31,6 +31,10 @@ pub fn step_to(notes: [Note], at: Int) -> Int {
   if at == 0 { 0 } else { notes[at].first_pitch() - notes[at - 1].last_pitch() }
 }
 
+pub fn is_peak(notes: [Note], at: Int) -> Bool {
+  (at == 0 or step_to(notes, at) > 0) and at + 1 < notes.size and step_to(notes, at + 1) < 0
+}
+
 pub type Direction = rise | fall | level
 
 pub fn direction(from: Int, to: Int) -> Direction {

@@ -46,3 +46,22 @@ pub fn SampleMelody.build(self) -> Melody {
   for note in @rest { notes.push(note.build(false)) }
   Melody { emphasis: Int(@emphasis) % notes.size, notes }
 }
+
+pub data SampleLine {
+  before: List<SampleSyllable>,
+  stressed: Spelling,
+  after: List<SampleSyllable>,
+}
+
+// The line has a stressed syllable at `before.size`, and no other is marked with `**`.
+pub fn SampleLine.build(self) -> List<Syllable> {
+  var line = @before.map(syllable => syllable.build(false))
+  line.push(Syllable { text: @stressed.text, starts_word: false, stress: :stressed })
+  line.append(@after.map(syllable => syllable.build(false)))
+  line[0].starts_word = true
+  for edit syllable in line {
+    if syllable.stress is :main { syllable.stress = :plain }
+  }
+
+  line
+}
