@@ -1,0 +1,58 @@
+// Carries a melody onto a new line.
+import ./fitting
+import ./focus
+import ./melody { Melody, Note, Pause }
+import ./pairing
+import ./script { Syllable }
+
+pub fn carry(original: Melody, line: [Syllable]) -> Melody {
+  emphasis = focus.choose(original, line)
+  partners = pairing.partners(original, line, emphasis)
+  pitches = fitting.pitches(original, partners, emphasis)
+  pauses = carried_pauses(original.notes, line, partners)
+  notes = List.filled_by(line.size, at => Note {
+    syllable: line[at],
+    pitches: pitches[at],
+    stretch: if partners[at] is some(partner) { original.notes[partner].stretch } else { 0 },
+    pause: pauses[at],
+  })
+
+  Melody { notes: with_ending(notes, emphasis, melody.contour(original.notes)), emphasis }
+}
+
+// A pause goes before the next syllable that has a partner. If it was between words, it stays so.
+fn carried_pauses(notes: [Note], line: [Syllable], partners: [Int?]) -> List<Pause> {
+  var pauses: List<Pause> =
+    line.map(syllable => if syllable.follows_ellipsis { :short } else { :no_pause })
+  var word_start = 0, next_note = 0
+  for at, syllable in line {
+    if syllable.starts_word { word_start = at }
+    partner = partners[at] else continue
+    for note in notes[next_note..partner + 1] {
+      place = if note.syllable.starts_word { word_start } else { at }
+      if place > 0 and Int(note.pause) > Int(pauses[place]) { pauses[place] = note.pause }
+    }
+
+    next_note = partner + 1
+  }
+
+  pauses
+}
+
+// The original's last move may have come before its emphasis, or onto it, from a syllable that the
+// new line lacks. Then that move is made onto the emphasis, or just after it if it opens the line.
+fn with_ending(notes: [Note], emphasis: Size, original: [Int]) -> List<Note> {
+  require emphasis < notes.size, original.size > 0
+
+  (from, to) = melody.last_move(original)
+  if melody.ending(melody.contour(notes)) == melody.direction(from, to) { return copy notes }
+  if from == to { return at_pitch(notes, to) }
+  if notes.size == 1 { return [Note { ..notes[0], pitches: [from, to] }] }
+
+  turn = max(emphasis, 1)
+  notes[..turn - 1] + at_pitch(notes[turn - 1..turn], from) + at_pitch(notes[turn..], to)
+}
+
+fn at_pitch(notes: [Note], pitch: Int) -> List<Note> {
+  notes.map(note => Note { ..note, pitches: [pitch] })
+}
