@@ -1,4 +1,4 @@
-// risefall [FILE]
+// risefall [--notation] [FILE]
 //
 // Exits with 1 for mistakes in the sheet, 2 for a wrong option or unreadable input, and 3 if output
 // was lost.
@@ -7,7 +7,10 @@ import io
 import ./report
 
 // Turns dialogue that's typed higher and lower into delivery notes and melodies.
-data Options { file: cli.File? }
+data Options {
+  file: cli.File?,
+  notation: Bool,  // print only the compact notation
+}
 
 Options is cli.Cli { file as "FILE" }
 
@@ -19,7 +22,8 @@ fn read_input(file: cli.File?) -> List<u8> {
 fn main() -> u8 {
   options = cli.read<Options>("risefall") catch e { return cli.report(e) }
   input = read_input(options.file) catch e { return io.report(2, "risefall: {e}") }
-  output = report.write(input) catch mistakes {
+  detail: report.Detail = if options.notation { :notation_only } else { :full }
+  output = report.write(input, detail) catch mistakes {
     for mistake in mistakes.all {
       io.print_error("risefall: line {mistake.line_number}: {mistake.message}")
     }

@@ -8,6 +8,7 @@ const animals = """
   |           caaat?
   |
   | Is that a
+  like: Is that an *el-e-phant?
 
   say: No... it's a tiger!
   | No          ti-
@@ -31,6 +32,17 @@ test "a sheet is read from a file or from standard input" with scenarios {
       - Stretch "cat" by 2 beats.
       - End on a rise.
 
+    Is that an el-e-phant?  (like "Is that a cat?")
+      |                    phant?
+      |            *el~~-e-
+      | Is that an
+      [1]Is that an [2]*el~~-e-[3]phant? ↗
+      - Put the main emphasis on "[el]-e-phant".
+      - Step up on "[el]-e-phant".
+      - Stretch "[el]-e-phant" by 2 beats.
+      - Step up on "el-e-[phant]".
+      - End on a rise.
+
     No... it's a tiger!
       | No             *ti-
       |         it's a
@@ -48,6 +60,31 @@ test "a sheet is read from a file or from standard input" with scenarios {
   with_tool(() => {
     expect run_command("animals") == CommandResult { stdout: expected }
     expect run_command("", input: animals) == CommandResult { stdout: expected }
+  })
+}
+
+test "--notation prints one line for each line of dialogue" with scenarios {
+  stdout = """
+    [1]Is that a [3]*cat~~? ↗
+    [1]Is that an [2]*el~~-e-[3]phant? ↗
+    [3]No[1] ... [2]it's a [3]*ti-[1]ger! ↘
+
+    """
+  with_tool(() => {
+    expect run_command("--notation animals") == CommandResult { stdout }
+  })
+}
+
+test "a new line has to say where its stress is" with scenarios {
+  input = "say: a cat\n| a cat\nlike: a dog\nlike: **a **dog\nlike: a dog*"
+  stderr = """
+    risefall: line 3: mark at least one stressed syllable with *, as in ba-*na-na
+    risefall: line 4: only one syllable can be marked with **
+    risefall: line 5: a * goes just before its syllable, as in ba-*na-na
+
+    """
+  with_tool(() => {
+    expect run_command("", input: input) == CommandResult { exit_code: 1, stderr }
   })
 }
 
@@ -87,6 +124,6 @@ test "a damaged sheet doesn't crash or hang the program" (position: u16, new_byt
   index = Int(position) % input.size
   if new_byte is some(byte) { input[index] = byte } else { input.truncate(index) }
   _ = tasks.isolated(limits: tasks.Limits { cpu: :total(1s), memory: 1 << 28 }, () => {
-    _ = report.write(input) catch mistakes { expect not mistakes.all.is_empty() }
+    _ = report.write(input, :full) catch mistakes { expect not mistakes.all.is_empty() }
   })
 }

@@ -1,4 +1,5 @@
 // Turns a whole sheet into what's printed.
+import ./carrying
 import ./delivery
 import ./drawing
 import ./melody { Melody }
@@ -8,31 +9,37 @@ import ./reading
 import ./script
 import ./sheet { Entry, ScriptLine }
 
+pub type Detail = full | notation_only
 pub data Mistakes { all: List<Mistake> }
 
 // Nothing is printed for a sheet with mistakes, so that no actor gets a script with a line missing.
-pub fn write(input: [u8]) -> Text {
+pub fn write(input: [u8], detail: Detail) -> Text {
   entries = sheet.parse(input) catch mistake { fail Mistakes { all: [mistake] } }
   var blocks = List<Text>(), found = List<Mistake>()
   for entry in entries {
-    tune = read_entry(entry) catch mistake {
+    original = read_entry(entry) catch mistake {
       found.push(mistake)
       continue
     }
 
-    blocks.push(block(entry.said, tune))
+    blocks.push(block(title(entry.said), original, detail))
+    for like in entry.likes {
+      carried = carry_onto(like, original) catch mistake {
+        found.push(mistake)
+        continue
+      }
+
+      blocks.push(block("{title(like)}  (like \"{title(entry.said)}\")", carried, detail))
+    }
   }
 
   if not found.is_empty() { fail Mistakes { all: found } }
-  blocks.join("\n")
+  blocks.join(if detail is :full { "\n" } else { "" })
 }
 
 fn read_entry(entry: Entry) -> Melody {
   line_number = entry.said.line_number
-  letters = script.letters(entry.said.text) catch problem {
-    fail Mistake { line_number, message: problem.message }
-  }
-
+  letters = letters_of(entry.said)
   if entry.rows.all(row => row.text.is_empty()) {
     fail Mistake { line_number, message: "this line needs a picture, on rows that start with |" }
   }
@@ -40,8 +47,25 @@ fn read_entry(entry: Entry) -> Melody {
   reading.read(letters, entry.rows, line_number)
 }
 
-fn block(line: ScriptLine, tune: Melody) -> Text {
-  var text = "{line.text.replace("*", "")}\n"
+fn carry_onto(like: ScriptLine, original: Melody) -> Melody {
+  line = script.syllables(letters_of(like))
+  carrying.carry(original, line) catch problem {
+    fail Mistake { line_number: like.line_number, message: problem.message }
+  }
+}
+
+fn letters_of(line: ScriptLine) -> List<script.Letter> {
+  script.letters(line.text) catch problem {
+    fail Mistake { line_number: line.line_number, message: problem.message }
+  }
+}
+
+fn title(line: ScriptLine) -> Text { line.text.replace("*", "") }
+
+fn block(heading: Str, tune: Melody, detail: Detail) -> Text {
+  if detail is :notation_only { return "{notation.write(tune)}\n" }
+
+  var text = "{heading}\n"
   for row in drawing.draw(tune) {
     text.add(if row.is_empty() { "  |\n" } else { "  | {row}\n" })
   }

@@ -1,10 +1,11 @@
-// Splits the director's sheet into entries, each a `say:` line and the rows of its picture.
+// Splits the director's sheet into entries, each a `say:` line, the rows of its picture, and any
+// `like:` lines that borrow its melody.
 import unicode
 import ./mistakes { Mistake }
 import ./pieces { Row }
 
 pub data ScriptLine { line_number: Int, text: Text }
-pub data Entry { said: ScriptLine, rows: List<Row> = [] }
+pub data Entry { said: ScriptLine, rows: List<Row> = [], likes: List<ScriptLine> = [] }
 
 pub fn parse(input: [u8]) -> List<Entry> {
   var entries = List<Entry>(), row_indent: Text? = none
@@ -18,9 +19,16 @@ pub fn parse(input: [u8]) -> List<Entry> {
     if content.strip_prefix("say:") is some(text) {
       entries.push(Entry { said: ScriptLine { line_number, text: unicode.trim(text) } })
       row_indent = none
+    } else if content.strip_prefix("like:") is some(text) {
+      edit entry = entries.last()
+        else fail Mistake { line_number, message: "a like: line needs a say: line above it" }
+      entry.likes.push(ScriptLine { line_number, text: unicode.trim(text) })
     } else if content.strip_prefix("|") is some(text) {
       edit entry = entries.last()
         else fail Mistake { line_number, message: "a picture needs a say: line above it" }
+      if not entry.likes.is_empty() {
+        fail Mistake { line_number, message: "a picture goes under a say: line, not a like: line" }
+      }
 
       // Columns are counted from the bar, so rows only line up as they seem to if their bars do.
       if row_indent is some(expected) and expected != indent {
@@ -30,7 +38,7 @@ pub fn parse(input: [u8]) -> List<Entry> {
       row_indent = indent
       entry.rows.push(Row { line_number, text })
     } else if not content.is_empty() {
-      fail Mistake { line_number, message: "a line has to start with say:, | or #" }
+      fail Mistake { line_number, message: "a line has to start with say:, like:, | or #" }
     } else if edit entries.last() is some(entry) {
       // A blank line inside a picture looks like an empty row, and above or below it does no harm.
       entry.rows.push(Row { line_number, text: "" })

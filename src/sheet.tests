@@ -7,6 +7,13 @@ test "a say: line starts an entry, and rows are added to it" {
   expect entries[1].rows == [Row { line_number: 6, text: "No" }]
 }
 
+test "like: lines belong to the entry above them" {
+  entries = parse("say: a\n| a\nlike: *b\n\nlike: *c\nsay: d")
+  expect entries.map(entry => entry.likes.map(like => like.text).join(" ")) == ["*b *c", ""]
+  expect parse("like: *a") fails Mistake { line_number: 1, .. }
+  expect parse("say: a\nlike: *b\n| b") fails Mistake { line_number: 3, .. }
+}
+
 expect row_texts("say: a b\n|  b\n\n# low\n|a") == ["  b", "", "a"]
 expect row_texts("\u{feff}say: a\r\n\t| a\t\r\n") == [" a"]
 expect parse("").is_empty()
