@@ -13,11 +13,12 @@ pub fn find(notes: [Note]) -> Int {
       .max_by(((from, to)) => (prominence(notes, from, to), from))
     else panic("some word has the strongest mark")
 
+  // In the word, marks count first, then stretches, and then the shape of the pitch.
   accent = accent_of_word(notes, start, end)
-  best = notes[start..end].find_max_by(note => (note.syllable.stress.rank, length(note)))
+  best = notes[start..end].find_max_by(note => (note.syllable.stress.rank, note.stretch))
     else panic("a word has a syllable")
   is_accent_best = notes[accent].syllable.stress.rank == rank
-    and length(notes[accent]) == length(notes[start + best])
+    and notes[accent].stretch == notes[start + best].stretch
   if is_accent_best { accent } else { start + best }
 }
 
@@ -41,8 +42,6 @@ fn prominence(notes: [Note], start: Int, end: Int) -> Int {
   total
 }
 
-fn length(note: Note) -> Int { note.stretch + note.pitches.size }
-
 // A word that climbs is stressed where the climb begins, and any other word at its top.
 fn accent_of_word(notes: [Note], start: Int, end: Int) -> Int {
   word = List.filled_by(end - start, offset => start + offset)
@@ -52,5 +51,6 @@ fn accent_of_word(notes: [Note], start: Int, end: Int) -> Int {
   if falls_after or notes[end - 1].first_pitch() < notes[top].first_pitch() { return top }
 
   dip = word.last_where(at => melody.step_to(notes, at) < 0)
-  dip else word.first_where(at => melody.step_to(notes, at) > 0) else start
+  first_move = word.first_where(at => melody.step_to(notes, at) > 0 or notes[at].pitches.size > 1)
+  dip else first_move else start
 }

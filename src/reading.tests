@@ -59,3 +59,8 @@ test "a stretch counts as much as a step" {
   expect emphasized("a big cat", ["        cat", "", "a biiig"]) == "cat"
   expect emphasized("hello", ["hel", "   looo"]) == "lo"
 }
+
+test "a slide at the end of a word doesn't take the emphasis from its peak" {
+  expect emphasized("maybe", ["may", "     ~", "   be"]) == "may"
+  expect emphasized("giraffe", ["        ~", "gi raffe"]) == "raffe"
+}
