@@ -49,8 +49,24 @@ fn sounds_of(typed: [Piece]) -> List<Sound> {
 
 // Returns the index of each sound's letter.
 fn align(sounds: [Sound], letters: [Letter]) -> List<Int> {
+  // The sounds go through all of the script's letters in order, and skip none.
+  claim if succeeds {
+    result.size == sounds.size and reached(result, result.size) == letters.size
+  }
+
+  claim if succeeds {
+    every at in 0..sounds.size { fits_script(sounds, letters, result, at) }
+  }
+
+  // A picture that spells the script exactly is never refused.
+  claim if is_exact_copy(sounds, letters) { succeeds }
+
   var places = List<Int>(), matched = 0
   for at, sound in sounds {
+    invariant places.size == at and matched == reached(places, at) and 0 <= matched <= letters.size
+    invariant every done in 0..at { fits_script(sounds, letters, places, done) }
+    invariant if is_exact_copy(sounds, letters) { matched == at }
+
     if matched < letters.size and spells(sound, letters[matched]) {
       matched += 1
     } else if matched == 0 or not stretches(sound, letters[matched - 1]) {
@@ -65,6 +81,33 @@ fn align(sounds: [Sound], letters: [Letter]) -> List<Int> {
   }
 
   places
+}
+
+// How many of the script's letters the first `count` sounds have covered.
+spec fn reached(places: [Int], count: Int) -> Int {
+  if 0 < count <= places.size { places[count - 1] + 1 } else { 0 }
+}
+
+// A sound is either the script's next letter, or a repeat of the latest one or a tilde after it.
+spec fn fits_script(sounds: [Sound], letters: [Letter], places: [Int], at: Int) -> Bool {
+  if not (0 <= at < sounds.size and at < places.size and 0 <= places[at] < letters.size) {
+    return false
+  }
+
+  sound = sounds[at]
+  letter = letters[places[at]]
+  if places[at] == reached(places, at) {
+    sound.key == letter.key and (if letter.starts is :word { sound.is_first_letter } else { true })
+  } else {
+    places[at] == reached(places, at) - 1 and (sound.key == letter.key or sound.key == "~")
+  }
+}
+
+spec fn is_exact_copy(sounds: [Sound], letters: [Letter]) -> Bool {
+  sounds.size == letters.size and every at in 0..sounds.size {
+    sounds[at].key == letters[at].key
+      and (sounds[at].is_first_letter or letters[at].starts is not :word)
+  }
 }
 
 // A piece can't run from one word into the next.

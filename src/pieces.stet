@@ -22,6 +22,10 @@ pub data Piece {
 
 // The rows are listed from the top. The lowest one that has a piece on it has pitch 1.
 pub fn from_rows(rows: [Row]) -> List<Piece> {
+  claim if succeeds {
+    every at in 1..result.size { result[at - 1].column < result[at].column }
+  }
+
   var found = List<Piece>(), pitch = 1
   for row in reverse rows {
     found.append(cut_row(row, pitch))
@@ -32,6 +36,16 @@ pub fn from_rows(rows: [Row]) -> List<Piece> {
 }
 
 fn in_column_order(typed: [Piece]) -> List<Piece> {
+  // No piece is lost or repeated, and only the columns decide the order.
+  claim if succeeds { is_permutation(result, typed) }
+  claim if succeeds {
+    every at in 1..result.size { result[at - 1].column < result[at].column }
+  }
+
+  claim if fails {
+    any piece in typed { typed.count(other => other.column == piece.column) > 1 }
+  }
+
   ordered = typed.sorted_by(piece => piece.column)
   for at in 1..ordered.size {
     if ordered[at - 1].column == ordered[at].column { fail tie(ordered[at - 1], ordered[at]) }
