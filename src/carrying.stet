@@ -6,6 +6,18 @@ import ./pairing
 import ./script { Syllable }
 
 pub fn carry(original: Melody, line: [Syllable]) -> Melody {
+  // Every syllable of the new line appears exactly once, in order.
+  claim if succeeds { result.notes.size == line.size }
+  claim if succeeds {
+    every at in 0..line.size { result.notes[at].syllable == line[at] }
+  }
+
+  // The main emphasis is on a stressed syllable, and the final rise or fall is kept.
+  claim if succeeds { line[result.emphasis].stress is not :plain }
+  claim if succeeds { melody.ends(result.notes) == melody.ends(original.notes) }
+
+  claim succeeds == focus.is_marked_well(line)
+
   emphasis = focus.choose(original, line)
   partners = pairing.partners(original, line, emphasis)
   pitches = fitting.pitches(original, partners, emphasis)
@@ -43,6 +55,9 @@ fn carried_pauses(notes: [Note], line: [Syllable], partners: [Int?]) -> List<Pau
 // new line lacks. Then that move is made onto the emphasis, or just after it if it opens the line.
 fn with_ending(notes: [Note], emphasis: Size, original: [Int]) -> List<Note> {
   require emphasis < notes.size, original.size > 0
+  claim result.size == notes.size
+  claim every at in 0..notes.size { result[at].syllable == notes[at].syllable }
+  claim melody.ends(result) == melody.last_change(original)
 
   (from, to) = melody.last_move(original)
   if melody.ending(melody.contour(notes)) == melody.direction(from, to) { return copy notes }
@@ -50,7 +65,24 @@ fn with_ending(notes: [Note], emphasis: Size, original: [Int]) -> List<Note> {
   if notes.size == 1 { return [Note { ..notes[0], pitches: [from, to] }] }
 
   turn = max(emphasis, 1)
-  notes[..turn - 1] + at_pitch(notes[turn - 1..turn], from) + at_pitch(notes[turn..], to)
+  before = notes[..turn - 1] + at_pitch(notes[turn - 1..turn], from)
+  after = at_pitch(notes[turn..], to)
+  proof ends_with_step(before, after, from, to)
+  before + after
+}
+
+// A step that's followed only by level notes is the line's ending.
+proof fn ends_with_step(before: [Note], after: [Note], from: Int, to: Int) {
+  require from != to, before.size > 0, after.size > 0
+  require before[before.size - 1].pitches == [from], every note in after { note.pitches == [to] }
+  claim melody.ends(before + after) == melody.direction(from, to)
+  claim (before + after).flat_map(note => note.pitches).last() == to
+
+  rest = after[..after.size - 1]
+  if rest.size > 0 { ends_with_step(before, rest, from, to) }
+  flat_map_join(before[..before.size - 1], [before[before.size - 1]], note => note.pitches)
+  flat_map_join(before + rest, [after[after.size - 1]], note => note.pitches)
+  prove before + after == before + rest + [after[after.size - 1]]
 }
 
 fn at_pitch(notes: [Note], pitch: Int) -> List<Note> {

@@ -7,9 +7,21 @@ pub table Problem | message: Str {
   two_main        | "only one syllable can be marked with **"
 }
 
+pub spec fn is_marked_well(line: [Syllable]) -> Bool {
+  line.any(syllable => syllable.stress is not :plain)
+    and line.count(syllable => syllable.stress is :main) <= 1
+}
+
 // A syllable that's marked with `**` wins, and otherwise the one whose word is most like the
 // original's. Ties go to the later syllable, where English tends to put the stronger stress.
 pub fn choose(original: Melody, line: [Syllable]) -> Size {
+  claim if succeeds { result < line.size and line[result].stress is not :plain }
+  claim if succeeds and line.any(syllable => syllable.stress is :main) {
+    line[result].stress is :main
+  }
+
+  claim succeeds == is_marked_well(line)
+
   if line.count(syllable => syllable.stress is :main) > 1 { fail Problem.two_main }
   if line.find_where(syllable => syllable.stress is :main) is some(marked) { return marked }
 

@@ -44,12 +44,27 @@ pub fn direction(from: Int, to: Int) -> Direction {
 // Every pitch that the voice goes through, in order.
 pub fn contour(notes: [Note]) -> List<Int> { notes.flat_map(note => note.pitches) }
 
+// The direction of the last change of pitch, however many level pitches follow it.
+pub spec fn last_change(pitches: [Int]) -> Direction {
+  if pitches.size < 2 { return :level }
+  last = pitches.size - 1
+  if pitches[last] > pitches[last - 1] { return :rise }
+  if pitches[last] < pitches[last - 1] { return :fall }
+  last_change(pitches[..last])
+}
+
+pub spec fn ends(notes: [Note]) -> Direction { last_change(notes.flat_map(note => note.pitches)) }
+
 // Returns the two ends of the last change of pitch. They're equal if the pitch never changes.
 pub fn last_move(pitches: [Int]) -> (Int, Int) {
   require pitches.size > 0
+  claim direction(result.0, result.1) == last_change(pitches)
 
   to = pitches[pitches.size - 1]
-  for pitch in reverse pitches {
+  for at, pitch in reverse pitches {
+    invariant every done in at..pitches.size { pitches[done] == to }
+    invariant last_change(pitches) == last_change(pitches[..min(at + 1, pitches.size)])
+
     if pitch != to { return (pitch, to) }
   }
 
@@ -63,7 +78,11 @@ pub fn ending(pitches: [Int]) -> Direction {
   direction(from, to)
 }
 
-pub fn Melody.ending(self) -> Direction { ending(contour(@notes)) }
+pub fn Melody.ending(self) -> Direction {
+  claim result == ends(@notes)
+
+  ending(contour(@notes))
+}
 
 expect ending([3, 1, 2]) == :rise
 expect ending([1, 4, 2, 2, 2]) == :fall
