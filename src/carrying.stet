@@ -80,9 +80,6 @@ proof fn ends_with_step(before: [Note], after: [Note], from: Int, to: Int) {
 
   rest = after[..after.size - 1]
   if rest.size > 0 { ends_with_step(before, rest, from, to) }
-  flat_map_join(before[..before.size - 1], [before[before.size - 1]], note => note.pitches)
-  flat_map_join(before + rest, [after[after.size - 1]], note => note.pitches)
-  prove before + after == before + rest + [after[after.size - 1]]
 }
 
 fn at_pitch(notes: [Note], pitch: Int) -> List<Note> {

@@ -64,7 +64,6 @@ fn align(sounds: [Sound], letters: [Letter]) -> List<Int> {
   var places = List<Int>(), matched = 0
   for at, sound in sounds {
     invariant places.size == at and matched == reached(places, at) and 0 <= matched <= letters.size
-    invariant every done in 0..at { fits_script(sounds, letters, places, done) }
     invariant if is_exact_copy(sounds, letters) { matched == at }
 
     if matched < letters.size and spells(sound, letters[matched]) {

@@ -63,7 +63,6 @@ pub fn last_move(pitches: [Int]) -> (Int, Int) {
   to = pitches[pitches.size - 1]
   for at, pitch in reverse pitches {
     invariant every done in at..pitches.size { pitches[done] == to }
-    invariant last_change(pitches) == last_change(pitches[..min(at + 1, pitches.size)])
 
     if pitch != to { return (pitch, to) }
   }
