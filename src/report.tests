@@ -1,0 +1,75 @@
+// Lines that are made of these have punctuation and odd characters in every position.
+table Token | text: Str {
+  a         | "a"
+  b         | "B"
+  accented  | "e\u{301}"
+  wide      | "猫"
+  digit     | "1"
+  emoji     | "🐘"
+  bar       | "|"
+  space     | " "
+  hyphen    | "-"
+  dash      | "—"
+  dot       | "."
+  ellipsis  | "…"
+  quote     | "'"
+  question  | "?"
+  star      | "*"
+  tilde     | "~"
+  invisible | "\u{200b}"
+}
+
+fn spelled(tokens: [Token]) -> Text { tokens.map(token => token.text).join("") }
+
+test "any picture is read or refused, without a crash" (
+  rows: List<List<Token>>,
+  line: List<Token>,
+) {
+  picture = rows.map(row => "|{spelled(row)}\n").join("")
+  said = spelled(if rows is [first, ..] { first } else { line })
+  _ = write("say: {said}\n{picture}like: {spelled(line)}", :full) catch mistakes {
+    expect not mistakes.all.is_empty()
+  }
+}
+
+test "a printed picture can be pasted back, and gives the same notation" (
+  before: List<Token>,
+  after: List<Token>,
+) {
+  unmarked = (spelled(before).replace("*", ""), spelled(after).replace("*", ""))
+  like = "{unmarked.0}*a{unmarked.1}"
+  input = "say: Oh, a tiger!\n|         tiii\n| Oh\n|   ~   a      ger\nlike: {like}"
+  printed = write(input, :full).split_text("\n\n").last() else panic("no output")
+  picture = printed.lines()[1..].filter(line => line.starts_with("  |")).join("\n")
+  expect write(input, :notation_only).ends_with(write("say: {like}\n{picture}", :notation_only))
+}
+
+type Height = Int where 0 <= it <= 3
+
+table Word | text: Str {
+  no       | "no"
+  on       | "on"
+  a        | "a"
+  tool     | "tool"
+}
+
+// The picture is laid out here, and not by the drawing module.
+test "words are read in column order, whatever their rows" (placed: List<(Word, Height)>) {
+  var rows: List<Text> = List.filled(4, "| "), script_line = "Go", expected = "[1]*Go", previous = 0
+  for at, edit row in rows {
+    row.add(if at == 0 { "*Go" } else { "   " })
+  }
+
+  for (word, height) in placed {
+    for at, edit row in rows {
+      row.add(" " + (if at == height { word.text } else { "" }).pad_end(word.text.size))
+    }
+
+    script_line.add(" {word.text}")
+    expected.add(if height == previous { " {word.text}" } else { " [{height + 1}]{word.text}" })
+    previous = height
+  }
+
+  printed = write("say: {script_line}\n{rows.reversed().join("\n")}", :notation_only)
+  expect printed.cut_last(' ').0 == expected
+}
