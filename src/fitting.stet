@@ -2,11 +2,26 @@
 import ./melody { Melody, Note, Pitches }
 
 pub fn pitches(original: Melody, partners: [Int?], emphasis: Size) -> List<Pitches> {
+  require are_in_order(partners, original.notes.size)
+  require emphasis < partners.size and partners[emphasis] == original.emphasis
+
   var fitted = partners.map(partner => borrowed(original.notes, partner))
   keep_dropped_turns(edit fitted, original, partners, emphasis)
   spread_last_move(edit fitted, original, partners)
   fill_gaps(edit fitted, original, emphasis)
   fitted.map(each => Pitches.of(each) else panic("every gap has been filled"))
+}
+
+// Each partner is one of the notes, and a later one than the partner before it.
+fn are_in_order(partners: [Int?], note_count: Int) -> Bool {
+  var previous = -1
+  for partner in partners {
+    at = partner else continue
+    if not (previous < at < note_count) { return false }
+    previous = at
+  }
+
+  true
 }
 
 // A syllable with no partner is a gap, and has no pitches yet.

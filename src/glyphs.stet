@@ -5,6 +5,8 @@ pub type Kind = letter | space | hyphen | dash | dot | ellipsis | star | tilde |
 
 // Anything that may be said aloud counts as a letter, so that "2" and "&" are never dropped.
 pub fn kind(glyph: Str) -> Kind {
+  require not glyph.is_empty()
+
   first = glyph.char_list().first() else panic("a glyph is never empty")
   if first.is_space() { return :space }
   match first {
