@@ -13,3 +13,41 @@
 4. A carried melody ends as the original does: rising, falling or level.
 5. Every syllable of a new line appears exactly once, in order.
 6. A printed picture shows the same melody as the notation beside it.
+
+## Other rules
+### Sheets
+- A blank line inside a picture is an empty row. Empty rows below the lowest syllable don't count.
+- A picture's bars have to line up. Tabs and control characters are refused, except in comments and
+  as blank space at either end of a line.
+- Only the first mistake in the sheet's layout is reported. If there's none, each faulty `say:` or
+  `like:` line gets one message, but the `like:` lines under a faulty picture aren't looked at.
+- Headings show a line as it was typed, without its stars. Pictures and notation keep only the
+  punctuation inside a word, and `? ! , ; : .` after one.
+- An ellipsis between two words of a `say:` or `like:` line is a pause.
+- Digits and symbols such as `&` count as letters. A word with no hyphens in a `like:` line counts as
+  one syllable.
+
+### Pictures
+- Syllables may overlap, and go by the column that they start in. Two that start in the same column
+  are refused.
+- A doubled letter is a misspelling and not a stretch, so "hoop" doesn't match "hop". Digits are only
+  stretched with `~`.
+- A repeated letter is read as the script's next letter if it can be. So in "so ooo old", "ooo" begins
+  "old". A `~` always belongs to the syllable before it.
+- A gap inside a syllable, as before a `~`, isn't a pause.
+- Hyphens and stars in a `say:` line part and stress its syllables, as in a `like:` line.
+- For the main emphasis, a `*` in the picture or a `**` in the script comes first. Next come a `*` in
+  the script, and capitals where the script has none. Among equals, the word with the most rows of
+  movement and beats of stretch wins, and then the later word.
+- In that word it's the most stretched syllable, or else its peak, or where its climb begins.
+
+### Carrying
+- Without `**`, the emphasis goes to the same word if that's stressed. Otherwise it goes to a word
+  with the same next word, or else the one nearest to the same place. Ties go to the later syllable.
+- Syllables that both lines share, at either end or beside the emphasis, keep their pitch and length,
+  unless the ending needs a change. On each side of the emphasis, the highest remaining accent moves
+  to the first remaining stressed syllable.
+- Extra syllables stay level before the emphasis, and move evenly after it. A final move is spread
+  over a longer ending, and becomes a slide on a shorter one.
+- A carried melody stays within the original's rows, and keeps their numbers.
+- A pause between words stays between words. It's dropped if it would open or close the new line.
