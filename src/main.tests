@@ -75,6 +75,148 @@ test "--notation prints one line for each line of dialogue" with scenarios {
   })
 }
 
+fn expect_printed(options: Str, input: Str, stdout: Str) {
+  with_tool(() => {
+    expect run_command(options, input: input) == CommandResult { stdout }
+  })
+}
+
+test "a counting line keeps climbing" with scenarios {
+  input = """
+    say: One, two, three, four, five!
+    |                        five!
+    |                  four,
+    |           three,
+    |      two,
+    | One,
+    like: *Two, *four, *six, *eight, *ten!
+    like: *Six, *sev-en, *eight, *nine, *ten!
+    """
+  stdout = """
+    [1]One, [2]two, [3]three, [4]four, [5]*five! ↗
+    [1]Two, [2]four, [3]six, [4]eight, [5]*ten! ↗
+    [1]Six, [2]sev-en, [3]eight, [4]nine, [5]*ten! ↗
+
+    """
+  expect_printed("--notation", input, stdout)
+}
+
+test "a carried count has the same picture and notes" with scenarios {
+  input = """
+    say: One, two, three!
+    |           *three!
+    |      two,
+    | One,
+    like: *Four, *five, *six!
+    """
+  stdout = """
+    One, two, three!
+      |           *three!
+      |      two,
+      | One,
+      [1]One, [2]two, [3]*three! ↗
+      - Put the main emphasis on "three".
+      - Climb through "two three".
+      - End on a rise.
+
+    Four, five, six!  (like "One, two, three!")
+      |             *six!
+      |       five,
+      | Four,
+      [1]Four, [2]five, [3]*six! ↗
+      - Put the main emphasis on "six".
+      - Climb through "five six".
+      - End on a rise.
+
+    """
+  expect_printed("", input, stdout)
+}
+
+test "a count after the emphasis keeps climbing" with scenarios {
+  input = """
+    say: Count one, two, three!
+    | *Count
+    |                  three!
+    |             two,
+    |        one,
+    like: **Say *four, *five, *six!
+    """
+  stdout = """
+    [4]*Count [1]one, [2]two, [3]three! ↗
+    [4]*Say [1]four, [2]five, [3]six! ↗
+
+    """
+  expect_printed("--notation", input, stdout)
+}
+
+test "each word keeps its partner's stretch and pause" with scenarios {
+  input = """
+    say: Ready, set, go!
+    |                        *go!
+    |             set~~, ...
+    | Rea-dy, ...
+    like: *Stead-y, *wait, *jump!
+    """
+  stdout = """
+    [1]Rea-dy, ... [2]set~~, ... [3]*go! ↗
+    [1]Stead-y, ... [2]wait~~, ... [3]*jump! ↗
+
+    """
+  expect_printed("--notation", input, stdout)
+}
+
+test "a longer name before the emphasis doesn't shift the other words" with scenarios {
+  input = """
+    say: The cow says moo.
+    |     cow
+    |              *moo
+    | The     says
+    |                  ~.
+    like: The *don-key says hee-*haw.
+    like: The *roost-er says cock-a-doo-dle-*doo.
+    """
+  stdout = """
+    [2]The [4]cow [2]says [3]*moo[1]. ↘
+    [2]The [4]don-key [2]says hee-[3]*haw[1]. ↘
+    [2]The [4]roost-er [2]says cock-a-doo-dle-[3]*doo[1]. ↘
+
+    """
+  expect_printed("--notation", input, stdout)
+}
+
+test "a longer name after the emphasis doesn't shift the other words" with scenarios {
+  input = """
+    say: Is it a cat or a dog?
+    |         *cat
+    |                   dog
+    | Is it a      or a
+    |                      ~?
+    like: Is it a *ti-ger or a gi-*raffe?
+    """
+  stdout = """
+    [2]Is it a [4]*cat [2]or a [3]dog[1]? ↘
+    [2]Is it a [4]*ti-[3]ger [2]or a gi-[3]raffe[1]? ↘
+
+    """
+  expect_printed("--notation", input, stdout)
+}
+
+test "the highest accent moves off a word that isn't stressed" with scenarios {
+  input = """
+    say: I found the cat!
+    |   found
+    |             *cat
+    | I       the     ~!
+    like: *Sam has a *dog!
+    """
+  stdout = """
+    [1]I [3]found [1]the [2]*cat[1]! ↘
+    [3]Sam has [1]a [2]*dog[1]! ↘
+
+    """
+  expect_printed("--notation", input, stdout)
+}
+
 test "a new line has to say where its stress is" with scenarios {
   input = "say: a cat\n| a cat\nlike: a dog\nlike: **a **dog\nlike: a dog*"
   stderr = """
