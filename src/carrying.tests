@@ -1,7 +1,7 @@
 import ./notation
 import ./pieces
 import ./reading
-import ./samples { SampleLine, SampleMelody }
+import ./samples { SampleLine, SampleMelody, SampleNewWord, SampleWord, Spelling }
 
 fn carried(said: Str, rows: List<Text>, like: Str) -> Text {
   numbered = rows.map(text => pieces.Row { line_number: 2, text })
@@ -73,4 +73,86 @@ test "a melody that's carried onto its own line is unchanged" (sample: SampleMel
   var line = original.syllables().map(syllable => Syllable { ..syllable, stress: :stressed })
   line[original.emphasis].stress = :main
   expect notation.write(carry(original, line)) == notation.write(original)
+}
+
+test "stressed words of one syllable get exactly the melody that was drawn" (
+  sample: SampleMelody,
+  new_words: List<(Spelling, Bool)>,
+) {
+  var original = sample.build(), line = List<Syllable>()
+  for at, edit note in original.notes {
+    note.syllable.starts_word = true
+    (spelling, has_ellipsis) = new_words.get(at) else (Spelling.a, false)
+    line.push(Syllable {
+      text: spelling.text,
+      starts_word: true,
+      stress: if at == original.emphasis { :main } else { :stressed },
+      follows_ellipsis: at > 0 and has_ellipsis,
+    })
+  }
+
+  var expected = copy original
+  for at, edit note in expected.notes {
+    note.syllable = line[at]
+    if note.pause is :no_pause and line[at].follows_ellipsis { note.pause = :short }
+  }
+
+  expect carry(original, line) == expected
+}
+
+// Both lines end on an extra word that slides, so that the ending needs no change to these words.
+// Returns the notes of each new word.
+fn carried_words(said: [List<Note>], emphasis: Size, like: [List<Syllable>]) -> List<List<Note>> {
+  now = Syllable { text: "now", starts_word: true }
+  var notes = said.flat_map(word => copy word), line = like.flat_map(word => copy word)
+  notes.push(Note { syllable: now, pitches: [2, 1] })
+  line.push(now)
+  tune = carry(Melody { notes, emphasis }, line)
+  script.word_ranges(line[..line.size - 1]).map(((start, end)) => copy tune.notes[start..end])
+}
+
+// Two lines with the same number of words. Either all of the lesser words have a * or none does.
+data MatchingLines {
+  before: List<(SampleWord, SampleNewWord)>,
+  main: (SampleWord, SampleNewWord),
+  after: List<(SampleWord, SampleNewWord)>,
+  emphasis: u8,
+  are_stressed: Bool,
+}
+
+data CarriedWord { notes: List<Note>, partner: List<Note> }
+
+// Carries the melody, and returns every word but the emphasized one.
+fn MatchingLines.lesser_words(self) -> List<CarriedWord> {
+  main_at = @before.size
+  var pairs = copy @before
+  pairs.push(@main)
+  pairs.extend(@after)
+
+  stress: script.Stress = if @are_stressed { :stressed } else { :plain }
+  said = List.filled_by(pairs.size, at => pairs[at].0.build(at == 0))
+  like =
+    List.filled_by(pairs.size, at => pairs[at].1.build(if at == main_at { :main } else { stress }))
+  emphasis = said[..main_at].sum(word => word.size) + Int(@emphasis) % said[main_at].size
+
+  var words = List<CarriedWord>()
+  for at, notes in carried_words(said, emphasis, like) {
+    if at != main_at { words.push(CarriedWord { notes, partner: said[at] }) }
+  }
+
+  words
+}
+
+fn CarriedWord.stressed(self) -> Note {
+  @notes.first_where(note => note.syllable.stress is :stressed) else @notes[0]
+}
+
+test "a word's stress gets a note of its own partner" (lines: MatchingLines) {
+  for word in lines.lesser_words() {
+    if not lines.are_stressed and word.partner.size > 1 { continue }
+    stressed = word.stressed()
+    expect word.partner.any(
+      note => stressed.pitches.has(note.first_pitch()) and stressed.stretch == note.stretch
+    )
+  }
 }

@@ -65,3 +65,25 @@ pub fn SampleLine.build(self) -> List<Syllable> {
 
   line
 }
+
+type Few<T> = List<T> where it.size <= 2
+
+pub data SampleWord { first: SampleNote, rest: Few<SampleNote> }
+
+pub fn SampleWord.build(self, opens_line: Bool) -> List<Note> {
+  var notes: List<Note> = [@first.build(opens_line)]
+  for note in @rest { notes.push(note.build(false)) }
+  for at, edit note in notes { note.syllable.starts_word = at == 0 }
+  notes
+}
+
+pub data SampleNewWord { before: Few<Spelling>, stressed: Spelling, after: Few<Spelling> }
+
+// `stress` goes on the syllable at `before.size`.
+pub fn SampleNewWord.build(self, stress: Stress) -> List<Syllable> {
+  var word = @before.map(spelling => Syllable { text: spelling.text, starts_word: false })
+  word.push(Syllable { text: @stressed.text, starts_word: false, stress })
+  word.append(@after.map(spelling => Syllable { text: spelling.text, starts_word: false }))
+  word[0].starts_word = true
+  word
+}
