@@ -13,6 +13,9 @@
 4. A carried melody ends as the original does: rising, falling or level.
 5. Every syllable of a new line appears exactly once, in order.
 6. A printed picture shows the same melody as the notation beside it.
+7. If both lines have the same number of words, all of one syllable, with every new word stressed and
+   the main emphasis in the same place, the new line gets exactly the melody that I drew, apart from
+   any pause that it adds with its own ellipsis.
 
 ## Other rules
 ### Sheets
@@ -44,8 +47,18 @@
 ### Carrying
 - Without `**`, the emphasis goes to the same word if that's stressed. Otherwise it goes to a word
   with the same next word, or else the one nearest to the same place. Ties go to the later syllable.
-- Syllables that both lines share, at either end or beside the emphasis, keep their pitch and length,
-  unless the ending needs a change. On each side of the emphasis, the highest remaining accent moves
+- Each side of the emphasized word is taken by itself. If both lines have the same number of words
+  there, they pair up in order, and each new word takes its pitches, slides, stretches and the pause
+  before it from its own partner. Keeping the final rise or fall comes first.
+- A partner of one syllable gives its note to the word's first stressed syllable, or to its first
+  syllable if none is marked.
+- A longer partner is fitted inside the word, with its accent on the first stress. An accent is a
+  note that the voice steps up to, or a peak that opens the line. In a word with no `*`, it stays as
+  near to its place as it can. A word with the same syllables as its partner keeps them as drawn.
+- Words don't pair up in order if that would put the side's highest accent (the first, among equals)
+  on a word with no `*`, while another word on that side has one.
+- Where words don't pair up, syllables that both lines share, at either end or beside the emphasis,
+  keep their pitch and length, unless the ending needs a change. The highest remaining accent moves
   to the first remaining stressed syllable.
 - Extra syllables stay level before the emphasis, and move evenly after it. A final move is spread
   over a longer ending, and becomes a slide on a shorter one.

@@ -9,28 +9,90 @@ data Span { start: Int, end: Int }
 fn Span.size(self) -> Int { @end - @start }
 
 type Side = before_emphasis | after_emphasis
+
+// What a line has on one side of its main emphasis. `main_word` is the part of the emphasized word
+// that's on this side, and `words` are the others.
+data Half { all: Span, main_word: Span, words: List<Span> }
+
+fn half_of(line: [Syllable], emphasis: Size, side: Side) -> Half {
+  words = script.word_ranges(line).map(((start, end)) => Span { start, end })
+  main = words.count(word => word.end <= emphasis)
+  match side {
+    :before_emphasis => Half {
+      all: Span { start: 0, end: emphasis },
+      main_word: Span { ..words[main], end: emphasis },
+      words: copy words[..main],
+    }
+    :after_emphasis => Half {
+      all: Span { start: emphasis + 1, end: line.size },
+      main_word: Span { ..words[main], start: emphasis + 1 },
+      words: copy words[main + 1..],
+    }
+  }
+}
+
 type Pairing { notes: [Note], line: [Syllable], partners: List<Int?> }
 
 // Returns the index of each syllable's note, if it has one.
 pub fn partners(original: Melody, line: [Syllable], emphasis: Size) -> List<Int?> {
   var pairing = Pairing { notes: original.notes, line, partners: List.filled(line.size, none) }
   pairing.partners[emphasis] = original.emphasis
-  pairing.pair_side(
-    Span { start: 0, end: original.emphasis },
-    Span { start: 0, end: emphasis },
-    :before_emphasis,
-  )
-  pairing.pair_side(
-    Span { start: original.emphasis + 1, end: original.notes.size },
-    Span { start: emphasis + 1, end: line.size },
-    :after_emphasis,
-  )
+  old_line = original.syllables()
+  for side in Side.all {
+    said = half_of(old_line, original.emphasis, side)
+    pairing.pair_side(said, half_of(line, emphasis, side), side)
+  }
+
   pairing.partners
+}
+
+fn Pairing.pair_side(edit self, said: Half, like: Half, side: Side) {
+  if said.words.size != like.words.size or @misplaces_accent(said.words, like.words) {
+    @pair_syllables(said.all, like.all, side)
+    return
+  }
+
+  @pair_syllables(said.main_word, like.main_word, side)
+  for at, word in like.words { @pair_word(said.words[at], word, side) }
+}
+
+// Whether pairing in order would put the highest accent on a word with no stress, though another
+// word has one.
+fn Pairing.misplaces_accent(self, said: [Span], like: [Span]) -> Bool {
+  require said.size == like.size
+
+  if like.all(word => @first_stress_in(word) is none) { return false }
+  accent = @accent_in(Span { start: said[0].start, end: said[said.size - 1].end }) else return false
+  @first_stress_in(like[said.count(word => word.end <= accent)]) is none
+}
+
+// Fits one word's notes inside another word. A word that's repeated keeps them as they were drawn.
+fn Pairing.pair_word(edit self, notes: Span, word: Span, side: Side) {
+  if @has_same_syllables(notes, word) {
+    @pair_from_start(notes, word)
+    return
+  }
+
+  stressed = @first_stress_in(word)
+  if @accent_in(notes) is some(accent) {
+    same_place = min(word.start + accent - notes.start, word.end - 1)
+    @pair_around(accent, notes, stressed else same_place, word)
+    return
+  }
+
+  // With no accent to place, the notes only move as far as they must to reach the stress.
+  stress = stressed else word.start
+  match side {
+    :before_emphasis =>
+      @pair_from_start(notes, Span { ..word, start: max(word.start, stress + 1 - notes.size()) })
+    :after_emphasis =>
+      @pair_from_end(notes, Span { ..word, end: min(word.end, stress + notes.size()) })
+  }
 }
 
 // Syllables that both lines share at either end keep their notes. Between those, the melody's
 // highest accent goes to the first stressed syllable, and the rest pair up from the outside in.
-fn Pairing.pair_side(edit self, all_notes: Span, all_syllables: Span, side: Side) {
+fn Pairing.pair_syllables(edit self, all_notes: Span, all_syllables: Span, side: Side) {
   var notes = all_notes, syllables = all_syllables
   while notes.size() > 0 and syllables.size() > 0 and @is_same(notes.start, syllables.start) {
     @partners[syllables.start] = notes.start
@@ -45,9 +107,7 @@ fn Pairing.pair_side(edit self, all_notes: Span, all_syllables: Span, side: Side
   }
 
   if @accent_in(notes) is some(accent) and @first_stress_in(syllables) is some(stressed) {
-    @partners[stressed] = accent
-    @pair_from_start(Span { ..notes, end: accent }, Span { ..syllables, end: stressed })
-    @pair_from_end(Span { ..notes, start: accent + 1 }, Span { ..syllables, start: stressed + 1 })
+    @pair_around(accent, notes, stressed, syllables)
     return
   }
 
@@ -61,6 +121,15 @@ fn Pairing.is_same(self, note: Int, syllable: Int) -> Bool {
   glyphs.key(@notes[note].syllable.text) == glyphs.key(@line[syllable].text)
 }
 
+fn Pairing.has_same_syllables(self, notes: Span, word: Span) -> Bool {
+  if notes.size() != word.size() { return false }
+  for offset in 0..word.size() {
+    if not @is_same(notes.start + offset, word.start + offset) { return false }
+  }
+
+  true
+}
+
 // An accent is a note that the voice steps up to, or a peak that opens the line.
 fn Pairing.accent_in(self, span: Span) -> Int? {
   List
@@ -71,6 +140,12 @@ fn Pairing.accent_in(self, span: Span) -> Int? {
 
 fn Pairing.first_stress_in(self, span: Span) -> Int? {
   span.start + try @line[span.start..span.end].find_where(syllable => syllable.stress is not :plain)
+}
+
+fn Pairing.pair_around(edit self, accent: Int, notes: Span, stressed: Int, syllables: Span) {
+  @partners[stressed] = accent
+  @pair_from_start(Span { ..notes, end: accent }, Span { ..syllables, end: stressed })
+  @pair_from_end(Span { ..notes, start: accent + 1 }, Span { ..syllables, start: stressed + 1 })
 }
 
 fn Pairing.pair_from_start(edit self, notes: Span, syllables: Span) {

@@ -25,13 +25,53 @@ test "a longer word's extra syllables are left over" {
 }
 
 test "shared syllables keep their notes" {
-  expect paired("I **love my cat", "2421", "I **love my el-e-phant") == "I love my _ _ cat"
+  expect paired("I **love my cat", "2421", "I **love my el-e-phant") == "I love my cat _ _"
+  expect paired("I **love my cat", "2421", "I **love my old ze-bra") == "I love my _ _ cat"
   expect paired("Is it a **cat", "2213", "Is it real-ly a **cat") == "Is it _ _ a cat"
 }
 
 test "a lesser accent goes to a stressed syllable" {
   expect paired("The cat is **here", "1324", "The ba-*boon is **here") == "The _ cat is here"
   expect paired("Look at **me", "324", "Now *point to **him") == "_ Look at me"
+}
+
+test "a partner of one syllable goes to the first stress, or else the first syllable" {
+  expect paired("six ten **go", "123", "six-*teen *hip-po-*pot-a-mus **go")
+    == "_ six ten _ _ _ _ go"
+  expect paired("**go six ten", "321", "**go un-der a-*gain") == "go six _ _ ten"
+}
+
+test "a longer partner's accent goes to the stress" {
+  expect paired("a gi-raffe **ran", "2134", "a *el-e-phant **ran") == "a raffe _ _ ran"
+  expect paired("a ti-ger **ran", "1324", "a ba-*na-na **ran") == "a _ ti ger ran"
+  expect paired("a thir-teen **ran", "1324", "a four-*teen **ran") == "a _ thir ran"
+}
+
+test "with no stress to go to, an accent stays as near to its place as it can" {
+  expect paired("a gi-raffe **ran", "2134", "a ba-boon **ran") == "a gi raffe ran"
+  expect paired("a gi-raffe **ran", "2134", "a cow **ran") == "a raffe ran"
+}
+
+test "a partner with no accent still reaches the stress" {
+  expect paired("ti-ger **ran", "113", "gi-*raffe **ran") == "ti ger ran"
+  expect paired("ti-ger **ran", "113", "kan-ga-*roo **ran") == "_ ti ger ran"
+  expect paired("**Go ti-ger", "311", "**Go *el-e-phant") == "Go ti ger _"
+}
+
+test "a word that's in both lines keeps each syllable's note" {
+  expect paired("a ti-ger **ran", "2134", "the *ti-ger **hid") == "a ti ger ran"
+}
+
+test "words don't pair up if only the highest accent would miss a stress" {
+  expect paired("I found the **cat", "1312", "*Sam has a **dog") == "found _ the cat"
+  expect paired("I found the **cat", "1312", "*Sam *has a **dog") == "I found the cat"
+  expect paired("I found the **cat", "1312", "Sam has a **dog") == "I found the cat"
+  expect paired("I found the **cat", "1312", "Sam has a **kan-ga-*roo") == "I found the cat _ _"
+  expect paired("**Look I found it", "4131", "**Look *Sam has one") == "Look found _ it"
+}
+
+test "each side pairs up by itself" {
+  expect paired("so **count one two", "1423", "and now **say *six *ten") == "so _ count one two"
 }
 
 test "pairs never cross" (sample: SampleMelody, new_line: SampleLine) {
