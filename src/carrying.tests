@@ -37,6 +37,22 @@ test "a pause between words stays between words" {
   expect carried("A cat", ["  cat", "A"], "A... *dog") == "[1]A ... [2]*dog ↗"
 }
 
+test "a shorter word slides through its own partner's dip, and its neighbor doesn't" {
+  said = "Look, a giraffe!"
+  expect carried(said, ["*Look", "           raffe", "      a", "        gi"], "*See a *cow!")
+    == "[4]*See [2]a [1]cow[3]! ↗"
+  expect carried(said, ["*Look", "           raffe", "      a", "        gi"], "*See a *ti-ger!")
+    == "[4]*See [2]a [1]ti[2]-[3]ger! ↗"
+}
+
+test "a pause inside a partner doesn't come out between words" {
+  rows: List<Text> = ["               *go", "Rea-... dy set"]
+  expect carried("Ready, set, go", rows, "*One, *two, *jump") == "[1]One, two, [2]*jump ↗"
+  expect carried("Ready, set, go", rows, "*Stead-y, *two, *jump")
+    == "[1]Stead-... y, two, [2]*jump ↗"
+  expect carried("Tiger now", ["*ti", "   -... ger now"], "*Cat here") == "[2]*Cat [1]here ↘"
+}
+
 // This is written apart from melody.ending, so that a slip there can't hide one here.
 fn last_change(tune: Melody) -> Int {
   var pitches = tune.notes.flat_map(note => note.pitches)
