@@ -172,3 +172,22 @@ test "a word's stress gets a note of its own partner" (lines: MatchingLines) {
     )
   }
 }
+
+test "a word's slides, stretches and pauses all come from its own partner" (lines: MatchingLines) {
+  for word in lines.lesser_words() {
+    expect word.notes[0].pause == word.partner[0].pause
+    drawn = melody.contour(word.partner)
+    for at, note in word.notes {
+      if note.pitches.size > 1 { expect note.pitches.all(pitch => drawn.has(pitch)) }
+      if note.stretch > 0 {
+        expect word.partner.any(each => each.stretch == note.stretch)
+      }
+
+      if at > 0 and note.pause is not :no_pause {
+        expect word.partner[1..].any(each => each.pause == note.pause)
+      }
+    }
+
+    if word.partner is [only] { expect word.stressed().pitches == only.pitches }
+  }
+}
