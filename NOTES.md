@@ -55,6 +55,8 @@
 - A longer partner is fitted inside the word, with its accent on the first stress. An accent is a
   note that the voice steps up to, or a peak that opens the line. In a word with no `*`, it stays as
   near to its place as it can. A word with the same syllables as its partner keeps them as drawn.
+- A word that's shorter than its partner drops the notes that it has no room for, with their
+  stretches and any pause inside the partner. After the emphasis, it slides through their turns.
 - Words don't pair up in order if that would put the side's highest accent (the first, among equals)
   on a word with no `*`, while another word on that side has one.
 - Where words don't pair up, syllables that both lines share, at either end or beside the emphasis,

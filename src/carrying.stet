@@ -2,7 +2,7 @@
 import ./fitting
 import ./focus
 import ./melody { Melody, Note, Pause }
-import ./pairing
+import ./pairing { Pairs }
 import ./script { Syllable }
 
 pub fn carry(original: Melody, line: [Syllable]) -> Melody {
@@ -19,13 +19,13 @@ pub fn carry(original: Melody, line: [Syllable]) -> Melody {
   claim succeeds == focus.is_marked_well(line)
 
   emphasis = focus.choose(original, line)
-  partners = pairing.partners(original, line, emphasis)
-  pitches = fitting.pitches(original, partners, emphasis)
-  pauses = carried_pauses(original.notes, line, partners)
+  pairs = pairing.pair(original, line, emphasis)
+  pitches = fitting.pitches(original, pairs, emphasis)
+  pauses = carried_pauses(original.notes, line, pairs)
   notes = List.filled_by(line.size, at => Note {
     syllable: line[at],
     pitches: pitches[at],
-    stretch: if partners[at] is some(partner) { original.notes[partner].stretch } else { 0 },
+    stretch: if pairs.partners[at] is some(partner) { original.notes[partner].stretch } else { 0 },
     pause: pauses[at],
   })
 
@@ -33,14 +33,18 @@ pub fn carry(original: Melody, line: [Syllable]) -> Melody {
 }
 
 // A pause goes before the next syllable that has a partner. If it was between words, it stays so.
-fn carried_pauses(notes: [Note], line: [Syllable], partners: [Int?]) -> List<Pause> {
+// Where words pair up in order, one that was inside a word stays inside it, or is dropped.
+fn carried_pauses(notes: [Note], line: [Syllable], pairs: Pairs) -> List<Pause> {
   var pauses: List<Pause> =
     line.map(syllable => if syllable.follows_ellipsis { :short } else { :no_pause })
   var word_start = 0, next_note = 0
   for at, syllable in line {
     if syllable.starts_word { word_start = at }
-    partner = partners[at] else continue
-    for note in notes[next_note..partner + 1] {
+    partner = pairs.partners[at] else continue
+    for from in next_note..partner + 1 {
+      note = notes[from]
+      is_outside = pairs.homes[from] is some(word) and not (word.start < at < word.end)
+      if is_outside and not note.syllable.starts_word { continue }
       place = if note.syllable.starts_word { word_start } else { at }
       if place > 0 and Int(note.pause) > Int(pauses[place]) { pauses[place] = note.pause }
     }

@@ -2,6 +2,7 @@ import ./notation
 import ./pieces
 import ./reading
 import ./samples { SampleLine, SampleMelody, SampleNewWord, SampleWord, Spelling }
+import ./script { Stress }
 
 fn carried(said: Str, rows: List<Text>, like: Str) -> Text {
   numbered = rows.map(text => pieces.Row { line_number: 2, text })
@@ -117,9 +118,14 @@ test "stressed words of one syllable get exactly the melody that was drawn" (
 }
 
 // Both lines end on an extra word that slides, so that the ending needs no change to these words.
-// Returns the notes of each new word.
-fn carried_words(said: [List<Note>], emphasis: Size, like: [List<Syllable>]) -> List<List<Note>> {
-  now = Syllable { text: "now", starts_word: true }
+// It has the given stress. Returns the notes of each new word.
+fn carried_words(
+  said: [List<Note>],
+  emphasis: Size,
+  like: [List<Syllable>],
+  stress: Stress,
+) -> List<List<Note>> {
+  now = Syllable { text: "now", starts_word: true, stress }
   var notes = said.flat_map(word => copy word), line = like.flat_map(word => copy word)
   notes.push(Note { syllable: now, pitches: [2, 1] })
   line.push(now)
@@ -145,14 +151,14 @@ fn MatchingLines.lesser_words(self) -> List<CarriedWord> {
   pairs.push(@main)
   pairs.extend(@after)
 
-  stress: script.Stress = if @are_stressed { :stressed } else { :plain }
+  stress: Stress = if @are_stressed { :stressed } else { :plain }
   said = List.filled_by(pairs.size, at => pairs[at].0.build(at == 0))
   like =
     List.filled_by(pairs.size, at => pairs[at].1.build(if at == main_at { :main } else { stress }))
   emphasis = said[..main_at].sum(word => word.size) + Int(@emphasis) % said[main_at].size
 
   var words = List<CarriedWord>()
-  for at, notes in carried_words(said, emphasis, like) {
+  for at, notes in carried_words(said, emphasis, like, stress) {
     if at != main_at { words.push(CarriedWord { notes, partner: said[at] }) }
   }
 

@@ -1,13 +1,15 @@
 // Works out the pitches of a new line's syllables, from the notes that they're paired with.
 import ./melody { Melody, Note, Pitches }
+import ./pairing { Pairs }
 
-pub fn pitches(original: Melody, partners: [Int?], emphasis: Size) -> List<Pitches> {
-  require are_in_order(partners, original.notes.size)
-  require emphasis < partners.size and partners[emphasis] == original.emphasis
+pub fn pitches(original: Melody, pairs: Pairs, emphasis: Size) -> List<Pitches> {
+  require are_in_order(pairs.partners, original.notes.size)
+  require emphasis < pairs.partners.size and pairs.partners[emphasis] == original.emphasis
 
-  var fitted = partners.map(partner => borrowed(original.notes, partner))
-  keep_dropped_turns(edit fitted, original, partners, emphasis)
-  spread_last_move(edit fitted, original, partners)
+  var fitted = pairs.partners.map(partner => borrowed(original.notes, partner))
+  keep_dropped_ending(edit fitted, original.notes, pairs.partners)
+  spread_last_move(edit fitted, original, pairs.partners)
+  keep_dropped_turns(edit fitted, original, pairs, emphasis)
   fill_gaps(edit fitted, original, emphasis)
   fitted.map(each => Pitches.of(each) else panic("every gap has been filled"))
 }
@@ -29,41 +31,62 @@ fn borrowed(notes: [Note], partner: Int?) -> List<Int> {
   if partner is some(at) { notes[at].pitches } else { [] }
 }
 
-// After the emphasis, a shorter line still makes every turn that the original does, and finishes on
-// the same pitch. It does so by sliding on the syllable before the notes that it has no room for.
-fn keep_dropped_turns(
-  edit fitted: [List<Int>],
-  original: Melody,
-  partners: [Int?],
-  emphasis: Size,
-) {
+// A shorter ending slides through the turns that it has no room for, and finishes on the same
+// pitch.
+fn keep_dropped_ending(edit fitted: [List<Int>], notes: [Note], partners: [Int?]) {
+  last = last_paired(partners)
+  partner = partners[last] else panic("it's paired")
+  path = path_between(notes, partner, notes.size)
+  fitted[last].append(turns_in(path))
+  if path.size > 1 { fitted[last].push(path[path.size - 1]) }
+}
+
+// After the emphasis, a shorter line still makes every turn that the original does. It slides on
+// the syllable before the notes that it has no room for, unless they belong to the word after them.
+fn keep_dropped_turns(edit fitted: [List<Int>], original: Melody, pairs: Pairs, emphasis: Size) {
   notes = original.notes
-  var next = notes.size
-  for at in reverse emphasis..partners.size {
-    partner = partners[at] else continue
-    var path: List<Int> = [notes[partner].last_pitch()]
-    path.append(melody.contour(notes[partner + 1..next]))
-    if next < notes.size { path.push(notes[next].first_pitch()) }
-    path.dedup()
-
-    for step in 1..path.size {
-      is_kept = if step + 1 == path.size {
-        next == notes.size
-      } else {
-        (path[step] > path[step - 1]) != (path[step + 1] > path[step])
-      }
-
-      if is_kept { fitted[at].push(path[step]) }
+  var previous = emphasis, from = original.emphasis
+  for at in emphasis + 1..fitted.size {
+    to = pairs.partners[at] else continue
+    if to > from + 1 {
+      dropped = pairs.homes[from + 1..to]
+      border = to - dropped.count(home => home is some(word) and word.start > previous)
+      turns = turns_in(path_between(notes, from, to))
+      before_border = turns_in(path_between(notes, from, border)).size
+      fitted[previous].extend(turns[..before_border])
+      for turn in reverse turns[before_border..] { fitted[at].insert(0, turn) }
     }
 
-    next = partner
+    previous = at
+    from = to
   }
+}
+
+// The pitches from the end of one note to the start of a later one, or to the end of the line.
+fn path_between(notes: [Note], from: Int, to: Int) -> List<Int> {
+  var path: List<Int> = [notes[from].last_pitch()]
+  path.append(melody.contour(notes[from + 1..to]))
+  if to < notes.size { path.push(notes[to].first_pitch()) }
+  path.dedup()
+  path
+}
+
+fn turns_in(path: [Int]) -> List<Int> {
+  var turns = List<Int>()
+  for step in 1..path.size - 1 {
+    if (path[step] > path[step - 1]) != (path[step + 1] > path[step]) { turns.push(path[step]) }
+  }
+
+  turns
+}
+
+fn last_paired(partners: [Int?]) -> Int {
+  partners.find_last_where(partner => partner is not none) else panic("the emphasis has a partner")
 }
 
 // If the new line runs on past the last borrowed note, that note's move is spread out to the end.
 fn spread_last_move(edit fitted: [List<Int>], original: Melody, partners: [Int?]) {
-  last = partners.find_last_where(partner => partner is not none)
-    else panic("the emphasis has a partner")
+  last = last_paired(partners)
   if last == partners.size - 1 { return }
 
   // Half of a final step stays where it was, so that the syllable still stands out.

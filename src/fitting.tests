@@ -10,7 +10,8 @@ fn fit(tune: Str, partners: Str) -> Text {
 
   paired = partners.words().map(word => word.to_int())
   emphasis = paired.find(1) else panic("the emphasis has no partner")
-  pitches(Melody { notes, emphasis: 1 }, paired, emphasis)
+  pairs = Pairs { partners: paired, homes: List.filled(notes.size, none) }
+  pitches(Melody { notes, emphasis: 1 }, pairs, emphasis)
     .map(each => each.map(pitch => "{pitch}").join(""))
     .join(" ")
 }

@@ -4,7 +4,7 @@ import ./glyphs
 import ./melody { Melody, Note }
 import ./script { Syllable }
 
-data Span { start: Int, end: Int }
+pub data Span { start: Int, end: Int }
 
 fn Span.size(self) -> Int { @end - @start }
 
@@ -31,11 +31,21 @@ fn half_of(line: [Syllable], emphasis: Size, side: Side) -> Half {
   }
 }
 
-type Pairing { notes: [Note], line: [Syllable], partners: List<Int?> }
+pub data Pairs {
+  partners: List<Int?>,  // The index of each syllable's note, if it has one.
+  homes: List<Span?>,    // Where words pair up in order, the syllables that each note may go to.
+}
 
-// Returns the index of each syllable's note, if it has one.
-pub fn partners(original: Melody, line: [Syllable], emphasis: Size) -> List<Int?> {
-  var pairing = Pairing { notes: original.notes, line, partners: List.filled(line.size, none) }
+type Pairing { notes: [Note], line: [Syllable], partners: List<Int?>, homes: List<Span?> }
+
+pub fn pair(original: Melody, line: [Syllable], emphasis: Size) -> Pairs {
+  var pairing = Pairing {
+    notes: original.notes,
+    line,
+    partners: List.filled(line.size, none),
+    homes: List.filled(original.notes.size, none),
+  }
+
   pairing.partners[emphasis] = original.emphasis
   old_line = original.syllables()
   for side in Side.all {
@@ -43,7 +53,7 @@ pub fn partners(original: Melody, line: [Syllable], emphasis: Size) -> List<Int?
     pairing.pair_side(said, half_of(line, emphasis, side), side)
   }
 
-  pairing.partners
+  Pairs { partners: pairing.partners, homes: pairing.homes }
 }
 
 fn Pairing.pair_side(edit self, said: Half, like: Half, side: Side) {
@@ -53,7 +63,19 @@ fn Pairing.pair_side(edit self, said: Half, like: Half, side: Side) {
   }
 
   @pair_syllables(said.main_word, like.main_word, side)
-  for at, word in like.words { @pair_word(said.words[at], word, side) }
+  for at, word in like.words {
+    @pair_word(said.words[at], word, side)
+    @set_home(said.words[at], word)
+  }
+
+  // What's left over from the end of the emphasized word mustn't reach the next word either.
+  if side is :after_emphasis {
+    @set_home(said.main_word, Span { ..like.main_word, start: like.main_word.start - 1 })
+  }
+}
+
+fn Pairing.set_home(edit self, notes: Span, home: Span) {
+  for note in notes.start..notes.end { @homes[note] = home }
 }
 
 // Whether pairing in order would put the highest accent on a word with no stress, though another

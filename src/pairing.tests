@@ -9,7 +9,7 @@ fn paired(said: Str, pitches: Str, like: Str) -> Text {
   })
 
   line = script.parse(like)
-  partners(Melody { notes, emphasis: main_of(old_line) }, line, main_of(line))
+  pair(Melody { notes, emphasis: main_of(old_line) }, line, main_of(line)).partners
     .map(partner => if partner is some(at) { old_line[at].text } else { "_" })
     .join(" ")
 }
@@ -75,6 +75,6 @@ test "each side pairs up by itself" {
 }
 
 test "pairs never cross" (sample: SampleMelody, new_line: SampleLine) {
-  found = partners(sample.build(), new_line.build(), new_line.before.size).filter_map(at => at)
+  found = pair(sample.build(), new_line.build(), new_line.before.size).partners.filter_map(at => at)
   for at in 1..found.size { expect found[at - 1] < found[at] }
 }
