@@ -174,11 +174,13 @@ test "a longer name before the emphasis doesn't shift the other words" with scen
     |                  ~.
     like: The *don-key says hee-*haw.
     like: The *roost-er says cock-a-doo-dle-*doo.
+    like: The *big *don-key says hee-*haw.
     """
   stdout = """
     [2]The [4]cow [2]says [3]*moo[1]. ↘
     [2]The [4]don-key [2]says hee-[3]*haw[1]. ↘
     [2]The [4]roost-er [2]says cock-a-doo-dle-[3]*doo[1]. ↘
+    [2]The [4]big don-key [2]says hee-[3]*haw[1]. ↘
 
     """
   expect_printed("--notation", input, stdout)

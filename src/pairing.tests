@@ -74,6 +74,21 @@ test "each side pairs up by itself" {
   expect paired("so **count one two", "1423", "and now **say *six *ten") == "so _ count one two"
 }
 
+test "shared words beside the emphasized word keep their notes, however long it is" {
+  expect paired("a don-key says hee-**haw", "244113", "*cow says **moo") == "don says haw"
+  expect paired("a cow says **moo", "2413", "*cow says hee-**haw") == "cow says _ moo"
+  expect paired("**cat is here", "412", "**ti-ger is not *home") == "cat _ is _ here"
+  expect paired("**ti-ger is here", "4312", "**cat is not *home") == "ti is _ here"
+}
+
+test "a shared word is the same word however it's hyphenated" {
+  expect paired("a little **cat", "213", "*lit-tle gi-**raffe") == "little _ _ cat"
+}
+
+test "a word that's shared both ways goes with the emphasized word" {
+  expect paired("The cat and the **dog", "34215", "The **cow") == "the dog"
+}
+
 test "pairs never cross" (sample: SampleMelody, new_line: SampleLine) {
   found = pair(sample.build(), new_line.build(), new_line.before.size).partners.filter_map(at => at)
   for at in 1..found.size { expect found[at - 1] < found[at] }
