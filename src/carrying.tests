@@ -197,3 +197,44 @@ test "a word's slides, stretches and pauses all come from its own partner" (line
     if word.partner is [only] { expect word.stressed().pitches == only.pitches }
   }
 }
+
+// The words on one side of the emphasized word: those that both lines have next to it, and others.
+data SharedSide { shared: List<SampleWord>, said: List<SampleWord>, like: List<SampleNewWord> }
+
+fn built(words: [SampleWord]) -> List<List<Note>> { words.map(word => word.build(false)) }
+
+fn repeated(words: [SampleWord]) -> List<List<Syllable>> {
+  built(words).map(word => word.map(note => Syllable { ..note.syllable, stress: :plain }))
+}
+
+test "words that both lines share next to the emphasized word keep their pitch and length" (
+  before: SharedSide,
+  main: (SampleWord, SampleNewWord),
+  after: SharedSide,
+  stress_at: u8,
+) {
+  var said = built(before.said + before.shared)
+  main_word = main.0.build(false)
+  emphasis = said.sum(word => word.size) + Int(stress_at) % main_word.size
+  said.push(main_word)
+  said.append(built(after.shared + after.said))
+
+  var like = before.like.map(word => word.build(:stressed)) + repeated(before.shared)
+  main_at = like.size
+  like.push(main.1.build(:main))
+  like.append(repeated(after.shared) + after.like.map(word => word.build(:stressed)))
+
+  words = carried_words(said, emphasis, like, :stressed)
+  kept = words[before.like.size..main_at] + words[main_at + 1..main_at + 1 + after.shared.size]
+  drawn = built(before.shared + after.shared).flat_map(word => copy word)
+  for at, note in kept.flat_map(word => copy word) {
+    expect note.stretch == drawn[at].stretch
+
+    // The last of them may go on to slide through the notes that a shorter line has no room for.
+    if at + 1 == drawn.size and not after.shared.is_empty() {
+      expect note.pitches.first_items(drawn[at].pitches.size) == drawn[at].pitches
+    } else {
+      expect note.pitches == drawn[at].pitches
+    }
+  }
+}
