@@ -59,9 +59,10 @@
   stretches and any pause inside the partner. After the emphasis, it slides through their turns.
 - Words don't pair up in order if that would put the side's highest accent (the first, among equals)
   on a word with no `*`, while another word on that side has one.
-- Where words don't pair up, syllables that both lines share, at either end or beside the emphasis,
-  keep their pitch and length, unless the ending needs a change. The highest remaining accent moves
-  to the first remaining stressed syllable.
+- Where words don't pair up, those that both lines share next to the emphasized word keep their pitch
+  and length, however long that word is. Then so do syllables that are shared at either end of what's
+  left. The highest remaining accent moves to the first remaining stressed syllable. After the
+  emphasis, a shared word may still slide through the turns of notes that are dropped after it.
 - Extra syllables stay level before the emphasis, and move evenly after it. A final move is spread
   over a longer ending, and becomes a slide on a shorter one.
 - A carried melody stays within the original's rows, and keeps their numbers.

@@ -31,6 +31,19 @@ fn half_of(line: [Syllable], emphasis: Size, side: Side) -> Half {
   }
 }
 
+// Counts from the emphasized word outward.
+fn Half.nearest_word(self, count: Int, side: Side) -> Span {
+  @words[if side is :before_emphasis { @words.size - 1 - count } else { count }]
+}
+
+// The part of this side that's farther from the emphasis than `word` is.
+fn Half.beyond(self, word: Span, side: Side) -> Span {
+  match side {
+    :before_emphasis => Span { ..@all, end: word.start }
+    :after_emphasis => Span { ..@all, start: word.end }
+  }
+}
+
 pub data Pairs {
   partners: List<Int?>,  // The index of each syllable's note, if it has one.
   homes: List<Span?>,    // Where words pair up in order, the syllables that each note may go to.
@@ -57,11 +70,14 @@ pub fn pair(original: Melody, line: [Syllable], emphasis: Size) -> Pairs {
 }
 
 fn Pairing.pair_side(edit self, said: Half, like: Half, side: Side) {
-  if said.words.size != like.words.size or @misplaces_accent(said.words, like.words) {
-    @pair_syllables(said.all, like.all, side)
-    return
+  if said.words.size == like.words.size and not @misplaces_accent(said.words, like.words) {
+    @pair_in_order(said, like, side)
+  } else {
+    @pair_unevenly(said, like, side)
   }
+}
 
+fn Pairing.pair_in_order(edit self, said: Half, like: Half, side: Side) {
   @pair_syllables(said.main_word, like.main_word, side)
   for at, word in like.words {
     @pair_word(said.words[at], word, side)
@@ -76,6 +92,25 @@ fn Pairing.pair_side(edit self, said: Half, like: Half, side: Side) {
 
 fn Pairing.set_home(edit self, notes: Span, home: Span) {
   for note in notes.start..notes.end { @homes[note] = home }
+}
+
+// Words that both lines share next to the emphasized word keep their notes, and the rest of the
+// side is paired by syllables.
+fn Pairing.pair_unevenly(edit self, said: Half, like: Half, side: Side) {
+  var notes = said.all, syllables = like.all
+  for count in 0..min(said.words.size, like.words.size) {
+    old_word = said.nearest_word(count, side)
+    word = like.nearest_word(count, side)
+    if not @is_same_word(old_word, word) { break }
+
+    // A shared word cuts the emphasized word off from the rest of the side.
+    if count == 0 { @pair_syllables(said.main_word, like.main_word, side) }
+    @pair_word(old_word, word, side)
+    notes = said.beyond(old_word, side)
+    syllables = like.beyond(word, side)
+  }
+
+  @pair_syllables(notes, syllables, side)
 }
 
 // Whether pairing in order would put the highest accent on a word with no stress, though another
@@ -141,6 +176,11 @@ fn Pairing.pair_syllables(edit self, all_notes: Span, all_syllables: Span, side:
 
 fn Pairing.is_same(self, note: Int, syllable: Int) -> Bool {
   glyphs.key(@notes[note].syllable.text) == glyphs.key(@line[syllable].text)
+}
+
+fn Pairing.is_same_word(self, notes: Span, word: Span) -> Bool {
+  said = @notes[notes.start..notes.end].map(note => note.syllable)
+  script.word_key(said) == script.word_key(@line[word.start..word.end])
 }
 
 fn Pairing.has_same_syllables(self, notes: Span, word: Span) -> Bool {
