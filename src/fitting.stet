@@ -54,7 +54,7 @@ fn keep_dropped_turns(edit fitted: [List<Int>], original: Melody, pairs: Pairs, 
       turns = turns_in(path_between(notes, from, to))
       before_border = turns_in(path_between(notes, from, border)).size
       fitted[previous].extend(turns[..before_border])
-      for turn in reverse turns[before_border..] { fitted[at].insert(0, turn) }
+      fitted[at].replace_range(0, 0, turns[before_border..])
     }
 
     previous = at

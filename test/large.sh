@@ -21,9 +21,11 @@ BEGIN {
   printf "\n| ";  repeat("  cat ", 50000)
   printf "\n| ";  repeat("a     ", 50000)
   printf "\nlike: "; repeat("an *el-e-phant ", 60000)
+  printf "\nlike: "; repeat("one *ti-ger ", 50000)
   printf "\nlike: *No\n"
 }' > long
 "$PROGRAM" long > out
-expect_count 'End on a rise' 3
+expect_count 'End on a rise' 4
 "$PROGRAM" --notation long > out
 expect_count phant 60000
+expect_count 'one \[2\]\**ti-' 50000
