@@ -48,11 +48,13 @@ come any `like:` lines that should have the same melody. A line that starts with
 |-|-|
 | Pitch | Each syllable on its row. Hyphens are only needed between syllables that would touch on one row. |
 | A stretch | A letter three or more times, as in `caaat`, or a `~` for each extra beat, as in `cat~~` |
-| A slide within a syllable | A `~` after it on another row. Repeating its last letter there works too. |
+| A slide within a syllable | A `~` after it on another row. Repeating its last letter there works too, if that makes three or more of it in a row. |
 | A pause | `...`, or three columns that are empty on every row. Six make a long pause. |
 | The main emphasis | `*` before the syllable, or CAPITALS. Otherwise it's judged from pitch and length. |
 
-The picture has to spell the `say:` line, apart from capitals and punctuation.
+The picture has to spell the `say:` line, apart from capitals and punctuation. So `No` with `oo` or
+`~` on the row below is a slide, but with a single `o` it spells "Noo", and is refused. Digits only
+slide with a `~`.
 
 In a `like:` line, put hyphens between syllables, and `*` before each stressed one. One of those
 gets the main emphasis. To choose it yourself, mark it with `**`, as in `Is that a **big *dog?`

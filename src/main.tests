@@ -219,6 +219,19 @@ test "the highest accent moves off a word that isn't stressed" with scenarios {
   expect_printed("--notation", input, stdout)
 }
 
+test "a slide takes a tilde, or three of a letter in a row" with scenarios {
+  stderr = "risefall: line 3: the picture has \"o!\" where the script has \"No\" "
+    + "(to stretch a letter, type it three times or add a ~)\n"
+  with_tool(() => {
+    expect run_command("--notation", input: "say: No!\n| No\n|   o!\n")
+      == CommandResult { exit_code: 1, stderr }
+    expect run_command("--notation", input: "say: No!\n| No\n|   oo!\n").stdout == "[2]*No~[1]! ↘\n"
+    expect run_command("--notation", input: "say: No!\n| No\n|   ~!\n").stdout == "[2]*No[1]! ↘\n"
+    expect run_command("--notation", input: "say: Moo!\n| Moo\n|    o!\n").stdout
+      == "[2]*Moo[1]! ↘\n"
+  })
+}
+
 test "a new line has to say where its stress is" with scenarios {
   input = "say: a cat\n| a cat\nlike: a dog\nlike: **a **dog\nlike: a dog*"
   stderr = """
