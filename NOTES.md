@@ -1,16 +1,18 @@
 # Notes
 
 ## Open questions
-- SPEC.md gives no file format or notation. The ones in README.md are our own.
-- What is a "final rise or fall"? We take the direction of the line's last change of pitch, even if
-  level syllables follow it.
-- Does "match the script" cover capitals and punctuation? We say no, and compare the words' letters.
+- Should a paired word's extra syllables take its partner's pitch too? We say that they're extra
+  syllables like any others. So before the emphasis, the "e" of `e-*lev-en` stays level with the word
+  before it.
+- Should a word before the emphasis slide through a longer partner's other notes? We say no. It takes
+  the notes that it has room for, with the accent among them.
 
 ## Rules that must always hold
 1. My syllables are read from left to right, whatever rows I typed them on.
 2. A picture that says something other than the script is refused.
 3. A carried melody has its main emphasis on a syllable that I marked as stressed.
-4. A carried melody ends as the original does: rising, falling or level.
+4. A carried melody ends as the original does: rising, falling or level. That is the direction of its
+   last change of pitch, even if level syllables follow.
 5. Every syllable of a new line appears exactly once, in order.
 6. A printed picture shows the same melody as the notation beside it.
 7. If both lines have the same number of words, all of one syllable, with every new word stressed and

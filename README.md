@@ -59,6 +59,13 @@ slide with a `~`.
 In a `like:` line, put hyphens between syllables, and `*` before each stressed one. One of those
 gets the main emphasis. To choose it yourself, mark it with `**`, as in `Is that a **big *dog?`
 
+If both lines have the same number of words on one side of the emphasized word, each of those words
+takes the melody of the word in its place. So a count that climbs carries onto `*Two, *four, *six!`
+The exception is when that side's highest accent would land on a word with no `*`, while another has
+one. Then the accent moves to a stressed syllable. Where words don't pair up, those that both lines
+share next to the emphasized word keep their pitch and length. Keeping the final rise or fall comes
+before all of this.
+
 If the sheet has mistakes, they're reported with their line numbers, nothing is printed, and the exit
 code is 1. It's 2 for a wrong option or an unreadable file, and 3 if the output couldn't be written.
 
@@ -88,5 +95,7 @@ These are proved for every input:
 Splitting text into letters, syllables and pieces, and measuring their columns, is only tested. So
 are finding a picture's pitches, pauses and emphasis, the rest of a carried melody's shape, and all
 of the printing. Tests on generated lines check that a printed picture reads back as the same
-notation, and that a melody is unchanged when it's carried onto its own line. That the program never
-crashes is tested, and not proved.
+notation, and that a melody is unchanged when it's carried onto its own line, or onto as many stressed
+words of one syllable. They also check that paired words take their notes, slides, stretches and
+pauses from their own partners, and that shared words next to the emphasized word keep their pitch
+and length. That the program never crashes is tested, and not proved.
