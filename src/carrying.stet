@@ -16,6 +16,18 @@ pub fn carry(original: Melody, line: [Syllable]) -> Melody {
   claim if succeeds { line[result.emphasis].stress is not :plain }
   claim if succeeds { melody.ends(result.notes) == melody.ends(original.notes) }
 
+  // A syllable that's marked with `**` is the one that's emphasized.
+  claim if succeeds {
+    every at, syllable in line {
+      if syllable.stress is :main { result.emphasis == at }
+    }
+  }
+
+  // It's held for as long as the original's emphasis is.
+  claim if succeeds {
+    result.notes[result.emphasis].stretch == original.notes[original.emphasis].stretch
+  }
+
   claim succeeds == focus.is_marked_well(line)
 
   emphasis = focus.choose(original, line)
@@ -60,7 +72,7 @@ fn carried_pauses(notes: [Note], line: [Syllable], pairs: Pairs) -> List<Pause> 
 fn with_ending(notes: [Note], emphasis: Size, original: [Int]) -> List<Note> {
   require emphasis < notes.size, original.size > 0
   claim result.size == notes.size
-  claim every at in 0..notes.size { result[at].syllable == notes[at].syllable }
+  claim every at, note in notes { result[at] == Note { ..note, pitches: result[at].pitches } }
   claim melody.ends(result) == melody.last_change(original)
 
   (from, to) = melody.last_move(original)

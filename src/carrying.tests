@@ -85,6 +85,10 @@ test "a carried melody keeps the rules" (sample: SampleMelody, new_line: SampleL
   }
 }
 
+test "** takes the emphasis from a likelier word, and the stretch goes with it" {
+  expect like_cat_question("Is that a **big *cat?") == "[1]Is that a [3]*big~~ [4]cat? ↗"
+}
+
 test "a melody that's carried onto its own line is unchanged" (sample: SampleMelody) {
   original = sample.build()
   var line = original.syllables().map(syllable => Syllable { ..syllable, stress: :stressed })

@@ -16,8 +16,10 @@ pub spec fn is_marked_well(line: [Syllable]) -> Bool {
 // original's. Ties go to the later syllable, where English tends to put the stronger stress.
 pub fn choose(original: Melody, line: [Syllable]) -> Size {
   claim if succeeds { result < line.size and line[result].stress is not :plain }
-  claim if succeeds and line.any(syllable => syllable.stress is :main) {
-    line[result].stress is :main
+  claim if succeeds {
+    every at, syllable in line {
+      if syllable.stress is :main { result == at }
+    }
   }
 
   claim succeeds == is_marked_well(line)
