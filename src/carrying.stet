@@ -28,6 +28,17 @@ pub fn carry(original: Melody, line: [Syllable]) -> Melody {
     result.notes[result.emphasis].stretch == original.notes[original.emphasis].stretch
   }
 
+  // Word for word, and with the emphasis in the same place, it's exactly the melody that was drawn.
+  claim if succeeds
+      and pairing.is_word_for_word(original.notes, line)
+      and result.emphasis == original.emphasis {
+    every at, drawn in original.notes {
+      result.notes[at].pitches == drawn.pitches
+        and result.notes[at].stretch == drawn.stretch
+        and result.notes[at].pause == kept_pause(original.notes, line, at)
+    }
+  }
+
   claim succeeds == focus.is_marked_well(line)
 
   emphasis = focus.choose(original, line)
@@ -44,16 +55,50 @@ pub fn carry(original: Melody, line: [Syllable]) -> Melody {
   Melody { notes: with_ending(notes, emphasis, melody.contour(original.notes)), emphasis }
 }
 
+// The pause that was drawn, unless it would open the line, or else the new line's own ellipsis.
+spec fn kept_pause(drawn: [Note], line: [Syllable], at: Int) -> Pause {
+  require 0 <= at < drawn.size, at < line.size
+
+  if at > 0 and drawn[at].pause is not :no_pause { return drawn[at].pause }
+  own_pause(line[at])
+}
+
+spec fn own_pause(syllable: Syllable) -> Pause {
+  if syllable.follows_ellipsis { :short } else { :no_pause }
+}
+
 // A pause goes before the next syllable that has a partner. If it was between words, it stays so.
 // Where words pair up in order, one that was inside a word stays inside it, or is dropped.
 fn carried_pauses(notes: [Note], line: [Syllable], pairs: Pairs) -> List<Pause> {
+  claim result.size == line.size
+  claim if pairing.is_word_for_word(notes, line)
+      and pairing.are_in_place(pairs.partners, notes.size) {
+    every at, pause in result { pause == kept_pause(notes, line, at) }
+  }
+
   var pauses: List<Pause> =
     line.map(syllable => if syllable.follows_ellipsis { :short } else { :no_pause })
   var word_start = 0, next_note = 0
+  spec is_exact =
+    pairing.is_word_for_word(notes, line) and pairing.are_in_place(pairs.partners, notes.size)
   for at, syllable in line {
+    invariant if is_exact {
+      next_note == at and every done in 0..at { pauses[done] == kept_pause(notes, line, done) }
+    }
+
+    invariant if is_exact {
+      every later in at..line.size { pauses[later] == own_pause(line[later]) }
+    }
+
     if syllable.starts_word { word_start = at }
     partner = pairs.partners[at] else continue
+    spec before = pauses
     for from in next_note..partner + 1 {
+      invariant if is_exact {
+        pauses
+          == if from == at { before } else { before.with_item_at(at, kept_pause(notes, line, at)) }
+      }
+
       note = notes[from]
       is_outside = pairs.homes[from] is some(word) and not (word.start < at < word.end)
       if is_outside and not note.syllable.starts_word { continue }
@@ -74,6 +119,7 @@ fn with_ending(notes: [Note], emphasis: Size, original: [Int]) -> List<Note> {
   claim result.size == notes.size
   claim every at, note in notes { result[at] == Note { ..note, pitches: result[at].pitches } }
   claim melody.ends(result) == melody.last_change(original)
+  claim if melody.ends(notes) == melody.last_change(original) { result == notes }
 
   (from, to) = melody.last_move(original)
   if melody.ending(melody.contour(notes)) == melody.direction(from, to) { return copy notes }

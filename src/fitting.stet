@@ -5,6 +5,10 @@ import ./pairing { Pairs }
 pub fn pitches(original: Melody, pairs: Pairs, emphasis: Size) -> List<Pitches> {
   require are_in_order(pairs.partners, original.notes.size)
   require emphasis < pairs.partners.size and pairs.partners[emphasis] == original.emphasis
+  claim result.size == pairs.partners.size
+  claim if pairing.are_in_place(pairs.partners, original.notes.size) {
+    every at, note in original.notes { result[at] == note.pitches }
+  }
 
   var fitted = pairs.partners.map(partner => borrowed(original.notes, partner))
   keep_dropped_ending(edit fitted, original.notes, pairs.partners)
@@ -34,6 +38,8 @@ fn borrowed(notes: [Note], partner: Int?) -> List<Int> {
 // A shorter ending slides through the turns that it has no room for, and finishes on the same
 // pitch.
 fn keep_dropped_ending(edit fitted: [List<Int>], notes: [Note], partners: [Int?]) {
+  claim if pairing.are_in_place(partners, notes.size) { fitted == old fitted }
+
   last = last_paired(partners)
   partner = partners[last] else panic("it's paired")
   path = path_between(notes, partner, notes.size)
@@ -44,9 +50,19 @@ fn keep_dropped_ending(edit fitted: [List<Int>], notes: [Note], partners: [Int?]
 // After the emphasis, a shorter line still makes every turn that the original does. It slides on
 // the syllable before the notes that it has no room for, unless they belong to the word after them.
 fn keep_dropped_turns(edit fitted: [List<Int>], original: Melody, pairs: Pairs, emphasis: Size) {
+  claim if pairing.are_in_place(pairs.partners, original.notes.size)
+      and emphasis == original.emphasis {
+    fitted == old fitted
+  }
+
   notes = original.notes
   var previous = emphasis, from = original.emphasis
   for at in emphasis + 1..fitted.size {
+    invariant if pairing.are_in_place(pairs.partners, notes.size)
+        and emphasis == original.emphasis {
+      from == at - 1 and fitted == old fitted
+    }
+
     to = pairs.partners[at] else continue
     if to > from + 1 {
       dropped = pairs.homes[from + 1..to]
@@ -86,6 +102,8 @@ fn last_paired(partners: [Int?]) -> Int {
 
 // If the new line runs on past the last borrowed note, that note's move is spread out to the end.
 fn spread_last_move(edit fitted: [List<Int>], original: Melody, partners: [Int?]) {
+  claim if pairing.are_in_place(partners, original.notes.size) { fitted == old fitted }
+
   last = last_paired(partners)
   if last == partners.size - 1 { return }
 
@@ -105,9 +123,16 @@ fn spread_last_move(edit fitted: [List<Int>], original: Melody, partners: [Int?]
 // Before the emphasis a gap stays level, which keeps the step onto the emphasis. After it, a gap
 // moves evenly toward the next pitch.
 fn fill_gaps(edit fitted: [List<Int>], original: Melody, emphasis: Size) {
+  claim fitted.size == old fitted.size
+  claim every at, borrowed in old fitted {
+    if borrowed.size > 0 { fitted[at] == borrowed }
+  }
+
   var from = melody.contour(original.notes).min() else panic("a melody has a pitch")
   var start = 0
   for end in 0..=fitted.size {
+    invariant every at in start..end { (old fitted)[at].size == 0 }
+
     if end < fitted.size and fitted[end].is_empty() { continue }
     to = if emphasis < end < fitted.size { fitted[end][0] } else { from }
     for at in start..end {

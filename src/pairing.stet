@@ -14,9 +14,26 @@ type Side = before_emphasis | after_emphasis
 // that's on this side, and `words` are the others.
 data Half { all: Span, main_word: Span, words: List<Span> }
 
+// Whether each syllable on this side of the emphasis is a word by itself.
+spec fn Half.is_by_syllable(self) -> Bool {
+  @main_word.start == @main_word.end
+    and @words.size == @all.end - @all.start
+    and every at, word in @words { word.start == @all.start + at and word.end == word.start + 1 }
+}
+
 fn half_of(line: [Syllable], emphasis: Size, side: Side) -> Half {
+  claim if emphasis < line.size and every syllable in line { syllable.starts_word } {
+    result.is_by_syllable()
+  }
+
   words = script.word_ranges(line).map(((start, end)) => Span { start, end })
   main = words.count(word => word.end <= emphasis)
+  prove if emphasis < line.size and every syllable in line { syllable.starts_word } {
+    every n in 0..words.size + 1 {
+      words[..n].count(word => word.end <= emphasis) == min(n, emphasis)
+    }
+  }
+
   match side {
     :before_emphasis => Half {
       all: Span { start: 0, end: emphasis },
@@ -51,7 +68,23 @@ pub data Pairs {
 
 type Pairing { notes: [Note], line: [Syllable], partners: List<Int?>, homes: List<Span?> }
 
+// Both lines have the same number of words, all of one syllable, and every new word is stressed.
+pub spec fn is_word_for_word(notes: [Note], line: [Syllable]) -> Bool {
+  notes.size == line.size
+    and every note in notes { note.syllable.starts_word }
+    and every syllable in line { syllable.starts_word and syllable.stress is not :plain }
+}
+
+// Each syllable's partner is the note in its own place.
+pub spec fn are_in_place(partners: [Int?], note_count: Int) -> Bool {
+  partners.size == note_count and every at, partner in partners { partner == at }
+}
+
 pub fn pair(original: Melody, line: [Syllable], emphasis: Size) -> Pairs {
+  claim if is_word_for_word(original.notes, line) and emphasis == original.emphasis {
+    are_in_place(result.partners, original.notes.size)
+  }
+
   var pairing = Pairing {
     notes: original.notes,
     line,
@@ -61,7 +94,13 @@ pub fn pair(original: Melody, line: [Syllable], emphasis: Size) -> Pairs {
 
   pairing.partners[emphasis] = original.emphasis
   old_line = original.syllables()
-  for side in Side.all {
+  for done, side in Side.all {
+    invariant if is_word_for_word(original.notes, line) and emphasis == original.emphasis {
+      every at, partner in pairing.partners {
+        if at == emphasis or (at < emphasis and done > 0) or done > 1 { partner == at }
+      }
+    }
+
     said = half_of(old_line, original.emphasis, side)
     pairing.pair_side(said, half_of(line, emphasis, side), side)
   }
@@ -70,6 +109,11 @@ pub fn pair(original: Melody, line: [Syllable], emphasis: Size) -> Pairs {
 }
 
 fn Pairing.pair_side(edit self, said: Half, like: Half, side: Side) {
+  claim @notes == old @notes and @line == old @line and @partners.size == old @partners.size
+  claim if is_word_for_word(@notes, @line) and are_alike(said, like) {
+    @has_put_in_place(like.all, old @partners)
+  }
+
   if said.words.size == like.words.size and not @misplaces_accent(said.words, like.words) {
     @pair_in_order(said, like, side)
   } else {
@@ -77,9 +121,26 @@ fn Pairing.pair_side(edit self, said: Half, like: Half, side: Side) {
   }
 }
 
+spec fn are_alike(said: Half, like: Half) -> Bool {
+  said.is_by_syllable() and like.is_by_syllable() and said.all == like.all
+}
+
+// Each syllable of `span` has the note in its own place, and the others are paired as `before`.
+spec fn Pairing.has_put_in_place(self, span: Span, before: [Int?]) -> Bool {
+  @partners.size == before.size and every at, partner in @partners {
+    if span.start <= at < span.end { partner == at } else { partner == before[at] }
+  }
+}
+
 fn Pairing.pair_in_order(edit self, said: Half, like: Half, side: Side) {
+  claim if are_alike(said, like) { @has_put_in_place(like.all, old @partners) }
+
   @pair_syllables(said.main_word, like.main_word, side)
   for at, word in like.words {
+    invariant if are_alike(said, like) {
+      @has_put_in_place(Span { ..like.all, end: like.all.start + at }, old @partners)
+    }
+
     @pair_word(said.words[at], word, side)
     @set_home(said.words[at], word)
   }
@@ -117,6 +178,10 @@ fn Pairing.pair_unevenly(edit self, said: Half, like: Half, side: Side) {
 // word has one.
 fn Pairing.misplaces_accent(self, said: [Span], like: [Span]) -> Bool {
   require said.size == like.size
+  claim if every word in like { word.start < word.end }
+      and every syllable in @line { syllable.stress is not :plain } {
+    not result
+  }
 
   if like.all(word => @first_stress_in(word) is none) { return false }
   accent = @accent_in(Span { start: said[0].start, end: said[said.size - 1].end }) else return false
@@ -125,6 +190,8 @@ fn Pairing.misplaces_accent(self, said: [Span], like: [Span]) -> Bool {
 
 // Fits one word's notes inside another word. A word that's repeated keeps them as they were drawn.
 fn Pairing.pair_word(edit self, notes: Span, word: Span, side: Side) {
+  claim if notes == word and word.end == word.start + 1 { @has_put_in_place(word, old @partners) }
+
   if @has_same_syllables(notes, word) {
     @pair_from_start(notes, word)
     return
@@ -150,6 +217,8 @@ fn Pairing.pair_word(edit self, notes: Span, word: Span, side: Side) {
 // Syllables that both lines share at either end keep their notes. Between those, the melody's
 // highest accent goes to the first stressed syllable, and the rest pair up from the outside in.
 fn Pairing.pair_syllables(edit self, all_notes: Span, all_syllables: Span, side: Side) {
+  claim if all_syllables.start == all_syllables.end { @partners == old @partners }
+
   var notes = all_notes, syllables = all_syllables
   while notes.size() > 0 and syllables.size() > 0 and @is_same(notes.start, syllables.start) {
     @partners[syllables.start] = notes.start
@@ -194,6 +263,8 @@ fn Pairing.has_same_syllables(self, notes: Span, word: Span) -> Bool {
 
 // An accent is a note that the voice steps up to, or a peak that opens the line.
 fn Pairing.accent_in(self, span: Span) -> Int? {
+  claim if result is some(at) { span.start <= at < span.end }
+
   List
     .filled_by(span.size(), offset => span.start + offset)
     .filter(at => melody.step_to(@notes, at) > 0 or melody.is_peak(@notes, at))
@@ -211,12 +282,32 @@ fn Pairing.pair_around(edit self, accent: Int, notes: Span, stressed: Int, sylla
 }
 
 fn Pairing.pair_from_start(edit self, notes: Span, syllables: Span) {
+  claim @partners.size == old @partners.size
+  claim every at, partner in @partners {
+    offset = at - syllables.start
+    if 0 <= offset and at < syllables.end and notes.start + offset < notes.end {
+      partner == notes.start + offset
+    } else {
+      partner == (old @partners)[at]
+    }
+  }
+
   for offset in 0..min(notes.size(), syllables.size()) {
     @partners[syllables.start + offset] = notes.start + offset
   }
 }
 
 fn Pairing.pair_from_end(edit self, notes: Span, syllables: Span) {
+  claim @partners.size == old @partners.size
+  claim every at, partner in @partners {
+    offset = syllables.end - at
+    if 0 < offset and syllables.start <= at and notes.start <= notes.end - offset {
+      partner == notes.end - offset
+    } else {
+      partner == (old @partners)[at]
+    }
+  }
+
   for offset in 1..=min(notes.size(), syllables.size()) {
     @partners[syllables.end - offset] = notes.end - offset
   }

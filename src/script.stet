@@ -120,6 +120,10 @@ pub fn parse(line: Str) -> List<Syllable> { syllables(letters(line)) }
 
 // Returns the index of each word's first syllable, and the index after its last.
 pub fn word_ranges(line: [Syllable]) -> List<(Int, Int)> {
+  claim if every syllable in line { syllable.starts_word } {
+    result.size == line.size and every at, range in result { range == (at, at + 1) }
+  }
+
   var ranges = List<(Int, Int)>(), start = 0
   for end in 1..=line.size {
     if end == line.size or line[end].starts_word {
