@@ -28,6 +28,11 @@ pub fn carry(original: Melody, line: [Syllable]) -> Melody {
     result.notes[result.emphasis].stretch == original.notes[original.emphasis].stretch
   }
 
+  // It stays within the original's rows.
+  claim if succeeds {
+    every note in result.notes { melody.spans(original.notes, note.pitches) }
+  }
+
   // Word for word, and with the emphasis in the same place, it's exactly the melody that was drawn.
   claim if succeeds
       and pairing.is_word_for_word(original.notes, line)
@@ -120,6 +125,9 @@ fn with_ending(notes: [Note], emphasis: Size, original: [Int]) -> List<Note> {
   claim every at, note in notes { result[at] == Note { ..note, pitches: result[at].pitches } }
   claim melody.ends(result) == melody.last_change(original)
   claim if melody.ends(notes) == melody.last_change(original) { result == notes }
+  claim every at, note in result {
+    note.pitches == notes[at].pitches or every pitch in note.pitches { original.has(pitch) }
+  }
 
   (from, to) = melody.last_move(original)
   if melody.ending(melody.contour(notes)) == melody.direction(from, to) { return copy notes }

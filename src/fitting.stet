@@ -6,6 +6,7 @@ pub fn pitches(original: Melody, pairs: Pairs, emphasis: Size) -> List<Pitches> 
   require are_in_order(pairs.partners, original.notes.size)
   require emphasis < pairs.partners.size and pairs.partners[emphasis] == original.emphasis
   claim result.size == pairs.partners.size
+  claim every each in result { melody.spans(original.notes, each) }
   claim if pairing.are_in_place(pairs.partners, original.notes.size) {
     every at, note in original.notes { result[at] == note.pitches }
   }
@@ -15,7 +16,11 @@ pub fn pitches(original: Melody, pairs: Pairs, emphasis: Size) -> List<Pitches> 
   spread_last_move(edit fitted, original, pairs.partners)
   keep_dropped_turns(edit fitted, original, pairs, emphasis)
   fill_gaps(edit fitted, original, emphasis)
-  fitted.map(each => Pitches.of(each) else panic("every gap has been filled"))
+  fitted.map(each => Pitches.of(each) else panic("every gap is filled, and every slide moves"))
+}
+
+spec fn stays_within(notes: [Note], fitted: [List<Int>]) -> Bool {
+  every each in fitted { melody.spans(notes, each) }
 }
 
 // Each partner is one of the notes, and a later one than the partner before it.
@@ -38,6 +43,7 @@ fn borrowed(notes: [Note], partner: Int?) -> List<Int> {
 // A shorter ending slides through the turns that it has no room for, and finishes on the same
 // pitch.
 fn keep_dropped_ending(edit fitted: [List<Int>], notes: [Note], partners: [Int?]) {
+  claim if stays_within(notes, old fitted) { stays_within(notes, fitted) }
   claim if pairing.are_in_place(partners, notes.size) { fitted == old fitted }
 
   last = last_paired(partners)
@@ -50,6 +56,7 @@ fn keep_dropped_ending(edit fitted: [List<Int>], notes: [Note], partners: [Int?]
 // After the emphasis, a shorter line still makes every turn that the original does. It slides on
 // the syllable before the notes that it has no room for, unless they belong to the word after them.
 fn keep_dropped_turns(edit fitted: [List<Int>], original: Melody, pairs: Pairs, emphasis: Size) {
+  claim if stays_within(original.notes, old fitted) { stays_within(original.notes, fitted) }
   claim if pairing.are_in_place(pairs.partners, original.notes.size)
       and emphasis == original.emphasis {
     fitted == old fitted
@@ -80,6 +87,8 @@ fn keep_dropped_turns(edit fitted: [List<Int>], original: Melody, pairs: Pairs, 
 
 // The pitches from the end of one note to the start of a later one, or to the end of the line.
 fn path_between(notes: [Note], from: Int, to: Int) -> List<Int> {
+  claim melody.spans(notes, result)
+
   var path: List<Int> = [notes[from].last_pitch()]
   path.append(melody.contour(notes[from + 1..to]))
   if to < notes.size { path.push(notes[to].first_pitch()) }
@@ -88,6 +97,8 @@ fn path_between(notes: [Note], from: Int, to: Int) -> List<Int> {
 }
 
 fn turns_in(path: [Int]) -> List<Int> {
+  claim every turn in result { path.has(turn) }
+
   var turns = List<Int>()
   for step in 1..path.size - 1 {
     if (path[step] > path[step - 1]) != (path[step + 1] > path[step]) { turns.push(path[step]) }
@@ -102,6 +113,14 @@ fn last_paired(partners: [Int?]) -> Int {
 
 // If the new line runs on past the last borrowed note, that note's move is spread out to the end.
 fn spread_last_move(edit fitted: [List<Int>], original: Melody, partners: [Int?]) {
+  proved require partners.size == fitted.size
+  proved require every at, partner in partners {
+    if partner == original.notes.size - 1 and fitted[at].size == 1 {
+      fitted[at][0] == original.notes[original.notes.size - 1].pitches[0]
+    }
+  }
+
+  claim if stays_within(original.notes, old fitted) { stays_within(original.notes, fitted) }
   claim if pairing.are_in_place(partners, original.notes.size) { fitted == old fitted }
 
   last = last_paired(partners)
@@ -124,6 +143,7 @@ fn spread_last_move(edit fitted: [List<Int>], original: Melody, partners: [Int?]
 // moves evenly toward the next pitch.
 fn fill_gaps(edit fitted: [List<Int>], original: Melody, emphasis: Size) {
   claim fitted.size == old fitted.size
+  claim if stays_within(original.notes, old fitted) { stays_within(original.notes, fitted) }
   claim every at, borrowed in old fitted {
     if borrowed.size > 0 { fitted[at] == borrowed }
   }
@@ -132,15 +152,24 @@ fn fill_gaps(edit fitted: [List<Int>], original: Melody, emphasis: Size) {
   var start = 0
   for end in 0..=fitted.size {
     invariant every at in start..end { (old fitted)[at].size == 0 }
+    invariant if stays_within(original.notes, old fitted) {
+      stays_within(original.notes, fitted) and melody.is_in_range(original.notes, from)
+    }
 
     if end < fitted.size and fitted[end].is_empty() { continue }
     to = if emphasis < end < fitted.size { fitted[end][0] } else { from }
     for at in start..end {
-      // Rounding down makes falls come early and rises late, as they do in speech.
-      fitted[at] = [from + ((to - from) * (at - start + 1)).floor_div(end - start + 1)]
+      fitted[at] = [part_way(from, to, at - start + 1, end - start + 1)]
     }
 
     if end < fitted.size { from = fitted[end][fitted[end].size - 1] }
     start = end + 1
   }
+}
+
+// Rounding down makes falls come early and rises late, as they do in speech.
+fn part_way(from: Int, to: Int, step: Int, steps: Int) -> Int {
+  claim if 0 < step < steps { min(from, to) <= result <= max(from, to) }
+
+  from + ((to - from) * step).floor_div(steps)
 }

@@ -8,7 +8,8 @@ pub table Pause | dots: Str {
 }
 
 // A syllable starts on the first pitch, and slides through any others. 1 is a picture's lowest row.
-pub type Pitches = List<Int> where it.size > 0
+// A slide has to move, or else the picture would show it as a stretch.
+pub type Pitches = List<Int> where it.size > 0 and every at in 1..it.size { it[at] != it[at - 1] }
 
 pub data Note {
   syllable: Syllable,
@@ -44,6 +45,16 @@ pub fn direction(from: Int, to: Int) -> Direction {
 // Every pitch that the voice goes through, in order.
 pub fn contour(notes: [Note]) -> List<Int> { notes.flat_map(note => note.pitches) }
 
+// Whether none of `pitches` is below the lowest pitch of `notes`, or above their highest.
+pub spec fn spans(notes: [Note], pitches: [Int]) -> Bool {
+  every pitch in pitches { is_in_range(notes, pitch) }
+}
+
+pub spec fn is_in_range(notes: [Note], pitch: Int) -> Bool {
+  notes.any(note => note.pitches.any(low => low <= pitch))
+    and notes.any(note => note.pitches.any(high => pitch <= high))
+}
+
 // The direction of the last change of pitch, however many level pitches follow it.
 pub spec fn last_change(pitches: [Int]) -> Direction {
   if pitches.size < 2 { return :level }
@@ -59,9 +70,11 @@ pub spec fn ends(notes: [Note]) -> Direction { last_change(notes.flat_map(note =
 pub fn last_move(pitches: [Int]) -> (Int, Int) {
   require pitches.size > 0
   claim direction(result.0, result.1) == last_change(pitches)
+  claim pitches.has(result.0) and pitches.has(result.1)
 
   to = pitches[pitches.size - 1]
   for at, pitch in reverse pitches {
+    // The line is level from here to its end.
     invariant every done in at..pitches.size { pitches[done] == to }
 
     if pitch != to { return (pitch, to) }
