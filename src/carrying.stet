@@ -33,6 +33,12 @@ pub fn carry(original: Melody, line: [Syllable]) -> Melody {
     every note in result.notes { melody.spans(original.notes, note.pitches) }
   }
 
+  // Whatever the lengths of the lines, the melody comes from the notes that syllables are paired
+  // with.
+  claim if succeeds and pairing.pair(original, line, result.emphasis) returns pairs {
+    follows_partners(result, original.notes, pairs.partners)
+  }
+
   // Word for word, and with the emphasis in the same place, it's exactly the melody that was drawn.
   claim if succeeds
       and pairing.is_word_for_word(original.notes, line)
@@ -57,7 +63,32 @@ pub fn carry(original: Melody, line: [Syllable]) -> Melody {
     pause: pauses[at],
   })
 
+  prove if pairing.is_word_for_word(original.notes, line) and emphasis == original.emphasis {
+    melody.ends(notes) == melody.ends(original.notes)
+  } by {
+    flat_map_same(notes, note => note.pitches, original.notes, note => note.pitches)
+  }
+
   Melody { notes: with_ending(notes, emphasis, melody.contour(original.notes)), emphasis }
+}
+
+// A syllable is held as long as its partner, and one with no partner isn't stretched. Before the
+// emphasis it has exactly its partner's pitches, or else stays level. That leaves out the syllable
+// just before the emphasis, which may have to start the final move.
+spec fn follows_partners(tune: Melody, drawn: [Note], partners: [Int?]) -> Bool {
+  partners.size == tune.notes.size and every at, note in tune.notes {
+    is_early = at + 1 < tune.emphasis and melody.ends(drawn) is not :level
+    if partners[at] is some(partner) {
+      0 <= partner < drawn.size
+        and note.stretch == drawn[partner].stretch
+        and if is_early { note.pitches == drawn[partner].pitches }
+    } else {
+      note.stretch == 0
+        and if is_early and at > 0 {
+          fitting.stays_level(tune.notes[at - 1].pitches, note.pitches)
+        }
+    }
+  }
 }
 
 // The pause that was drawn, unless it would open the line, or else the new line's own ellipsis.
@@ -125,6 +156,10 @@ fn with_ending(notes: [Note], emphasis: Size, original: [Int]) -> List<Note> {
   claim every at, note in notes { result[at] == Note { ..note, pitches: result[at].pitches } }
   claim melody.ends(result) == melody.last_change(original)
   claim if melody.ends(notes) == melody.last_change(original) { result == notes }
+  claim if melody.last_change(original) is not :level {
+    every at in 0..emphasis - 1 { result[at] == notes[at] }
+  }
+
   claim every at, note in result {
     note.pitches == notes[at].pitches or every pitch in note.pitches { original.has(pitch) }
   }

@@ -7,6 +7,14 @@ pub fn pitches(original: Melody, pairs: Pairs, emphasis: Size) -> List<Pitches> 
   require emphasis < pairs.partners.size and pairs.partners[emphasis] == original.emphasis
   claim result.size == pairs.partners.size
   claim every each in result { melody.spans(original.notes, each) }
+  claim every at in 0..emphasis {
+    if pairs.partners[at] is some(partner) {
+      result[at] == original.notes[partner].pitches
+    } else if at > 0 {
+      stays_level(result[at - 1], result[at])
+    }
+  }
+
   claim if pairing.are_in_place(pairs.partners, original.notes.size) {
     every at, note in original.notes { result[at] == note.pitches }
   }
@@ -19,8 +27,19 @@ pub fn pitches(original: Melody, pairs: Pairs, emphasis: Size) -> List<Pitches> 
   fitted.map(each => Pitches.of(each) else panic("every gap is filled, and every slide moves"))
 }
 
+pub spec fn stays_level(before: [Int], next: [Int]) -> Bool {
+  next.size == 1 and before.last() == next[0]
+}
+
 spec fn stays_within(notes: [Note], fitted: [List<Int>]) -> Bool {
   every each in fitted { melody.spans(notes, each) }
+}
+
+// Nothing has changed before the last syllable that has a partner.
+spec fn keeps_all_but_ending(before: [List<Int>], after: [List<Int>], partners: [Int?]) -> Bool {
+  after.size == before.size and every at in 0..after.size {
+    after[at] == before[at] or every later in at + 1..partners.size { partners[later] is none }
+  }
 }
 
 // Each partner is one of the notes, and a later one than the partner before it.
@@ -43,6 +62,7 @@ fn borrowed(notes: [Note], partner: Int?) -> List<Int> {
 // A shorter ending slides through the turns that it has no room for, and finishes on the same
 // pitch.
 fn keep_dropped_ending(edit fitted: [List<Int>], notes: [Note], partners: [Int?]) {
+  claim keeps_all_but_ending(old fitted, fitted, partners)
   claim if stays_within(notes, old fitted) { stays_within(notes, fitted) }
   claim if pairing.are_in_place(partners, notes.size) { fitted == old fitted }
 
@@ -56,6 +76,8 @@ fn keep_dropped_ending(edit fitted: [List<Int>], notes: [Note], partners: [Int?]
 // After the emphasis, a shorter line still makes every turn that the original does. It slides on
 // the syllable before the notes that it has no room for, unless they belong to the word after them.
 fn keep_dropped_turns(edit fitted: [List<Int>], original: Melody, pairs: Pairs, emphasis: Size) {
+  claim every at in 0..min(emphasis, fitted.size) { fitted[at] == (old fitted)[at] }
+  claim every at, each in old fitted { fitted[at].size >= each.size }
   claim if stays_within(original.notes, old fitted) { stays_within(original.notes, fitted) }
   claim if pairing.are_in_place(pairs.partners, original.notes.size)
       and emphasis == original.emphasis {
@@ -121,6 +143,11 @@ fn spread_last_move(edit fitted: [List<Int>], original: Melody, partners: [Int?]
   }
 
   claim if stays_within(original.notes, old fitted) { stays_within(original.notes, fitted) }
+  claim keeps_all_but_ending(old fitted, fitted, partners)
+  claim every at, each in old fitted {
+    if each.size > 0 { fitted[at].size > 0 }
+  }
+
   claim if pairing.are_in_place(partners, original.notes.size) { fitted == old fitted }
 
   last = last_paired(partners)
@@ -143,6 +170,12 @@ fn spread_last_move(edit fitted: [List<Int>], original: Melody, partners: [Int?]
 // moves evenly toward the next pitch.
 fn fill_gaps(edit fitted: [List<Int>], original: Melody, emphasis: Size) {
   claim fitted.size == old fitted.size
+  claim if emphasis < fitted.size and (old fitted)[emphasis].size > 0 {
+    every at in 1..emphasis {
+      if (old fitted)[at].size == 0 { stays_level(fitted[at - 1], fitted[at]) }
+    }
+  }
+
   claim if stays_within(original.notes, old fitted) { stays_within(original.notes, fitted) }
   claim every at, borrowed in old fitted {
     if borrowed.size > 0 { fitted[at] == borrowed }
@@ -150,7 +183,16 @@ fn fill_gaps(edit fitted: [List<Int>], original: Melody, emphasis: Size) {
 
   var from = melody.contour(original.notes).min() else panic("a melody has a pitch")
   var start = 0
-  for end in 0..=fitted.size {
+  spec has_emphasis = emphasis < fitted.size and fitted[emphasis].size > 0
+  for end in 0..fitted.size + 1 {
+    invariant every at in end..fitted.size { fitted[at] == (old fitted)[at] }
+    invariant start <= end and if 0 < start <= fitted.size { fitted[start - 1].last() == from }
+    invariant if has_emphasis {
+      every at in 1..min(start, emphasis) {
+        if (old fitted)[at].size == 0 { stays_level(fitted[at - 1], fitted[at]) }
+      }
+    }
+
     invariant every at in start..end { (old fitted)[at].size == 0 }
     invariant if stays_within(original.notes, old fitted) {
       stays_within(original.notes, fitted) and melody.is_in_range(original.notes, from)
@@ -160,6 +202,10 @@ fn fill_gaps(edit fitted: [List<Int>], original: Melody, emphasis: Size) {
     to = if emphasis < end < fitted.size { fitted[end][0] } else { from }
     for at in start..end {
       fitted[at] = [part_way(from, to, at - start + 1, end - start + 1)]
+    }
+
+    prove if has_emphasis and start < emphasis {
+      every at in start..end { fitted[at] == [from] }
     }
 
     if end < fitted.size { from = fitted[end][fitted[end].size - 1] }

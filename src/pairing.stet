@@ -81,6 +81,7 @@ pub spec fn are_in_place(partners: [Int?], note_count: Int) -> Bool {
 }
 
 pub fn pair(original: Melody, line: [Syllable], emphasis: Size) -> Pairs {
+  claim result.partners.size == line.size
   claim if is_word_for_word(original.notes, line) and emphasis == original.emphasis {
     are_in_place(result.partners, original.notes.size)
   }
