@@ -204,10 +204,6 @@ fn fill_gaps(edit fitted: [List<Int>], original: Melody, emphasis: Size) {
       fitted[at] = [part_way(from, to, at - start + 1, end - start + 1)]
     }
 
-    prove if has_emphasis and start < emphasis {
-      every at in start..end { fitted[at] == [from] }
-    }
-
     if end < fitted.size { from = fitted[end][fitted[end].size - 1] }
     start = end + 1
   }

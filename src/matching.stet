@@ -21,6 +21,10 @@ type Mismatch { sound: Int, letters_matched: Int }
 
 // `line_number` is where the script line is.
 pub fn against_script(typed: [Piece], letters: [Letter], line_number: Int) -> List<Match> {
+  // All that the picture says is compared with all of the script.
+  claim if succeeds { has_every_sound(result.map(each => each.sound), typed) }
+  claim if succeeds { spells_script(result, letters) }
+
   sounds = sounds_of(typed)
   places = align(sounds, letters) catch mismatch {
     fail explain(mismatch, sounds, typed, letters, line_number)
@@ -31,11 +35,46 @@ pub fn against_script(typed: [Piece], letters: [Letter], line_number: Int) -> Li
   matches
 }
 
+// The sounds go through all of the script's letters in order, with only repeats and tildes between.
+pub spec fn spells_script(matches: [Match], letters: [Letter]) -> Bool {
+  sounds = matches.map(each => each.sound)
+  places = matches.map(each => each.letter)
+  reached(places, places.size) == letters.size
+    and every at in 0..matches.size { fits_script(sounds, letters, places, at) }
+}
+
+// Whether `sounds` has each letter and tilde of each piece once, in order.
+pub spec fn has_every_sound(sounds: [Sound], typed: [Piece]) -> Bool {
+  decreases typed.size
+
+  piece = typed.last() else return sounds.size == 0
+  start = sounds.size - piece.sounds.size
+  start >= 0
+    and has_every_sound(sounds[..start], typed[..typed.size - 1])
+    and every at in 0..piece.sounds.size {
+      is_sound_of(sounds[start + at], piece, typed.size - 1, at)
+    }
+}
+
+spec fn is_sound_of(sound: Sound, piece: Piece, index: Int, at: Int) -> Bool {
+  require 0 <= at < piece.sounds.size
+
+  sound.piece == index
+    and if glyphs.key(piece.sounds[at]) returns key { sound.key == key }
+    and sound.is_first_letter == (piece.sounds.find_where(each => each != "~") == at)
+}
+
 fn sounds_of(typed: [Piece]) -> List<Sound> {
+  claim has_every_sound(result, typed)
+
   var sounds = List<Sound>()
   for index, piece in typed {
+    spec before = copy sounds
     first_letter = piece.sounds.find_where(sound => sound != "~")
     for at, sound in piece.sounds {
+      invariant sounds.size == before.size + at and sounds[..before.size] == before
+      invariant every done in 0..at { is_sound_of(sounds[before.size + done], piece, index, done) }
+
       sounds.push(Sound {
         key: glyphs.key(sound),
         piece: index,

@@ -26,13 +26,43 @@ pub fn from_rows(rows: [Row]) -> List<Piece> {
     every at in 1..result.size { result[at - 1].column < result[at].column }
   }
 
+  // No row's pieces are lost, and each has the pitch of the row that it was typed on.
+  claim if succeeds {
+    any height in 0..rows.size + 1 { are_pieces_of(result, rows, height, 0) }
+  }
+
   var found = List<Piece>(), pitch = 1
-  for row in reverse rows {
+  for at, row in reverse rows {
+    invariant 1 <= pitch <= rows.size - at + 1 and (pitch > 1) == (found.size > 0)
+    invariant are_pieces_of(found, rows, at + pitch - 1, at)
+
     found.append(cut_row(row, pitch))
     if not found.is_empty() { pitch += 1 }
   }
 
+  prove are_pieces_of(found, rows, pitch - 1, 0)
+
   in_column_order(found)
+}
+
+// Whether `found` has just the pieces that were typed, each with its own row's pitch. The top row's
+// pitch is `height`, and the rows below pitch 1 are empty. Any rows above `top` are left out.
+spec fn are_pieces_of(found: [Piece], rows: [Row], height: Int, top: Int) -> Bool {
+  0 <= top <= height <= rows.size
+    and (found.size == 0 or any piece in found { piece.pitch == 1 })
+    and every piece in found {
+      1 <= piece.pitch <= height - top
+        and cut_row(rows[height - piece.pitch], piece.pitch) returns cut
+        and cut.has(piece)
+    }
+    and every at in top..rows.size {
+      cut_row(rows[at], max(height - at, 1)) returns cut
+        and if at < height {
+          every piece in cut { found.has(piece) }
+        } else {
+          cut.size == 0
+        }
+    }
 }
 
 fn in_column_order(typed: [Piece]) -> List<Piece> {
@@ -62,6 +92,12 @@ fn tie(lower: Piece, upper: Piece) -> Mistake {
 }
 
 fn cut_row(row: Row, pitch: Int) -> List<Piece> {
+  claim if succeeds {
+    every piece in result {
+      piece.pitch == pitch and piece.line_number == row.line_number
+    }
+  }
+
   var found = List<Piece>(), column = 0, is_open = false
   typed = unicode.graphemes(row.text).list()
   for at, glyph in typed {

@@ -29,12 +29,19 @@ pub data Syllable {
   closing: Text = "",
 }
 
+// A line has a first letter, which starts a word and has no pause before it.
+pub spec fn opens_with_word(spelled: [Letter]) -> Bool {
+  spelled.size > 0 and spelled[0].starts is :word and not spelled[0].follows_ellipsis
+}
+
 pub table Problem | message: Str {
   no_words        | "this line has no words"
   stray_star      | "a * goes just before its syllable, as in ba-*na-na"
 }
 
 pub fn letters(line: Str) -> List<Letter> {
+  claim if succeeds { opens_with_word(result) }
+
   var found = List<Letter>(), gap = ""
   for glyph in unicode.graphemes(line) {
     if glyphs.kind(glyph) is not :letter {
@@ -96,9 +103,49 @@ fn closing_marks(gap: Str) -> Text {
   marks
 }
 
+pub spec fn syllable_count(spelled: [Letter]) -> Int {
+  spelled.count(letter => letter.starts is not :nothing)
+}
+
+// The index of the syllable that a letter is in.
+pub spec fn syllable_of(spelled: [Letter], at: Int) -> Int {
+  if 0 <= at < spelled.size { syllable_count(spelled[..at + 1]) - 1 } else { -1 }
+}
+
+// The text of the letters that are in one syllable.
+pub spec fn text_of(spelled: [Letter], syllable: Int) -> [u8] {
+  claim if syllable >= syllable_count(spelled) { result.size == 0 }
+
+  last = spelled.last() else return []
+  before = text_of(spelled[..spelled.size - 1], syllable)
+  if syllable_count(spelled) - 1 == syllable { before + last.text.bytes } else { before }
+}
+
 pub fn syllables(spelled: [Letter]) -> List<Syllable> {
+  // Every letter appears once, in order, and in its own syllable.
+  claim result.size == syllable_count(spelled)
+  claim result.flat_map(syllable => syllable.text.bytes)
+    == spelled.flat_map(letter => letter.text.bytes)
+  claim every at, syllable in result { syllable.text.bytes == text_of(spelled, at) }
+
+  // A syllable has the marks that came before its first letter.
+  claim every at, letter in spelled {
+    if letter.starts is not :nothing { has_marks_of(result[syllable_of(spelled, at)], letter) }
+  }
+
   var found = List<Syllable>()
-  for letter in spelled {
+  for done, letter in spelled {
+    invariant found.size == syllable_count(spelled[..done])
+    invariant found.flat_map(syllable => syllable.text.bytes)
+      == spelled[..done].flat_map(each => each.text.bytes)
+    invariant every at, syllable in found { syllable.text.bytes == text_of(spelled[..done], at) }
+    invariant every at in 0..done {
+      if spelled[at].starts is not :nothing {
+        0 <= syllable_of(spelled, at) < found.size
+          and has_marks_of(found[syllable_of(spelled, at)], spelled[at])
+      }
+    }
+
     if letter.starts is not :nothing {
       found.push(Syllable {
         text: "",
@@ -114,6 +161,12 @@ pub fn syllables(spelled: [Letter]) -> List<Syllable> {
   }
 
   found
+}
+
+spec fn has_marks_of(syllable: Syllable, first: Letter) -> Bool {
+  syllable.starts_word == (first.starts is :word)
+    and syllable.stress == first.stress
+    and syllable.follows_ellipsis == first.follows_ellipsis
 }
 
 pub fn parse(line: Str) -> List<Syllable> { syllables(letters(line)) }
