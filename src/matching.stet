@@ -24,6 +24,10 @@ pub fn against_script(typed: [Piece], letters: [Letter], line_number: Int) -> Li
   // All that the picture says is compared with all of the script.
   claim if succeeds { has_every_sound(result.map(each => each.sound), typed) }
   claim if succeeds { spells_script(result, letters) }
+  claim if succeeds { visits_in_order(result, letters.size) }
+  claim if succeeds and result.size > 0 and every piece in typed { piece.sounds.size > 0 } {
+    result[0].sound.piece == 0
+  }
 
   sounds = sounds_of(typed)
   places = align(sounds, letters) catch mismatch {
@@ -41,6 +45,17 @@ pub spec fn spells_script(matches: [Match], letters: [Letter]) -> Bool {
   places = matches.map(each => each.letter)
   reached(places, places.size) == letters.size
     and every at in 0..matches.size { fits_script(sounds, letters, places, at) }
+}
+
+// The matches go from the first letter to the last, and skip none.
+pub spec fn visits_in_order(matches: [Match], letter_count: Int) -> Bool {
+  (if matches.size == 0 {
+    letter_count == 0
+  } else {
+    matches[0].letter == 0 and matches[matches.size - 1].letter == letter_count - 1
+  })
+    and every each in matches { 0 <= each.letter < letter_count }
+    and every at in 1..matches.size { 0 <= matches[at].letter - matches[at - 1].letter <= 1 }
 }
 
 // Whether `sounds` has each letter and tilde of each piece once, in order.
@@ -66,6 +81,9 @@ spec fn is_sound_of(sound: Sound, piece: Piece, index: Int, at: Int) -> Bool {
 
 fn sounds_of(typed: [Piece]) -> List<Sound> {
   claim has_every_sound(result, typed)
+  claim if result.size > 0 and every piece in typed { piece.sounds.size > 0 } {
+    result[0].piece == 0
+  }
 
   var sounds = List<Sound>()
   for index, piece in typed {

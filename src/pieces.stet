@@ -26,6 +26,10 @@ pub fn from_rows(rows: [Row]) -> List<Piece> {
     every at in 1..result.size { result[at - 1].column < result[at].column }
   }
 
+  claim if succeeds {
+    every piece in result { piece.sounds.size > 0 }
+  }
+
   // No row's pieces are lost, and each has the pitch of the row that it was typed on.
   claim if succeeds {
     any height in 0..rows.size + 1 { are_pieces_of(result, rows, height, 0) }
@@ -94,7 +98,7 @@ fn tie(lower: Piece, upper: Piece) -> Mistake {
 fn cut_row(row: Row, pitch: Int) -> List<Piece> {
   claim if succeeds {
     every piece in result {
-      piece.pitch == pitch and piece.line_number == row.line_number
+      piece.pitch == pitch and piece.line_number == row.line_number and piece.sounds.size > 0
     }
   }
 

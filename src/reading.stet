@@ -12,19 +12,92 @@ const long_pause_columns = 6
 
 // `line_number` is where the script line is.
 pub fn read(letters: [Letter], rows: [Row], line_number: Int) -> Melody {
+  proved require script.opens_with_word(letters)
+
+  // The notes spell the script: each of its letters is there once, in order.
+  claim if succeeds {
+    result.notes.flat_map(note => note.syllable.text.bytes)
+      == letters.flat_map(letter => letter.text.bytes)
+  }
+
+  // Each syllable has the pitches of the rows that its own letters and tildes were typed on.
+  claim if succeeds
+      and pieces.from_rows(rows) returns typed
+      and matching.against_script(typed, letters, line_number) returns matches
+      and as_typed(letters, matches) returns parted {
+    follows_picture(result.notes, parted, typed, matches)
+  }
+
+  claim if succeeds { result.notes[0].pause is :no_pause }
+
   notes = read_notes(letters, rows, line_number)
   Melody { emphasis: emphasis.find(notes), notes }
 }
 
-fn read_notes(letters: [Letter], rows: [Row], line_number: Int) -> List<Note> {
+// There's one note for each syllable, with that syllable's text and rows, and the same words begin.
+spec fn follows_picture(notes: [Note], parted: [Letter], typed: [Piece], matches: [Match]) -> Bool {
+  notes.size == script.syllable_count(parted)
+    and every at, note in notes {
+      note.syllable.text.bytes == script.text_of(parted, at)
+        and note.pitches == rows_of(at, parted, typed, matches).deduped()
+    }
+    and every at, letter in parted {
+      letter.starts is :nothing
+        or notes.get(script.syllable_of(parted, at)) is some(note)
+          and note.syllable.starts_word == (letter.starts is :word)
+    }
+}
+
+// The pitch of each letter and tilde that was typed for one syllable.
+spec fn rows_of(syllable: Int, parted: [Letter], typed: [Piece], matches: [Match]) -> [Int] {
+  last = matches.last() else return []
+  before = rows_of(syllable, parted, typed, matches[..matches.size - 1])
+  if script.syllable_of(parted, last.letter) == syllable
+      and typed.get(last.sound.piece) is some(piece) {
+    before + [piece.pitch]
+  } else {
+    before
+  }
+}
+
+inline fn read_notes(letters: [Letter], rows: [Row], line_number: Int) -> List<Note> {
+  proved require script.opens_with_word(letters)
+
   typed = pieces.from_rows(rows)
   matches = matching.against_script(typed, letters, line_number)
-  pauses = pauses_before(typed)
   parted = as_typed(letters, matches)
+  proof flat_map_same(parted, letter => letter.text.bytes, letters, letter => letter.text.bytes)
+  notes_of(parted, typed, matches)
+}
+
+fn notes_of(parted: [Letter], typed: [Piece], matches: [Match]) -> List<Note> {
+  proved require script.opens_with_word(parted), matching.visits_in_order(matches, parted.size)
+  claim follows_picture(result, parted, typed, matches)
+  claim result.flat_map(note => note.syllable.text.bytes)
+    == parted.flat_map(letter => letter.text.bytes)
+  claim if matches[0].sound.piece == 0 { result[0].pause is :no_pause }
+
+  pauses = pauses_before(typed)
   syllables = script.syllables(parted)
 
   var notes = List<Note>()
   for at, each in matches {
+    invariant notes.size
+      == if at == 0 { 0 } else { script.syllable_of(parted, matches[at - 1].letter) + 1 }
+    invariant every index, note in notes {
+      note.syllable.text == syllables[index].text
+        and note.syllable.starts_word == syllables[index].starts_word
+        and note.pitches == rows_of(index, parted, typed, matches[..at]).deduped()
+    }
+
+    invariant every later in notes.size..syllables.size {
+      rows_of(later, parted, typed, matches[..at]).size == 0
+    }
+
+    invariant if at > 0 and matches[0].sound.piece == 0 {
+      notes.size > 0 and notes[0].pause is :no_pause
+    }
+
     piece = typed[each.sound.piece]
     is_new_letter = spells_new_letter(matches, at)
     if is_new_letter and parted[each.letter].starts is not :nothing {
@@ -51,11 +124,17 @@ fn read_notes(letters: [Letter], rows: [Row], line_number: Int) -> List<Note> {
       }
     }
 
-    stress = typed_stress(piece, letters[each.letter])
+    stress = typed_stress(piece, parted[each.letter])
     edit current = notes[notes.size - 1].syllable
     if stress.rank > current.stress.rank { current.stress = stress }
   }
 
+  proof flat_map_same(
+    notes,
+    note => note.syllable.text.bytes,
+    syllables,
+    syllable => syllable.text.bytes,
+  )
   notes
 }
 
@@ -75,6 +154,9 @@ fn spells_new_letter(matches: [Match], at: Int) -> Bool {
 
 // Returns the script's letters, with the syllable breaks that the picture adds.
 fn as_typed(letters: [Letter], matches: [Match]) -> List<Letter> {
+  // It only parts a letter from the one before if a piece begins with it, and it joins none.
+  claim is_parted_by(matches, letters, result)
+
   var parted = copy letters
   for at, each in matches {
     edit letter = parted[each.letter]
@@ -86,7 +168,25 @@ fn as_typed(letters: [Letter], matches: [Match]) -> List<Letter> {
   parted
 }
 
+spec fn is_parted_by(matches: [Match], letters: [Letter], parted: [Letter]) -> Bool {
+  parted.size == letters.size and every at, letter in letters {
+    is_new_break = letter.starts is :nothing and begins_piece(matches, at)
+    parted[at] == if is_new_break { Letter { ..letter, starts: :syllable } } else { letter }
+  }
+}
+
+// Whether a letter is first typed at the start of a piece.
+spec fn begins_piece(matches: [Match], letter: Int) -> Bool {
+  any at, each in matches {
+    each.letter == letter
+      and each.sound.is_first_letter
+      and (at == 0 or matches[at - 1].letter != letter)
+  }
+}
+
 fn pauses_before(typed: [Piece]) -> List<Pause> {
+  claim if result.first() is some(first) { first is :no_pause }
+
   var pauses = List<Pause>(), end = 0
   for at, piece in typed {
     gap = piece.column - end
