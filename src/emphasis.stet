@@ -6,6 +6,10 @@ import ./script
 // that stands out most is chosen first, and then a syllable in it. Later words win ties.
 pub fn find(notes: [Note]) -> Int {
   require notes.size > 0
+  claim 0 <= result < notes.size
+  claim every note in notes {
+    note.syllable.stress.rank <= notes[result].syllable.stress.rank
+  }
 
   rank = notes.map(note => note.syllable.stress.rank).max() else panic("there's a note")
   (start, end) = words(notes)

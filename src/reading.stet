@@ -28,6 +28,13 @@ pub fn read(letters: [Letter], rows: [Row], line_number: Int) -> Melody {
     follows_picture(result.notes, parted, typed, matches)
   }
 
+  // No syllable is marked more strongly than the one with the main emphasis.
+  claim if succeeds {
+    every note in result.notes {
+      note.syllable.stress.rank <= result.notes[result.emphasis].syllable.stress.rank
+    }
+  }
+
   claim if succeeds { result.notes[0].pause is :no_pause }
 
   notes = read_notes(letters, rows, line_number)
