@@ -1,12 +1,26 @@
 // Draws a melody as a pitch picture, in the same form that the director types.
 import unicode
-import ./melody { Melody }
+import ./melody { Melody, Note }
 
 // The pen only moves to the right. `rows[0]` is pitch 1.
 type Canvas { rows: List<Row>, column: Int = 0 }
+  claim @column >= 0 and every row in @rows { row.width <= @column }
+
 type Row { text: Text = "", width: Int = 0 }
 
+// A row as it looks, with the blanks up to the pen.
+spec fn Canvas.shown(self, pitch: Int) -> [u8] {
+  if 1 <= pitch <= @rows.size {
+    @rows[pitch - 1].text.bytes + blanks(@column - @rows[pitch - 1].width)
+  } else {
+    blanks(@column)
+  }
+}
+
 fn Canvas.write(edit self, pitch: Int, text: Str) {
+  claim pitch >= 1 and @rows.size == max(old @rows.size, pitch)
+  claim every row: Int { @shown(row) == (old self).shown(row) + ink(text, pitch, row) }
+
   if pitch > @rows.size { @rows.grow_to(pitch, Row {}) }
   edit row = @rows[pitch - 1]
   row.text.add(" ".repeat(@column - row.width))
@@ -15,22 +29,123 @@ fn Canvas.write(edit self, pitch: Int, text: Str) {
   row.width = @column
 }
 
+fn Canvas.leave_gap(edit self) {
+  claim @rows.size == old @rows.size
+  claim every row: Int { @shown(row) == (old self).shown(row) + blanks(1) }
+
+  @column += 1
+}
+
 // Returns the rows from the top, without their bars.
 pub fn draw(tune: Melody) -> List<Text> {
+  // Every pitch has a row, and each row shows what's said at its pitch and nothing else.
+  claim every note in tune.notes {
+    every pitch in note.pitches { 1 <= pitch <= result.size }
+  }
+
+  claim every at, row in result {
+    is_unpadded(row.bytes, drawn(tune, tune.notes.size, result.size - at))
+  }
+
   var canvas = Canvas { rows: [] }
   for at, note in tune.notes {
-    if at > 0 {
-      before = tune.notes[at - 1].last_pitch()
-      if not note.syllable.starts_word { canvas.write(before, "-") }
-      if note.pause is not :no_pause { canvas.write(before, " {note.pause.dots}") }
-      if note.syllable.starts_word or note.pause is not :no_pause { canvas.column += 1 }
+    invariant every row: Int { canvas.shown(row) == drawn(tune, at, row) }
+    invariant every done in tune.notes[..at] {
+      every pitch in done.pitches { 1 <= pitch <= canvas.rows.size }
     }
 
-    star = if at == tune.emphasis { "*" } else { "" }
-    canvas.write(note.first_pitch(), "{star}{note.syllable.text}{"~".repeat(note.stretch)}")
-    for pitch in note.pitches[1..] { canvas.write(pitch, "~") }
-    canvas.write(note.last_pitch(), note.syllable.closing)
+    if at > 0 { canvas.write_lead_in(note, tune.notes[at - 1].last_pitch()) }
+    if at == tune.emphasis { canvas.write(note.first_pitch(), "*") }
+    canvas.write_note(note)
   }
 
   canvas.rows.reversed().map(row => row.text)
+}
+
+// A hyphen or a pause goes on the row of the syllable `before` it.
+fn Canvas.write_lead_in(edit self, note: Note, before: Int) {
+  claim @rows.size >= old @rows.size
+  claim every row: Int {
+    @shown(row) == (old self).shown(row) + lead_in(note, before, row)
+  }
+
+  if note.syllable.starts_word { @leave_gap() } else { @write(before, "-") }
+  if note.pause is not :no_pause {
+    if not note.syllable.starts_word { @leave_gap() }
+    @write(before, note.pause.dots)
+    @leave_gap()
+  }
+}
+
+fn Canvas.write_note(edit self, note: Note) {
+  claim @rows.size >= old @rows.size and every pitch in note.pitches { 1 <= pitch <= @rows.size }
+  claim every row: Int { @shown(row) == (old self).shown(row) + spoken(note, row) }
+
+  @write(note.first_pitch(), note.syllable.text)
+  spec said = self
+  for beats in 0..note.stretch {
+    invariant every row: Int {
+      @shown(row) == said.shown(row) + held(note.pitches[0], beats, row)
+    }
+
+    @write(note.first_pitch(), "~")
+  }
+
+  spec stretched = self
+  for done, pitch in note.pitches[1..] {
+    invariant every row: Int {
+      @shown(row) == stretched.shown(row) + slides(note.pitches[1..done + 1], row)
+    }
+
+    @write(pitch, "~")
+  }
+
+  @write(note.last_pitch(), note.syllable.closing)
+}
+
+// What the first `count` notes put on the row for one pitch.
+spec fn drawn(tune: Melody, count: Int, row: Int) -> [u8] {
+  decreases count
+
+  if not (0 < count <= tune.notes.size) { return [] }
+  at = count - 1
+  note = tune.notes[at]
+  joint = if at > 0 { lead_in(note, tune.notes[at - 1].last_pitch(), row) } else { [] }
+  star = if at == tune.emphasis { ink("*", note.pitches[0], row) } else { [] }
+  drawn(tune, at, row) + joint + star + spoken(note, row)
+}
+
+spec fn lead_in(note: Note, before: Int, row: Int) -> [u8] {
+  hyphen = if note.syllable.starts_word { [] } else { ink("-", before, row) }
+  match note.pause {
+    :no_pause => if note.syllable.starts_word { blanks(1) } else { hyphen }
+    :short => hyphen + blanks(1) + ink("...", before, row) + blanks(1)
+    :long => hyphen + blanks(1) + ink("......", before, row) + blanks(1)
+  }
+}
+
+spec fn spoken(note: Note, row: Int) -> [u8] {
+  ink(note.syllable.text, note.pitches[0], row)
+    + held(note.pitches[0], note.stretch, row)
+    + slides(note.pitches[1..], row)
+    + ink(note.syllable.closing, note.last_pitch(), row)
+}
+
+spec fn held(pitch: Int, beats: Int, row: Int) -> [u8] {
+  decreases beats
+
+  if beats <= 0 { [] } else { held(pitch, beats - 1, row) + ink("~", pitch, row) }
+}
+
+spec fn slides(pitches: [Int], row: Int) -> [u8] { pitches.flat_map(pitch => ink("~", pitch, row)) }
+
+// Text shows on the row for its pitch, and takes up the same columns on every other row.
+spec fn ink(text: Str, pitch: Int, row: Int) -> [u8] {
+  if row == pitch { text.bytes } else { blanks(unicode.display_width(text)) }
+}
+
+spec fn blanks(count: Int) -> [u8] { repeated_byte(' ', count) }
+
+spec fn is_unpadded(row: [u8], padded: [u8]) -> Bool {
+  row + blanks(padded.size - row.size) == padded
 }
