@@ -1,4 +1,5 @@
 // Tells an actor in words how to say a line.
+import ./cues { Cue }
 import ./melody { Direction, Melody, Note }
 import ./script { Syllable }
 
@@ -13,48 +14,33 @@ table ending_advice(ending: Direction) -> Str {
 
 // The emphasis comes first and the ending last. The rest is in the order that it's said.
 pub fn advice(tune: Melody) -> List<Text> {
+  // Each cue gets one line, and the last line gives the melody's ending.
+  claim if cues.find(tune.notes) returns found { result.size == found.size + 2 }
+  claim if cues.find(tune.notes) returns found and Names.new(tune.syllables()) returns names {
+    every at, cue in found { result[at + 1] == in_words(cue, tune.notes, names) }
+  }
+
+  claim result.last() == ending_advice(melody.ends(tune.notes))
+
   notes = tune.notes
   names = Names.new(tune.syllables())
   is_guess = notes[tune.emphasis].syllable.stress is :plain and notes.size > 1
   reason = if is_guess { " (judged from pitch and length)" } else { "" }
   var lines: List<Text> = ["Put the main emphasis on {names.one(tune.emphasis)}{reason}."]
-
-  var run_end = 0
-  for at, note in notes {
-    match note.pause {
-      :no_pause => {}
-      :short => lines.push("Pause before {names.one(at)}.")
-      :long => lines.push("Take a long pause before {names.one(at)}.")
-    }
-
-    step = melody.step_to(notes, at)
-    if step != 0 and at >= run_end {
-      run_end = end_of_run(notes, at)
-      lines.push("{step_advice(step, run_end - at)} {names.span(at, run_end)}.")
-    }
-
-    if note.stretch > 0 {
-      lines.push("Stretch {names.one(at)} by {note.stretch.with_noun("beat", "beats")}.")
-    }
-
-    if note.pitches.size > 1 {
-      lines.push("Slide {slide_directions(note)} on {names.one(at)}.")
-    }
-  }
-
+  for cue in cues.find(notes) { lines.push(in_words(cue, notes, names)) }
   lines.push(ending_advice(tune.ending()))
   lines
 }
 
-// Steps in one direction get one piece of advice, unless a pause or a slide comes between them.
-fn end_of_run(notes: [Note], start: Int) -> Int {
-  sign = melody.step_to(notes, start).sign()
-  for at in start + 1..notes.size {
-    is_interrupted = notes[at].pause is not :no_pause or notes[at - 1].pitches.size > 1
-    if is_interrupted or melody.step_to(notes, at).sign() != sign { return at }
+fn in_words(cue: Cue, notes: [Note], names: Names) -> Text {
+  at = cue.at
+  match cue.action {
+    :pause(:long) => "Take a long pause before {names.one(at)}."
+    :pause(_) => "Pause before {names.one(at)}."
+    :steps(count, first_step) => "{step_advice(first_step, count)} {names.span(at, at + count)}."
+    :stretch(beats) => "Stretch {names.one(at)} by {beats.with_noun("beat", "beats")}."
+    :slide => "Slide {slide_directions(notes[at])} on {names.one(at)}."
   }
-
-  notes.size
 }
 
 fn step_advice(step: Int, syllables: Int) -> Str {

@@ -1,0 +1,119 @@
+// Picks out what an actor has to be told about a melody, apart from its emphasis and its ending.
+import ./melody { Note, Pause }
+
+// `at` is the index of the note that it's about, or of the first of them.
+pub data Cue { at: Int, action: Action }
+
+pub type Action =
+  | pause(Pause)
+  | steps(count: Int, first_step: Int)  // This many notes in a row step in the same direction.
+  | stretch(beats: Int)
+  | slide
+
+pub fn find(notes: [Note]) -> List<Cue> {
+  // The actor is never told to do something that the melody doesn't do.
+  claim every cue in result { is_true(cue, notes) }
+
+  // No pause, step, stretch or slide is left out.
+  claim every at in 0..notes.size { is_told(notes, at, result) }
+
+  // Each is told once, in the order that it's said.
+  claim are_in_order(result)
+
+  var found = List<Cue>(), run_end = 0
+  for at, note in notes {
+    invariant every cue in found {
+      is_true(cue, notes)
+        and cue.at < at
+        and if cue.action is :steps(count, _) { cue.at + count <= run_end }
+    }
+
+    invariant if at < run_end {
+      any cue in found { cue.action is :steps(count, _) and cue.at + count == run_end }
+    }
+
+    if note.pause is not :no_pause { found.push(Cue { at, action: :pause(note.pause) }) }
+
+    step = melody.step_to(notes, at)
+    if step != 0 and at >= run_end {
+      run_end = end_of_run(notes, at)
+      found.push(Cue { at, action: :steps(run_end - at, step) })
+    }
+
+    if note.stretch > 0 { found.push(Cue { at, action: :stretch(note.stretch) }) }
+    if note.pitches.size > 1 { found.push(Cue { at, action: :slide }) }
+  }
+
+  found
+}
+
+// Steps in one direction get one cue, unless a pause or a slide comes between them.
+fn end_of_run(notes: [Note], start: Int) -> Int {
+  claim if 0 <= start < notes.size {
+    start < result <= notes.size
+      and every at in start..result { rise_to(notes, at).sign() == rise_to(notes, start).sign() }
+  }
+
+  sign = melody.step_to(notes, start).sign()
+  for at in start + 1..notes.size {
+    is_interrupted = notes[at].pause is not :no_pause or notes[at - 1].pitches.size > 1
+    if is_interrupted or melody.step_to(notes, at).sign() != sign { return at }
+  }
+
+  notes.size
+}
+
+// This is written apart from melody.step_to, so that a slip there can't hide one here.
+spec fn rise_to(notes: [Note], at: Int) -> Int {
+  if not (0 < at < notes.size) { return 0 }
+  before = notes[at - 1].pitches
+  notes[at].pitches[0] - before[before.size - 1]
+}
+
+spec fn is_true(cue: Cue, notes: [Note]) -> Bool {
+  note = notes.get(cue.at) else return false
+  match cue.action {
+    :pause(length) => length is not :no_pause and length == note.pause
+    :steps(count, first_step) => first_step != 0
+      and first_step == rise_to(notes, cue.at)
+      and count > 0
+      and every at in cue.at..cue.at + count {
+        if first_step > 0 { rise_to(notes, at) > 0 } else { rise_to(notes, at) < 0 }
+      }
+    :stretch(beats) => beats > 0 and beats == note.stretch
+    :slide => note.pitches.size > 1
+  }
+}
+
+spec fn is_told(notes: [Note], at: Int, told: [Cue]) -> Bool {
+  note = notes.get(at) else return false
+  (note.pause is :no_pause or any cue in told { cue.at == at and cue.action is :pause(_) })
+    and (rise_to(notes, at) == 0 or any cue in told {
+      cue.action is :steps(count, _) and cue.at <= at < cue.at + count
+    })
+    and (note.stretch == 0 or any cue in told { cue.at == at and cue.action is :stretch(_) })
+    and (note.pitches.size == 1 or any cue in told { cue.at == at and cue.action is :slide })
+}
+
+spec fn are_in_order(told: [Cue]) -> Bool {
+  every later in 0..told.size {
+    every earlier in 0..later { comes_before(told[earlier], told[later]) }
+  }
+}
+
+spec fn comes_before(earlier: Cue, later: Cue) -> Bool {
+  if earlier.action is :steps(count, _) and later.action is :steps(_, _) {
+    return earlier.at + count <= later.at
+  }
+
+  earlier.at < later.at or (earlier.at == later.at and turn(earlier.action) < turn(later.action))
+}
+
+spec fn turn(action: Action) -> Int {
+  match action {
+    :pause(_) => 0
+    :steps(_, _) => 1
+    :stretch(_) => 2
+    :slide => 3
+  }
+}
