@@ -1,5 +1,7 @@
+import ./melody { Pause }
 import ./pieces
 import ./reading
+import ./samples { SampleMelody }
 
 fn advised(line: Str, rows: List<Text>) -> List<Text> {
   numbered = rows.map(text => pieces.Row { line_number: 2, text })
@@ -38,3 +40,130 @@ test "a repeated word is told apart by its number" {
 
 expect advised("Hm", ["Hm"]) == ["Put the main emphasis on \"Hm\".", "Keep it level throughout."]
 expect [1, 4, 12, 22, 113].map(ordinal) == ["1st", "4th", "12th", "22nd", "113th"]
+
+test "a word is counted however it's capitalized or hyphenated" {
+  expect advised("Tiger, ti-ger", ["         *ger", "Tiger ti"])[0]
+    == "Put the main emphasis on the 2nd \"ti-[ger]\"."
+}
+
+// What an actor does on one syllable. A step is 1 for up and -1 for down, and twice that for a
+// leap.
+data Manner {
+  is_emphasized: Bool = false,
+  pause: Pause = :no_pause,
+  step: Int = 0,
+  is_in_run: Bool = false,
+  beats: Int = 0,
+  slides: Text = "",
+}
+
+// Finds the syllables that a piece of advice names, as an actor would with only the script to hand.
+fn named_in(advice: Str, line: [Syllable]) -> List<Int> {
+  parts = advice.split('"').list()
+  bare = parts[1].replace("[", "").replace("]", "")
+  first_word = bare.cut(' ').0.replace("-", "").lower_ascii()
+
+  var places = List<Int>()
+  for at, syllable in line {
+    if not syllable.starts_word { continue }
+    var word = copy syllable.text
+    for next in line[at + 1..] {
+      if next.starts_word { break }
+      word.add(next.text)
+    }
+
+    if word.lower_ascii() == first_word { places.push(at) }
+  }
+
+  // With no number, the word has to be the only one like it.
+  number = "{parts[0]} {parts[2]}".words()
+    .first_where(word => word[0].is_digit() and word.size > 2 and word[word.size - 1].is_letter())
+  expect (number is none) == (places.size == 1)
+  start = places[if number is some(word) { number_in(word[..word.size - 2]) - 1 } else { 0 }]
+
+  var named = List<Int>(), is_inside = not parts[1].has('['), quoted = ""
+  for offset, text in parts[1].replace("-", " ").words().list() {
+    syllable = line[start + offset]
+    if offset > 0 {
+      quoted.add(if syllable.starts_word { " " } else { "-" })
+    }
+
+    quoted.add(syllable.text)
+    if text.starts_with("[") { is_inside = true }
+    if is_inside { named.push(start + offset) }
+    if text.ends_with("]") { is_inside = false }
+  }
+
+  expect quoted == bare
+  named
+}
+
+fn number_in(word: Str) -> Int { word.to_int() else panic("it isn't a number") }
+
+fn Manner.follow(edit self, advice: Str) {
+  match advice.words().list() {
+    ["Put", "the", "main", "emphasis", "on", ..] => @is_emphasized = true
+    ["Pause", "before", ..] => @pause = :short
+    ["Take", "a", "long", "pause", "before", ..] => @pause = :long
+    ["Step", "up", "on", ..] => @step = 1
+    ["Step", "down", "on", ..] => @step = -1
+    ["Jump", "up", "on", ..] => @step = 2
+    ["Drop", "down", "on", ..] => @step = -2
+    ["Climb", "through", ..] => self = Manner { ..self, step: 1, is_in_run: true }
+    ["Come", "down", "through", ..] => self = Manner { ..self, step: -1, is_in_run: true }
+    ["Stretch", .., "by", "1", "beat."] => @beats = 1
+    ["Stretch", .., "by", beats, "beats."] => @beats = number_in(beats)
+    ["Slide", ..] => @slides = advice["Slide ".size..].cut_text(" on ").0
+    else => panic("the actor doesn't understand: {advice}")
+  }
+}
+
+fn slides_in(pitches: [Int]) -> Text {
+  var moves = List<Text>()
+  for at in 1..pitches.size {
+    move = if pitches[at] < pitches[at - 1] { "down" } else { "up" }
+    if moves.last() != move { moves.push(move) }
+  }
+
+  moves.join(", then ")
+}
+
+test "an actor who has only the script and the notes says the melody" (sample: SampleMelody) {
+  tune = sample.build()
+  told = advice(tune)
+  var manners = List.filled(tune.notes.size, Manner {})
+  for each in told[..told.size - 1] {
+    for at in named_in(each, tune.syllables()) { manners[at].follow(each) }
+  }
+
+  var pitch = tune.notes[0].pitches[0], ending = "Keep it level throughout."
+  for at, note in tune.notes {
+    said = manners[at]
+    step = note.pitches[0] - pitch
+    expect said == Manner {
+      is_emphasized: at == tune.emphasis,
+      pause: note.pause,
+      step: if said.is_in_run { step.sign() } else { step.clamp(-2, 2) },
+      is_in_run: said.is_in_run,
+      beats: note.stretch,
+      slides: slides_in(note.pitches),
+    }
+
+    for next in note.pitches {
+      if next != pitch {
+        ending = if next > pitch { "End on a rise." } else { "End on a fall." }
+      }
+
+      pitch = next
+    }
+  }
+
+  expect told.last() == ending
+}
+
+test "a pause or a slide breaks a run of steps" {
+  expect advised("a b c d", ["          d", "        c", "  b ...", "*a"])[1..4]
+    == ["Step up on \"b\".", "Pause before \"c\".", "Climb through \"c d\"."]
+  expect advised("a b c", ["      c", "    ~", "   b", "*a"])[1..4]
+    == ["Step up on \"b\".", "Slide up on \"b\".", "Step up on \"c\"."]
+}
