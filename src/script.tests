@@ -1,3 +1,5 @@
+import ./samples { SampleLine }
+
 fn texts(line: Str) -> List<Text> {
   parse(line).map(syllable => syllable.text + syllable.closing)
 }
@@ -29,4 +31,42 @@ test "any text is read into syllables that have letters, or is refused" (line: T
   found = parse(line) catch _ { return }
   expect found[0].starts_word
   expect found.all(syllable => not syllable.text.is_empty())
+}
+
+table Mark | text: Str {
+  nothing  | ""
+  comma    | ","
+  stop     | "."
+  surprise | "?!"
+}
+
+// What's typed after a word.
+data Break { closing: Mark, has_ellipsis: Bool }
+
+test "a typed line is read into the syllables and marks that were meant" (
+  sample: SampleLine,
+  has_main: Bool,
+  breaks: List<Break>,
+) {
+  var meant = sample.build(), typed = ""
+  if has_main { meant[sample.before.size].stress = :main }
+  for at in 0..meant.size {
+    typed.add("*".repeat(meant[at].stress.rank) + meant[at].text)
+    if at + 1 < meant.size and not meant[at + 1].starts_word {
+      typed.add("-")
+      continue
+    }
+
+    after = breaks.get(at) else Break { closing: :nothing, has_ellipsis: false }
+    typed.add("{after.closing.text} {if after.has_ellipsis { "... " } else { "" }}")
+
+    // A period beside an ellipsis is taken as part of it.
+    if not (after.has_ellipsis and after.closing is :stop) {
+      meant[at].closing = after.closing.text
+    }
+
+    if at + 1 < meant.size { meant[at + 1].follows_ellipsis = after.has_ellipsis }
+  }
+
+  expect parse(typed) == meant
 }
