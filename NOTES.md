@@ -27,7 +27,8 @@
 - Only the first mistake in the sheet's layout is reported. If there's none, each faulty `say:` or
   `like:` line gets one message, but the `like:` lines under a faulty picture aren't looked at.
 - Headings show a line as it was typed, without its stars. Pictures and notation keep only the
-  punctuation inside a word, and `? ! , ; : .` after one.
+  punctuation inside a word, and `? ! , ; : .` after one. They drop a line's own `~`, `[` and `]`,
+  which would be taken for signs of the notation.
 - An ellipsis between two words of a `say:` or `like:` line is a pause.
 - Digits and symbols such as `&` count as letters. A word with no hyphens in a `like:` line counts as
   one syllable.

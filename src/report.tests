@@ -16,6 +16,8 @@ table Token | text: Str {
   question  | "?"
   star      | "*"
   tilde     | "~"
+  open      | "["
+  close     | "]"
   invisible | "\u{200b}"
 }
 
@@ -72,4 +74,17 @@ test "words are read in column order, whatever their rows" (placed: List<(Word, 
 
   printed = write("say: {script_line}\n{rows.reversed().join("\n")}", :notation_only)
   expect printed.cut_last(' ').0 == expected
+}
+
+test "brackets in a word aren't printed as if they were a pitch" {
+  expect write("say: a[3]b\n| a[3]b\nlike: *cat[s]", :notation_only) == "[1]*a3b →\n[1]*cats →\n"
+}
+
+test "nothing that's typed in a line comes out as a sign of the notation" (
+  before: List<Token>,
+  after: List<Token>,
+) {
+  like = "{spelled(before).replace("*", "")}*a{spelled(after).replace("*", "")}"
+  printed = write("say: a\n| a\nlike: {like}", :notation_only).lines()[1]
+  expect ["[", "]", "*", "~"].map(sign => printed.count(sign)) == [1, 1, 1, 0]
 }

@@ -54,7 +54,7 @@ pub fn letters(line: Str) -> List<Letter> {
       match starts {
         :word => previous.closing = closing_marks(gap)
         :syllable => {}
-        :nothing => previous.text.add(gap.replace("~", ""))
+        :nothing => previous.text.add(inner_marks(gap))
       }
     }
 
@@ -90,6 +90,16 @@ fn stress_after(gap: Str) -> Stress {
 }
 
 fn has_ellipsis(gap: Str) -> Bool { gap.count(".") >= 2 or gap.contains("…") }
+
+// Tildes and square brackets are left out, or the notation would show them as a stretch or a slide.
+fn inner_marks(gap: Str) -> Text {
+  var marks = ""
+  for c in gap.chars {
+    if c is not '~' | '[' | ']' { marks.push_char(c) }
+  }
+
+  marks
+}
 
 // An ellipsis is left out, since it's shown as a pause.
 fn closing_marks(gap: Str) -> Text {
