@@ -50,6 +50,9 @@ pub fn carry(original: Melody, line: [Syllable]) -> Melody {
     }
   }
 
+  // No pause of the original's opens the new line.
+  claim if succeeds and not line[0].follows_ellipsis { result.notes[0].pause is :no_pause }
+
   claim succeeds == focus.is_marked_well(line)
 
   emphasis = focus.choose(original, line)
@@ -107,6 +110,7 @@ spec fn own_pause(syllable: Syllable) -> Pause {
 // Where words pair up in order, one that was inside a word stays inside it, or is dropped.
 fn carried_pauses(notes: [Note], line: [Syllable], pairs: Pairs) -> List<Pause> {
   claim result.size == line.size
+  claim if line.size > 0 { result[0] == own_pause(line[0]) }
   claim if pairing.is_word_for_word(notes, line)
       and pairing.are_in_place(pairs.partners, notes.size) {
     every at, pause in result { pause == kept_pause(notes, line, at) }

@@ -38,6 +38,8 @@ pub fn write(input: [u8], detail: Detail) -> Text {
 }
 
 fn read_entry(entry: Entry) -> Melody {
+  claim if succeeds { result.notes[0].pause is :no_pause }
+
   line_number = entry.said.line_number
   letters = letters_of(entry.said)
   if entry.rows.all(row => row.text.is_empty()) {
@@ -48,6 +50,8 @@ fn read_entry(entry: Entry) -> Melody {
 }
 
 fn carry_onto(like: ScriptLine, original: Melody) -> Melody {
+  claim if succeeds { result.notes[0].pause is :no_pause }
+
   line = script.syllables(letters_of(like))
   carrying.carry(original, line) catch problem {
     fail Mistake { line_number: like.line_number, message: problem.message }
@@ -63,6 +67,21 @@ fn letters_of(line: ScriptLine) -> List<script.Letter> {
 fn title(line: ScriptLine) -> Text { line.text.replace("*", "") }
 
 fn block(heading: Str, tune: Melody, detail: Detail) -> Text {
+  // The notation would show a pause before the first syllable, and the picture wouldn't.
+  proved require tune.notes[0].pause is :no_pause
+
+  // The picture, the notation and the delivery notes are all of one melody, and are printed whole.
+  claim if detail is :notation_only { result == "{notation.write(tune)}\n" }
+  claim if detail is :full
+      and drawing.draw(tune) returns rows
+      and delivery.advice(tune) returns told {
+    result.bytes
+      == "{heading}\n".bytes
+        + rows.flat_map(row => with_bar(row))
+        + "  {notation.write(tune)}\n".bytes
+        + told.flat_map(each => "  - {each}\n".bytes)
+  }
+
   if detail is :notation_only { return "{notation.write(tune)}\n" }
 
   var text = "{heading}\n"
@@ -73,4 +92,8 @@ fn block(heading: Str, tune: Melody, detail: Detail) -> Text {
   text.add("  {notation.write(tune)}\n")
   for advice in delivery.advice(tune) { text.add("  - {advice}\n") }
   text
+}
+
+spec fn with_bar(row: Str) -> [u8] {
+  if row.size == 0 { "  |\n".bytes } else { "  | {row}\n".bytes }
 }

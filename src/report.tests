@@ -88,3 +88,34 @@ test "nothing that's typed in a line comes out as a sign of the notation" (
   printed = write("say: a\n| a\nlike: {like}", :notation_only).lines()[1]
   expect ["[", "]", "*", "~"].map(sign => printed.count(sign)) == [1, 1, 1, 0]
 }
+
+table Said | sheet: Str {
+  rising   | "say: A cat?\n|   caaat\n| A\n"
+  falling  | "say: Oh, no!\n| *Oh\n|\n|        no\n"
+  level    | "say: Hm\n| Hm\n"
+}
+
+table Like | line: Str {
+  short    | "like: *Go!\n"
+  long     | "like: A **big *ti-ger\n"
+}
+
+test "each line gets one block, in order, from its own say: line alone" (
+  entries: List<(Said, List<Like>)>,
+  detail: Detail,
+) {
+  separator = if detail is :full { "\n" } else { "" }
+  var input = "", blocks = List<Text>()
+  for (said, likes) in entries {
+    input.add(said.sheet)
+    original = write(said.sheet, detail)
+    blocks.push(original)
+    for like in likes {
+      input.add(like.line)
+      blocks.push(write("{said.sheet}{like.line}", detail)[original.size + separator.size..])
+    }
+  }
+
+  expect write(input, detail) == blocks.join(separator)
+  expect write(input, :notation_only).lines().size == blocks.size
+}
