@@ -20,6 +20,7 @@ test "the word where the voice moves most has the emphasis" {
 test "a word that climbs is stressed where the climb begins" {
   expect emphasized("an el-e-phant?", each("2134", "1234", "1224", "1333")) == "el"
   expect emphasized("a hip-po-pot-a-mus?", each("322134", "111234")) == "pot"
+  expect emphasized("an el-e-phant now?", "12344") == "el"
 }
 
 test "a word that falls is stressed at its top" {

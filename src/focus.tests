@@ -21,6 +21,13 @@ test "or else it goes to the nearest place" {
   expect chosen("Is that a *cat?", "*Where is the *dog now?") == "dog"
 }
 
+test "a place is counted from the nearer end of the line, or from the end if it's the middle" {
+  count = "*one *two *three *four *five *six"
+  expect chosen("a *b c d", count) == "two"
+  expect chosen("a b *c d", count) == "five"
+  expect chosen("a *b c", count) == "five"
+}
+
 expect chosen("a *cat", "a *hip-po-*pot-a-mus") == "pot"
 expect chosen("a *cat", "a **big *cat") == "big"
 expect chosen("a *cat", "a dog") fails Problem.no_stress

@@ -81,6 +81,14 @@ test "shared words beside the emphasized word keep their notes, however long it 
   expect paired("**ti-ger is here", "4312", "**cat is not *home") == "ti is _ here"
 }
 
+test "the emphasized word's own syllables pair up behind a single shared word" {
+  expect paired("it then says hee-**haw", "11123", "says boo-**hoo") == "says hee haw"
+}
+
+test "shared words only count up to the first that differs" {
+  expect paired("the big old **cat", "1112", "one more big red **dog") == "the big old _ cat"
+}
+
 test "a shared word is the same word however it's hyphenated" {
   expect paired("a little **cat", "213", "*lit-tle gi-**raffe") == "little _ _ cat"
 }

@@ -60,6 +60,11 @@ test "a stretch counts as much as a step" {
   expect emphasized("hello", ["hel", "   looo"]) == "lo"
 }
 
+test "each row of a slide counts as much as a step" {
+  expect emphasized("a big cat", ["     ~", "        cat", "a big ~"]) == "big"
+  expect emphasized("a big cat", ["        cat", "", "     ~", "a big ~"]) == "cat"
+}
+
 test "a slide at the end of a word doesn't take the emphasis from its peak" {
   expect emphasized("maybe", ["may", "     ~", "   be"]) == "may"
   expect emphasized("giraffe", ["        ~", "gi raffe"]) == "raffe"

@@ -22,6 +22,12 @@ printf 'say: A cat?\n|   cat?\n| A\n' > in
 expect_exit 0 "$PROGRAM" in
 expect_text out '[1]A [2]*cat? ↗'
 
+# Every write to /dev/full fails, as it would on a full disk.
+if [ -c /dev/full ]; then
+  expect_exit 3 sh -c '"$PROGRAM" in > /dev/full'
+  expect_text err 'the output is incomplete'
+fi
+
 printf 'say: A cat?\n|   dog?\n| A\n' > in
 expect_exit 1 "$PROGRAM" in
 expect_text err 'line 2: the picture has "dog?" where the script has "cat"'
