@@ -19,7 +19,12 @@ pub data Note {
 }
 
 pub fn Note.first_pitch(self) -> Int { @pitches[0] }
-pub fn Note.last_pitch(self) -> Int { @pitches[@pitches.size - 1] }
+
+pub fn Note.last_pitch(self) -> Int {
+  claim result == @pitches.last()
+
+  @pitches[@pitches.size - 1]
+}
 
 // `emphasis` is the index of the note with the main emphasis.
 pub data Melody { notes: List<Note>, emphasis: Size } where emphasis < notes.size
