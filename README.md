@@ -82,20 +82,66 @@ code is 1. It's 2 for a wrong option or an unreadable file, and 3 if the output 
 
 ## What's proved, and what's tested
 
-These are proved for every input:
+The proofs cover every input on which the program finishes. That it never crashes is only tested.
 
+### Reading a picture
+
+Proved:
+- A picture's pieces are put in column order, with none lost or repeated. Each has the pitch of the
+  row that it was typed on, counted from the lowest row that has a piece.
+- A picture is only accepted if its letters go through all of the script's letters in order, with
+  nothing else but repeats and tildes.
+- The melody's syllables spell the script, with each letter once and in order. They part where the
+  script's do, and where a piece starts a new letter, and its words start where the script's do.
+- Each syllable has the pitches of the rows that its own letters and tildes were typed on, in order.
+
+These proofs, and those below, start from letters and pieces. Splitting the sheet into lines, and
+those into letters, stress marks and pieces, is only tested. So are measuring columns, ignoring
+capitals, refusing doubled letters and repeated digits, accepting every correct picture, and finding
+a picture's pauses and stretches. The main emphasis is proved to go to a syllable with the strongest
+mark, but giving syllables their marks, and choosing among equals, is only tested.
+
+### Carrying a melody
+
+Proved:
 - A carried melody has each of the new line's syllables exactly once, in order.
-- Its main emphasis is on a syllable that's marked as stressed.
+- Its main emphasis is on a syllable that's marked as stressed, and on the one with `**` if there is
+  one. That syllable is stretched as much as the original's emphasis.
 - Its last change of pitch goes the same way as the original's, and a level line stays level.
+- It stays within the original's rows.
+- If both lines have the same number of words, all of one syllable, with every new word stressed and
+  the emphasis in the same place, it has exactly the pitches, slides, stretches and pauses that were
+  drawn. The new line's own ellipsis adds a pause where there was none.
+- On any line, a syllable that's paired with a note is stretched as that note is, and no other is
+  stretched. Before the emphasis, a syllable has exactly its note's pitches, or if it has no note it
+  stays level with the one before. That leaves out the syllable just before the emphasis, which may
+  have to start the final rise or fall.
 - Carrying refuses a line's syllables only if none is stressed, or if more than one has `**`.
-- A picture's pieces are put in column order, with none lost or repeated, whatever their rows.
-- Once in order, their letters are accepted only if they go through all of the script's letters in
-  order, with nothing else but repeats and tildes.
 
-Splitting text into letters, syllables and pieces, and measuring their columns, is only tested. So
-are finding a picture's pitches, pauses and emphasis, the rest of a carried melody's shape, and all
-of the printing. Tests on generated lines check that a printed picture reads back as the same
-notation, and that a melody is unchanged when it's carried onto its own line, or onto as many stressed
-words of one syllable. They also check that paired words take their notes, slides, stretches and
-pauses from their own partners, and that shared words next to the emphasized word keep their pitch
-and length. That the program never crashes is tested, and not proved.
+Apart from those lines of one-syllable words, it's only tested which note a syllable is paired with,
+where pauses go, and what the melody does from the syllable before the emphasis to its last move. So
+is the choice of emphasis without `**`. Tests on generated lines check that a melody is unchanged on
+its own line, that paired words take their notes, slides, stretches and pauses from their own
+partners, and that shared words next to the emphasized word keep their pitch and length.
+
+### Printing
+
+Proved:
+- A line's picture, notation and delivery notes are all printed from the same melody.
+- The notation has each syllable once, in order, with its pitch, slides, stretch, pause and
+  emphasis, and ends with the arrow for its last change of pitch.
+- The picture has each syllable once, in order, on the row for its pitch, with the same slides,
+  stretch, pause and emphasis. The other rows are blank in those columns.
+- There's one delivery note for each pause, stretch, slide, and step or run of steps, in the order
+  that they're said, and none for one that the melody doesn't have. The last note gives its ending.
+
+The wording of the delivery notes, including which syllable they name and the note on the emphasis,
+is only tested. So are which arrow stands for which ending, giving each line of a sheet its own
+place in the output, and the exit codes. Tests on generated melodies read the picture and the
+notation back, and follow the delivery notes as an actor would, with only the script to hand.
+
+### Checked as it runs
+
+The program stops with a panic, and prints no sheet, if a carried melody's pairs of syllables and
+notes ever cross, or if a syllable would slide to the pitch that it's already on. No test has made
+it do so.
