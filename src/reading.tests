@@ -69,3 +69,10 @@ test "a slide at the end of a word doesn't take the emphasis from its peak" {
   expect emphasized("maybe", ["may", "     ~", "   be"]) == "may"
   expect emphasized("giraffe", ["        ~", "gi raffe"]) == "raffe"
 }
+
+test "a repeated last letter stays in its syllable, though the next starts with that letter" {
+  expect heard(each("Yum-my!", "Yummy!"), [each("Yummm", "Yummm-"), "      my!"]) == "Yum2~~ my1"
+  expect heard("Mm-mm", ["Mmmm-", "     mm"]) == "Mm2~~ mm1"
+  expect heard("Oh no, oh no!", ["Oh no     oh", "     oo,     no!"]) == "Oh2 no21~ oh2 no1"
+  expect heard("Moo, oink!", ["Moo   oink!", "   o,"]) == "Moo21 oink2"
+}
