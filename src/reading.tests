@@ -1,3 +1,5 @@
+import ./samples { Pitch }
+
 fn numbered(rows: List<Text>) -> List<Row> {
   List.filled_by(rows.size, at => Row { line_number: at + 2, text: rows[at] })
 }
@@ -75,4 +77,55 @@ test "a repeated last letter stays in its syllable, though the next starts with 
   expect heard("Mm-mm", ["Mmmm-", "     mm"]) == "Mm2~~ mm1"
   expect heard("Oh no, oh no!", ["Oh no     oh", "     oo,     no!"]) == "Oh2 no21~ oh2 no1"
   expect heard("Moo, oink!", ["Moo   oink!", "   o,"]) == "Moo21 oink2"
+}
+
+// Each of these ends with a letter that others begin with.
+table Chunk | text: Str {
+  m         | "m"
+  mm        | "mm"
+  mo        | "mo"
+  o         | "o"
+  om        | "om"
+  oom       | "oom"
+}
+
+type Repeats = Int where 2 <= it <= 3
+
+// A syllable that's stretched, or slides to another row, by repeats of its last letter.
+data Drawl { chunk: Chunk, starts_word: Bool, pitch: Pitch, stretch: Repeats?, slide: Pitch? }
+
+// A picture that's typed from left to right, with five rows.
+type Typist { rows: List<Text> = List.filled(5, "") }
+
+fn Typist.put(edit self, pitch: Int, text: Str) {
+  for at, edit row in @rows {
+    row.add(if at == 5 - pitch { text } else { " ".repeat(text.size) })
+  }
+}
+
+test "repeated letters stretch and slide their own syllable, whatever follows" (line: List<Drawl>) {
+  var typist = Typist {}, said = "Ah", expected = "Ah1", pitch = 1
+  typist.put(pitch, said)
+  for each in line {
+    joint = if each.starts_word { " " } else { "-" }
+    text = each.chunk.text
+    said.add("{joint}{text}")
+    typist.put(pitch, joint)
+
+    last_letter = text.last_bytes(1)
+    var beats: Int = each.stretch else 0
+    pitch = each.pitch
+    typist.put(pitch, "{text}{last_letter.repeat(beats)}")
+    expected.add(" {text}{pitch}")
+    if each.slide is some(to) and to != pitch {
+      pitch = to
+      typist.put(pitch, last_letter.repeat(2))
+      expected.add("{pitch}")
+      beats += 1
+    }
+
+    expected.add("~".repeat(beats))
+  }
+
+  expect heard(said, typist.rows) == expected
 }
