@@ -38,8 +38,11 @@
   are refused.
 - A doubled letter is a misspelling and not a stretch, so "hoop" doesn't match "hop". Digits are only
   stretched with `~`.
-- A repeated letter is read as the script's next letter if it can be. So in "so ooo old", "ooo" begins
-  "old". A `~` always belongs to the syllable before it.
+- A syllable may begin with the letter that ends the one before. Of the pieces that could start it,
+  one after a gap or a hyphen comes first, then one that goes on to other letters, then the earliest.
+  So in "so ooo old", "ooo" belongs to "so". A `~` always belongs to the syllable before it.
+- With no hyphen in the script, "Yummm" and "my" are two syllables, but "gooo" and "ood" are one that
+  slides. Only a double consonant of the English alphabet is parted like that.
 - A gap inside a syllable, as before a `~`, isn't a pause.
 - Hyphens and stars in a `say:` line part and stress its syllables, as in a `like:` line.
 - For the main emphasis, a `*` in the picture or a `**` in the script comes first. Next come a `*` in

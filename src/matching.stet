@@ -3,6 +3,7 @@ import unicode
 import ./glyphs
 import ./mistakes { Mistake }
 import ./pieces { Piece }
+import ./repeats
 import ./script { Letter }
 
 // One letter or tilde of the picture.
@@ -10,6 +11,7 @@ pub data Sound {
   key: Text,
   piece: Size,            // The index of the piece that it's in.
   is_first_letter: Bool,  // No letter comes before it in its piece.
+  is_set_off: Bool,       // A gap or a hyphen comes before its piece.
 }
 
 // A sound, and the index of the script's letter that it spells or stretches.
@@ -89,6 +91,7 @@ fn sounds_of(typed: [Piece]) -> List<Sound> {
   for index, piece in typed {
     spec before = copy sounds
     first_letter = piece.sounds.find_where(sound => sound != "~")
+    is_set_off = index == 0 or not typed[index - 1].runs_into(piece)
     for at, sound in piece.sounds {
       invariant sounds.size == before.size + at and sounds[..before.size] == before
       invariant every done in 0..at { is_sound_of(sounds[before.size + done], piece, index, done) }
@@ -97,6 +100,7 @@ fn sounds_of(typed: [Piece]) -> List<Sound> {
         key: glyphs.key(sound),
         piece: index,
         is_first_letter: first_letter == at,
+        is_set_off,
       })
     }
   }
@@ -118,12 +122,13 @@ fn align(sounds: [Sound], letters: [Letter]) -> List<Int> {
   // A picture that spells the script exactly is never refused.
   claim if is_exact_copy(sounds, letters) { succeeds }
 
+  firsts = repeats.first_sounds(sounds, letters)
   var places = List<Int>(), matched = 0
   for at, sound in sounds {
     invariant places.size == at and matched == reached(places, at) and 0 <= matched <= letters.size
     invariant if is_exact_copy(sounds, letters) { matched == at }
 
-    if matched < letters.size and spells(sound, letters[matched]) {
+    if matched < letters.size and at >= firsts[matched] and spells(sound, letters[matched]) {
       matched += 1
     } else if matched == 0 or not stretches(sound, letters[matched - 1]) {
       fail Mismatch { sound: at, letters_matched: matched }
@@ -167,7 +172,7 @@ spec fn is_exact_copy(sounds: [Sound], letters: [Letter]) -> Bool {
 }
 
 // A piece can't run from one word into the next.
-fn spells(sound: Sound, letter: Letter) -> Bool {
+pub fn spells(sound: Sound, letter: Letter) -> Bool {
   sound.key == letter.key and (sound.is_first_letter or letter.starts is not :word)
 }
 

@@ -17,6 +17,7 @@ pub data Piece {
   is_starred: Bool = false,
   has_upper_case: Bool = false,
   has_lower_case: Bool = false,
+  has_hyphen: Bool = false,  // It ends with one.
   trails_off: Bool = false,  // An ellipsis follows it.
 }
 
@@ -145,8 +146,13 @@ fn Piece.add(edit self, glyph: Str, kind: glyphs.Kind, width: Int) {
   @width += width
   if kind is :letter | :tilde { @sounds.push(glyph) }
   if kind is :star { @is_starred = true }
+  if kind is :hyphen { @has_hyphen = true }
   if glyph.chars.any(c => unicode.is_upper(c)) { @has_upper_case = true }
   if glyph.chars.any(c => unicode.is_lower(c)) { @has_lower_case = true }
+}
+
+pub fn Piece.runs_into(self, next: Piece) -> Bool {
+  not @has_hyphen and next.column <= @column + @width
 }
 
 pub fn Piece.is_capitals(self) -> Bool { @has_upper_case and not @has_lower_case }

@@ -79,6 +79,16 @@ test "a repeated last letter stays in its syllable, though the next starts with 
   expect heard("Moo, oink!", ["Moo   oink!", "   o,"]) == "Moo21 oink2"
 }
 
+test "a repeat goes with the piece that it touches, and otherwise with the syllable before" {
+  expect heard("Go on", ["Go    on", "   ooo"]) == "Go2 on12~~"
+  expect heard("so old", ["so     old", "   ooo"]) == "so21~~ old2"
+  expect heard(each("Yum-my", "Yummy"), ["Yum  my", "   mm"]) == "Yum21~ my2"
+}
+
+test "a doubled vowel that's typed on two rows is a slide" {
+  expect heard("good", ["gooo", "    ood"]) == "good21~~"
+}
+
 // Each of these ends with a letter that others begin with.
 table Chunk | text: Str {
   m         | "m"
