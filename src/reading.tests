@@ -139,3 +139,13 @@ test "repeated letters stretch and slide their own syllable, whatever follows" (
 
   expect heard(said, typist.rows) == expected
 }
+
+test "a star marks the syllable that it's before, and not the rest of the piece" {
+  expect emphasized("El-e-phants are big.", ["*Elephants", "           are big."]) == "El"
+  expect emphasized("An el-e-phant!", ["   *elephaaant!", "An"]) == "el"
+}
+
+test "the script's stress says which syllable of a word in capitals is meant" {
+  expect emphasized("A gi-*raffe?", ["  GIRAFFE?", "A"]) == "raffe"
+  expect emphasized("*El-e-phants are big.", ["ELEPHANTS", "          are big."]) == "El"
+}
