@@ -1,4 +1,4 @@
-import ./samples { Pitch }
+import ./samples { Beats, Pitch }
 
 fn numbered(rows: List<Text>) -> List<Row> {
   List.filled_by(rows.size, at => Row { line_number: at + 2, text: rows[at] })
@@ -148,4 +148,52 @@ test "a star marks the syllable that it's before, and not the rest of the piece"
 test "the script's stress says which syllable of a word in capitals is meant" {
   expect emphasized("A gi-*raffe?", ["  GIRAFFE?", "A"]) == "raffe"
   expect emphasized("*El-e-phants are big.", ["ELEPHANTS", "          are big."]) == "El"
+}
+
+// A syllable that's `joined` is typed in one piece with the one before, if they're in one word.
+data Beat { starts_word: Bool, is_joined: Bool, is_stressed: Bool, pitch: Pitch, stretch: Beats }
+
+type Marking = star | capitals | capitals_and_stress
+
+// Syllables are numbered, so that each can be told from the others.
+test "the marked syllable has the emphasis, however the line is pitched and stretched" (
+  before: List<Beat>,
+  marked: Beat,
+  after: List<Beat>,
+  marking: Marking,
+) {
+  line = before + [marked] + after
+  word_start = line[..before.size + 1].find_last_where(beat => beat.starts_word) else 0
+  word_end = before.size + 1 + (after.find_where(beat => beat.starts_word) else after.size)
+
+  var typist = Typist {}, said = "", pitch = 1
+  for at, beat in line {
+    is_marked = at == before.size
+    is_in_word = word_start <= at < word_end
+    (is_stressed, is_capitals) = match marking {
+      :star => (beat.is_stressed, false)
+      :capitals => (false, is_marked)
+      :capitals_and_stress => (is_marked or (beat.is_stressed and not is_in_word), is_in_word)
+    }
+
+    joint = if at == 0 or beat.starts_word { " " } else { "-" }
+    text = "la{at}"
+    said.add("{joint}{if is_stressed { "*" } else { "" }}{text}")
+    is_parted = match marking {
+      :star => is_marked
+      :capitals => is_marked or at == before.size + 1
+      :capitals_and_stress => false
+    }
+
+    if joint == " " or is_parted or not beat.is_joined {
+      typist.put(pitch, joint)
+      pitch = beat.pitch
+    }
+
+    if is_marked and marking is :star { typist.put(pitch, "*") }
+    typist.put(pitch, if is_capitals { text.upper_ascii() } else { text })
+    typist.put(pitch, "~".repeat(beat.stretch))
+  }
+
+  expect emphasized(said, typist.rows) == "la{before.size}"
 }
