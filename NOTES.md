@@ -46,8 +46,9 @@
 - A gap inside a syllable, as before a `~`, isn't a pause.
 - Hyphens and stars in a `say:` line part and stress its syllables, as in a `like:` line.
 - For the main emphasis, a `*` in the picture or a `**` in the script comes first. Next come a `*` in
-  the script, and capitals where the script has none. Among equals, the word with the most rows of
-  movement and beats of stretch wins, and then the later word.
+  the script, and capitals where the script has none, and a syllable with both beats one with either.
+  Among equals, the word with the most rows of movement and beats of stretch wins, and then the later
+  word.
 - In that word it's the most stretched syllable, or else its peak, or where its climb begins.
 
 ### Carrying

@@ -17,6 +17,15 @@ pub data Sound {
 // A sound, and the index of the script's letter that it spells or stretches.
 pub data Match { sound: Sound, letter: Int }
 
+// Whether a match is the first for its letter, and not a repeat or a tilde.
+pub fn spells_new_letter(matches: [Match], at: Int) -> Bool {
+  at == 0 or matches[at - 1].letter != matches[at].letter
+}
+
+pub fn starts_syllable(matches: [Match], letters: [Letter], at: Int) -> Bool {
+  spells_new_letter(matches, at) and letters[matches[at].letter].starts is not :nothing
+}
+
 // `sound` is the index of the first sound that doesn't fit, or the number of sounds if they ran
 // out.
 type Mismatch { sound: Int, letters_matched: Int }

@@ -1,10 +1,10 @@
 // Recovers a line's melody from its picture.
-import unicode
 import ./emphasis
+import ./marks
 import ./matching { Match }
 import ./melody { Melody, Note, Pause }
 import ./pieces { Piece, Row }
-import ./script { Letter }
+import ./script { Letter, Syllable }
 
 // A pause is a gap that's empty on every row, and at least this many columns wide.
 const short_pause_columns = 3
@@ -85,6 +85,7 @@ fn notes_of(parted: [Letter], typed: [Piece], matches: [Match]) -> List<Note> {
   claim if matches[0].sound.piece == 0 { result[0].pause is :no_pause }
 
   pauses = pauses_before(typed)
+  stresses = marks.stresses(parted, typed, matches)
   syllables = script.syllables(parted)
 
   var notes = List<Note>()
@@ -106,9 +107,8 @@ fn notes_of(parted: [Letter], typed: [Piece], matches: [Match]) -> List<Note> {
     }
 
     piece = typed[each.sound.piece]
-    is_new_letter = spells_new_letter(matches, at)
-    if is_new_letter and parted[each.letter].starts is not :nothing {
-      syllable = syllables[notes.size]
+    if matching.starts_syllable(matches, parted, at) {
+      syllable = Syllable { ..syllables[notes.size], stress: stresses[notes.size] }
       typed_pause: Pause = if each.sound.is_first_letter {
         pauses[each.sound.piece]
       } else {
@@ -126,14 +126,10 @@ fn notes_of(parted: [Letter], typed: [Piece], matches: [Match]) -> List<Note> {
       edit note = notes[notes.size - 1]
       if piece.pitch != note.last_pitch() {
         note.pitches.push(piece.pitch)
-      } else if not is_new_letter {
+      } else if not matching.spells_new_letter(matches, at) {
         note.stretch += 1
       }
     }
-
-    stress = typed_stress(piece, parted[each.letter])
-    edit current = notes[notes.size - 1].syllable
-    if stress.rank > current.stress.rank { current.stress = stress }
   }
 
   proof flat_map_same(
@@ -145,20 +141,6 @@ fn notes_of(parted: [Letter], typed: [Piece], matches: [Match]) -> List<Note> {
   notes
 }
 
-// Capitals only count where the script has none, so that "I" and "TV" aren't taken for emphasis.
-fn typed_stress(piece: Piece, letter: Letter) -> script.Stress {
-  if piece.is_starred { return :main }
-  if piece.is_capitals() and letter.text.chars.any(c => unicode.is_lower(c)) {
-    :stressed
-  } else {
-    :plain
-  }
-}
-
-fn spells_new_letter(matches: [Match], at: Int) -> Bool {
-  at == 0 or matches[at - 1].letter != matches[at].letter
-}
-
 // Returns the script's letters, with the syllable breaks that the picture adds.
 fn as_typed(letters: [Letter], matches: [Match]) -> List<Letter> {
   // It only parts a letter from the one before if a piece begins with it, and it joins none.
@@ -167,7 +149,9 @@ fn as_typed(letters: [Letter], matches: [Match]) -> List<Letter> {
   var parted = copy letters
   for at, each in matches {
     edit letter = parted[each.letter]
-    if letter.starts is :nothing and spells_new_letter(matches, at) and each.sound.is_first_letter {
+    if letter.starts is :nothing
+        and matching.spells_new_letter(matches, at)
+        and each.sound.is_first_letter {
       letter.starts = :syllable
     }
   }
