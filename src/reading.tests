@@ -197,3 +197,15 @@ test "the marked syllable has the emphasis, however the line is pitched and stre
 
   expect emphasized(said, typist.rows) == "la{before.size}"
 }
+
+test "an ellipsis is a pause, wherever it's typed between two syllables" {
+  expect heard("Wait, what?", ["Wait", "    …what?"]) == "Wait2 ...what1"
+  expect heard("Wait, what?", ["Wait …", "      what?"]) == "Wait2 ...what1"
+  expect heard("Wait, what?", [each("Wait…", "Wait..."), "    ~ what?"]) == "Wait21 ...what1"
+  expect heard("Ready", ["Rea-…dy"]) == "Rea1 ...dy1"
+}
+
+test "a column with a hyphen or punctuation in it isn't empty" {
+  expect heard("elephant", ["el - e - phant"]) == "el1 e1 phant1"
+  expect heard("Wait!! What?", ["Wait", "    !! What?"]) == "Wait2 What1"
+}
