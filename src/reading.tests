@@ -1,3 +1,4 @@
+import unicode
 import ./samples { Beats, Pitch }
 
 fn numbered(rows: List<Text>) -> List<Row> {
@@ -109,7 +110,7 @@ type Typist { rows: List<Text> = List.filled(5, "") }
 
 fn Typist.put(edit self, pitch: Int, text: Str) {
   for at, edit row in @rows {
-    row.add(if at == 5 - pitch { text } else { " ".repeat(text.size) })
+    row.add(if at == 5 - pitch { text } else { " ".repeat(unicode.display_width(text)) })
   }
 }
 
@@ -208,4 +209,40 @@ test "an ellipsis is a pause, wherever it's typed between two syllables" {
 test "a column with a hyphen or punctuation in it isn't empty" {
   expect heard("elephant", ["el - e - phant"]) == "el1 e1 phant1"
   expect heard("Wait!! What?", ["Wait", "    !! What?"]) == "Wait2 What1"
+}
+
+table Filler | text: Str | is_ellipsis: Bool {
+  dots       | "..."     | true
+  ellipsis   | "…"       | true
+  hyphen     | "-"       | false
+  dash       | "—"       | false
+  surprise   | "?!"      | false
+  quote      | "'"       | false
+}
+
+type Blanks = Int where 0 <= it <= 6
+
+// What's typed between two words. The filler may be on any row.
+data Gap { left: Blanks, filler: (Filler, Pitch)?, right: Blanks }
+
+test "ellipses and empty columns make pauses, and nothing else does" (line: List<(Gap, Pitch)>) {
+  var typist = Typist {}, said = "Ah", expected = "Ah1"
+  typist.put(1, said)
+  for (gap, pitch) in line {
+    right = gap.right + 1
+    var columns = gap.left + right, has_ellipsis = false
+    typist.put(1, " ".repeat(gap.left))
+    if gap.filler is some((filler, row)) {
+      typist.put(row, filler.text)
+      has_ellipsis = filler.is_ellipsis
+      columns = if has_ellipsis { columns + filler.text.char_count() } else { max(gap.left, right) }
+    }
+
+    typist.put(pitch, "{" ".repeat(right)}no")
+    said.add(" no")
+    pause = if columns >= 6 { "......" } else if columns >= 3 or has_ellipsis { "..." } else { "" }
+    expected.add(" {pause}no{pitch}")
+  }
+
+  expect heard(said, typist.rows) == expected
 }
