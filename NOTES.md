@@ -43,7 +43,10 @@
   So in "so ooo old", "ooo" belongs to "so". A `~` always belongs to the syllable before it.
 - With no hyphen in the script, "Yummm" and "my" are two syllables, but "gooo" and "ood" are one that
   slides. Only a double consonant of the English alphabet is parted like that.
-- A gap inside a syllable, as before a `~`, isn't a pause.
+- A gap inside a syllable, as before a `~`, isn't a pause. An ellipsis on any row is a pause before
+  the next syllable.
+- A column with a hyphen, a dash or other punctuation in it isn't empty. Dots do count as empty, so
+  `...` with three blanks around it is a long pause.
 - Hyphens and stars in a `say:` line part and stress its syllables, as in a `like:` line.
 - For the main emphasis, a `*` in the picture or a `**` in the script comes first. Next come a `*` in
   the script, and capitals where the script has none, and a syllable with both beats one with either.

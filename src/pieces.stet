@@ -96,6 +96,14 @@ fn tie(lower: Piece, upper: Piece) -> Mistake {
   }
 }
 
+// Returns the punctuation and ellipses that stand by themselves, in column order.
+pub fn silent_ones(rows: [Row]) -> List<Piece> {
+  rows
+    .flat_map(row => every_piece(row, 0))
+    .filter(piece => piece.sounds.is_empty())
+    .sorted_by(piece => piece.column)
+}
+
 fn cut_row(row: Row, pitch: Int) -> List<Piece> {
   claim if succeeds {
     every piece in result {
@@ -103,35 +111,44 @@ fn cut_row(row: Row, pitch: Int) -> List<Piece> {
     }
   }
 
-  var found = List<Piece>(), column = 0, is_open = false
-  typed = unicode.graphemes(row.text).list()
-  for at, glyph in typed {
-    kind = kind_at(typed, at)
-    width = unicode.display_width(glyph)
-    if edit found.last() is some(piece) and is_open {
-      if kind is :ellipsis { piece.trails_off = true }
-      if kind is :star and not piece.sounds.is_empty() { is_open = false }
-    }
-
-    if kind is :space | :dash | :ellipsis {
-      is_open = false
-    } else {
-      if not is_open {
-        found.push(Piece { line_number: row.line_number, pitch, column })
-      }
-
-      found[found.size - 1].add(glyph, kind, width)
-      is_open = kind is not :hyphen
-    }
-
-    column += width
-  }
-
+  found = every_piece(row, pitch)
   if found.any(piece => piece.is_starred and piece.sounds.is_empty()) {
     fail Mistake { line_number: row.line_number, message: "a * goes just before its syllable" }
   }
 
   found.filter(piece => not piece.sounds.is_empty())
+}
+
+// An ellipsis that touches no piece before it is an empty piece that trails off.
+fn every_piece(row: Row, pitch: Int) -> List<Piece> {
+  claim every piece in result {
+    piece.pitch == pitch and piece.line_number == row.line_number
+  }
+
+  var found = List<Piece>(), column = 0, is_open = false
+  typed = unicode.graphemes(row.text).list()
+  for at, glyph in typed {
+    kind = kind_at(typed, at)
+    width = unicode.display_width(glyph)
+    if found.last() is some(piece) and kind is :star and not piece.sounds.is_empty() {
+      is_open = false
+    }
+
+    is_blank = kind is :space or (kind is :ellipsis and at > 0 and kind_at(typed, at - 1) == kind)
+    if not is_blank {
+      if not is_open or kind is :dash {
+        found.push(Piece { line_number: row.line_number, pitch, column })
+      }
+
+      edit piece = found[found.size - 1]
+      if kind is :ellipsis { piece.trails_off = true } else { piece.add(glyph, kind, width) }
+    }
+
+    is_open = kind is not :space | :hyphen | :dash | :ellipsis
+    column += width
+  }
+
+  found
 }
 
 // A dot that's beside another is part of an ellipsis.

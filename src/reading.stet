@@ -3,12 +3,9 @@ import ./emphasis
 import ./marks
 import ./matching { Match }
 import ./melody { Melody, Note, Pause }
+import ./pauses
 import ./pieces { Piece, Row }
 import ./script { Letter, Syllable }
-
-// A pause is a gap that's empty on every row, and at least this many columns wide.
-const short_pause_columns = 3
-const long_pause_columns = 6
 
 // `line_number` is where the script line is.
 pub fn read(letters: [Letter], rows: [Row], line_number: Int) -> Melody {
@@ -74,17 +71,17 @@ inline fn read_notes(letters: [Letter], rows: [Row], line_number: Int) -> List<N
   matches = matching.against_script(typed, letters, line_number)
   parted = as_typed(letters, matches)
   proof flat_map_same(parted, letter => letter.text.bytes, letters, letter => letter.text.bytes)
-  notes_of(parted, typed, matches)
+  notes_of(parted, typed, pieces.silent_ones(rows), matches)
 }
 
-fn notes_of(parted: [Letter], typed: [Piece], matches: [Match]) -> List<Note> {
+fn notes_of(parted: [Letter], typed: [Piece], silent: [Piece], matches: [Match]) -> List<Note> {
   proved require script.opens_with_word(parted), matching.visits_in_order(matches, parted.size)
   claim follows_picture(result, parted, typed, matches)
   claim result.flat_map(note => note.syllable.text.bytes)
     == parted.flat_map(letter => letter.text.bytes)
   claim if matches[0].sound.piece == 0 { result[0].pause is :no_pause }
 
-  pauses = pauses_before(typed)
+  typed_pauses = pauses.before_each(typed, silent, openers(parted, matches))
   stresses = marks.stresses(parted, typed, matches)
   syllables = script.syllables(parted)
 
@@ -110,7 +107,7 @@ fn notes_of(parted: [Letter], typed: [Piece], matches: [Match]) -> List<Note> {
     if matching.starts_syllable(matches, parted, at) {
       syllable = Syllable { ..syllables[notes.size], stress: stresses[notes.size] }
       typed_pause: Pause = if each.sound.is_first_letter {
-        pauses[each.sound.piece]
+        typed_pauses[each.sound.piece]
       } else {
         :no_pause
       }
@@ -139,6 +136,18 @@ fn notes_of(parted: [Letter], typed: [Piece], matches: [Match]) -> List<Note> {
     syllable => syllable.text.bytes,
   )
   notes
+}
+
+// The pieces whose first letter begins a syllable.
+fn openers(parted: [Letter], matches: [Match]) -> Set<Int> {
+  var found = Set<Int>()
+  for at, each in matches {
+    if each.sound.is_first_letter and matching.starts_syllable(matches, parted, at) {
+      found.add(each.sound.piece)
+    }
+  }
+
+  found
 }
 
 // Returns the script's letters, with the syllable breaks that the picture adds.
@@ -173,28 +182,4 @@ spec fn begins_piece(matches: [Match], letter: Int) -> Bool {
       and each.sound.is_first_letter
       and (at == 0 or matches[at - 1].letter != letter)
   }
-}
-
-fn pauses_before(typed: [Piece]) -> List<Pause> {
-  claim if result.first() is some(first) { first is :no_pause }
-
-  var pauses = List<Pause>(), end = 0
-  for at, piece in typed {
-    gap = piece.column - end
-    pauses.push(
-      if at == 0 {
-        :no_pause
-      } else if gap >= long_pause_columns {
-        :long
-      } else if gap >= short_pause_columns or typed[at - 1].trails_off {
-        :short
-      } else {
-        :no_pause
-      }
-    )
-
-    end = max(end, piece.column + piece.width)
-  }
-
-  pauses
 }
