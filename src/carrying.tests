@@ -38,6 +38,15 @@ test "a pause between words stays between words" {
   expect carried("A cat", ["  cat", "A"], "A... *dog") == "[1]A ... [2]*dog ↗"
 }
 
+test "a pause after the emphasized word doesn't jump in front of it" {
+  rows: List<Text> = ["  *cat,", "            right?", "A       ..."]
+  expect carried("A cat, right?", rows, "An *el-e-phant?") == "[1]An [3]*el-[2]e-phant? ↘"
+
+  longer: List<Text> = ["  *cat,", "A       ... is it not?"]
+  expect carried("A cat, is it not?", longer, "An *el-e-phant, no?")
+    == "[1]An [2]*el-[1]e-phant, ... no? ↘"
+}
+
 test "a shorter word slides through its own partner's dip, and its neighbor doesn't" {
   said = "Look, a giraffe!"
   expect carried(said, ["*Look", "           raffe", "      a", "        gi"], "*See a *cow!")
