@@ -94,6 +94,24 @@ test "a carried melody keeps the rules" (sample: SampleMelody, new_line: SampleL
   }
 }
 
+test "a pause stays on its side of the emphasis, and between words if it was drawn there" (
+  sample: SampleMelody,
+  new_line: SampleLine,
+  place: u8,
+) {
+  var original = sample.build()
+  drawn_at = Int(place) % original.notes.size
+  for at, edit note in original.notes {
+    note.pause = if at == drawn_at and at > 0 { :short } else { :no_pause }
+  }
+
+  tune = carry(original, new_line.build())
+  expect tune.notes.count(note => note.pause is not :no_pause) <= 1
+  at = tune.notes.find_where(note => note.pause is not :no_pause) else return
+  expect (at > tune.emphasis) == (drawn_at > original.emphasis)
+  if original.notes[drawn_at].syllable.starts_word { expect tune.notes[at].syllable.starts_word }
+}
+
 test "** takes the emphasis from a likelier word, and the stretch goes with it" {
   expect like_cat_question("Is that a **big *cat?") == "[1]Is that a [3]*big~~ [4]cat? ↗"
 }
