@@ -76,4 +76,5 @@
 - Extra syllables stay level before the emphasis, and move evenly after it. A final move is spread
   over a longer ending, and becomes a slide on a shorter one.
 - A carried melody stays within the original's rows, and keeps their numbers.
-- A pause between words stays between words. It's dropped if it would open or close the new line.
+- A pause between words stays between words, on the same side of the emphasis. It's dropped if it
+  would open or close the new line.

@@ -58,7 +58,7 @@ pub fn carry(original: Melody, line: [Syllable]) -> Melody {
   emphasis = focus.choose(original, line)
   pairs = pairing.pair(original, line, emphasis)
   pitches = fitting.pitches(original, pairs, emphasis)
-  pauses = carried_pauses(original.notes, line, pairs)
+  pauses = carried_pauses(original.notes, line, pairs, emphasis)
   notes = List.filled_by(line.size, at => Note {
     syllable: line[at],
     pitches: pitches[at],
@@ -106,9 +106,10 @@ spec fn own_pause(syllable: Syllable) -> Pause {
   if syllable.follows_ellipsis { :short } else { :no_pause }
 }
 
-// A pause goes before the next syllable that has a partner. If it was between words, it stays so.
-// Where words pair up in order, one that was inside a word stays inside it, or is dropped.
-fn carried_pauses(notes: [Note], line: [Syllable], pairs: Pairs) -> List<Pause> {
+// A pause goes before the next syllable that has a partner. If it was between words, it stays so,
+// on its own side of the emphasis. Where words pair up in order, one that was inside a word stays
+// inside it, or is dropped.
+fn carried_pauses(notes: [Note], line: [Syllable], pairs: Pairs, emphasis: Size) -> List<Pause> {
   claim result.size == line.size
   claim if line.size > 0 { result[0] == own_pause(line[0]) }
   claim if pairing.is_word_for_word(notes, line)
@@ -118,7 +119,7 @@ fn carried_pauses(notes: [Note], line: [Syllable], pairs: Pairs) -> List<Pause> 
 
   var pauses: List<Pause> =
     line.map(syllable => if syllable.follows_ellipsis { :short } else { :no_pause })
-  var word_start = 0, next_note = 0
+  var word_break = 0, next_note = 0
   spec is_exact =
     pairing.is_word_for_word(notes, line) and pairing.are_in_place(pairs.partners, notes.size)
   for at, syllable in line {
@@ -130,7 +131,12 @@ fn carried_pauses(notes: [Note], line: [Syllable], pairs: Pairs) -> List<Pause> 
       every later in at..line.size { pauses[later] == own_pause(line[later]) }
     }
 
-    if syllable.starts_word { word_start = at }
+    if syllable.starts_word {
+      word_break = at
+    } else if at == emphasis + 1 {
+      word_break = at + (line[at..].find_where(later => later.starts_word) else line.size - at)
+    }
+
     partner = pairs.partners[at] else continue
     spec before = pauses
     for from in next_note..partner + 1 {
@@ -142,8 +148,10 @@ fn carried_pauses(notes: [Note], line: [Syllable], pairs: Pairs) -> List<Pause> 
       note = notes[from]
       is_outside = pairs.homes[from] is some(word) and not (word.start < at < word.end)
       if is_outside and not note.syllable.starts_word { continue }
-      place = if note.syllable.starts_word { word_start } else { at }
-      if place > 0 and Int(note.pause) > Int(pauses[place]) { pauses[place] = note.pause }
+      place = if note.syllable.starts_word { word_break } else { at }
+      if 0 < place < line.size and Int(note.pause) > Int(pauses[place]) {
+        pauses[place] = note.pause
+      }
     }
 
     next_note = partner + 1
