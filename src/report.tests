@@ -119,3 +119,9 @@ test "each line gets one block, in order, from its own say: line alone" (
   expect write(input, detail) == blocks.join(separator)
   expect write(input, :notation_only).lines().size == blocks.size
 }
+
+test "a word keeps its apostrophe where its syllables part" {
+  said = "say: Six o'clock now\n|     *o'clock\n| Six          now\n"
+  printed = write("{said}like: *Ten o'*clock *sharp *now\nlike: *3:**30", :notation_only)
+  expect printed.lines()[1..] == ["[1]Ten o'-[2]*clock [1]sharp now ↘", "[1]3:-[2]*30[1] ↘"]
+}
