@@ -70,3 +70,29 @@ test "a typed line is read into the syllables and marks that were meant" (
 
   expect parse(typed) == meant
 }
+
+table InnerMark | text: Str {
+  nothing       | ""
+  apostrophe    | "'"
+  colon         | ":"
+  slash         | "/"
+}
+
+table Parting | text: Str {
+  nothing     | ""
+  hyphen      | "-"
+  star        | "*"
+  both        | "-**"
+}
+
+test "marking a word's syllables never changes its spelling" (
+  gaps: List<(InnerMark, Parting, InnerMark)>,
+) {
+  var word = "o", marked = "o"
+  for (before, parting, after) in gaps {
+    word.add("{before.text}{after.text}k")
+    marked.add("{before.text}{parting.text}{after.text}k")
+  }
+
+  expect texts(marked).join("") == word
+}
