@@ -51,10 +51,10 @@ pub fn letters(line: Str) -> List<Letter> {
 
     starts: Start = if found.is_empty() { :word } else { start_after(gap) }
     if edit found.last() is some(previous) {
-      match starts {
-        :word => previous.closing = closing_marks(gap)
-        :syllable => {}
-        :nothing => previous.text.add(inner_marks(gap))
+      if starts is :word {
+        previous.closing = closing_marks(gap)
+      } else {
+        previous.text.add(inner_marks(gap))
       }
     }
 
@@ -91,11 +91,15 @@ fn stress_after(gap: Str) -> Stress {
 
 fn has_ellipsis(gap: Str) -> Bool { gap.count(".") >= 2 or gap.contains("…") }
 
-// Tildes and square brackets are left out, or the notation would show them as a stretch or a slide.
+// Hyphens and stars only mark syllables. Tildes and square brackets are left out too, or the
+// notation would show them as a stretch or a slide.
 fn inner_marks(gap: Str) -> Text {
   var marks = ""
-  for c in gap.chars {
-    if c is not '~' | '[' | ']' { marks.push_char(c) }
+  for glyph in unicode.graphemes(gap) {
+    if glyphs.kind(glyph) is :hyphen | :star { continue }
+    for c in glyph.chars {
+      if c is not '~' | '[' | ']' { marks.push_char(c) }
+    }
   }
 
   marks
