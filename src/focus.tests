@@ -32,3 +32,7 @@ expect chosen("a *cat", "a *hip-po-*pot-a-mus") == "pot"
 expect chosen("a *cat", "a **big *cat") == "big"
 expect chosen("a *cat", "a dog") fails Problem.no_stress
 expect chosen("a *cat", "a **big **dog") fails Problem.two_main
+
+test "it's the same word with a curly apostrophe" {
+  expect chosen("*It’s a cat", "*It's *now a *dog") == "It's"
+}
