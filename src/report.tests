@@ -125,3 +125,38 @@ test "a word keeps its apostrophe where its syllables part" {
   printed = write("{said}like: *Ten o'*clock *sharp *now\nlike: *3:**30", :notation_only)
   expect printed.lines()[1..] == ["[1]Ten o'-[2]*clock [1]sharp now ↘", "[1]3:-[2]*30[1] ↘"]
 }
+
+table Apostrophe | text: Str {
+  straight       | "'"
+  closing        | "’"
+  opening        | "‘"
+}
+
+type Apostrophes = [Apostrophe; 6]
+
+test "the shape of an apostrophe changes no emphasis, melody or delivery note" (
+  shapes: Apostrophes,
+) {
+  plain = """
+    say: No, don't, it's fine, it's fine!
+    |     don't
+    |           *it's fine
+    | No                   it's fine!
+    like: *Oh *no, *don't, *it's *so *good, *it's *so *good!
+    """
+  var mixed = "", next = 0
+  for line in plain.lines() {
+    for c in line.chars {
+      if c == '\'' and not line.starts_with("|") {
+        mixed.add(shapes[next].text)
+        next += 1
+      } else {
+        mixed.push_char(c)
+      }
+    }
+
+    mixed.add("\n")
+  }
+
+  expect write(mixed, :full).replace("’", "'").replace("‘", "'") == write(plain, :full)
+}
