@@ -1,6 +1,17 @@
 # Notes
 
 ## Open questions
+- Should `-` and `/` beside a number be said aloud? We take them for punctuation, so "What is 5 - 2?"
+  prints as "What is 5 2?", and "Is it -3?" as "Is it 3?", with no warning. Only the heading keeps
+  them, and `--notation` has no headings. They could count as words, or be refused.
+- Should capitals that are in the script too, as in "Is THAT a cat?", give the main emphasis? We say
+  no, so that "I" and "TV" don't. Pitch and length then decide, and may choose another word.
+- Should a picture with two `*`, or with a `*` that disagrees with the script's `**`, be refused? We
+  take the one that stands out more, and don't say so.
+- Should a stretch stay on the row that it was typed on? A syllable has one stretch, which we print
+  before its slides. So "No" with `~~~~` below it is drawn held high and then falling, and not held low.
+- What pitch should extra syllables have when they open a line? We use the original's lowest. So
+  "So is that a *cat?" jumps up on "is" if the original began high. They could take its first pitch.
 - Should a paired word's extra syllables take its partner's pitch too? We say that they're extra
   syllables like any others. So before the emphasis, the "e" of `e-*lev-en` stays level with the word
   before it.
@@ -29,6 +40,7 @@
 - Headings show a line as it was typed, without its stars. Pictures and notation keep only the
   punctuation inside a word, and `? ! , ; : .` after one. They drop a line's own `~`, `[` and `]`,
   which would be taken for signs of the notation.
+- Straight and curly apostrophes count as the same, and each is printed as it was typed.
 - An ellipsis between two words of a `say:` or `like:` line is a pause.
 - Digits and symbols such as `&` count as letters. A word with no hyphens in a `like:` line counts as
   one syllable.
@@ -73,8 +85,9 @@
   and length, however long that word is. Then so do syllables that are shared at either end of what's
   left. The highest remaining accent moves to the first remaining stressed syllable. After the
   emphasis, a shared word may still slide through the turns of notes that are dropped after it.
-- Extra syllables stay level before the emphasis, and move evenly after it. A final move is spread
-  over a longer ending, and becomes a slide on a shorter one.
+- Extra syllables stay level before the emphasis, and move evenly after it. Those that open the line
+  have the original's lowest pitch. A final move is spread over a longer ending, and becomes a slide
+  on a shorter one.
 - A carried melody stays within the original's rows, and keeps their numbers.
 - A pause between words stays between words, on the same side of the emphasis. It's dropped if it
   would open or close the new line.

@@ -50,11 +50,12 @@ come any `like:` lines that should have the same melody. A line that starts with
 | A stretch | A letter three or more times, as in `caaat`, or a `~` for each extra beat, as in `cat~~` |
 | A slide within a syllable | A `~` after it on another row. Repeating its last letter there works too, if that makes three or more of it in a row. |
 | A pause | `...`, or three columns that are empty on every row. Six make a long pause. |
-| The main emphasis | `*` before the syllable, or CAPITALS. Otherwise it's judged from pitch and length. |
+| The main emphasis | `*` before the syllable, or CAPITALS where the `say:` line has none. Otherwise it's judged from pitch and length. |
 
 The picture has to spell the `say:` line, apart from capitals and punctuation. So `No` with `oo` or
 `~` on the row below is a slide, but with a single `o` it spells "Noo", and is refused. Digits only
-slide with a `~`.
+slide with a `~`. A `-` or `/` that stands by itself is punctuation, and is left out of the picture
+and the notation. So write sums with words, or with `−` and `÷`.
 
 In a `like:` line, put hyphens between syllables, and `*` before each stressed one. One of those
 gets the main emphasis. To choose it yourself, mark it with `**`, as in `Is that a **big *dog?`
@@ -98,8 +99,9 @@ Proved:
 These proofs, and those below, start from letters and pieces. Splitting the sheet into lines, and
 those into letters, stress marks and pieces, is only tested. So are measuring columns, ignoring
 capitals, refusing doubled letters and repeated digits, accepting every correct picture, and finding
-a picture's pauses and stretches. The main emphasis is proved to go to a syllable with the strongest
-mark, but giving syllables their marks, and choosing among equals, is only tested.
+a picture's pauses and stretches. Where one syllable ends with the letter that the next begins with,
+it's only tested which of them a repeat belongs to. The main emphasis is proved to go to a syllable
+with the strongest mark, but giving syllables their marks, and choosing among equals, is only tested.
 
 ### Carrying a melody
 
@@ -122,7 +124,8 @@ Apart from those lines of one-syllable words, it's only tested which note a syll
 where pauses go, and what the melody does from the syllable before the emphasis to its last move. So
 is the choice of emphasis without `**`. Tests on generated lines check that a melody is unchanged on
 its own line, that paired words take their notes, slides, stretches and pauses from their own
-partners, and that shared words next to the emphasized word keep their pitch and length.
+partners, that shared words next to the emphasized word keep their pitch and length, and that a
+pause stays on its side of the emphasis.
 
 ### Printing
 
