@@ -284,3 +284,52 @@ test "a damaged sheet doesn't crash or hang the program" (position: u16, new_byt
     _ = report.write(input, :full) catch mistakes { expect not mistakes.all.is_empty() }
   })
 }
+
+test "a sum keeps its minus and divide signs, and other hyphens are left out" with scenarios {
+  input = """
+    say: What is 5 - 2?
+    |             *2?
+    |         5
+    | What is   -
+    like: What is *9 - *4?
+    like: What is *8 / *2?
+    like: What is *9 + *-4?
+
+    say: Is it -3?
+    |       *-3?
+    | Is it
+    like: Is it *-12?
+    like: *Wait - is it **4?
+
+    say: 1-2-3
+    |     -3
+    |   -2
+    | 1
+    """
+  stdout = """
+    [1]What is [2]5 [1]- [3]*2? ↗
+    [1]What is [2]9 [1]- [3]*4? ↗
+    [1]What is [2]8 [1]/ [3]*2? ↗
+    [1]What is [2]9 [1]+ [3]*-4? ↗
+    [1]Is it [2]*-3? ↗
+    [1]Is it [2]*-12? ↗
+    [1]Wait is it [2]*4? ↗
+    [1]1-[2]*2-[3]3 ↗
+
+    """
+  expect_printed("--notation", input, stdout)
+}
+
+fn expect_refused(input: Str, message: Str) {
+  with_tool(() => {
+    expect run_command("--notation", input: input)
+      == CommandResult { exit_code: 1, stderr: "risefall: {message}\n" }
+  })
+}
+
+test "a picture that leaves out a sum's sign is refused" with scenarios {
+  expect_refused(
+    "say: What is 5 - 2?\n|           *2?\n| What is 5\n",
+    "line 2: the picture has \"*2?\" where the script has \"-\"",
+  )
+}
