@@ -160,3 +160,70 @@ test "the shape of an apostrophe changes no emphasis, melody or delivery note" (
 
   expect write(mixed, :full).replace("’", "'").replace("‘", "'") == write(plain, :full)
 }
+
+table Term | text: Str | is_number: Bool | is_sign: Bool {
+  five     | "5"       | true            | false
+  negative | "-12"     | true            | false
+  ordinal  | "2nd"     | true            | false
+  vitamin  | "B6"      | true            | false
+  range    | "1-2"     | true            | false
+  half     | "1/2"     | true            | false
+  word     | "is"      | false           | false
+  plus     | "+"       | false           | false
+  minus    | "-"       | false           | true
+  divide   | "/"       | false           | true
+}
+
+// Whether the term at `at` is said aloud. Only signs aren't, unless they're between two numbers.
+fn is_said(terms: [Term], at: Int) -> Bool {
+  before = terms[..at].last_where(term => not term.is_sign)
+  after = terms[at..].first_where(term => not term.is_sign)
+  not terms[at].is_sign or (before?.is_number == true and after?.is_number == true)
+}
+
+// Types each word in columns of its own, on one of four rows.
+fn picture_of(placed: [(Text, Height)]) -> Text {
+  var rows: List<Text> = List.filled(4, "|")
+  for (word, height) in placed {
+    for at, edit row in rows {
+      row.add(" " + (if at == height { word[..] } else { "" }).pad_end(word.size))
+    }
+  }
+
+  rows.reversed().join("\n")
+}
+
+test "each sign of a sum is printed once, in its place, and the picture has to have it" (
+  placed: List<(Term, Height)>,
+) {
+  terms = placed.map(((term, _)) => term)
+  line = "*Go {terms.map(term => term.text).join(" ")}"
+  var typed: List<(Text, Height)> = [("*Go", 0)], said = copy typed
+  var words = "*Go", expected = "[1]*Go", previous = 0
+  for at, (term, height) in placed {
+    typed.push((term.text, height))
+    if not is_said(terms, at) { continue }
+    said.push((term.text, height))
+    words.add(" {term.text}")
+    expected.add(if height == previous { " {term.text}" } else { " [{height + 1}]{term.text}" })
+    previous = height
+  }
+
+  expect write("say: {line}\n{picture_of(typed)}", :notation_only).cut_last(' ').0 == expected
+  expect write("say: {line}\n{picture_of(said)}", :full).contains(picture_rows(said))
+  expect write("say: a\n| a\nlike: {line}", :notation_only).lines()[1] == "[1]{words} →"
+
+  for at, (word, _) in said {
+    if not (word.starts_with("-") or word == "/") { continue }
+    var unsigned = copy said
+    unsigned[at].0 = word[1..]
+    expect write("say: {line}\n{picture_of(unsigned)}", :full) fails Mistakes { .. }
+  }
+}
+
+// The rows as they're printed, without the empty ones on top.
+fn picture_rows(placed: [(Text, Height)]) -> Text {
+  rows = picture_of(placed).lines().map(row => "  {row.trim_end()}\n")
+  top = rows.find_where(row => row != "  |\n") else panic("there's a word")
+  rows[top..].join("")
+}
