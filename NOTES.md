@@ -1,9 +1,10 @@
 # Notes
 
 ## Open questions
-- Should `-` and `/` beside a number be said aloud? We take them for punctuation, so "What is 5 - 2?"
-  prints as "What is 5 2?", and "Is it -3?" as "Is it 3?", with no warning. Only the heading keeps
-  them, and `--notation` has no headings. They could count as words, or be refused.
+- Should a picture be refused for a sign that its `say:` line lacks? We take it for a hyphen, as in
+  "1" then "-2". So a picture with "-3" is accepted for "Is it 3?", and "3" is printed.
+- Should the minus be said in "x - 2", "5 + - 2", "-$3" and "-.5"? It isn't between two numbers or
+  straight before a digit, so we leave it out, with no warning.
 - Should capitals that are in the script too, as in "Is THAT a cat?", give the main emphasis? We say
   no, so that "I" and "TV" don't. Pitch and length then decide, and may choose another word.
 - Should a picture with two `*`, or with a `*` that disagrees with the script's `**`, be refused? We
@@ -29,6 +30,8 @@
 7. If both lines have the same number of words, all of one syllable, with every new word stressed and
    the main emphasis in the same place, the new line gets exactly the melody that I drew, apart from
    any pause that it adds with its own ellipsis.
+8. A minus or divide sign between two numbers appears exactly once in the picture and the notation,
+   in its place.
 
 ## Other rules
 ### Sheets
@@ -44,8 +47,13 @@
 - An ellipsis between two words of a `say:` or `like:` line is a pause.
 - Digits and symbols such as `&` count as letters. A word with no hyphens in a `like:` line counts as
   one syllable.
+- A sign still stands by itself with a star or punctuation on it, or next to an ellipsis, but not if
+  it touches another, as in `5 -- 2`. In `6 / - 2`, both are words.
+- A word that opens with `-*3` is refused, since its star goes in front of the minus.
 
 ### Pictures
+- A sign is typed as the script has it: by itself if it's a word, and otherwise straight before its
+  digit, on the same row. One that's a word can be stretched and slid like any letter.
 - Syllables may overlap, and go by the column that they start in. Two that start in the same column
   are refused.
 - A doubled letter is a misspelling and not a stretch, so "hoop" doesn't match "hop". Digits are only

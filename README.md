@@ -54,8 +54,13 @@ come any `like:` lines that should have the same melody. A line that starts with
 
 The picture has to spell the `say:` line, apart from capitals and punctuation. So `No` with `oo` or
 `~` on the row below is a slide, but with a single `o` it spells "Noo", and is refused. Digits only
-slide with a `~`. A `-` or `/` that stands by itself is punctuation, and is left out of the picture
-and the notation. So write sums with words, or with `−` and `÷`.
+slide with a `~`.
+
+A `-` or `/` that stands by itself between two numbers is a word, as `+` is. A number is any word
+with a digit in it, so the dashes in `3 - 2 - 1` count as words too. A `-` that opens a word,
+straight before a digit, is part of that word, and its star goes in front, as in `*-3`. The picture
+has to have these signs too. Other hyphens and slashes aren't said, as in `Wait - is it 3?`, `1-2-3`
+and `x - 2`. To have one of those said, write `−` or `÷`.
 
 In a `like:` line, put hyphens between syllables, and `*` before each stressed one. One of those
 gets the main emphasis. To choose it yourself, mark it with `**`, as in `Is that a **big *dog?`
@@ -97,9 +102,10 @@ Proved:
 - Each syllable has the pitches of the rows that its own letters and tildes were typed on, in order.
 
 These proofs, and those below, start from letters and pieces. Splitting the sheet into lines, and
-those into letters, stress marks and pieces, is only tested. So are measuring columns, ignoring
-capitals, refusing doubled letters and repeated digits, accepting every correct picture, and finding
-a picture's pauses and stretches. Where one syllable ends with the letter that the next begins with,
+those into letters, stress marks and pieces, is only tested. So are telling signs from hyphens and
+slashes, measuring columns, ignoring capitals, refusing doubled letters and repeated digits,
+accepting every correct picture, and finding a picture's pauses and stretches.
+Where one syllable ends with the letter that the next begins with,
 it's only tested which of them a repeat belongs to. The main emphasis is proved to go to a syllable
 with the strongest mark, but giving syllables their marks, and choosing among equals, is only tested.
 

@@ -1,5 +1,4 @@
 // Matches what a picture says against the script, letter by letter.
-import unicode
 import ./glyphs
 import ./mistakes { Mistake }
 import ./pieces { Piece }
@@ -187,8 +186,7 @@ pub fn spells(sound: Sound, letter: Letter) -> Bool {
 
 // A repeated digit makes another number, and not a longer sound.
 fn stretches(sound: Sound, letter: Letter) -> Bool {
-  sound.key == "~"
-    or (sound.key == letter.key and not letter.key.chars.any(c => unicode.is_digit(c)))
+  sound.key == "~" or (sound.key == letter.key and not glyphs.is_digit(letter.key))
 }
 
 // "hoop" is another word than "hop", so it takes three of a letter in a row to stretch it.

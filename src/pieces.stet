@@ -2,9 +2,10 @@
 import unicode
 import ./glyphs
 import ./mistakes { Mistake }
+import ./signs
 
-// The text is what follows the row's `|`.
-pub data Row { line_number: Int, text: Text }
+// The text is what follows the row's `|`. `signs` has the columns where a `-` or `/` is a letter.
+pub data Row { line_number: Int, text: Text, signs: Set<Int> = Set() }
 
 // A syllable, or more of the one before it, as in "caaat?" or "~~".
 pub data Piece {
@@ -120,7 +121,7 @@ fn cut_row(row: Row, pitch: Int) -> List<Piece> {
 }
 
 // An ellipsis that touches no piece before it is an empty piece that trails off.
-fn every_piece(row: Row, pitch: Int) -> List<Piece> {
+pub fn every_piece(row: Row, pitch: Int) -> List<Piece> {
   claim every piece in result {
     piece.pitch == pitch and piece.line_number == row.line_number
   }
@@ -128,13 +129,19 @@ fn every_piece(row: Row, pitch: Int) -> List<Piece> {
   var found = List<Piece>(), column = 0, is_open = false
   typed = unicode.graphemes(row.text).list()
   for at, glyph in typed {
-    kind = kind_at(typed, at)
+    kind: glyphs.Kind = if row.signs.has(column) and signs.is_sign(glyph) {
+      :letter
+    } else {
+      glyphs.kind_at(typed, at)
+    }
+
     width = unicode.display_width(glyph)
     if found.last() is some(piece) and kind is :star and not piece.sounds.is_empty() {
       is_open = false
     }
 
-    is_blank = kind is :space or (kind is :ellipsis and at > 0 and kind_at(typed, at - 1) == kind)
+    is_blank =
+      kind is :space or (kind is :ellipsis and at > 0 and glyphs.kind_at(typed, at - 1) == kind)
     if not is_blank {
       if not is_open or kind is :dash {
         found.push(Piece { line_number: row.line_number, pitch, column })
@@ -149,13 +156,6 @@ fn every_piece(row: Row, pitch: Int) -> List<Piece> {
   }
 
   found
-}
-
-// A dot that's beside another is part of an ellipsis.
-fn kind_at(typed: [Str], at: Int) -> glyphs.Kind {
-  is_in_dots =
-    typed[at] == "." and (typed.get(at - 1) is some(".") or typed.get(at + 1) is some("."))
-  if is_in_dots { :ellipsis } else { glyphs.kind(typed[at]) }
 }
 
 fn Piece.add(edit self, glyph: Str, kind: glyphs.Kind, width: Int) {

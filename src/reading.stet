@@ -6,6 +6,7 @@ import ./melody { Melody, Note, Pause }
 import ./pauses
 import ./pieces { Piece, Row }
 import ./script { Letter, Syllable }
+import ./signs
 
 // `line_number` is where the script line is.
 pub fn read(letters: [Letter], rows: [Row], line_number: Int) -> Melody {
@@ -19,7 +20,8 @@ pub fn read(letters: [Letter], rows: [Row], line_number: Int) -> Melody {
 
   // Each syllable has the pitches of the rows that its own letters and tildes were typed on.
   claim if succeeds
-      and pieces.from_rows(rows) returns typed
+      and signs.in_picture(rows, letters) returns signed
+      and pieces.from_rows(signed) returns typed
       and matching.against_script(typed, letters, line_number) returns matches
       and as_typed(letters, matches) returns parted {
     follows_picture(result.notes, parted, typed, matches)
@@ -67,11 +69,12 @@ spec fn rows_of(syllable: Int, parted: [Letter], typed: [Piece], matches: [Match
 inline fn read_notes(letters: [Letter], rows: [Row], line_number: Int) -> List<Note> {
   proved require script.opens_with_word(letters)
 
-  typed = pieces.from_rows(rows)
+  signed = signs.in_picture(rows, letters)
+  typed = pieces.from_rows(signed)
   matches = matching.against_script(typed, letters, line_number)
   parted = as_typed(letters, matches)
   proof flat_map_same(parted, letter => letter.text.bytes, letters, letter => letter.text.bytes)
-  notes_of(parted, typed, pieces.silent_ones(rows), matches)
+  notes_of(parted, typed, pieces.silent_ones(signed), matches)
 }
 
 fn notes_of(parted: [Letter], typed: [Piece], silent: [Piece], matches: [Match]) -> List<Note> {

@@ -1,6 +1,7 @@
 // Reads a line of the script, such as `Is that an *el-e-phant?`, into letters and syllables.
 import unicode
 import ./glyphs
+import ./signs
 
 // A syllable is marked as stressed with `*`, and as the line's main emphasis with `**`.
 pub table Stress | rank: Int {
@@ -34,17 +35,20 @@ pub spec fn opens_with_word(spelled: [Letter]) -> Bool {
   spelled.size > 0 and spelled[0].starts is :word and not spelled[0].follows_ellipsis
 }
 
-pub table Problem | message: Str {
-  no_words        | "this line has no words"
-  stray_star      | "a * goes just before its syllable, as in ba-*na-na"
+pub table Problem  | message: Str {
+  no_words         | "this line has no words"
+  stray_star       | "a * goes just before its syllable, as in ba-*na-na"
+  star_after_minus | "a * goes in front of a minus sign, as in *-3"
 }
 
 pub fn letters(line: Str) -> List<Letter> {
   claim if succeeds { opens_with_word(result) }
 
+  typed = unicode.graphemes(line).list()
+  said_signs = signs.in_line(typed)
   var found = List<Letter>(), gap = ""
-  for glyph in unicode.graphemes(line) {
-    if glyphs.kind(glyph) is not :letter {
+  for at, glyph in typed {
+    if glyphs.kind(glyph) is not :letter and not said_signs.has(at) {
       gap.add(glyph)
       continue
     }
@@ -71,7 +75,7 @@ pub fn letters(line: Str) -> List<Letter> {
 }
 
 // A gap is whatever stands between two letters.
-fn start_after(gap: Str) -> Start {
+pub fn start_after(gap: Str) -> Start {
   kinds = unicode.graphemes(gap).map(glyph => glyphs.kind(glyph))
   if kinds.has(:space) or kinds.has(:dash) or gap.contains("--") or has_ellipsis(gap) {
     return :word

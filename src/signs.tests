@@ -1,0 +1,59 @@
+import ./notation
+import ./reading
+
+fn words(line: Str) -> Text {
+  script.parse(line)
+    .map(each => (if each.starts_word { " " } else { "|" }) + each.text)
+    .join("")[1..]
+}
+
+test "a sign is a word if it stands by itself between two numbers" {
+  expect words(each("5 - 2", "5 *- *2", "(5) - (2)", "5... -... 2", "5…-…2", "5 -, 2")) == "5 - 2"
+  expect words("3 - 2 - 1") == "3 - 2 - 1"
+  expect words("5-year-olds / B-*6") == "5|year|olds / B|6"
+  expect words("6 / - 2") == "6 / - 2"
+  expect script.parse("5 **/ 2").map(each => each.stress) == [:plain, :main, :plain]
+}
+
+test "other hyphens, dashes and slashes aren't said" {
+  expect words(
+    each("5 -- 2", "5--2", "5 --2", "5 --*2", "5- 2", "5 — 2", "5 ‐ 2", "5 // 2", "5 /2")
+  ) == "5 2"
+  expect words(each("- 5 2", "5 2 -", "/ 5 2 /")) == "5 2"
+  expect words(each("5 cats - 2", "5—cats / 2", "5 - cats 2", "5 -cats 2")) == "5 cats 2"
+}
+
+test "a minus that opens a number is part of it, and its star goes in front" {
+  expect words(each("it -3", "it *-3", "it (-3)", "it—-3", "it...-3", "it - -3")) == "it -3"
+  expect words("-1-2") == "-1|2"
+  expect script.parse(each("-*3", "it -**3")) fails script.Problem.star_after_minus
+}
+
+fn heard(line: Str, rows: List<Text>) -> Text {
+  numbered = rows.map(text => Row { line_number: 2, text })
+  notation.write(reading.read(script.letters(line), numbered, 1))
+}
+
+test "a picture's hyphen is only a sign where the script has one" {
+  expect heard("1-2 - 3", ["  -2   *3", "1    -"]) == "[1]1-[2]2 [1]- [2]*3 ↗"
+  expect heard("Wait - -3", ["*Wait  -3", "     -"]) == "[1]*Wait -3 →"
+  expect heard("3, 2", ["3 - *2"]) == "[1]3, *2 →"
+  expect heard("4- - 2", ["4- - *2"]) == "[1]4 - *2 →"
+}
+
+test "a sign is starred, stretched and slid as any word is" {
+  expect heard("5 - 2", [each("5 *-~~ 2", "5 *--- 2")]) == "[1]5 *-~~ 2 →"
+  expect heard("5 - -2", ["5 *--- -2"]) == "[1]5 *-~~ -2 →"
+  expect heard("6 / 2", ["6 */", "    ~ 2"]) == "[2]6 */[1] 2 ↘"
+}
+
+test "a negative number goes by the column that it starts in" {
+  expect heard("-3 or -4", [" or", "*-3 -4"]) == "[1]*-3 [2]or [1]-4 ↘"
+}
+
+test "a picture with another sum is refused" {
+  expect heard("5 - 2", [
+    each("5 / 2", "5 — 2", "5 -2", "5-2", "5 -- 2", "- 5 2", "5 - -2"),
+  ]) fails _
+  expect heard("5 -2", [each("5 2", "5 - 2", "5-2", "-5 2")]) fails _
+}
