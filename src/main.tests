@@ -333,3 +333,61 @@ test "a picture that leaves out a sum's sign is refused" with scenarios {
     "line 2: the picture has \"*2?\" where the script has \"-\"",
   )
 }
+
+test "a held note stays on the row where it was typed" with scenarios {
+  input = """
+    say: No!
+    | No
+    |   ~~~~
+
+    say: Oh!
+    |     ~~~
+    | Oh~
+    |        ~~!
+    """
+  stdout = """
+    No!
+      | *No
+      |    ~~~~!
+      [2]*No[1]~~~! ↘
+      - Put the main emphasis on "No".
+      - Slide down on "No".
+      - Hold the new pitch of "No" for 3 beats.
+      - End on a fall.
+
+    Oh!
+      |     ~~~
+      | *Oh~
+      |        ~~!
+      [2]*Oh~[3]~~[1]~! ↘
+      - Put the main emphasis on "Oh".
+      - Stretch "Oh" by 1 beat.
+      - Slide up on "Oh".
+      - Hold the new pitch of "Oh" for 2 beats.
+      - Slide down on "Oh".
+      - Hold the new pitch of "Oh" for 1 beat.
+      - End on a fall.
+
+    """
+  expect_printed("", input, stdout)
+}
+
+test "a sing-song name is held on both notes, if the new name slides as it does" with scenarios {
+  input = """
+    say: Bye, Max!
+    |      *Maaa
+    |           aaax!
+    | Bye,
+    like: *Bye, *Sam!
+    like: *Bye, Re-*nee!
+    like: *Bye, *Em-i-ly!
+    """
+  stdout = """
+    [1]Bye, [3]*Max~~[2]~~! ↘
+    [1]Bye, [3]*Sam~~[2]~~! ↘
+    [1]Bye, Re-[3]*nee~~[2]~~! ↘
+    [1]Bye, [3]*Em~~~~-[2]i-ly! ↘
+
+    """
+  expect_printed("--notation", input, stdout)
+}
