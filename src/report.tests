@@ -184,12 +184,7 @@ fn is_said(terms: [Term], at: Int) -> Bool {
 // Types each word in columns of its own, on one of four rows.
 fn picture_of(placed: [(Text, Height)]) -> Text {
   var rows: List<Text> = List.filled(4, "|")
-  for (word, height) in placed {
-    for at, edit row in rows {
-      row.add(" " + (if at == height { word[..] } else { "" }).pad_end(word.size))
-    }
-  }
-
+  for (word, height) in placed { put(edit rows, height, " {word}") }
   rows.reversed().join("\n")
 }
 
@@ -210,7 +205,7 @@ test "each sign of a sum is printed once, in its place, and the picture has to h
   }
 
   expect write("say: {line}\n{picture_of(typed)}", :notation_only).cut_last(' ').0 == expected
-  expect write("say: {line}\n{picture_of(said)}", :full).contains(picture_rows(said))
+  expect write("say: {line}\n{picture_of(said)}", :full).contains(as_printed(picture_of(said)))
   expect write("say: a\n| a\nlike: {line}", :notation_only).lines()[1] == "[1]{words} →"
 
   for at, (word, _) in said {
@@ -221,9 +216,46 @@ test "each sign of a sum is printed once, in its place, and the picture has to h
   }
 }
 
-// The rows as they're printed, without the empty ones on top.
-fn picture_rows(placed: [(Text, Height)]) -> Text {
-  rows = picture_of(placed).lines().map(row => "  {row.trim_end()}\n")
+// A picture is printed without the empty rows on top.
+fn as_printed(picture: Str) -> Text {
+  rows = picture.lines().map(row => "  {row.trim_end()}\n")
   top = rows.find_where(row => row != "  |\n") else panic("there's a word")
   rows[top..].join("")
+}
+
+// One row of a syllable. It's `rows_up` from the one before, counting around the four rows.
+data Held { rows_up: RowsUp, beats: Height, by_letters: Bool }
+type RowsUp = Int where 1 <= it <= 3
+
+test "every beat is printed on the pitch where it was drawn" (words: List<(Held, List<Held>)>) {
+  var typed: List<Text> = List.filled(4, "| "), drawn = copy typed
+  var line = "*Go", expected = "[1]*Go", height = 0
+  put(edit typed, 0, line)
+  put(edit drawn, 0, line)
+  for (first, slides) in words {
+    line.add(" *la")
+    for at, held in [first] + slides {
+      height = (height + held.rows_up) % 4
+      beats = "~".repeat(held.beats)
+      shown = if at == 0 { " la{beats}" } else { "~{beats}" }
+      put(edit drawn, height, shown)
+      expected.add(if at == 0 { " [{height + 1}]la{beats}" } else { "[{height + 1}]{beats}" })
+
+      // It takes three of a letter in a row to stretch it.
+      can_repeat = held.by_letters and shown.count("~") >= 2
+      put(edit typed, height, if can_repeat { shown.replace("~", "a") } else { shown })
+    }
+  }
+
+  input = "say: {line}\n{typed.reversed().join("\n")}\nlike: *{line}"
+  expect write(input, :notation_only).lines().map(each => each.cut_last(' ').0)
+    == [expected[..], expected[..]]
+  expect write(input, :full).count(as_printed(drawn.reversed().join("\n"))) == 2
+}
+
+// Types on the row at `height`, and leaves the same columns blank on the others.
+fn put(edit rows: List<Text>, height: Int, text: Str) {
+  for at, edit row in rows {
+    row.add(if at == height { text } else { " ".repeat(text.size) })
+  }
 }
