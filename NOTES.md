@@ -9,8 +9,6 @@
   no, so that "I" and "TV" don't. Pitch and length then decide, and may choose another word.
 - Should a picture with two `*`, or with a `*` that disagrees with the script's `**`, be refused? We
   take the one that stands out more, and don't say so.
-- Should a stretch stay on the row that it was typed on? A syllable has one stretch, which we print
-  before its slides. So "No" with `~~~~` below it is drawn held high and then falling, and not held low.
 - What pitch should extra syllables have when they open a line? We use the original's lowest. So
   "So is that a *cat?" jumps up on "is" if the original began high. They could take its first pitch.
 - Should a paired word's extra syllables take its partner's pitch too? We say that they're extra
@@ -32,6 +30,7 @@
    any pause that it adds with its own ellipsis.
 8. A minus or divide sign between two numbers appears exactly once in the picture and the notation,
    in its place.
+9. Every beat that I draw is printed on the pitch where I drew it.
 
 ## Other rules
 ### Sheets
@@ -71,8 +70,13 @@
 - For the main emphasis, a `*` in the picture or a `**` in the script comes first. Next come a `*` in
   the script, and capitals where the script has none, and a syllable with both beats one with either.
   Among equals, the word with the most rows of movement and beats of stretch wins, and then the later
-  word.
+  word. Beats count whichever pitch they're on.
 - In that word it's the most stretched syllable, or else its peak, or where its climb begins.
+
+### Delivery notes
+- Beats before any slide are told as `Stretch "No" by 3 beats.`, and those after one as
+  `Hold the new pitch of "No" for 3 beats.` They come in the order that they're said, and slides with
+  no beat between them share one note.
 
 ### Carrying
 - Without `**`, the emphasis goes to the same word if that's stressed. Otherwise it goes to a word

@@ -49,6 +49,7 @@ come any `like:` lines that should have the same melody. A line that starts with
 | Pitch | Each syllable on its row. Hyphens are only needed between syllables that would touch on one row. |
 | A stretch | A letter three or more times, as in `caaat`, or a `~` for each extra beat, as in `cat~~` |
 | A slide within a syllable | A `~` after it on another row. Repeating its last letter there works too, if that makes three or more of it in a row. |
+| A hold after a slide | More tildes or letters on the new row. The first is the slide itself, and each of the others is a beat on that pitch. |
 | A pause | `...`, or three columns that are empty on every row. Six make a long pause. |
 | The main emphasis | `*` before the syllable, or CAPITALS where the `say:` line has none. Otherwise it's judged from pitch and length. |
 
@@ -72,6 +73,9 @@ one. Then the accent moves to a stressed syllable. Where words don't pair up, th
 share next to the emphasized word keep their pitch and length. Keeping the final rise or fall comes
 before all of this.
 
+A syllable that gets exactly its partner's pitches keeps each beat on its own pitch. Otherwise all of
+those beats come before its slides.
+
 If the sheet has mistakes, they're reported with their line numbers, nothing is printed, and the exit
 code is 1. It's 2 for a wrong option or an unreadable file, and 3 if the output couldn't be written.
 
@@ -82,7 +86,7 @@ code is 1. It's 2 for a wrong option or an unreadable file, and 3 if the output 
 | `[3]` before a syllable | Go to pitch 3, and stay there. 1 is the picture's bottom row. |
 | `[3]` after a syllable | Slide to pitch 3 while saying it. |
 | `*` | The main emphasis |
-| `~` | One extra beat |
+| `~` | One extra beat, on the pitch before it. `[2]No~[1]~~` has one beat high and two low. |
 | `...` and `......` | A pause and a long pause |
 | `↗` `↘` `→` | The line ends on a rise, ends on a fall, or is level throughout. |
 

@@ -1,7 +1,7 @@
 // Carries a melody onto a new line.
 import ./fitting
 import ./focus
-import ./melody { Melody, Note, Pause }
+import ./melody { Direction, Melody, Note, Pause, Pitches }
 import ./pairing { Pairs }
 import ./script { Syllable }
 
@@ -25,7 +25,7 @@ pub fn carry(original: Melody, line: [Syllable]) -> Melody {
 
   // It's held for as long as the original's emphasis is.
   claim if succeeds {
-    result.notes[result.emphasis].stretch == original.notes[original.emphasis].stretch
+    result.notes[result.emphasis].beats.sum() == original.notes[original.emphasis].beats.sum()
   }
 
   // It stays within the original's rows.
@@ -45,7 +45,7 @@ pub fn carry(original: Melody, line: [Syllable]) -> Melody {
       and result.emphasis == original.emphasis {
     every at, drawn in original.notes {
       result.notes[at].pitches == drawn.pitches
-        and result.notes[at].stretch == drawn.stretch
+        and result.notes[at].beats == drawn.beats
         and result.notes[at].pause == kept_pause(original.notes, line, at)
     }
   }
@@ -57,22 +57,36 @@ pub fn carry(original: Melody, line: [Syllable]) -> Melody {
 
   emphasis = focus.choose(original, line)
   pairs = pairing.pair(original, line, emphasis)
-  pitches = fitting.pitches(original, pairs, emphasis)
+  fitted = fitting.pitches(original, pairs, emphasis)
+  prove if pairing.is_word_for_word(original.notes, line) and emphasis == original.emphasis {
+    ending_of(fitted) == melody.ends(original.notes)
+  } by {
+    flat_map_same(fitted, each => each, original.notes, note => note.pitches)
+  }
+
+  pitches = with_ending(fitted, emphasis, melody.contour(original.notes))
   pauses = carried_pauses(original.notes, line, pairs, emphasis)
   notes = List.filled_by(line.size, at => Note {
     syllable: line[at],
     pitches: pitches[at],
-    stretch: if pairs.partners[at] is some(partner) { original.notes[partner].stretch } else { 0 },
+    beats: if pairs.partners[at] is some(partner) {
+      carried_beats(original.notes[partner], pitches[at])
+    } else {
+      List.filled(pitches[at].size, 0)
+    },
     pause: pauses[at],
   })
 
-  prove if pairing.is_word_for_word(original.notes, line) and emphasis == original.emphasis {
-    melody.ends(notes) == melody.ends(original.notes)
-  } by {
-    flat_map_same(notes, note => note.pitches, original.notes, note => note.pitches)
-  }
+  proof flat_map_same(notes, note => note.pitches, pitches, each => each)
+  Melody { notes, emphasis }
+}
 
-  Melody { notes: with_ending(notes, emphasis, melody.contour(original.notes)), emphasis }
+// On other pitches than its partner's, a syllable has all of its beats before its slides.
+fn carried_beats(partner: Note, pitches: Pitches) -> List<Size> {
+  if pitches == partner.pitches { return partner.beats }
+  var beats: List<Size> = List.filled(pitches.size, 0)
+  beats[0] = partner.stretch()
+  beats
 }
 
 // A syllable is held as long as its partner, and one with no partner isn't stretched. Before the
@@ -83,15 +97,24 @@ spec fn follows_partners(tune: Melody, drawn: [Note], partners: [Int?]) -> Bool 
     is_early = at + 1 < tune.emphasis and melody.ends(drawn) is not :level
     if partners[at] is some(partner) {
       0 <= partner < drawn.size
-        and note.stretch == drawn[partner].stretch
+        and has_beats_of(note, drawn[partner])
         and if is_early { note.pitches == drawn[partner].pitches }
     } else {
-      note.stretch == 0
+      note.beats.all(beats => beats == 0)
         and if is_early and at > 0 {
           fitting.stays_level(tune.notes[at - 1].pitches, note.pitches)
         }
     }
   }
+}
+
+spec fn has_beats_of(note: Note, partner: Note) -> Bool {
+  note.beats.sum() == partner.beats.sum()
+    and if note.pitches == partner.pitches {
+      note.beats == partner.beats
+    } else {
+      every place in 1..note.beats.size { note.beats[place] == 0 }
+    }
 }
 
 // The pause that was drawn, unless it would open the line, or else the new line's own ellipsis.
@@ -162,43 +185,47 @@ fn carried_pauses(notes: [Note], line: [Syllable], pairs: Pairs, emphasis: Size)
 
 // The original's last move may have come before its emphasis, or onto it, from a syllable that the
 // new line lacks. Then that move is made onto the emphasis, or just after it if it opens the line.
-fn with_ending(notes: [Note], emphasis: Size, original: [Int]) -> List<Note> {
-  require emphasis < notes.size, original.size > 0
-  claim result.size == notes.size
-  claim every at, note in notes { result[at] == Note { ..note, pitches: result[at].pitches } }
-  claim melody.ends(result) == melody.last_change(original)
-  claim if melody.ends(notes) == melody.last_change(original) { result == notes }
+fn with_ending(fitted: [Pitches], emphasis: Size, original: [Int]) -> List<Pitches> {
+  require emphasis < fitted.size, original.size > 0
+  claim result.size == fitted.size
+  claim ending_of(result) == melody.last_change(original)
+  claim if ending_of(fitted) == melody.last_change(original) { result == fitted }
   claim if melody.last_change(original) is not :level {
-    every at in 0..emphasis - 1 { result[at] == notes[at] }
+    every at in 0..emphasis - 1 { result[at] == fitted[at] }
   }
 
-  claim every at, note in result {
-    note.pitches == notes[at].pitches or every pitch in note.pitches { original.has(pitch) }
+  claim every at, pitches in result {
+    pitches == fitted[at] or every pitch in pitches { original.has(pitch) }
   }
 
   (from, to) = melody.last_move(original)
-  if melody.ending(melody.contour(notes)) == melody.direction(from, to) { return copy notes }
-  if from == to { return at_pitch(notes, to) }
-  if notes.size == 1 { return [Note { ..notes[0], pitches: [from, to] }] }
+  if melody.ending(fitted.flat_map(pitches => pitches)) == melody.direction(from, to) {
+    return copy fitted
+  }
+
+  if from == to { return at_pitch(fitted.size, to) }
+  if fitted.size == 1 { return [[from, to]] }
 
   turn = max(emphasis, 1)
-  before = notes[..turn - 1] + at_pitch(notes[turn - 1..turn], from)
-  after = at_pitch(notes[turn..], to)
+  before = fitted[..turn - 1] + at_pitch(1, from)
+  after = at_pitch(fitted.size - turn, to)
   proof ends_with_step(before, after, from, to)
   before + after
 }
 
-// A step that's followed only by level notes is the line's ending.
-proof fn ends_with_step(before: [Note], after: [Note], from: Int, to: Int) {
+spec fn ending_of(line: [Pitches]) -> Direction {
+  melody.last_change(line.flat_map(pitches => pitches))
+}
+
+// A step that's followed only by level syllables is the line's ending.
+proof fn ends_with_step(before: [Pitches], after: [Pitches], from: Int, to: Int) {
   require from != to, before.size > 0, after.size > 0
-  require before[before.size - 1].pitches == [from], every note in after { note.pitches == [to] }
-  claim melody.ends(before + after) == melody.direction(from, to)
-  claim (before + after).flat_map(note => note.pitches).last() == to
+  require before[before.size - 1] == [from], every pitches in after { pitches == [to] }
+  claim ending_of(before + after) == melody.direction(from, to)
+  claim (before + after).flat_map(pitches => pitches).last() == to
 
   rest = after[..after.size - 1]
   if rest.size > 0 { ends_with_step(before, rest, from, to) }
 }
 
-fn at_pitch(notes: [Note], pitch: Int) -> List<Note> {
-  notes.map(note => Note { ..note, pitches: [pitch] })
-}
+fn at_pitch(syllables: Size, pitch: Int) -> List<Pitches> { List.filled(syllables, [pitch]) }

@@ -31,6 +31,11 @@ test "a fall survives losing the syllables that it fell to" {
     == "[2]A [3]*cat[1]! ↘"
 }
 
+test "beats come before the slides of a syllable whose pitches aren't its partner's" {
+  expect carried("No way", ["*No~", "    ~~~", "        way"], "*Stop") == "[3]*Stop~~~[2][1] ↘"
+  expect carried("Oh no", ["   *no~", "Oh     ~~~"], "*Go *a-way") == "[1]Go [2]*a~~~-[1]way ↘"
+}
+
 test "a pause between words stays between words" {
   rows: List<Text> = ["           cat", "It's a ..."]
   expect carried("It's a cat", rows, "It's a gi-*raffe") == "[1]It's a ... gi-[2]*raffe ↗"
@@ -81,7 +86,7 @@ test "a carried melody keeps the rules" (sample: SampleMelody, new_line: SampleL
   expect tune.syllables() == line
   expect line[tune.emphasis].stress is :stressed
   expect last_change(tune) == last_change(original)
-  expect tune.notes[tune.emphasis].stretch == original.notes[original.emphasis].stretch
+  expect tune.notes[tune.emphasis].stretch() == original.notes[original.emphasis].stretch()
   expect tune.notes[0].pause is :no_pause
 
   // It stays within the original's range, and never slides to the pitch that it's already on.
@@ -158,7 +163,7 @@ fn carried_words(
 ) -> List<List<Note>> {
   now = Syllable { text: "now", starts_word: true, stress }
   var notes = said.flat_map(word => copy word), line = like.flat_map(word => copy word)
-  notes.push(Note { syllable: now, pitches: [2, 1] })
+  notes.push(Note { syllable: now, pitches: [2, 1], beats: [0, 0] })
   line.push(now)
   tune = carry(Melody { notes, emphasis }, line)
   script.word_ranges(line[..line.size - 1]).map(((start, end)) => copy tune.notes[start..end])
@@ -205,7 +210,7 @@ test "a word's stress gets a note of its own partner" (lines: MatchingLines) {
     if not lines.are_stressed and word.partner.size > 1 { continue }
     stressed = word.stressed()
     expect word.partner.any(
-      note => stressed.pitches.has(note.first_pitch()) and stressed.stretch == note.stretch
+      note => stressed.pitches.has(note.first_pitch()) and stressed.stretch() == note.stretch()
     )
   }
 }
@@ -216,8 +221,8 @@ test "a word's slides, stretches and pauses all come from its own partner" (line
     drawn = melody.contour(word.partner)
     for at, note in word.notes {
       if note.pitches.size > 1 { expect note.pitches.all(pitch => drawn.has(pitch)) }
-      if note.stretch > 0 {
-        expect word.partner.any(each => each.stretch == note.stretch)
+      if note.stretch() > 0 {
+        expect word.partner.any(each => each.stretch() == note.stretch())
       }
 
       if at > 0 and note.pause is not :no_pause {
@@ -225,7 +230,10 @@ test "a word's slides, stretches and pauses all come from its own partner" (line
       }
     }
 
-    if word.partner is [only] { expect word.stressed().pitches == only.pitches }
+    if word.partner is [only] {
+      expect word.stressed().pitches == only.pitches
+      expect word.stressed().beats == only.beats
+    }
   }
 }
 
@@ -259,13 +267,14 @@ test "words that both lines share next to the emphasized word keep their pitch a
   kept = words[before.like.size..main_at] + words[main_at + 1..main_at + 1 + after.shared.size]
   drawn = built(before.shared + after.shared).flat_map(word => copy word)
   for at, note in kept.flat_map(word => copy word) {
-    expect note.stretch == drawn[at].stretch
+    expect note.stretch() == drawn[at].stretch()
 
     // The last of them may go on to slide through the notes that a shorter line has no room for.
     if at + 1 == drawn.size and not after.shared.is_empty() {
       expect note.pitches.first_items(drawn[at].pitches.size) == drawn[at].pitches
     } else {
       expect note.pitches == drawn[at].pitches
+      expect note.beats == drawn[at].beats
     }
   }
 }

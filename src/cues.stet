@@ -7,8 +7,8 @@ pub data Cue { at: Int, action: Action }
 pub type Action =
   | pause(Pause)
   | steps(count: Int, first_step: Int)  // This many notes in a row step in the same direction.
-  | stretch(beats: Int)
-  | slide
+  | hold(place: Int, beats: Int)        // `place` is an index into the note's pitches.
+  | slide(from: Int, to: Int)           // So are these, and no pitch between them is held.
 
 pub fn find(notes: [Note]) -> List<Cue> {
   // The actor is never told to do something that the melody doesn't do.
@@ -40,8 +40,22 @@ pub fn find(notes: [Note]) -> List<Cue> {
       found.push(Cue { at, action: :steps(run_end - at, step) })
     }
 
-    if note.stretch > 0 { found.push(Cue { at, action: :stretch(note.stretch) }) }
-    if note.pitches.size > 1 { found.push(Cue { at, action: :slide }) }
+    for action in holds_and_slides(note) { found.push(Cue { at, action }) }
+  }
+
+  found
+}
+
+// Slides with no beat between them get one cue.
+fn holds_and_slides(note: Note) -> List<Action> {
+  var found = List<Action>(), from = 0
+  for place, beats in note.beats {
+    if place > 0 and (beats > 0 or place == note.beats.size - 1) {
+      found.push(:slide(from, place))
+      from = place
+    }
+
+    if beats > 0 { found.push(:hold(place, beats)) }
   }
 
   found
@@ -80,8 +94,11 @@ spec fn is_true(cue: Cue, notes: [Note]) -> Bool {
       and every at in cue.at..cue.at + count {
         if first_step > 0 { rise_to(notes, at) > 0 } else { rise_to(notes, at) < 0 }
       }
-    :stretch(beats) => beats > 0 and beats == note.stretch
-    :slide => note.pitches.size > 1
+    :hold(place, beats) => beats > 0 and note.beats.get(place) == beats
+    :slide(from, to) => 0 <= from < to < note.pitches.size
+      and (from == 0 or note.beats[from] > 0)
+      and (to == note.pitches.size - 1 or note.beats[to] > 0)
+      and every place in from + 1..to { note.beats[place] == 0 }
   }
 }
 
@@ -91,8 +108,16 @@ spec fn is_told(notes: [Note], at: Int, told: [Cue]) -> Bool {
     and (rise_to(notes, at) == 0 or any cue in told {
       cue.action is :steps(count, _) and cue.at <= at < cue.at + count
     })
-    and (note.stretch == 0 or any cue in told { cue.at == at and cue.action is :stretch(_) })
-    and (note.pitches.size == 1 or any cue in told { cue.at == at and cue.action is :slide })
+    and every place, beats in note.beats {
+      beats == 0 or any cue in told {
+        cue.at == at and cue.action is :hold(held, _) and held == place
+      }
+    }
+    and every place in 1..note.pitches.size {
+      any cue in told {
+        cue.at == at and cue.action is :slide(from, to) and from < place <= to
+      }
+    }
 }
 
 spec fn are_in_order(told: [Cue]) -> Bool {
@@ -113,7 +138,7 @@ spec fn turn(action: Action) -> Int {
   match action {
     :pause(_) => 0
     :steps(_, _) => 1
-    :stretch(_) => 2
-    :slide => 3
+    :hold(place, _) => 2 + 2 * place
+    :slide(from, _) => 3 + 2 * from
   }
 }

@@ -38,8 +38,11 @@ fn in_words(cue: Cue, notes: [Note], names: Names) -> Text {
     :pause(:long) => "Take a long pause before {names.one(at)}."
     :pause(_) => "Pause before {names.one(at)}."
     :steps(count, first_step) => "{step_advice(first_step, count)} {names.span(at, at + count)}."
-    :stretch(beats) => "Stretch {names.one(at)} by {beats.with_noun("beat", "beats")}."
-    :slide => "Slide {slide_directions(notes[at])} on {names.one(at)}."
+    :hold(0, beats) => "Stretch {names.one(at)} by {beats.with_noun("beat", "beats")}."
+    :hold(_, beats) =>
+      "Hold the new pitch of {names.one(at)} for {beats.with_noun("beat", "beats")}."
+    :slide(from, to) =>
+      "Slide {slide_directions(notes[at].pitches[from..to + 1])} on {names.one(at)}."
   }
 }
 
@@ -55,10 +58,10 @@ fn step_advice(step: Int, syllables: Int) -> Str {
   if step > 0 { "Step up on" } else { "Step down on" }
 }
 
-fn slide_directions(note: Note) -> Text {
+fn slide_directions(pitches: [Int]) -> Text {
   var directions = List<Text>()
-  for at in 1..note.pitches.size {
-    directions.push(if note.pitches[at] > note.pitches[at - 1] { "up" } else { "down" })
+  for at in 1..pitches.size {
+    directions.push(if pitches[at] > pitches[at - 1] { "up" } else { "down" })
   }
 
   directions.dedup()

@@ -53,8 +53,7 @@ data Manner {
   pause: Pause = :no_pause,
   step: Int = 0,
   is_in_run: Bool = false,
-  beats: Int = 0,
-  slides: Text = "",
+  moves: List<Text> = [],  // Its stretch, slides and holds, in order.
 }
 
 // Finds the syllables that a piece of advice names, as an actor would with only the script to hand.
@@ -111,21 +110,30 @@ fn Manner.follow(edit self, advice: Str) {
     ["Drop", "down", "on", ..] => @step = -2
     ["Climb", "through", ..] => self = Manner { ..self, step: 1, is_in_run: true }
     ["Come", "down", "through", ..] => self = Manner { ..self, step: -1, is_in_run: true }
-    ["Stretch", .., "by", "1", "beat."] => @beats = 1
-    ["Stretch", .., "by", beats, "beats."] => @beats = number_in(beats)
-    ["Slide", ..] => @slides = advice["Slide ".size..].cut_text(" on ").0
+    ["Stretch", .., "by", "1", "beat."] => @moves.push("stretch 1")
+    ["Stretch", .., "by", beats, "beats."] => @moves.push("stretch {beats}")
+    ["Hold", "the", "new", "pitch", "of", .., "for", "1", "beat."] => @moves.push("hold 1")
+    ["Hold", "the", "new", "pitch", "of", .., "for", beats, "beats."] => @moves.push("hold {beats}")
+    ["Slide", ..] => @moves.push(advice["Slide ".size..].cut_text(" on ").0)
     else => panic("the actor doesn't understand: {advice}")
   }
 }
 
-fn slides_in(pitches: [Int]) -> Text {
+fn moves_in(note: Note) -> List<Text> {
   var moves = List<Text>()
-  for at in 1..pitches.size {
-    move = if pitches[at] < pitches[at - 1] { "down" } else { "up" }
-    if moves.last() != move { moves.push(move) }
+  if note.beats[0] > 0 { moves.push("stretch {note.beats[0]}") }
+  for at in 1..note.pitches.size {
+    way = if note.pitches[at] < note.pitches[at - 1] { "down" } else { "up" }
+    if at == 1 or note.beats[at - 1] > 0 {
+      moves.push(way)
+    } else if not moves[moves.size - 1].ends_with(way) {
+      moves[moves.size - 1].add(", then {way}")
+    }
+
+    if note.beats[at] > 0 { moves.push("hold {note.beats[at]}") }
   }
 
-  moves.join(", then ")
+  moves
 }
 
 test "an actor who has only the script and the notes says the melody" (sample: SampleMelody) {
@@ -145,8 +153,7 @@ test "an actor who has only the script and the notes says the melody" (sample: S
       pause: note.pause,
       step: if said.is_in_run { step.sign() } else { step.clamp(-2, 2) },
       is_in_run: said.is_in_run,
-      beats: note.stretch,
-      slides: slides_in(note.pitches),
+      moves: moves_in(note),
     }
 
     for next in note.pitches {

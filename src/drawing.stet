@@ -83,24 +83,29 @@ fn Canvas.write_note(edit self, note: Note) {
 
   @write(note.first_pitch(), note.syllable.text)
   spec said = self
-  for beats in 0..note.stretch {
-    invariant every row: Int {
-      @shown(row) == said.shown(row) + held(note.pitches[0], beats, row)
-    }
+  for done, pitch in note.pitches {
+    invariant every row: Int { @shown(row) == said.shown(row) + sung(note, done, row) }
 
-    @write(note.first_pitch(), "~")
+    if done > 0 { @write(pitch, "~") }
+    @write_beats(pitch, note.beats[done])
   }
 
-  spec stretched = self
-  for done, pitch in note.pitches[1..] {
+  @write(note.last_pitch(), note.syllable.closing)
+}
+
+fn Canvas.write_beats(edit self, pitch: Int, beats: Size) {
+  claim @rows.size >= old @rows.size
+  claim every row: Int {
+    @shown(row) == (old self).shown(row) + held(pitch, beats, row)
+  }
+
+  for done in 0..beats {
     invariant every row: Int {
-      @shown(row) == stretched.shown(row) + slides(note.pitches[1..done + 1], row)
+      @shown(row) == (old self).shown(row) + held(pitch, done, row)
     }
 
     @write(pitch, "~")
   }
-
-  @write(note.last_pitch(), note.syllable.closing)
 }
 
 // What the first `count` notes put on the row for one pitch.
@@ -126,9 +131,18 @@ spec fn lead_in(note: Note, before: Int, row: Int) -> [u8] {
 
 spec fn spoken(note: Note, row: Int) -> [u8] {
   ink(note.syllable.text, note.pitches[0], row)
-    + held(note.pitches[0], note.stretch, row)
-    + slides(note.pitches[1..], row)
+    + sung(note, note.pitches.size, row)
     + ink(note.syllable.closing, note.last_pitch(), row)
+}
+
+// The slides and beats of a note's first `count` pitches. A beat is on its own pitch's row.
+spec fn sung(note: Note, count: Int, row: Int) -> [u8] {
+  decreases count
+
+  if not (0 < count <= note.pitches.size) { return [] }
+  at = count - 1
+  slide = if at > 0 { ink("~", note.pitches[at], row) } else { [] }
+  sung(note, at, row) + slide + held(note.pitches[at], note.beats[at], row)
 }
 
 spec fn held(pitch: Int, beats: Int, row: Int) -> [u8] {
@@ -136,8 +150,6 @@ spec fn held(pitch: Int, beats: Int, row: Int) -> [u8] {
 
   if beats <= 0 { [] } else { held(pitch, beats - 1, row) + ink("~", pitch, row) }
 }
-
-spec fn slides(pitches: [Int], row: Int) -> [u8] { pitches.flat_map(pitch => ink("~", pitch, row)) }
 
 // Text shows on the row for its pitch, and takes up the same columns on every other row.
 spec fn ink(text: Str, pitch: Int, row: Int) -> [u8] {

@@ -19,10 +19,10 @@ pub fn find(notes: [Note]) -> Int {
 
   // In the word, marks count first, then stretches, and then the shape of the pitch.
   accent = accent_of_word(notes, start, end)
-  best = notes[start..end].find_max_by(note => (note.syllable.stress.rank, note.stretch))
+  best = notes[start..end].find_max_by(note => (note.syllable.stress.rank, note.stretch()))
     else panic("a word has a syllable")
   is_accent_best = notes[accent].syllable.stress.rank == rank
-    and notes[accent].stretch == notes[start + best].stretch
+    and notes[accent].stretch() == notes[start + best].stretch()
   if is_accent_best { accent } else { start + best }
 }
 
@@ -33,7 +33,7 @@ fn prominence(notes: [Note], start: Int, end: Int) -> Int {
   var total = 0
   for at in start..end {
     note = notes[at]
-    total += note.stretch
+    total += note.stretch()
     for slide in 1..note.pitches.size {
       total += (note.pitches[slide] - note.pitches[slide - 1]).abs()
     }

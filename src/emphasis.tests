@@ -4,6 +4,7 @@ fn emphasized(line: Str, pitches: Str) -> Text {
   notes = List.filled_by(syllables.size, at => Note {
     syllable: syllables[at],
     pitches: [Int(pitches[at] - '0')],
+    beats: [0],
   })
 
   syllables[find(notes)].text

@@ -6,6 +6,7 @@ fn fit(tune: Str, partners: Str) -> Text {
   notes = tune.words().map(word => Note {
     syllable: Syllable { text: "la", starts_word: true },
     pitches: word.bytes.map(digit => Int(digit - '0')),
+    beats: List.filled(word.size, 0),
   })
 
   paired = partners.words().map(word => word.to_int())

@@ -225,7 +225,7 @@ test "a slide takes a tilde, or three of a letter in a row" with scenarios {
   with_tool(() => {
     expect run_command("--notation", input: "say: No!\n| No\n|   o!\n")
       == CommandResult { exit_code: 1, stderr }
-    expect run_command("--notation", input: "say: No!\n| No\n|   oo!\n").stdout == "[2]*No~[1]! ↘\n"
+    expect run_command("--notation", input: "say: No!\n| No\n|   oo!\n").stdout == "[2]*No[1]~! ↘\n"
     expect run_command("--notation", input: "say: No!\n| No\n|   ~!\n").stdout == "[2]*No[1]! ↘\n"
     expect run_command("--notation", input: "say: Moo!\n| Moo\n|    o!\n").stdout
       == "[2]*Moo[1]! ↘\n"

@@ -14,8 +14,16 @@ pub type Pitches = List<Int> where it.size > 0 and every at in 1..it.size { it[a
 pub data Note {
   syllable: Syllable,
   pitches: Pitches,
-  stretch: Size = 0,         // How many extra beats it's held for.
+  beats: List<Size>,         // How many extra beats each pitch is held for.
   pause: Pause = :no_pause,  // This comes before the syllable.
+} where beats.size == pitches.size
+
+// How many extra beats it has in all.
+pub fn Note.stretch(self) -> Size { @beats.sum() }
+
+pub fn Note.slide_to(edit self, pitch: Int) {
+  @pitches.push(pitch)
+  @beats.push(0)
 }
 
 pub fn Note.first_pitch(self) -> Int { @pitches[0] }

@@ -25,12 +25,12 @@ pub fn write(tune: Melody) -> Text {
     if at == 0 or melody.step_to(tune.notes, at) != 0 { text.add("[{note.first_pitch()}]") }
     if at == tune.emphasis { text.add("*") }
     text.add(note.syllable.text)
-    text.add("~".repeat(note.stretch))
     spec before = text.bytes
-    for done, pitch in note.pitches[1..] {
-      invariant text.bytes == before + note.pitches[1..done + 1].flat_map(each => pitch_sign(each))
+    for done, pitch in note.pitches {
+      invariant text.bytes == before + sung(note, done)
 
-      text.add("[{pitch}]")
+      if done > 0 { text.add("[{pitch}]") }
+      text.add("~".repeat(note.beats[done]))
     }
 
     text.add(note.syllable.closing)
@@ -71,8 +71,17 @@ spec fn lead_in(tune: Melody, at: Int) -> [u8] {
 }
 
 spec fn spoken(note: Note) -> [u8] {
-  slides = note.pitches[1..].flat_map(pitch => pitch_sign(pitch))
-  note.syllable.text.bytes + repeated_byte('~', note.stretch) + slides + note.syllable.closing.bytes
+  note.syllable.text.bytes + sung(note, note.pitches.size) + note.syllable.closing.bytes
+}
+
+// The slides and beats of a note's first `count` pitches. A beat follows its own pitch.
+spec fn sung(note: Note, count: Int) -> [u8] {
+  decreases count
+
+  if not (0 < count <= note.pitches.size) { return [] }
+  at = count - 1
+  slide = if at > 0 { pitch_sign(note.pitches[at]) } else { [] }
+  sung(note, at) + slide + repeated_byte('~', note.beats[at])
 }
 
 spec fn pitch_sign(pitch: Int) -> [u8] { "[".bytes + signed_decimal(pitch) + "]".bytes }

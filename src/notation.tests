@@ -22,15 +22,15 @@ fn read_back(notation: Str) -> Melody {
       }
 
       text = rest.cut('[').0.cut('~').0
-      stretch = rest.count("~")
-      rest = rest[text.size + stretch..]
-      var pitches: List<Int> = [pitch]
+      rest = rest[text.size..]
+      var pitches: List<Int> = [pitch], beats: List<Size> = [next_beats(edit rest)]
       while not rest.is_empty() {
         pitch = next_pitch(edit rest)
         pitches.push(pitch)
+        beats.push(next_beats(edit rest))
       }
 
-      notes.push(Note { syllable: Syllable { text, starts_word }, pitches, stretch, pause })
+      notes.push(Note { syllable: Syllable { text, starts_word }, pitches, beats, pause })
       pause = :no_pause
       starts_word = true
     }
@@ -45,6 +45,12 @@ fn next_pitch(edit rest: Str) -> Int {
   digits.to_int() else panic("a pitch isn't a number")
 }
 
+fn next_beats(edit rest: Str) -> Size {
+  beats = rest.skip(0, "~")
+  rest = rest[beats..]
+  beats
+}
+
 test "the notation reads back as the same melody" (sample: SampleMelody) {
   var tune = sample.build()
   notation = write(tune)
@@ -57,7 +63,7 @@ test "the notation reads back as the same melody" (sample: SampleMelody) {
 test "the arrow shows the last change of pitch" {
   for (pitches, expected) in [([3, 1, 2], "↗"), ([1, 3, 2], "↘"), ([2, 2, 2], "→")] {
     syllable = Syllable { text: "la", starts_word: true }
-    notes = pitches.map(pitch => Note { syllable, pitches: [pitch] })
+    notes = pitches.map(pitch => Note { syllable, pitches: [pitch], beats: [0] })
     expect write(Melody { notes, emphasis: 0 }).ends_with("la {expected}")
   }
 }

@@ -6,6 +6,7 @@ fn paired(said: Str, pitches: Str, like: Str) -> Text {
   notes = List.filled_by(old_line.size, at => Note {
     syllable: old_line[at],
     pitches: [Int(pitches[at] - '0')],
+    beats: [0],
   })
 
   line = script.parse(like)

@@ -121,13 +121,13 @@ fn notes_of(parted: [Letter], typed: [Piece], silent: [Piece], matches: [Match])
         typed_pause
       }
 
-      notes.push(Note { syllable, pitches: [piece.pitch], pause })
+      notes.push(Note { syllable, pitches: [piece.pitch], beats: [0], pause })
     } else {
       edit note = notes[notes.size - 1]
       if piece.pitch != note.last_pitch() {
-        note.pitches.push(piece.pitch)
+        note.slide_to(piece.pitch)
       } else if not matching.spells_new_letter(matches, at) {
-        note.stretch += 1
+        note.beats[note.beats.size - 1] += 1
       }
     }
   }

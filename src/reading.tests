@@ -5,12 +5,13 @@ fn numbered(rows: List<Text>) -> List<Row> {
   List.filled_by(rows.size, at => Row { line_number: at + 2, text: rows[at] })
 }
 
-// Writes each syllable with its pause, its pitches and a tilde for each extra beat.
+// Writes each syllable with its pause and its pitches, each with a tilde for each extra beat.
 fn heard(line: Str, rows: List<Text>) -> Text {
   read_notes(script.letters(line), numbered(rows), 1)
     .map(note => {
-      pitches = note.pitches.map(pitch => "{pitch}").join("")
-      "{note.pause.dots}{note.syllable.text}{pitches}{"~".repeat(note.stretch)}"
+      pitches =
+        List.filled_by(note.pitches.size, at => "{note.pitches[at]}{"~".repeat(note.beats[at])}")
+      "{note.pause.dots}{note.syllable.text}{pitches.join("")}"
     })
     .join(" ")
 }
@@ -26,7 +27,7 @@ expect heard("a cat", [each("a caaat", "a cat~~", "a ca~~t", "a cat ~ ~")]) == "
 test "more of a syllable on another row is a slide" {
   expect heard("No!", ["No", "     ~~", "   ~"]) == "No312~"
   expect heard("No!", ["No", "  ooo"]) == "No21~~"
-  expect heard("cat?", ["    at?", "  aa", "ca"]) == "cat123~"
+  expect heard("cat?", ["    at?", "  aa", "ca"]) == "cat12~3"
 }
 
 test "a wide gap or an ellipsis is a pause" {
@@ -63,6 +64,11 @@ test "a stretch counts as much as a step" {
   expect emphasized("hello", ["hel", "   looo"]) == "lo"
 }
 
+test "beats after a slide count toward the emphasis too" {
+  expect emphasized("a big cat", ["           cat", "", "a big", "     ~~~~~"]) == "big"
+  expect emphasized("hello", ["hel lo", "   ~  ~~"]) == "lo"
+}
+
 test "each row of a slide counts as much as a step" {
   expect emphasized("a big cat", ["     ~", "        cat", "a big ~"]) == "big"
   expect emphasized("a big cat", ["        cat", "", "     ~", "a big ~"]) == "cat"
@@ -81,13 +87,13 @@ test "a repeated last letter stays in its syllable, though the next starts with 
 }
 
 test "a repeat goes with the piece that it touches, and otherwise with the syllable before" {
-  expect heard("Go on", ["Go    on", "   ooo"]) == "Go2 on12~~"
+  expect heard("Go on", ["Go    on", "   ooo"]) == "Go2 on1~~2"
   expect heard("so old", ["so     old", "   ooo"]) == "so21~~ old2"
   expect heard(each("Yum-my", "Yummy"), ["Yum  my", "   mm"]) == "Yum21~ my2"
 }
 
 test "a doubled vowel that's typed on two rows is a slide" {
-  expect heard("good", ["gooo", "    ood"]) == "good21~~"
+  expect heard("good", ["gooo", "    ood"]) == "good2~1~"
 }
 
 // Each of these ends with a letter that others begin with.
@@ -124,18 +130,15 @@ test "repeated letters stretch and slide their own syllable, whatever follows" (
     typist.put(pitch, joint)
 
     last_letter = text.last_bytes(1)
-    var beats: Int = each.stretch else 0
+    beats: Int = each.stretch else 0
     pitch = each.pitch
     typist.put(pitch, "{text}{last_letter.repeat(beats)}")
-    expected.add(" {text}{pitch}")
+    expected.add(" {text}{pitch}{"~".repeat(beats)}")
     if each.slide is some(to) and to != pitch {
       pitch = to
       typist.put(pitch, last_letter.repeat(2))
-      expected.add("{pitch}")
-      beats += 1
+      expected.add("{pitch}~")
     }
-
-    expected.add("~".repeat(beats))
   }
 
   expect heard(said, typist.rows) == expected

@@ -20,8 +20,8 @@ pub data SampleSyllable { spelling: Spelling, starts_word: Bool, stress: Stress 
 pub data SampleNote {
   syllable: SampleSyllable,
   pitch: Pitch,
-  slide: Pitch?,
-  second_slide: Pitch?,
+  slide: (Pitch, Beats)?,
+  second_slide: (Pitch, Beats)?,
   stretch: Beats,
   pause: Pause,
 }
@@ -33,12 +33,14 @@ pub fn SampleSyllable.build(self, is_first: Bool) -> Syllable {
 }
 
 fn SampleNote.build(self, is_first: Bool) -> Note {
-  var pitches: List<Int> = [@pitch]
-  if @slide is some(pitch) { pitches.push(pitch) }
-  if @second_slide is some(pitch) { pitches.push(pitch) }
-  pitches.dedup()
+  var held: List<(Pitch, Beats)> = [(@pitch, @stretch)]
+  if @slide is some(slide) { held.push(slide) }
+  if @second_slide is some(slide) { held.push(slide) }
+  held.dedup_by(((pitch, _)) => pitch)
+  pitches: List<Int> = held.map(((pitch, _)) => pitch)
+  beats: List<Size> = held.map(((_, count)) => count)
   pause: Pause = if is_first { :no_pause } else { @pause }
-  Note { syllable: @syllable.build(is_first), pitches, stretch: @stretch, pause }
+  Note { syllable: @syllable.build(is_first), pitches, beats, pause }
 }
 
 pub fn SampleMelody.build(self) -> Melody {
