@@ -391,3 +391,23 @@ test "a sing-song name is held on both notes, if the new name slides as it does"
     """
   expect_printed("--notation", input, stdout)
 }
+
+test "a line with two different main emphases is refused" with scenarios {
+  expect_refused(
+    "say: Is that a cat?\n|            *cat?\n|    *that\n| Is       a\n",
+    "line 2: \"*cat?\" is marked for the main emphasis, but so is \"*that\" on line 3",
+  )
+  expect_refused(
+    "say: Is **that a cat?\n|           *cat?\n| Is that a\n",
+    "line 2: \"*cat?\" is marked for the main emphasis, but the ** on line 1 is on another syllable",
+  )
+  expect_refused(
+    "say: Is **that a **cat?\n|           cat?\n| Is that a\n",
+    "line 1: only one syllable can be marked with ** for the main emphasis",
+  )
+}
+
+test "a star before a whole word agrees with a ** on any of its syllables" with scenarios {
+  input = "# animals\r\nsay: Is it a gi-**raffe?\r\n|         *giraffe?\r\n| Is it a\r\n"
+  expect_printed("--notation", input, "[1]Is it a [2]gi-*raffe? ↗\n")
+}
