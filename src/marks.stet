@@ -40,3 +40,22 @@ pub fn stresses(parted: [Letter], typed: [Piece], matches: [Match]) -> List<Stre
 fn Marks.lesser_count(self) -> Int {
   (if @has_capitals { 1 } else { 0 }) + (if @in_script is :stressed { 1 } else { 0 })
 }
+
+// Each `**` of the script is on this syllable, and each starred piece has some of it.
+pub spec fn all_point_to(
+  syllable: Int,
+  parted: [Letter],
+  typed: [Piece],
+  matches: [Match],
+) -> Bool {
+  (every at, letter in parted {
+    if letter.stress is :main { script.syllable_of(parted, at) == syllable }
+  })
+    and every index, piece in typed {
+      if piece.is_starred {
+        any each in matches {
+          each.sound.piece == index and script.syllable_of(parted, each.letter) == syllable
+        }
+      }
+    }
+}

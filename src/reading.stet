@@ -27,6 +27,15 @@ pub fn read(letters: [Letter], rows: [Row], line_number: Int) -> Melody {
     follows_picture(result.notes, parted, typed, matches)
   }
 
+  // No `**` of the script's and no `*` of the picture's is ignored.
+  claim if succeeds
+      and signs.in_picture(rows, letters) returns signed
+      and pieces.from_rows(signed) returns typed
+      and matching.against_script(typed, letters, line_number) returns matches
+      and as_typed(letters, matches) returns parted {
+    marks.all_point_to(result.emphasis, parted, typed, matches)
+  }
+
   // No syllable is marked more strongly than the one with the main emphasis.
   claim if succeeds {
     every note in result.notes {

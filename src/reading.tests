@@ -1,4 +1,5 @@
 import unicode
+import ./mistakes
 import ./samples { Beats, Pitch }
 
 fn numbered(rows: List<Text>) -> List<Row> {
@@ -248,4 +249,54 @@ test "ellipses and empty columns make pauses, and nothing else does" (line: List
   }
 
   expect heard(said, typist.rows) == expected
+}
+
+// One piece of a picture, with up to three syllables, and perhaps a slide after it.
+data Starred {
+  starts_word: Bool,
+  pitch: Pitch,
+  more_syllables: TwoAtMost,
+  has_star: Bool,
+  has_starred_slide: Bool,
+}
+
+type TwoAtMost = Int where 0 <= it <= 2
+type ThreeAtMost<T> = List<T> where it.size <= 3
+
+test "a marked line is accepted just when its marks agree, and they give the emphasis" (
+  first: Starred,
+  rest: ThreeAtMost<Starred>,
+  main: u8?,
+  other_main: u8?,
+) {
+  line = [first] + rest
+  count = line.sum(piece => 1 + piece.more_syllables)
+  mains = [main, other_main].filter_map(place => Int(try place) % count)
+
+  // Each mark asks for one syllable.
+  var asked = Set.of(mains), typist = Typist {}, said = "", start = 0
+  for piece in line {
+    end = start + 1 + piece.more_syllables
+    typist.put(piece.pitch, if piece.has_star { " *" } else { " " })
+    for at in start..end {
+      joint = if at == start and piece.starts_word { " " } else { "-" }
+      said.add("{joint}{if mains.has(at) { "**" } else { "" }}la{at}")
+      typist.put(piece.pitch, "la{at}")
+    }
+
+    if piece.has_star and not mains.any(at => start <= at < end) { asked.add(start) }
+    if piece.has_starred_slide {
+      typist.put(piece.pitch % 5 + 1, "*~")
+      asked.add(end - 1)
+    }
+
+    start = end
+  }
+
+  found = emphasized(said, typist.rows) catch mistakes.Mistake(mistake) {
+    expect asked.size > 1 and mistake.message.contains("emphasis")
+    return
+  }
+
+  for at in asked { expect found == "la{at}" }
 }
