@@ -7,8 +7,8 @@
   straight before a digit, so we leave it out, with no warning.
 - Should capitals that are in the script too, as in "Is THAT a cat?", give the main emphasis? We say
   no, so that "I" and "TV" don't. Pitch and length then decide, and may choose another word.
-- Should a picture with two `*`, or with a `*` that disagrees with the script's `**`, be refused? We
-  take the one that stands out more, and don't say so.
+- Do capitals count as a second main emphasis? We say no, since the ticket only refuses stars. A `*`
+  beats capitals on another word, and pitch and length choose between two words in capitals.
 - What pitch should extra syllables have when they open a line? We use the original's lowest. So
   "So is that a *cat?" jumps up on "is" if the original began high. They could take its first pitch.
 - Should a paired word's extra syllables take its partner's pitch too? We say that they're extra
@@ -31,6 +31,7 @@
 8. A minus or divide sign between two numbers appears exactly once in the picture and the notation,
    in its place.
 9. Every beat that I draw is printed on the pitch where I drew it.
+10. A line with two different main emphases marked, by `*` in its picture or by `**`, is never accepted.
 
 ## Other rules
 ### Sheets
@@ -67,6 +68,8 @@
 - A column with a hyphen, a dash or other punctuation in it isn't empty. Dots do count as empty, so
   `...` with three blanks around it is a long pause.
 - Hyphens and stars in a `say:` line part and stress its syllables, as in a `like:` line.
+- Two stars on one syllable, as on a word and on its slide, agree. A `**` is on the syllable that
+  starts after it, so `**giraffe` disagrees with a picture's `gi-*raffe`.
 - For the main emphasis, a `*` in the picture or a `**` in the script comes first. Next come a `*` in
   the script, and capitals where the script has none, and a syllable with both beats one with either.
   Among equals, the word with the most rows of movement and beats of stretch wins, and then the later

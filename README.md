@@ -53,6 +53,10 @@ come any `like:` lines that should have the same melody. A line that starts with
 | A pause | `...`, or three columns that are empty on every row. Six make a long pause. |
 | The main emphasis | `*` before the syllable, or CAPITALS where the `say:` line has none. Otherwise it's judged from pitch and length. |
 
+A line can only mark one main emphasis. It's refused if its picture has stars on two syllables, if the
+`say:` line has two `**`, or if a `*` in the picture disagrees with the `**`. A `*` before several
+syllables that are typed together, as in `*giraffe`, agrees with a `**` on any of them.
+
 The picture has to spell the `say:` line, apart from capitals and punctuation. So `No` with `oo` or
 `~` on the row below is a slide, but with a single `o` it spells "Noo", and is refused. Digits only
 slide with a `~`.

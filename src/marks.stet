@@ -1,13 +1,50 @@
 // Works out how strongly each syllable of a pictured line is marked for the main emphasis.
 import unicode
 import ./matching { Match }
+import ./mistakes { Mistake }
 import ./pieces { Piece }
 import ./script { Letter, Stress }
 
-type Marks { in_script: Stress, has_star: Bool = false, has_capitals: Bool = false }
+// Returns the syllable that the script's `**` and the picture's stars agree on, or none if the line
+// has neither. `line_number` is where the script line is.
+pub fn main_syllable(parted: [Letter], typed: [Piece], matches: [Match], line_number: Int) -> Int? {
+  syllables = script.syllable_by_letter(parted)
+  in_script = parted.find_where(letter => letter.stress is :main)
+  if in_script != parted.find_last_where(letter => letter.stress is :main) {
+    message = "only one syllable can be marked with ** for the main emphasis"
+    fail Mistake { line_number, message }
+  }
 
-// Returns one stress for each syllable of `parted`.
-pub fn stresses(parted: [Letter], typed: [Piece], matches: [Match]) -> List<Stress> {
+  // A piece may hold several syllables. Its star is on the first, unless another has the `**`.
+  first_star = matches.first_where(each => typed[each.sound.piece].is_starred)
+  main = syllables[try (in_script else first_star?.letter)]
+  var agreeing = Set<Int>()
+  for each in matches {
+    if syllables[each.letter] == main { agreeing.add(each.sound.piece) }
+  }
+
+  for at, piece in typed {
+    if piece.is_starred and not agreeing.has(at) {
+      rival = if in_script is none and first_star is some(first) {
+        "so is \"{typed[first.sound.piece].text}\" on line {typed[first.sound.piece].line_number}"
+      } else {
+        "the ** on line {line_number} is on another syllable"
+      }
+
+      fail Mistake {
+        line_number: piece.line_number,
+        message: "\"{piece.text}\" is marked for the main emphasis, but {rival}",
+      }
+    }
+  }
+
+  main
+}
+
+type Marks { in_script: Stress, has_capitals: Bool = false }
+
+// Returns one stress for each syllable of `parted`. Only the syllable at `main` gets the strongest.
+pub fn stresses(parted: [Letter], typed: [Piece], matches: [Match], main: Int?) -> List<Stress> {
   var found = List<Marks>()
   for at, each in matches {
     letter = parted[each.letter]
@@ -15,24 +52,17 @@ pub fn stresses(parted: [Letter], typed: [Piece], matches: [Match]) -> List<Stre
       found.push(Marks { in_script: letter.stress })
     }
 
-    // A piece may hold several syllables, and its star is only before the first.
-    piece = typed[each.sound.piece]
-    edit marks = found[found.size - 1]
-    if piece.is_starred and (at == 0 or matches[at - 1].sound.piece != each.sound.piece) {
-      marks.has_star = true
-    }
-
     // Capitals only count where the script has none, so that "I" and "TV" aren't taken for
     // emphasis.
-    if piece.is_capitals() and letter.text.chars.any(c => unicode.is_lower(c)) {
-      marks.has_capitals = true
+    if typed[each.sound.piece].is_capitals() and letter.text.chars.any(c => unicode.is_lower(c)) {
+      found[found.size - 1].has_capitals = true
     }
   }
 
   most = found.map(marks => marks.lesser_count()).max() else panic("a line has a syllable")
-  found.map(marks => {
-    if marks.has_star or marks.in_script is :main { return Stress.main }
-    if most > 0 and marks.lesser_count() == most { :stressed } else { :plain }
+  List.filled_by(found.size, at => {
+    if main == at { return Stress.main }
+    if most > 0 and found[at].lesser_count() == most { :stressed } else { :plain }
   })
 }
 

@@ -83,10 +83,17 @@ inline fn read_notes(letters: [Letter], rows: [Row], line_number: Int) -> List<N
   matches = matching.against_script(typed, letters, line_number)
   parted = as_typed(letters, matches)
   proof flat_map_same(parted, letter => letter.text.bytes, letters, letter => letter.text.bytes)
-  notes_of(parted, typed, pieces.silent_ones(signed), matches)
+  main = marks.main_syllable(parted, typed, matches, line_number)
+  notes_of(parted, typed, pieces.silent_ones(signed), matches, main)
 }
 
-fn notes_of(parted: [Letter], typed: [Piece], silent: [Piece], matches: [Match]) -> List<Note> {
+fn notes_of(
+  parted: [Letter],
+  typed: [Piece],
+  silent: [Piece],
+  matches: [Match],
+  main: Int?,
+) -> List<Note> {
   proved require script.opens_with_word(parted), matching.visits_in_order(matches, parted.size)
   claim follows_picture(result, parted, typed, matches)
   claim result.flat_map(note => note.syllable.text.bytes)
@@ -94,7 +101,7 @@ fn notes_of(parted: [Letter], typed: [Piece], silent: [Piece], matches: [Match])
   claim if matches[0].sound.piece == 0 { result[0].pause is :no_pause }
 
   typed_pauses = pauses.before_each(typed, silent, openers(parted, matches))
-  stresses = marks.stresses(parted, typed, matches)
+  stresses = marks.stresses(parted, typed, matches, main)
   syllables = script.syllables(parted)
 
   var notes = List<Note>()

@@ -130,6 +130,19 @@ pub spec fn syllable_of(spelled: [Letter], at: Int) -> Int {
   if 0 <= at < spelled.size { syllable_count(spelled[..at + 1]) - 1 } else { -1 }
 }
 
+pub fn syllable_by_letter(spelled: [Letter]) -> List<Int> {
+  claim result.size == spelled.size
+  claim every at, syllable in result { syllable == syllable_of(spelled, at) }
+
+  var found = List<Int>(), count = 0
+  for letter in spelled {
+    if letter.starts is not :nothing { count += 1 }
+    found.push(count - 1)
+  }
+
+  found
+}
+
 // The text of the letters that are in one syllable.
 pub spec fn text_of(spelled: [Letter], syllable: Int) -> [u8] {
   claim if syllable >= syllable_count(spelled) { result.size == 0 }
