@@ -411,3 +411,7 @@ test "a star before a whole word agrees with a ** on any of its syllables" with 
   input = "# animals\r\nsay: Is it a gi-**raffe?\r\n|         *giraffe?\r\n| Is it a\r\n"
   expect_printed("--notation", input, "[1]Is it a [2]gi-*raffe? ↗\n")
 }
+
+test "a comment can't hide a sheet whose lines end in carriage returns" with scenarios {
+  expect_refused("# animals\rsay: Hi!\r| Hi!\r", "line 1: this line has a control character")
+}
