@@ -28,3 +28,26 @@ test "a line that's out of place or unreadable is refused" {
   expect parse("say: a b\n| a\n  | b") fails Mistake { line_number: 3, .. }
   expect parse(['#', '\n', 0xff]) fails Mistake { line_number: 2, .. }
 }
+
+table Line | text: Str {
+  say      | "say: a"
+  comment  | "# a"
+  indented | " #\ta\u{1b}"
+  blank    | ""
+}
+
+table LineEnd | text: Str {
+  unix        | "\n"
+  windows     | "\r\n"
+  doubled     | "\r\r\n"
+  bare_return | "\r"
+}
+
+test "no line is skipped, whatever ends the one before it" (lines: List<(Line, LineEnd)>) {
+  entries = parse(lines.map(((line, end)) => "{line.text}{end.text}").join("")) catch _ {
+    expect lines.any(((_, end)) => end is :bare_return)
+    return
+  }
+
+  expect entries.size == lines.count(((line, _)) => line is :say)
+}
