@@ -37,7 +37,8 @@
 ### Sheets
 - A blank line inside a picture is an empty row. Empty rows below the lowest syllable don't count.
 - A picture's bars have to line up. Tabs and control characters are refused, except in comments and
-  as blank space at either end of a line.
+  as blank space at either end of a line. A comment is refused too if it has more text after a
+  carriage return, so lines have to end as on Unix or Windows.
 - Only the first mistake in the sheet's layout is reported. If there's none, each faulty `say:` or
   `like:` line gets one message, but the `like:` lines under a faulty picture aren't looked at.
 - Headings show a line as it was typed, without its stars. Pictures and notation keep only the

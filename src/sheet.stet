@@ -13,7 +13,9 @@ pub fn parse(input: [u8]) -> List<Entry> {
     line_number = index + 1
     (indent, rest) = unicode.split_prefix_where(line, c => c.is_space())
     content = unicode.trim(rest)
-    if content.starts_with("#") { continue }
+
+    // What follows a carriage return looks like a line of its own, so a comment mustn't hide it.
+    if content.starts_with("#") and not content.has('\r') { continue }
     refuse_unprintable(content, line_number)
 
     if content.strip_prefix("say:") is some(text) {
