@@ -40,22 +40,45 @@ pub fn find(notes: [Note]) -> List<Cue> {
       found.push(Cue { at, action: :steps(run_end - at, step) })
     }
 
-    for action in holds_and_slides(note) { found.push(Cue { at, action }) }
+    found.append(holds_and_slides(notes, at))
   }
 
   found
 }
 
 // Slides with no beat between them get one cue.
-fn holds_and_slides(note: Note) -> List<Action> {
-  var found = List<Action>(), from = 0
+fn holds_and_slides(notes: [Note], at: Int) -> List<Cue> {
+  claim every cue in result {
+    cue.at == at and cue.action is :hold(_, _) | :slide(_, _) and is_true(cue, notes)
+  }
+
+  claim every place in 0..notes[at].pitches.size { is_place_told(notes[at], at, place, result) }
+  claim are_in_order(result)
+
+  note = notes[at]
+  var found = List<Cue>(), from = 0
   for place, beats in note.beats {
+    invariant 0 <= from <= max(place - 1, 0)
+      and (from == 0 or note.beats[from] > 0 or from == note.beats.size - 1)
+    invariant if place == note.beats.size { from == place - 1 }
+    invariant every between in from + 1..place { note.beats[between] == 0 }
+    invariant every cue in found {
+      cue.at == at
+        and cue.action is :hold(_, _) | :slide(_, _)
+        and is_true(cue, notes)
+        and turn(cue.action) <= 2 + 2 * from
+        and place > 0
+    }
+
+    invariant every done in 0..min(from + 1, place) { is_place_told(note, at, done, found) }
+    invariant are_in_order(found)
+
     if place > 0 and (beats > 0 or place == note.beats.size - 1) {
-      found.push(:slide(from, place))
+      found.push(Cue { at, action: :slide(from, place) })
       from = place
     }
 
-    if beats > 0 { found.push(:hold(place, beats)) }
+    if beats > 0 { found.push(Cue { at, action: :hold(place, beats) }) }
   }
 
   found
@@ -108,16 +131,18 @@ spec fn is_told(notes: [Note], at: Int, told: [Cue]) -> Bool {
     and (rise_to(notes, at) == 0 or any cue in told {
       cue.action is :steps(count, _) and cue.at <= at < cue.at + count
     })
-    and every place, beats in note.beats {
-      beats == 0 or any cue in told {
-        cue.at == at and cue.action is :hold(held, _) and held == place
-      }
-    }
-    and every place in 1..note.pitches.size {
-      any cue in told {
-        cue.at == at and cue.action is :slide(from, to) and from < place <= to
-      }
-    }
+    and every place in 0..note.pitches.size { is_place_told(note, at, place, told) }
+}
+
+// Whether the slide to one of a note's pitches is told, and so are the beats on it.
+spec fn is_place_told(note: Note, at: Int, place: Int, told: [Cue]) -> Bool {
+  beats = note.beats.get(place) else return false
+  (place == 0 or any cue in told {
+    cue.at == at and cue.action is :slide(from, to) and from < place <= to
+  })
+    and (beats == 0 or any cue in told {
+      cue.at == at and cue.action is :hold(held, _) and held == place
+    })
 }
 
 spec fn are_in_order(told: [Cue]) -> Bool {

@@ -8,6 +8,16 @@ import ./script { Letter, Stress }
 // Returns the syllable that the script's `**` and the picture's stars agree on, or none if the line
 // has neither. `line_number` is where the script line is.
 pub fn main_syllable(parted: [Letter], typed: [Piece], matches: [Match], line_number: Int) -> Int? {
+  claim if succeeds and result is some(main) { all_point_to(main, parted, typed, matches) }
+  claim if succeeds and result is some(main) {
+    any at in 0..parted.size { script.syllable_of(parted, at) == main }
+  }
+
+  claim if succeeds and result is none {
+    (every letter in parted { letter.stress is not :main })
+      and every piece in typed { not piece.is_starred }
+  }
+
   syllables = script.syllable_by_letter(parted)
   in_script = parted.find_where(letter => letter.stress is :main)
   if in_script != parted.find_last_where(letter => letter.stress is :main) {
@@ -16,8 +26,8 @@ pub fn main_syllable(parted: [Letter], typed: [Piece], matches: [Match], line_nu
   }
 
   // A piece may hold several syllables. Its star is on the first, unless another has the `**`.
-  first_star = matches.first_where(each => typed[each.sound.piece].is_starred)
-  main = syllables[try (in_script else first_star?.letter)]
+  first_star = typed.find_where(piece => piece.is_starred)
+  main = syllables[try (in_script else first_star.map(piece => first_letter_of(piece, matches)))]
   var agreeing = Set<Int>()
   for each in matches {
     if syllables[each.letter] == main { agreeing.add(each.sound.piece) }
@@ -26,7 +36,7 @@ pub fn main_syllable(parted: [Letter], typed: [Piece], matches: [Match], line_nu
   for at, piece in typed {
     if piece.is_starred and not agreeing.has(at) {
       rival = if in_script is none and first_star is some(first) {
-        "so is \"{typed[first.sound.piece].text}\" on line {typed[first.sound.piece].line_number}"
+        "so is \"{typed[first].text}\" on line {typed[first].line_number}"
       } else {
         "the ** on line {line_number} is on another syllable"
       }
@@ -41,10 +51,17 @@ pub fn main_syllable(parted: [Letter], typed: [Piece], matches: [Match], line_nu
   main
 }
 
+fn first_letter_of(piece: Int, matches: [Match]) -> Int {
+  first = matches.first_where(each => each.sound.piece == piece) else panic("a piece has a sound")
+  first.letter
+}
+
 type Marks { in_script: Stress, has_capitals: Bool = false }
 
 // Returns one stress for each syllable of `parted`. Only the syllable at `main` gets the strongest.
 pub fn stresses(parted: [Letter], typed: [Piece], matches: [Match], main: Int?) -> List<Stress> {
+  claim every at, stress in result { (stress is :main) == (main == at) }
+
   var found = List<Marks>()
   for at, each in matches {
     letter = parted[each.letter]

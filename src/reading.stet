@@ -99,6 +99,7 @@ fn notes_of(
   claim result.flat_map(note => note.syllable.text.bytes)
     == parted.flat_map(letter => letter.text.bytes)
   claim if matches[0].sound.piece == 0 { result[0].pause is :no_pause }
+  claim every at, note in result { (note.syllable.stress is :main) == (main == at) }
 
   typed_pauses = pauses.before_each(typed, silent, openers(parted, matches))
   stresses = marks.stresses(parted, typed, matches, main)
@@ -114,6 +115,7 @@ fn notes_of(
         and note.pitches == rows_of(index, parted, typed, matches[..at]).deduped()
     }
 
+    invariant every index, note in notes { (note.syllable.stress is :main) == (main == index) }
     invariant every later in notes.size..syllables.size {
       rows_of(later, parted, typed, matches[..at]).size == 0
     }
