@@ -108,14 +108,18 @@ Proved:
 - The melody's syllables spell the script, with each letter once and in order. They part where the
   script's do, and where a piece starts a new letter, and its words start where the script's do.
 - Each syllable has the pitches of the rows that its own letters and tildes were typed on, in order.
+  Each extra beat is on the pitch where its tilde or repeated letter was typed.
+- A line is only accepted if every `**` of its script is on the syllable with the main emphasis, and
+  every starred piece of its picture has some of that syllable.
 
 These proofs, and those below, start from letters and pieces. Splitting the sheet into lines, and
-those into letters, stress marks and pieces, is only tested. So are telling signs from hyphens and
-slashes, measuring columns, ignoring capitals, refusing doubled letters and repeated digits,
-accepting every correct picture, and finding a picture's pauses and stretches.
-Where one syllable ends with the letter that the next begins with,
-it's only tested which of them a repeat belongs to. The main emphasis is proved to go to a syllable
-with the strongest mark, but giving syllables their marks, and choosing among equals, is only tested.
+those into letters, stress marks and pieces, is only tested. That includes telling minus and divide
+signs from hyphens and slashes, though once a sign is found, it's a letter like any other. Also only
+tested are measuring columns, ignoring capitals, refusing doubled letters and repeated digits,
+accepting every correct picture, and finding a picture's pauses. Where one syllable ends with the
+letter that the next begins with, it's only tested which of them a repeat belongs to. The main
+emphasis is proved to go to a syllable with the strongest mark. But weighing capitals and the script's
+`*`, choosing among equals, and which syllable of a starred piece is meant, are only tested.
 
 ### Carrying a melody
 
@@ -126,10 +130,12 @@ Proved:
 - Its last change of pitch goes the same way as the original's, and a level line stays level.
 - It stays within the original's rows.
 - If both lines have the same number of words, all of one syllable, with every new word stressed and
-  the emphasis in the same place, it has exactly the pitches, slides, stretches and pauses that were
+  the emphasis in the same place, it has exactly the pitches, slides, beats and pauses that were
   drawn. The new line's own ellipsis adds a pause where there was none.
-- On any line, a syllable that's paired with a note is stretched as that note is, and no other is
-  stretched. Before the emphasis, a syllable has exactly its note's pitches, or if it has no note it
+- On any line, a syllable that's paired with a note has as many extra beats as that note, and no
+  other has any. If it has exactly the note's pitches, each beat is on its own pitch, and otherwise
+  they all come before its slides.
+- Before the emphasis, a syllable has exactly its note's pitches, or if it has no note it
   stays level with the one before. That leaves out the syllable just before the emphasis, which may
   have to start the final rise or fall.
 - Carrying refuses a line's syllables only if none is stressed, or if more than one has `**`.
@@ -145,12 +151,13 @@ pause stays on its side of the emphasis.
 
 Proved:
 - A line's picture, notation and delivery notes are all printed from the same melody.
-- The notation has each syllable once, in order, with its pitch, slides, stretch, pause and
-  emphasis, and ends with the arrow for its last change of pitch.
-- The picture has each syllable once, in order, on the row for its pitch, with the same slides,
-  stretch, pause and emphasis. The other rows are blank in those columns.
-- There's one delivery note for each pause, stretch, slide, and step or run of steps, in the order
-  that they're said, and none for one that the melody doesn't have. The last note gives its ending.
+- The notation has each syllable once, in order, with its pitch, slides, pause and emphasis, and
+  each beat after its own pitch. It ends with the arrow for its last change of pitch.
+- The picture has each syllable once, in order, on the row for its pitch, with the same slides, pause
+  and emphasis, and each beat on its own pitch's row. The other rows are blank in those columns.
+- There's one delivery note for each pause, held pitch, step or run of steps, and slide or run of
+  slides with no beat between them. They're in the order that they're said, and there's none for one
+  that the melody doesn't have. The last note gives its ending.
 
 The wording of the delivery notes, including which syllable they name and the note on the emphasis,
 is only tested. So are which arrow stands for which ending, giving each line of a sheet its own

@@ -18,7 +18,8 @@ pub fn read(letters: [Letter], rows: [Row], line_number: Int) -> Melody {
       == letters.flat_map(letter => letter.text.bytes)
   }
 
-  // Each syllable has the pitches of the rows that its own letters and tildes were typed on.
+  // Each syllable has the pitches of the rows that its own letters and tildes were typed on, and
+  // each beat is on the pitch where it was typed.
   claim if succeeds
       and signs.in_picture(rows, letters) returns signed
       and pieces.from_rows(signed) returns typed
@@ -55,6 +56,7 @@ spec fn follows_picture(notes: [Note], parted: [Letter], typed: [Piece], matches
     and every at, note in notes {
       note.syllable.text.bytes == script.text_of(parted, at)
         and note.pitches == rows_of(at, parted, typed, matches).deduped()
+        and beat_by_beat(note.pitches, note.beats) == beats_of(at, parted, typed, matches)
     }
     and every at, letter in parted {
       letter.starts is :nothing
@@ -73,6 +75,32 @@ spec fn rows_of(syllable: Int, parted: [Letter], typed: [Piece], matches: [Match
   } else {
     before
   }
+}
+
+// The pitch of each beat that was typed for one syllable. A tilde or a repeat is a beat, and so is
+// the first letter on each row.
+spec fn beats_of(syllable: Int, parted: [Letter], typed: [Piece], matches: [Match]) -> [Int] {
+  last = matches.last() else return []
+  before = beats_of(syllable, parted, typed, matches[..matches.size - 1])
+  is_repeat = matches.size > 1 and matches[matches.size - 2].letter == last.letter
+  if script.syllable_of(parted, last.letter) == syllable
+      and typed.get(last.sound.piece) is some(piece)
+      and (is_repeat or before.last() != piece.pitch) {
+    before + [piece.pitch]
+  } else {
+    before
+  }
+}
+
+// Each pitch once, and once more for each extra beat that it's held.
+spec fn beat_by_beat(pitches: [Int], beats: [Size]) -> [Int] {
+  claim if pitches.size == beats.size { result.last() == pitches.last() }
+  decreases pitches.size
+
+  last = pitches.size - 1
+  if last < 0 or beats.size != pitches.size { return [] }
+  beat_by_beat(pitches[..last], beats[..last])
+    + range_list(0, beats[last] + 1).map(_ => pitches[last])
 }
 
 inline fn read_notes(letters: [Letter], rows: [Row], line_number: Int) -> List<Note> {
@@ -115,9 +143,14 @@ fn notes_of(
         and note.pitches == rows_of(index, parted, typed, matches[..at]).deduped()
     }
 
+    invariant every index, note in notes {
+      beat_by_beat(note.pitches, note.beats) == beats_of(index, parted, typed, matches[..at])
+    }
+
     invariant every index, note in notes { (note.syllable.stress is :main) == (main == index) }
     invariant every later in notes.size..syllables.size {
       rows_of(later, parted, typed, matches[..at]).size == 0
+        and beats_of(later, parted, typed, matches[..at]).size == 0
     }
 
     invariant if at > 0 and matches[0].sound.piece == 0 {
