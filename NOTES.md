@@ -5,17 +5,10 @@
   "1" then "-2". So a picture with "-3" is accepted for "Is it 3?", and "3" is printed.
 - Should the minus be said in "x - 2", "5 + - 2", "-$3" and "-.5"? It isn't between two numbers or
   straight before a digit, so we leave it out, with no warning.
-- Should capitals that are in the script too, as in "Is THAT a cat?", give the main emphasis? We say
-  no, so that "I" and "TV" don't. Pitch and length then decide, and may choose another word.
 - Do capitals count as a second main emphasis? We say no, since the ticket only refuses stars. A `*`
   beats capitals on another word, and pitch and length choose between two words in capitals.
-- What pitch should extra syllables have when they open a line? We use the original's lowest. So
-  "So is that a *cat?" jumps up on "is" if the original began high. They could take its first pitch.
-- Should a paired word's extra syllables take its partner's pitch too? We say that they're extra
-  syllables like any others. So before the emphasis, the "e" of `e-*lev-en` stays level with the word
-  before it.
-- Should a word before the emphasis slide through a longer partner's other notes? We say no. It takes
-  the notes that it has room for, with the accent among them.
+- Should a comment be refused for text after a rarer line break, such as U+2028 or a form feed? The
+  ticket names only carriage returns, so we take that text for more of the comment.
 
 ## Rules that must always hold
 1. My syllables are read from left to right, whatever rows I typed them on.
@@ -75,7 +68,8 @@
   the script, and capitals where the script has none, and a syllable with both beats one with either.
   Among equals, the word with the most rows of movement and beats of stretch wins, and then the later
   word. Beats count whichever pitch they're on.
-- In that word it's the most stretched syllable, or else its peak, or where its climb begins.
+- Capitals that the script has too, as in "I", "TV" or "Is THAT a cat?", don't give the emphasis.
+- In the chosen word it's the most stretched syllable, or else its peak, or where its climb begins.
 
 ### Delivery notes
 - Beats before any slide are told as `Stretch "No" by 3 beats.`, and those after one as
@@ -94,7 +88,10 @@
   note that the voice steps up to, or a peak that opens the line. In a word with no `*`, it stays as
   near to its place as it can. A word with the same syllables as its partner keeps them as drawn.
 - A word that's shorter than its partner drops the notes that it has no room for, with their
-  stretches and any pause inside the partner. After the emphasis, it slides through their turns.
+  stretches and any pause inside the partner. After the emphasis, it slides through their turns, but
+  before the emphasis it doesn't.
+- A paired word's extra syllables are like any others. So before the emphasis, the "e" of `e-*lev-en`
+  stays level with the word before it.
 - Words don't pair up in order if that would put the side's highest accent (the first, among equals)
   on a word with no `*`, while another word on that side has one.
 - Where words don't pair up, those that both lines share next to the emphasized word keep their pitch
