@@ -48,6 +48,8 @@ pub fn letters(line: Str) -> List<Letter> {
   said_signs = signs.in_line(typed)
   var found = List<Letter>(), gap = ""
   for at, glyph in typed {
+    invariant found.size == 0 or opens_with_word(found)
+
     if glyphs.kind(glyph) is not :letter and not said_signs.has(at) {
       gap.add(glyph)
       continue
