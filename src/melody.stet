@@ -22,6 +22,8 @@ pub data Note {
 pub fn Note.stretch(self) -> Size { @beats.sum() }
 
 pub fn Note.slide_to(edit self, pitch: Int) {
+  require pitch != @last_pitch()
+
   @pitches.push(pitch)
   @beats.push(0)
 }

@@ -1,5 +1,5 @@
 #!/bin/sh
-# Runs the built program, $PROGRAM, on a sheet with many entries and on one with a very long line.
+# Runs the built program, $PROGRAM, on a sheet with many entries and on some with very long lines.
 set -eu
 
 expect_count() {
@@ -29,3 +29,17 @@ expect_count 'End on a rise' 4
 "$PROGRAM" --notation long > out
 expect_count phant 60000
 expect_count 'one \[2\]\**ti-' 50000
+
+awk 'function repeat(text, times) { while (times-- > 0) printf "%s", text }
+BEGIN {
+  printf "say: "; repeat("5 - -2 / ", 50000)
+  printf "1\n| "; repeat("5   -2   ", 50000)
+  printf "1\n| "; repeat("  -    / ", 50000)
+  printf "\nsay: No\n| No"; repeat("  ~~", 50000)
+  printf "\n|   "; repeat("~~  ", 50000)
+  printf "\n"
+}' > sums_and_holds
+"$PROGRAM" sums_and_holds > out
+expect_count 'Hold the new pitch of "No" for 1 beat' 100000
+"$PROGRAM" --notation sums_and_holds > out
+expect_count '5 \[1\]- \[2\]\**-2 \[1\]/' 50000
