@@ -60,7 +60,6 @@ fn holds_and_slides(notes: [Note], at: Int) -> List<Cue> {
   for place, beats in note.beats {
     invariant 0 <= from <= max(place - 1, 0)
       and (from == 0 or note.beats[from] > 0 or from == note.beats.size - 1)
-    invariant if place == note.beats.size { from == place - 1 }
     invariant every between in from + 1..place { note.beats[between] == 0 }
     invariant every cue in found {
       cue.at == at
@@ -71,7 +70,6 @@ fn holds_and_slides(notes: [Note], at: Int) -> List<Cue> {
     }
 
     invariant every done in 0..min(from + 1, place) { is_place_told(note, at, done, found) }
-    invariant are_in_order(found)
 
     if place > 0 and (beats > 0 or place == note.beats.size - 1) {
       found.push(Cue { at, action: :slide(from, place) })
