@@ -47,7 +47,8 @@
 
 ### Pictures
 - A sign is typed as the script has it: by itself if it's a word, and otherwise straight before its
-  digit, on the same row. One that's a word can be stretched and slid like any letter.
+  digit, on the same row. One that's a word can be stretched and slid like any letter, so a
+  second one after it is a repeat, and `5 - -2` is refused as a picture of `5 - 2`.
 - Syllables may overlap, and go by the column that they start in. Two that start in the same column
   are refused.
 - A doubled letter is a misspelling and not a stretch, so "hoop" doesn't match "hop". Digits are only
