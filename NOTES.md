@@ -1,37 +1,41 @@
 # Notes
 
 ## Open questions
-- Should a picture be refused for a sign that its `say:` line lacks? We take it for a hyphen, as in
-  "1" then "-2". So a picture with "-3" is accepted for "Is it 3?", and "3" is printed.
-- Should the minus be said in "x - 2", "5 + - 2", "-$3" and "-.5"? It isn't between two numbers or
-  straight before a digit, so we leave it out, with no warning.
-- Do capitals count as a second main emphasis? We say no, since the ticket only refuses stars. A `*`
-  beats capitals on another word, and pitch and length choose between two words in capitals.
-- Should a comment be refused for text after a rarer line break, such as U+2028 or a form feed? The
-  ticket names only carriage returns, so we take that text for more of the comment.
+- Should "That is a cat. ... Can you say it?" be two sentences? A full stop beside an ellipsis is
+  taken for part of it and isn't printed, so we read one sentence. After `?` or `!` there are two.
+- Are "MR." and "dr." titles too? We take only the four spellings in the ticket, so "MR. BEAR" is two
+  sentences.
+- Is the `-` in "Is it 3? - 4 is next." a minus? It's between two numbers, so rule 8 makes it a word
+  of the second sentence, and rewording the 3 takes that word away. We let rule 8 outrank rule 12.
 
 ## Rules that must always hold
 1. My syllables are read from left to right, whatever rows I typed them on.
 2. A picture that says something other than the script is refused.
-3. A carried melody has its main emphasis on a syllable that I marked as stressed.
-4. A carried melody ends as the original does: rising, falling or level. That is the direction of its
-   last change of pitch, even if level syllables follow.
+3. A carried sentence has its main emphasis on a syllable that I marked as stressed.
+4. A carried sentence ends as its partner does: rising, falling or level. That is the direction of
+   its last change of pitch, even if level syllables follow.
 5. Every syllable of a new line appears exactly once, in order.
 6. A printed picture shows the same melody as the notation beside it.
-7. If both lines have the same number of words, all of one syllable, with every new word stressed and
-   the main emphasis in the same place, the new line gets exactly the melody that I drew, apart from
-   any pause that it adds with its own ellipsis.
+7. If a sentence and its partner have the same number of words, all of one syllable, with every new
+   word stressed and the main emphasis in the same place, it gets exactly the melody that I drew,
+   apart from a pause that would open the line, and any that it adds with its own ellipsis.
 8. A minus or divide sign between two numbers appears exactly once in the picture and the notation,
    in its place.
 9. Every beat that I draw is printed on the pitch where I drew it.
-10. A line with two different main emphases marked, by `*` in its picture or by `**`, is never accepted.
+10. A sentence with two different main emphases marked, by `*` in its picture or by `**`, is never
+    accepted.
+11. Every sentence has exactly one main emphasis.
+12. Rewording one sentence of a `like:` line never changes another sentence's melody, if the number
+    of sentences stays the same.
+13. A sheet whose lines each have one sentence prints exactly as it did before lines had sentences.
 
 ## Other rules
 ### Sheets
 - A blank line inside a picture is an empty row. Empty rows below the lowest syllable don't count.
 - A picture's bars have to line up. Tabs and control characters are refused, except in comments and
   as blank space at either end of a line. A comment is refused too if it has more text after a
-  carriage return, so lines have to end as on Unix or Windows.
+  carriage return, so lines have to end as on Unix or Windows. Text after a rarer line break, such
+  as U+2028 or a form feed, is more of the comment.
 - Only the first mistake in the sheet's layout is reported. If there's none, each faulty `say:` or
   `like:` line gets one message, but the `like:` lines under a faulty picture aren't looked at.
 - Headings show a line as it was typed, without its stars. Pictures and notation keep only the
@@ -44,8 +48,19 @@
 - A sign still stands by itself with a star or punctuation on it, or next to an ellipsis, but not if
   it touches another, as in `5 -- 2`. In `6 / - 2`, both are words.
 - A word that opens with `-*3` is refused, since its star goes in front of the minus.
+- The minus in "x - 2", "5 + - 2", "-$3" and "-.5" isn't between two numbers or straight before a
+  digit, so it's left out, with no warning.
+
+### Sentences
+- Only a title's own full stop is passed over, so "Is it the Dr.? Yes!" is two sentences.
+- If a line has several sentences, a message about one's stresses or partner gives its number. A
+  sentence with no stress is reported before any other fault in carrying the line.
+- A piece such as `*~Is` may finish one sentence's slide and start the next sentence. Its star then
+  belongs to the first of them, and its capitals to the second.
 
 ### Pictures
+- A sign that the `say:` line lacks is taken for a hyphen, as in "1" then "-2". So a picture with
+  "-3" is accepted for "Is it 3?", and "3" is printed.
 - A sign is typed as the script has it: by itself if it's a word, and otherwise straight before its
   digit, on the same row. One that's a word can be stretched and slid like any letter, so a
   second one after it is a repeat, and `5 - -2` is refused as a picture of `5 - 2`.
@@ -65,10 +80,12 @@
 - Hyphens and stars in a `say:` line part and stress its syllables, as in a `like:` line.
 - Two stars on one syllable, as on a word and on its slide, agree. A `**` is on the syllable that
   starts after it, so `**giraffe` disagrees with a picture's `gi-*raffe`.
-- For the main emphasis, a `*` in the picture or a `**` in the script comes first. Next come a `*` in
-  the script, and capitals where the script has none, and a syllable with both beats one with either.
-  Among equals, the word with the most rows of movement and beats of stretch wins, and then the later
-  word. Beats count whichever pitch they're on.
+- For a sentence's main emphasis, a `*` in the picture or a `**` in the script comes first. Next come
+  a `*` in the script, and capitals where the script has none, and a syllable with both beats one with
+  either. Among equals, the word with the most rows of movement and beats of stretch wins, and then
+  the later word. Beats count whichever pitch they're on.
+- Capitals never count as a second main emphasis. A `*` beats capitals on another word, and pitch and
+  length choose between two words in capitals.
 - Capitals that the script has too, as in "I", "TV" or "Is THAT a cat?", don't give the emphasis.
 - In the chosen word it's the most stretched syllable, or else its peak, or where its climb begins.
 
@@ -78,6 +95,9 @@
   no beat between them share one note.
 
 ### Carrying
+Each sentence is carried as if it and its partner were lines by themselves, so here "line" means one
+sentence, and "the original" means its partner.
+
 - Without `**`, the emphasis goes to the same word if that's stressed. Otherwise it goes to a word
   with the same next word, or else the one nearest to the same place. Ties go to the later syllable.
 - Each side of the emphasized word is taken by itself. If both lines have the same number of words
@@ -103,5 +123,5 @@
   have the original's lowest pitch. A final move is spread over a longer ending, and becomes a slide
   on a shorter one.
 - A carried melody stays within the original's rows, and keeps their numbers.
-- A pause between words stays between words, on the same side of the emphasis. It's dropped if it
-  would open or close the new line.
+- A pause between a sentence's words stays between words, on the same side of the emphasis. It's
+  dropped if it would open or close the new sentence.
