@@ -83,6 +83,25 @@ those beats come before its slides.
 If the sheet has mistakes, they're reported with their line numbers, nothing is printed, and the exit
 code is 1. It's 2 for a wrong option or an unreadable file, and 3 if the output couldn't be written.
 
+## Sentences
+
+In a `say:` or `like:` line, a sentence ends at a word with `.`, `?` or `!` printed after it. It
+doesn't if the next word starts with a lowercase letter, or at `Mr.`, `Mrs.`, `Ms.` or `Dr.` An
+ellipsis isn't a full stop, and a picture's own punctuation doesn't count. A sentence that ends in
+marks that include `?` is a question.
+
+The rule only looks at marks and capitals, so it has limits:
+
+| Line | Sentences | To get the other reading |
+|-|-|-|
+| `Go to St. Ives.`, `Is it J. Bear?`, `HI, MR. FOX!` | Two. Only those four titles are known, spelled just so. | Leave out the dot. |
+| `"Moo!" Daisy said.` | Two, since a name, `I` or a number doesn't start with a lowercase letter. | Use a comma. |
+| `Is it .5?` | Two, since the dot is printed after "it". | Write `0.5`. |
+| `Look! a cat!` | One | Use a capital. |
+| `Call the Dr. He can help.` | One | Write `doctor`. |
+| `A cat. ... Say cat.` | One, since a dot beside an ellipsis is part of it. | Draw the pause in the picture instead. |
+| `Look!Here!`, `你好。再见。` | One. It takes a break between words, and one of those three marks. | Use `!` and a space. |
+
 ## Reading the notation
 
 | Sign | Meaning |

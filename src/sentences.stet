@@ -1,0 +1,51 @@
+// Finds where a line's sentences end.
+import unicode
+import ./script { Syllable }
+
+const titles: List<Text> = ["Mr", "Mrs", "Ms", "Dr"]
+
+// Returns the index of each sentence's first syllable, and the index after its last.
+pub fn ranges(line: [Syllable]) -> List<(Int, Int)> {
+  claim cover(result, line.size)
+
+  // A line is only parted between words, and only after one of the three marks.
+  claim every (_, end) in result {
+    end == line.size or (line[end].starts_word and has_stop(line[end - 1].closing))
+  }
+
+  var found = List<(Int, Int)>(), start = 0, word_start = 0
+  for at in 0..line.size {
+    invariant cover(found, start) and start <= at and (at < line.size or start == at)
+
+    if line[at].starts_word { word_start = at }
+    end = at + 1
+    if end == line.size or ends_before(line[word_start..end], line[end]) {
+      found.push((start, end))
+      start = end
+    }
+  }
+
+  found
+}
+
+// The ranges follow each other from 0 to `size`, and none is empty.
+pub spec fn cover(all: [(Int, Int)], size: Int) -> Bool {
+  (if all.size == 0 { size == 0 } else { all[0].0 == 0 and all[all.size - 1].1 == size })
+    and every (start, end) in all { 0 <= start < end <= size }
+    and every at in 1..all.size { all[at].0 == all[at - 1].1 }
+}
+
+fn ends_before(word: [Syllable], next: Syllable) -> Bool {
+  closing = word[word.size - 1].closing
+  if not next.starts_word or not has_stop(closing) { return false }
+  if next.text.chars.first() is some(first) and unicode.is_lower(first) { return false }
+
+  // A title's own full stop doesn't count, but a mark after it does.
+  is_title = titles.has(word.map(syllable => syllable.text).join(""))
+  not is_title or has_stop(closing.trim_prefix("."))
+}
+
+fn has_stop(closing: Str) -> Bool { closing.has('.') or closing.has('?') or closing.has('!') }
+
+// `last` is a sentence's last syllable.
+pub fn ends_question(last: Syllable) -> Bool { last.closing.has('?') }

@@ -1,0 +1,72 @@
+// Writes each sentence's syllables, with a bar between sentences.
+fn parted(line: Str) -> Text {
+  syllables = script.parse(line)
+  ranges(syllables)
+    .map(((start, end)) => syllables[start..end].map(each => each.text).join(" "))
+    .join(" | ")
+}
+
+test "a sentence ends at a full stop, a question mark or an exclamation mark" {
+  expect parted("That is a cat. Can you say cat?") == "That is a cat | Can you say cat"
+  expect parted(each("No! Go", "No? *Go", "No?! Go.", "“No.” (Go)", "No !—Go")) == "No | Go"
+  expect parted("Count! 1. -2. 猫") == "Count | 1 | -2 | 猫"
+  expect parted(each("No, Go", "No; Go", "No: Go", "No—Go")) == "No Go"
+}
+
+test "it doesn't end before a lowercase letter" {
+  expect parted("Is \"*Moo!\" a **word?") == "Is Moo a word"
+  expect parted("Oh. *é-lan? (yes)") == "Oh é lan yes"
+}
+
+test "it doesn't end at a title's own full stop" {
+  title = each("Mr", "Mrs", "Ms", "Dr")
+  expect parted("Is it {each("", "*", "“")}{title}{each(".", ".,")} Fox?") == "Is it {title} Fox"
+  expect parted("A {title}{each("?", "!", ".?")} Yes") == "A {title} | Yes"
+}
+
+test "only those four spellings are titles" {
+  word = each("St", "MR", "ms", "Drs", "J")
+  expect parted("A {word}. Fox") == "A {word} | Fox"
+}
+
+test "an ellipsis isn't a full stop, and nor is a dot inside a word" {
+  expect parted(each("Hmm... Is", "Hmm… Is", "Hmm . . . Is", "Hmm. ... Is")) == "Hmm Is"
+  expect parted(each("Hmm! ... Is", "Hmm...? Is")) == "Hmm | Is"
+  expect parted("Is 3.5 A.*B") == "Is 3.5 A. B"
+}
+
+fn is_question(sentence: Str) -> Bool {
+  ends_question(script.parse(sentence).last() else panic("there's a syllable"))
+}
+
+expect is_question(each("Is it?", "Is it?!", "Is it!?", "“Is it?”", "Is it...?"))
+expect not is_question(each("Is it", "Is it!", "Is it.", "Is it? he said."))
+
+table Word | text: Str | is_title: Bool | is_lowercase: Bool {
+  capital  | "Cat"     | false          | false
+  longer   | "Ti-*ger" | false          | false
+  small    | "*cat"    | false          | true
+  number   | "3.5"     | false          | false
+  title    | "Mrs"     | true           | false
+}
+
+table Marks | text: Str | is_stop: Bool {
+  nothing   | ""        | false
+  comma     | ","       | false
+  ellipsis  | "..."     | false
+  full_stop | "."       | true
+  question  | "?"       | true
+  quoted    | "!”"      | true
+}
+
+test "any line is parted just where the rule says" (words: List<(Word, Marks)>) {
+  var line = "Go", expected = "Go", has_stopped = false
+  for (word, marks) in words {
+    if has_stopped and not word.is_lowercase { expected.add(" |") }
+    line.add(" {word.text}{marks.text}")
+    expected.add(" {word.text.replace("*", "").replace("-", " ")}")
+    has_stopped = marks.is_stop and not (word.is_title and marks is :full_stop)
+  }
+
+  expect parted(line) == expected
+}
