@@ -1,4 +1,4 @@
-// Draws a melody as a pitch picture, in the same form that the director types.
+// Draws a line's melodies as a pitch picture, in the same form that the director types.
 import unicode
 import ./melody { Melody, Note }
 
@@ -37,29 +37,48 @@ fn Canvas.leave_gap(edit self) {
 }
 
 // Returns the rows from the top, without their bars.
-pub fn draw(tune: Melody) -> List<Text> {
+pub fn draw(line: [Melody]) -> List<Text> {
   // Every pitch has a row, and each row shows what's said at its pitch and nothing else.
-  claim every note in tune.notes {
-    every pitch in note.pitches { 1 <= pitch <= result.size }
-  }
-
+  claim every tune in line { has_rows_for(tune.notes, result.size) }
   claim every at, row in result {
-    is_unpadded(row.bytes, drawn(tune, tune.notes.size, result.size - at))
+    is_unpadded(row.bytes, drawn_line(line, line.size, result.size - at))
   }
 
   var canvas = Canvas { rows: [] }
-  for at, note in tune.notes {
-    invariant every row: Int { canvas.shown(row) == drawn(tune, at, row) }
-    invariant every done in tune.notes[..at] {
-      every pitch in done.pitches { 1 <= pitch <= canvas.rows.size }
+  for at, tune in line {
+    invariant every row: Int { canvas.shown(row) == drawn_line(line, at, row) }
+    invariant every done in line[..at] { has_rows_for(done.notes, canvas.rows.size) }
+
+    if at > 0 {
+      canvas.write_lead_in(tune.notes[0], line[at - 1].last_pitch())
     }
 
-    if at > 0 { canvas.write_lead_in(note, tune.notes[at - 1].last_pitch()) }
-    if at == tune.emphasis { canvas.write(note.first_pitch(), "*") }
-    canvas.write_note(note)
+    canvas.write_sentence(tune)
   }
 
   canvas.rows.reversed().map(row => row.text)
+}
+
+spec fn has_rows_for(notes: [Note], row_count: Int) -> Bool {
+  every note in notes {
+    every pitch in note.pitches { 1 <= pitch <= row_count }
+  }
+}
+
+fn Canvas.write_sentence(edit self, tune: Melody) {
+  claim @rows.size >= old @rows.size and has_rows_for(tune.notes, @rows.size)
+  claim every row: Int {
+    @shown(row) == (old self).shown(row) + drawn(tune, tune.notes.size, row)
+  }
+
+  for at, note in tune.notes {
+    invariant every row: Int { @shown(row) == (old self).shown(row) + drawn(tune, at, row) }
+    invariant has_rows_for(tune.notes[..at], @rows.size)
+
+    if at > 0 { @write_lead_in(note, tune.notes[at - 1].last_pitch()) }
+    if at == tune.emphasis { @write(note.first_pitch(), "*") }
+    @write_note(note)
+  }
 }
 
 // A hyphen or a pause goes on the row of the syllable `before` it.
@@ -106,6 +125,17 @@ fn Canvas.write_beats(edit self, pitch: Int, beats: Size) {
 
     @write(pitch, "~")
   }
+}
+
+// What the first `count` sentences put on the row for one pitch.
+spec fn drawn_line(line: [Melody], count: Int, row: Int) -> [u8] {
+  decreases count
+
+  if not (0 < count <= line.size) { return [] }
+  at = count - 1
+  tune = line[at]
+  joint = if at > 0 { lead_in(tune.notes[0], line[at - 1].last_pitch(), row) } else { [] }
+  drawn_line(line, at, row) + joint + drawn(tune, tune.notes.size, row)
 }
 
 // What the first `count` notes put on the row for one pitch.

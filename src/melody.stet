@@ -1,4 +1,4 @@
-// How a line is said: each syllable's pitch and length, and the pauses between them.
+// How a sentence is said: each syllable's pitch and length, and the pauses between them.
 import ./script { Syllable }
 
 pub table Pause | dots: Str {
@@ -36,10 +36,13 @@ pub fn Note.last_pitch(self) -> Int {
   @pitches[@pitches.size - 1]
 }
 
-// `emphasis` is the index of the note with the main emphasis.
+// One sentence's melody. A line has a list of them, and a pause between two is on the first note of
+// the later one. `emphasis` is the index of the note with the main emphasis.
 pub data Melody { notes: List<Note>, emphasis: Size } where emphasis < notes.size
 
 pub fn Melody.syllables(self) -> List<Syllable> { @notes.map(note => note.syllable) }
+
+pub fn Melody.last_pitch(self) -> Int { @notes[@notes.size - 1].last_pitch() }
 
 // How many rows the voice goes up to reach a note. Nothing comes before the first, so its step
 // is 0.

@@ -7,7 +7,35 @@ table arrow(ending: Direction) -> Str {
   :level => "→"
 }
 
-// A pitch is only written where it changes.
+pub fn write_line(line: [Melody]) -> Text {
+  claim result.bytes == written_line(line, line.size)
+
+  var text = ""
+  for at, tune in line {
+    invariant text.bytes == written_line(line, at)
+
+    if at > 0 { text.add(" ") }
+    text.add(write(tune))
+  }
+
+  text
+}
+
+// The notation of the first `count` sentences, each with its own arrow.
+pub spec fn written_line(line: [Melody], count: Int) -> [u8] {
+  decreases count
+
+  if not (0 < count <= line.size) { return [] }
+  tune = line[count - 1]
+  joint = if count > 1 { " " } else { "" }
+  written_line(line, count - 1)
+    + joint.bytes
+    + written(tune, tune.notes.size)
+    + " ".bytes
+    + arrow(melody.ends(tune.notes)).bytes
+}
+
+// A sentence opens with its pitch, and after that a pitch is only written where it changes.
 pub fn write(tune: Melody) -> Text {
   // It has each note once, in order, and then the arrow for the ending.
   claim result.bytes

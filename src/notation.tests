@@ -67,3 +67,14 @@ test "the arrow shows the last change of pitch" {
     expect write(Melody { notes, emphasis: 0 }).ends_with("la {expected}")
   }
 }
+
+test "each sentence opens with its pitch and closes with its arrow, and a pause comes after that" {
+  syllable = Syllable { text: "La", starts_word: true, closing: "!" }
+  line = [([3, 1], Pause.no_pause), ([1, 2], :short), ([2, 4], :no_pause)].map(
+    ((pitches, pause)) => Melody {
+      notes: [Note { syllable, pitches: copy pitches, beats: [0, 0], pause }],
+      emphasis: 0,
+    }
+  )
+  expect write_line(line) == "[3]*La[1]! ↘ ... [1]*La[2]! ↗ [2]*La[4]! ↗"
+}

@@ -73,7 +73,7 @@ fn block(heading: Str, tune: Melody, detail: Detail) -> Text {
   // The picture, the notation and the delivery notes are all of one melody, and are printed whole.
   claim if detail is :notation_only { result == "{notation.write(tune)}\n" }
   claim if detail is :full
-      and drawing.draw(tune) returns rows
+      and drawing.draw([tune]) returns rows
       and delivery.advice(tune) returns told {
     result.bytes
       == "{heading}\n".bytes
@@ -85,7 +85,7 @@ fn block(heading: Str, tune: Melody, detail: Detail) -> Text {
   if detail is :notation_only { return "{notation.write(tune)}\n" }
 
   var text = "{heading}\n"
-  for row in drawing.draw(tune) {
+  for row in drawing.draw([tune]) {
     text.add(if row.is_empty() { "  |\n" } else { "  | {row}\n" })
   }
 
