@@ -1,6 +1,6 @@
 // Tells an actor in words how to say a line.
 import ./cues { Cue }
-import ./melody { Direction, Melody, Note }
+import ./melody { Direction, Melody, Note, Pause }
 import ./script { Syllable }
 
 // A step of this many rows is called a jump or a drop.
@@ -10,6 +10,39 @@ table ending_advice(ending: Direction) -> Str {
   :rise  => "End on a rise."
   :fall  => "End on a fall."
   :level => "Keep it level throughout."
+}
+
+table pause_advice(pause: Pause) -> Str? {
+  :no_pause => none
+  :short    => "Pause first."
+  :long     => "Take a long pause first."
+}
+
+table start_advice(step: Direction) -> Str? {
+  :rise  => "Start higher."
+  :fall  => "Start lower."
+  :level => none
+}
+
+// Tells how to get to one of a line's sentences, and then how to say it.
+pub fn for_sentence(line: [Melody], at: Size) -> List<Text> {
+  // It gets the notes that it would as a line by itself, after any on the pause and the step.
+  claim if line[at].by_itself() returns alone and advice(alone) returns told {
+    result == way_in(line, at) + told
+  }
+
+  way_in(line, at) + advice(line[at].by_itself())
+}
+
+fn way_in(line: [Melody], at: Size) -> List<Text> {
+  var lines = List<Text>()
+  if at == 0 { return lines }
+
+  first = line[at].notes[0]
+  step = melody.direction(line[at - 1].last_pitch(), first.first_pitch())
+  if pause_advice(first.pause) is some(told) { lines.push(told) }
+  if start_advice(step) is some(told) { lines.push(told) }
+  lines
 }
 
 // The emphasis comes first and the ending last. The rest is in the order that it's said.

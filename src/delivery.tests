@@ -174,3 +174,23 @@ test "a pause or a slide breaks a run of steps" {
   expect advised("a b c", ["      c", "    ~", "   b", "*a"])[1..4]
     == ["Step up on \"b\".", "Slide up on \"b\".", "Step up on \"c\"."]
 }
+
+test "a later sentence is told its pause and its step, and then what it would be by itself" (
+  before: SampleMelody,
+  sample: SampleMelody,
+  pause: Pause,
+) {
+  earlier = before.build()
+  alone = sample.build()
+  var later = copy alone, expected = List<Text>()
+  later.notes[0].pause = pause
+  if pause is :short { expected.push("Pause first.") }
+  if pause is :long { expected.push("Take a long pause first.") }
+
+  ended_on = melody.contour(earlier.notes).last() else panic("there's a note")
+  if alone.notes[0].pitches[0] > ended_on { expected.push("Start higher.") }
+  if alone.notes[0].pitches[0] < ended_on { expected.push("Start lower.") }
+
+  expect for_sentence([earlier, later], 0) == advice(earlier)
+  expect for_sentence([earlier, later], 1) == expected + advice(alone)
+}

@@ -42,6 +42,18 @@ pub data Melody { notes: List<Note>, emphasis: Size } where emphasis < notes.siz
 
 pub fn Melody.syllables(self) -> List<Syllable> { @notes.map(note => note.syllable) }
 
+// The sentence as it would be on a line of its own, where no pause comes before it.
+pub fn Melody.by_itself(self) -> Melody {
+  claim result.emphasis == @emphasis and result.notes.size == @notes.size
+  claim every at, note in @notes {
+    result.notes[at] == if at == 0 { Note { ..note, pause: :no_pause } } else { note }
+  }
+
+  var notes = copy @notes
+  notes[0].pause = :no_pause
+  Melody { notes, emphasis: @emphasis }
+}
+
 pub fn Melody.last_pitch(self) -> Int { @notes[@notes.size - 1].last_pitch() }
 
 // How many rows the voice goes up to reach a note. Nothing comes before the first, so its step

@@ -22,14 +22,14 @@ pub fn write(input: [u8], detail: Detail) -> Text {
       continue
     }
 
-    blocks.push(block(title(entry.said), original, detail))
+    blocks.push(block(title(entry.said), [original], detail))
     for like in entry.likes {
       carried = carry_onto(like, original) catch mistake {
         found.push(mistake)
         continue
       }
 
-      blocks.push(block("{title(like)}  (like \"{title(entry.said)}\")", carried, detail))
+      blocks.push(block("{title(like)}  (like \"{title(entry.said)}\")", [carried], detail))
     }
   }
 
@@ -66,32 +66,48 @@ fn letters_of(line: ScriptLine) -> List<script.Letter> {
 
 fn title(line: ScriptLine) -> Text { line.text.replace("*", "") }
 
-fn block(heading: Str, tune: Melody, detail: Detail) -> Text {
+fn block(heading: Str, line: [Melody], detail: Detail) -> Text {
   // The notation would show a pause before the first syllable, and the picture wouldn't.
-  proved require tune.notes[0].pause is :no_pause
+  proved require line.size > 0 and line[0].notes[0].pause is :no_pause
 
-  // The picture, the notation and the delivery notes are all of one melody, and are printed whole.
-  claim if detail is :notation_only { result == "{notation.write(tune)}\n" }
-  claim if detail is :full
-      and drawing.draw([tune]) returns rows
-      and delivery.advice(tune) returns told {
+  // The picture, the notation and the delivery notes are all of one line, and are printed whole.
+  claim if detail is :notation_only { result == "{notation.write_line(line)}\n" }
+  claim if detail is :full and drawing.draw(line) returns rows and notes_on(line) returns told {
     result.bytes
       == "{heading}\n".bytes
         + rows.flat_map(row => with_bar(row))
-        + "  {notation.write(tune)}\n".bytes
-        + told.flat_map(each => "  - {each}\n".bytes)
+        + "  {notation.write_line(line)}\n".bytes
+        + told.flat_map(each => each.bytes)
   }
 
-  if detail is :notation_only { return "{notation.write(tune)}\n" }
+  if detail is :notation_only { return "{notation.write_line(line)}\n" }
 
   var text = "{heading}\n"
-  for row in drawing.draw([tune]) {
+  for row in drawing.draw(line) {
     text.add(if row.is_empty() { "  |\n" } else { "  | {row}\n" })
   }
 
-  text.add("  {notation.write(tune)}\n")
-  for advice in delivery.advice(tune) { text.add("  - {advice}\n") }
+  text.add("  {notation.write_line(line)}\n")
+  for group in notes_on(line) { text.add(group) }
   text
+}
+
+// Returns one group of delivery notes for each sentence.
+fn notes_on(line: [Melody]) -> List<Text> {
+  claim result.size == line.size
+  claim every at, group in result {
+    if delivery.for_sentence(line, at) returns told {
+      group.bytes
+        == (if line.size > 1 { "  Sentence {at + 1}:\n".bytes } else { [] })
+          + told.flat_map(each => "  - {each}\n".bytes)
+    }
+  }
+
+  List.filled_by(line.size, at => {
+    var group = if line.size > 1 { "  Sentence {at + 1}:\n" } else { "" }
+    for advice in delivery.for_sentence(line, at) { group.add("  - {advice}\n") }
+    group
+  })
 }
 
 spec fn with_bar(row: Str) -> [u8] {

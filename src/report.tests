@@ -259,3 +259,26 @@ fn put(edit rows: List<Text>, height: Int, text: Str) {
     row.add(if at == height { text } else { " ".repeat(text.size) })
   }
 }
+
+test "several sentences' notes are grouped, and their words are counted apart" {
+  syllable = script.Syllable { text: "No", starts_word: true, closing: "!" }
+  line = [2, 1].map(pitch => Melody {
+    notes: [melody.Note { syllable, pitches: [pitch], beats: [0] }],
+    emphasis: 0,
+  })
+
+  expect block("No! No!", line, :full) == """
+    No! No!
+      | *No!
+      |      *No!
+      [2]*No! → [1]*No! →
+      Sentence 1:
+      - Put the main emphasis on "No".
+      - Keep it level throughout.
+      Sentence 2:
+      - Start lower.
+      - Put the main emphasis on "No".
+      - Keep it level throughout.
+
+    """
+}
