@@ -1,4 +1,4 @@
-// Carries a melody onto a new line.
+// Carries one sentence's melody onto another, as if each were a line by itself.
 import ./fitting
 import ./focus
 import ./melody { Direction, Melody, Note, Pause, Pitches }
@@ -51,7 +51,7 @@ pub fn carry(original: Melody, line: [Syllable]) -> Melody {
   }
 
   // No pause of the original's opens the new line.
-  claim if succeeds and not line[0].follows_ellipsis { result.notes[0].pause is :no_pause }
+  claim if succeeds { result.notes[0].pause == own_pause(line[0]) }
 
   claim succeeds == focus.is_marked_well(line)
 
@@ -125,7 +125,7 @@ spec fn kept_pause(drawn: [Note], line: [Syllable], at: Int) -> Pause {
   own_pause(line[at])
 }
 
-spec fn own_pause(syllable: Syllable) -> Pause {
+pub spec fn own_pause(syllable: Syllable) -> Pause {
   if syllable.follows_ellipsis { :short } else { :no_pause }
 }
 

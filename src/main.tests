@@ -415,3 +415,33 @@ test "a star before a whole word agrees with a ** on any of its syllables" with 
 test "a comment can't hide a sheet whose lines end in carriage returns" with scenarios {
   expect_refused("# animals\rsay: Hi!\r| Hi!\r", "line 1: this line has a control character")
 }
+
+test "a title, an ellipsis, a decimal point or a quotation doesn't end a sentence" with scenarios {
+  input = """
+    say: Is it Mr. Bear?
+    |           *Bear?
+    | Is it Mr.
+    like: Is it Dr. *Fox?
+    like: *Hmm... Is it **3.5?
+    like: Is "*Moo!" a **word?
+    """
+  stdout = """
+    [1]Is it Mr. [2]*Bear? ↗
+    [1]Is it Dr. [2]*Fox? ↗
+    [1]Hmm ... Is it [2]*3.5? ↗
+    [1]Is Moo! a [2]*word? ↗
+
+    """
+  expect_printed("--notation", input, stdout)
+}
+
+test "a sentence is refused if the picture has none of its kind" with scenarios {
+  expect_refused(
+    "say: Is that a cat?\n|           *cat?\n| Is that a\nlike: *Look! Is that a *dog?\n",
+    "line 4: sentence 1: it has no partner, since the say: line has only questions",
+  )
+  expect_refused(
+    "say: A cat!\n| A cat!\nlike: *Look! A *dog? *Yes!\n",
+    "line 3: sentence 2: it has no partner, since the say: line has no question",
+  )
+}

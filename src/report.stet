@@ -1,5 +1,5 @@
 // Turns a whole sheet into what's printed.
-import ./carrying
+import ./borrowing
 import ./delivery
 import ./drawing
 import ./melody { Melody }
@@ -7,6 +7,7 @@ import ./mistakes { Mistake }
 import ./notation
 import ./reading
 import ./script
+import ./sentences
 import ./sheet { Entry, ScriptLine }
 
 pub type Detail = full | notation_only
@@ -22,14 +23,14 @@ pub fn write(input: [u8], detail: Detail) -> Text {
       continue
     }
 
-    blocks.push(block(title(entry.said), [original], detail))
+    blocks.push(block(title(entry.said), original, detail))
     for like in entry.likes {
       carried = carry_onto(like, original) catch mistake {
         found.push(mistake)
         continue
       }
 
-      blocks.push(block("{title(like)}  (like \"{title(entry.said)}\")", [carried], detail))
+      blocks.push(block("{title(like)}  (like \"{title(entry.said)}\")", carried, detail))
     }
   }
 
@@ -37,8 +38,8 @@ pub fn write(input: [u8], detail: Detail) -> Text {
   blocks.join(if detail is :full { "\n" } else { "" })
 }
 
-fn read_entry(entry: Entry) -> Melody {
-  claim if succeeds { result.notes[0].pause is :no_pause }
+fn read_entry(entry: Entry) -> List<Melody> {
+  claim if succeeds { result.size > 0 and result[0].notes[0].pause is :no_pause }
 
   line_number = entry.said.line_number
   letters = letters_of(entry.said)
@@ -46,15 +47,16 @@ fn read_entry(entry: Entry) -> Melody {
     fail Mistake { line_number, message: "this line needs a picture, on rows that start with |" }
   }
 
-  reading.read(letters, entry.rows, line_number)
+  [reading.read(letters, entry.rows, line_number)]
 }
 
-fn carry_onto(like: ScriptLine, original: Melody) -> Melody {
-  claim if succeeds { result.notes[0].pause is :no_pause }
+fn carry_onto(like: ScriptLine, original: [Melody]) -> List<Melody> {
+  claim if succeeds { result.size > 0 and result[0].notes[0].pause is :no_pause }
 
-  line = script.syllables(letters_of(like))
-  carrying.carry(original, line) catch problem {
-    fail Mistake { line_number: like.line_number, message: problem.message }
+  line = sentences.split(script.syllables(letters_of(like)))
+  borrowing.carry_line(original, line) catch refusal {
+    message = sentences.about(refusal.message, refusal.sentence, line.size)
+    fail Mistake { line_number: like.line_number, message }
   }
 }
 

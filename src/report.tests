@@ -34,6 +34,17 @@ test "any picture is read or refused, without a crash" (
   }
 }
 
+// One star isn't enough for a line of several sentences.
+fn is_refused_for_stress(like: Str, input: Str) -> Bool {
+  _ = write(input, :full) catch mistakes {
+    expect sentences.split(script.parse(like)).size > 1
+    expect mistakes.all is [only] and only.message.contains("stressed")
+    return true
+  }
+
+  false
+}
+
 test "a printed picture can be pasted back, and gives the same notation" (
   before: List<Token>,
   after: List<Token>,
@@ -41,6 +52,8 @@ test "a printed picture can be pasted back, and gives the same notation" (
   unmarked = (spelled(before).replace("*", ""), spelled(after).replace("*", ""))
   like = "{unmarked.0}*a{unmarked.1}"
   input = "say: Oh, a tiger!\n|         tiii\n| Oh\n|   ~   a      ger\nlike: {like}"
+  if is_refused_for_stress(like, input) { return }
+
   printed = write(input, :full).split_text("\n\n").last() else panic("no output")
   picture = printed.lines()[1..].filter(line => line.starts_with("  |")).join("\n")
   expect write(input, :notation_only).ends_with(write("say: {like}\n{picture}", :notation_only))
@@ -85,7 +98,10 @@ test "nothing that's typed in a line comes out as a sign of the notation" (
   after: List<Token>,
 ) {
   like = "{spelled(before).replace("*", "")}*a{spelled(after).replace("*", "")}"
-  printed = write("say: a\n| a\nlike: {like}", :notation_only).lines()[1]
+  input = "say: a\n| a\nlike: {like}"
+  if is_refused_for_stress(like, input) { return }
+
+  printed = write(input, :notation_only).lines()[1]
   expect ["[", "]", "*", "~"].map(sign => printed.count(sign)) == [1, 1, 1, 0]
 }
 

@@ -28,6 +28,15 @@ pub fn ranges(line: [Syllable]) -> List<(Int, Int)> {
   found
 }
 
+pub fn split(line: [Syllable]) -> List<List<Syllable>> {
+  // Every syllable is in one sentence, in order.
+  claim result.flat_map(sentence => sentence) == line
+  claim every sentence in result { sentence.size > 0 }
+  claim if line.size > 0 { result.size > 0 and result[0][0] == line[0] }
+
+  ranges(line).map(((start, end)) => copy line[start..end])
+}
+
 // The ranges follow each other from 0 to `size`, and none is empty.
 pub spec fn cover(all: [(Int, Int)], size: Int) -> Bool {
   (if all.size == 0 { size == 0 } else { all[0].0 == 0 and all[all.size - 1].1 == size })
@@ -49,3 +58,12 @@ fn has_stop(closing: Str) -> Bool { closing.has('.') or closing.has('?') or clos
 
 // `last` is a sentence's last syllable.
 pub fn ends_question(last: Syllable) -> Bool { last.closing.has('?') }
+
+pub fn is_question(sentence: [Syllable]) -> Bool {
+  sentence.last() is some(last) and ends_question(last)
+}
+
+// Says which of a line's `count` sentences a message is about, unless there's only one.
+pub fn about(message: Str, sentence: Int, count: Int) -> Text {
+  if count == 1 { message } else { "sentence {sentence + 1}: {message}" }
+}

@@ -1,9 +1,6 @@
 // Writes each sentence's syllables, with a bar between sentences.
 fn parted(line: Str) -> Text {
-  syllables = script.parse(line)
-  ranges(syllables)
-    .map(((start, end)) => syllables[start..end].map(each => each.text).join(" "))
-    .join(" | ")
+  split(script.parse(line)).map(sentence => sentence.map(each => each.text).join(" ")).join(" | ")
 }
 
 test "a sentence ends at a full stop, a question mark or an exclamation mark" {
@@ -35,12 +32,10 @@ test "an ellipsis isn't a full stop, and nor is a dot inside a word" {
   expect parted("Is 3.5 A.*B") == "Is 3.5 A. B"
 }
 
-fn is_question(sentence: Str) -> Bool {
-  ends_question(script.parse(sentence).last() else panic("there's a syllable"))
-}
+fn asks(sentence: Str) -> Bool { is_question(script.parse(sentence)) }
 
-expect is_question(each("Is it?", "Is it?!", "Is it!?", "“Is it?”", "Is it...?"))
-expect not is_question(each("Is it", "Is it!", "Is it.", "Is it? he said."))
+expect asks(each("Is it?", "Is it?!", "Is it!?", "“Is it?”", "Is it...?"))
+expect not asks(each("Is it", "Is it!", "Is it.", "Is it? he said."))
 
 table Word | text: Str | is_title: Bool | is_lowercase: Bool {
   capital  | "Cat"     | false          | false
