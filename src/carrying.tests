@@ -6,7 +6,8 @@ import ./script { Stress }
 
 fn carried(said: Str, rows: List<Text>, like: Str) -> Text {
   numbered = rows.map(text => pieces.Row { line_number: 2, text })
-  notation.write(carry(reading.read(script.letters(said), numbered, 1), script.parse(like)))
+  [original] = reading.read(script.letters(said), numbered, 1) else panic("it's one sentence")
+  notation.write(carry(original, script.parse(like)))
 }
 
 fn like_cat_question(like: Str) -> Text {

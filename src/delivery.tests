@@ -5,7 +5,8 @@ import ./samples { SampleMelody }
 
 fn advised(line: Str, rows: List<Text>) -> List<Text> {
   numbered = rows.map(text => pieces.Row { line_number: 2, text })
-  advice(reading.read(script.letters(line), numbered, 1))
+  [tune] = reading.read(script.letters(line), numbered, 1) else panic("it's one sentence")
+  advice(tune)
 }
 
 test "steps in one direction are told together" {

@@ -6,7 +6,8 @@ import ./script
 
 fn read_back(line: Str, rows: List<Text>) -> Melody {
   numbered = rows.map(text => pieces.Row { line_number: 2, text })
-  reading.read(script.letters(line), numbered, 1)
+  [tune] = reading.read(script.letters(line), numbered, 1) else panic("it's one sentence")
+  tune
 }
 
 test "a picture is redrawn tidily, with the script's spelling" {

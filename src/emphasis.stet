@@ -1,4 +1,4 @@
-// Finds the syllable that carries a pictured line's main emphasis.
+// Finds the syllable that carries a pictured sentence's main emphasis.
 import ./melody { Note }
 import ./script
 

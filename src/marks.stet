@@ -4,82 +4,134 @@ import ./matching { Match }
 import ./mistakes { Mistake }
 import ./pieces { Piece }
 import ./script { Letter, Stress }
+import ./sentences
 
-// Returns the syllable that the script's `**` and the picture's stars agree on, or none if the line
-// has neither. `line_number` is where the script line is.
-pub fn main_syllable(parted: [Letter], typed: [Piece], matches: [Match], line_number: Int) -> Int? {
-  claim if succeeds and result is some(main) { all_point_to(main, parted, typed, matches) }
-  claim if succeeds and result is some(main) {
-    any at in 0..parted.size { script.syllable_of(parted, at) == main }
+// Says of each syllable whether it's the one that its sentence's `**` and stars agree on. A
+// sentence may have neither. `sentence_of` has each syllable's sentence, and `line_number` is where
+// the script line is.
+pub fn main_syllables(
+  parted: [Letter],
+  typed: [Piece],
+  matches: [Match],
+  sentence_of: [Int],
+  line_number: Int,
+) -> List<Bool> {
+  claim if succeeds {
+    result.size == sentence_of.size and all_point_to(result, parted, typed, matches)
   }
 
-  claim if succeeds and result is none {
-    (every letter in parted { letter.stress is not :main })
-      and every piece in typed { not piece.is_starred }
-  }
+  claim if succeeds { has_one_at_most(result, sentence_of) }
 
   syllables = script.syllable_by_letter(parted)
-  in_script = parted.find_where(letter => letter.stress is :main)
-  if in_script != parted.find_last_where(letter => letter.stress is :main) {
-    message = "only one syllable can be marked with ** for the main emphasis"
-    fail Mistake { line_number, message }
-  }
+  var mains = scripted_mains(parted, syllables, sentence_of, line_number)
 
-  // A piece may hold several syllables. Its star is on the first, unless another has the `**`.
-  first_star = typed.find_where(piece => piece.is_starred)
-  main = syllables[try (in_script else first_star.map(piece => first_letter_of(piece, matches)))]
-  var agreeing = Set<Int>()
+  // A piece may hold several syllables. Its star is on the first, unless another in the same
+  // sentence has the `**`.
+  var starts_in = Map<Int, Int>(), first_stars = Map<Int, Int>(), agreeing = Set<Int>()
   for each in matches {
-    if syllables[each.letter] == main { agreeing.add(each.sound.piece) }
+    piece = each.sound.piece
+    if not typed[piece].is_starred { continue }
+    syllable = syllables[each.letter]
+    sentence = sentence_of[syllable]
+    if starts_in.get_or_insert(piece, sentence) != sentence { continue }
+    if not mains.has(sentence) {
+      mains[sentence] = syllable
+      first_stars[sentence] = piece
+    }
+
+    if mains.get(sentence) == syllable { agreeing.add(piece) }
   }
 
   for at, piece in typed {
     if piece.is_starred and not agreeing.has(at) {
-      rival = if in_script is none and first_star is some(first) {
-        "so is \"{typed[first].text}\" on line {typed[first].line_number}"
-      } else {
-        "the ** on line {line_number} is on another syllable"
-      }
-
-      fail Mistake {
-        line_number: piece.line_number,
-        message: "\"{piece.text}\" is marked for the main emphasis, but {rival}",
-      }
+      sentence = starts_in.get(at) else panic("a piece has a sound")
+      fail clash(piece, first_stars.get(sentence).map(first => typed[first]), line_number)
     }
   }
 
-  main
+  List.filled_by(sentence_of.size, at => mains.get(sentence_of[at]) == at)
 }
 
-fn first_letter_of(piece: Int, matches: [Match]) -> Int {
-  first = matches.first_where(each => each.sound.piece == piece) else panic("a piece has a sound")
-  first.letter
+// Returns the syllable with the `**`, for each sentence that has one.
+fn scripted_mains(
+  parted: [Letter],
+  syllables: [Int],
+  sentence_of: [Int],
+  line_number: Int,
+) -> Map<Int, Int> {
+  var mains = Map<Int, Int>()
+  for at, letter in parted {
+    if letter.stress is not :main { continue }
+    sentence = sentence_of[syllables[at]]
+    if mains.has(sentence) {
+      message = "only one syllable can be marked with ** for the main emphasis"
+      count = sentence_of[sentence_of.size - 1] + 1
+      fail Mistake { line_number, message: sentences.about(message, sentence, count) }
+    }
+
+    mains[sentence] = syllables[at]
+  }
+
+  mains
+}
+
+// With no `first_star`, the piece disagrees with a `**`.
+fn clash(piece: Piece, first_star: Piece?, line_number: Int) -> Mistake {
+  rival = if first_star is some(first) {
+    "so is \"{first.text}\" on line {first.line_number}"
+  } else {
+    "the ** on line {line_number} is on another syllable"
+  }
+
+  Mistake {
+    line_number: piece.line_number,
+    message: "\"{piece.text}\" is marked for the main emphasis, but {rival}",
+  }
 }
 
 type Marks { in_script: Stress, has_capitals: Bool = false }
 
-// Returns one stress for each syllable of `parted`. Only the syllable at `main` gets the strongest.
-pub fn stresses(parted: [Letter], typed: [Piece], matches: [Match], main: Int?) -> List<Stress> {
-  claim every at, stress in result { (stress is :main) == (main == at) }
+// Returns one stress for each syllable of `parted`. Only the main syllables get the strongest, and
+// the others are weighed against the rest of their own sentence.
+pub fn stresses(
+  parted: [Letter],
+  typed: [Piece],
+  matches: [Match],
+  sentence_of: [Int],
+  is_main: [Bool],
+) -> List<Stress> {
+  claim every at, stress in result { (stress is :main) == is_main[at] }
 
-  var found = List<Marks>()
+  var found = List<Marks>(), ends_in = List.filled(typed.size, 0)
   for at, each in matches {
-    letter = parted[each.letter]
     if matching.starts_syllable(matches, parted, at) {
-      found.push(Marks { in_script: letter.stress })
+      found.push(Marks { in_script: parted[each.letter].stress })
     }
 
-    // Capitals only count where the script has none, so that "I" and "TV" aren't taken for
-    // emphasis.
-    if typed[each.sound.piece].is_capitals() and letter.text.chars.any(c => unicode.is_lower(c)) {
-      found[found.size - 1].has_capitals = true
+    ends_in[each.sound.piece] = sentence_of[found.size - 1]
+  }
+
+  // Capitals only count where the script has none, so that "I" and "TV" aren't taken for emphasis.
+  // Nor do they count for the sentence before, if their piece opens with its last tilde.
+  syllables = script.syllable_by_letter(parted)
+  for each in matches {
+    syllable = syllables[each.letter]
+    if typed[each.sound.piece].is_capitals()
+        and parted[each.letter].text.chars.any(c => unicode.is_lower(c))
+        and ends_in[each.sound.piece] == sentence_of[syllable] {
+      found[syllable].has_capitals = true
     }
   }
 
-  most = found.map(marks => marks.lesser_count()).max() else panic("a line has a syllable")
+  var most = List.filled(sentence_of[sentence_of.size - 1] + 1, 0)
+  for at, marks in found {
+    most[sentence_of[at]] = max(most[sentence_of[at]], marks.lesser_count())
+  }
+
   List.filled_by(found.size, at => {
-    if main == at { return Stress.main }
-    if most > 0 and found[at].lesser_count() == most { :stressed } else { :plain }
+    if is_main[at] { return Stress.main }
+    count = found[at].lesser_count()
+    if count > 0 and count == most[sentence_of[at]] { :stressed } else { :plain }
   })
 }
 
@@ -88,21 +140,30 @@ fn Marks.lesser_count(self) -> Int {
   (if @has_capitals { 1 } else { 0 }) + (if @in_script is :stressed { 1 } else { 0 })
 }
 
-// Each `**` of the script is on this syllable, and each starred piece has some of it.
+// Each `**` of the script is on a main syllable, and each starred piece has some of one.
 pub spec fn all_point_to(
-  syllable: Int,
+  is_main: [Bool],
   parted: [Letter],
   typed: [Piece],
   matches: [Match],
 ) -> Bool {
   (every at, letter in parted {
-    if letter.stress is :main { script.syllable_of(parted, at) == syllable }
+    if letter.stress is :main { is_main.get(script.syllable_of(parted, at)) == true }
   })
     and every index, piece in typed {
       if piece.is_starred {
         any each in matches {
-          each.sound.piece == index and script.syllable_of(parted, each.letter) == syllable
+          each.sound.piece == index and is_main.get(script.syllable_of(parted, each.letter)) == true
         }
       }
     }
+}
+
+// No sentence has two main syllables.
+pub spec fn has_one_at_most(is_main: [Bool], sentence_of: [Int]) -> Bool {
+  is_main.size == sentence_of.size and every one in 0..is_main.size {
+    every other in 0..is_main.size {
+      if is_main[one] and is_main[other] and sentence_of[one] == sentence_of[other] { one == other }
+    }
+  }
 }

@@ -1,20 +1,21 @@
-// Recovers a line's melody from its picture.
+// Recovers the melody of each of a line's sentences from its picture.
 import ./emphasis
 import ./marks
 import ./matching { Match }
 import ./melody { Melody, Note, Pause }
 import ./pauses
 import ./pieces { Piece, Row }
-import ./script { Letter, Syllable }
+import ./script { Letter, Stress, Syllable }
+import ./sentences
 import ./signs
 
 // `line_number` is where the script line is.
-pub fn read(letters: [Letter], rows: [Row], line_number: Int) -> Melody {
+pub fn read(letters: [Letter], rows: [Row], line_number: Int) -> List<Melody> {
   proved require script.opens_with_word(letters)
 
   // The notes spell the script: each of its letters is there once, in order.
   claim if succeeds {
-    result.notes.flat_map(note => note.syllable.text.bytes)
+    notes_in(result).flat_map(note => note.syllable.text.bytes)
       == letters.flat_map(letter => letter.text.bytes)
   }
 
@@ -25,30 +26,62 @@ pub fn read(letters: [Letter], rows: [Row], line_number: Int) -> Melody {
       and pieces.from_rows(signed) returns typed
       and matching.against_script(typed, letters, line_number) returns matches
       and as_typed(letters, matches) returns parted {
-    follows_picture(result.notes, parted, typed, matches)
+    follows_picture(notes_in(result), parted, typed, matches)
   }
 
-  // No `**` of the script's and no `*` of the picture's is ignored.
+  // No `**` of the script's and no `*` of the picture's is ignored. Each is on a main syllable, and
+  // every one of those has its sentence's emphasis.
   claim if succeeds
       and signs.in_picture(rows, letters) returns signed
       and pieces.from_rows(signed) returns typed
       and matching.against_script(typed, letters, line_number) returns matches
       and as_typed(letters, matches) returns parted {
-    marks.all_point_to(result.emphasis, parted, typed, matches)
+    marks.all_point_to(
+      notes_in(result).map(note => note.syllable.stress is :main),
+      parted,
+      typed,
+      matches,
+    )
   }
 
-  // No syllable is marked more strongly than the one with the main emphasis.
   claim if succeeds {
-    every note in result.notes {
-      note.syllable.stress.rank <= result.notes[result.emphasis].syllable.stress.rank
+    every tune in result {
+      every at, note in tune.notes {
+        if note.syllable.stress is :main { at == tune.emphasis }
+      }
     }
   }
 
-  claim if succeeds { result.notes[0].pause is :no_pause }
+  // No syllable is marked more strongly than the one with its sentence's main emphasis.
+  claim if succeeds {
+    every tune in result {
+      every note in tune.notes {
+        note.syllable.stress.rank <= tune.notes[tune.emphasis].syllable.stress.rank
+      }
+    }
+  }
 
-  notes = read_notes(letters, rows, line_number)
-  Melody { emphasis: emphasis.find(notes), notes }
+  claim if succeeds { result.size > 0 and result[0].notes[0].pause is :no_pause }
+
+  signed = signs.in_picture(rows, letters)
+  typed = pieces.from_rows(signed)
+  matches = matching.against_script(typed, letters, line_number)
+  parted = as_typed(letters, matches)
+  proof flat_map_same(parted, letter => letter.text.bytes, letters, letter => letter.text.bytes)
+
+  syllables = script.syllables(parted)
+  ranges = sentences.ranges(syllables)
+  sentence_of = sentences.by_syllable(ranges)
+  is_main = marks.main_syllables(parted, typed, matches, sentence_of, line_number)
+  stresses = marks.stresses(parted, typed, matches, sentence_of, is_main)
+  notes = notes_of(parted, syllables, stresses, typed, pieces.silent_ones(signed), matches)
+  ranges.map(((start, end)) => Melody {
+    notes: copy notes[start..end],
+    emphasis: emphasis.find(notes[start..end]),
+  })
 }
+
+spec fn notes_in(line: [Melody]) -> [Note] { line.flat_map(tune => tune.notes) }
 
 // There's one note for each syllable, with that syllable's text and rows, and the same words begin.
 spec fn follows_picture(notes: [Note], parted: [Letter], typed: [Piece], matches: [Match]) -> Bool {
@@ -103,35 +136,23 @@ spec fn beat_by_beat(pitches: [Int], beats: [Size]) -> [Int] {
     + range_list(0, beats[last] + 1).map(_ => pitches[last])
 }
 
-inline fn read_notes(letters: [Letter], rows: [Row], line_number: Int) -> List<Note> {
-  proved require script.opens_with_word(letters)
-
-  signed = signs.in_picture(rows, letters)
-  typed = pieces.from_rows(signed)
-  matches = matching.against_script(typed, letters, line_number)
-  parted = as_typed(letters, matches)
-  proof flat_map_same(parted, letter => letter.text.bytes, letters, letter => letter.text.bytes)
-  main = marks.main_syllable(parted, typed, matches, line_number)
-  notes_of(parted, typed, pieces.silent_ones(signed), matches, main)
-}
-
 fn notes_of(
   parted: [Letter],
+  syllables: [Syllable],
+  stresses: [Stress],
   typed: [Piece],
   silent: [Piece],
   matches: [Match],
-  main: Int?,
 ) -> List<Note> {
   proved require script.opens_with_word(parted), matching.visits_in_order(matches, parted.size)
+  proved require syllables == script.syllables(parted)
   claim follows_picture(result, parted, typed, matches)
   claim result.flat_map(note => note.syllable.text.bytes)
     == parted.flat_map(letter => letter.text.bytes)
   claim if matches[0].sound.piece == 0 { result[0].pause is :no_pause }
-  claim every at, note in result { (note.syllable.stress is :main) == (main == at) }
+  claim every at, note in result { note.syllable.stress == stresses[at] }
 
   typed_pauses = pauses.before_each(typed, silent, openers(parted, matches))
-  stresses = marks.stresses(parted, typed, matches, main)
-  syllables = script.syllables(parted)
 
   var notes = List<Note>()
   for at, each in matches {
@@ -147,7 +168,7 @@ fn notes_of(
       beat_by_beat(note.pitches, note.beats) == beats_of(index, parted, typed, matches[..at])
     }
 
-    invariant every index, note in notes { (note.syllable.stress is :main) == (main == index) }
+    invariant every index, note in notes { note.syllable.stress == stresses[index] }
     invariant every later in notes.size..syllables.size {
       rows_of(later, parted, typed, matches[..at]).size == 0
         and beats_of(later, parted, typed, matches[..at]).size == 0

@@ -8,7 +8,8 @@ fn numbered(rows: List<Text>) -> List<Row> {
 
 // Writes each syllable with its pause and its pitches, each with a tilde for each extra beat.
 fn heard(line: Str, rows: List<Text>) -> Text {
-  read_notes(script.letters(line), numbered(rows), 1)
+  read(script.letters(line), numbered(rows), 1)
+    .flat_map(tune => copy tune.notes)
     .map(note => {
       pitches =
         List.filled_by(note.pitches.size, at => "{note.pitches[at]}{"~".repeat(note.beats[at])}")
@@ -43,9 +44,11 @@ test "a gap isn't a pause if another row fills it" {
   expect heard("elephant a cat", ["  a      cat", "elephant"]) == "elephant1 a2 cat2"
 }
 
+// Writes the emphasized syllable of each sentence.
 fn emphasized(line: Str, rows: List<Text>) -> Text {
-  found = read(script.letters(line), numbered(rows), 1)
-  found.notes[found.emphasis].syllable.text
+  read(script.letters(line), numbered(rows), 1)
+    .map(tune => tune.notes[tune.emphasis].syllable.text)
+    .join(" ")
 }
 
 test "a star in the picture settles the emphasis" {
@@ -299,4 +302,33 @@ test "a marked line is accepted just when its marks agree, and they give the emp
   }
 
   for at in asked { expect found == "la{at}" }
+}
+
+test "each sentence has its own marks, and they only clash within it" {
+  expect emphasized("A cat. A dog.", ["*A cat A *dog"]) == "A dog"
+  expect emphasized("**A cat. A **dog.", ["A cat A dog"]) == "A dog"
+  expect emphasized("**A cat. My dog.", ["A cat *My dog"]) == "A My"
+  expect emphasized("*My *cat. *My dog.", ["MY cat My dog"]) == "My My"
+  expect emphasized("A cat. A dog.", ["*A cat *A *dog"]) fails mistakes.Mistake {
+    message: "\"*dog\" is marked for the main emphasis, but so is \"*A\" on line 2",
+    ..,
+  }
+
+  expect emphasized("**A cat. **A **dog.", ["A cat A dog"]) fails mistakes.Mistake {
+    message: "sentence 2: only one syllable can be marked with ** for the main emphasis",
+    ..,
+  }
+}
+
+test "the step between two sentences counts toward neither" {
+  expect emphasized("Go on. Say it.", ["      Say it", "", "", "Go on"]) == "on it"
+  expect emphasized("I am up. Go", ["     up", "  am", "", "I", "", "        Go"]) == "am Go"
+}
+
+expect emphasized("A cat and I", ["*A cat. And I!"]) == "A"
+
+test "in a piece that joins two sentences, the star is the first's and capitals are the second's" {
+  expect emphasized("Go on. Say **it.", ["Go on", "     *~Say it"]) == "on it"
+  expect emphasized("**Go on. **Say it.", ["Go on", "     *~Say it"]) fails mistakes.Mistake { .. }
+  expect emphasized("Go on. Say it.", ["Go~~~ on", "        ~SAY it"]) == "Go Say"
 }

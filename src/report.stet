@@ -47,7 +47,7 @@ fn read_entry(entry: Entry) -> List<Melody> {
     fail Mistake { line_number, message: "this line needs a picture, on rows that start with |" }
   }
 
-  [reading.read(letters, entry.rows, line_number)]
+  reading.read(letters, entry.rows, line_number)
 }
 
 fn carry_onto(like: ScriptLine, original: [Melody]) -> List<Melody> {

@@ -37,6 +37,13 @@ pub fn split(line: [Syllable]) -> List<List<Syllable>> {
   ranges(line).map(((start, end)) => copy line[start..end])
 }
 
+// Returns the index of each syllable's sentence.
+pub fn by_syllable(all: [(Int, Int)]) -> List<Int> {
+  var found = List<Int>()
+  for index, (start, end) in all { found.grow_by(end - start, index) }
+  found
+}
+
 // The ranges follow each other from 0 to `size`, and none is empty.
 pub spec fn cover(all: [(Int, Int)], size: Int) -> Bool {
   (if all.size == 0 { size == 0 } else { all[0].0 == 0 and all[all.size - 1].1 == size })

@@ -31,7 +31,7 @@ test "a minus that opens a number is part of it, and its star goes in front" {
 
 fn heard(line: Str, rows: List<Text>) -> Text {
   numbered = rows.map(text => Row { line_number: 2, text })
-  notation.write(reading.read(script.letters(line), numbered, 1))
+  notation.write_line(reading.read(script.letters(line), numbered, 1))
 }
 
 test "a picture's hyphen is only a sign where the script has one" {
