@@ -34,26 +34,42 @@ test "any picture is read or refused, without a crash" (
   }
 }
 
-// One star isn't enough for a line of several sentences.
-fn is_refused_for_stress(like: Str, input: Str) -> Bool {
-  _ = write(input, :full) catch mistakes {
-    expect sentences.split(script.parse(like)).size > 1
-    expect mistakes.all is [only] and only.message.contains("stressed")
-    return true
+// Stars an "a" between the tokens, and drops their own stars. Any other sentence that they make
+// gets one star too, at the first place where it can.
+fn stressed_line(before: [Token], after: [Token]) -> Text {
+  var parts = (before.map(token => spelled([token])) + after.map(token => spelled([token]))).filter(
+    part => part != "*"
+  )
+  parts.insert(before.count(token => token is not :star), "*a")
+  for at in 0..parts.size {
+    var starred = copy parts
+    starred[at].insert(0, "*")
+    if unstressed_count(starred.join("")) is some(fewer)
+        and unstressed_count(parts.join("")) == fewer + 1 {
+      parts = starred
+    }
   }
 
-  false
+  parts.join("")
+}
+
+fn unstressed_count(line: Str) -> Int? {
+  syllables = script.parse(line) catch _ { return none }
+  sentences.split(syllables).count(sentence => sentence.all(each => each.stress is :plain))
 }
 
 test "a printed picture can be pasted back, and gives the same notation" (
   before: List<Token>,
   after: List<Token>,
 ) {
-  unmarked = (spelled(before).replace("*", ""), spelled(after).replace("*", ""))
-  like = "{unmarked.0}*a{unmarked.1}"
-  input = "say: Oh, a tiger!\n|         tiii\n| Oh\n|   ~   a      ger\nlike: {like}"
-  if is_refused_for_stress(like, input) { return }
-
+  like = stressed_line(before, after)
+  input = """
+    say: Me? Oh, a tiger!
+    | Me          tiii
+    |   ~ Oh
+    |       ~   a      ger
+    like: {like}
+    """
   printed = write(input, :full).split_text("\n\n").last() else panic("no output")
   picture = printed.lines()[1..].filter(line => line.starts_with("  |")).join("\n")
   expect write(input, :notation_only).ends_with(write("say: {like}\n{picture}", :notation_only))
@@ -97,12 +113,10 @@ test "nothing that's typed in a line comes out as a sign of the notation" (
   before: List<Token>,
   after: List<Token>,
 ) {
-  like = "{spelled(before).replace("*", "")}*a{spelled(after).replace("*", "")}"
-  input = "say: a\n| a\nlike: {like}"
-  if is_refused_for_stress(like, input) { return }
-
-  printed = write(input, :notation_only).lines()[1]
-  expect ["[", "]", "*", "~"].map(sign => printed.count(sign)) == [1, 1, 1, 0]
+  like = stressed_line(before, after)
+  printed = write("say: A? A\n| A A\nlike: {like}", :notation_only).lines()[1]
+  count = sentences.split(script.parse(like)).size
+  expect ["[", "]", "*", "~"].map(sign => printed.count(sign)) == [count, count, count, 0]
 }
 
 table Said | sheet: Str {
@@ -297,4 +311,63 @@ test "several sentences' notes are grouped, and their words are counted apart" {
       - Keep it level throughout.
 
     """
+}
+
+table Lesser | in_script: Str | is_capitals: Bool {
+  unmarked   | ""             | false
+  stressed   | "*"            | false
+  capitals   | ""             | true
+  both       | "*"            | true
+}
+
+data Spoken { word: Word, height: Height, beats: Height, slide: Height?, lesser: Lesser }
+type Few<T> = List<T> where 1 <= it.size <= 3
+
+// `star` and `main` say which words have a `*` in the picture and a `**` in the script.
+data Sentence { words: Few<Spoken>, star: Height?, main: Height? }
+
+// Returns the script. Each sentence ends on the bottom row, so it has the same rows by itself.
+fn Sentence.type_on(self, edit rows: List<Text>) -> Text {
+  var said = "Oh"
+  put(edit rows, @words[0].height, " Oh")
+  for at, each in @words {
+    said.add(" {if @main == at { "**" } else { each.lesser.in_script }}{each.word.text}")
+    text = if each.lesser.is_capitals { each.word.text.upper_ascii() } else { each.word.text }
+    star = if @star == at { "*" } else { "" }
+    put(edit rows, each.height, " {star}{text}{"~".repeat(each.beats)}")
+    if each.slide is some(height) { put(edit rows, height, "~") }
+  }
+
+  put(edit rows, 0, " me")
+  "{said} me! "
+}
+
+fn sheet_of(line: [Sentence]) -> Text {
+  var rows: List<Text> = List.filled(4, "|"), said = ""
+  for sentence in line { said.add(sentence.type_on(edit rows)) }
+  "say: {said}\n{rows.reversed().join("\n")}"
+}
+
+fn delivery_notes(input: Str) -> List<Text> {
+  write(input, :full).lines().filter(line => line.starts_with("  - ")).map(line => copy line)
+}
+
+test "each pictured sentence is read, or refused, as if it were a line by itself" (
+  line: Few<Sentence>,
+) {
+  var notations = List<Text>(), notes = List<Text>()
+  for at, sentence in line {
+    alone = sheet_of([sentence])
+    notation = write(alone, :notation_only) catch _ {
+      expect write(sheet_of(line), :full) fails Mistakes { .. }
+      return
+    }
+
+    notations.push(notation.trim())
+    if at > 0 and sentence.words[0].height > 0 { notes.push("  - Start higher.") }
+    notes.append(delivery_notes(alone))
+  }
+
+  expect write(sheet_of(line), :notation_only).trim() == notations.join(" ")
+  expect delivery_notes(sheet_of(line)) == notes
 }
