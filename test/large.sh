@@ -43,3 +43,16 @@ BEGIN {
 expect_count 'Hold the new pitch of "No" for 1 beat' 100000
 "$PROGRAM" --notation sums_and_holds > out
 expect_count '5 \[1\]- \[2\]\**-2 \[1\]/' 50000
+
+# Each new question's partner is the one at the far end of the picture.
+awk 'function repeat(text, times) { while (times-- > 0) printf "%s", text }
+BEGIN {
+  printf "say: "; repeat("A **cat. ", 50000); printf "Me?"
+  printf "\n| ";  repeat("  *CAT ", 50000)
+  printf "\n| ";  repeat("A      ", 50000); printf "Me"
+  printf "\nlike: "; repeat("*You? A *ti-ger. ", 40000)
+  printf "\n"
+}' > sentences
+"$PROGRAM" sentences > out
+expect_count '^  Sentence ' 130001
+expect_count 'End on a rise' 89999
