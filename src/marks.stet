@@ -28,7 +28,15 @@ pub fn main_syllables(
   // A piece may hold several syllables. Its star is on the first, unless another in the same
   // sentence has the `**`.
   var starts_in = Map<Int, Int>(), first_stars = Map<Int, Int>(), agreeing = Set<Int>()
+  spec scripted = mains
   for each in matches {
+    invariant every sentence, main in scripted { mains.get(sentence) == main }
+    invariant every agreed in agreeing {
+      any seen in matches {
+        seen.sound.piece == agreed and is_kept(syllables.get(seen.letter), sentence_of, mains)
+      }
+    }
+
     piece = each.sound.piece
     if not typed[piece].is_starred { continue }
     syllable = syllables[each.letter]
@@ -59,6 +67,12 @@ fn scripted_mains(
   sentence_of: [Int],
   line_number: Int,
 ) -> Map<Int, Int> {
+  claim if succeeds {
+    every at, letter in parted {
+      if letter.stress is :main { is_kept(syllables.get(at), sentence_of, result) }
+    }
+  }
+
   var mains = Map<Int, Int>()
   for at, letter in parted {
     if letter.stress is not :main { continue }
@@ -73,6 +87,11 @@ fn scripted_mains(
   }
 
   mains
+}
+
+// Whether a syllable is the one that `mains` has for its sentence.
+spec fn is_kept(syllable: Int?, sentence_of: [Int], mains: Map<Int, Int>) -> Bool {
+  syllable is some(at) and sentence_of.get(at) is some(sentence) and mains.get(sentence) == at
 }
 
 // With no `first_star`, the piece disagrees with a `**`.
@@ -100,6 +119,7 @@ pub fn stresses(
   sentence_of: [Int],
   is_main: [Bool],
 ) -> List<Stress> {
+  claim result.size == is_main.size
   claim every at, stress in result { (stress is :main) == is_main[at] }
 
   var found = List<Marks>(), ends_in = List.filled(typed.size, 0)
@@ -128,7 +148,7 @@ pub fn stresses(
     most[sentence_of[at]] = max(most[sentence_of[at]], marks.lesser_count())
   }
 
-  List.filled_by(found.size, at => {
+  List.filled_by(is_main.size, at => {
     if is_main[at] { return Stress.main }
     count = found[at].lesser_count()
     if count > 0 and count == most[sentence_of[at]] { :stressed } else { :plain }

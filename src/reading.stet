@@ -29,6 +29,18 @@ pub fn read(letters: [Letter], rows: [Row], line_number: Int) -> List<Melody> {
     follows_picture(notes_in(result), parted, typed, matches)
   }
 
+  // There's one melody for each of the script's sentences.
+  claim if succeeds
+      and signs.in_picture(rows, letters) returns signed
+      and pieces.from_rows(signed) returns typed
+      and matching.against_script(typed, letters, line_number) returns matches
+      and as_typed(letters, matches) returns parted
+      and script.syllables(parted) returns syllables
+      and sentences.ranges(syllables) returns ranges {
+    result.size == ranges.size
+      and every at, (start, end) in ranges { result[at].notes.size == end - start }
+  }
+
   // No `**` of the script's and no `*` of the picture's is ignored. Each is on a main syllable, and
   // every one of those has its sentence's emphasis.
   claim if succeeds
@@ -45,20 +57,12 @@ pub fn read(letters: [Letter], rows: [Row], line_number: Int) -> List<Melody> {
   }
 
   claim if succeeds {
-    every tune in result {
-      every at, note in tune.notes {
-        if note.syllable.stress is :main { at == tune.emphasis }
-      }
-    }
+    every tune in result { emphasizes_main(tune) }
   }
 
   // No syllable is marked more strongly than the one with its sentence's main emphasis.
   claim if succeeds {
-    every tune in result {
-      every note in tune.notes {
-        note.syllable.stress.rank <= tune.notes[tune.emphasis].syllable.stress.rank
-      }
-    }
+    every tune in result { has_strongest_mark(tune) }
   }
 
   claim if succeeds { result.size > 0 and result[0].notes[0].pause is :no_pause }
@@ -75,10 +79,63 @@ pub fn read(letters: [Letter], rows: [Row], line_number: Int) -> List<Melody> {
   is_main = marks.main_syllables(parted, typed, matches, sentence_of, line_number)
   stresses = marks.stresses(parted, typed, matches, sentence_of, is_main)
   notes = notes_of(parted, syllables, stresses, typed, pieces.silent_ones(signed), matches)
-  ranges.map(((start, end)) => Melody {
-    notes: copy notes[start..end],
-    emphasis: emphasis.find(notes[start..end]),
-  })
+  proof mains_are_apart(notes, is_main, sentence_of, ranges)
+  melodies_of(notes, ranges)
+}
+
+fn melodies_of(take notes: List<Note>, ranges: [(Int, Int)]) -> List<Melody> {
+  proved require sentences.cover(ranges, notes.size)
+  claim result.size == ranges.size and notes_in(result) == notes
+  claim every at, (start, end) in ranges { result[at].notes == notes[start..end] }
+  claim every tune in result { has_strongest_mark(tune) }
+  claim every tune in result {
+    if has_one_main_at_most(tune.notes) { emphasizes_main(tune) }
+  }
+
+  parts = sentences.cut(notes, ranges)
+  spec all = parts
+  var line = List<Melody>()
+  for at, part in take parts {
+    invariant line.size == at
+      and every done, tune in line { tune.notes == all[done] and has_strongest_mark(tune) }
+
+    line.push(Melody { emphasis: emphasis.find(part), notes: part })
+  }
+
+  proof flat_map_same(line, tune => tune.notes, all, part => part)
+  line
+}
+
+proof fn mains_are_apart(notes: [Note], is_main: [Bool], sentence_of: [Int], ranges: [(Int, Int)]) {
+  require notes.size == is_main.size, sentences.cover(ranges, notes.size)
+  require every at, note in notes { (note.syllable.stress is :main) == is_main[at] }
+  require marks.has_one_at_most(is_main, sentence_of)
+  require every index, (start, end) in ranges {
+    every at in start..end { sentence_of[at] == index }
+  }
+
+  claim notes.map(note => note.syllable.stress is :main) == is_main
+  claim every (start, end) in ranges { has_one_main_at_most(notes[start..end]) }
+}
+
+spec fn emphasizes_main(tune: Melody) -> Bool {
+  every at, note in tune.notes {
+    if note.syllable.stress is :main { at == tune.emphasis }
+  }
+}
+
+spec fn has_one_main_at_most(notes: [Note]) -> Bool {
+  every one, note in notes {
+    every other, rival in notes {
+      if note.syllable.stress is :main and rival.syllable.stress is :main { one == other }
+    }
+  }
+}
+
+spec fn has_strongest_mark(tune: Melody) -> Bool {
+  every note in tune.notes {
+    note.syllable.stress.rank <= tune.notes[tune.emphasis].syllable.stress.rank
+  }
 }
 
 spec fn notes_in(line: [Melody]) -> [Note] { line.flat_map(tune => tune.notes) }

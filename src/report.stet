@@ -98,18 +98,22 @@ fn block(heading: Str, line: [Melody], detail: Detail) -> Text {
 fn notes_on(line: [Melody]) -> List<Text> {
   claim result.size == line.size
   claim every at, group in result {
-    if delivery.for_sentence(line, at) returns told {
-      group.bytes
-        == (if line.size > 1 { "  Sentence {at + 1}:\n".bytes } else { [] })
-          + told.flat_map(each => "  - {each}\n".bytes)
-    }
+    if notes_on_sentence(line, at) returns told { group == told }
   }
 
-  List.filled_by(line.size, at => {
-    var group = if line.size > 1 { "  Sentence {at + 1}:\n" } else { "" }
-    for advice in delivery.for_sentence(line, at) { group.add("  - {advice}\n") }
-    group
-  })
+  List.filled_by(line.size, at => notes_on_sentence(line, at))
+}
+
+fn notes_on_sentence(line: [Melody], at: Size) -> Text {
+  claim if delivery.for_sentence(line, at) returns told {
+    result.bytes
+      == (if line.size > 1 { "  Sentence {at + 1}:\n".bytes } else { [] })
+        + told.flat_map(each => "  - {each}\n".bytes)
+  }
+
+  var text = if line.size > 1 { "  Sentence {at + 1}:\n" } else { "" }
+  for advice in delivery.for_sentence(line, at) { text.add("  - {advice}\n") }
+  text
 }
 
 spec fn with_bar(row: Str) -> [u8] {

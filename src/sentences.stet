@@ -28,19 +28,55 @@ pub fn ranges(line: [Syllable]) -> List<(Int, Int)> {
   found
 }
 
-pub fn split(line: [Syllable]) -> List<List<Syllable>> {
+pub fn split(take line: List<Syllable>) -> List<List<Syllable>> {
   // Every syllable is in one sentence, in order.
   claim result.flat_map(sentence => sentence) == line
   claim every sentence in result { sentence.size > 0 }
   claim if line.size > 0 { result.size > 0 and result[0][0] == line[0] }
 
-  ranges(line).map(((start, end)) => copy line[start..end])
+  all = ranges(line)
+  cut(line, all)
+}
+
+// Shares out a line's syllables or notes among its sentences, without copying them.
+pub fn cut<T: Equal + Copy>(take items: List<T>, all: [(Int, Int)]) -> List<List<T>> {
+  proved require cover(all, items.size)
+  claim result.size == all.size
+  claim every at, (start, end) in all { result[at] == items[start..end] }
+  claim result.flat_map(part => part) == items
+
+  spec whole = items
+  var parts = List.filled_by(all.size, _ => List<T>()), rest = items
+  for at, (start, _) in reverse all {
+    invariant parts.size == all.size
+    invariant rest == whole[..if at == 0 { 0 } else { all[at - 1].1 }]
+    invariant every done in at..all.size { parts[done] == whole[all[done].0..all[done].1] }
+    invariant rest + parts[at..].flat_map(part => part) == whole
+
+    parts[at] = rest.split_off(start)
+  }
+
+  parts
 }
 
 // Returns the index of each syllable's sentence.
 pub fn by_syllable(all: [(Int, Int)]) -> List<Int> {
+  proved require all.size > 0 and cover(all, all[all.size - 1].1)
+  claim result.size == all[all.size - 1].1
+  claim every index, (start, end) in all {
+    every at in start..end { result[at] == index }
+  }
+
   var found = List<Int>()
-  for index, (start, end) in all { found.grow_by(end - start, index) }
+  for index, (start, end) in all {
+    invariant found.size == if index == 0 { 0 } else { all[index - 1].1 }
+    invariant every done in 0..index {
+      all[done].1 <= found.size and every at in all[done].0..all[done].1 { found[at] == done }
+    }
+
+    found.grow_by(end - start, index)
+  }
+
   found
 }
 
