@@ -53,8 +53,8 @@ come any `like:` lines that should have the same melody. A line that starts with
 | A pause | `...`, or three columns that are empty on every row. Six make a long pause. |
 | The main emphasis | `*` before the syllable, or CAPITALS where the `say:` line has none. Otherwise it's judged from pitch and length. |
 
-A line can only mark one main emphasis. It's refused if its picture has stars on two syllables, if the
-`say:` line has two `**`, or if a `*` in the picture disagrees with the `**`. A `*` before several
+A sentence can only mark one main emphasis. It's refused if the picture has stars on two of its
+syllables, if it has two `**`, or if a `*` in the picture disagrees with its `**`. A `*` before several
 syllables that are typed together, as in `*giraffe`, agrees with a `**` on any of them.
 
 The picture has to spell the `say:` line, apart from capitals and punctuation. So `No` with `oo` or
@@ -67,15 +67,16 @@ straight before a digit, is part of that word, and its star goes in front, as in
 has to have these signs too. Other hyphens and slashes aren't said, as in `Wait - is it 3?`, `1-2-3`
 and `x - 2`. To have one of those said, write `−` or `÷`.
 
-In a `like:` line, put hyphens between syllables, and `*` before each stressed one. One of those
-gets the main emphasis. To choose it yourself, mark it with `**`, as in `Is that a **big *dog?`
+In a `like:` line, put hyphens between syllables, and `*` before each stressed one. Each sentence
+needs at least one of those, and one of them gets its main emphasis. To choose it yourself, mark it
+with `**`, as in `Is that a **big *dog?`
 
-If both lines have the same number of words on one side of the emphasized word, each of those words
-takes the melody of the word in its place. So a count that climbs carries onto `*Two, *four, *six!`
-The exception is when that side's highest accent would land on a word with no `*`, while another has
-one. Then the accent moves to a stressed syllable. Where words don't pair up, those that both lines
-share next to the emphasized word keep their pitch and length. Keeping the final rise or fall comes
-before all of this.
+Each sentence takes the melody of one pictured sentence, its partner (see Sentences). If both have
+the same number of words on one side of the emphasized word, each of those words takes the melody of
+the word in its place. So a count that climbs carries onto `*Two, *four, *six!` The exception is when
+that side's highest accent would land on a word with no `*`, while another has one. Then the accent
+moves to a stressed syllable. Where words don't pair up, those that both share next to the emphasized
+word keep their pitch and length. Keeping the final rise or fall comes before all of this.
 
 A syllable that gets exactly its partner's pitches keeps each beat on its own pitch. Otherwise all of
 those beats come before its slides.
@@ -102,16 +103,42 @@ The rule only looks at marks and capitals, so it has limits:
 | `A cat. ... Say cat.` | One, since a dot beside an ellipsis is part of it. | Draw the pause in the picture instead. |
 | `Look!Here!`, `你好。再见。` | One. It takes a break between words, and one of those three marks. | Use `!` and a space. |
 
+Each sentence has one main emphasis and one ending, found as if it were a line by itself. Rows are
+numbered over the whole picture. With `--notation`, this sheet:
+
+    say: Look! Is that a cat?
+    | *Look                 *cat?
+    |
+    |      ~! ... Is that a
+    like: *Wow! Hoo-*ray! Is it a *dog?
+
+prints:
+
+    [3]*Look[1]! ↘ ... [1]Is that a [3]*cat? ↗
+    [3]*Wow[1]! ↘ [1]Hoo-[3]*ray[1]! ↘ ... [1]Is it a [3]*dog? ↗
+
+A sentence of a `like:` line keeps its partner's row numbers, and stays within its rows.
+- If both lines have as many sentences, they pair in order.
+- Otherwise the last takes the last. Each other takes a question if it's a question, and a
+  non-question if it isn't: the one nearest its own place, counted from the start, and the earlier on
+  a tie. If there's none of its kind, the line is refused.
+- A pause that's drawn before a sentence goes before each sentence that takes its melody, unless it
+  would open the line. A line's own ellipsis adds a pause where there was none.
+
+With several sentences, the delivery notes are grouped under `Sentence 1:`, `Sentence 2:` and so on,
+and repeated words are counted within each. A group opens with any pause before its sentence, and
+then with `Start higher.` or `Start lower.` if the last sentence ended on another pitch.
+
 ## Reading the notation
 
 | Sign | Meaning |
 |-|-|
-| `[3]` before a syllable | Go to pitch 3, and stay there. 1 is the picture's bottom row. |
+| `[3]` before a syllable | Go to pitch 3, and stay there. 1 is the picture's bottom row. Every sentence opens with one. |
 | `[3]` after a syllable | Slide to pitch 3 while saying it. |
-| `*` | The main emphasis |
+| `*` | The sentence's main emphasis |
 | `~` | One extra beat, on the pitch before it. `[2]No~[1]~~` has one beat high and two low. |
 | `...` and `......` | A pause and a long pause |
-| `↗` `↘` `→` | The line ends on a rise, ends on a fall, or is level throughout. |
+| `↗` `↘` `→` | The sentence ends on a rise, ends on a fall, or is level throughout. |
 
 ## What's proved, and what's tested
 
@@ -128,8 +155,9 @@ Proved:
   script's do, and where a piece starts a new letter, and its words start where the script's do.
 - Each syllable has the pitches of the rows that its own letters and tildes were typed on, in order.
   Each extra beat is on the pitch where its tilde or repeated letter was typed.
-- A line is only accepted if every `**` of its script is on the syllable with the main emphasis, and
-  every starred piece of its picture has some of that syllable.
+- Each of the sentences that were found gets one melody, with one main emphasis.
+- A line is only accepted if every `**` of its script is on the syllable with its sentence's main
+  emphasis, and every starred piece of its picture has some of such a syllable.
 
 These proofs, and those below, start from letters and pieces. Splitting the sheet into lines, and
 those into letters, stress marks and pieces, is only tested. That includes telling minus and divide
@@ -137,12 +165,29 @@ signs from hyphens and slashes, though once a sign is found, it's a letter like 
 tested are measuring columns, ignoring capitals, refusing doubled letters and repeated digits,
 accepting every correct picture, and finding a picture's pauses. Where one syllable ends with the
 letter that the next begins with, it's only tested which of them a repeat belongs to. The main
-emphasis is proved to go to a syllable with the strongest mark. But weighing capitals and the script's
-`*`, choosing among equals, and which syllable of a starred piece is meant, are only tested.
+emphasis is proved to go to a syllable with the strongest mark in its sentence. But weighing capitals
+and the script's `*`, choosing among equals, and which syllable of a starred piece is meant, are only
+tested. So is that a sentence is read, or refused, just as it would be on a line by itself.
+
+### Sentences
+
+Proved:
+- Every syllable is in just one sentence, in order. A line is only parted between words, and after
+  `.`, `?` or `!`.
+- Each sentence of a `like:` line has the partner that the rules above give it. It's carried as if
+  both were lines by themselves, and has its partner's pause before it, unless that would open the
+  line, or else its own ellipsis.
+- Changing the other sentences of a `like:` line never changes a sentence's melody, if their number
+  stays the same and both lines are accepted.
+- Carrying refuses a line only if a sentence has no stress, more than one `**`, or no partner.
+
+Which of those marks end a sentence, and which sentences are questions, are only tested. The proof
+about changing other sentences starts from their syllables. Rewording can still alter what the next
+sentence starts with: an ellipsis, or a `-` or `/` that's only said between two numbers.
 
 ### Carrying a melody
 
-Proved:
+This is proved of each sentence, so here a line is one sentence, and the original is its partner:
 - A carried melody has each of the new line's syllables exactly once, in order.
 - Its main emphasis is on a syllable that's marked as stressed, and on the one with `**` if there is
   one. That syllable is stretched as much as the original's emphasis.
@@ -169,19 +214,22 @@ pause stays on its side of the emphasis.
 ### Printing
 
 Proved:
-- A line's picture, notation and delivery notes are all printed from the same melody.
+- A line's picture, notation and delivery notes are all printed from the same melodies.
 - The notation has each syllable once, in order, with its pitch, slides, pause and emphasis, and
-  each beat after its own pitch. It ends with the arrow for its last change of pitch.
+  each beat after its own pitch. Each sentence opens with its pitch, and closes with the arrow for its
+  own last change of pitch.
 - The picture has each syllable once, in order, on the row for its pitch, with the same slides, pause
   and emphasis, and each beat on its own pitch's row. The other rows are blank in those columns.
-- There's one delivery note for each pause, held pitch, step or run of steps, and slide or run of
-  slides with no beat between them. They're in the order that they're said, and there's none for one
-  that the melody doesn't have. The last note gives its ending.
+- Inside a sentence, there's one delivery note for each pause, held pitch, step or run of steps, and
+  slide or run of slides with no beat between them. They're in the order that they're said, and there's
+  none for one that the melody doesn't have. The last note gives its ending.
+- Each sentence's notes are in its own group, which only has a heading if the line has several.
 
 The wording of the delivery notes, including which syllable they name and the note on the emphasis,
-is only tested. So are which arrow stands for which ending, giving each line of a sheet its own
-place in the output, and the exit codes. Tests on generated melodies read the picture and the
-notation back, and follow the delivery notes as an actor would, with only the script to hand.
+is only tested. So are the notes on the pause and the step between two sentences, which arrow stands
+for which ending, giving each line of a sheet its own place in the output, and the exit codes. Tests
+on generated melodies read the picture and the notation back, and follow the delivery notes as an
+actor would, with only the script to hand.
 
 ### Checked as it runs
 
