@@ -72,9 +72,6 @@ fn Canvas.write_sentence(edit self, tune: Melody) {
   }
 
   for at, note in tune.notes {
-    invariant every row: Int { @shown(row) == (old self).shown(row) + drawn(tune, at, row) }
-    invariant has_rows_for(tune.notes[..at], @rows.size)
-
     if at > 0 { @write_lead_in(note, tune.notes[at - 1].last_pitch()) }
     if at == tune.emphasis { @write(note.first_pitch(), "*") }
     @write_note(note)

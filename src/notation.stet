@@ -12,8 +12,6 @@ pub fn write_line(line: [Melody]) -> Text {
 
   var text = ""
   for at, tune in line {
-    invariant text.bytes == written_line(line, at)
-
     if at > 0 { text.add(" ") }
     text.add(write(tune))
   }

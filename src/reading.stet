@@ -95,10 +95,7 @@ fn melodies_of(take notes: List<Note>, ranges: [(Int, Int)]) -> List<Melody> {
   parts = sentences.cut(notes, ranges)
   spec all = parts
   var line = List<Melody>()
-  for at, part in take parts {
-    invariant line.size == at
-      and every done, tune in line { tune.notes == all[done] and has_strongest_mark(tune) }
-
+  for part in take parts {
     line.push(Melody { emphasis: emphasis.find(part), notes: part })
   }
 

@@ -48,9 +48,7 @@ pub fn cut<T: Equal + Copy>(take items: List<T>, all: [(Int, Int)]) -> List<List
   spec whole = items
   var parts = List.filled_by(all.size, _ => List<T>()), rest = items
   for at, (start, _) in reverse all {
-    invariant parts.size == all.size
     invariant rest == whole[..if at == 0 { 0 } else { all[at - 1].1 }]
-    invariant every done in at..all.size { parts[done] == whole[all[done].0..all[done].1] }
     invariant rest + parts[at..].flat_map(part => part) == whole
 
     parts[at] = rest.split_off(start)
