@@ -127,7 +127,7 @@ A sentence of a `like:` line keeps its partner's row numbers, and stays within i
 
 With several sentences, the delivery notes are grouped under `Sentence 1:`, `Sentence 2:` and so on,
 and repeated words are counted within each. A group opens with any pause before its sentence, and
-then with `Start higher.` or `Start lower.` if the last sentence ended on another pitch.
+then with `Start higher.` or `Start lower.` if the one before ended on another pitch.
 
 ## Reading the notation
 
