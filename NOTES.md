@@ -1,12 +1,10 @@
 # Notes
 
 ## Open questions
-- Should "That is a cat. ... Can you say it?" be two sentences? A full stop beside an ellipsis is
-  taken for part of it and isn't printed, so we read one sentence. After `?` or `!` there are two.
-- Are "MR." and "dr." titles too? We take only the four spellings in the ticket, so "MR. BEAR" is two
-  sentences.
-- Is the `-` in "Is it 3? - 4 is next." a minus? It's between two numbers, so rule 8 makes it a word
-  of the second sentence, and rewording the 3 takes that word away. We let rule 8 outrank rule 12.
+- Should `*One, *two, three!` be spread? Its last word has no stress to take the main emphasis, so we
+  let rule 3 outrank the ticket, and carry it like any other sentence.
+- Is the dot in `"A cat." ... Say cat.` a full stop? A quote follows it, and not a space, so we still
+  take it for part of the ellipsis. The one in `Say "cat". ... Good.` is a full stop.
 
 ## Rules that must always hold
 1. My syllables are read from left to right, whatever rows I typed them on.
@@ -26,8 +24,11 @@
     accepted.
 11. Every sentence has exactly one main emphasis.
 12. Rewording one sentence of a `like:` line never changes another sentence's melody, if the number
-    of sentences stays the same.
-13. A sheet whose lines each have one sentence prints exactly as it did before lines had sentences.
+    of sentences stays the same. Rule 8 comes first: the `-` in "Is it 3? - 4 is next." is a word of
+    the second sentence, and rewording the 3 takes that word away.
+13. A count that's spread over as many words or more uses every pictured word, in order.
+14. If each pictured word is on one row, higher than the word before, a count that's spread from it
+    never steps down.
 
 ## Other rules
 ### Sheets
@@ -52,6 +53,10 @@
   digit, so it's left out, with no warning.
 
 ### Sentences
+- A single dot on a word, followed by a space and `...` or `…`, is a full stop, and is printed. More
+  spaces or a longer ellipsis make no difference. Any other dot beside an ellipsis is part of it, and
+  `. . .` is one ellipsis.
+- Only "Mr.", "Mrs.", "Ms." and "Dr." are titles, spelled just so. "MR. BEAR" is two sentences.
 - Only a title's own full stop is passed over, so "Is it the Dr.? Yes!" is two sentences.
 - If a line has several sentences, a message about one's stresses or partner gives its number. A
   sentence with no stress is reported before any other fault in carrying the line.
@@ -96,7 +101,8 @@
 
 ### Carrying
 Each sentence is carried as if it and its partner were lines by themselves, so here "line" means one
-sentence, and "the original" means its partner.
+sentence, and "the original" means its partner. For a count that's spread, the rules under Counts
+come first.
 
 - Without `**`, the emphasis goes to the same word if that's stressed. Otherwise it goes to a word
   with the same next word, or else the one nearest to the same place. Ties go to the later syllable.
@@ -125,3 +131,17 @@ sentence, and "the original" means its partner.
 - A carried melody stays within the original's rows, and keeps their numbers.
 - A pause between a sentence's words stays between words, on the same side of the emphasis. It's
   dropped if it would open or close the new sentence.
+
+### Counts
+- A count is a sentence of three or more words, with a comma after each but the last. Other marks may
+  stand beside a comma, and the last word may have one too. A picture's own commas don't count.
+- A count is spread if its partner is a count with its main emphasis in its last word, unless it has
+  `**` before its own last word, or no stress in that word.
+- Its last word takes the last pictured word's melody. The main emphasis goes to its `**`, or else its
+  last stressed syllable.
+- If it has N other words and the picture has P, word i takes pictured word i × P ÷ N, rounded down
+  and counted from 0. That holds whichever of them have a `*`, and whichever words both lines share.
+- Each word is fitted as when words pair up in order, with its partner's accent where it is in the
+  picture. A pictured word that's skipped leaves no pause or stretch behind.
+- A word that repeats the first pictured word takes the pause that's drawn before the second.
+- Keeping the final rise or fall comes first, so the syllable before the emphasis may change pitch.
