@@ -88,8 +88,9 @@ code is 1. It's 2 for a wrong option or an unreadable file, and 3 if the output 
 
 In a `say:` or `like:` line, a sentence ends at a word with `.`, `?` or `!` printed after it. It
 doesn't if the next word starts with a lowercase letter, or at `Mr.`, `Mrs.`, `Ms.` or `Dr.` An
-ellipsis isn't a full stop, and a picture's own punctuation doesn't count. A sentence that ends in
-marks that include `?` is a question.
+ellipsis isn't a full stop, but a single dot on a word is one if a space and `...` or `…` follow it.
+So `That is a cat. ... Can you say it?` is two sentences, with a pause between. A picture's own
+punctuation doesn't count. A sentence that ends in marks that include `?` is a question.
 
 The rule only looks at marks and capitals, so it has limits:
 
@@ -100,7 +101,7 @@ The rule only looks at marks and capitals, so it has limits:
 | `Is it .5?` | Two, since the dot is printed after "it". | Write `0.5`. |
 | `Look! a cat!` | One | Use a capital. |
 | `Call the Dr. He can help.` | One | Write `doctor`. |
-| `A cat. ... Say cat.` | One, since a dot beside an ellipsis is part of it. | Draw the pause in the picture instead. |
+| `A cat.... Say cat.`, `A cat. . . Say cat.`, `"A cat." ... Say cat.` | One, since these dots are all part of the ellipsis. | Write `cat. ... Say`. |
 | `Look!Here!`, `你好。再见。` | One. It takes a break between words, and one of those three marks. | Use `!` and a space. |
 
 Each sentence has one main emphasis and one ending, found as if it were a line by itself. Rows are

@@ -612,3 +612,23 @@ test "a minus between two numbers is said, even if a sentence ends at the first"
   stdout = "[1]*A? → [1]*B. →\n[1]*3? → [1]- *4. →\n[1]*Three? → [1]*4. →\n"
   expect_printed("--notation", input, stdout)
 }
+
+test "a full stop before an ellipsis is printed, and spaced dots are one ellipsis" with scenarios {
+  input = """
+    say: That is a cat. ... Can you say it?
+    |           *cat                    it?
+    | That is a                    *say
+    |               ~. ... Can you
+    like: That is a *dog. … Can you *say it?
+    say: It is. . . Max!
+    |           *Max!
+    | It is ...
+    """
+  stdout = """
+    [2]That is a [3]*cat[1]. ↘ ... [1]Can you [2]*say [3]it? ↗
+    [2]That is a [3]*dog[1]. ↘ ... [1]Can you [2]*say [3]it? ↗
+    [1]It is ... [2]*Max! ↗
+
+    """
+  expect_printed("--notation", input, stdout)
+}

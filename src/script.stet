@@ -113,14 +113,22 @@ fn inner_marks(gap: Str) -> Text {
 
 // An ellipsis is left out, since it's shown as a pause.
 fn closing_marks(gap: Str) -> Text {
-  var marks = ""
+  var marks = "", is_stop_next = not has_ellipsis(gap) or stops_before_ellipsis(gap)
   for c in gap.chars {
-    if c is '?' | '!' | ',' | ';' | ':' or (c == '.' and not has_ellipsis(gap)) {
-      marks.push_char(c)
-    }
+    if c is '?' | '!' | ',' | ';' | ':' or (c == '.' and is_stop_next) { marks.push_char(c) }
+    if c == '.' { is_stop_next = false }
   }
 
   marks
+}
+
+// Whether the gap's first dot is a full stop, as in "cat. ... Can", and not part of the ellipsis.
+fn stops_before_ellipsis(gap: Str) -> Bool {
+  (on_word, rest) = unicode.split_prefix_where(gap, c => not c.is_space())
+  next = unicode.trim(rest)
+  on_word.ends_with(".")
+    and not has_ellipsis(on_word)
+    and (next.starts_with("...") or next.starts_with("…"))
 }
 
 pub spec fn syllable_count(spelled: [Letter]) -> Int {

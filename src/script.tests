@@ -22,6 +22,30 @@ test "a dash or an ellipsis parts words, and an ellipsis is remembered" {
   expect line.map(syllable => syllable.follows_ellipsis) == [false, true, false, false, true]
 }
 
+test "a single dot on a word is a full stop, if a space and an ellipsis follow it" {
+  gap = "{each(".", "”.")}{each(" ", "  ", "\u{a0}")}{each("...", "…", "......", "... .")}"
+  expect texts("cat{gap}") == ["cat."]
+  expect texts("cat{gap} so") == ["cat.", "so"]
+  expect parse("cat{gap}so")[1].follows_ellipsis
+}
+
+test "any other dot beside an ellipsis is part of it" {
+  gap = each(
+    ". . .",
+    ". . . .",
+    ". ..",
+    "....",
+    ".…",
+    ".. ...",
+    "…. …",
+    " . ...",
+    ".” ...",
+    "... .",
+  )
+  expect texts("cat{gap} so") == ["cat", "so"]
+  expect parse("cat{gap} so")[1].follows_ellipsis
+}
+
 expect texts("“Don't,” said Zoë.") == ["Don't,", "said", "Zoë."]
 expect texts("2 cats & 3.5 dogs ?!") == ["2", "cats", "&", "3.5", "dogs?!"]
 expect parse(each("", "?!", " - ")) fails Problem.no_words
@@ -59,12 +83,7 @@ test "a typed line is read into the syllables and marks that were meant" (
 
     after = breaks.get(at) else Break { closing: :nothing, has_ellipsis: false }
     typed.add("{after.closing.text} {if after.has_ellipsis { "... " } else { "" }}")
-
-    // A period beside an ellipsis is taken as part of it.
-    if not (after.has_ellipsis and after.closing is :stop) {
-      meant[at].closing = after.closing.text
-    }
-
+    meant[at].closing = after.closing.text
     if at + 1 < meant.size { meant[at + 1].follows_ellipsis = after.has_ellipsis }
   }
 

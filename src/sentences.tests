@@ -27,9 +27,16 @@ test "only those four spellings are titles" {
 }
 
 test "an ellipsis isn't a full stop, and nor is a dot inside a word" {
-  expect parted(each("Hmm... Is", "Hmm… Is", "Hmm . . . Is", "Hmm. ... Is")) == "Hmm Is"
+  expect parted(each("Hmm... Is", "Hmm… Is", "Hmm . . . Is", "Hmm. . . Is")) == "Hmm Is"
   expect parted(each("Hmm! ... Is", "Hmm...? Is")) == "Hmm | Is"
   expect parted("Is 3.5 A.*B") == "Is 3.5 A. B"
+}
+
+test "a full stop before an ellipsis ends a sentence, as any other does" {
+  ellipsis = each("...", "…")
+  expect parted("Hmm. {ellipsis} Is") == "Hmm | Is"
+  expect parted("Hmm. {ellipsis} is") == "Hmm is"
+  expect parted("Dr. {ellipsis} Fox") == "Dr Fox"
 }
 
 fn asks(sentence: Str) -> Bool { is_question(script.parse(sentence)) }
@@ -50,6 +57,7 @@ table Marks | text: Str | is_stop: Bool {
   comma     | ","       | false
   ellipsis  | "..."     | false
   full_stop | "."       | true
+  paused    | ". ..."   | true
   question  | "?"       | true
   quoted    | "!”"      | true
 }
@@ -60,7 +68,7 @@ test "any line is parted just where the rule says" (words: List<(Word, Marks)>) 
     if has_stopped and not word.is_lowercase { expected.add(" |") }
     line.add(" {word.text}{marks.text}")
     expected.add(" {word.text.replace("*", "").replace("-", " ")}")
-    has_stopped = marks.is_stop and not (word.is_title and marks is :full_stop)
+    has_stopped = marks.is_stop and not (word.is_title and marks is :full_stop | :paused)
   }
 
   expect parted(line) == expected
