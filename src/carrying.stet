@@ -131,7 +131,7 @@ pub spec fn own_pause(syllable: Syllable) -> Pause {
 
 // A pause goes before the next syllable that has a partner. If it was between words, it stays so,
 // on its own side of the emphasis. Where words pair up in order, one that was inside a word stays
-// inside it, or is dropped.
+// inside it, or is dropped. A word of a spread count only has pauses from the word that it takes.
 fn carried_pauses(notes: [Note], line: [Syllable], pairs: Pairs, emphasis: Size) -> List<Pause> {
   claim result.size == line.size
   claim if line.size > 0 { result[0] == own_pause(line[0]) }
@@ -160,6 +160,15 @@ fn carried_pauses(notes: [Note], line: [Syllable], pairs: Pairs, emphasis: Size)
       word_break = at + (line[at..].find_where(later => later.starts_word) else line.size - at)
     }
 
+    if pairs.sources[at] is some(source) {
+      next_note = source.start
+
+      // The first pictured word has no pause of its own, so its repeats take the second word's.
+      if source.start == 0 and at > 0 and notes[source.end].pause is not :no_pause {
+        pauses[at] = notes[source.end].pause
+      }
+    }
+
     partner = pairs.partners[at] else continue
     spec before = pauses
     for from in next_note..partner + 1 {
@@ -169,7 +178,8 @@ fn carried_pauses(notes: [Note], line: [Syllable], pairs: Pairs, emphasis: Size)
       }
 
       note = notes[from]
-      is_outside = pairs.homes[from] is some(word) and not (word.start < at < word.end)
+      is_outside = pairs.homes[from] is some(home)
+        and (syllable.starts_word or not (home.start < at < home.end))
       if is_outside and not note.syllable.starts_word { continue }
       place = if note.syllable.starts_word { word_break } else { at }
       if 0 < place < line.size and Int(note.pause) > Int(pauses[place]) {

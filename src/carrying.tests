@@ -69,6 +69,27 @@ test "a pause inside a partner doesn't come out between words" {
   expect carried("Tiger now", ["*ti", "   -... ger now"], "*Cat here") == "[2]*Cat [1]here ↘"
 }
 
+test "a count's skipped word leaves no pause or stretch behind" {
+  rows: List<Text> = ["                         *e", "A ... b~~ c ...... d ..."]
+  expect carried("A, b, c, d, e", rows, "*X, *y, *z") == "[1]X, y, ... [2]*z ↗"
+}
+
+test "a pause inside a count's word stays inside each repeat, or is dropped" {
+  rows: List<Text> = ["        teen    *go", "Six-...      to"]
+  expect carried("Sixteen, to, go", rows, "Fif-*teen, *ten, nine-*teen, *a, *b, *c, *d")
+    == "[1]Fif-... [2]teen, ten, [1]nine-... [2]teen, [1]a, b, c, [2]*d ↗"
+}
+
+test "a shorter count keeps its final rise, though it skips the word that it rose from" {
+  rows: List<Text> = ["  b", "A     *go", "    c"]
+  expect carried("A, b, c, go", rows, "*X, *y, *z") == "[2]X, [1]y, [2]*z ↗"
+}
+
+test "a count with no stress in its last word isn't spread" {
+  rows: List<Text> = ["    *c", "  b", "A"]
+  expect carried("A, b, c", rows, "*V, *w, *x, y, z") == carried("A b c", rows, "*V, *w, *x, y, z")
+}
+
 // This is written apart from melody.ending, so that a slip there can't hide one here.
 fn last_change(tune: Melody) -> Int {
   var pitches = tune.notes.flat_map(note => note.pitches)

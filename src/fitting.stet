@@ -3,7 +3,7 @@ import ./melody { Melody, Note, Pitches }
 import ./pairing { Pairs }
 
 pub fn pitches(original: Melody, pairs: Pairs, emphasis: Size) -> List<Pitches> {
-  require are_in_order(pairs.partners, original.notes.size)
+  require are_in_order(pairs, original.notes.size)
   require emphasis < pairs.partners.size and pairs.partners[emphasis] == original.emphasis
   claim result.size == pairs.partners.size
   claim every each in result { melody.spans(original.notes, each) }
@@ -42,10 +42,12 @@ spec fn keeps_all_but_ending(before: [List<Int>], after: [List<Int>], partners: 
   }
 }
 
-// Each partner is one of the notes, and a later one than the partner before it.
-fn are_in_order(partners: [Int?], note_count: Int) -> Bool {
+// Each partner is one of the notes, and a later one than the partner before it. Each word of a
+// spread count starts again from the word that it takes.
+fn are_in_order(pairs: Pairs, note_count: Int) -> Bool {
   var previous = -1
-  for partner in partners {
+  for syllable, partner in pairs.partners {
+    if pairs.sources[syllable] is some(source) { previous = source.start - 1 }
     at = partner else continue
     if not (previous < at < note_count) { return false }
     previous = at

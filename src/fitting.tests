@@ -11,7 +11,12 @@ fn fit(tune: Str, partners: Str) -> Text {
 
   paired = partners.words().map(word => word.to_int())
   emphasis = paired.find(1) else panic("the emphasis has no partner")
-  pairs = Pairs { partners: paired, homes: List.filled(notes.size, none) }
+  pairs = Pairs {
+    partners: paired,
+    homes: List.filled(notes.size, none),
+    sources: List.filled(paired.size, none),
+  }
+
   pitches(Melody { notes, emphasis: 1 }, pairs, emphasis)
     .map(each => each.map(pitch => "{pitch}").join(""))
     .join(" ")

@@ -1,4 +1,5 @@
 // Chooses which of a new line's stressed syllables takes over a melody's main emphasis.
+import ./counts
 import ./melody { Melody }
 import ./script { Syllable }
 
@@ -12,8 +13,9 @@ pub spec fn is_marked_well(line: [Syllable]) -> Bool {
     and line.count(syllable => syllable.stress is :main) <= 1
 }
 
-// A syllable that's marked with `**` wins, and otherwise the one whose word is most like the
-// original's. Ties go to the later syllable, where English tends to put the stronger stress.
+// A syllable that's marked with `**` wins, and a count that can be spread leads to its last stress.
+// Otherwise it's the one whose word is most like the original's. Ties go to the later syllable,
+// where English tends to put the stronger stress.
 pub fn choose(original: Melody, line: [Syllable]) -> Size {
   claim if succeeds { result < line.size and line[result].stress is not :plain }
   claim if succeeds {
@@ -26,6 +28,10 @@ pub fn choose(original: Melody, line: [Syllable]) -> Size {
 
   if line.count(syllable => syllable.stress is :main) > 1 { fail Problem.two_main }
   if line.find_where(syllable => syllable.stress is :main) is some(marked) { return marked }
+  if line.find_last_where(syllable => syllable.stress is not :plain) is some(last)
+      and counts.is_spread(original, line, last) {
+    return last
+  }
 
   likeness = likeness_by_syllable(original, line)
   var best: Size? = none

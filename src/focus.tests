@@ -28,6 +28,14 @@ test "a place is counted from the nearer end of the line, or from the end if it'
   expect chosen("a *b c", count) == "five"
 }
 
+test "a count leads to its last stress, unless it has ** or no stress in its last word" {
+  said = "One, two, *three!"
+  expect chosen(said, "*Two, *three, *four, *twen-ty-*one!") == "one"
+  expect chosen(said, "*Two, *three, *four, **twen-ty-*one!") == "twen"
+  expect chosen(said, "**Two, *three, *four!") == "Two"
+  expect chosen(said, "*Two, *three, *four, five!") == "three"
+}
+
 expect chosen("a *cat", "a *hip-po-*pot-a-mus") == "pot"
 expect chosen("a *cat", "a **big *cat") == "big"
 expect chosen("a *cat", "a dog") fails Problem.no_stress

@@ -1,5 +1,6 @@
-// Pairs a new line's syllables with the notes of the melody that it borrows. Pairs never cross, and
-// whichever side is longer has some left over.
+// Pairs a new line's syllables with the notes of the melody that it borrows. Pairs never cross,
+// except where a count repeats a word, and whichever side is longer has some left over.
+import ./counts
 import ./glyphs
 import ./melody { Melody, Note }
 import ./script { Syllable }
@@ -64,9 +65,17 @@ fn Half.beyond(self, word: Span, side: Side) -> Span {
 pub data Pairs {
   partners: List<Int?>,  // The index of each syllable's note, if it has one.
   homes: List<Span?>,    // Where words pair up in order, the syllables that each note may go to.
+  sources: List<Span?>,  // At the start of each word of a spread count, the notes that it takes.
 }
 
-type Pairing { notes: [Note], line: [Syllable], partners: List<Int?>, homes: List<Span?> }
+type Pairing {
+  notes: [Note],
+  line: [Syllable],
+  is_spread: Bool,
+  partners: List<Int?>,
+  homes: List<Span?>,
+  sources: List<Span?>,
+}
 
 // Both lines have the same number of words, all of one syllable, and every new word is stressed.
 pub spec fn is_word_for_word(notes: [Note], line: [Syllable]) -> Bool {
@@ -89,8 +98,10 @@ pub fn pair(original: Melody, line: [Syllable], emphasis: Size) -> Pairs {
   var pairing = Pairing {
     notes: original.notes,
     line,
+    is_spread: counts.is_spread(original, line, emphasis),
     partners: List.filled(line.size, none),
     homes: List.filled(original.notes.size, none),
+    sources: List.filled(line.size, none),
   }
 
   pairing.partners[emphasis] = original.emphasis
@@ -106,7 +117,7 @@ pub fn pair(original: Melody, line: [Syllable], emphasis: Size) -> Pairs {
     pairing.pair_side(said, half_of(line, emphasis, side), side)
   }
 
-  Pairs { partners: pairing.partners, homes: pairing.homes }
+  Pairs { partners: pairing.partners, homes: pairing.homes, sources: pairing.sources }
 }
 
 fn Pairing.pair_side(edit self, said: Half, like: Half, side: Side) {
@@ -115,7 +126,9 @@ fn Pairing.pair_side(edit self, said: Half, like: Half, side: Side) {
     @has_put_in_place(like.all, old @partners)
   }
 
-  if said.words.size == like.words.size and not @misplaces_accent(said.words, like.words) {
+  if @is_spread and side is :before_emphasis {
+    @spread(said, like)
+  } else if said.words.size == like.words.size and not @misplaces_accent(said.words, like.words) {
     @pair_in_order(said, like, side)
   } else {
     @pair_unevenly(said, like, side)
@@ -150,6 +163,23 @@ fn Pairing.pair_in_order(edit self, said: Half, like: Half, side: Side) {
   if side is :after_emphasis {
     @set_home(said.main_word, Span { ..like.main_word, start: like.main_word.start - 1 })
   }
+}
+
+// A count's words pair up in order too, but a pictured word may be repeated or skipped. It's paired
+// afresh each time, so that its accent is always where it was drawn.
+fn Pairing.spread(edit self, said: Half, like: Half) {
+  @pair_syllables(said.main_word, like.main_word, :before_emphasis)
+  @sources[like.main_word.start] = Span { ..said.main_word, end: @notes.size }
+  for at, word in like.words {
+    source = said.words[counts.step_for(at, like.words.size, said.words.size)]
+    @pair_word(source, word, :before_emphasis)
+    @sources[word.start] = source
+  }
+
+  @set_home(
+    Span { start: 0, end: said.main_word.start },
+    Span { start: 0, end: like.main_word.start },
+  )
 }
 
 fn Pairing.set_home(edit self, notes: Span, home: Span) {

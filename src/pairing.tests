@@ -98,6 +98,20 @@ test "a word that's shared both ways goes with the emphasized word" {
   expect paired("The cat and the **dog", "34215", "The **cow") == "the dog"
 }
 
+test "a count repeats or skips whole words" {
+  expect paired("a, ti-ger, **go", "1324", "*b, *c, *li-on, *d, **e") == "a a ti ger ti go"
+  expect paired("a, b, c, d, **go", "12345", "*c, *d, e-**lev-en") == "a c _ go _"
+}
+
+test "a count's repeated word has its accent in the same place each time" {
+  expect paired("a, sev-en, **go", "1223", "*b, *c, four-*teen, fif-*teen, **d")
+    == "a a _ sev _ sev go"
+}
+
+test "a count's words keep their places, even if the highest accent misses a stress" {
+  expect paired("a, b, c, **go", "1312", "*d, e, f, **g") == "a b c go"
+}
+
 test "pairs never cross" (sample: SampleMelody, new_line: SampleLine) {
   found = pair(sample.build(), new_line.build(), new_line.before.size).partners.filter_map(at => at)
   for at in 1..found.size { expect found[at - 1] < found[at] }
