@@ -300,3 +300,116 @@ test "words that both lines share next to the emphasized word keep their pitch a
     }
   }
 }
+
+// A pictured count and a new one. Each has two words, then any more, and then its last word.
+data Counts {
+  said: (SampleWord, SampleWord, List<SampleWord>, SampleWord),
+  like: (SampleNewWord, SampleNewWord, List<SampleNewWord>, SampleNewWord),
+  emphasis: u8,
+}
+
+fn Counts.pictured(self) -> List<List<Note>> {
+  (first, second, more, last) = @said
+  [first.build(true), second.build(false)] + built(more) + built([last])
+}
+
+fn Counts.worded(self) -> List<List<Syllable>> {
+  (first, second, more, last) = @like
+  ([first, second] + more + [last]).map(word => word.build(:stressed))
+}
+
+// `mark` goes after each word but the last. Returns the notes of each new word.
+fn Counts.carry_with(
+  self,
+  said: [List<Note>],
+  like: [List<Syllable>],
+  mark: Str,
+) -> List<List<Note>> {
+  var notes = List<Note>(), line = List<Syllable>()
+  for word in said {
+    if edit notes.last() is some(before) { before.syllable.closing = mark }
+    notes.extend(word)
+  }
+
+  for word in like {
+    if edit line.last() is some(before) { before.closing = mark }
+    line.extend(word)
+  }
+
+  emphasis = notes.size - 1 - Int(@emphasis) % said[said.size - 1].size
+  tune = carry(Melody { notes, emphasis }, line)
+  expect tune.syllables() == line
+  expect last_change(tune) == last_change(Melody { notes, emphasis })
+  expect line.find_last_where(syllable => syllable.stress is not :plain) == tune.emphasis
+  script.word_ranges(line).map(((start, end)) => copy tune.notes[start..end])
+}
+
+// The slow model puts each new word in its pictured word's place, in a sentence with no commas.
+test "each word of a count is carried as if it stood in its pictured word's place" (
+  sample: Counts,
+) {
+  var said = sample.pictured()
+  like = sample.worded()
+
+  // With a slide at the very end, the final rise or fall needs no change to an earlier word.
+  edit ending = said[said.size - 1]
+  edit final_note = ending[ending.size - 1]
+  final_note.slide_to(final_note.last_pitch() + 1)
+
+  spread = sample.carry_with(said, like, ",")
+  for at, word in spread {
+    place = if at == like.size - 1 { said.size - 1 } else { at * (said.size - 1) / (like.size - 1) }
+    var in_place = List.filled(said.size, like[at])
+    for edit syllable in in_place[said.size - 1] {
+      if syllable.stress is :stressed { syllable.stress = :main }
+    }
+
+    var expected = copy sample.carry_with(said, in_place, "")[place]
+    if place == 0 and at > 0 { expected[0].pause = said[1][0].pause }
+
+    var level = if at > 0 { spread[at - 1].last()?.last_pitch() } else { none }
+    for index, note in word {
+      expect note.pause == expected[index].pause and note.beats == expected[index].beats
+
+      // Extra syllables before the stress stay level with a neighbor that the model doesn't have.
+      if note.syllable.stress is :stressed { level = none }
+      if level is none or note.pitches.size > 1 or level != note.first_pitch() {
+        expect note.pitches == expected[index].pitches
+      }
+    }
+  }
+}
+
+type Step = Int where 1 <= it <= 4
+
+// Puts each word on one row, higher than the word before.
+fn climbing(take said: List<List<Note>>, steps: [Step]) -> List<List<Note>> {
+  var words = said, pitch = 0
+  for at, edit word in words {
+    pitch += steps.get(at) else 1
+    for edit note in word {
+      note = Note { ..note, pitches: [pitch], beats: [note.stretch()] }
+    }
+  }
+
+  words
+}
+
+test "a count that's spread from a climb never steps down" (sample: Counts, steps: List<Step>) {
+  spread = sample.carry_with(climbing(sample.pictured(), steps), sample.worded(), ",")
+  expect melody.contour(spread.flat_map(word => copy word)).is_sorted()
+}
+
+test "a count that's spread over as many words or more uses every pictured word, in order" (
+  sample: Counts,
+  steps: List<Step>,
+) {
+  said = climbing(sample.pictured(), steps)
+  var like = sample.worded()
+  while like.size < said.size { like.append(sample.worded()) }
+
+  // Each pictured word has a row of its own, so a word's last pitch says which one it took.
+  var rows = sample.carry_with(said, like, ",").map(word => word[word.size - 1].last_pitch())
+  rows.dedup()
+  expect rows == said.map(word => word[0].first_pitch())
+}

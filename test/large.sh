@@ -56,3 +56,17 @@ BEGIN {
 "$PROGRAM" sentences > out
 expect_count '^  Sentence ' 130001
 expect_count 'End on a rise' 89999
+
+# A count of 50,000 words on two rows is spread over a longer one and a shorter one.
+awk 'function repeat(text, times) { while (times-- > 0) printf "%s", text }
+BEGIN {
+  printf "say: "; repeat("a, b, ", 25000); printf "go!"
+  printf "\n| ";  repeat("  b ", 25000); printf "*go"
+  printf "\n| ";  repeat("a   ", 25000)
+  printf "\nlike: "; repeat("*sev-en, ", 150000); printf "*go!"
+  printf "\nlike: "; repeat("*ten, ", 10000); printf "*go!"
+  printf "\n"
+}' > counts
+"$PROGRAM" --notation counts > out
+expect_count '\[2\]sev-en, sev-en, sev-en, ' 25000
+expect_count '\[1\]ten, \[2\]ten, ' 5000
