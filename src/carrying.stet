@@ -136,15 +136,17 @@ fn carried_pauses(notes: [Note], line: [Syllable], pairs: Pairs, emphasis: Size)
   claim result.size == line.size
   claim if line.size > 0 { result[0] == own_pause(line[0]) }
   claim if pairing.is_word_for_word(notes, line)
-      and pairing.are_in_place(pairs.partners, notes.size) {
+      and pairing.are_in_place(pairs.partners, notes.size)
+      and pairing.starts_in_place(pairs.sources) {
     every at, pause in result { pause == kept_pause(notes, line, at) }
   }
 
   var pauses: List<Pause> =
     line.map(syllable => if syllable.follows_ellipsis { :short } else { :no_pause })
   var word_break = 0, next_note = 0
-  spec is_exact =
-    pairing.is_word_for_word(notes, line) and pairing.are_in_place(pairs.partners, notes.size)
+  spec is_exact = pairing.is_word_for_word(notes, line)
+    and pairing.are_in_place(pairs.partners, notes.size)
+    and pairing.starts_in_place(pairs.sources)
   for at, syllable in line {
     invariant if is_exact {
       next_note == at and every done in 0..at { pauses[done] == kept_pause(notes, line, done) }

@@ -30,10 +30,10 @@ test "a count is spread if both lines are counts with the emphasis in their last
   expect not spreads(bad, good) and not spreads(good, bad)
 }
 
-fn steps(new_size: Size, pictured_size: Size) -> List<Int> {
-  List.filled_by(new_size, word => step_for(word, new_size, pictured_size))
+fn steps(new_last: Size, pictured_last: Size) -> List<Int> {
+  List.filled_by(new_last + 1, word => step_for(word, new_last, pictured_last))
 }
 
-expect steps(9, 4) == [0, 0, 0, 1, 1, 2, 2, 3, 3]
-expect steps(4, 4) == [0, 1, 2, 3]
-expect steps(2, 4) == [0, 2]
+expect steps(9, 4) == [0, 0, 0, 1, 1, 2, 2, 3, 3, 4]
+expect steps(4, 4) == [0, 1, 2, 3, 4]
+expect steps(2, 4) == [0, 2, 4]

@@ -22,12 +22,19 @@ spec fn Half.is_by_syllable(self) -> Bool {
     and every at, word in @words { word.start == @all.start + at and word.end == word.start + 1 }
 }
 
+fn words_in(line: [Syllable]) -> List<Span> {
+  claim result.size == script.last_word(line) + 1
+  claim every at, word in result { script.is_word(line, at, word.start, word.end) }
+
+  script.word_ranges(line).map(((start, end)) => Span { start, end })
+}
+
 fn half_of(line: [Syllable], emphasis: Size, side: Side) -> Half {
   claim if emphasis < line.size and every syllable in line { syllable.starts_word } {
     result.is_by_syllable()
   }
 
-  words = script.word_ranges(line).map(((start, end)) => Span { start, end })
+  words = words_in(line)
   main = words.count(word => word.end <= emphasis)
   prove if emphasis < line.size and every syllable in line { syllable.starts_word } {
     every n in 0..words.size + 1 {
@@ -71,7 +78,6 @@ pub data Pairs {
 type Pairing {
   notes: [Note],
   line: [Syllable],
-  is_spread: Bool,
   partners: List<Int?>,
   homes: List<Span?>,
   sources: List<Span?>,
@@ -92,13 +98,17 @@ pub spec fn are_in_place(partners: [Int?], note_count: Int) -> Bool {
 pub fn pair(original: Melody, line: [Syllable], emphasis: Size) -> Pairs {
   claim result.partners.size == line.size
   claim if is_word_for_word(original.notes, line) and emphasis == original.emphasis {
-    are_in_place(result.partners, original.notes.size)
+    are_in_place(result.partners, original.notes.size) and starts_in_place(result.sources)
+  }
+
+  claim if counts.is_spread(original, line, emphasis) {
+    counts.follows_steps(result.partners, counts.said_in(original), line)
+      and keeps_sides(result.partners, original.emphasis, emphasis)
   }
 
   var pairing = Pairing {
     notes: original.notes,
     line,
-    is_spread: counts.is_spread(original, line, emphasis),
     partners: List.filled(line.size, none),
     homes: List.filled(original.notes.size, none),
     sources: List.filled(line.size, none),
@@ -106,6 +116,17 @@ pub fn pair(original: Melody, line: [Syllable], emphasis: Size) -> Pairs {
 
   pairing.partners[emphasis] = original.emphasis
   old_line = original.syllables()
+  if counts.is_spread(original, line, emphasis) {
+    pairing.spread(old_line, original.emphasis, emphasis)
+    prove if is_word_for_word(original.notes, line) {
+      are_in_place(pairing.partners, line.size) and starts_in_place(pairing.sources)
+    } by {
+      steps_in_place(pairing.partners, pairing.sources, old_line, line)
+    }
+
+    return pairing.finish()
+  }
+
   for done, side in Side.all {
     invariant if is_word_for_word(original.notes, line) and emphasis == original.emphasis {
       every at, partner in pairing.partners {
@@ -117,7 +138,110 @@ pub fn pair(original: Melody, line: [Syllable], emphasis: Size) -> Pairs {
     pairing.pair_side(said, half_of(line, emphasis, side), side)
   }
 
-  Pairs { partners: pairing.partners, homes: pairing.homes, sources: pairing.sources }
+  pairing.finish()
+}
+
+fn Pairing.finish(take self) -> Pairs {
+  Pairs { partners: @partners, homes: @homes, sources: @sources }
+}
+
+// No word of a count starts from a note other than its own.
+pub spec fn starts_in_place(sources: [Span?]) -> Bool {
+  every at, source in sources {
+    if source is some(notes) { notes.start == at }
+  }
+}
+
+// Between counts of one size, whose words all have one syllable, each word takes its own place.
+proof fn steps_in_place(partners: [Int?], sources: [Span?], said: [Syllable], line: [Syllable]) {
+  require said.size == line.size, script.last_word(line) > 0
+  require every each in said { each.starts_word }
+  require every each in line { each.starts_word }
+  require counts.follows_steps(partners, said, line), sources.size == line.size
+  require every at, source in sources {
+    if source is some(notes) { starts_step(said, line, notes, at) }
+  }
+
+  claim are_in_place(partners, line.size) and starts_in_place(sources)
+
+  prove every at in 0..line.size {
+    script.word_of(line, at) == at and script.word_of(said, at) == at
+  }
+
+  prove every at in 0..line.size { counts.step(at, line.size - 1, line.size - 1) == at }
+  prove every at in 0..line.size { counts.is_paired(partners, line, at) }
+}
+
+// The two emphases are paired, and no pair crosses that one.
+pub spec fn keeps_sides(partners: [Int?], old_emphasis: Int, emphasis: Int) -> Bool {
+  partners.get(emphasis) == some(some(old_emphasis)) and every at, partner in partners {
+    if partner is some(note) {
+      (note < old_emphasis) == (at < emphasis) and (note > old_emphasis) == (at > emphasis)
+    }
+  }
+}
+
+// A count's words pair up in order, but a pictured word may be repeated or skipped. It's paired
+// afresh each time, so that its accent is always where it was drawn.
+fn Pairing.spread(edit self, old_line: [Syllable], old_emphasis: Size, emphasis: Size) {
+  proved require counts.leads_to(old_line, old_emphasis), counts.leads_to(@line, emphasis)
+  proved require @partners.size == @line.size, keeps_sides(@partners, old_emphasis, emphasis)
+  proved require every at, partner in @partners { at == emphasis or partner is none }
+  proved require every source in @sources { source is none }
+  claim counts.follows_steps(@partners, old_line, old @line)
+  claim keeps_sides(@partners, old_emphasis, emphasis) and @sources.size == old @sources.size
+  claim every at, source in @sources {
+    if source is some(notes) { starts_step(old_line, old @line, notes, at) }
+  }
+
+  said = words_in(old_line)
+  like = words_in(@line)
+  for at, word in like {
+    invariant @partners.size == @line.size and keeps_sides(@partners, old_emphasis, emphasis)
+    invariant counts.stays_on_steps(@partners, old_line, @line)
+    invariant every done in 0..at { counts.is_paired(@partners, @line, done) }
+    invariant every done, source in @sources {
+      if source is some(notes) { starts_step(old_line, @line, notes, done) }
+    }
+
+    source = said[counts.step_for(at, like.size - 1, said.size - 1)]
+    @sources[word.start] = source
+    if word.end <= emphasis {
+      @pair_word(source, word, :before_emphasis)
+    } else {
+      @pair_syllables(
+        Span { ..source, end: old_emphasis },
+        Span { ..word, end: emphasis },
+        :before_emphasis,
+      )
+      @pair_syllables(
+        Span { ..source, start: old_emphasis + 1 },
+        Span { ..word, start: emphasis + 1 },
+        :after_emphasis,
+      )
+    }
+  }
+
+  // Any word before the last may be a repeat, so they're all one home.
+  @set_home(
+    Span { start: 0, end: said[said.size - 1].start },
+    Span { start: 0, end: like[like.size - 1].start },
+  )
+}
+
+spec fn starts_step(said: [Syllable], line: [Syllable], notes: Span, at: Int) -> Bool {
+  script.word_of(said, notes.start)
+    == counts.step(script.word_of(line, at), script.last_word(line), script.last_word(said))
+}
+
+// Only `syllables` have new partners, and those are among `notes`.
+spec fn Pairing.has_only_paired(self, notes: Span, syllables: Span, before: [Int?]) -> Bool {
+  @partners.size == before.size and every at, partner in @partners {
+    partner == before[at]
+      or (syllables.start <= at < syllables.end
+        and partner is some(note)
+        and notes.start <= note < notes.end)
+  }
 }
 
 fn Pairing.pair_side(edit self, said: Half, like: Half, side: Side) {
@@ -126,9 +250,7 @@ fn Pairing.pair_side(edit self, said: Half, like: Half, side: Side) {
     @has_put_in_place(like.all, old @partners)
   }
 
-  if @is_spread and side is :before_emphasis {
-    @spread(said, like)
-  } else if said.words.size == like.words.size and not @misplaces_accent(said.words, like.words) {
+  if said.words.size == like.words.size and not @misplaces_accent(said.words, like.words) {
     @pair_in_order(said, like, side)
   } else {
     @pair_unevenly(said, like, side)
@@ -163,23 +285,6 @@ fn Pairing.pair_in_order(edit self, said: Half, like: Half, side: Side) {
   if side is :after_emphasis {
     @set_home(said.main_word, Span { ..like.main_word, start: like.main_word.start - 1 })
   }
-}
-
-// A count's words pair up in order too, but a pictured word may be repeated or skipped. It's paired
-// afresh each time, so that its accent is always where it was drawn.
-fn Pairing.spread(edit self, said: Half, like: Half) {
-  @pair_syllables(said.main_word, like.main_word, :before_emphasis)
-  @sources[like.main_word.start] = Span { ..said.main_word, end: @notes.size }
-  for at, word in like.words {
-    source = said.words[counts.step_for(at, like.words.size, said.words.size)]
-    @pair_word(source, word, :before_emphasis)
-    @sources[word.start] = source
-  }
-
-  @set_home(
-    Span { start: 0, end: said.main_word.start },
-    Span { start: 0, end: like.main_word.start },
-  )
 }
 
 fn Pairing.set_home(edit self, notes: Span, home: Span) {
@@ -222,6 +327,13 @@ fn Pairing.misplaces_accent(self, said: [Span], like: [Span]) -> Bool {
 // Fits one word's notes inside another word. A word that's repeated keeps them as they were drawn.
 fn Pairing.pair_word(edit self, notes: Span, word: Span, side: Side) {
   claim if notes == word and word.end == word.start + 1 { @has_put_in_place(word, old @partners) }
+  claim if notes.start < notes.end and word.start < word.end {
+    @has_only_paired(notes, word, old @partners)
+  }
+
+  claim if notes.start < notes.end and 0 <= word.start < word.end <= @partners.size {
+    any at in word.start..word.end { @partners[at] is not none }
+  }
 
   if @has_same_syllables(notes, word) {
     @pair_from_start(notes, word)
@@ -249,6 +361,7 @@ fn Pairing.pair_word(edit self, notes: Span, word: Span, side: Side) {
 // highest accent goes to the first stressed syllable, and the rest pair up from the outside in.
 fn Pairing.pair_syllables(edit self, all_notes: Span, all_syllables: Span, side: Side) {
   claim if all_syllables.start == all_syllables.end { @partners == old @partners }
+  claim @has_only_paired(all_notes, all_syllables, old @partners)
 
   var notes = all_notes, syllables = all_syllables
   while notes.size() > 0 and syllables.size() > 0 and @is_same(notes.start, syllables.start) {

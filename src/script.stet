@@ -212,11 +212,21 @@ spec fn has_marks_of(syllable: Syllable, first: Letter) -> Bool {
 
 pub fn parse(line: Str) -> List<Syllable> { syllables(letters(line)) }
 
+// The index of the word that a syllable is in.
+pub spec fn word_of(line: [Syllable], at: Int) -> Int {
+  if 0 <= at < line.size { line[1..at + 1].count(syllable => syllable.starts_word) } else { -1 }
+}
+
+pub spec fn last_word(line: [Syllable]) -> Int { word_of(line, line.size - 1) }
+
 // Returns the index of each word's first syllable, and the index after its last.
 pub fn word_ranges(line: [Syllable]) -> List<(Int, Int)> {
   claim if every syllable in line { syllable.starts_word } {
     result.size == line.size and every at, range in result { range == (at, at + 1) }
   }
+
+  claim result.size == last_word(line) + 1
+  claim every word, (start, end) in result { is_word(line, word, start, end) }
 
   var ranges = List<(Int, Int)>(), start = 0
   for end in 1..=line.size {
@@ -227,6 +237,13 @@ pub fn word_ranges(line: [Syllable]) -> List<(Int, Int)> {
   }
 
   ranges
+}
+
+// Whether a word has just the syllables from `start` to `end`.
+pub spec fn is_word(line: [Syllable], word: Int, start: Int, end: Int) -> Bool {
+  0 <= start < end <= line.size and every at in 0..line.size {
+    (word_of(line, at) < word) == (at < start) and (word_of(line, at) > word) == (at >= end)
+  }
 }
 
 // A word has the same key however it's hyphenated or capitalized.
