@@ -1,4 +1,5 @@
 // Carries one sentence's melody onto another, as if each were a line by itself.
+import ./counts
 import ./fitting
 import ./focus
 import ./melody { Direction, Melody, Note, Pause, Pitches }
@@ -50,6 +51,23 @@ pub fn carry(original: Melody, line: [Syllable]) -> Melody {
     }
   }
 
+  // A count leads to the last stress of its last word, and its word i takes pictured word i × P ÷
+  // N.
+  claim if succeeds
+      and counts.should_spread(original, line)
+      and pairing.pair(original, line, result.emphasis) returns pairs {
+    counts.leads_to(line, result.emphasis)
+      and focus.is_last_stress(line, result.emphasis)
+      and counts.follows_steps(pairs.partners, counts.said_in(original), line)
+  }
+
+  // It takes the pictured words in order, and uses every one unless it has fewer words.
+  claim if succeeds
+      and counts.should_spread(original, line)
+      and pairing.pair(original, line, result.emphasis) returns pairs {
+    counts.uses_words_in_order(pairs.partners, counts.said_in(original), line)
+  }
+
   // No pause of the original's opens the new line.
   claim if succeeds { result.notes[0].pause == own_pause(line[0]) }
 
@@ -57,6 +75,12 @@ pub fn carry(original: Melody, line: [Syllable]) -> Melody {
 
   emphasis = focus.choose(original, line)
   pairs = pairing.pair(original, line, emphasis)
+  prove if counts.should_spread(original, line) {
+    counts.uses_words_in_order(pairs.partners, counts.said_in(original), line)
+  } by {
+    counts.steps_use_words_in_order(pairs.partners, counts.said_in(original), line)
+  }
+
   fitted = fitting.pitches(original, pairs, emphasis)
   prove if pairing.is_word_for_word(original.notes, line) and emphasis == original.emphasis {
     ending_of(fitted) == melody.ends(original.notes)

@@ -11,6 +11,15 @@ pub fn is_spread(original: Melody, line: [Syllable], emphasis: Size) -> Bool {
   counts_up_to(line, emphasis) and counts_up_to(original.syllables(), original.emphasis)
 }
 
+// The same rule, from what's typed: the last word has a stress, and no earlier word has `**`.
+pub spec fn should_spread(original: Melody, line: [Syllable]) -> Bool {
+  leads_to(said_in(original), original.emphasis)
+    and (any at, syllable in line { syllable.stress is not :plain and leads_to(line, at) })
+    and every at, syllable in line {
+      if syllable.stress is :main { leads_to(line, at) }
+    }
+}
+
 pub spec fn said_in(original: Melody) -> [Syllable] { original.notes.map(note => note.syllable) }
 
 // Whether it's a count, and `at` is in its last word.
@@ -80,4 +89,51 @@ pub spec fn stays_on_steps(partners: [Int?], said: [Syllable], line: [Syllable])
 
 pub spec fn is_paired(partners: [Int?], line: [Syllable], word: Int) -> Bool {
   any at, partner in partners { partner is not none and word_of(line, at) == word }
+}
+
+pub spec fn uses_words_in_order(partners: [Int?], said: [Syllable], line: [Syllable]) -> Bool {
+  keeps_order(partners, said)
+    and if last_word(line) >= last_word(said) {
+      every word in 0..last_word(said) + 1 { is_used(partners, said, word) }
+    }
+}
+
+// No syllable takes from an earlier pictured word than one before it does.
+pub spec fn keeps_order(partners: [Int?], said: [Syllable]) -> Bool {
+  every at in 0..partners.size {
+    every later in at..partners.size {
+      if partners[at] is some(one) and partners[later] is some(other) {
+        word_of(said, one) <= word_of(said, other)
+      }
+    }
+  }
+}
+
+spec fn is_used(partners: [Int?], said: [Syllable], word: Int) -> Bool {
+  any partner in partners { partner is some(note) and word_of(said, note) == word }
+}
+
+pub proof fn steps_use_words_in_order(partners: [Int?], said: [Syllable], line: [Syllable]) {
+  require follows_steps(partners, said, line), last_word(line) > 0, last_word(said) > 0
+  claim uses_words_in_order(partners, said, line)
+
+  if last_word(line) >= last_word(said) { no_step_is_skipped(partners, said, line) }
+  prove every at in 0..line.size {
+    every later in at..line.size {
+      step(word_of(line, at), last_word(line), last_word(said))
+        <= step(word_of(line, later), last_word(line), last_word(said))
+    }
+  } by {
+    prove word_of(line, at) <= word_of(line, later)
+  }
+}
+
+proof fn no_step_is_skipped(partners: [Int?], said: [Syllable], line: [Syllable]) {
+  require follows_steps(partners, said, line), last_word(line) >= last_word(said) > 0
+  claim every word in 0..last_word(said) + 1 { is_used(partners, said, word) } by {
+    // This is the first new word that takes it.
+    spec first = (word * last_word(line)).ceil_div(last_word(said))
+    prove 0 <= first <= last_word(line) and step(first, last_word(line), last_word(said)) == word
+    prove is_paired(partners, line, first)
+  }
 }

@@ -13,6 +13,13 @@ pub spec fn is_marked_well(line: [Syllable]) -> Bool {
     and line.count(syllable => syllable.stress is :main) <= 1
 }
 
+// It has the `**`, or else no stress comes after it.
+pub spec fn is_last_stress(line: [Syllable], at: Int) -> Bool {
+  0 <= at < line.size
+    and (line[at].stress is :main
+      or every later in at + 1..line.size { line[later].stress is :plain })
+}
+
 // A syllable that's marked with `**` wins, and a count that can be spread leads to its last stress.
 // Otherwise it's the one whose word is most like the original's. Ties go to the later syllable,
 // where English tends to put the stronger stress.
@@ -24,6 +31,11 @@ pub fn choose(original: Melody, line: [Syllable]) -> Size {
     }
   }
 
+  claim if succeeds {
+    counts.is_spread(original, line, result) == counts.should_spread(original, line)
+  }
+
+  claim if succeeds and counts.should_spread(original, line) { is_last_stress(line, result) }
   claim succeeds == is_marked_well(line)
 
   if line.count(syllable => syllable.stress is :main) > 1 { fail Problem.two_main }
