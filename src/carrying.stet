@@ -1,4 +1,5 @@
 // Carries one sentence's melody onto another, as if each were a line by itself.
+import ./climbs
 import ./counts
 import ./fitting
 import ./focus
@@ -68,6 +69,13 @@ pub fn carry(original: Melody, line: [Syllable]) -> Melody {
     counts.uses_words_in_order(pairs.partners, counts.said_in(original), line)
   }
 
+  // If its picture climbs word by word, it never steps down.
+  claim if succeeds
+      and counts.should_spread(original, line)
+      and climbs.climbs_by_word(original.notes) {
+    climbs.never_steps_down(result.notes.map(note => note.pitches))
+  }
+
   // No pause of the original's opens the new line.
   claim if succeeds { result.notes[0].pause == own_pause(line[0]) }
 
@@ -86,6 +94,13 @@ pub fn carry(original: Melody, line: [Syllable]) -> Melody {
     ending_of(fitted) == melody.ends(original.notes)
   } by {
     flat_map_same(fitted, each => each, original.notes, note => note.pitches)
+  }
+
+  prove if counts.should_spread(original, line) and climbs.climbs_by_word(original.notes) {
+    climbs.never_steps_down(fitted) and ending_of(fitted) == melody.ends(original.notes)
+  } by {
+    climbs.spread_climbs(original, line, pairs.partners, emphasis)
+    climbs.both_end_on_rise(original, fitted, emphasis)
   }
 
   pitches = with_ending(fitted, emphasis, melody.contour(original.notes))

@@ -1,4 +1,5 @@
 // Works out the pitches of a new line's syllables, from the notes that they're paired with.
+import ./climbs
 import ./melody { Melody, Note, Pitches }
 import ./pairing { Pairs }
 
@@ -19,10 +20,30 @@ pub fn pitches(original: Melody, pairs: Pairs, emphasis: Size) -> List<Pitches> 
     every at, note in original.notes { result[at] == note.pitches }
   }
 
+  claim if climbs.borrows_climb(original, pairs.partners, emphasis) {
+    climbs.never_steps_down(result) and original.notes[0].pitches[0] < result[emphasis][0]
+  }
+
   var fitted = pairs.partners.map(partner => borrowed(original.notes, partner))
+  spec is_climb = climbs.borrows_climb(original, pairs.partners, emphasis)
+  spec at_first = fitted
+  prove if is_climb { climbs.ascends(fitted) }
   keep_dropped_ending(edit fitted, original.notes, pairs.partners)
+  prove if is_climb { fitted == at_first }
   spread_last_move(edit fitted, original, pairs.partners)
+  prove if is_climb {
+    climbs.ascends(fitted)
+      and fitted[emphasis].size == 1
+      and original.notes[0].pitches[0] < fitted[emphasis][0]
+  }
+
   keep_dropped_turns(edit fitted, original, pairs, emphasis)
+  prove if is_climb {
+    climbs.ascends(fitted)
+      and fitted[emphasis].size == 1
+      and original.notes[0].pitches[0] < fitted[emphasis][0]
+  }
+
   fill_gaps(edit fitted, original, emphasis)
   fitted.map(each => Pitches.of(each) else panic("every gap is filled, and every slide moves"))
 }
@@ -33,6 +54,21 @@ pub spec fn stays_level(before: [Int], next: [Int]) -> Bool {
 
 spec fn stays_within(notes: [Note], fitted: [List<Int>]) -> Bool {
   every each in fitted { melody.spans(notes, each) }
+}
+
+spec fn is_level_from(notes: [Note], from: Int) -> Bool {
+  0 <= from < notes.size
+    and every at in from..notes.size { notes[at].pitches == [notes[from].pitches[0]] }
+}
+
+spec fn are_borrowed(fitted: [List<Int>], notes: [Note], partners: [Int?]) -> Bool {
+  fitted.size == partners.size and every at, partner in partners {
+    if partner is some(note) {
+      0 <= note < notes.size and fitted[at] == notes[note].pitches
+    } else {
+      fitted[at].size == 0
+    }
+  }
 }
 
 // Nothing has changed before the last syllable that has a partner.
@@ -67,6 +103,11 @@ fn keep_dropped_ending(edit fitted: [List<Int>], notes: [Note], partners: [Int?]
   claim keeps_all_but_ending(old fitted, fitted, partners)
   claim if stays_within(notes, old fitted) { stays_within(notes, fitted) }
   claim if pairing.are_in_place(partners, notes.size) { fitted == old fitted }
+  claim if last_paired(partners) returns at
+      and partners[at] is some(note)
+      and is_level_from(notes, note) {
+    fitted == old fitted
+  }
 
   last = last_paired(partners)
   partner = partners[last] else panic("it's paired")
@@ -86,12 +127,18 @@ fn keep_dropped_turns(edit fitted: [List<Int>], original: Melody, pairs: Pairs, 
     fitted == old fitted
   }
 
+  claim if climbs.borrows_climb(original, pairs.partners, emphasis) { fitted == old fitted }
+
   notes = original.notes
   var previous = emphasis, from = original.emphasis
   for at in emphasis + 1..fitted.size {
     invariant if pairing.are_in_place(pairs.partners, notes.size)
         and emphasis == original.emphasis {
       from == at - 1 and fitted == old fitted
+    }
+
+    invariant if climbs.borrows_climb(original, pairs.partners, emphasis) {
+      original.emphasis <= from < notes.size and fitted == old fitted
     }
 
     to = pairs.partners[at] else continue
@@ -112,16 +159,22 @@ fn keep_dropped_turns(edit fitted: [List<Int>], original: Melody, pairs: Pairs, 
 // The pitches from the end of one note to the start of a later one, or to the end of the line.
 fn path_between(notes: [Note], from: Int, to: Int) -> List<Int> {
   claim melody.spans(notes, result)
+  claim if is_level_from(notes, from) { result.size == 1 }
 
   var path: List<Int> = [notes[from].last_pitch()]
   path.append(melody.contour(notes[from + 1..to]))
   if to < notes.size { path.push(notes[to].first_pitch()) }
+  prove if is_level_from(notes, from) {
+    every pitch in path { pitch == notes[from].pitches[0] }
+  }
+
   path.dedup()
   path
 }
 
 fn turns_in(path: [Int]) -> List<Int> {
   claim every turn in result { path.has(turn) }
+  claim if path.size == 1 { result.size == 0 }
 
   var turns = List<Int>()
   for step in 1..path.size - 1 {
@@ -151,6 +204,14 @@ fn spread_last_move(edit fitted: [List<Int>], original: Melody, partners: [Int?]
   }
 
   claim if pairing.are_in_place(partners, original.notes.size) { fitted == old fitted }
+  claim every emphasis in 0..partners.size {
+    if climbs.borrows_climb(original, partners, emphasis)
+        and are_borrowed(old fitted, original.notes, partners) {
+      climbs.ascends(fitted)
+        and fitted[emphasis].size == 1
+        and original.notes[0].pitches[0] < fitted[emphasis][0]
+    }
+  }
 
   last = last_paired(partners)
   if last == partners.size - 1 { return }
@@ -162,7 +223,15 @@ fn spread_last_move(edit fitted: [List<Int>], original: Melody, partners: [Int?]
     if rest_of_step != 0 { fitted[last].insert(0, fitted[last][0] - rest_of_step) }
   }
 
+  spec before = fitted
   for at in reverse last + 1..partners.size {
+    invariant if at == partners.size or before[last].size == 1 { fitted == before }
+    invariant if at < partners.size and before[last].size == 2 {
+      fitted[last] == [before[last][0]]
+        and fitted[partners.size - 1] == [before[last][1]]
+        and every other in 0..partners.size - 1 { other == last or fitted[other] == before[other] }
+    }
+
     if fitted[last].size == 1 { return }
     fitted[at] = [fitted[last].remove(fitted[last].size - 1)]
   }
@@ -183,6 +252,11 @@ fn fill_gaps(edit fitted: [List<Int>], original: Melody, emphasis: Size) {
     if borrowed.size > 0 { fitted[at] == borrowed }
   }
 
+  claim if climbs.ascends(old fitted) and stays_within(original.notes, old fitted) {
+    climbs.never_steps_down(fitted)
+  }
+
+  spec is_climb = climbs.ascends(fitted) and stays_within(original.notes, fitted)
   var from = melody.contour(original.notes).min() else panic("a melody has a pitch")
   var start = 0
   spec has_emphasis = emphasis < fitted.size and fitted[emphasis].size > 0
@@ -200,9 +274,30 @@ fn fill_gaps(edit fitted: [List<Int>], original: Melody, emphasis: Size) {
       stays_within(original.notes, fitted) and melody.is_in_range(original.notes, from)
     }
 
+    invariant if is_climb {
+      (every at in 0..min(start, fitted.size) { fitted[at].size == 1 })
+        and (every at in 1..min(start, fitted.size) { fitted[at - 1][0] <= fitted[at][0] })
+        and every at in start..fitted.size {
+          if (old fitted)[at].size == 1 { from <= (old fitted)[at][0] }
+        }
+    }
+
     if end < fitted.size and fitted[end].is_empty() { continue }
     to = if emphasis < end < fitted.size { fitted[end][0] } else { from }
+    spec before = fitted
     for at in start..end {
+      invariant every other in 0..fitted.size {
+        if not (start <= other < at) { fitted[other] == before[other] }
+      }
+
+      invariant every done in start..at {
+        fitted[done] == [part_way(from, to, done - start + 1, end - start + 1)]
+      }
+
+      invariant if is_climb {
+        every done in start + 1..at { fitted[done - 1][0] <= fitted[done][0] }
+      }
+
       fitted[at] = [part_way(from, to, at - start + 1, end - start + 1)]
     }
 
@@ -214,6 +309,7 @@ fn fill_gaps(edit fitted: [List<Int>], original: Melody, emphasis: Size) {
 // Rounding down makes falls come early and rises late, as they do in speech.
 fn part_way(from: Int, to: Int, step: Int, steps: Int) -> Int {
   claim if 0 < step < steps { min(from, to) <= result <= max(from, to) }
+  claim if from <= to and steps > 0 { result >= from + ((to - from) * (step - 1)).floor_div(steps) }
 
   from + ((to - from) * step).floor_div(steps)
 }
