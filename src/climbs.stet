@@ -87,7 +87,6 @@ pub proof fn spread_climbs(original: Melody, line: [Syllable], partners: [Int?],
     word_of(said, at) == word_of(said, original.emphasis)
   }
 
-  prove rises_to(notes, original.emphasis)
   prove counts.is_paired(partners, line, 0)
   prove every at in emphasis..line.size { word_of(line, at) > 0 }
 }
@@ -128,8 +127,5 @@ proof fn ends_on_rise(line: [Pitches], low: Int, high: Int) {
   decreases line.size
 
   last = line.size - 1
-  prove line.flat_map(each => each) == line[..last].flat_map(each => each) + [line[last][0]]
-  prove line[..last].flat_map(each => each)
-    == line[..last - 1].flat_map(each => each) + [line[last - 1][0]]
   if line[last - 1][0] == line[last][0] { ends_on_rise(line[..last], low, min(high, last - 1)) }
 }

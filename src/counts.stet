@@ -46,8 +46,6 @@ fn is_count(line: [Syllable]) -> Bool {
 
   var commas = 0
   for at in 1..line.size {
-    invariant if line.size > 0 { commas == word_of(line, at - 1) }
-
     if not line[at].starts_word { continue }
     if not line[at - 1].closing.has(',') { return false }
     commas += 1
@@ -134,6 +132,5 @@ proof fn no_step_is_skipped(partners: [Int?], said: [Syllable], line: [Syllable]
     // This is the first new word that takes it.
     spec first = (word * last_word(line)).ceil_div(last_word(said))
     prove 0 <= first <= last_word(line) and step(first, last_word(line), last_word(said)) == word
-    prove is_paired(partners, line, first)
   }
 }

@@ -137,10 +137,6 @@ fn keep_dropped_turns(edit fitted: [List<Int>], original: Melody, pairs: Pairs, 
       from == at - 1 and fitted == old fitted
     }
 
-    invariant if climbs.borrows_climb(original, pairs.partners, emphasis) {
-      original.emphasis <= from < notes.size and fitted == old fitted
-    }
-
     to = pairs.partners[at] else continue
     if to > from + 1 {
       dropped = pairs.homes[from + 1..to]
@@ -292,10 +288,6 @@ fn fill_gaps(edit fitted: [List<Int>], original: Melody, emphasis: Size) {
 
       invariant every done in start..at {
         fitted[done] == [part_way(from, to, done - start + 1, end - start + 1)]
-      }
-
-      invariant if is_climb {
-        every done in start + 1..at { fitted[done - 1][0] <= fitted[done][0] }
       }
 
       fitted[at] = [part_way(from, to, at - start + 1, end - start + 1)]

@@ -167,9 +167,6 @@ proof fn steps_in_place(partners: [Int?], sources: [Span?], said: [Syllable], li
   prove every at in 0..line.size {
     script.word_of(line, at) == at and script.word_of(said, at) == at
   }
-
-  prove every at in 0..line.size { counts.step(at, line.size - 1, line.size - 1) == at }
-  prove every at in 0..line.size { counts.is_paired(partners, line, at) }
 }
 
 // The two emphases are paired, and no pair crosses that one.
@@ -200,9 +197,6 @@ fn Pairing.spread(edit self, old_line: [Syllable], old_emphasis: Size, emphasis:
     invariant @partners.size == @line.size and keeps_sides(@partners, old_emphasis, emphasis)
     invariant counts.stays_on_steps(@partners, old_line, @line)
     invariant every done in 0..at { counts.is_paired(@partners, @line, done) }
-    invariant every done, source in @sources {
-      if source is some(notes) { starts_step(old_line, @line, notes, done) }
-    }
 
     source = said[counts.step_for(at, like.size - 1, said.size - 1)]
     @sources[word.start] = source
