@@ -73,10 +73,10 @@ with `**`, as in `Is that a **big *dog?`
 
 Each sentence takes the melody of one pictured sentence, its partner (see Sentences). If both have
 the same number of words on one side of the emphasized word, each of those words takes the melody of
-the word in its place. So a count that climbs carries onto `*Two, *four, *six!` The exception is when
-that side's highest accent would land on a word with no `*`, while another has one. Then the accent
-moves to a stressed syllable. Where words don't pair up, those that both share next to the emphasized
-word keep their pitch and length. Keeping the final rise or fall comes before all of this.
+the word in its place. The exception is when that side's highest accent would land on a word with no
+`*`, while another has one. Then the accent moves to a stressed syllable. Where words don't pair up,
+those that both share next to the emphasized word keep their pitch and length. A count has rules of
+its own (see Counts). Keeping the final rise or fall comes before all of this.
 
 A syllable that gets exactly its partner's pitches keeps each beat on its own pitch. Otherwise all of
 those beats come before its slides.
@@ -130,6 +130,49 @@ With several sentences, the delivery notes are grouped under `Sentence 1:`, `Sen
 and repeated words are counted within each. A group opens with any pause before its sentence, and
 then with `Start higher.` or `Start lower.` if the one before ended on another pitch.
 
+## Counts
+
+A count is a sentence of three or more words, with a comma after each but the last. When a `like:`
+sentence and its partner are both counts, and the partner's main emphasis is in its last word, the
+picture's steps are spread over the new count. With `--notation`, this sheet:
+
+    say: One, two, three!
+    |           *three!
+    |      two,
+    | One,
+    like: *One, *two, *three, *four, *five, *six, *sev-en!
+
+prints:
+
+    [1]One, [2]two, [3]*three! ↗
+    [1]One, two, three, [2]four, five, six, [3]*sev-en! ↗
+
+- The last word takes the last pictured word's melody. The main emphasis goes to its `**`, or else its
+  last stressed syllable.
+- Number the other words from 0. If the new count has N of those and the picture has P, word i takes
+  pictured word i × P ÷ N, rounded down. So a longer count repeats steps, and a shorter one skips some.
+- Each word gets that word's pitches, slides and stretches, and the pause before it. One that repeats
+  the first pictured word takes the pause that's drawn before the second.
+- The final rise or fall is still kept. If the count leaves out the note that it came from, the
+  syllable before the emphasis takes that pitch.
+
+The rule only looks at words, commas and stresses, so it has limits. These are carried like any other
+sentence:
+
+| Line | Why it isn't spread | To have it spread |
+|-|-|-|
+| `*One, *two, and *three!` | "and" has no comma after it. | Leave out "and", or write `and-*three`. |
+| `*Nine, *ten, one *hun-dred!`, `Count *one, *two, *three!` | Nor has "one", or "Count". | Write `one-*hun-dred`, or `*Count! *One, *two, *three!` |
+| `*One *two *three!`, `*One... *two... *three!`, `*1,*2,*3` | It takes commas, and a break between words. | Use a comma and a space. |
+| `*One! *Two! *Three!` | These are three sentences. | Use commas. |
+| `*One, *two!` | It has only two words. | |
+| `*One, **two, *three!` | It has `**` before its last word. | Use `*`. |
+| `*One, *two, three!` | Its last word has no stress to take the emphasis. | Write `*three`. |
+| Any count, if the picture's emphasis is on an earlier word | With no `*`, the emphasis may be judged to be there. | Star the last pictured word. |
+
+The words needn't be numbers, so `Red, green, blue!` and `Well, yes, Max!` are counts too. A spread
+count never gains rows, so ten words on a picture of five rows climb in pairs and threes.
+
 ## Reading the notation
 
 | Sign | Meaning |
@@ -182,9 +225,10 @@ Proved:
   stays the same and both lines are accepted.
 - Carrying refuses a line only if a sentence has no stress, more than one `**`, or no partner.
 
-Which of those marks end a sentence, and which sentences are questions, are only tested. The proof
-about changing other sentences starts from their syllables. Rewording can still alter what the next
-sentence starts with: an ellipsis, or a `-` or `/` that's only said between two numbers.
+Which of those marks end a sentence, which dots are part of an ellipsis, and which sentences are
+questions, are only tested. The proof about changing other sentences starts from their syllables.
+Rewording can still alter what the next sentence starts with: an ellipsis, or a `-` or `/` that's
+only said between two numbers.
 
 ### Carrying a melody
 
@@ -205,12 +249,26 @@ This is proved of each sentence, so here a line is one sentence, and the origina
   have to start the final rise or fall.
 - Carrying refuses a line's syllables only if none is stressed, or if more than one has `**`.
 
-Apart from those lines of one-syllable words, it's only tested which note a syllable is paired with,
-where pauses go, and what the melody does from the syllable before the emphasis to its last move. So
-is the choice of emphasis without `**`. Tests on generated lines check that a melody is unchanged on
-its own line, that paired words take their notes, slides, stretches and pauses from their own
-partners, that shared words next to the emphasized word keep their pitch and length, and that a
-pause stays on its side of the emphasis.
+Apart from those lines of one-syllable words, and what's proved of counts below, it's only tested
+which note a syllable is paired with, where pauses go, and what the melody does from the syllable
+before the emphasis to its last move. So is the choice of emphasis without `**`. Tests on generated
+lines check that a melody is unchanged on its own line, that paired words take their notes, slides,
+stretches and pauses from their own partners, that shared words next to the emphasized word keep
+their pitch and length, and that a pause stays on its side of the emphasis.
+
+### Spreading a count
+
+All of the above holds for counts too. This is proved of each count that the rules under Counts say is
+spread:
+- Its main emphasis is in its last word, on the `**` or else the last stressed syllable.
+- Each word is paired with at least one note of the pictured word that the rule gives it, and with
+  none of any other.
+- So it takes the pictured words in order, and uses every one if it has as many words or more. The
+  syllable before the emphasis may still give up its pitch to keep the final rise or fall.
+- If each pictured word is on one row, higher than the word before, it never steps down or slides.
+
+Which of a pictured word's notes go to which syllables is only tested, and so are a count's pauses. A
+test on generated counts compares each word with what it would get in its pictured word's place.
 
 ### Printing
 
@@ -235,5 +293,5 @@ actor would, with only the script to hand.
 ### Checked as it runs
 
 The program stops with a panic, and prints no sheet, if a carried melody's pairs of syllables and
-notes ever cross, or if a syllable would slide to the pitch that it's already on. No test has made
-it do so.
+notes ever cross, or if a syllable would slide to the pitch that it's already on. In a spread count,
+pairs are only checked within each word. No test has made it stop.
