@@ -64,7 +64,7 @@ pub fn step_for(word: Int, new_last: Int, pictured_last: Int) -> Int {
   word * pictured_last / new_last
 }
 
-// The ticket's i × P ÷ N, rounded down.
+// Word i takes pictured word i × P ÷ N, rounded down, where N and P leave out the last words.
 pub spec fn step(i: Int, n: Int, p: Int) -> Int {
   if n > 0 { (i * p).floor_div(n) } else { 0 }
 }
