@@ -188,7 +188,14 @@ count never gains rows, so ten words on a picture of five rows climb in pairs an
 
 The proofs cover every input on which the program finishes. That it never crashes is only tested.
 
+They start from text that has already been split up. Finding a sheet's lines, and each line's letters,
+words, stress marks, punctuation and ellipses, is only tested. So is telling minus and divide signs
+from hyphens and slashes, though once a sign is found, it's a letter like any other. A mistake there
+can give a wrong melody even though everything below holds.
+
 ### Reading a picture
+
+A piece is a run of letters and tildes that are typed together on one row, such as `caaat` or `~~`.
 
 Proved:
 - A picture's pieces are put in column order, with none lost or repeated. Each has the pitch of the
@@ -201,17 +208,16 @@ Proved:
   Each extra beat is on the pitch where its tilde or repeated letter was typed.
 - Each of the sentences that were found gets one melody, with one main emphasis.
 - A line is only accepted if every `**` of its script is on the syllable with its sentence's main
-  emphasis, and every starred piece of its picture has some of such a syllable.
+  emphasis, and every starred piece of its picture has at least part of that syllable.
 
-These proofs, and those below, start from letters and pieces. Splitting the sheet into lines, and
-those into letters, stress marks and pieces, is only tested. That includes telling minus and divide
-signs from hyphens and slashes, though once a sign is found, it's a letter like any other. Also only
-tested are measuring columns, ignoring capitals, refusing doubled letters and repeated digits,
-accepting every correct picture, and finding a picture's pauses. Where one syllable ends with the
-letter that the next begins with, it's only tested which of them a repeat belongs to. The main
-emphasis is proved to go to a syllable with the strongest mark in its sentence. But weighing capitals
-and the script's `*`, choosing among equals, and which syllable of a starred piece is meant, are only
-tested. So is that a sentence is read, or refused, just as it would be on a line by itself.
+Only tested:
+- Cutting rows into pieces, measuring their columns, and finding the pauses between them.
+- That every correct picture is accepted, whatever its capitals, and that doubled letters and repeated
+  digits are refused.
+- Which syllable a repeated letter belongs to, where one ends with the letter that starts the next.
+- Which syllable of a starred piece is meant, and where the emphasis goes with no star in the picture
+  and no `**`.
+- That a sentence is read, or refused, just as it would be on a line by itself.
 
 ### Sentences
 
@@ -225,14 +231,14 @@ Proved:
   stays the same and both lines are accepted.
 - Carrying refuses a line only if a sentence has no stress, more than one `**`, or no partner.
 
-Which of those marks end a sentence, which dots are part of an ellipsis, and which sentences are
-questions, are only tested. The proof about changing other sentences starts from their syllables.
-Rewording can still alter what the next sentence starts with: an ellipsis, or a `-` or `/` that's
-only said between two numbers.
+Which of those marks end a sentence, and which sentences are questions, are only tested. Rewording one
+sentence can still change the next by altering what it starts with: an ellipsis, or a `-` or `/`
+that's only said between two numbers.
 
 ### Carrying a melody
 
-This is proved of each sentence, so here a line is one sentence, and the original is its partner:
+This is proved of each sentence, so here a line is one sentence, and the original is its partner. To
+carry a melody, the program pairs new syllables with pictured ones, and may leave some of either over.
 - A carried melody has each of the new line's syllables exactly once, in order.
 - Its main emphasis is on a syllable that's marked as stressed, and on the one with `**` if there is
   one. That syllable is stretched as much as the original's emphasis.
@@ -241,34 +247,39 @@ This is proved of each sentence, so here a line is one sentence, and the origina
 - If both lines have the same number of words, all of one syllable, with every new word stressed and
   the emphasis in the same place, it has exactly the pitches, slides, beats and pauses that were
   drawn. The new line's own ellipsis adds a pause where there was none.
-- On any line, a syllable that's paired with a note has as many extra beats as that note, and no
-  other has any. If it has exactly the note's pitches, each beat is on its own pitch, and otherwise
-  they all come before its slides.
-- Before the emphasis, a syllable has exactly its note's pitches, or if it has no note it
+- A paired syllable has as many extra beats as its pictured one, and an unpaired one has none. If it
+  has exactly the same pitches, each beat is on its own pitch. Otherwise they all come before its
+  slides.
+- Before the emphasis, a paired syllable has exactly its pictured one's pitches, and an unpaired one
   stays level with the one before. That leaves out the syllable just before the emphasis, which may
   have to start the final rise or fall.
 - Carrying refuses a line's syllables only if none is stressed, or if more than one has `**`.
 
-Apart from those lines of one-syllable words, and what's proved of counts below, it's only tested
-which note a syllable is paired with, where pauses go, and what the melody does from the syllable
-before the emphasis to its last move. So is the choice of emphasis without `**`. Tests on generated
-lines check that a melody is unchanged on its own line, that paired words take their notes, slides,
-stretches and pauses from their own partners, that shared words next to the emphasized word keep
-their pitch and length, and that a pause stays on its side of the emphasis.
+Apart from those lines of one-syllable words, these are only tested:
+- Which syllables are paired, beyond what's proved of counts below.
+- Where pauses go.
+- The exact pitches from the syllable before the emphasis to the end of the line.
+- Which stress gets the main emphasis, if there's no `**` and it isn't a spread count.
+
+Tests on generated lines check that a melody is unchanged on its own line, that paired words take
+their pitches, slides, stretches and pauses from their own partners, that shared words next to the
+emphasized word keep their pitch and length, and that a pause stays on its side of the emphasis.
 
 ### Spreading a count
 
 All of the above holds for counts too. This is proved of each count that the rules under Counts say is
 spread:
 - Its main emphasis is in its last word, on the `**` or else the last stressed syllable.
-- Each word is paired with at least one note of the pictured word that the rule gives it, and with
+- Each word is paired with at least one syllable of the pictured word that the rule gives it, and with
   none of any other.
 - So it takes the pictured words in order, and uses every one if it has as many words or more. The
   syllable before the emphasis may still give up its pitch to keep the final rise or fall.
 - If each pictured word is on one row, higher than the word before, it never steps down or slides.
 
-Which of a pictured word's notes go to which syllables is only tested, and so are a count's pauses. A
-test on generated counts compares each word with what it would get in its pictured word's place.
+As in any sentence, pauses are only tested, and so are the exact pitches from the syllable before the
+emphasis on. So it isn't proved that the last word reaches the row where it was drawn. Which syllables
+pair up inside a word is only tested too. A test on generated counts compares each word with what it
+would get in its pictured word's place.
 
 ### Printing
 
@@ -284,14 +295,17 @@ Proved:
   none for one that the melody doesn't have. The last note gives its ending.
 - Each sentence's notes are in its own group, which only has a heading if the line has several.
 
-The wording of the delivery notes, including which syllable they name and the note on the emphasis,
-is only tested. So are the notes on the pause and the step between two sentences, which arrow stands
-for which ending, giving each line of a sheet its own place in the output, and the exit codes. Tests
-on generated melodies read the picture and the notation back, and follow the delivery notes as an
-actor would, with only the script to hand.
+Only tested:
+- What a delivery note says: which syllable it names, whether it says up or down, and how many beats.
+- The notes on the main emphasis, and on the pause and the step between two sentences.
+- Which arrow stands for which ending.
+- That each line of a sheet is printed in its place with its own melody, and the exit codes.
+
+Tests on generated melodies read the picture and the notation back, and follow the delivery notes as
+an actor would, with only the script to hand.
 
 ### Checked as it runs
 
-The program stops with a panic, and prints no sheet, if a carried melody's pairs of syllables and
-notes ever cross, or if a syllable would slide to the pitch that it's already on. In a spread count,
-pairs are only checked within each word. No test has made it stop.
+The program stops with a panic, and prints no sheet, if a carried sentence would take pictured
+syllables out of order, or if a syllable would slide to the pitch that it's already on. A spread count
+may repeat words, so there the order is only checked within each word. No test has made it stop.
