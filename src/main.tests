@@ -778,3 +778,62 @@ test "a count is only spread if both are counts that lead to their last word" wi
     """
   expect_printed("--notation", input, stdout)
 }
+
+test "a raised word has the emphasis, though it's typed in syllables" with scenarios {
+  input = """
+    say: Good morning to you!
+    |      morn-ing
+    |
+    | Good          to you!
+    like: Good *night to *you!
+
+    say: Good morn-ing to you!
+    |      morning
+    |
+    | Good         to you!
+
+    say: A banana is here.
+    |     na-na
+    | A ba      is here.
+    """
+  stdout = """
+    [1]Good [3]*morn-ing [1]to you! ↘
+    [1]Good [3]*night [1]to you! ↘
+    [1]Good [3]*morn-ing [1]to you! ↘
+    [1]A ba-[2]*na-na [1]is here. ↘
+
+    """
+  expect_printed("--notation", input, stdout)
+}
+
+test "a word on one row is emphasized on its first syllable, unless another is stretched"
+    with scenarios {
+  input = """
+    say: Tigers are big.
+    | Ti-gers
+    |
+    |         are big.
+
+    say: Tigers are big.
+    | TI-GERS
+    |
+    |         are big.
+
+    say: Giraffes are big.
+    | Gi-raaaffes
+    |
+    |             are big.
+
+    say: That is a cat.
+    | That is a
+    |           cat.
+    """
+  stdout = """
+    [3]*Ti-gers [1]are big. ↘
+    [3]*Ti-gers [1]are big. ↘
+    [3]Gi-*raffes~~ [1]are big. ↘
+    [2]That is a [1]*cat. ↘
+
+    """
+  expect_printed("--notation", input, stdout)
+}
