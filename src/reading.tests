@@ -206,6 +206,61 @@ test "the marked syllable has the emphasis, however the line is pitched and stre
   expect emphasized(said, typist.rows) == "la{before.size}"
 }
 
+// Where a hyphen is typed before a syllable.
+type Hyphen = in_picture | in_script | in_both
+
+// A syllable starts on the row where the one before it ended, unless it `steps`. Many have no
+// shape, so that a word seldom stands out by much.
+type Shape = stretched | steps(Pitch) | slides(Pitch)
+data Word { pitch: Pitch, syllables: Syllables }
+type Syllables = List<(Hyphen, Shape?)> where 1 <= it.size <= 3
+
+// Returns the indexes of the emphasized word, and of the emphasized syllable in it.
+fn emphasis_in(words: [Word], has_hyphens: Bool) -> (Int, Int) {
+  var typist = Typist {}, said = ""
+  for word in words {
+    var pitch = word.pitch
+    for at, (hyphen, shape) in word.syllables {
+      joint = if at == 0 { " " } else if has_hyphens { "-" } else { "" }
+      if at == 0 or hyphen is not :in_picture { said.add(joint) }
+      if at == 0 or hyphen is not :in_script { typist.put(pitch, joint) }
+      said.add("la")
+      if shape is some(:steps(to)) { pitch = to }
+      typist.put(pitch, if shape is some(:stretched) { "la~" } else { "la" })
+      if shape is some(:slides(to)) and to != pitch {
+        pitch = to
+        typist.put(pitch, "aa")
+      }
+    }
+  }
+
+  [tune] = read(script.letters(said), numbered(typist.rows), 1) else panic("it's one sentence")
+  starts = script.word_ranges(tune.syllables()).filter(((start, _)) => start <= tune.emphasis)
+  (starts.size - 1, tune.emphasis - starts[starts.size - 1].0)
+}
+
+test "hyphens never change which word has the emphasis" (words: [Word; 3]) {
+  line = words[..each(2, 3)]
+  expect emphasis_in(line, true).0 == emphasis_in(line, false).0
+}
+
+fn on_one_row(word: Word, pitch: Pitch) -> Word {
+  Word { pitch, syllables: word.syllables.map(((hyphen, _)) => (hyphen, none)) }
+}
+
+test "the only raised word has the emphasis, on its first syllable or its longest" (
+  before: ThreeAtMost<Word>,
+  word: Word,
+  after: ThreeAtMost<Word>,
+  longest: u8?,
+) {
+  var raised = on_one_row(word, 3)
+  at = Int(longest else 0) % word.syllables.size
+  if longest is not none { raised.syllables[at].1 = :stretched }
+  line = before.map(each => on_one_row(each, 1)) + [raised] + after.map(each => on_one_row(each, 1))
+  expect emphasis_in(line, true) == (before.size, at)
+}
+
 test "an ellipsis is a pause, wherever it's typed between two syllables" {
   expect heard("Wait, what?", ["Wait", "    …what?"]) == "Wait2 ...what1"
   expect heard("Wait, what?", ["Wait …", "      what?"]) == "Wait2 ...what1"
