@@ -29,6 +29,8 @@
 13. A count that's spread over as many words or more uses every pictured word, in order.
 14. If each pictured word is on one row, higher than the word before, a count that's spread from it
     never steps down.
+15. With no emphasis marked, a hyphen that changes no pitch or length never changes which word gets
+    it.
 
 ## Other rules
 ### Sheets
@@ -92,7 +94,11 @@
 - Capitals never count as a second main emphasis. A `*` beats capitals on another word, and pitch and
   length choose between two words in capitals.
 - Capitals that the script has too, as in "I", "TV" or "Is THAT a cat?", don't give the emphasis.
-- In the chosen word it's the most stretched syllable, or else its peak, or where its climb begins.
+- A step counts for the word that it reaches, unless it's the drop from a peak. A peak may span
+  several syllables of one word, but never two words.
+- In the chosen word, it's the most stretched of the most strongly marked syllables. Among equals,
+  it's the first if the word is all on one row with no slide, and otherwise its peak, or where its
+  climb begins.
 
 ### Delivery notes
 - Beats before any slide are told as `Stretch "No" by 3 beats.`, and those after one as

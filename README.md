@@ -53,6 +53,11 @@ come any `like:` lines that should have the same melody. A line that starts with
 | A pause | `...`, or three columns that are empty on every row. Six make a long pause. |
 | The main emphasis | `*` before the syllable, or CAPITALS where the `say:` line has none. Otherwise it's judged from pitch and length. |
 
+With nothing marked, a word is weighed the same with or without hyphens between its syllables on one
+row. If the emphasized word is all on one row, with no slide, its first syllable takes the emphasis,
+unless a mark or a stretch picks another. Several raised words aren't weighed together, so "The big
+dog is here", with "big dog" raised, needs a star. Without one, the emphasis goes to the drop on "is".
+
 A sentence can only mark one main emphasis. It's refused if the picture has stars on two of its
 syllables, if it has two `**`, or if a `*` in the picture disagrees with its `**`. A `*` before several
 syllables that are typed together, as in `*giraffe`, agrees with a `**` on any of them.
@@ -216,7 +221,7 @@ Only tested:
   digits are refused.
 - Which syllable a repeated letter belongs to, where one ends with the letter that starts the next.
 - Which syllable of a starred piece is meant, and where the emphasis goes with no star in the picture
-  and no `**`.
+  and no `**`. That includes the rule that a hyphen doesn't move it to another word.
 - That a sentence is read, or refused, just as it would be on a line by itself.
 
 ### Sentences

@@ -39,15 +39,31 @@ fn prominence(notes: [Note], start: Int, end: Int) -> Int {
     }
 
     // A step belongs to the syllable that it reaches, unless it's the drop from a peak.
-    if at > 0 and not melody.is_peak(notes, at - 1) { total += melody.step_to(notes, at).abs() }
-    if melody.is_peak(notes, at) { total -= melody.step_to(notes, at + 1) }
+    if at > 0 and not ends_peak(notes, at - 1) { total += melody.step_to(notes, at).abs() }
+    if ends_peak(notes, at) { total -= melody.step_to(notes, at + 1) }
   }
 
   total
 }
 
-// A word that climbs is stressed where the climb begins, and any other word at its top.
+// A peak may span several syllables of one word with no step between them, so that a word weighs
+// the same however it's hyphenated.
+fn ends_peak(notes: [Note], at: Int) -> Bool {
+  if at + 1 == notes.size or melody.step_to(notes, at + 1) >= 0 { return false }
+  var first = at
+  while first > 0 and melody.step_to(notes, first) == 0 {
+    if notes[first].syllable.starts_word { return false }
+    first -= 1
+  }
+
+  first == 0 or melody.step_to(notes, first) > 0
+}
+
+// A level word is stressed on its first syllable, one that climbs where the climb begins, and any
+// other at its top.
 fn accent_of_word(notes: [Note], start: Int, end: Int) -> Int {
+  if melody.ending(melody.contour(notes[start..end])) is :level { return start }
+
   word = List.filled_by(end - start, offset => start + offset)
   top = word.max_by(at => (notes[at].first_pitch(), melody.step_to(notes, at) > 0, at))
     else panic("a word has a syllable")
