@@ -53,6 +53,13 @@ test "a pause after the emphasized word doesn't jump in front of it" {
     == "[1]An [2]*el-[1]e-phant, ... no? ↘"
 }
 
+test "a pause with no partner after it goes before the last word" {
+  rows: List<Text> = ["*Look", "      at ... me ...... now"]
+  expect carried("Look at me now", rows, "*Look at") == "[2]*Look ...... [1]at ↘"
+  expect carried("Look at me now", rows, "*Look at me") == "[2]*Look [1]at ...... me ↘"
+  expect carried("Look at me now", rows, "*Lis-ten") == "[2]*Lis-[1]ten ↘"
+}
+
 test "a shorter word slides through its own partner's dip, and its neighbor doesn't" {
   said = "Look, a giraffe!"
   expect carried(said, ["*Look", "           raffe", "      a", "        gi"], "*See a *cow!")
