@@ -76,6 +76,12 @@ pub fn carry(original: Melody, line: [Syllable]) -> Melody {
     climbs.never_steps_down(result.notes.map(note => note.pitches))
   }
 
+  // Outside a spread count, a pause between words is only dropped if the new line has no word on
+  // that side of its emphasized word.
+  claim if succeeds and not counts.should_spread(original, line) {
+    keeps_pauses(original, line, result.notes.map(note => note.pause), result.emphasis)
+  }
+
   // No pause of the original's opens the new line.
   claim if succeeds { result.notes[0].pause == own_pause(line[0]) }
 
@@ -163,6 +169,24 @@ spec fn kept_pause(drawn: [Note], line: [Syllable], at: Int) -> Pause {
   if at > 0 and drawn[at].pause is not :no_pause { return drawn[at].pause }
   own_pause(line[at])
 }
+
+// For each pause between the original's words, there's one at least as long between the new line's,
+// on the same side of the emphasis, if any word is on that side.
+spec fn keeps_pauses(original: Melody, line: [Syllable], pauses: [Pause], emphasis: Int) -> Bool {
+  every from, drawn in original.notes {
+    is_early = from <= original.emphasis
+    if from > 0
+        and drawn.syllable.starts_word
+        and any at in 0..line.size { is_break(line, at) and (at <= emphasis) == is_early } {
+      any at, pause in pauses {
+        is_break(line, at) and (at <= emphasis) == is_early and Int(pause) >= Int(drawn.pause)
+      }
+    }
+  }
+}
+
+// Whether one word ends and another starts before the syllable at `at`.
+spec fn is_break(line: [Syllable], at: Int) -> Bool { 0 < at < line.size and line[at].starts_word }
 
 pub spec fn own_pause(syllable: Syllable) -> Pause {
   if syllable.follows_ellipsis { :short } else { :no_pause }

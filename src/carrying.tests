@@ -146,6 +146,43 @@ test "a pause stays on its side of the emphasis, and between words if it was dra
   if original.notes[drawn_at].syllable.starts_word { expect tune.notes[at].syllable.starts_word }
 }
 
+// The pauses that `line` gets if the original only has the one before the note at `drawn_at`.
+fn pauses_from(original: Melody, drawn_at: Int, line: [Syllable]) -> List<Pause> {
+  var alone = copy original
+  for at, edit note in alone.notes {
+    if at != drawn_at { note.pause = :no_pause }
+  }
+
+  carry(alone, line).notes.map(note => note.pause)
+}
+
+test "a pause between words keeps its length, if there's a word on its side of the emphasis" (
+  sample: SampleMelody,
+  new_line: SampleLine,
+) {
+  original = sample.build()
+  line = new_line.build()
+  emphasis = carry(original, line).emphasis
+  for at, drawn in original.notes {
+    if not drawn.syllable.starts_word or drawn.pause is :no_pause { continue }
+    side = if at <= original.emphasis { line[1..emphasis + 1] } else { line[emphasis + 1..] }
+    expected: List<Pause> = if side.any(each => each.starts_word) { [drawn.pause] } else { [] }
+    expect pauses_from(original, at, line).filter(pause => pause is not :no_pause) == expected
+  }
+}
+
+test "no pause moves another, and two that meet become the longer" (
+  sample: SampleMelody,
+  new_line: SampleLine,
+) {
+  original = sample.build()
+  line = new_line.build()
+  one_by_one = List.filled_by(original.notes.size, at => pauses_from(original, at, line))
+  for at, note in carry(original, line).notes {
+    expect one_by_one.map(pauses => Int(pauses[at])).max() == Int(note.pause)
+  }
+}
+
 test "** takes the emphasis from a likelier word, and the stretch goes with it" {
   expect like_cat_question("Is that a **big *cat?") == "[1]Is that a [3]*big~~ [4]cat? ↗"
 }
