@@ -31,6 +31,8 @@
     never steps down.
 15. With no emphasis marked, a hyphen that changes no pitch or length never changes which word gets
     it.
+16. Outside a spread count, a pause drawn between a sentence's words is only dropped if the new
+    sentence has no word on that side of its emphasized word.
 
 ## Other rules
 ### Sheets
@@ -135,8 +137,9 @@ come first.
   have the original's lowest pitch. A final move is spread over a longer ending, and becomes a slide
   on a shorter one.
 - A carried melody stays within the original's rows, and keeps their numbers.
-- A pause between a sentence's words stays between words, on the same side of the emphasis. It's
-  dropped if it would open or close the new sentence.
+- A pause between a sentence's words stays between words, on the same side of the emphasis. It goes
+  before the word that takes the next pictured syllable that's used. If that would open or close the
+  new sentence, it goes after the first word or before the last.
 
 ### Counts
 - A count is a sentence of three or more words, with a comma after each but the last. Other marks may

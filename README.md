@@ -83,6 +83,12 @@ the word in its place. The exception is when that side's highest accent would la
 those that both share next to the emphasized word keep their pitch and length. A count has rules of
 its own (see Counts). Keeping the final rise or fall comes before all of this.
 
+A pause between words stays between words, on its side of the emphasized word, and is only dropped if
+the new sentence has no word on that side. One that would open the sentence goes after its first word,
+and one that would close it goes before its last. Each keeps its length, and two that meet become the
+longer. Where words don't pair up, a pause may miss its comma: from `Look, ... it's a cat!`, the line
+`*Look at *that, it's *Max!` pauses after "Look".
+
 A syllable that gets exactly its partner's pitches keeps each beat on its own pitch. Otherwise all of
 those beats come before its slides.
 
@@ -258,11 +264,14 @@ carry a melody, the program pairs new syllables with pictured ones, and may leav
 - Before the emphasis, a paired syllable has exactly its pictured one's pitches, and an unpaired one
   stays level with the one before. That leaves out the syllable just before the emphasis, which may
   have to start the final rise or fall.
+- Outside a spread count, if a pause is drawn between words and the new line has a word on that side
+  of its emphasized word, it has a pause between words on that side that's at least as long.
 - Carrying refuses a line's syllables only if none is stressed, or if more than one has `**`.
 
 Apart from those lines of one-syllable words, these are only tested:
 - Which syllables are paired, beyond what's proved of counts below.
-- Where pauses go.
+- Which words a pause goes between, that it gets no longer, that several stay apart where there's room,
+  and what becomes of one inside a word.
 - The exact pitches from the syllable before the emphasis to the end of the line.
 - Which stress gets the main emphasis, if there's no `**` and it isn't a spread count.
 
@@ -281,8 +290,8 @@ spread:
   syllable before the emphasis may still give up its pitch to keep the final rise or fall.
 - If each pictured word is on one row, higher than the word before, it never steps down or slides.
 
-As in any sentence, pauses are only tested, and so are the exact pitches from the syllable before the
-emphasis on. So it isn't proved that the last word reaches the row where it was drawn. Which syllables
+A count's pauses are only tested, and so are the exact pitches from the syllable before the emphasis
+on. So it isn't proved that the last word reaches the row where it was drawn. Which syllables
 pair up inside a word is only tested too. A test on generated counts compares each word with what it
 would get in its pictured word's place.
 

@@ -79,7 +79,13 @@ pub fn carry(original: Melody, line: [Syllable]) -> Melody {
   // Outside a spread count, a pause between words is only dropped if the new line has no word on
   // that side of its emphasized word.
   claim if succeeds and not counts.should_spread(original, line) {
-    keeps_pauses(original, line, result.notes.map(note => note.pause), result.emphasis)
+    keeps_pauses(
+      original,
+      line,
+      result.notes.map(note => note.pause),
+      result.emphasis,
+      original.notes.size,
+    )
   }
 
   // No pause of the original's opens the new line.
@@ -110,7 +116,7 @@ pub fn carry(original: Melody, line: [Syllable]) -> Melody {
   }
 
   pitches = with_ending(fitted, emphasis, melody.contour(original.notes))
-  pauses = carried_pauses(original.notes, line, pairs, emphasis)
+  pauses = carried_pauses(original, line, pairs, emphasis)
   notes = List.filled_by(line.size, at => Note {
     syllable: line[at],
     pitches: pitches[at],
@@ -170,12 +176,18 @@ spec fn kept_pause(drawn: [Note], line: [Syllable], at: Int) -> Pause {
   own_pause(line[at])
 }
 
-// For each pause between the original's words, there's one at least as long between the new line's,
-// on the same side of the emphasis, if any word is on that side.
-spec fn keeps_pauses(original: Melody, line: [Syllable], pauses: [Pause], emphasis: Int) -> Bool {
+// For each pause between words in the original's first `count` notes, there's one at least as long
+// between the new line's words, on the same side of the emphasis, if any word is on that side.
+spec fn keeps_pauses(
+  original: Melody,
+  line: [Syllable],
+  pauses: [Pause],
+  emphasis: Int,
+  count: Int,
+) -> Bool {
   every from, drawn in original.notes {
     is_early = from <= original.emphasis
-    if from > 0
+    if 0 < from < count
         and drawn.syllable.starts_word
         and any at in 0..line.size { is_break(line, at) and (at <= emphasis) == is_early } {
       any at, pause in pauses {
@@ -193,23 +205,32 @@ pub spec fn own_pause(syllable: Syllable) -> Pause {
 }
 
 // A pause goes before the next syllable that has a partner. If it was between words, it stays so,
-// on its own side of the emphasis. Where words pair up in order, one that was inside a word stays
-// inside it, or is dropped. A word of a spread count only has pauses from the word that it takes.
-fn carried_pauses(notes: [Note], line: [Syllable], pairs: Pairs, emphasis: Size) -> List<Pause> {
+// on its own side of the emphasis, and moves in by a word where it would open or close the line.
+// Where words pair up in order, one that was inside a word stays inside it, or is dropped. A word
+// of a spread count only has pauses from the word that it takes.
+fn carried_pauses(original: Melody, line: [Syllable], pairs: Pairs, emphasis: Size) -> List<Pause> {
   claim result.size == line.size
   claim if line.size > 0 { result[0] == own_pause(line[0]) }
-  claim if pairing.is_word_for_word(notes, line)
-      and pairing.are_in_place(pairs.partners, notes.size)
+  claim if pairing.is_word_for_word(original.notes, line)
+      and pairing.are_in_place(pairs.partners, original.notes.size)
       and pairing.starts_in_place(pairs.sources) {
-    every at, pause in result { pause == kept_pause(notes, line, at) }
+    every at, pause in result { pause == kept_pause(original.notes, line, at) }
   }
 
+  claim if pairing.keeps_sides(pairs.partners, original.emphasis, emphasis)
+      and every source in pairs.sources { source is none } {
+    keeps_pauses(original, line, result, emphasis, original.notes.size)
+  }
+
+  notes = original.notes
   var pauses: List<Pause> =
     line.map(syllable => if syllable.follows_ellipsis { :short } else { :no_pause })
-  var word_break = 0, next_note = 0
+  var word_break = first_break(line, 1, emphasis + 1), next_note = 0
   spec is_exact = pairing.is_word_for_word(notes, line)
     and pairing.are_in_place(pairs.partners, notes.size)
     and pairing.starts_in_place(pairs.sources)
+  spec is_sided = pairing.keeps_sides(pairs.partners, original.emphasis, emphasis)
+    and every source in pairs.sources { source is none }
   for at, syllable in line {
     invariant if is_exact {
       next_note == at and every done in 0..at { pauses[done] == kept_pause(notes, line, done) }
@@ -219,10 +240,17 @@ fn carried_pauses(notes: [Note], line: [Syllable], pairs: Pairs, emphasis: Size)
       every later in at..line.size { pauses[later] == own_pause(line[later]) }
     }
 
-    if syllable.starts_word {
+    invariant if is_sided {
+      (at <= emphasis) == (next_note <= original.emphasis)
+        and keeps_pauses(original, line, pauses, emphasis, next_note)
+    }
+
+    invariant is_break_on_side(line, word_break, emphasis, at <= emphasis + 1)
+
+    if at > 0 and syllable.starts_word {
       word_break = at
     } else if at == emphasis + 1 {
-      word_break = at + (line[at..].find_where(later => later.starts_word) else line.size - at)
+      word_break = first_break(line, at, line.size)
     }
 
     if pairs.sources[at] is some(source) {
@@ -242,20 +270,45 @@ fn carried_pauses(notes: [Note], line: [Syllable], pairs: Pairs, emphasis: Size)
           == if from == at { before } else { before.with_item_at(at, kept_pause(notes, line, at)) }
       }
 
+      invariant if is_sided { keeps_pauses(original, line, pauses, emphasis, from) }
+
+      if from == 0 { continue }
       note = notes[from]
       is_outside = pairs.homes[from] is some(home)
         and (syllable.starts_word or not (home.start < at < home.end))
       if is_outside and not note.syllable.starts_word { continue }
-      place = if note.syllable.starts_word { word_break } else { at }
-      if 0 < place < line.size and Int(note.pause) > Int(pauses[place]) {
-        pauses[place] = note.pause
-      }
+      place = (if note.syllable.starts_word { word_break } else { some(at) }) else continue
+      if place > 0 { pauses[place] = pauses[place].or_longer(note.pause) }
     }
 
     next_note = partner + 1
   }
 
+  // What's left of the original has no partner to pause before.
+  last_word = line.find_last_where(syllable => syllable.starts_word) else return pauses
+  if last_word <= emphasis { return pauses }
+  for from in next_note..notes.size {
+    invariant if is_sided { keeps_pauses(original, line, pauses, emphasis, from) }
+
+    note = notes[from]
+    if note.syllable.starts_word { pauses[last_word] = pauses[last_word].or_longer(note.pause) }
+  }
+
   pauses
+}
+
+// The first syllable from `start` to `end` that starts a word.
+fn first_break(line: [Syllable], start: Int, end: Int) -> Int? {
+  start + try line[start..end].find_where(syllable => syllable.starts_word)
+}
+
+// It's a break on the given side of the emphasis, or none if that side has no break.
+spec fn is_break_on_side(line: [Syllable], place: Int?, emphasis: Int, is_early: Bool) -> Bool {
+  if place is some(at) {
+    is_break(line, at) and (at <= emphasis) == is_early
+  } else {
+    not any at in 0..line.size { is_break(line, at) and (at <= emphasis) == is_early }
+  }
 }
 
 // The original's last move may have come before its emphasis, or onto it, from a syllable that the

@@ -22,6 +22,13 @@ spec fn Half.is_by_syllable(self) -> Bool {
     and every at, word in @words { word.start == @all.start + at and word.end == word.start + 1 }
 }
 
+// Its words are all on this side of the emphasis, and none is empty.
+spec fn Half.holds_words(self) -> Bool {
+  @all.start <= @main_word.start
+    and @main_word.end <= @all.end
+    and every word in @words { @all.start <= word.start < word.end <= @all.end }
+}
+
 fn words_in(line: [Syllable]) -> List<Span> {
   claim result.size == script.last_word(line) + 1
   claim every at, word in result { script.is_word(line, at, word.start, word.end) }
@@ -30,15 +37,16 @@ fn words_in(line: [Syllable]) -> List<Span> {
 }
 
 fn half_of(line: [Syllable], emphasis: Size, side: Side) -> Half {
+  claim if emphasis < line.size { result.holds_words() }
   claim if emphasis < line.size and every syllable in line { syllable.starts_word } {
     result.is_by_syllable()
   }
 
   words = words_in(line)
   main = words.count(word => word.end <= emphasis)
-  prove if emphasis < line.size and every syllable in line { syllable.starts_word } {
+  prove if emphasis < line.size {
     every n in 0..words.size + 1 {
-      words[..n].count(word => word.end <= emphasis) == min(n, emphasis)
+      words[..n].count(word => word.end <= emphasis) == min(n, script.word_of(line, emphasis))
     }
   }
 
@@ -101,9 +109,11 @@ pub fn pair(original: Melody, line: [Syllable], emphasis: Size) -> Pairs {
     are_in_place(result.partners, original.notes.size) and starts_in_place(result.sources)
   }
 
+  claim keeps_sides(result.partners, original.emphasis, emphasis)
   claim if counts.is_spread(original, line, emphasis) {
     counts.follows_steps(result.partners, counts.said_in(original), line)
-      and keeps_sides(result.partners, original.emphasis, emphasis)
+  } else {
+    every source in result.sources { source is none }
   }
 
   var pairing = Pairing {
@@ -133,6 +143,8 @@ pub fn pair(original: Melody, line: [Syllable], emphasis: Size) -> Pairs {
         if at == emphasis or (at < emphasis and done > 0) or done > 1 { partner == at }
       }
     }
+
+    invariant keeps_sides(pairing.partners, original.emphasis, emphasis)
 
     said = half_of(old_line, original.emphasis, side)
     pairing.pair_side(said, half_of(line, emphasis, side), side)
@@ -239,6 +251,8 @@ spec fn Pairing.has_only_paired(self, notes: Span, syllables: Span, before: [Int
 }
 
 fn Pairing.pair_side(edit self, said: Half, like: Half, side: Side) {
+  proved require said.holds_words(), like.holds_words()
+  claim @has_only_paired(said.all, like.all, old @partners)
   claim @notes == old @notes and @line == old @line and @partners.size == old @partners.size
   claim if is_word_for_word(@notes, @line) and are_alike(said, like) {
     @has_put_in_place(like.all, old @partners)
@@ -263,6 +277,8 @@ spec fn Pairing.has_put_in_place(self, span: Span, before: [Int?]) -> Bool {
 }
 
 fn Pairing.pair_in_order(edit self, said: Half, like: Half, side: Side) {
+  proved require said.holds_words(), like.holds_words()
+  claim @has_only_paired(said.all, like.all, old @partners)
   claim if are_alike(said, like) { @has_put_in_place(like.all, old @partners) }
 
   @pair_syllables(said.main_word, like.main_word, side)
@@ -288,8 +304,15 @@ fn Pairing.set_home(edit self, notes: Span, home: Span) {
 // Words that both lines share next to the emphasized word keep their notes, and the rest of the
 // side is paired by syllables.
 fn Pairing.pair_unevenly(edit self, said: Half, like: Half, side: Side) {
+  proved require said.holds_words(), like.holds_words()
+  claim @has_only_paired(said.all, like.all, old @partners)
+
   var notes = said.all, syllables = like.all
   for count in 0..min(said.words.size, like.words.size) {
+    invariant said.all.start <= notes.start and notes.end <= said.all.end
+    invariant like.all.start <= syllables.start and syllables.end <= like.all.end
+    invariant @has_only_paired(said.all, like.all, old @partners)
+
     old_word = said.nearest_word(count, side)
     word = like.nearest_word(count, side)
     if not @is_same_word(old_word, word) { break }
