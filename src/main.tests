@@ -867,3 +867,57 @@ test "a pause is kept after a longer first word" with scenarios {
     """
   expect_printed("--notation", input, stdout)
 }
+
+test "a star before a whole word goes to the syllable that the script stresses" with scenarios {
+  input = """
+    say: Is it a gi-*raffe?
+    |         *giraffe?
+    | Is it a
+    """
+  stdout = """
+    Is it a gi-raffe?
+      |         gi-*raffe?
+      | Is it a
+      [1]Is it a [2]gi-*raffe? ↗
+      - Put the main emphasis on "gi-[raffe]".
+      - Step up on "[gi]-raffe".
+      - End on a rise.
+
+    """
+  expect_printed("", input, stdout)
+}
+
+test "a star goes to the first stress that's typed with it, unless there's a **" with scenarios {
+  input = """
+    say: It's a gi-*raffe!
+    |        *giraffe
+    | It's a         ~!
+    like: It's a *ti-ger!
+
+    say: Is it a gi-*raffe?
+    |         *gi-raffe?
+    | Is it a
+
+    say: An *al-li-*ga-tor?
+    |    *alligator?
+    | An
+
+    say: A *kan-ga-**roo?
+    |   *kangaroo?
+    | A
+
+    say: A ti-ger?
+    |   *tiger?
+    | A
+    """
+  stdout = """
+    [1]It's a [2]gi-*raffe[1]! ↘
+    [1]It's a [2]*ti-[1]ger! ↘
+    [1]Is it a [2]*gi-raffe? ↗
+    [1]An [2]*al-li-ga-tor? ↗
+    [1]A [2]kan-ga-*roo? ↗
+    [1]A [2]*ti-ger? ↗
+
+    """
+  expect_printed("--notation", input, stdout)
+}
