@@ -314,6 +314,7 @@ data Starred {
   starts_word: Bool,
   pitch: Pitch,
   more_syllables: TwoAtMost,
+  are_stressed: [Bool; 3],
   has_star: Bool,
   has_starred_slide: Bool,
 }
@@ -338,11 +339,15 @@ test "a marked line is accepted just when its marks agree, and they give the emp
     typist.put(piece.pitch, if piece.has_star { " *" } else { " " })
     for at in start..end {
       joint = if at == start and piece.starts_word { " " } else { "-" }
-      said.add("{joint}{if mains.has(at) { "**" } else { "" }}la{at}")
+      stars = if mains.has(at) { "**" } else if piece.are_stressed[at - start] { "*" } else { "" }
+      said.add("{joint}{stars}la{at}")
       typist.put(piece.pitch, "la{at}")
     }
 
-    if piece.has_star and not mains.any(at => start <= at < end) { asked.add(start) }
+    if piece.has_star and not mains.any(at => start <= at < end) {
+      asked.add(start + (piece.are_stressed[..end - start].find(true) else 0))
+    }
+
     if piece.has_starred_slide {
       typist.put(piece.pitch % 5 + 1, "*~")
       asked.add(end - 1)
