@@ -89,6 +89,8 @@
 - Hyphens and stars in a `say:` line part and stress its syllables, as in a `like:` line.
 - Two stars on one syllable, as on a word and on its slide, agree. A `**` is on the syllable that
   starts after it, so `**giraffe` disagrees with a picture's `gi-*raffe`.
+- A slide counts among the syllables that are typed together with it. So under `gi-*raffe`, the star
+  of `*~raffe` is on "raffe", and disagrees with a `*gi` before it.
 - For a sentence's main emphasis, a `*` in the picture or a `**` in the script comes first. Next come
   a `*` in the script, and capitals where the script has none, and a syllable with both beats one with
   either. Among equals, the word with the most rows of movement and beats of stretch wins, and then

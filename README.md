@@ -60,7 +60,9 @@ dog is here", with "big dog" raised, needs a star. Without one, the emphasis goe
 
 A sentence can only mark one main emphasis. It's refused if the picture has stars on two of its
 syllables, if it has two `**`, or if a `*` in the picture disagrees with its `**`. A `*` before several
-syllables that are typed together, as in `*giraffe`, agrees with a `**` on any of them.
+syllables that are typed together, as in `*giraffe`, agrees with a `**` on any of them. With no `**`,
+it goes to the first of them that the `say:` line stresses, or to the first if it stresses none. A
+picture's `*gi-raffe` means "gi".
 
 The picture has to spell the `say:` line, apart from capitals and punctuation. So `No` with `oo` or
 `~` on the row below is a slide, but with a single `o` it spells "Noo", and is refused. Digits only

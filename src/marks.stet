@@ -3,14 +3,15 @@ import unicode
 import ./matching { Match }
 import ./mistakes { Mistake }
 import ./pieces { Piece }
-import ./script { Letter, Stress }
+import ./script { Letter, Stress, Syllable }
 import ./sentences
 
 // Says of each syllable whether it's the one that its sentence's `**` and stars agree on. A
-// sentence may have neither. `sentence_of` has each syllable's sentence, and `line_number` is where
-// the script line is.
+// sentence may have neither. `said` has the syllables, `sentence_of` has each one's sentence, and
+// `line_number` is where the script line is.
 pub fn main_syllables(
   parted: [Letter],
+  said: [Syllable],
   typed: [Piece],
   matches: [Match],
   sentence_of: [Int],
@@ -24,40 +25,57 @@ pub fn main_syllables(
 
   syllables = script.syllable_by_letter(parted)
   var mains = scripted_mains(parted, syllables, sentence_of, line_number)
+  starred = starred_syllables(said, typed, matches, syllables, sentence_of)
 
-  // A piece may hold several syllables. Its star is on the first, unless another in the same
-  // sentence has the `**`.
-  var starts_in = Map<Int, Int>(), first_stars = Map<Int, Int>(), agreeing = Set<Int>()
+  var first_stars = Map<Int, Int>()
   spec scripted = mains
-  for each in matches {
+  for at, piece in typed {
     invariant every sentence, main in scripted { mains.get(sentence) == main }
-    invariant every agreed in agreeing {
-      any seen in matches {
-        seen.sound.piece == agreed and is_kept(syllables.get(seen.letter), sentence_of, mains)
-      }
+    invariant every done in 0..at {
+      if typed[done].is_starred { is_kept(starred.get(done), sentence_of, mains) }
     }
 
-    piece = each.sound.piece
-    if not typed[piece].is_starred { continue }
-    syllable = syllables[each.letter]
+    if not piece.is_starred { continue }
+    syllable = starred.get(at) else panic("a piece has a sound")
     sentence = sentence_of[syllable]
-    if starts_in.get_or_insert(piece, sentence) != sentence { continue }
     if not mains.has(sentence) {
       mains[sentence] = syllable
-      first_stars[sentence] = piece
+      first_stars[sentence] = at
     }
 
-    if mains.get(sentence) == syllable { agreeing.add(piece) }
-  }
-
-  for at, piece in typed {
-    if piece.is_starred and not agreeing.has(at) {
-      sentence = starts_in.get(at) else panic("a piece has a sound")
+    if mains.get(sentence) != syllable {
       fail clash(piece, first_stars.get(sentence).map(first => typed[first]), line_number)
     }
   }
 
   List.filled_by(sentence_of.size, at => mains.get(sentence_of[at]) == at)
+}
+
+// Returns the syllable that each starred piece's star is on. A piece may hold several, and then
+// it's the first that the script marks most strongly, in the sentence where the piece starts.
+fn starred_syllables(
+  said: [Syllable],
+  typed: [Piece],
+  matches: [Match],
+  syllables: [Int],
+  sentence_of: [Int],
+) -> Map<Int, Int> {
+  claim every piece, syllable in result {
+    any each in matches {
+      each.sound.piece == piece and syllables.get(each.letter) == syllable
+    }
+  }
+
+  var starred = Map<Int, Int>()
+  for each in matches {
+    if not typed[each.sound.piece].is_starred { continue }
+    syllable = syllables[each.letter]
+    edit best = starred.get_or_insert(each.sound.piece, syllable)
+    is_stronger = said[syllable].stress.rank > said[best].stress.rank
+    if is_stronger and sentence_of[syllable] == sentence_of[best] { best = syllable }
+  }
+
+  starred
 }
 
 // Returns the syllable with the `**`, for each sentence that has one.

@@ -76,7 +76,7 @@ pub fn read(letters: [Letter], rows: [Row], line_number: Int) -> List<Melody> {
   syllables = script.syllables(parted)
   ranges = sentences.ranges(syllables)
   sentence_of = sentences.by_syllable(ranges)
-  is_main = marks.main_syllables(parted, typed, matches, sentence_of, line_number)
+  is_main = marks.main_syllables(parted, syllables, typed, matches, sentence_of, line_number)
   stresses = marks.stresses(parted, typed, matches, sentence_of, is_main)
   notes = notes_of(parted, syllables, stresses, typed, pieces.silent_ones(signed), matches)
   proof mains_are_apart(notes, is_main, sentence_of, ranges)

@@ -153,6 +153,13 @@ test "a star marks the syllable that it's before, and not the rest of the piece"
   expect emphasized("An el-e-phant!", ["   *elephaaant!", "An"]) == "el"
 }
 
+test "a star on a piece that opens with a slide goes to the first stress that the piece has" {
+  expect emphasized("A *kan-ga-*roo?", ["     *~garoo?", "A kan"]) == "kan"
+  expect emphasized("A kan-ga-*roo?", ["     *~garoo?", "A kan"]) == "roo"
+  expect emphasized("A kan-ga-*roo?", ["      *~garoo?", "A *kan"]) fails mistakes.Mistake { .. }
+  expect emphasized("Go on. *Say it.", ["Go on", "     *~Say it"]) == "on Say"
+}
+
 test "the script's stress says which syllable of a word in capitals is meant" {
   expect emphasized("A gi-*raffe?", ["  GIRAFFE?", "A"]) == "raffe"
   expect emphasized("*El-e-phants are big.", ["ELEPHANTS", "          are big."]) == "El"
