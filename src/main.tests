@@ -921,3 +921,44 @@ test "a star goes to the first stress that's typed with it, unless there's a **"
     """
   expect_printed("--notation", input, stdout)
 }
+
+test "an en dash is said where a - would be, and is printed as the script has it" with scenarios {
+  input = """
+    say: What is 5 – 2?
+    |             *2?
+    |         5
+    | What is   -
+    like: What is *9 – *4?
+    like: What is *9 - *4?
+    like: What is *9 + *–4?
+
+    say: It is –3 today.
+    |       *–3
+    | It is     today.
+
+    say: Is it -3?
+    |       *–3?
+    | Is it
+    like: *Wait – is it **4?
+    like: Is it *1–**3?
+    """
+  stdout = """
+    [1]What is [2]5 [1]– [3]*2? ↗
+    [1]What is [2]9 [1]– [3]*4? ↗
+    [1]What is [2]9 [1]- [3]*4? ↗
+    [1]What is [2]9 [1]+ [3]*–4? ↗
+    [1]It is [2]*–3 [1]today. ↘
+    [1]Is it [2]*-3? ↗
+    [1]Wait is it [2]*4? ↗
+    [1]Is it 1 [2]*3? ↗
+
+    """
+  expect_printed("--notation", input, stdout)
+}
+
+test "a picture that leaves out a sum's en dash is refused" with scenarios {
+  expect_refused(
+    "say: What is 5 – 2?\n|           *2?\n| What is 5\n",
+    "line 2: the picture has \"*2?\" where the script has \"–\"",
+  )
+}
