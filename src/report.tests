@@ -10,6 +10,7 @@ table Token | text: Str {
   space     | " "
   hyphen    | "-"
   dash      | "—"
+  en_dash   | "–"
   dot       | "."
   ellipsis  | "…"
   quote     | "'"
@@ -191,17 +192,19 @@ test "the shape of an apostrophe changes no emphasis, melody or delivery note" (
   expect write(mixed, :full).replace("’", "'").replace("‘", "'") == write(plain, :full)
 }
 
-table Term | text: Str | is_number: Bool | is_sign: Bool {
-  five     | "5"       | true            | false
-  negative | "-12"     | true            | false
-  ordinal  | "2nd"     | true            | false
-  vitamin  | "B6"      | true            | false
-  range    | "1-2"     | true            | false
-  half     | "1/2"     | true            | false
-  word     | "is"      | false           | false
-  plus     | "+"       | false           | false
-  minus    | "-"       | false           | true
-  divide   | "/"       | false           | true
+table Term    | text: Str | is_number: Bool | is_sign: Bool {
+  five        | "5"       | true            | false
+  negative    | "-12"     | true            | false
+  ordinal     | "2nd"     | true            | false
+  vitamin     | "B6"      | true            | false
+  range       | "1-2"     | true            | false
+  half        | "1/2"     | true            | false
+  word        | "is"      | false           | false
+  plus        | "+"       | false           | false
+  minus       | "-"       | false           | true
+  divide      | "/"       | false           | true
+  en_minus    | "–"       | false           | true
+  en_negative | "–3"      | true            | false
 }
 
 // Whether the term at `at` is said aloud. Only signs aren't, unless they're between two numbers.
@@ -235,15 +238,22 @@ test "each sign of a sum is printed once, in its place, and the picture has to h
   }
 
   expect write("say: {line}\n{picture_of(typed)}", :notation_only).cut_last(' ').0 == expected
-  expect write("say: {line}\n{picture_of(said)}", :full).contains(as_printed(picture_of(said)))
+  for picture in with_either_dash(picture_of(said)) {
+    expect write("say: {line}\n{picture}", :full).contains(as_printed(picture_of(said)))
+  }
+
   expect write("say: a\n| a\nlike: {line}", :notation_only).lines()[1] == "[1]{words} →"
 
   for at, (word, _) in said {
-    if not (word.starts_with("-") or word == "/") { continue }
     var unsigned = copy said
-    unsigned[at].0 = word[1..]
+    unsigned[at].0 =
+      ["-", "–", "/"].filter_map(sign => word.strip_prefix(sign)).first() else continue
     expect write("say: {line}\n{picture_of(unsigned)}", :full) fails Mistakes { .. }
   }
+}
+
+fn with_either_dash(picture: Str) -> List<Text> {
+  [picture, picture.replace("-", "–"), picture.replace("–", "-")]
 }
 
 // A picture is printed without the empty rows on top.
@@ -286,7 +296,7 @@ test "every beat is printed on the pitch where it was drawn" (words: List<(Held,
 // Types on the row at `height`, and leaves the same columns blank on the others.
 fn put(edit rows: List<Text>, height: Int, text: Str) {
   for at, edit row in rows {
-    row.add(if at == height { text } else { " ".repeat(text.size) })
+    row.add(if at == height { text } else { " ".repeat(text.char_count()) })
   }
 }
 

@@ -29,6 +29,38 @@ test "a minus that opens a number is part of it, and its star goes in front" {
   expect script.parse(each("-*3", "it -**3")) fails script.Problem.star_after_minus
 }
 
+table Neighbor | text: Str {
+  digit        | "5"
+  letter       | "x"
+  space        | " "
+  slash        | "/"
+  dash         | "—"
+  star         | "*"
+  bracket      | "("
+  ellipsis     | "..."
+}
+
+type Few<T> = List<T> where it.size <= 4
+
+// The line's letters, or the reason that it's refused.
+fn outcome(line: Str) -> Text {
+  letters = script.letters(line) catch problem { return problem.message }
+  "{letters}"
+}
+
+test "an en dash is read as a - wherever that's a minus, and otherwise as any dash" (
+  before: Few<Neighbor>,
+  after: Few<Neighbor>,
+) {
+  line = "{before.map(each => each.text).join("")}-{after.map(each => each.text).join("")}2"
+  is_minus = (script.letters(line).any(letter => letter.text == "-")) catch problem {
+    problem is :star_after_minus
+  }
+
+  expect outcome(line.replace("-", "–")).replace("–", "-")
+    == outcome(if is_minus { line } else { line.replace("-", "—") })
+}
+
 fn heard(line: Str, rows: List<Text>) -> Text {
   numbered = rows.map(text => Row { line_number: 2, text })
   notation.write_line(reading.read(script.letters(line), numbered, 1))
@@ -56,4 +88,24 @@ test "a picture with another sum is refused" {
     each("5 / 2", "5 — 2", "5 -2", "5-2", "5 -- 2", "- 5 2", "5 - -2"),
   ]) fails _
   expect heard("5 -2", [each("5 2", "5 - 2", "5-2", "-5 2")]) fails _
+}
+
+table Typed | text: Str {
+  five      | "5"
+  two       | "2"
+  space     | " "
+  dash      | "-"
+  star      | "*"
+  tilde     | "~"
+}
+
+// The notation, or none if the picture is refused.
+fn heard_or_refused(line: Str, row: Str) -> Text? {
+  heard(line, [row]) catch _ { none }
+}
+
+test "a picture's en dash matches just where its - would" (between: Few<Typed>) {
+  line = each("5 - 2", "5 – 2", "5 -2", "5 –2", "5 – -2")
+  row = "5{between.map(each => each.text).join("")}2"
+  expect heard_or_refused(line, row.replace("-", "–")) == heard_or_refused(line, row)
 }
