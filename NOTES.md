@@ -18,7 +18,7 @@
    word stressed and the main emphasis in the same place, it gets exactly the melody that I drew,
    apart from a pause that would open the line, and any that it adds with its own ellipsis.
 8. A minus or divide sign between two numbers appears exactly once in the picture and the notation,
-   in its place.
+   in its place. A minus may be typed with either dash, `-` or `–`.
 9. Every beat that I draw is printed on the pitch where I drew it.
 10. A sentence with two different main emphases marked, by `*` in its picture or by `**`, is never
     accepted.
@@ -52,7 +52,9 @@
   one syllable.
 - A sign still stands by itself with a star or punctuation on it, or next to an ellipsis, but not if
   it touches another, as in `5 -- 2`. In `6 / - 2`, both are words.
-- A word that opens with `-*3` is refused, since its star goes in front of the minus.
+- A word that opens with `-*3` or `–*3` is refused, since its star goes in front of the minus.
+- `––3` has a doubled dash and no minus, as `--3` and `-–3` do. In `it–-3`, the `-` is a minus.
+- `-3` and `–3` count as the same word, and each is printed as it was typed.
 - The minus in "x - 2", "5 + - 2", "-$3" and "-.5" isn't between two numbers or straight before a
   digit, so it's left out, with no warning.
 

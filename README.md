@@ -72,7 +72,12 @@ A `-` or `/` that stands by itself between two numbers is a word, as `+` is. A n
 with a digit in it, so the dashes in `3 - 2 - 1` count as words too. A `-` that opens a word,
 straight before a digit, is part of that word, and its star goes in front, as in `*-3`. The picture
 has to have these signs too. Other hyphens and slashes aren't said, as in `Wait - is it 3?`, `1-2-3`
-and `x - 2`. To have one of those said, write `−` or `÷`.
+and `x - 2`. Nor are the dashes in `5 — 2`, `5- 2` and `5 - _`. To have one of those said, write `−`
+or `÷`.
+
+An en dash is said wherever a `-` in its place would be, as in `5 – 2` and `*–3`. In a picture, either
+dash matches either, and the script's is printed. Any other en dash only parts two words, as in `1–3`
+and `Wait – is it 3?`
 
 In a `like:` line, put hyphens between syllables, and `*` before each stressed one. Each sentence
 needs at least one of those, and one of them gets its main emphasis. To choose it yourself, mark it
@@ -203,7 +208,7 @@ The proofs cover every input on which the program finishes. That it never crashe
 
 They start from text that has already been split up. Finding a sheet's lines, and each line's letters,
 words, stress marks, punctuation and ellipses, is only tested. So is telling minus and divide signs
-from hyphens and slashes, though once a sign is found, it's a letter like any other. A mistake there
+from hyphens, dashes and slashes, though once a sign is found, it's a letter like any other. A mistake there
 can give a wrong melody even though everything below holds.
 
 ### Reading a picture
@@ -245,7 +250,7 @@ Proved:
 - Carrying refuses a line only if a sentence has no stress, more than one `**`, or no partner.
 
 Which of those marks end a sentence, and which sentences are questions, are only tested. Rewording one
-sentence can still change the next by altering what it starts with: an ellipsis, or a `-` or `/`
+sentence can still change the next by altering what it starts with: an ellipsis, or a minus or `/`
 that's only said between two numbers.
 
 ### Carrying a melody

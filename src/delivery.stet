@@ -137,7 +137,15 @@ fn Names.span(self, start: Int, end: Int) -> Text {
 
   if @counts.get(first.key) == 1 { return "\"{text}\"" }
   if first.start == last.start { return "the {ordinal(first.occurrence)} \"{text}\"" }
-  "\"{text}\" (from the {ordinal(first.occurrence)} \"{first.key}\")"
+
+  // A key has `-` for either dash, and the actor looks for the script's.
+  word = if @line[first.start].text.starts_with("–") {
+    first.key.replace("-", "–")
+  } else {
+    first.key
+  }
+
+  "\"{text}\" (from the {ordinal(first.occurrence)} \"{word}\")"
 }
 
 fn ordinal(number: Int) -> Text {

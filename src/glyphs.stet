@@ -34,10 +34,10 @@ fn is_silent(c: Char) -> Bool {
   unicode.category(c).label.starts_with("P") or unicode.char_width(c) == 0
 }
 
-// Two spellings have the same key if they differ only in capitals, in the shape of an apostrophe,
-// or in how accents are encoded.
+// Two spellings have the same key if they differ only in capitals, in the shape of an apostrophe
+// or a minus, or in how accents are encoded.
 pub fn key(text: Str) -> Text {
-  unicode.fold_simple(unicode.nfc(text)).replace("’", "'").replace("‘", "'")
+  unicode.fold_simple(unicode.nfc(text)).replace("’", "'").replace("‘", "'").replace("–", "-")
 }
 
 expect kind(each("a", "é", "猫", "7", "&", "+")) == :letter

@@ -4,7 +4,7 @@ import ./glyphs
 import ./mistakes { Mistake }
 import ./signs
 
-// The text is what follows the row's `|`. `signs` has the columns where a `-` or `/` is a letter.
+// The text is what follows the row's `|`. `signs` has the columns where a minus or `/` is a letter.
 pub data Row { line_number: Int, text: Text, signs: Set<Int> = Set() }
 
 // A syllable, or more of the one before it, as in "caaat?" or "~~".

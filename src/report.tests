@@ -192,6 +192,11 @@ test "the shape of an apostrophe changes no emphasis, melody or delivery note" (
   expect write(mixed, :full).replace("’", "'").replace("‘", "'") == write(plain, :full)
 }
 
+test "a word is the same with either dash, and a delivery note names it with its own" {
+  printed = write("say: Go -3 –3 now\n|           *now\n|       -3\n| Go -3", :full)
+  expect printed.contains("Climb through \"–3 now\" (from the 2nd \"–3\").")
+}
+
 table Term    | text: Str | is_number: Bool | is_sign: Bool {
   five        | "5"       | true            | false
   negative    | "-12"     | true            | false

@@ -4,10 +4,13 @@ import ./glyphs
 import ./pieces { Piece, Row }
 import ./script { Letter }
 
-pub fn is_sign(glyph: Str) -> Bool { glyph == "-" or glyph == "/" }
+pub fn is_sign(glyph: Str) -> Bool { is_minus(glyph) or glyph == "/" }
+
+// Word processors put an en dash in place of a `-`.
+fn is_minus(glyph: Str) -> Bool { glyph == "-" or glyph == "–" }
 
 // Returns the indexes of the signs among a script line's glyphs. A sign stands by itself between
-// two words that have digits, or it's a `-` that opens a word, straight before a digit.
+// two words that have digits, or it's a minus that opens a word, straight before a digit.
 pub fn in_line(typed: [Str]) -> Set<Int> {
   var found = Set<Int>()
   if not typed.any(glyph => glyphs.is_digit(glyph)) { return found }
@@ -24,7 +27,9 @@ pub fn in_line(typed: [Str]) -> Set<Int> {
       }
 
       is_number = false
-      if glyphs.is_digit(glyph) and minus_before(typed, at) is some(minus) { found.add(minus) }
+      if glyphs.is_digit(glyph) and minus_before(typed, gap_start, at) is some(minus) {
+        found.add(minus)
+      }
     }
 
     if glyphs.is_digit(glyph) {
@@ -56,11 +61,17 @@ fn is_word_edge(typed: [Str], from: Int, step: Int) -> Bool {
   false
 }
 
-// Finds the `-` before a word's first digit, unless it's the end of a dash such as `--`. One with a
-// star after it would be lost without a word, so that's refused.
-fn minus_before(typed: [Str], digit: Int) -> Int? {
+// Finds the minus before a word's first digit, unless it's the end of a dash such as `--`, or is
+// all that parts two words, as in `1–3`. One with a star after it would be lost without a word, so
+// that's refused.
+fn minus_before(typed: [Str], gap_start: Int, digit: Int) -> Int? {
   at = try typed[..digit].find_last_where(glyph => glyph != "*")
-  if typed[at] != "-" or typed.get(at - 1) is some("-") { return none }
+  if not is_minus(typed[at]) { return none }
+  if typed.get(at - 1) is some(before) and (before == "-" or before == typed[at]) { return none }
+  if gap_start > 0 and script.start_after(typed[gap_start..at].join("")) is not :word {
+    return none
+  }
+
   if at + 1 < digit { fail script.Problem.star_after_minus }
   at
 }
@@ -99,12 +110,14 @@ fn is_whole_word(letters: [Letter], sign: Int) -> Bool { letters[sign + 1].start
 // A piece that `leads_number` is a `-` straight before a digit, with any star or punctuation.
 type Placed { piece: Piece, row: Int, leads_number: Bool, order: (Int, Bool) }
 
-// Cuts the rows as if they had no signs, and lists the pieces in speaking order. A `-` stays with
-// its digit, even if another row has a piece that starts between them.
+// Cuts the rows as if they had no signs, with `-` for each en dash, and lists the pieces in
+// speaking order. A `-` stays with its digit, even if another row has a piece that starts between
+// them.
 fn placed(rows: [Row]) -> List<Placed> {
   var found = List<Placed>()
   for row in 0..rows.size {
-    cut = pieces.every_piece(rows[row], 0)
+    text = rows[row].text.replace("–", "-")
+    cut = pieces.every_piece(Row { line_number: rows[row].line_number, text }, 0)
     for at, piece in cut {
       leads_number = cut.get(at + 1) is some(after) and is_minus_of(piece, after)
       order = if found.last() is some(before) and before.leads_number {

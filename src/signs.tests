@@ -29,6 +29,12 @@ test "a minus that opens a number is part of it, and its star goes in front" {
   expect script.parse(each("-*3", "it -**3")) fails script.Problem.star_after_minus
 }
 
+test "an en dash that doubles a dash isn't said, and doesn't hide the - after it" {
+  expect words(each("it ––3", "it––3", "it -–3", "it – – 3", "it–3", "it–*3")) == "it 3"
+  expect words(each("5 –– 2", "5 –- 2", "5– 2", "5–2")) == "5 2"
+  expect words("it–-3") == "it -3"
+}
+
 table Neighbor | text: Str {
   digit        | "5"
   letter       | "x"
