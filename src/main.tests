@@ -962,3 +962,31 @@ test "a picture that leaves out a sum's en dash is refused" with scenarios {
     "line 2: the picture has \"*2?\" where the script has \"–\"",
   )
 }
+
+test "dots with a quote or bracket between them aren't one ellipsis" with scenarios {
+  input = """
+    say: Get up at 7 (a.m.). Can you?
+    |     *up              *you?
+    | Get     at 7 a.m. Can
+    like: Get *toys (cars, etc.). Can *you?
+
+    say: A cat. Say cat.
+    |   *cat.    *cat.
+    | A       Say
+    like: A "*dog.". Say *dog.
+    like: "A *dog." ... Say *dog.
+    like: A *dog. "... Say *dog."
+    like: (A *dog...) Say **dog.
+    """
+  stdout = """
+    [1]Get [2]*up [1]at 7 a.m. ↘ [1]Can [2]*you? ↗
+    [1]Get [2]*toys [1]cars, etc. ↘ [1]Can [2]*you? ↗
+    [1]A [2]*cat. ↗ [1]Say [2]*cat. ↗
+    [1]A [2]*dog. ↗ [1]Say [2]*dog. ↗
+    [1]A [2]*dog. ↗ ... [1]Say [2]*dog. ↗
+    [1]A [2]*dog. ↗ ... [1]Say [2]*dog. ↗
+    [1]A dog ... Say [2]*dog. ↗
+
+    """
+  expect_printed("--notation", input, stdout)
+}
