@@ -52,14 +52,17 @@ table Word | text: Str | is_title: Bool | is_lowercase: Bool {
   title    | "Mrs"     | true           | false
 }
 
-table Marks | text: Str | is_stop: Bool {
-  nothing   | ""        | false
-  comma     | ","       | false
-  ellipsis  | "..."     | false
-  full_stop | "."       | true
-  paused    | ". ..."   | true
-  question  | "?"       | true
-  quoted    | "!”"      | true
+table Marks    | text: Str | is_stop: Bool {
+  nothing      | ""        | false
+  comma        | ","       | false
+  ellipsis     | "..."     | false
+  full_stop    | "."       | true
+  paused       | ". ..."   | true
+  question     | "?"       | true
+  quoted       | "!”"      | true
+  bracketed    | ".)."     | true
+  quoted_pause | ".” ..."  | true
+  trailing     | "...)"    | false
 }
 
 test "any line is parted just where the rule says" (words: List<(Word, Marks)>) {
@@ -68,7 +71,8 @@ test "any line is parted just where the rule says" (words: List<(Word, Marks)>) 
     if has_stopped and not word.is_lowercase { expected.add(" |") }
     line.add(" {word.text}{marks.text}")
     expected.add(" {word.text.replace("*", "").replace("-", " ")}")
-    has_stopped = marks.is_stop and not (word.is_title and marks is :full_stop | :paused)
+    has_stopped = marks.is_stop
+      and not (word.is_title and marks is :full_stop | :paused | :bracketed | :quoted_pause)
   }
 
   expect parted(line) == expected
