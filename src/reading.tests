@@ -210,7 +210,11 @@ test "the marked syllable has the emphasis, however the line is pitched and stre
     typist.put(pitch, "~".repeat(beat.stretch))
   }
 
-  expect emphasized(said, typist.rows) == "la{before.size}"
+  // A star goes to the first stress among the syllables that are typed together after it.
+  joined = after.find_where(beat => beat.starts_word or not beat.is_joined) else after.size
+  stress = ([marked] + after[..joined]).find_where(beat => beat.is_stressed)
+  offset = if marking is :star { stress else 0 } else { 0 }
+  expect emphasized(said, typist.rows) == "la{before.size + offset}"
 }
 
 // Where a hyphen is typed before a syllable.
