@@ -1,10 +1,8 @@
 # Notes
 
 ## Open questions
-- Should `*One, *two, three!` be spread? Its last word has no stress to take the main emphasis, so we
-  let rule 3 outrank the ticket, and carry it like any other sentence.
-- Is the dot in `"A cat." ... Say cat.` a full stop? A quote follows it, and not a space, so we still
-  take it for part of the ellipsis. The one in `Say "cat". ... Good.` is a full stop.
+- Should `Ask (the Dr.). He knows.` be two sentences? Only one of its dots is printed, so we take that
+  for the title's own, and read the line as `Ask the Dr. He knows.`
 
 ## Rules that must always hold
 1. My syllables are read from left to right, whatever rows I typed them on.
@@ -60,8 +58,11 @@
 
 ### Sentences
 - A single dot on a word, followed by a space and `...` or `…`, is a full stop, and is printed. More
-  spaces or a longer ellipsis make no difference. Any other dot beside an ellipsis is part of it, and
-  `. . .` is one ellipsis.
+  spaces or a longer ellipsis make no difference. Any other dot beside an ellipsis is part of it,
+  unless a quote or bracket is between them, and `. . .` is one ellipsis.
+- Dots with a quote or bracket between them are never one ellipsis. A single dot that's parted from the
+  others like that is a full stop, even after an ellipsis, as in `(a cat...). Go`. Only the first is
+  printed. Such dots part two words even with no space, as in `etc.).Can`.
 - Only "Mr.", "Mrs.", "Ms." and "Dr." are titles, spelled just so. "MR. BEAR" is two sentences.
 - Only a title's own full stop is passed over, so "Is it the Dr.? Yes!" is two sentences.
 - If a line has several sentences, a message about one's stresses or partner gives its number. A
@@ -149,7 +150,7 @@ come first.
 - A count is a sentence of three or more words, with a comma after each but the last. Other marks may
   stand beside a comma, and the last word may have one too. A picture's own commas don't count.
 - A count is spread if its partner is a count with its main emphasis in its last word, unless it has
-  `**` before its own last word, or no stress in that word.
+  `**` before its own last word, or no stress in that word. So `*One, *two, three!` isn't spread.
 - Its last word takes the last pictured word's melody. The main emphasis goes to its `**`, or else its
   last stressed syllable.
 - If it has N other words and the picture has P, word i takes pictured word i × P ÷ N, rounded down

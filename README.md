@@ -110,6 +110,10 @@ ellipsis isn't a full stop, but a single dot on a word is one if a space and `..
 So `That is a cat. ... Can you say it?` is two sentences, with a pause between. A picture's own
 punctuation doesn't count. A sentence that ends in marks that include `?` is a question.
 
+Dots with a quote or bracket between them are never one ellipsis. A single dot that's parted from the
+others like that is a full stop, and only one is printed. So `Get toys (cars, etc.). Can you?` is two
+sentences, and so is `"A cat." ... Say cat.`, with a pause between.
+
 The rule only looks at marks and capitals, so it has limits:
 
 | Line | Sentences | To get the other reading |
@@ -118,8 +122,8 @@ The rule only looks at marks and capitals, so it has limits:
 | `"Moo!" Daisy said.` | Two, since a name, `I` or a number doesn't start with a lowercase letter. | Use a comma. |
 | `Is it .5?` | Two, since the dot is printed after "it". | Write `0.5`. |
 | `Look! a cat!` | One | Use a capital. |
-| `Call the Dr. He can help.` | One | Write `doctor`. |
-| `A cat.... Say cat.`, `A cat. . . Say cat.`, `"A cat." ... Say cat.` | One, since these dots are all part of the ellipsis. | Write `cat. ... Say`. |
+| `Call the Dr. He can help.`, `Ask (the Dr.). He knows.` | One | Write `doctor`. |
+| `A cat.... Say cat.`, `A cat. . . Say cat.` | One, since these dots are all part of the ellipsis. | Write `cat. ... Say`. |
 | `Look!Here!`, `你好。再见。` | One. It takes a break between words, and one of those three marks. | Use `!` and a space. |
 
 Each sentence has one main emphasis and one ending, found as if it were a line by itself. Rows are

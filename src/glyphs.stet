@@ -30,6 +30,13 @@ pub fn kind_at(typed: [Str], at: Int) -> Kind {
 
 pub fn is_digit(glyph: Str) -> Bool { glyph.chars.any(c => unicode.is_digit(c)) }
 
+// Unicode doesn't count straight quotes, or their full-width forms, as opening or closing.
+pub fn is_quote_or_bracket(c: Char) -> Bool {
+  c is '"' | '\'' | '\u{ff02}' | '\u{ff07}'
+    or unicode.category(c) is :open_punctuation | :close_punctuation | :initial_punctuation
+      | :final_punctuation
+}
+
 fn is_silent(c: Char) -> Bool {
   unicode.category(c).label.starts_with("P") or unicode.char_width(c) == 0
 }

@@ -79,9 +79,7 @@ pub fn letters(line: Str) -> List<Letter> {
 // A gap is whatever stands between two letters.
 pub fn start_after(gap: Str) -> Start {
   kinds = unicode.graphemes(gap).map(glyph => glyphs.kind(glyph))
-  if kinds.has(:space) or kinds.has(:dash) or gap.contains("--") or has_ellipsis(gap) {
-    return :word
-  }
+  if kinds.has(:space) or kinds.has(:dash) or gap.contains("--") or has_dots(gap) { return :word }
 
   if kinds.has(:hyphen) or kinds.has(:star) { :syllable } else { :nothing }
 }
@@ -95,7 +93,13 @@ fn stress_after(gap: Str) -> Stress {
   if after_star.contains("*") { :main } else { :stressed }
 }
 
-fn has_ellipsis(gap: Str) -> Bool { gap.count(".") >= 2 or gap.contains("…") }
+// Two dots or more always part words, whether or not they make an ellipsis.
+fn has_dots(text: Str) -> Bool { text.count(".") >= 2 or text.contains("…") }
+
+fn has_ellipsis(gap: Str) -> Bool { has_dots(gap) and parts_of(gap).any(part => has_dots(part)) }
+
+// Dots with a quote or bracket between them are never one ellipsis, so each part is read by itself.
+fn parts_of(gap: Str) -> List<Str> { unicode.split_where(gap, c => glyphs.is_quote_or_bracket(c)) }
 
 // Hyphens and stars only mark syllables. Tildes and square brackets are left out too, or the
 // notation would show them as a stretch or a slide.
@@ -111,23 +115,30 @@ fn inner_marks(gap: Str) -> Text {
   marks
 }
 
-// An ellipsis is left out, since it's shown as a pause.
+// An ellipsis is left out, since it's shown as a pause. Only the first full stop is kept.
 fn closing_marks(gap: Str) -> Text {
-  var marks = "", is_stop_next = not has_ellipsis(gap) or stops_before_ellipsis(gap)
-  for c in gap.chars {
-    if c is '?' | '!' | ',' | ';' | ':' or (c == '.' and is_stop_next) { marks.push_char(c) }
-    if c == '.' { is_stop_next = false }
+  var marks = "", has_stop = false, is_on_word = true
+  for part in parts_of(gap) {
+    is_stop = not has_dots(part) or (is_on_word and stops_before_ellipsis(part))
+    for c in part.chars {
+      if c is '?' | '!' | ',' | ';' | ':' { marks.push_char(c) }
+      if c.is_space() { is_on_word = false }
+      if c == '.' and is_stop and not has_stop {
+        marks.push_char(c)
+        has_stop = true
+      }
+    }
   }
 
   marks
 }
 
-// Whether the gap's first dot is a full stop, as in "cat. ... Can", and not part of the ellipsis.
-fn stops_before_ellipsis(gap: Str) -> Bool {
-  (on_word, rest) = unicode.split_prefix_where(gap, c => not c.is_space())
+// Whether the part's first dot is a full stop, as in "cat. ... Can", and not part of the ellipsis.
+fn stops_before_ellipsis(part: Str) -> Bool {
+  (on_word, rest) = unicode.split_prefix_where(part, c => not c.is_space())
   next = unicode.trim(rest)
   on_word.ends_with(".")
-    and not has_ellipsis(on_word)
+    and not has_dots(on_word)
     and (next.starts_with("...") or next.starts_with("…"))
 }
 

@@ -46,6 +46,11 @@ test "any other dot beside an ellipsis is part of it" {
   expect parse("cat{gap} so")[1].follows_ellipsis
 }
 
+test "dots on both sides of a bracket part words, and give one full stop" {
+  expect texts(each("etc.).So", "etc.].So", "etc...). ... So")) == ["etc.", "So"]
+  expect texts("(so...?). Go") == ["so?.", "Go"]
+}
+
 table Dots | text: Str | is_ellipsis: Bool {
   single   | "."       | false
   three    | "..."     | true
