@@ -70,3 +70,22 @@ BEGIN {
 "$PROGRAM" --notation counts > out
 expect_count '\[2\]sev-en, sev-en, sev-en, ' 25000
 expect_count '\[1\]ten, \[2\]ten, ' 5000
+
+# One raised word of 100,000 syllables, as many pauses that meet, and long runs of dashes and dots.
+awk 'function repeat(text, times) { while (times-- > 0) printf "%s", text }
+BEGIN {
+  printf "say: "; repeat("la-", 100000); printf "la now"
+  printf "\n| ";  repeat("la-", 100000); printf "la"
+  printf "\n| ";  repeat("   ", 100000); printf "   now"
+  printf "\nsay: Go "; repeat("on ", 100000)
+  printf "\n| *Go ";   repeat("... on ", 100000)
+  printf "\nlike: *Run on"
+  printf "\nlike: "; repeat("(*Etc.). ", 50000)
+  printf "\nlike: *Sum "; repeat("5 – –2 ", 50000); repeat(".)", 100000)
+  printf "\n"
+}' > marks
+"$PROGRAM" --notation marks > out
+expect_count '^\[2\]\*la-la' 1
+expect_count 'Run \.\.\. on' 1
+expect_count 'Etc\. →' 50000
+expect_count '– –2' 50000
