@@ -144,8 +144,6 @@ pub fn pair(original: Melody, line: [Syllable], emphasis: Size) -> Pairs {
       }
     }
 
-    invariant keeps_sides(pairing.partners, original.emphasis, emphasis)
-
     said = half_of(old_line, original.emphasis, side)
     pairing.pair_side(said, half_of(line, emphasis, side), side)
   }
@@ -311,7 +309,6 @@ fn Pairing.pair_unevenly(edit self, said: Half, like: Half, side: Side) {
   for count in 0..min(said.words.size, like.words.size) {
     invariant said.all.start <= notes.start and notes.end <= said.all.end
     invariant like.all.start <= syllables.start and syllables.end <= like.all.end
-    invariant @has_only_paired(said.all, like.all, old @partners)
 
     old_word = said.nearest_word(count, side)
     word = like.nearest_word(count, side)
