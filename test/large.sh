@@ -80,6 +80,7 @@ BEGIN {
   printf "\nsay: Go "; repeat("on ", 100000)
   printf "\n| *Go ";   repeat("... on ", 100000)
   printf "\nlike: *Run on"
+  printf "\nsay: Go\n| Go"
   printf "\nlike: "; repeat("(*Etc.). ", 50000)
   printf "\nlike: *Sum "; repeat("5 – –2 ", 50000); repeat(".)", 100000)
   printf "\n"
