@@ -90,11 +90,11 @@ the word in its place. The exception is when that side's highest accent would la
 those that both share next to the emphasized word keep their pitch and length. A count has rules of
 its own (see Counts). Keeping the final rise or fall comes before all of this.
 
-A pause between words stays between words, on its side of the emphasized word, and is only dropped if
-the new sentence has no word on that side. One that would open the sentence goes after its first word,
-and one that would close it goes before its last. Each keeps its length, and two that meet become the
-longer. Where words don't pair up, a pause may miss its comma: from `Look, ... it's a cat!`, the line
-`*Look at *that, it's *Max!` pauses after "Look".
+A pause between words stays between words, on its side of the emphasized word. Outside a spread count,
+it's only dropped if the new sentence has no word on that side. One that would open the sentence goes
+after its first word, and one that would close it goes before its last. Each keeps its length, and two
+that meet become the longer. Where words don't pair up, a pause may miss its comma: from
+`Look, ... it's a cat!`, the line `*Look at *that, it's *Max!` pauses after "Look".
 
 A syllable that gets exactly its partner's pitches keeps each beat on its own pitch. Otherwise all of
 those beats come before its slides.
