@@ -345,6 +345,49 @@ test "words that both lines share next to the emphasized word keep their pitch a
   }
 }
 
+// The sample's pitches are all below this one.
+const top_row = 6
+
+// Puts a word on the top row, and spells it so that no new line shares its syllables.
+fn raised(word: [Note]) -> List<Note> {
+  word.map(note => Note {
+    ..note,
+    syllable: Syllable { ..note.syllable, text: "la" },
+    pitches: [top_row],
+    beats: [note.stretch()],
+  })
+}
+
+// The stress is the first syllable that's lifted, and those before it stay low.
+fn expect_lift_on_stress(notes: [Note]) {
+  expect notes.find_where(note => note.first_pitch() == top_row)
+    == notes.find_where(note => note.syllable.stress is :stressed)
+}
+
+test "a raised opening word lifts the first stress, however many syllables it has" (
+  opening: SampleWord,
+  others: List<SampleWord>,
+  unstressed: List<SampleNewWord>,
+  stressed: SampleNewWord,
+  later: List<SampleNewWord>,
+) {
+  var said = built(others)
+  said.insert(0, raised(opening.build(true)))
+  emphasis = said.sum(word => word.size)
+  go = Syllable { text: "go", starts_word: true, stress: :main }
+  said.push([Note { syllable: go, pitches: [1], beats: [0] }])
+
+  // These are spelled apart too, since a word that both lines share keeps its own pitch.
+  var like = unstressed.map(word => word.build(:plain))
+    + ([stressed] + later).map(word => word.build(:stressed))
+  for edit word in like {
+    for edit syllable in word { syllable.text = "na" }
+  }
+
+  like.push([go])
+  expect_lift_on_stress(carried_words(said, emphasis, like, :plain).flat_map(word => copy word))
+}
+
 // A pictured count and a new one. Each has two words, then any more, and then its last word.
 data Counts {
   said: (SampleWord, SampleWord, List<SampleWord>, SampleWord),
@@ -456,4 +499,10 @@ test "a count that's spread over as many words or more uses every pictured word,
   var rows = sample.carry_with(said, like, ",").map(word => word[word.size - 1].last_pitch())
   rows.dedup()
   expect rows == said.map(word => word[0].first_pitch())
+}
+
+test "a count's raised opening word lifts the first stress too" (sample: Counts) {
+  var said = sample.pictured()
+  said[0] = raised(said[0])
+  expect_lift_on_stress(sample.carry_with(said, sample.worded(), ",")[0])
 }

@@ -116,3 +116,46 @@ test "pairs never cross" (sample: SampleMelody, new_line: SampleLine) {
   found = pair(sample.build(), new_line.build(), new_line.before.size).partners.filter_map(at => at)
   for at in 1..found.size { expect found[at - 1] < found[at] }
 }
+
+type JoinedSyllables = Int where 1 <= it <= 4
+
+// Moves the first few notes up or down, so that there's no step between them.
+fn with_joined_opening(original: Melody, count: JoinedSyllables) -> Melody {
+  var notes = copy original.notes
+  for at in 1..min(count, notes.size) {
+    step = melody.step_to(notes, at)
+    notes[at].pitches = notes[at].pitches.map(pitch => pitch - step)
+  }
+
+  Melody { notes, emphasis: original.emphasis }
+}
+
+// The slow model puts one more word before both lines, so that the opening is in mid-sentence. The
+// voice steps up from that word if the opening is a peak, and otherwise stays level.
+test "an opening peak is paired as if the voice stepped up to it, and no other opening is" (
+  sample: SampleMelody,
+  joined: JoinedSyllables,
+  new_line: SampleLine,
+) {
+  original = with_joined_opening(sample.build(), joined)
+  line = new_line.build()
+  emphasis = new_line.before.size
+
+  // The first word's steps include the one that leaves it.
+  first_word = words_in(original.syllables())[0]
+  steps = List.filled_by(
+    min(first_word.end, original.notes.size - 1),
+    at => melody.step_to(original.notes, at + 1),
+  )
+  is_peak = steps.first_where(step => step != 0) is some(first) and first < 0
+
+  well = Syllable { text: "Well", starts_word: true }
+  pitch = original.notes[0].first_pitch() - if is_peak { 1 } else { 0 }
+  var notes = copy original.notes, longer = copy line
+  notes.insert(0, Note { syllable: well, pitches: [pitch], beats: [0] })
+  longer.insert(0, well)
+  model = pair(Melody { notes, emphasis: original.emphasis + 1 }, longer, emphasis + 1)
+
+  expect pair(original, line, emphasis).partners
+    == model.partners[1..].map(partner => partner.map(at => at - 1))
+}
