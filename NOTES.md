@@ -31,6 +31,8 @@
     it.
 16. Outside a spread count, a pause drawn between a sentence's words is only dropped if the new
     sentence has no word on that side of its emphasized word.
+17. An opening word that's on one row, higher than the next word, is carried as an accent, with or
+    without hyphens between its syllables.
 
 ## Other rules
 ### Sheets
@@ -125,8 +127,12 @@ come first.
 - A partner of one syllable gives its note to the word's first stressed syllable, or to its first
   syllable if none is marked.
 - A longer partner is fitted inside the word, with its accent on the first stress. An accent is a
-  note that the voice steps up to, or a peak that opens the line. In a word with no `*`, it stays as
-  near to its place as it can. A word with the same syllables as its partner keeps them as drawn.
+  note that the voice steps up to, or the first syllable of a peak that opens the line. In a word with
+  no `*`, it stays as near to its place as it can. A word with the same syllables as its partner keeps
+  them as drawn.
+- A line opens with a peak if its first word starts with one or more syllables that have no step
+  between them, and the voice then steps down, inside that word or onto the next. A slide or a pause
+  isn't a step. Its accent is carried just as one in mid-sentence is, in counts too.
 - A word that's shorter than its partner drops the notes that it has no room for, with their
   stretches and any pause inside the partner. After the emphasis, it slides through their turns, but
   before the emphasis it doesn't.

@@ -90,6 +90,13 @@ the word in its place. The exception is when that side's highest accent would la
 those that both share next to the emphasized word keep their pitch and length. A count has rules of
 its own (see Counts). Keeping the final rise or fall comes before all of this.
 
+An accent is a syllable that the voice steps up to, or the first syllable of a peak that opens the
+sentence. A sentence opens with a peak if its first word starts with one or more syllables that have no
+step between them, and the voice then steps down. So from a raised `Tigers` or `Ti-gers` in "Tigers
+have long tails.", the line `The *cats have *tails.` lifts "cats". A peak never spans two words, so an
+opening "Big cats" on one row has no accent. From that, `The *dogs have *tails.` lifts "The" as well as
+"dogs".
+
 A pause between words stays between words, on its side of the emphasized word. Outside a spread count,
 it's only dropped if the new sentence has no word on that side. One that would open the sentence goes
 after its first word, and one that would close it goes before its last. Each keeps its length, and two
@@ -280,7 +287,7 @@ carry a melody, the program pairs new syllables with pictured ones, and may leav
 - Carrying refuses a line's syllables only if none is stressed, or if more than one has `**`.
 
 Apart from those lines of one-syllable words, these are only tested:
-- Which syllables are paired, beyond what's proved of counts below.
+- Which syllables are accents, and which are paired, beyond what's proved of counts below.
 - Which words a pause goes between, that it gets no longer, that several stay apart where there's room,
   and what becomes of one inside a word.
 - The exact pitches from the syllable before the emphasis to the end of the line.
@@ -288,7 +295,8 @@ Apart from those lines of one-syllable words, these are only tested:
 
 Tests on generated lines check that a melody is unchanged on its own line, that paired words take
 their pitches, slides, stretches and pauses from their own partners, that shared words next to the
-emphasized word keep their pitch and length, and that a pause stays on its side of the emphasis.
+emphasized word keep their pitch and length, that a pause stays on its side of the emphasis, and that
+an opening peak is carried like an accent in mid-sentence.
 
 ### Spreading a count
 

@@ -66,8 +66,15 @@ pub fn step_to(notes: [Note], at: Int) -> Int {
   if at == 0 { 0 } else { notes[at].first_pitch() - notes[at - 1].last_pitch() }
 }
 
-pub fn is_peak(notes: [Note], at: Int) -> Bool {
-  (at == 0 or step_to(notes, at) > 0) and at + 1 < notes.size and step_to(notes, at + 1) < 0
+// Whether the first word starts with one or more syllables that have no step between them, and the
+// voice then steps down. A peak never spans two words.
+pub fn opens_with_peak(notes: [Note]) -> Bool {
+  for at in 1..notes.size {
+    step = step_to(notes, at)
+    if step != 0 or notes[at].syllable.starts_word { return step < 0 }
+  }
+
+  false
 }
 
 pub type Direction = rise | fall | level

@@ -419,13 +419,13 @@ fn Pairing.has_same_syllables(self, notes: Span, word: Span) -> Bool {
   true
 }
 
-// An accent is a note that the voice steps up to, or a peak that opens the line.
+// An accent is a note that the voice steps up to, or the first of a peak that opens the line.
 fn Pairing.accent_in(self, span: Span) -> Int? {
   claim if result is some(at) { span.start <= at < span.end }
 
   List
     .filled_by(span.size(), offset => span.start + offset)
-    .filter(at => melody.step_to(@notes, at) > 0 or melody.is_peak(@notes, at))
+    .filter(at => melody.step_to(@notes, at) > 0 or (at == 0 and melody.opens_with_peak(@notes)))
     .max_by(at => @notes[at].first_pitch())
 }
 
