@@ -1,8 +1,7 @@
 # Notes
 
 ## Open questions
-- Should `Ask (the Dr.). He knows.` be two sentences? Only one of its dots is printed, so we take that
-  for the title's own, and read the line as `Ask the Dr. He knows.`
+None.
 
 ## Rules that must always hold
 1. My syllables are read from left to right, whatever rows I typed them on.
@@ -67,6 +66,7 @@
   printed. Such dots part two words even with no space, as in `etc.).Can`.
 - Only "Mr.", "Mrs.", "Ms." and "Dr." are titles, spelled just so. "MR. BEAR" is two sentences.
 - Only a title's own full stop is passed over, so "Is it the Dr.? Yes!" is two sentences.
+- `Ask (the Dr.). He knows.` is one sentence. Only one of its dots is printed, and that's the title's.
 - If a line has several sentences, a message about one's stresses or partner gives its number. A
   sentence with no stress is reported before any other fault in carrying the line.
 - A piece such as `*~Is` may finish one sentence's slide and start the next sentence. Its star then

@@ -21,6 +21,10 @@ test "it doesn't end at a title's own full stop" {
   expect parted("A {title}{each("?", "!", ".?")} Yes") == "A {title} | Yes"
 }
 
+test "a dot after a title's dot and a bracket doesn't end it either" {
+  expect parted("Ask (the Dr.). He knows.") == "Ask the Dr He knows"
+}
+
 test "only those four spellings are titles" {
   word = each("St", "MR", "ms", "Drs", "J")
   expect parted("A {word}. Fox") == "A {word} | Fox"
