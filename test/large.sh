@@ -90,3 +90,17 @@ expect_count '^\[2\]\*la-la' 1
 expect_count 'Run \.\.\. on' 1
 expect_count 'Etc\. →' 50000
 expect_count '– –2' 50000
+
+# An opening peak of 100,000 syllables is carried onto a short sentence, and onto a count.
+awk 'function repeat(text, times) { while (times-- > 0) printf "%s", text }
+BEGIN {
+  printf "say: "; repeat("la-", 100000); printf "la, a, go"
+  printf "\n| ";  repeat("la-", 100000); printf "la"
+  printf "\n| ";  repeat("   ", 100000); printf "   a *go"
+  printf "\nlike: The *cats can *go"
+  printf "\nlike: "; repeat("Thir-*teen, ", 10); printf "*go"
+  printf "\n"
+}' > peak
+"$PROGRAM" --notation peak > out
+expect_count '^\[1\]The \[2\]cats \[1\]can' 1
+expect_count '^\[1\]Thir-\[2\]teen, ' 1
