@@ -1,4 +1,5 @@
-// These tests run the real main on a simulated machine.
+// These tests run the real main on a simulated machine. They cover the command itself: its input,
+// options and exit codes. Those in end_to_end/ use the same helpers, and each has one topic.
 import tasks
 import server/scenarios { CommandResult, run_command, start_command }
 
@@ -16,8 +17,21 @@ const animals = """
   |   ~            ger!
   """
 
-fn with_tool(scene: fn()) {
+pub fn with_tool(scene: fn()) {
   scenarios.run(main, autostart: false, files: [("animals", animals)], scene)
+}
+
+pub fn expect_printed(options: Str, input: Str, stdout: Str) {
+  with_tool(() => {
+    expect run_command(options, input: input) == CommandResult { stdout }
+  })
+}
+
+pub fn expect_refused(input: Str, message: Str) {
+  with_tool(() => {
+    expect run_command("--notation", input: input)
+      == CommandResult { exit_code: 1, stderr: "risefall: {message}\n" }
+  })
 }
 
 test "a sheet is read from a file or from standard input" with scenarios {
@@ -73,96 +87,6 @@ test "--notation prints one line for each line of dialogue" with scenarios {
   with_tool(() => {
     expect run_command("--notation animals") == CommandResult { stdout }
   })
-}
-
-fn expect_printed(options: Str, input: Str, stdout: Str) {
-  with_tool(() => {
-    expect run_command(options, input: input) == CommandResult { stdout }
-  })
-}
-
-test "a counting line keeps climbing" with scenarios {
-  input = """
-    say: One, two, three, four, five!
-    |                        five!
-    |                  four,
-    |           three,
-    |      two,
-    | One,
-    like: *Two, *four, *six, *eight, *ten!
-    like: *Six, *sev-en, *eight, *nine, *ten!
-    """
-  stdout = """
-    [1]One, [2]two, [3]three, [4]four, [5]*five! ↗
-    [1]Two, [2]four, [3]six, [4]eight, [5]*ten! ↗
-    [1]Six, [2]sev-en, [3]eight, [4]nine, [5]*ten! ↗
-
-    """
-  expect_printed("--notation", input, stdout)
-}
-
-test "a carried count has the same picture and notes" with scenarios {
-  input = """
-    say: One, two, three!
-    |           *three!
-    |      two,
-    | One,
-    like: *Four, *five, *six!
-    """
-  stdout = """
-    One, two, three!
-      |           *three!
-      |      two,
-      | One,
-      [1]One, [2]two, [3]*three! ↗
-      - Put the main emphasis on "three".
-      - Climb through "two three".
-      - End on a rise.
-
-    Four, five, six!  (like "One, two, three!")
-      |             *six!
-      |       five,
-      | Four,
-      [1]Four, [2]five, [3]*six! ↗
-      - Put the main emphasis on "six".
-      - Climb through "five six".
-      - End on a rise.
-
-    """
-  expect_printed("", input, stdout)
-}
-
-test "a count after the emphasis keeps climbing" with scenarios {
-  input = """
-    say: Count one, two, three!
-    | *Count
-    |                  three!
-    |             two,
-    |        one,
-    like: **Say *four, *five, *six!
-    """
-  stdout = """
-    [4]*Count [1]one, [2]two, [3]three! ↗
-    [4]*Say [1]four, [2]five, [3]six! ↗
-
-    """
-  expect_printed("--notation", input, stdout)
-}
-
-test "each word keeps its partner's stretch and pause" with scenarios {
-  input = """
-    say: Ready, set, go!
-    |                        *go!
-    |             set~~, ...
-    | Rea-dy, ...
-    like: *Stead-y, *wait, *jump!
-    """
-  stdout = """
-    [1]Rea-dy, ... [2]set~~, ... [3]*go! ↗
-    [1]Stead-y, ... [2]wait~~, ... [3]*jump! ↗
-
-    """
-  expect_printed("--notation", input, stdout)
 }
 
 test "a longer name before the emphasis doesn't shift the other words" with scenarios {
@@ -318,13 +242,6 @@ test "a sum keeps its minus and divide signs, and other hyphens are left out" wi
 
     """
   expect_printed("--notation", input, stdout)
-}
-
-fn expect_refused(input: Str, message: Str) {
-  with_tool(() => {
-    expect run_command("--notation", input: input)
-      == CommandResult { exit_code: 1, stderr: "risefall: {message}\n" }
-  })
 }
 
 test "a picture that leaves out a sum's sign is refused" with scenarios {
@@ -633,152 +550,6 @@ test "a full stop before an ellipsis is printed, and spaced dots are one ellipsi
   expect_printed("--notation", input, stdout)
 }
 
-test "a climb is spread over a longer count" with scenarios {
-  input = """
-    say: One, two, three, four, five!
-    |                        *five!
-    |                  four,
-    |           three,
-    |      two,
-    | One,
-    like: *One, *two, *three, *four, *five, *six, *sev-en, *eight, *nine, *ten!
-    like: *Six, *sev-en, *eight, *nine, *ten, e-*lev-en!
-    """
-  stdout = """
-    [1]One, [2]two, [3]three, [4]four, [5]*five! ↗
-    [1]One, two, three, [2]four, five, [3]six, sev-en, [4]eight, nine, [5]*ten! ↗
-    [1]Six, sev-en, [2]eight, [3]nine, [4]ten, e-[5]*lev-en! ↗
-
-    """
-  expect_printed("--notation", input, stdout)
-}
-
-test "a climb is spread over a shorter count, and over longer words" with scenarios {
-  input = """
-    say: One, two, three, four, five!
-    |                        *five!
-    |                  four,
-    |           three,
-    |      two,
-    | One,
-    like: *One, *two, *three!
-    like: *Two, *three, *four, *five, *six!
-    like: *Eight-*een, *nine-*teen, *twen-ty, *twen-ty-*one!
-    """
-  stdout = """
-    [1]One, [2]two, [3]three, [4]four, [5]*five! ↗
-    [1]One, [3]two, [5]*three! ↗
-    [1]Two, [2]three, [3]four, [4]five, [5]*six! ↗
-    [1]Eight-een, [2]nine-teen, [3]twen-ty, twen-ty-[5]*one! ↗
-
-    """
-  expect_printed("--notation", input, stdout)
-}
-
-test "a countdown keeps its pause and its slide for the last word" with scenarios {
-  input = """
-    say: Three, two, one, go!
-    |                      *go~~
-    | Three,
-    |        two,
-    |             one, ...      ~!
-    like: *Five, *four, *three, *two, *one, *go!
-    like: *Three, *two, *one, *jump!
-    """
-  stdout = """
-    [3]Three, [2]two, [1]one, ... [4]*go~~[1]! ↘
-    [3]Five, four, [2]three, two, [1]one, ... [4]*go~~[1]! ↘
-    [3]Three, [2]two, [1]one, ... [4]*jump~~[1]! ↘
-
-    """
-  expect_printed("--notation", input, stdout)
-}
-
-test "a word that repeats the first takes the pause before the second" with scenarios {
-  input = """
-    say: One, two, three!
-    |                    *three!
-    |           two, ...
-    | One~, ...
-    like: *Two, *four, *six, *eight, *ten!
-    """
-  stdout = """
-    One, two, three!
-      |                    *three!
-      |           two, ...
-      | One~, ...
-      [1]One~, ... [2]two, ... [3]*three! ↗
-      - Put the main emphasis on "three".
-      - Stretch "One" by 1 beat.
-      - Pause before "two".
-      - Step up on "two".
-      - Pause before "three".
-      - Step up on "three".
-      - End on a rise.
-
-    Two, four, six, eight, ten!  (like "One, two, three!")
-      |                                          *ten!
-      |                      six, ... eight, ...
-      | Two~, ... four~, ...
-      [1]Two~, ... four~, ... [2]six, ... eight, ... [3]*ten! ↗
-      - Put the main emphasis on "ten".
-      - Stretch "Two" by 1 beat.
-      - Pause before "four".
-      - Stretch "four" by 1 beat.
-      - Pause before "six".
-      - Step up on "six".
-      - Pause before "eight".
-      - Pause before "ten".
-      - Step up on "ten".
-      - End on a rise.
-
-    """
-  expect_printed("", input, stdout)
-}
-
-test "a count is spread after another sentence" with scenarios {
-  input = """
-    say: Count with me! One, two, three!
-    | *Count                           *three!
-    |        with                 two,
-    |             me! ...... One,
-    like: *Hop with me! *One, *two, *three, *four, *five!
-    """
-  stdout = """
-    [3]*Count [2]with [1]me! ↘ ...... [1]One, [2]two, [3]*three! ↗
-    [3]*Hop [2]with [1]me! ↘ ...... [1]One, two, [2]three, four, [3]*five! ↗
-
-    """
-  expect_printed("--notation", input, stdout)
-}
-
-test "a count is only spread if both are counts that lead to their last word" with scenarios {
-  input = """
-    say: One, two, three, four, five!
-    |                        *five!
-    |                  four,
-    |           three,
-    |      two,
-    | One,
-    like: *One, *two, **three, *four, *five, *six!
-    like: *One, *two, *three, *four, *five, and *six!
-    say: Red, green, blue!
-    | *Red,
-    |       green,
-    |              blue!
-    like: *Pink, *black, *white, *brown, *gray!
-    """
-  stdout = """
-    [1]One, [2]two, [3]three, [4]four, [5]*five! ↗
-    [1]One, [2]two, [5]*three, four, five, six! ↗
-    [1]One, [2]two, [3]three, [4]four, [5]*five, and six! ↗
-    [3]*Red, [2]green, [1]blue! ↘
-    [3]*Pink, [2]black, white, brown, [1]gray! ↘
-
-    """
-  expect_printed("--notation", input, stdout)
-}
-
 test "a raised word has the emphasis, though it's typed in syllables" with scenarios {
   input = """
     say: Good morning to you!
@@ -833,36 +604,6 @@ test "a word on one row is emphasized on its first syllable, unless another is s
     [3]*Ti-gers [1]are big. ↘
     [3]Gi-*raffes~~ [1]are big. ↘
     [2]That is a [1]*cat. ↘
-
-    """
-  expect_printed("--notation", input, stdout)
-}
-
-test "a pause is kept after a longer first word" with scenarios {
-  input = """
-    say: Max, is it a cat?
-    |                  *cat?
-    | Max, ... is it a
-    like: *Sam, is it *red?
-    like: *Mol-ly, is it *red?
-    like: A-*man-da, can you see the *dog?
-    like: *Mol-ly?
-
-    say: Look, a cat!
-    |                *cat!
-    | Look, ...... a
-    like: *Lis-ten, a *big *dog!
-    like: *Lis-ten, *dog!
-    """
-  stdout = """
-    [1]Max, ... is it a [2]*cat? ↗
-    [1]Sam, ... is it [2]*red? ↗
-    [1]Mol-ly, ... is it [2]*red? ↗
-    [1]A-man-da, ... can you see the [2]*dog? ↗
-    [1]*Mol-[2]ly? ↗
-    [1]Look, ...... a [2]*cat! ↗
-    [1]Lis-ten, ...... a big [2]*dog! ↗
-    [1]Lis-ten, ...... [2]*dog! ↗
 
     """
   expect_printed("--notation", input, stdout)
@@ -1136,22 +877,6 @@ test "an opening peak never spans two words, and may have the main emphasis" wit
     [3]*Ti-gers [1]have long tails. ↘
     [1]The [3]*cats [1]have tails. ↘
     [1]Gi-[3]*raffes [1]have long necks. ↘
-
-    """
-  expect_printed("--notation", input, stdout)
-}
-
-test "a count's opening peak is an accent" with scenarios {
-  input = """
-    say: Seven, six, five!
-    | Sev-en,
-    |         six,
-    |              *five!
-    like: Thir-*teen, *twelve, e-*lev-en, *ten, *nine!
-    """
-  stdout = """
-    [3]Sev-en, [2]six, [1]*five! ↘
-    [1]Thir-[3]teen, twelve, e-[2]lev-en, ten, [1]*nine! ↘
 
     """
   expect_printed("--notation", input, stdout)
