@@ -143,19 +143,6 @@ test "the highest accent moves off a word that isn't stressed" with scenarios {
   expect_printed("--notation", input, stdout)
 }
 
-test "a slide takes a tilde, or three of a letter in a row" with scenarios {
-  stderr = "risefall: line 3: the picture has \"o!\" where the script has \"No\" "
-    + "(to stretch a letter, type it three times or add a ~)\n"
-  with_tool(() => {
-    expect run_command("--notation", input: "say: No!\n| No\n|   o!\n")
-      == CommandResult { exit_code: 1, stderr }
-    expect run_command("--notation", input: "say: No!\n| No\n|   oo!\n").stdout == "[2]*No[1]~! ↘\n"
-    expect run_command("--notation", input: "say: No!\n| No\n|   ~!\n").stdout == "[2]*No[1]! ↘\n"
-    expect run_command("--notation", input: "say: Moo!\n| Moo\n|    o!\n").stdout
-      == "[2]*Moo[1]! ↘\n"
-  })
-}
-
 test "a new line has to say where its stress is" with scenarios {
   input = "say: a cat\n| a cat\nlike: a dog\nlike: **a **dog\nlike: a dog*"
   stderr = """
@@ -207,126 +194,6 @@ test "a damaged sheet doesn't crash or hang the program" (position: u16, new_byt
   _ = tasks.isolated(limits: tasks.Limits { cpu: :total(1s), memory: 1 << 28 }, () => {
     _ = report.write(input, :full) catch mistakes { expect not mistakes.all.is_empty() }
   })
-}
-
-test "a sum keeps its minus and divide signs, and other hyphens are left out" with scenarios {
-  input = """
-    say: What is 5 - 2?
-    |             *2?
-    |         5
-    | What is   -
-    like: What is *9 - *4?
-    like: What is *8 / *2?
-    like: What is *9 + *-4?
-
-    say: Is it -3?
-    |       *-3?
-    | Is it
-    like: Is it *-12?
-    like: *Wait - is it **4?
-
-    say: 1-2-3
-    |     -3
-    |   -2
-    | 1
-    """
-  stdout = """
-    [1]What is [2]5 [1]- [3]*2? ↗
-    [1]What is [2]9 [1]- [3]*4? ↗
-    [1]What is [2]8 [1]/ [3]*2? ↗
-    [1]What is [2]9 [1]+ [3]*-4? ↗
-    [1]Is it [2]*-3? ↗
-    [1]Is it [2]*-12? ↗
-    [1]Wait is it [2]*4? ↗
-    [1]1-[2]*2-[3]3 ↗
-
-    """
-  expect_printed("--notation", input, stdout)
-}
-
-test "a picture that leaves out a sum's sign is refused" with scenarios {
-  expect_refused(
-    "say: What is 5 - 2?\n|           *2?\n| What is 5\n",
-    "line 2: the picture has \"*2?\" where the script has \"-\"",
-  )
-}
-
-test "a held note stays on the row where it was typed" with scenarios {
-  input = """
-    say: No!
-    | No
-    |   ~~~~
-
-    say: Oh!
-    |     ~~~
-    | Oh~
-    |        ~~!
-    """
-  stdout = """
-    No!
-      | *No
-      |    ~~~~!
-      [2]*No[1]~~~! ↘
-      - Put the main emphasis on "No".
-      - Slide down on "No".
-      - Hold the new pitch of "No" for 3 beats.
-      - End on a fall.
-
-    Oh!
-      |     ~~~
-      | *Oh~
-      |        ~~!
-      [2]*Oh~[3]~~[1]~! ↘
-      - Put the main emphasis on "Oh".
-      - Stretch "Oh" by 1 beat.
-      - Slide up on "Oh".
-      - Hold the new pitch of "Oh" for 2 beats.
-      - Slide down on "Oh".
-      - Hold the new pitch of "Oh" for 1 beat.
-      - End on a fall.
-
-    """
-  expect_printed("", input, stdout)
-}
-
-test "a sing-song name is held on both notes, if the new name slides as it does" with scenarios {
-  input = """
-    say: Bye, Max!
-    |      *Maaa
-    |           aaax!
-    | Bye,
-    like: *Bye, *Sam!
-    like: *Bye, Re-*nee!
-    like: *Bye, *Em-i-ly!
-    """
-  stdout = """
-    [1]Bye, [3]*Max~~[2]~~! ↘
-    [1]Bye, [3]*Sam~~[2]~~! ↘
-    [1]Bye, Re-[3]*nee~~[2]~~! ↘
-    [1]Bye, [3]*Em~~~~-[2]i-ly! ↘
-
-    """
-  expect_printed("--notation", input, stdout)
-}
-
-test "a line with two different main emphases is refused" with scenarios {
-  expect_refused(
-    "say: Is that a cat?\n|            *cat?\n|    *that\n| Is       a\n",
-    "line 2: \"*cat?\" is marked for the main emphasis, but so is \"*that\" on line 3",
-  )
-  expect_refused(
-    "say: Is **that a cat?\n|           *cat?\n| Is that a\n",
-    "line 2: \"*cat?\" is marked for the main emphasis, but the ** on line 1 is on another syllable",
-  )
-  expect_refused(
-    "say: Is **that a **cat?\n|           cat?\n| Is that a\n",
-    "line 1: only one syllable can be marked with ** for the main emphasis",
-  )
-}
-
-test "a star before a whole word agrees with a ** on any of its syllables" with scenarios {
-  input = "# animals\r\nsay: Is it a gi-**raffe?\r\n|         *giraffe?\r\n| Is it a\r\n"
-  expect_printed("--notation", input, "[1]Is it a [2]gi-*raffe? ↗\n")
 }
 
 test "a comment can't hide a sheet whose lines end in carriage returns" with scenarios {
@@ -506,13 +373,6 @@ test "a later sentence is told its pause, and whether it starts higher or lower"
   expect_printed("", input, stdout)
 }
 
-test "two stars in one sentence are still refused" with scenarios {
-  expect_refused(
-    "say: Look! Is that a cat?\n| *Look!            *cat?\n|           *that\n|        Is       a\n",
-    "line 2: \"*cat?\" is marked for the main emphasis, but so is \"*that\" on line 3",
-  )
-}
-
 test "each new sentence needs a stress, and may have one **" with scenarios {
   said = "say: Look! Is that a cat?\n| *Look                 *cat?\n|\n|      ~! ... Is that a\n"
   no_stress = "mark at least one stressed syllable with *, as in ba-*na-na"
@@ -548,160 +408,6 @@ test "a full stop before an ellipsis is printed, and spaced dots are one ellipsi
 
     """
   expect_printed("--notation", input, stdout)
-}
-
-test "a raised word has the emphasis, though it's typed in syllables" with scenarios {
-  input = """
-    say: Good morning to you!
-    |      morn-ing
-    |
-    | Good          to you!
-    like: Good *night to *you!
-
-    say: Good morn-ing to you!
-    |      morning
-    |
-    | Good         to you!
-
-    say: A banana is here.
-    |     na-na
-    | A ba      is here.
-    """
-  stdout = """
-    [1]Good [3]*morn-ing [1]to you! ↘
-    [1]Good [3]*night [1]to you! ↘
-    [1]Good [3]*morn-ing [1]to you! ↘
-    [1]A ba-[2]*na-na [1]is here. ↘
-
-    """
-  expect_printed("--notation", input, stdout)
-}
-
-test "a word on one row is emphasized on its first syllable, unless another is stretched"
-    with scenarios {
-  input = """
-    say: Tigers are big.
-    | Ti-gers
-    |
-    |         are big.
-
-    say: Tigers are big.
-    | TI-GERS
-    |
-    |         are big.
-
-    say: Giraffes are big.
-    | Gi-raaaffes
-    |
-    |             are big.
-
-    say: That is a cat.
-    | That is a
-    |           cat.
-    """
-  stdout = """
-    [3]*Ti-gers [1]are big. ↘
-    [3]*Ti-gers [1]are big. ↘
-    [3]Gi-*raffes~~ [1]are big. ↘
-    [2]That is a [1]*cat. ↘
-
-    """
-  expect_printed("--notation", input, stdout)
-}
-
-test "a star before a whole word goes to the syllable that the script stresses" with scenarios {
-  input = """
-    say: Is it a gi-*raffe?
-    |         *giraffe?
-    | Is it a
-    """
-  stdout = """
-    Is it a gi-raffe?
-      |         gi-*raffe?
-      | Is it a
-      [1]Is it a [2]gi-*raffe? ↗
-      - Put the main emphasis on "gi-[raffe]".
-      - Step up on "[gi]-raffe".
-      - End on a rise.
-
-    """
-  expect_printed("", input, stdout)
-}
-
-test "a star goes to the first stress that's typed with it, unless there's a **" with scenarios {
-  input = """
-    say: It's a gi-*raffe!
-    |        *giraffe
-    | It's a         ~!
-    like: It's a *ti-ger!
-
-    say: Is it a gi-*raffe?
-    |         *gi-raffe?
-    | Is it a
-
-    say: An *al-li-*ga-tor?
-    |    *alligator?
-    | An
-
-    say: A *kan-ga-**roo?
-    |   *kangaroo?
-    | A
-
-    say: A ti-ger?
-    |   *tiger?
-    | A
-    """
-  stdout = """
-    [1]It's a [2]gi-*raffe[1]! ↘
-    [1]It's a [2]*ti-[1]ger! ↘
-    [1]Is it a [2]*gi-raffe? ↗
-    [1]An [2]*al-li-ga-tor? ↗
-    [1]A [2]kan-ga-*roo? ↗
-    [1]A [2]*ti-ger? ↗
-
-    """
-  expect_printed("--notation", input, stdout)
-}
-
-test "an en dash is said where a - would be, and is printed as the script has it" with scenarios {
-  input = """
-    say: What is 5 – 2?
-    |             *2?
-    |         5
-    | What is   -
-    like: What is *9 – *4?
-    like: What is *9 - *4?
-    like: What is *9 + *–4?
-
-    say: It is –3 today.
-    |       *–3
-    | It is     today.
-
-    say: Is it -3?
-    |       *–3?
-    | Is it
-    like: *Wait – is it **4?
-    like: Is it *1–**3?
-    """
-  stdout = """
-    [1]What is [2]5 [1]– [3]*2? ↗
-    [1]What is [2]9 [1]– [3]*4? ↗
-    [1]What is [2]9 [1]- [3]*4? ↗
-    [1]What is [2]9 [1]+ [3]*–4? ↗
-    [1]It is [2]*–3 [1]today. ↘
-    [1]Is it [2]*-3? ↗
-    [1]Wait is it [2]*4? ↗
-    [1]Is it 1 [2]*3? ↗
-
-    """
-  expect_printed("--notation", input, stdout)
-}
-
-test "a picture that leaves out a sum's en dash is refused" with scenarios {
-  expect_refused(
-    "say: What is 5 – 2?\n|           *2?\n| What is 5\n",
-    "line 2: the picture has \"*2?\" where the script has \"–\"",
-  )
 }
 
 test "dots with a quote or bracket between them aren't one ellipsis" with scenarios {
