@@ -102,10 +102,33 @@ test "every entry's mistake is reported, and nothing is printed" with scenarios 
   })
 }
 
+test "a faulty picture and a later faulty like: line are both reported" with scenarios {
+  scene = """
+    say: A cat?
+    |   dog?
+    | A
+
+    say: A cow?
+    |   *cow?
+    | A
+    like: A *pig?
+    like: A hen?
+    """
+  stderr = """
+    risefall: line 2: the picture has "dog?" where the script has "cat"
+    risefall: line 9: mark at least one stressed syllable with *, as in ba-*na-na
+
+    """
+  scenarios.run(main, autostart: false, files: [("scene.txt", scene)], () => {
+    expect run_command("scene.txt") == CommandResult { exit_code: 1, stderr }
+  })
+}
+
 test "a missing file or a wrong option exits with 2" with scenarios {
   with_tool(() => {
     expect run_command("x")
       == CommandResult { exit_code: 2, stderr: "risefall: \"x\": no such file or folder\n" }
+    expect run_command("missing.txt").stderr.contains("missing.txt")
     expect run_command("--loud").exit_code == 2
     expect run_command("--help").stdout.contains("usage")
   })

@@ -218,3 +218,33 @@ test "an opening peak never spans two words, and may have the main emphasis" wit
     """
   expect_printed("--notation", input, stdout)
 }
+
+test "a shorter word after the emphasis slides through the turns that it drops" with scenarios {
+  input = """
+    say: Look, a giraffe!
+    | *Look,
+    |            raffe!
+    |        a
+    |          gi
+    like: *See a *cow!
+
+    say: Tiger, come!
+    | *Ti-
+    |          come!
+    |     ger,
+    like: *Max, *sit!
+
+    say: The big dog is here.
+    |     big dog
+    | The         is here.
+    """
+  stdout = """
+    [4]*Look, [2]a [1]gi-[3]raffe! ↗
+    [4]*See [2]a [1]cow[3]! ↗
+    [3]*Ti-[1]ger, [2]come! ↗
+    [3]*Max[1], [2]sit! ↗
+    [1]The [2]big dog [1]*is here. ↘
+
+    """
+  expect_printed("--notation", input, stdout)
+}

@@ -231,3 +231,26 @@ test "a count's opening peak is an accent" with scenarios {
     """
   expect_printed("--notation", input, stdout)
 }
+
+test "a word's pauses are repeated with it, and skipped with it" with scenarios {
+  input = """
+    say: Sixteen, ten, go!
+    |         teen,      *go!
+    | Six-...       ten,
+    like: Fif-*teen, *ten, nine-*teen, *two, *one, *go!
+
+    say: Red, green, blue, go!
+    |      green~~,
+    | Red,                    *go!
+    |               ... blue,
+    like: *Pink, *gray, *jump!
+    """
+  stdout = """
+    [1]Six-... [2]teen, [1]ten, [2]*go! ↗
+    [1]Fif-... [2]teen, ten, [1]nine-... [2]teen, [1]two, one, [2]*go! ↗
+    [2]Red, [3]green~~, ... [1]blue, [2]*go! ↗
+    [2]Pink, [1]gray~~, [2]*jump! ↗
+
+    """
+  expect_printed("--notation", input, stdout)
+}

@@ -47,3 +47,48 @@ test "a pause is kept after a longer first word" with scenarios {
     """
   expect_printed("--notation", input, stdout)
 }
+
+test "a pause inside a word stays inside the word that takes it, or is dropped" with scenarios {
+  input = """
+    say: Amazing work!
+    |   ma-... zing
+    | A-            *work!
+    like: Fan-*tas-tic *job!
+    like: *Good *job!
+
+    say: Ready, set, go!
+    |                  *go!
+    | Rea-... dy, set,
+    like: *Stead-y, *two, *jump!
+    like: *One, *two, *jump!
+    """
+  stdout = """
+    [1]A-[2]ma-... zing [1]*work! ↘
+    [1]Fan-[2]tas-... tic [1]*job! ↘
+    [2]Good [1]*job! ↘
+    [1]Rea-... dy, set, [2]*go! ↗
+    [1]Stead-... y, two, [2]*jump! ↗
+    [1]One, two, [2]*jump! ↗
+
+    """
+  expect_printed("--notation", input, stdout)
+}
+
+test "pauses that would close the sentence meet before its last word" with scenarios {
+  input = """
+    say: Look at me now!
+    | *Look
+    |       at ... me ...... now!
+    like: *Sit down!
+    like: *Wave at me!
+    like: *Lis-ten!
+    """
+  stdout = """
+    [2]*Look [1]at ... me ...... now! ↘
+    [2]*Sit ...... [1]down! ↘
+    [2]*Wave [1]at ...... me! ↘
+    [2]*Lis-[1]ten! ↘
+
+    """
+  expect_printed("--notation", input, stdout)
+}

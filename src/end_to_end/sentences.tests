@@ -239,3 +239,25 @@ test "each new sentence needs a stress, and may have one **" with scenarios {
   )
   expect_refused("say: Me?\n| Me?\nlike: *Oh! You?\n", "line 3: sentence 2: {no_stress}")
 }
+
+test "a script's dots may end a sentence, and a picture's are only a pause" with scenarios {
+  input = """
+    say: Ask (the Dr.). He knows.
+    | *Ask
+    |      the Dr. He knows.
+    like: **Wait.... Say *cat.
+    like: *Look (a cat...). *Go on.
+
+    say: Wait, what?
+    |             *what?
+    | Wait, . . .
+    """
+  stdout = """
+    [2]*Ask [1]the Dr. He knows. ↘
+    [2]*Wait ... [1]Say cat. ↘
+    [2]*Look [1]a cat. ↘ ... [2]*Go [1]on. ↘
+    [1]Wait, ...... [2]*what? ↗
+
+    """
+  expect_printed("--notation", input, stdout)
+}

@@ -84,3 +84,24 @@ test "a picture that leaves out a sum's en dash is refused" with scenarios {
     "line 2: the picture has \"*2?\" where the script has \"–\"",
   )
 }
+
+test "a word is counted with either dash, and is named with its own" with scenarios {
+  input = """
+    say: Add -3 and –3 now!
+    |               *now!
+    |            -3
+    | Add -3 and
+    """
+  stdout = """
+    Add -3 and –3 now!
+      |               *now!
+      |            –3
+      | Add -3 and
+      [1]Add -3 and [2]–3 [3]*now! ↗
+      - Put the main emphasis on "now".
+      - Climb through "–3 now" (from the 2nd "–3").
+      - End on a rise.
+
+    """
+  expect_printed("", input, stdout)
+}
