@@ -1,13 +1,10 @@
 import ./notation
-import ./pieces
-import ./reading
 import ./samples { SampleLine, SampleMelody, SampleNewWord, SampleWord, Spelling }
 import ./script { Stress }
+import ./typed { read_sentence }
 
 fn carried(said: Str, rows: List<Text>, like: Str) -> Text {
-  numbered = rows.map(text => pieces.Row { line_number: 2, text })
-  [original] = reading.read(script.letters(said), numbered, 1) else panic("it's one sentence")
-  notation.write(carry(original, script.parse(like)))
+  notation.write(carry(read_sentence(said, rows), script.parse(like)))
 }
 
 fn like_cat_question(like: Str) -> Text {

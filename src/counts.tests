@@ -1,3 +1,5 @@
+import ./typed { main_of, marked_melody }
+
 fn counts(line: Str) -> Bool { is_count(script.parse(line)) }
 
 test "a count has three or more words, with a comma after each but the last" {
@@ -14,13 +16,8 @@ test "other marks may stand beside a count's commas, and its last word may have 
 
 // Two stars mark each line's main emphasis.
 fn spreads(said: Str, like: Str) -> Bool {
-  notes = script.parse(said).map(syllable => melody.Note { syllable, pitches: [1], beats: [0] })
   line = script.parse(like)
-  is_spread(Melody { notes, emphasis: main_of(script.parse(said)) }, line, main_of(line))
-}
-
-fn main_of(line: [Syllable]) -> Size {
-  line.find_where(syllable => syllable.stress is :main) else panic("no main emphasis")
+  is_spread(marked_melody(said), line, main_of(line))
 }
 
 test "a count is spread if both lines are counts with the emphasis in their last word" {

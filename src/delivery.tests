@@ -1,13 +1,8 @@
 import ./melody { Pause }
-import ./pieces
-import ./reading
 import ./samples { SampleMelody }
+import ./typed { read_sentence }
 
-fn advised(line: Str, rows: List<Text>) -> List<Text> {
-  numbered = rows.map(text => pieces.Row { line_number: 2, text })
-  [tune] = reading.read(script.letters(line), numbered, 1) else panic("it's one sentence")
-  advice(tune)
-}
+fn advised(line: Str, rows: List<Text>) -> List<Text> { advice(read_sentence(line, rows)) }
 
 test "steps in one direction are told together" {
   expect advised("an elephant?", ["        phant", "an     e", "   *el"]) == [

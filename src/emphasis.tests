@@ -1,13 +1,9 @@
+import ./typed { pitched_notes }
+
 // `pitches` has a digit for each syllable.
 fn emphasized(line: Str, pitches: Str) -> Text {
-  syllables = script.parse(line)
-  notes = List.filled_by(syllables.size, at => Note {
-    syllable: syllables[at],
-    pitches: [Int(pitches[at] - '0')],
-    beats: [0],
-  })
-
-  syllables[find(notes)].text
+  notes = pitched_notes(line, pitches)
+  notes[find(notes)].syllable.text
 }
 
 test "the word where the voice moves most has the emphasis" {

@@ -1,6 +1,8 @@
+import ./typed { pitched_notes }
+
 // In `said`, a star marks the main emphasis.
 fn chosen(said: Str, like: Str) -> Text {
-  notes = script.parse(said).map(syllable => melody.Note { syllable, pitches: [1], beats: [0] })
+  notes = pitched_notes(said)
   emphasis = notes.find_where(note => note.syllable.stress is :stressed) else panic("no star")
   line = script.parse(like)
   line[choose(Melody { notes, emphasis }, line)].text

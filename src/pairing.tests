@@ -1,22 +1,13 @@
 import ./samples { SampleLine, SampleMelody }
+import ./typed { main_of, marked_melody }
 
 // Two stars mark each line's main emphasis. Returns each new syllable's partner, or _ for none.
 fn paired(said: Str, pitches: Str, like: Str) -> Text {
-  old_line = script.parse(said)
-  notes = List.filled_by(old_line.size, at => Note {
-    syllable: old_line[at],
-    pitches: [Int(pitches[at] - '0')],
-    beats: [0],
-  })
-
+  original = marked_melody(said, pitches)
   line = script.parse(like)
-  pair(Melody { notes, emphasis: main_of(old_line) }, line, main_of(line)).partners
-    .map(partner => if partner is some(at) { old_line[at].text } else { "_" })
+  pair(original, line, main_of(line)).partners
+    .map(partner => if partner is some(at) { original.notes[at].syllable.text } else { "_" })
     .join(" ")
-}
-
-fn main_of(line: [Syllable]) -> Size {
-  line.find_where(syllable => syllable.stress is :main) else panic("no main emphasis")
 }
 
 test "a longer word's extra syllables are left over" {

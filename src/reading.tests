@@ -1,14 +1,11 @@
 import unicode
 import ./mistakes
 import ./samples { Beats, Pitch }
-
-fn numbered(rows: List<Text>) -> List<Row> {
-  List.filled_by(rows.size, at => Row { line_number: at + 2, text: rows[at] })
-}
+import ./typed { read_line, read_sentence }
 
 // Writes each syllable with its pause and its pitches, each with a tilde for each extra beat.
 fn heard(line: Str, rows: List<Text>) -> Text {
-  read(script.letters(line), numbered(rows), 1)
+  read_line(line, rows)
     .flat_map(tune => copy tune.notes)
     .map(note => {
       pitches =
@@ -46,9 +43,7 @@ test "a gap isn't a pause if another row fills it" {
 
 // Writes the emphasized syllable of each sentence.
 fn emphasized(line: Str, rows: List<Text>) -> Text {
-  read(script.letters(line), numbered(rows), 1)
-    .map(tune => tune.notes[tune.emphasis].syllable.text)
-    .join(" ")
+  read_line(line, rows).map(tune => tune.notes[tune.emphasis].syllable.text).join(" ")
 }
 
 test "a star in the picture settles the emphasis" {
@@ -245,7 +240,7 @@ fn emphasis_in(words: [Word], has_hyphens: Bool) -> (Int, Int) {
     }
   }
 
-  [tune] = read(script.letters(said), numbered(typist.rows), 1) else panic("it's one sentence")
+  tune = read_sentence(said, typist.rows)
   starts = script.word_ranges(tune.syllables()).filter(((start, _)) => start <= tune.emphasis)
   (starts.size - 1, tune.emphasis - starts[starts.size - 1].0)
 }

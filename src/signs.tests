@@ -1,5 +1,5 @@
 import ./notation
-import ./reading
+import ./typed { read_line }
 
 fn words(line: Str) -> Text {
   script.parse(line)
@@ -67,10 +67,7 @@ test "an en dash is read as a - wherever that's a minus, and otherwise as any da
     == outcome(if is_minus { line } else { line.replace("-", "—") })
 }
 
-fn heard(line: Str, rows: List<Text>) -> Text {
-  numbered = rows.map(text => Row { line_number: 2, text })
-  notation.write_line(reading.read(script.letters(line), numbered, 1))
-}
+fn heard(line: Str, rows: List<Text>) -> Text { notation.write_line(read_line(line, rows)) }
 
 test "a picture's hyphen is only a sign where the script has one" {
   expect heard("1-2 - 3", ["  -2   *3", "1    -"]) == "[1]1-[2]2 [1]- [2]*3 ↗"
