@@ -1,7 +1,6 @@
-import unicode
 import ./mistakes
 import ./samples { Beats, Pitch }
-import ./typed { read_line, read_sentence }
+import ./typed { Typist, read_line, read_sentence }
 
 // Writes each syllable with its pause and its pitches, each with a tilde for each extra beat.
 fn heard(line: Str, rows: List<Text>) -> Text {
@@ -110,17 +109,8 @@ type Repeats = Int where 2 <= it <= 3
 // A syllable that's stretched, or slides to another row, by repeats of its last letter.
 data Drawl { chunk: Chunk, starts_word: Bool, pitch: Pitch, stretch: Repeats?, slide: Pitch? }
 
-// A picture that's typed from left to right, with five rows.
-type Typist { rows: List<Text> = List.filled(5, "") }
-
-fn Typist.put(edit self, pitch: Int, text: Str) {
-  for at, edit row in @rows {
-    row.add(if at == 5 - pitch { text } else { " ".repeat(unicode.display_width(text)) })
-  }
-}
-
 test "repeated letters stretch and slide their own syllable, whatever follows" (line: List<Drawl>) {
-  var typist = Typist {}, said = "Ah", expected = "Ah1", pitch = 1
+  var typist = Typist(5), said = "Ah", expected = "Ah1", pitch = 1
   typist.put(pitch, said)
   for each in line {
     joint = if each.starts_word { " " } else { "-" }
@@ -176,7 +166,7 @@ test "the marked syllable has the emphasis, however the line is pitched and stre
   word_start = line[..before.size + 1].find_last_where(beat => beat.starts_word) else 0
   word_end = before.size + 1 + (after.find_where(beat => beat.starts_word) else after.size)
 
-  var typist = Typist {}, said = "", pitch = 1
+  var typist = Typist(5), said = "", pitch = 1
   for at, beat in line {
     is_marked = at == before.size
     is_in_word = word_start <= at < word_end
@@ -223,7 +213,7 @@ type Syllables = List<(Hyphen, Shape?)> where 1 <= it.size <= 3
 
 // Returns the indexes of the emphasized word, and of the emphasized syllable in it.
 fn emphasis_in(words: [Word], has_hyphens: Bool) -> (Int, Int) {
-  var typist = Typist {}, said = ""
+  var typist = Typist(5), said = ""
   for word in words {
     var pitch = word.pitch
     for at, (hyphen, shape) in word.syllables {
@@ -294,7 +284,7 @@ type Blanks = Int where 0 <= it <= 6
 data Gap { left: Blanks, filler: (Filler, Pitch)?, right: Blanks }
 
 test "ellipses and empty columns make pauses, and nothing else does" (line: List<(Gap, Pitch)>) {
-  var typist = Typist {}, said = "Ah", expected = "Ah1"
+  var typist = Typist(5), said = "Ah", expected = "Ah1"
   typist.put(1, said)
   for (gap, pitch) in line {
     right = gap.right + 1
@@ -339,7 +329,7 @@ test "a marked line is accepted just when its marks agree, and they give the emp
   mains = [main, other_main].filter_map(place => Int(try place) % count)
 
   // Each mark asks for one syllable.
-  var asked = Set.of(mains), typist = Typist {}, said = "", start = 0
+  var asked = Set.of(mains), typist = Typist(5), said = "", start = 0
   for piece in line {
     end = start + 1 + piece.more_syllables
     typist.put(piece.pitch, if piece.has_star { " *" } else { " " })

@@ -1,3 +1,6 @@
+import ./samples { Beats }
+import ./typed { Typist }
+
 // Lines that are made of these have punctuation and odd characters in every position.
 table Token | text: Str {
   a         | "a"
@@ -76,7 +79,9 @@ test "a printed picture can be pasted back, and gives the same notation" (
   expect write(input, :notation_only).ends_with(write("say: {like}\n{picture}", :notation_only))
 }
 
-type Height = Int where 0 <= it <= 3
+const row_count = 4
+
+type Pitch = Int where 1 <= it <= row_count
 
 table Word | text: Str {
   no       | "no"
@@ -86,23 +91,17 @@ table Word | text: Str {
 }
 
 // The picture is laid out here, and not by the drawing module.
-test "words are read in column order, whatever their rows" (placed: List<(Word, Height)>) {
-  var rows: List<Text> = List.filled(4, "| "), script_line = "Go", expected = "[1]*Go", previous = 0
-  for at, edit row in rows {
-    row.add(if at == 0 { "*Go" } else { "   " })
-  }
-
-  for (word, height) in placed {
-    for at, edit row in rows {
-      row.add(" " + (if at == height { word.text } else { "" }).pad_end(word.text.size))
-    }
-
+test "words are read in column order, whatever their rows" (placed: List<(Word, Pitch)>) {
+  var typist = Typist(row_count), script_line = "Go", expected = "[1]*Go", previous = 1
+  typist.put(1, " *Go")
+  for (word, pitch) in placed {
+    typist.put(pitch, " {word.text}")
     script_line.add(" {word.text}")
-    expected.add(if height == previous { " {word.text}" } else { " [{height + 1}]{word.text}" })
-    previous = height
+    expected.add(if pitch == previous { " {word.text}" } else { " [{pitch}]{word.text}" })
+    previous = pitch
   }
 
-  printed = write("say: {script_line}\n{rows.reversed().join("\n")}", :notation_only)
+  printed = write("say: {script_line}\n{typist.picture()}", :notation_only)
   expect printed.cut_last(' ').0 == expected
 }
 
@@ -219,27 +218,27 @@ fn is_said(terms: [Term], at: Int) -> Bool {
   not terms[at].is_sign or (before?.is_number == true and after?.is_number == true)
 }
 
-// Types each word in columns of its own, on one of four rows.
-fn picture_of(placed: [(Text, Height)]) -> Text {
-  var rows: List<Text> = List.filled(4, "|")
-  for (word, height) in placed { put(edit rows, height, " {word}") }
-  rows.reversed().join("\n")
+// Types each word in columns of its own.
+fn picture_of(placed: [(Text, Pitch)]) -> Text {
+  var typist = Typist(row_count)
+  for (word, pitch) in placed { typist.put(pitch, " {word}") }
+  typist.picture()
 }
 
 test "each sign of a sum is printed once, in its place, and the picture has to have it" (
-  placed: List<(Term, Height)>,
+  placed: List<(Term, Pitch)>,
 ) {
   terms = placed.map(((term, _)) => term)
   line = "*Go {terms.map(term => term.text).join(" ")}"
-  var typed: List<(Text, Height)> = [("*Go", 0)], said = copy typed
-  var words = "*Go", expected = "[1]*Go", previous = 0
-  for at, (term, height) in placed {
-    typed.push((term.text, height))
+  var typed: List<(Text, Pitch)> = [("*Go", 1)], said = copy typed
+  var words = "*Go", expected = "[1]*Go", previous = 1
+  for at, (term, pitch) in placed {
+    typed.push((term.text, pitch))
     if not is_said(terms, at) { continue }
-    said.push((term.text, height))
+    said.push((term.text, pitch))
     words.add(" {term.text}")
-    expected.add(if height == previous { " {term.text}" } else { " [{height + 1}]{term.text}" })
-    previous = height
+    expected.add(if pitch == previous { " {term.text}" } else { " [{pitch}]{term.text}" })
+    previous = pitch
   }
 
   expect write("say: {line}\n{picture_of(typed)}", :notation_only).cut_last(' ').0 == expected
@@ -269,40 +268,33 @@ fn as_printed(picture: Str) -> Text {
 }
 
 // One row of a syllable. It's `rows_up` from the one before, counting around the four rows.
-data Held { rows_up: RowsUp, beats: Height, by_letters: Bool }
+data Held { rows_up: RowsUp, beats: Beats, by_letters: Bool }
 type RowsUp = Int where 1 <= it <= 3
 
 test "every beat is printed on the pitch where it was drawn" (words: List<(Held, List<Held>)>) {
-  var typed: List<Text> = List.filled(4, "| "), drawn = copy typed
-  var line = "*Go", expected = "[1]*Go", height = 0
-  put(edit typed, 0, line)
-  put(edit drawn, 0, line)
+  var typed = Typist(row_count), drawn = Typist(row_count)
+  var line = "*Go", expected = "[1]*Go", pitch = 1
+  typed.put(pitch, " {line}")
+  drawn.put(pitch, " {line}")
   for (first, slides) in words {
     line.add(" *la")
     for at, held in [first] + slides {
-      height = (height + held.rows_up) % 4
+      pitch = (pitch - 1 + held.rows_up) % row_count + 1
       beats = "~".repeat(held.beats)
       shown = if at == 0 { " la{beats}" } else { "~{beats}" }
-      put(edit drawn, height, shown)
-      expected.add(if at == 0 { " [{height + 1}]la{beats}" } else { "[{height + 1}]{beats}" })
+      drawn.put(pitch, shown)
+      expected.add(if at == 0 { " [{pitch}]la{beats}" } else { "[{pitch}]{beats}" })
 
       // It takes three of a letter in a row to stretch it.
       can_repeat = held.by_letters and shown.count("~") >= 2
-      put(edit typed, height, if can_repeat { shown.replace("~", "a") } else { shown })
+      typed.put(pitch, if can_repeat { shown.replace("~", "a") } else { shown })
     }
   }
 
-  input = "say: {line}\n{typed.reversed().join("\n")}\nlike: *{line}"
+  input = "say: {line}\n{typed.picture()}\nlike: *{line}"
   expect write(input, :notation_only).lines().map(each => each.cut_last(' ').0)
     == [expected[..], expected[..]]
-  expect write(input, :full).count(as_printed(drawn.reversed().join("\n"))) == 2
-}
-
-// Types on the row at `height`, and leaves the same columns blank on the others.
-fn put(edit rows: List<Text>, height: Int, text: Str) {
-  for at, edit row in rows {
-    row.add(if at == height { text } else { " ".repeat(text.char_count()) })
-  }
+  expect write(input, :full).count(as_printed(drawn.picture())) == 2
 }
 
 test "several sentences' notes are grouped, and their words are counted apart" {
@@ -335,32 +327,33 @@ table Lesser | in_script: Str | is_capitals: Bool {
   both       | "*"            | true
 }
 
-data Spoken { word: Word, height: Height, beats: Height, slide: Height?, lesser: Lesser }
+data Spoken { word: Word, pitch: Pitch, beats: Beats, slide: Pitch?, lesser: Lesser }
 type Few<T> = List<T> where 1 <= it.size <= 3
 
 // `star` and `main` say which words have a `*` in the picture and a `**` in the script.
-data Sentence { words: Few<Spoken>, star: Height?, main: Height? }
+data Sentence { words: Few<Spoken>, star: Place?, main: Place? }
+type Place = Int where 0 <= it <= 3
 
 // Returns the script. Each sentence ends on the bottom row, so it has the same rows by itself.
-fn Sentence.type_on(self, edit rows: List<Text>) -> Text {
+fn Sentence.type_on(self, edit typist: Typist) -> Text {
   var said = "Oh"
-  put(edit rows, @words[0].height, " Oh")
+  typist.put(@words[0].pitch, " Oh")
   for at, each in @words {
     said.add(" {if @main == at { "**" } else { each.lesser.in_script }}{each.word.text}")
     text = if each.lesser.is_capitals { each.word.text.upper_ascii() } else { each.word.text }
     star = if @star == at { "*" } else { "" }
-    put(edit rows, each.height, " {star}{text}{"~".repeat(each.beats)}")
-    if each.slide is some(height) { put(edit rows, height, "~") }
+    typist.put(each.pitch, " {star}{text}{"~".repeat(each.beats)}")
+    if each.slide is some(pitch) { typist.put(pitch, "~") }
   }
 
-  put(edit rows, 0, " me")
+  typist.put(1, " me")
   "{said} me! "
 }
 
 fn sheet_of(line: [Sentence]) -> Text {
-  var rows: List<Text> = List.filled(4, "|"), said = ""
-  for sentence in line { said.add(sentence.type_on(edit rows)) }
-  "say: {said}\n{rows.reversed().join("\n")}"
+  var typist = Typist(row_count), said = ""
+  for sentence in line { said.add(sentence.type_on(edit typist)) }
+  "say: {said}\n{typist.picture()}"
 }
 
 fn delivery_notes(input: Str) -> List<Text> {
@@ -379,7 +372,7 @@ test "each pictured sentence is read, or refused, as if it were a line by itself
     }
 
     notations.push(notation.trim())
-    if at > 0 and sentence.words[0].height > 0 { notes.push("  - Start higher.") }
+    if at > 0 and sentence.words[0].pitch > 1 { notes.push("  - Start higher.") }
     notes.append(delivery_notes(alone))
   }
 

@@ -1,8 +1,25 @@
 // Makes pictures, notes and melodies from what a director would type, for other modules' tests.
+import unicode
 import ./melody { Melody, Note }
 import ./pieces { Row }
 import ./reading
 import ./script { Syllable }
+
+// Types a picture from left to right. Its rows are listed from the top.
+pub data Typist { rows: List<Text> }
+
+pub fn Typist.new(row_count: Size) -> Typist { Typist { rows: List.filled(row_count, "") } }
+
+// Types on the row for one pitch, and leaves the same columns blank on the others.
+pub fn Typist.put(edit self, pitch: Int, text: Str) {
+  place = @rows.size - pitch
+  for at, edit row in @rows {
+    row.add(if at == place { text } else { " ".repeat(unicode.display_width(text)) })
+  }
+}
+
+// The rows as a sheet has them, each after its bar.
+pub fn Typist.picture(self) -> Text { @rows.map(row => "|{row}").join("\n") }
 
 // The script is on line 1, so the rows start on line 2.
 fn numbered(rows: List<Text>) -> List<Row> {
