@@ -1,9 +1,8 @@
 import ./melody { Pause }
-import ./samples { SampleLine, SampleMelody }
+import ./samples { Few, SampleLine, SampleMelody }
 
 data Pictured { sample: SampleMelody, pause: Pause, is_question: Bool }
 data Worded { sample: SampleLine, follows_ellipsis: Bool, is_question: Bool }
-type Few<T> = List<T> where 1 <= it.size <= 4
 
 fn pictured(all: [Pictured]) -> List<Melody> {
   List.filled_by(all.size, at => {
@@ -37,8 +36,8 @@ fn slow_partner(said: [Pictured], like: [Worded], at: Int) -> Int? {
 }
 
 test "each sentence is carried as a line by itself, after its partner's pause" (
-  said: Few<Pictured>,
-  like: Few<Worded>,
+  said: Few<Pictured, 1, 4>,
+  like: Few<Worded, 1, 4>,
 ) {
   line = worded(like)
   tunes = carry_line(pictured(said), line) catch refusal {
@@ -57,8 +56,8 @@ test "each sentence is carried as a line by itself, after its partner's pause" (
 }
 
 test "rewording one sentence never changes another's melody" (
-  said: Few<Pictured>,
-  like: Few<Worded>,
+  said: Few<Pictured, 1, 4>,
+  like: Few<Worded, 1, 4>,
   other: Worded,
   place: u8,
 ) {

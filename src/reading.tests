@@ -1,5 +1,5 @@
 import ./mistakes
-import ./samples { Beats, Pitch }
+import ./samples { Beats, Few, Pitch }
 import ./typed { Typist, read_line, read_sentence }
 
 // Writes each syllable with its pause and its pitches, each with a tilde for each extra beat.
@@ -208,8 +208,7 @@ type Hyphen = in_picture | in_script | in_both
 // A syllable starts on the row where the one before it ended, unless it `steps`. Many have no
 // shape, so that a word seldom stands out by much.
 type Shape = stretched | steps(Pitch) | slides(Pitch)
-data Word { pitch: Pitch, syllables: Syllables }
-type Syllables = List<(Hyphen, Shape?)> where 1 <= it.size <= 3
+data Word { pitch: Pitch, syllables: Few<(Hyphen, Shape?), 1, 3> }
 
 // Returns the indexes of the emphasized word, and of the emphasized syllable in it.
 fn emphasis_in(words: [Word], has_hyphens: Bool) -> (Int, Int) {
@@ -245,9 +244,9 @@ fn on_one_row(word: Word, pitch: Pitch) -> Word {
 }
 
 test "the only raised word has the emphasis, on its first syllable or its longest" (
-  before: ThreeAtMost<Word>,
+  before: Few<Word, 0, 3>,
   word: Word,
-  after: ThreeAtMost<Word>,
+  after: Few<Word, 0, 3>,
   longest: u8?,
 ) {
   var raised = on_one_row(word, 3)
@@ -316,11 +315,10 @@ data Starred {
 }
 
 type TwoAtMost = Int where 0 <= it <= 2
-type ThreeAtMost<T> = List<T> where it.size <= 3
 
 test "a marked line is accepted just when its marks agree, and they give the emphasis" (
   first: Starred,
-  rest: ThreeAtMost<Starred>,
+  rest: Few<Starred, 0, 3>,
   main: u8?,
   other_main: u8?,
 ) {

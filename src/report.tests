@@ -1,4 +1,4 @@
-import ./samples { Beats }
+import ./samples { Beats, Few }
 import ./typed { Typist }
 
 // Lines that are made of these have punctuation and odd characters in every position.
@@ -328,10 +328,9 @@ table Lesser | in_script: Str | is_capitals: Bool {
 }
 
 data Spoken { word: Word, pitch: Pitch, beats: Beats, slide: Pitch?, lesser: Lesser }
-type Few<T> = List<T> where 1 <= it.size <= 3
 
 // `star` and `main` say which words have a `*` in the picture and a `**` in the script.
-data Sentence { words: Few<Spoken>, star: Place?, main: Place? }
+data Sentence { words: Few<Spoken, 1, 3>, star: Place?, main: Place? }
 type Place = Int where 0 <= it <= 3
 
 // Returns the script. Each sentence ends on the bottom row, so it has the same rows by itself.
@@ -361,7 +360,7 @@ fn delivery_notes(input: Str) -> List<Text> {
 }
 
 test "each pictured sentence is read, or refused, as if it were a line by itself" (
-  line: Few<Sentence>,
+  line: Few<Sentence, 1, 3>,
 ) {
   var notations = List<Text>(), notes = List<Text>()
   for at, sentence in line {

@@ -2,6 +2,9 @@
 import ./melody { Melody, Note, Pause }
 import ./script { Stress, Syllable }
 
+// A generated list with at least `least` items, and at most `most`.
+pub type Few<T, least, most> = List<T> where least <= it.size <= most
+
 // There are few of these, so that two lines often share some, and neighbors often share a letter.
 pub table Spelling | text: Str {
   a                | "a"
@@ -68,9 +71,7 @@ pub fn SampleLine.build(self) -> List<Syllable> {
   line
 }
 
-type Few<T> = List<T> where it.size <= 2
-
-pub data SampleWord { first: SampleNote, rest: Few<SampleNote> }
+pub data SampleWord { first: SampleNote, rest: Few<SampleNote, 0, 2> }
 
 pub fn SampleWord.build(self, opens_line: Bool) -> List<Note> {
   var notes: List<Note> = [@first.build(opens_line)]
@@ -79,7 +80,11 @@ pub fn SampleWord.build(self, opens_line: Bool) -> List<Note> {
   notes
 }
 
-pub data SampleNewWord { before: Few<Spelling>, stressed: Spelling, after: Few<Spelling> }
+pub data SampleNewWord {
+  before: Few<Spelling, 0, 2>,
+  stressed: Spelling,
+  after: Few<Spelling, 0, 2>,
+}
 
 // `stress` goes on the syllable at `before.size`.
 pub fn SampleNewWord.build(self, stress: Stress) -> List<Syllable> {

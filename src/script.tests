@@ -1,4 +1,4 @@
-import ./samples { SampleLine }
+import ./samples { Few, SampleLine }
 
 fn texts(line: Str) -> List<Text> {
   parse(line).map(syllable => syllable.text + syllable.closing)
@@ -63,11 +63,10 @@ const enclosers = "\"'“”‘’„«»‹›「」\u{ff02}\u{ff07}()[]\{}（�
 
 // What comes after a quote or bracket, up to the next.
 data Enclosed { mark: u8, has_space: Bool, dots: Dots? }
-type Few<T> = List<T> where it.size <= 3
 
 test "among quotes and brackets, a single dot is a full stop and only an ellipsis is a pause" (
   first: Dots?,
-  rest: Few<Enclosed>,
+  rest: Few<Enclosed, 0, 3>,
 ) {
   marks = enclosers.char_list()
   var gap: Text = first?.text else ""

@@ -1,4 +1,5 @@
 import ./notation
+import ./samples { Few }
 import ./typed { read_line }
 
 fn words(line: Str) -> Text {
@@ -46,8 +47,6 @@ table Neighbor | text: Str {
   ellipsis     | "..."
 }
 
-type Few<T> = List<T> where it.size <= 4
-
 // The line's letters, or the reason that it's refused.
 fn outcome(line: Str) -> Text {
   letters = script.letters(line) catch problem { return problem.message }
@@ -55,8 +54,8 @@ fn outcome(line: Str) -> Text {
 }
 
 test "an en dash is read as a - wherever that's a minus, and otherwise as any dash" (
-  before: Few<Neighbor>,
-  after: Few<Neighbor>,
+  before: Few<Neighbor, 0, 4>,
+  after: Few<Neighbor, 0, 4>,
 ) {
   line = "{before.map(each => each.text).join("")}-{after.map(each => each.text).join("")}2"
   is_minus = (script.letters(line).any(letter => letter.text == "-")) catch problem {
@@ -107,7 +106,7 @@ fn heard_or_refused(line: Str, row: Str) -> Text? {
   heard(line, [row]) catch _ { none }
 }
 
-test "a picture's en dash matches just where its - would" (between: Few<Typed>) {
+test "a picture's en dash matches just where its - would" (between: Few<Typed, 0, 4>) {
   line = each("5 - 2", "5 – 2", "5 -2", "5 –2", "5 – -2")
   row = "5{between.map(each => each.text).join("")}2"
   expect heard_or_refused(line, row.replace("-", "–")) == heard_or_refused(line, row)
