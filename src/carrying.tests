@@ -229,7 +229,7 @@ fn carried_words(
   notes.push(Note { syllable: now, pitches: [2, 1], beats: [0, 0] })
   line.push(now)
   tune = carry(Melody { notes, emphasis }, line)
-  script.word_ranges(line[..line.size - 1]).map(((start, end)) => copy tune.notes[start..end])
+  script.words(line[..line.size - 1]).map(word => copy tune.notes[word.start..word.end])
 }
 
 // Two lines with the same number of words. Either all of the lesser words have a * or none does.
@@ -425,7 +425,7 @@ fn Counts.carry_with(
   expect tune.syllables() == line
   expect last_change(tune) == last_change(Melody { notes, emphasis })
   expect line.find_last_where(syllable => syllable.stress is not :plain) == tune.emphasis
-  script.word_ranges(line).map(((start, end)) => copy tune.notes[start..end])
+  script.words(line).map(word => copy tune.notes[word.start..word.end])
 }
 
 // The slow model puts each new word in its pictured word's place, in a sentence with no commas.

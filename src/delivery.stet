@@ -2,6 +2,7 @@
 import ./cues { Cue }
 import ./melody { Direction, Melody, Note, Pause }
 import ./script { Syllable }
+import ./spans { Span }
 
 // A step of this many rows is called a jump or a drop.
 const leap_rows = 2
@@ -70,7 +71,8 @@ fn in_words(cue: Cue, notes: [Note], names: Names) -> Text {
   match cue.action {
     :pause(:long) => "Take a long pause before {names.one(at)}."
     :pause(_) => "Pause before {names.one(at)}."
-    :steps(count, first_step) => "{step_advice(first_step, count)} {names.span(at, at + count)}."
+    :steps(count, first_step) =>
+      "{step_advice(first_step, count)} {names.of(Span { start: at, end: at + count })}."
     :hold(0, beats) => "Stretch {names.one(at)} by {beats.with_noun("beat", "beats")}."
     :hold(_, beats) =>
       "Hold the new pitch of {names.one(at)} for {beats.with_noun("beat", "beats")}."
@@ -102,50 +104,63 @@ fn slide_directions(pitches: [Int]) -> Text {
 }
 
 // Names syllables so that an actor can find them, as in `"ba-[na]-na"` or `the 2nd "no"`.
-type Names { line: List<Syllable>, words: List<Word>, counts: Map<Text, Int> }
-type Word { start: Int, end: Int, key: Text, occurrence: Int }
-
-fn Names.new(take line: List<Syllable>) -> Names {
-  var words = List<Word>(), counts = Map<Text, Int>()
-  for (start, end) in script.word_ranges(line) {
-    key = script.word_key(line[start..end])
-    edit count = counts.get_or_insert(key, 0)
-    count += 1
-    words.push(Word { start, end, key, occurrence: count })
-  }
-
-  Names { line, words, counts }
+// `keys` and `occurrences` have an item for each word, and `counts` says how many have each key.
+type Names {
+  line: List<Syllable>,
+  words: List<Span>,
+  keys: List<Text>,
+  occurrences: List<Int>,
+  counts: Map<Text, Int>,
 }
 
-fn Names.one(self, at: Int) -> Text { @span(at, at + 1) }
+fn Names.new(take line: List<Syllable>) -> Names {
+  words = script.words(line)
+  keys = words.map(word => script.word_key(line[word.start..word.end]))
+  var occurrences = List<Int>(), counts = Map<Text, Int>()
+  for key in keys {
+    edit count = counts.get_or_insert(key, 0)
+    count += 1
+    occurrences.push(count)
+  }
 
-fn Names.span(self, start: Int, end: Int) -> Text {
-  first = @words[@words.partition_point(word => word.end <= start)]
-  last = @words[@words.partition_point(word => word.end < end)]
-  is_partial = first.start < start or end < last.end
+  Names { line, words, keys, occurrences, counts }
+}
+
+fn Names.one(self, at: Int) -> Text { @of(Span { start: at, end: at + 1 }) }
+
+fn Names.of(self, span: Span) -> Text {
+  first = @words.partition_point(word => word.end <= span.start)
+  last = @words.partition_point(word => word.end < span.end)
+  text = @quote(Span { start: @words[first].start, end: @words[last].end }, span)
+  if @counts.get(@keys[first]) == 1 { return "\"{text}\"" }
+  if first == last { return "the {ordinal(@occurrences[first])} \"{text}\"" }
+
+  // A key has `-` for either dash, and the actor looks for the script's.
+  word = if @line[@words[first].start].text.starts_with("–") {
+    @keys[first].replace("-", "–")
+  } else {
+    @keys[first]
+  }
+
+  "\"{text}\" (from the {ordinal(@occurrences[first])} \"{word}\")"
+}
+
+// Spells whole words, with brackets around the part that's meant unless that's all of them.
+fn Names.quote(self, whole: Span, meant: Span) -> Text {
+  is_partial = meant != whole
   var text = ""
-  for at in first.start..last.end {
+  for at in whole.start..whole.end {
     syllable = @line[at]
-    if at > first.start {
+    if at > whole.start {
       text.add(if syllable.starts_word { " " } else { "-" })
     }
 
-    if is_partial and at == start { text.add("[") }
+    if is_partial and at == meant.start { text.add("[") }
     text.add(syllable.text)
-    if is_partial and at == end - 1 { text.add("]") }
+    if is_partial and at == meant.end - 1 { text.add("]") }
   }
 
-  if @counts.get(first.key) == 1 { return "\"{text}\"" }
-  if first.start == last.start { return "the {ordinal(first.occurrence)} \"{text}\"" }
-
-  // A key has `-` for either dash, and the actor looks for the script's.
-  word = if @line[first.start].text.starts_with("–") {
-    first.key.replace("-", "–")
-  } else {
-    first.key
-  }
-
-  "\"{text}\" (from the {ordinal(first.occurrence)} \"{word}\")"
+  text
 }
 
 fn ordinal(number: Int) -> Text {

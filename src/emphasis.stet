@@ -1,6 +1,7 @@
 // Finds the syllable that carries a pictured sentence's main emphasis.
 import ./melody { Note }
 import ./script
+import ./spans { Span }
 
 // The most strongly marked syllables are the candidates, so with no marks they all are. The word
 // that stands out most is chosen first, and then a syllable in it. Later words win ties.
@@ -12,26 +13,25 @@ pub fn find(notes: [Note]) -> Int {
   }
 
   rank = notes.map(note => note.syllable.stress.rank).max() else panic("there's a note")
-  (start, end) = words(notes)
-      .filter(((from, to)) => notes[from..to].any(note => note.syllable.stress.rank == rank))
-      .max_by(((from, to)) => (prominence(notes, from, to), from))
+  word = script.words(notes.map(note => note.syllable))
+      .filter(each => notes[each.start..each.end].any(note => note.syllable.stress.rank == rank))
+      .max_by(each => (prominence(notes, each), each.start))
     else panic("some word has the strongest mark")
 
   // In the word, marks count first, then stretches, and then the shape of the pitch.
-  accent = accent_of_word(notes, start, end)
-  best = notes[start..end].find_max_by(note => (note.syllable.stress.rank, note.stretch()))
-    else panic("a word has a syllable")
+  accent = accent_of_word(notes, word)
+  best = notes[word.start..word.end].find_max_by(
+    note => (note.syllable.stress.rank, note.stretch())
+  ) else panic("a word has a syllable")
   is_accent_best = notes[accent].syllable.stress.rank == rank
-    and notes[accent].stretch() == notes[start + best].stretch()
-  if is_accent_best { accent } else { start + best }
+    and notes[accent].stretch() == notes[word.start + best].stretch()
+  if is_accent_best { accent } else { word.start + best }
 }
 
-fn words(notes: [Note]) -> List<(Int, Int)> { script.word_ranges(notes.map(note => note.syllable)) }
-
 // Each row that the voice moves, and each beat that it's held, counts for one.
-fn prominence(notes: [Note], start: Int, end: Int) -> Int {
+fn prominence(notes: [Note], word: Span) -> Int {
   var total = 0
-  for at in start..end {
+  for at in word.start..word.end {
     note = notes[at]
     total += note.stretch()
     for slide in 1..note.pitches.size {
@@ -61,16 +61,16 @@ fn ends_peak(notes: [Note], at: Int) -> Bool {
 
 // A level word is stressed on its first syllable, one that climbs where the climb begins, and any
 // other at its top.
-fn accent_of_word(notes: [Note], start: Int, end: Int) -> Int {
-  if melody.ending(melody.contour(notes[start..end])) is :level { return start }
+fn accent_of_word(notes: [Note], word: Span) -> Int {
+  if melody.ending(melody.contour(notes[word.start..word.end])) is :level { return word.start }
 
-  word = List.filled_by(end - start, offset => start + offset)
-  top = word.max_by(at => (notes[at].first_pitch(), melody.step_to(notes, at) > 0, at))
+  places = word.indexes()
+  top = places.max_by(at => (notes[at].first_pitch(), melody.step_to(notes, at) > 0, at))
     else panic("a word has a syllable")
-  falls_after = end < notes.size and melody.step_to(notes, end) < 0
-  if falls_after or notes[end - 1].first_pitch() < notes[top].first_pitch() { return top }
+  falls_after = word.end < notes.size and melody.step_to(notes, word.end) < 0
+  if falls_after or notes[word.end - 1].first_pitch() < notes[top].first_pitch() { return top }
 
-  dip = word.last_where(at => melody.step_to(notes, at) < 0)
-  first_move = word.first_where(at => melody.step_to(notes, at) > 0 or notes[at].pitches.size > 1)
-  dip else first_move else start
+  dip = places.last_where(at => melody.step_to(notes, at) < 0)
+  first_move = places.first_where(at => melody.step_to(notes, at) > 0 or notes[at].pitches.size > 1)
+  dip else first_move else word.start
 }

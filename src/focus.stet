@@ -64,22 +64,22 @@ fn likeness_by_syllable(original: Melody, line: [Syllable]) -> List<Likeness> {
   old_line = original.syllables()
   old_words = word_keys(old_line)
   new_words = word_keys(line)
-  old_at = script.word_ranges(old_line).count(((_, end)) => end <= original.emphasis)
+  old_at = script.words(old_line).count(word => word.end <= original.emphasis)
 
   // The place is counted from whichever end of the line the original's word is nearer to.
   words_after = old_words.size - 1 - old_at
   same_place = if old_at < words_after { old_at } else { new_words.size - 1 - words_after }
 
   var likeness = List<Likeness>()
-  for at, (start, end) in script.word_ranges(line) {
+  for at, word in script.words(line) {
     is_same_word = new_words[at] == old_words[old_at]
     has_same_next = new_words.get(at + 1) == old_words.get(old_at + 1)
-    likeness.grow_by(end - start, (is_same_word, has_same_next, -(at - same_place).abs()))
+    likeness.grow_by(word.size(), (is_same_word, has_same_next, -(at - same_place).abs()))
   }
 
   likeness
 }
 
 fn word_keys(line: [Syllable]) -> List<Text> {
-  script.word_ranges(line).map(((start, end)) => script.word_key(line[start..end]))
+  script.words(line).map(word => script.word_key(line[word.start..word.end]))
 }

@@ -4,10 +4,7 @@ import ./counts
 import ./glyphs
 import ./melody { Melody, Note }
 import ./script { Syllable }
-
-pub data Span { start: Int, end: Int }
-
-fn Span.size(self) -> Int { @end - @start }
+import ./spans { Span }
 
 type Side = before_emphasis | after_emphasis
 
@@ -29,20 +26,13 @@ spec fn Half.holds_words(self) -> Bool {
     and every word in @words { @all.start <= word.start < word.end <= @all.end }
 }
 
-fn words_in(line: [Syllable]) -> List<Span> {
-  claim result.size == script.last_word(line) + 1
-  claim every at, word in result { script.is_word(line, at, word.start, word.end) }
-
-  script.word_ranges(line).map(((start, end)) => Span { start, end })
-}
-
 fn half_of(line: [Syllable], emphasis: Size, side: Side) -> Half {
   claim if emphasis < line.size { result.holds_words() }
   claim if emphasis < line.size and every syllable in line { syllable.starts_word } {
     result.is_by_syllable()
   }
 
-  words = words_in(line)
+  words = script.words(line)
   main = words.count(word => word.end <= emphasis)
   prove if emphasis < line.size {
     every n in 0..words.size + 1 {
@@ -201,8 +191,8 @@ fn Pairing.spread(edit self, old_line: [Syllable], old_emphasis: Size, emphasis:
     if source is some(notes) { starts_step(old_line, old @line, notes, at) }
   }
 
-  said = words_in(old_line)
-  like = words_in(@line)
+  said = script.words(old_line)
+  like = script.words(@line)
   for at, word in like {
     invariant @partners.size == @line.size and keeps_sides(@partners, old_emphasis, emphasis)
     invariant counts.stays_on_steps(@partners, old_line, @line)
@@ -423,8 +413,7 @@ fn Pairing.has_same_syllables(self, notes: Span, word: Span) -> Bool {
 fn Pairing.accent_in(self, span: Span) -> Int? {
   claim if result is some(at) { span.start <= at < span.end }
 
-  List
-    .filled_by(span.size(), offset => span.start + offset)
+  span.indexes()
     .filter(at => melody.step_to(@notes, at) > 0 or (at == 0 and melody.opens_with_peak(@notes)))
     .max_by(at => @notes[at].first_pitch())
 }

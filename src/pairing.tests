@@ -133,7 +133,7 @@ test "an opening peak is paired as if the voice stepped up to it, and no other o
   emphasis = new_line.before.size
 
   // The first word's steps include the one that leaves it.
-  first_word = words_in(original.syllables())[0]
+  first_word = script.words(original.syllables())[0]
   steps = List.filled_by(
     min(first_word.end, original.notes.size - 1),
     at => melody.step_to(original.notes, at + 1),

@@ -8,6 +8,7 @@ import ./pieces { Piece, Row }
 import ./script { Letter, Stress, Syllable }
 import ./sentences
 import ./signs
+import ./spans { Span }
 
 // `line_number` is where the script line is.
 pub fn read(letters: [Letter], rows: [Row], line_number: Int) -> List<Melody> {
@@ -36,9 +37,9 @@ pub fn read(letters: [Letter], rows: [Row], line_number: Int) -> List<Melody> {
       and matching.against_script(typed, letters, line_number) returns matches
       and as_typed(letters, matches) returns parted
       and script.syllables(parted) returns syllables
-      and sentences.ranges(syllables) returns ranges {
-    result.size == ranges.size
-      and every at, (start, end) in ranges { result[at].notes.size == end - start }
+      and sentences.find(syllables) returns sentence_spans {
+    result.size == sentence_spans.size
+      and every at, span in sentence_spans { result[at].notes.size == span.end - span.start }
   }
 
   // No `**` of the script's and no `*` of the picture's is ignored. Each is on a main syllable, and
@@ -74,25 +75,25 @@ pub fn read(letters: [Letter], rows: [Row], line_number: Int) -> List<Melody> {
   proof flat_map_same(parted, letter => letter.text.bytes, letters, letter => letter.text.bytes)
 
   syllables = script.syllables(parted)
-  ranges = sentences.ranges(syllables)
-  sentence_of = sentences.by_syllable(ranges)
+  sentence_spans = sentences.find(syllables)
+  sentence_of = sentences.by_syllable(sentence_spans)
   is_main = marks.main_syllables(parted, syllables, typed, matches, sentence_of, line_number)
   stresses = marks.stresses(parted, typed, matches, sentence_of, is_main)
   notes = notes_of(parted, syllables, stresses, typed, pieces.silent_ones(signed), matches)
-  proof mains_are_apart(notes, is_main, sentence_of, ranges)
-  melodies_of(notes, ranges)
+  proof mains_are_apart(notes, is_main, sentence_of, sentence_spans)
+  melodies_of(notes, sentence_spans)
 }
 
-fn melodies_of(take notes: List<Note>, ranges: [(Int, Int)]) -> List<Melody> {
-  proved require sentences.cover(ranges, notes.size)
-  claim result.size == ranges.size and notes_in(result) == notes
-  claim every at, (start, end) in ranges { result[at].notes == notes[start..end] }
+fn melodies_of(take notes: List<Note>, sentence_spans: [Span]) -> List<Melody> {
+  proved require sentences.cover(sentence_spans, notes.size)
+  claim result.size == sentence_spans.size and notes_in(result) == notes
+  claim every at, span in sentence_spans { result[at].notes == notes[span.start..span.end] }
   claim every tune in result { has_strongest_mark(tune) }
   claim every tune in result {
     if has_one_main_at_most(tune.notes) { emphasizes_main(tune) }
   }
 
-  parts = sentences.cut(notes, ranges)
+  parts = sentences.cut(notes, sentence_spans)
   spec all = parts
   var line = List<Melody>()
   for part in take parts {
@@ -103,16 +104,21 @@ fn melodies_of(take notes: List<Note>, ranges: [(Int, Int)]) -> List<Melody> {
   line
 }
 
-proof fn mains_are_apart(notes: [Note], is_main: [Bool], sentence_of: [Int], ranges: [(Int, Int)]) {
-  require notes.size == is_main.size, sentences.cover(ranges, notes.size)
+proof fn mains_are_apart(
+  notes: [Note],
+  is_main: [Bool],
+  sentence_of: [Int],
+  sentence_spans: [Span],
+) {
+  require notes.size == is_main.size, sentences.cover(sentence_spans, notes.size)
   require every at, note in notes { (note.syllable.stress is :main) == is_main[at] }
   require marks.has_one_at_most(is_main, sentence_of)
-  require every index, (start, end) in ranges {
-    every at in start..end { sentence_of[at] == index }
+  require every index, span in sentence_spans {
+    every at in span.start..span.end { sentence_of[at] == index }
   }
 
   claim notes.map(note => note.syllable.stress is :main) == is_main
-  claim every (start, end) in ranges { has_one_main_at_most(notes[start..end]) }
+  claim every span in sentence_spans { has_one_main_at_most(notes[span.start..span.end]) }
 }
 
 spec fn emphasizes_main(tune: Melody) -> Bool {

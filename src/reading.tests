@@ -230,8 +230,8 @@ fn emphasis_in(words: [Word], has_hyphens: Bool) -> (Int, Int) {
   }
 
   tune = read_sentence(said, typist.rows)
-  starts = script.word_ranges(tune.syllables()).filter(((start, _)) => start <= tune.emphasis)
-  (starts.size - 1, tune.emphasis - starts[starts.size - 1].0)
+  begun = script.words(tune.syllables()).filter(word => word.start <= tune.emphasis)
+  (begun.size - 1, tune.emphasis - begun[begun.size - 1].start)
 }
 
 test "hyphens never change which word has the emphasis" (words: [Word; 3]) {

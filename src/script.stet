@@ -2,6 +2,7 @@
 import unicode
 import ./glyphs
 import ./signs
+import ./spans { Span }
 
 // A syllable is marked as stressed with `*`, and as the line's main emphasis with `**`.
 pub table Stress | rank: Int {
@@ -230,30 +231,32 @@ pub spec fn word_of(line: [Syllable], at: Int) -> Int {
 
 pub spec fn last_word(line: [Syllable]) -> Int { word_of(line, line.size - 1) }
 
-// Returns the index of each word's first syllable, and the index after its last.
-pub fn word_ranges(line: [Syllable]) -> List<(Int, Int)> {
+// Returns the syllables of each word.
+pub fn words(line: [Syllable]) -> List<Span> {
   claim if every syllable in line { syllable.starts_word } {
-    result.size == line.size and every at, range in result { range == (at, at + 1) }
+    result.size == line.size
+      and every at, word in result { word.start == at and word.end == at + 1 }
   }
 
   claim result.size == last_word(line) + 1
-  claim every word, (start, end) in result { is_word(line, word, start, end) }
+  claim every at, word in result { is_word(line, at, word) }
 
-  var ranges = List<(Int, Int)>(), start = 0
+  var found = List<Span>(), start = 0
   for end in 1..=line.size {
     if end == line.size or line[end].starts_word {
-      ranges.push((start, end))
+      found.push(Span { start, end })
       start = end
     }
   }
 
-  ranges
+  found
 }
 
-// Whether a word has just the syllables from `start` to `end`.
-pub spec fn is_word(line: [Syllable], word: Int, start: Int, end: Int) -> Bool {
-  0 <= start < end <= line.size and every at in 0..line.size {
-    (word_of(line, at) < word) == (at < start) and (word_of(line, at) > word) == (at >= end)
+// Whether a word has just the syllables of `span`.
+pub spec fn is_word(line: [Syllable], word: Int, span: Span) -> Bool {
+  0 <= span.start < span.end <= line.size and every at in 0..line.size {
+    (word_of(line, at) < word) == (at < span.start)
+      and (word_of(line, at) > word) == (at >= span.end)
   }
 }
 

@@ -1,26 +1,27 @@
 // Finds where a line's sentences end.
 import unicode
 import ./script { Syllable }
+import ./spans { Span }
 
 const titles: List<Text> = ["Mr", "Mrs", "Ms", "Dr"]
 
-// Returns the index of each sentence's first syllable, and the index after its last.
-pub fn ranges(line: [Syllable]) -> List<(Int, Int)> {
+// Returns the syllables of each sentence.
+pub fn find(line: [Syllable]) -> List<Span> {
   claim cover(result, line.size)
 
   // A line is only parted between words, and only after one of the three marks.
-  claim every (_, end) in result {
-    end == line.size or (line[end].starts_word and has_stop(line[end - 1].closing))
+  claim every span in result {
+    span.end == line.size or (line[span.end].starts_word and has_stop(line[span.end - 1].closing))
   }
 
-  var found = List<(Int, Int)>(), start = 0, word_start = 0
+  var found = List<Span>(), start = 0, word_start = 0
   for at in 0..line.size {
     invariant cover(found, start) and start <= at and (at < line.size or start == at)
 
     if line[at].starts_word { word_start = at }
     end = at + 1
     if end == line.size or ends_before(line[word_start..end], line[end]) {
-      found.push((start, end))
+      found.push(Span { start, end })
       start = end
     }
   }
@@ -34,55 +35,56 @@ pub fn split(take line: List<Syllable>) -> List<List<Syllable>> {
   claim every sentence in result { sentence.size > 0 }
   claim if line.size > 0 { result.size > 0 and result[0][0] == line[0] }
 
-  all = ranges(line)
+  all = find(line)
   cut(line, all)
 }
 
 // Shares out a line's syllables or notes among its sentences, without copying them.
-pub fn cut<T: Equal + Copy>(take items: List<T>, all: [(Int, Int)]) -> List<List<T>> {
+pub fn cut<T: Equal + Copy>(take items: List<T>, all: [Span]) -> List<List<T>> {
   proved require cover(all, items.size)
   claim result.size == all.size
-  claim every at, (start, end) in all { result[at] == items[start..end] }
+  claim every at, span in all { result[at] == items[span.start..span.end] }
   claim result.flat_map(part => part) == items
 
   spec whole = items
   var parts = List.filled_by(all.size, _ => List<T>()), rest = items
-  for at, (start, _) in reverse all {
-    invariant rest == whole[..if at == 0 { 0 } else { all[at - 1].1 }]
+  for at, span in reverse all {
+    invariant rest == whole[..if at == 0 { 0 } else { all[at - 1].end }]
     invariant rest + parts[at..].flat_map(part => part) == whole
 
-    parts[at] = rest.split_off(start)
+    parts[at] = rest.split_off(span.start)
   }
 
   parts
 }
 
 // Returns the index of each syllable's sentence.
-pub fn by_syllable(all: [(Int, Int)]) -> List<Int> {
-  proved require all.size > 0 and cover(all, all[all.size - 1].1)
-  claim result.size == all[all.size - 1].1
-  claim every index, (start, end) in all {
-    every at in start..end { result[at] == index }
+pub fn by_syllable(all: [Span]) -> List<Int> {
+  proved require all.size > 0 and cover(all, all[all.size - 1].end)
+  claim result.size == all[all.size - 1].end
+  claim every index, span in all {
+    every at in span.start..span.end { result[at] == index }
   }
 
   var found = List<Int>()
-  for index, (start, end) in all {
-    invariant found.size == if index == 0 { 0 } else { all[index - 1].1 }
+  for index, span in all {
+    invariant found.size == if index == 0 { 0 } else { all[index - 1].end }
     invariant every done in 0..index {
-      all[done].1 <= found.size and every at in all[done].0..all[done].1 { found[at] == done }
+      all[done].end <= found.size
+        and every at in all[done].start..all[done].end { found[at] == done }
     }
 
-    found.grow_by(end - start, index)
+    found.grow_by(span.size(), index)
   }
 
   found
 }
 
-// The ranges follow each other from 0 to `size`, and none is empty.
-pub spec fn cover(all: [(Int, Int)], size: Int) -> Bool {
-  (if all.size == 0 { size == 0 } else { all[0].0 == 0 and all[all.size - 1].1 == size })
-    and every (start, end) in all { 0 <= start < end <= size }
-    and every at in 1..all.size { all[at].0 == all[at - 1].1 }
+// The spans follow each other from 0 to `size`, and none is empty.
+pub spec fn cover(all: [Span], size: Int) -> Bool {
+  (if all.size == 0 { size == 0 } else { all[0].start == 0 and all[all.size - 1].end == size })
+    and every span in all { 0 <= span.start < span.end <= size }
+    and every at in 1..all.size { all[at].start == all[at - 1].end }
 }
 
 fn ends_before(word: [Syllable], next: Syllable) -> Bool {
