@@ -13,9 +13,10 @@ pub fn find(notes: [Note]) -> Int {
   }
 
   rank = notes.map(note => note.syllable.stress.rank).max() else panic("there's a note")
+  weights = weigh(notes)
   word = script.words(notes.map(note => note.syllable))
       .filter(each => notes[each.start..each.end].any(note => note.syllable.stress.rank == rank))
-      .max_by(each => (prominence(notes, each), each.start))
+      .max_by(each => (weights[each.start..each.end].sum(), each.start))
     else panic("some word has the strongest mark")
 
   // In the word, marks count first, then stretches, and then the shape of the pitch.
@@ -28,35 +29,27 @@ pub fn find(notes: [Note]) -> Int {
   if is_accent_best { accent } else { word.start + best }
 }
 
-// Each row that the voice moves, and each beat that it's held, counts for one.
-fn prominence(notes: [Note], word: Span) -> Int {
-  var total = 0
-  for at in word.start..word.end {
-    note = notes[at]
-    total += note.stretch()
-    for slide in 1..note.pitches.size {
-      total += (note.pitches[slide] - note.pitches[slide - 1]).abs()
-    }
+// Says how much each note stands out. Each row that the voice moves, and each beat that it's held,
+// counts for one. A step counts for the note that it reaches, unless it's the drop from a peak.
+fn weigh(notes: [Note]) -> List<Int> {
+  var weights = List.filled_by(notes.size, at => {
+    notes[at].stretch() + rows_slid(notes[at]) + melody.step_to(notes, at).abs()
+  })
 
-    // A step belongs to the syllable that it reaches, unless it's the drop from a peak.
-    if at > 0 and not ends_peak(notes, at - 1) { total += melody.step_to(notes, at).abs() }
-    if ends_peak(notes, at) { total -= melody.step_to(notes, at + 1) }
+  for start in 0..notes.size {
+    peak = melody.peak_from(notes, start) else continue
+    drop = -melody.step_to(notes, peak.end)
+    weights[peak.end] -= drop
+    weights[peak.end - 1] += drop
   }
 
-  total
+  weights
 }
 
-// A peak may span several syllables of one word with no step between them, so that a word weighs
-// the same however it's hyphenated.
-fn ends_peak(notes: [Note], at: Int) -> Bool {
-  if at + 1 == notes.size or melody.step_to(notes, at + 1) >= 0 { return false }
-  var first = at
-  while first > 0 and melody.step_to(notes, first) == 0 {
-    if notes[first].syllable.starts_word { return false }
-    first -= 1
-  }
-
-  first == 0 or melody.step_to(notes, first) > 0
+fn rows_slid(note: Note) -> Int {
+  var rows = 0
+  for at in 1..note.pitches.size { rows += (note.pitches[at] - note.pitches[at - 1]).abs() }
+  rows
 }
 
 // A level word is stressed on its first syllable, one that climbs where the climb begins, and any

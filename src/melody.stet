@@ -1,5 +1,6 @@
 // How a sentence is said: each syllable's pitch and length, and the pauses between them.
 import ./script { Syllable }
+import ./spans { Span }
 
 pub table Pause | dots: Str {
   no_pause      | ""
@@ -66,15 +67,23 @@ pub fn step_to(notes: [Note], at: Int) -> Int {
   if at == 0 { 0 } else { notes[at].first_pitch() - notes[at - 1].last_pitch() }
 }
 
-// Whether the first word starts with one or more syllables that have no step between them, and the
-// voice then steps down. A peak never spans two words.
-pub fn opens_with_peak(notes: [Note]) -> Bool {
-  for at in 1..notes.size {
-    step = step_to(notes, at)
-    if step != 0 or notes[at].syllable.starts_word { return step < 0 }
+// Returns the peak that starts at a note, if one does. A peak is one or more syllables of a word,
+// with no step between them. The voice steps up to it, unless it opens the sentence, and steps down
+// from it. So it's the same peak however the word is hyphenated, and it never spans two words.
+pub fn peak_from(notes: [Note], start: Int) -> Span? {
+  if start > 0 and step_to(notes, start) <= 0 { return none }
+  for end in start + 1..notes.size {
+    step = step_to(notes, end)
+    if step < 0 { return Span { start, end } }
+    if step > 0 or notes[end].syllable.starts_word { break }
   }
 
-  false
+  none
+}
+
+// An accent is a note that the voice steps up to, or the first of a peak that opens the sentence.
+pub fn is_accent(notes: [Note], at: Int) -> Bool {
+  if at == 0 { peak_from(notes, 0) is not none } else { step_to(notes, at) > 0 }
 }
 
 pub type Direction = rise | fall | level

@@ -324,7 +324,8 @@ fn Pairing.misplaces_accent(self, said: [Span], like: [Span]) -> Bool {
   }
 
   if like.all(word => @first_stress_in(word) is none) { return false }
-  accent = @accent_in(Span { start: said[0].start, end: said[said.size - 1].end }) else return false
+  accent = @highest_accent_in(Span { start: said[0].start, end: said[said.size - 1].end })
+    else return false
   @first_stress_in(like[said.count(word => word.end <= accent)]) is none
 }
 
@@ -345,7 +346,7 @@ fn Pairing.pair_word(edit self, notes: Span, word: Span, side: Side) {
   }
 
   stressed = @first_stress_in(word)
-  if @accent_in(notes) is some(accent) {
+  if @highest_accent_in(notes) is some(accent) {
     same_place = min(word.start + accent - notes.start, word.end - 1)
     @pair_around(accent, notes, stressed else same_place, word)
     return
@@ -380,7 +381,7 @@ fn Pairing.pair_syllables(edit self, all_notes: Span, all_syllables: Span, side:
     @partners[syllables.end] = notes.end
   }
 
-  if @accent_in(notes) is some(accent) and @first_stress_in(syllables) is some(stressed) {
+  if @highest_accent_in(notes) is some(accent) and @first_stress_in(syllables) is some(stressed) {
     @pair_around(accent, notes, stressed, syllables)
     return
   }
@@ -409,13 +410,11 @@ fn Pairing.has_same_syllables(self, notes: Span, word: Span) -> Bool {
   true
 }
 
-// An accent is a note that the voice steps up to, or the first of a peak that opens the line.
-fn Pairing.accent_in(self, span: Span) -> Int? {
+// Returns the highest accent, and the first among equals.
+fn Pairing.highest_accent_in(self, span: Span) -> Int? {
   claim if result is some(at) { span.start <= at < span.end }
 
-  span.indexes()
-    .filter(at => melody.step_to(@notes, at) > 0 or (at == 0 and melody.opens_with_peak(@notes)))
-    .max_by(at => @notes[at].first_pitch())
+  span.indexes().filter(at => melody.is_accent(@notes, at)).max_by(at => @notes[at].first_pitch())
 }
 
 fn Pairing.first_stress_in(self, span: Span) -> Int? {
