@@ -1,8 +1,8 @@
 import ./melody { Pause }
-import ./samples { Few, SampleLine, SampleMelody }
+import ./samples { Few, SampleSentence, SampleMelody }
 
 data Pictured { sample: SampleMelody, pause: Pause, is_question: Bool }
-data Worded { sample: SampleLine, follows_ellipsis: Bool, is_question: Bool }
+data Worded { sample: SampleSentence, follows_ellipsis: Bool, is_question: Bool }
 
 fn pictured(all: [Pictured]) -> List<Melody> {
   List.filled_by(all.size, at => {

@@ -7,20 +7,20 @@ import ./melody { Direction, Melody, Note, Pause, Pitches }
 import ./pairing { Pairs }
 import ./script { Syllable }
 
-pub fn carry(original: Melody, line: [Syllable]) -> Melody {
-  // Every syllable of the new line appears exactly once, in order.
-  claim if succeeds { result.notes.size == line.size }
+pub fn carry(original: Melody, sentence: [Syllable]) -> Melody {
+  // Every syllable of the new sentence appears exactly once, in order.
+  claim if succeeds { result.notes.size == sentence.size }
   claim if succeeds {
-    every at in 0..line.size { result.notes[at].syllable == line[at] }
+    every at in 0..sentence.size { result.notes[at].syllable == sentence[at] }
   }
 
   // The main emphasis is on a stressed syllable, and the final rise or fall is kept.
-  claim if succeeds { line[result.emphasis].stress is not :plain }
+  claim if succeeds { sentence[result.emphasis].stress is not :plain }
   claim if succeeds { melody.ends(result.notes) == melody.ends(original.notes) }
 
   // A syllable that's marked with `**` is the one that's emphasized.
   claim if succeeds {
-    every at, syllable in line {
+    every at, syllable in sentence {
       if syllable.stress is :main { result.emphasis == at }
     }
   }
@@ -35,90 +35,90 @@ pub fn carry(original: Melody, line: [Syllable]) -> Melody {
     every note in result.notes { melody.spans(original.notes, note.pitches) }
   }
 
-  // Whatever the lengths of the lines, the melody comes from the notes that syllables are paired
-  // with.
-  claim if succeeds and pairing.pair(original, line, result.emphasis) returns pairs {
+  // Whatever the lengths of the sentences, the melody comes from the notes that syllables are
+  // paired with.
+  claim if succeeds and pairing.pair(original, sentence, result.emphasis) returns pairs {
     follows_partners(result, original.notes, pairs.partners)
   }
 
   // Word for word, and with the emphasis in the same place, it's exactly the melody that was drawn.
   claim if succeeds
-      and pairing.is_word_for_word(original.notes, line)
+      and pairing.is_word_for_word(original.notes, sentence)
       and result.emphasis == original.emphasis {
     every at, drawn in original.notes {
       result.notes[at].pitches == drawn.pitches
         and result.notes[at].beats == drawn.beats
-        and result.notes[at].pause == kept_pause(original.notes, line, at)
+        and result.notes[at].pause == kept_pause(original.notes, sentence, at)
     }
   }
 
   // A count leads to the last stress of its last word, and its word i takes pictured word i × P ÷
   // N.
   claim if succeeds
-      and counts.should_spread(original, line)
-      and pairing.pair(original, line, result.emphasis) returns pairs {
-    counts.leads_to(line, result.emphasis)
-      and focus.is_last_stress(line, result.emphasis)
-      and counts.follows_steps(pairs.partners, counts.said_in(original), line)
+      and counts.should_spread(original, sentence)
+      and pairing.pair(original, sentence, result.emphasis) returns pairs {
+    counts.leads_to(sentence, result.emphasis)
+      and focus.is_last_stress(sentence, result.emphasis)
+      and counts.follows_steps(pairs.partners, counts.said_in(original), sentence)
   }
 
   // It takes the pictured words in order, and uses every one unless it has fewer words.
   claim if succeeds
-      and counts.should_spread(original, line)
-      and pairing.pair(original, line, result.emphasis) returns pairs {
-    counts.uses_words_in_order(pairs.partners, counts.said_in(original), line)
+      and counts.should_spread(original, sentence)
+      and pairing.pair(original, sentence, result.emphasis) returns pairs {
+    counts.uses_words_in_order(pairs.partners, counts.said_in(original), sentence)
   }
 
   // If its picture climbs word by word, it never steps down.
   claim if succeeds
-      and counts.should_spread(original, line)
+      and counts.should_spread(original, sentence)
       and climbs.climbs_by_word(original.notes) {
     climbs.never_steps_down(result.notes.map(note => note.pitches))
   }
 
-  // Outside a spread count, a pause between words is only dropped if the new line has no word on
-  // that side of its emphasized word.
-  claim if succeeds and not counts.should_spread(original, line) {
+  // Outside a spread count, a pause between words is only dropped if the new sentence has no word
+  // on that side of its emphasized word.
+  claim if succeeds and not counts.should_spread(original, sentence) {
     keeps_pauses(
       original,
-      line,
+      sentence,
       result.notes.map(note => note.pause),
       result.emphasis,
       original.notes.size,
     )
   }
 
-  // No pause of the original's opens the new line.
-  claim if succeeds { result.notes[0].pause == own_pause(line[0]) }
+  // No pause of the original's opens the new sentence.
+  claim if succeeds { result.notes[0].pause == own_pause(sentence[0]) }
 
-  claim succeeds == focus.is_marked_well(line)
+  claim succeeds == focus.is_marked_well(sentence)
 
-  emphasis = focus.choose(original, line)
-  pairs = pairing.pair(original, line, emphasis)
-  prove if counts.should_spread(original, line) {
-    counts.uses_words_in_order(pairs.partners, counts.said_in(original), line)
+  emphasis = focus.choose(original, sentence)
+  pairs = pairing.pair(original, sentence, emphasis)
+  prove if counts.should_spread(original, sentence) {
+    counts.uses_words_in_order(pairs.partners, counts.said_in(original), sentence)
   } by {
-    counts.steps_use_words_in_order(pairs.partners, counts.said_in(original), line)
+    counts.steps_use_words_in_order(pairs.partners, counts.said_in(original), sentence)
   }
 
   fitted = fitting.pitches(original, pairs, emphasis)
-  prove if pairing.is_word_for_word(original.notes, line) and emphasis == original.emphasis {
+  prove if pairing.is_word_for_word(original.notes, sentence) and emphasis == original.emphasis {
     ending_of(fitted) == melody.ends(original.notes)
   } by {
     flat_map_same(fitted, each => each, original.notes, note => note.pitches)
   }
 
-  prove if counts.should_spread(original, line) and climbs.climbs_by_word(original.notes) {
+  prove if counts.should_spread(original, sentence) and climbs.climbs_by_word(original.notes) {
     climbs.never_steps_down(fitted) and ending_of(fitted) == melody.ends(original.notes)
   } by {
-    climbs.spread_climbs(original, line, pairs.partners, emphasis)
+    climbs.spread_climbs(original, sentence, pairs.partners, emphasis)
     climbs.both_end_on_rise(original, fitted, emphasis)
   }
 
   pitches = with_ending(fitted, emphasis, melody.contour(original.notes))
-  pauses = carried_pauses(original, line, pairs, emphasis)
-  notes = List.filled_by(line.size, at => Note {
-    syllable: line[at],
+  pauses = carried_pauses(original, sentence, pairs, emphasis)
+  notes = List.filled_by(sentence.size, at => Note {
+    syllable: sentence[at],
     pitches: pitches[at],
     beats: if pairs.partners[at] is some(partner) {
       carried_beats(original.notes[partner], pitches[at])
@@ -168,19 +168,20 @@ spec fn has_beats_of(note: Note, partner: Note) -> Bool {
     }
 }
 
-// The pause that was drawn, unless it would open the line, or else the new line's own ellipsis.
-spec fn kept_pause(drawn: [Note], line: [Syllable], at: Int) -> Pause {
-  require 0 <= at < drawn.size, at < line.size
+// The pause that was drawn, unless it would open the sentence, or else the new sentence's own
+// ellipsis.
+spec fn kept_pause(drawn: [Note], sentence: [Syllable], at: Int) -> Pause {
+  require 0 <= at < drawn.size, at < sentence.size
 
   if at > 0 and drawn[at].pause is not :no_pause { return drawn[at].pause }
-  own_pause(line[at])
+  own_pause(sentence[at])
 }
 
 // For each pause between words in the original's first `count` notes, there's one at least as long
-// between the new line's words, on the same side of the emphasis, if any word is on that side.
+// between the new sentence's words, on the same side of the emphasis, if any word is on that side.
 spec fn keeps_pauses(
   original: Melody,
-  line: [Syllable],
+  sentence: [Syllable],
   pauses: [Pause],
   emphasis: Int,
   count: Int,
@@ -189,68 +190,75 @@ spec fn keeps_pauses(
     is_early = from <= original.emphasis
     if 0 < from < count
         and drawn.syllable.starts_word
-        and any at in 0..line.size { is_break(line, at) and (at <= emphasis) == is_early } {
+        and any at in 0..sentence.size { is_break(sentence, at) and (at <= emphasis) == is_early } {
       any at, pause in pauses {
-        is_break(line, at) and (at <= emphasis) == is_early and Int(pause) >= Int(drawn.pause)
+        is_break(sentence, at) and (at <= emphasis) == is_early and Int(pause) >= Int(drawn.pause)
       }
     }
   }
 }
 
 // Whether one word ends and another starts before the syllable at `at`.
-spec fn is_break(line: [Syllable], at: Int) -> Bool { 0 < at < line.size and line[at].starts_word }
+spec fn is_break(sentence: [Syllable], at: Int) -> Bool {
+  0 < at < sentence.size and sentence[at].starts_word
+}
 
 pub spec fn own_pause(syllable: Syllable) -> Pause {
   if syllable.follows_ellipsis { :short } else { :no_pause }
 }
 
 // A pause goes before the next syllable that has a partner. If it was between words, it stays so,
-// on its own side of the emphasis, and moves in by a word where it would open or close the line.
-// Where words pair up in order, one that was inside a word stays inside it, or is dropped. A word
-// of a spread count only has pauses from the word that it takes.
-fn carried_pauses(original: Melody, line: [Syllable], pairs: Pairs, emphasis: Size) -> List<Pause> {
-  claim result.size == line.size
-  claim if line.size > 0 { result[0] == own_pause(line[0]) }
-  claim if pairing.is_word_for_word(original.notes, line)
+// on its own side of the emphasis, and moves in by a word where it would open or close the
+// sentence. Where words pair up in order, one that was inside a word stays inside it, or is
+// dropped. A word of a spread count only has pauses from the word that it takes.
+fn carried_pauses(
+  original: Melody,
+  sentence: [Syllable],
+  pairs: Pairs,
+  emphasis: Size,
+) -> List<Pause> {
+  claim result.size == sentence.size
+  claim if sentence.size > 0 { result[0] == own_pause(sentence[0]) }
+  claim if pairing.is_word_for_word(original.notes, sentence)
       and pairing.are_in_place(pairs.partners, original.notes.size)
       and pairing.starts_in_place(pairs.sources) {
-    every at, pause in result { pause == kept_pause(original.notes, line, at) }
+    every at, pause in result { pause == kept_pause(original.notes, sentence, at) }
   }
 
   claim if pairing.keeps_sides(pairs.partners, original.emphasis, emphasis)
       and every source in pairs.sources { source is none } {
-    keeps_pauses(original, line, result, emphasis, original.notes.size)
+    keeps_pauses(original, sentence, result, emphasis, original.notes.size)
   }
 
   notes = original.notes
   var pauses: List<Pause> =
-    line.map(syllable => if syllable.follows_ellipsis { :short } else { :no_pause })
-  var word_break = first_break(line, 1, emphasis + 1), next_note = 0
-  spec is_exact = pairing.is_word_for_word(notes, line)
+    sentence.map(syllable => if syllable.follows_ellipsis { :short } else { :no_pause })
+  var word_break = first_break(sentence, 1, emphasis + 1), next_note = 0
+  spec is_exact = pairing.is_word_for_word(notes, sentence)
     and pairing.are_in_place(pairs.partners, notes.size)
     and pairing.starts_in_place(pairs.sources)
   spec is_sided = pairing.keeps_sides(pairs.partners, original.emphasis, emphasis)
     and every source in pairs.sources { source is none }
-  for at, syllable in line {
+  for at, syllable in sentence {
     invariant if is_exact {
-      next_note == at and every done in 0..at { pauses[done] == kept_pause(notes, line, done) }
+      next_note == at and every done in 0..at { pauses[done] == kept_pause(notes, sentence, done) }
     }
 
     invariant if is_exact {
-      every later in at..line.size { pauses[later] == own_pause(line[later]) }
+      every later in at..sentence.size { pauses[later] == own_pause(sentence[later]) }
     }
 
     invariant if is_sided {
       (at <= emphasis) == (next_note <= original.emphasis)
-        and keeps_pauses(original, line, pauses, emphasis, next_note)
+        and keeps_pauses(original, sentence, pauses, emphasis, next_note)
     }
 
-    invariant is_break_on_side(line, word_break, emphasis, at <= emphasis + 1)
+    invariant is_break_on_side(sentence, word_break, emphasis, at <= emphasis + 1)
 
     if at > 0 and syllable.starts_word {
       word_break = at
     } else if at == emphasis + 1 {
-      word_break = first_break(line, at, line.size)
+      word_break = first_break(sentence, at, sentence.size)
     }
 
     if pairs.sources[at] is some(source) {
@@ -267,10 +275,14 @@ fn carried_pauses(original: Melody, line: [Syllable], pairs: Pairs, emphasis: Si
     for from in next_note..partner + 1 {
       invariant if is_exact {
         pauses
-          == if from == at { before } else { before.with_item_at(at, kept_pause(notes, line, at)) }
+          == if from == at {
+            before
+          } else {
+            before.with_item_at(at, kept_pause(notes, sentence, at))
+          }
       }
 
-      invariant if is_sided { keeps_pauses(original, line, pauses, emphasis, from) }
+      invariant if is_sided { keeps_pauses(original, sentence, pauses, emphasis, from) }
 
       if from == 0 { continue }
       note = notes[from]
@@ -285,10 +297,10 @@ fn carried_pauses(original: Melody, line: [Syllable], pairs: Pairs, emphasis: Si
   }
 
   // What's left of the original has no partner to pause before.
-  last_word = line.find_last_where(syllable => syllable.starts_word) else return pauses
+  last_word = sentence.find_last_where(syllable => syllable.starts_word) else return pauses
   if last_word <= emphasis { return pauses }
   for from in next_note..notes.size {
-    invariant if is_sided { keeps_pauses(original, line, pauses, emphasis, from) }
+    invariant if is_sided { keeps_pauses(original, sentence, pauses, emphasis, from) }
 
     note = notes[from]
     if note.syllable.starts_word { pauses[last_word] = pauses[last_word].or_longer(note.pause) }
@@ -298,21 +310,22 @@ fn carried_pauses(original: Melody, line: [Syllable], pairs: Pairs, emphasis: Si
 }
 
 // The first syllable from `start` to `end` that starts a word.
-fn first_break(line: [Syllable], start: Int, end: Int) -> Int? {
-  start + try line[start..end].find_where(syllable => syllable.starts_word)
+fn first_break(sentence: [Syllable], start: Int, end: Int) -> Int? {
+  start + try sentence[start..end].find_where(syllable => syllable.starts_word)
 }
 
 // It's a break on the given side of the emphasis, or none if that side has no break.
-spec fn is_break_on_side(line: [Syllable], place: Int?, emphasis: Int, is_early: Bool) -> Bool {
+spec fn is_break_on_side(sentence: [Syllable], place: Int?, emphasis: Int, is_early: Bool) -> Bool {
   if place is some(at) {
-    is_break(line, at) and (at <= emphasis) == is_early
+    is_break(sentence, at) and (at <= emphasis) == is_early
   } else {
-    not any at in 0..line.size { is_break(line, at) and (at <= emphasis) == is_early }
+    not any at in 0..sentence.size { is_break(sentence, at) and (at <= emphasis) == is_early }
   }
 }
 
 // The original's last move may have come before its emphasis, or onto it, from a syllable that the
-// new line lacks. Then that move is made onto the emphasis, or just after it if it opens the line.
+// new sentence lacks. Then that move is made onto the emphasis, or just after it if it opens the
+// sentence.
 fn with_ending(fitted: [Pitches], emphasis: Size, original: [Int]) -> List<Pitches> {
   require emphasis < fitted.size, original.size > 0
   claim result.size == fitted.size
@@ -341,11 +354,11 @@ fn with_ending(fitted: [Pitches], emphasis: Size, original: [Int]) -> List<Pitch
   before + after
 }
 
-spec fn ending_of(line: [Pitches]) -> Direction {
-  melody.last_change(line.flat_map(pitches => pitches))
+spec fn ending_of(sentence: [Pitches]) -> Direction {
+  melody.last_change(sentence.flat_map(pitches => pitches))
 }
 
-// A step that's followed only by level syllables is the line's ending.
+// A step that's followed only by level syllables is the sentence's ending.
 proof fn ends_with_step(before: [Pitches], after: [Pitches], from: Int, to: Int) {
   require from != to, before.size > 0, after.size > 0
   require before[before.size - 1] == [from], every pitches in after { pitches == [to] }

@@ -1,5 +1,5 @@
 import ./notation
-import ./samples { SampleLine, SampleMelody, SampleNewWord, SampleWord, Spelling }
+import ./samples { SampleSentence, SampleMelody, SampleNewWord, SampleWord, Spelling }
 import ./script { Stress }
 import ./typed { read_sentence }
 
@@ -105,12 +105,12 @@ fn last_change(tune: Melody) -> Int {
   }
 }
 
-test "a carried melody keeps the rules" (sample: SampleMelody, new_line: SampleLine) {
+test "a carried melody keeps the rules" (sample: SampleMelody, new_sentence: SampleSentence) {
   original = sample.build()
-  line = new_line.build()
-  tune = carry(original, line)
-  expect tune.syllables() == line
-  expect line[tune.emphasis].stress is :stressed
+  sentence = new_sentence.build()
+  tune = carry(original, sentence)
+  expect tune.syllables() == sentence
+  expect sentence[tune.emphasis].stress is :stressed
   expect last_change(tune) == last_change(original)
   expect tune.notes[tune.emphasis].stretch() == original.notes[original.emphasis].stretch()
   expect tune.notes[0].pause is :no_pause
@@ -127,7 +127,7 @@ test "a carried melody keeps the rules" (sample: SampleMelody, new_line: SampleL
 
 test "a pause stays on its side of the emphasis, and between words if it was drawn there" (
   sample: SampleMelody,
-  new_line: SampleLine,
+  new_sentence: SampleSentence,
   place: u8,
 ) {
   var original = sample.build()
@@ -136,46 +136,51 @@ test "a pause stays on its side of the emphasis, and between words if it was dra
     note.pause = if at == drawn_at and at > 0 { :short } else { :no_pause }
   }
 
-  tune = carry(original, new_line.build())
+  tune = carry(original, new_sentence.build())
   expect tune.notes.count(note => note.pause is not :no_pause) <= 1
   at = tune.notes.find_where(note => note.pause is not :no_pause) else return
   expect (at > tune.emphasis) == (drawn_at > original.emphasis)
   if original.notes[drawn_at].syllable.starts_word { expect tune.notes[at].syllable.starts_word }
 }
 
-// The pauses that `line` gets if the original only has the one before the note at `drawn_at`.
-fn pauses_from(original: Melody, drawn_at: Int, line: [Syllable]) -> List<Pause> {
+// The pauses that `sentence` gets if the original only has the one before the note at `drawn_at`.
+fn pauses_from(original: Melody, drawn_at: Int, sentence: [Syllable]) -> List<Pause> {
   var alone = copy original
   for at, edit note in alone.notes {
     if at != drawn_at { note.pause = :no_pause }
   }
 
-  carry(alone, line).notes.map(note => note.pause)
+  carry(alone, sentence).notes.map(note => note.pause)
 }
 
 test "a pause between words keeps its length, if there's a word on its side of the emphasis" (
   sample: SampleMelody,
-  new_line: SampleLine,
+  new_sentence: SampleSentence,
 ) {
   original = sample.build()
-  line = new_line.build()
-  emphasis = carry(original, line).emphasis
+  sentence = new_sentence.build()
+  emphasis = carry(original, sentence).emphasis
   for at, drawn in original.notes {
     if not drawn.syllable.starts_word or drawn.pause is :no_pause { continue }
-    side = if at <= original.emphasis { line[1..emphasis + 1] } else { line[emphasis + 1..] }
+    side = if at <= original.emphasis {
+      sentence[1..emphasis + 1]
+    } else {
+      sentence[emphasis + 1..]
+    }
+
     expected: List<Pause> = if side.any(each => each.starts_word) { [drawn.pause] } else { [] }
-    expect pauses_from(original, at, line).filter(pause => pause is not :no_pause) == expected
+    expect pauses_from(original, at, sentence).filter(pause => pause is not :no_pause) == expected
   }
 }
 
 test "no pause moves another, and two that meet become the longer" (
   sample: SampleMelody,
-  new_line: SampleLine,
+  new_sentence: SampleSentence,
 ) {
   original = sample.build()
-  line = new_line.build()
-  one_by_one = List.filled_by(original.notes.size, at => pauses_from(original, at, line))
-  for at, note in carry(original, line).notes {
+  sentence = new_sentence.build()
+  one_by_one = List.filled_by(original.notes.size, at => pauses_from(original, at, sentence))
+  for at, note in carry(original, sentence).notes {
     expect one_by_one.map(pauses => Int(pauses[at])).max() == Int(note.pause)
   }
 }
@@ -184,22 +189,22 @@ test "** takes the emphasis from a likelier word, and the stretch goes with it" 
   expect like_cat_question("Is that a **big *cat?") == "[1]Is that a [3]*big~~ [4]cat? ↗"
 }
 
-test "a melody that's carried onto its own line is unchanged" (sample: SampleMelody) {
+test "a melody that's carried onto its own sentence is unchanged" (sample: SampleMelody) {
   original = sample.build()
-  var line = original.syllables().map(syllable => Syllable { ..syllable, stress: :stressed })
-  line[original.emphasis].stress = :main
-  expect notation.write(carry(original, line)) == notation.write(original)
+  var sentence = original.syllables().map(syllable => Syllable { ..syllable, stress: :stressed })
+  sentence[original.emphasis].stress = :main
+  expect notation.write(carry(original, sentence)) == notation.write(original)
 }
 
 test "stressed words of one syllable get exactly the melody that was drawn" (
   sample: SampleMelody,
   new_words: List<(Spelling, Bool)>,
 ) {
-  var original = sample.build(), line = List<Syllable>()
+  var original = sample.build(), sentence = List<Syllable>()
   for at, edit note in original.notes {
     note.syllable.starts_word = true
     (spelling, has_ellipsis) = new_words.get(at) else (Spelling.a, false)
-    line.push(Syllable {
+    sentence.push(Syllable {
       text: spelling.text,
       starts_word: true,
       stress: if at == original.emphasis { :main } else { :stressed },
@@ -209,15 +214,15 @@ test "stressed words of one syllable get exactly the melody that was drawn" (
 
   var expected = copy original
   for at, edit note in expected.notes {
-    note.syllable = line[at]
-    if note.pause is :no_pause and line[at].follows_ellipsis { note.pause = :short }
+    note.syllable = sentence[at]
+    if note.pause is :no_pause and sentence[at].follows_ellipsis { note.pause = :short }
   }
 
-  expect carry(original, line) == expected
+  expect carry(original, sentence) == expected
 }
 
-// Both lines end on an extra word that slides, so that the ending needs no change to these words.
-// It has the given stress. Returns the notes of each new word.
+// Both sentences end on an extra word that slides, so that the ending needs no change to these
+// words. It has the given stress. Returns the notes of each new word.
 fn carried_words(
   said: [List<Note>],
   emphasis: Size,
@@ -225,15 +230,16 @@ fn carried_words(
   stress: Stress,
 ) -> List<List<Note>> {
   now = Syllable { text: "now", starts_word: true, stress }
-  var notes = said.flat_map(word => copy word), line = like.flat_map(word => copy word)
+  var notes = said.flat_map(word => copy word), sentence = like.flat_map(word => copy word)
   notes.push(Note { syllable: now, pitches: [2, 1], beats: [0, 0] })
-  line.push(now)
-  tune = carry(Melody { notes, emphasis }, line)
-  script.words(line[..line.size - 1]).map(word => copy tune.notes[word.start..word.end])
+  sentence.push(now)
+  tune = carry(Melody { notes, emphasis }, sentence)
+  script.words(sentence[..sentence.size - 1]).map(word => copy tune.notes[word.start..word.end])
 }
 
-// Two lines with the same number of words. Either all of the lesser words have a * or none does.
-data MatchingLines {
+// Two sentences with the same number of words. Either all of the lesser words have a * or none
+// does.
+data MatchingSentences {
   before: List<(SampleWord, SampleNewWord)>,
   main: (SampleWord, SampleNewWord),
   after: List<(SampleWord, SampleNewWord)>,
@@ -244,7 +250,7 @@ data MatchingLines {
 data CarriedWord { notes: List<Note>, partner: List<Note> }
 
 // Carries the melody, and returns every word but the emphasized one.
-fn MatchingLines.lesser_words(self) -> List<CarriedWord> {
+fn MatchingSentences.lesser_words(self) -> List<CarriedWord> {
   main_at = @before.size
   var pairs = copy @before
   pairs.push(@main)
@@ -268,9 +274,9 @@ fn CarriedWord.stressed(self) -> Note {
   @notes.first_where(note => note.syllable.stress is :stressed) else @notes[0]
 }
 
-test "a word's stress gets a note of its own partner" (lines: MatchingLines) {
-  for word in lines.lesser_words() {
-    if not lines.are_stressed and word.partner.size > 1 { continue }
+test "a word's stress gets a note of its own partner" (sentences: MatchingSentences) {
+  for word in sentences.lesser_words() {
+    if not sentences.are_stressed and word.partner.size > 1 { continue }
     stressed = word.stressed()
     expect word.partner.any(
       note => stressed.pitches.has(note.first_pitch()) and stressed.stretch() == note.stretch()
@@ -278,8 +284,10 @@ test "a word's stress gets a note of its own partner" (lines: MatchingLines) {
   }
 }
 
-test "a word's slides, stretches and pauses all come from its own partner" (lines: MatchingLines) {
-  for word in lines.lesser_words() {
+test "a word's slides, stretches and pauses all come from its own partner" (
+  sentences: MatchingSentences,
+) {
+  for word in sentences.lesser_words() {
     expect word.notes[0].pause == word.partner[0].pause
     drawn = melody.contour(word.partner)
     for at, note in word.notes {
@@ -300,7 +308,8 @@ test "a word's slides, stretches and pauses all come from its own partner" (line
   }
 }
 
-// The words on one side of the emphasized word: those that both lines have next to it, and others.
+// The words on one side of the emphasized word: those that both sentences have next to it, and
+// others.
 data SharedSide { shared: List<SampleWord>, said: List<SampleWord>, like: List<SampleNewWord> }
 
 fn built(words: [SampleWord]) -> List<List<Note>> { words.map(word => word.build(false)) }
@@ -309,7 +318,7 @@ fn repeated(words: [SampleWord]) -> List<List<Syllable>> {
   built(words).map(word => word.map(note => Syllable { ..note.syllable, stress: :plain }))
 }
 
-test "words that both lines share next to the emphasized word keep their pitch and length" (
+test "words that both sentences share next to the emphasized word keep their pitch and length" (
   before: SharedSide,
   main: (SampleWord, SampleNewWord),
   after: SharedSide,
@@ -332,7 +341,8 @@ test "words that both lines share next to the emphasized word keep their pitch a
   for at, note in kept.flat_map(word => copy word) {
     expect note.stretch() == drawn[at].stretch()
 
-    // The last of them may go on to slide through the notes that a shorter line has no room for.
+    // The last of them may go on to slide through the notes that a shorter sentence has no room
+    // for.
     if at + 1 == drawn.size and not after.shared.is_empty() {
       expect note.pitches.first_items(drawn[at].pitches.size) == drawn[at].pitches
     } else {
@@ -345,7 +355,7 @@ test "words that both lines share next to the emphasized word keep their pitch a
 // The sample's pitches are all below this one.
 const top_row = 6
 
-// Puts a word on the top row, and spells it so that no new line shares its syllables.
+// Puts a word on the top row, and spells it so that no new sentence shares its syllables.
 fn raised(word: [Note]) -> List<Note> {
   word.map(note => Note {
     ..note,
@@ -374,7 +384,7 @@ test "a raised opening word lifts the first stress, however many syllables it ha
   go = Syllable { text: "go", starts_word: true, stress: :main }
   said.push([Note { syllable: go, pitches: [1], beats: [0] }])
 
-  // These are spelled apart too, since a word that both lines share keeps its own pitch.
+  // These are spelled apart too, since a word that both sentences share keeps its own pitch.
   var like = unstressed.map(word => word.build(:plain))
     + ([stressed] + later).map(word => word.build(:stressed))
   for edit word in like {
@@ -409,23 +419,23 @@ fn Counts.carry_with(
   like: [List<Syllable>],
   mark: Str,
 ) -> List<List<Note>> {
-  var notes = List<Note>(), line = List<Syllable>()
+  var notes = List<Note>(), sentence = List<Syllable>()
   for word in said {
     if edit notes.last() is some(before) { before.syllable.closing = mark }
     notes.extend(word)
   }
 
   for word in like {
-    if edit line.last() is some(before) { before.closing = mark }
-    line.extend(word)
+    if edit sentence.last() is some(before) { before.closing = mark }
+    sentence.extend(word)
   }
 
   emphasis = notes.size - 1 - Int(@emphasis) % said[said.size - 1].size
-  tune = carry(Melody { notes, emphasis }, line)
-  expect tune.syllables() == line
+  tune = carry(Melody { notes, emphasis }, sentence)
+  expect tune.syllables() == sentence
   expect last_change(tune) == last_change(Melody { notes, emphasis })
-  expect line.find_last_where(syllable => syllable.stress is not :plain) == tune.emphasis
-  script.words(line).map(word => copy tune.notes[word.start..word.end])
+  expect sentence.find_last_where(syllable => syllable.stress is not :plain) == tune.emphasis
+  script.words(sentence).map(word => copy tune.notes[word.start..word.end])
 }
 
 // The slow model puts each new word in its pictured word's place, in a sentence with no commas.

@@ -17,16 +17,18 @@ pub spec fn climbs_by_word(notes: [Note]) -> Bool {
 }
 
 // No syllable slides, and none is lower than the one before it.
-pub spec fn never_steps_down(line: [List<Int>]) -> Bool {
-  (every each in line { each.size == 1 })
-    and every at in 1..line.size { line[at - 1][0] <= line[at][0] }
+pub spec fn never_steps_down(sentence: [List<Int>]) -> Bool {
+  (every each in sentence { each.size == 1 })
+    and every at in 1..sentence.size { sentence[at - 1][0] <= sentence[at][0] }
 }
 
-// The same, of a line that may have gaps with no pitches yet.
-pub spec fn ascends(line: [List<Int>]) -> Bool {
-  (every each in line { each.size <= 1 }) and every at in 0..line.size {
-    every later in at..line.size {
-      if line[at].size == 1 and line[later].size == 1 { line[at][0] <= line[later][0] }
+// The same, of a sentence that may have gaps with no pitches yet.
+pub spec fn ascends(sentence: [List<Int>]) -> Bool {
+  (every each in sentence { each.size <= 1 }) and every at in 0..sentence.size {
+    every later in at..sentence.size {
+      if sentence[at].size == 1 and sentence[later].size == 1 {
+        sentence[at][0] <= sentence[later][0]
+      }
     }
   }
 }
@@ -60,10 +62,15 @@ pub spec fn borrows_climb(original: Melody, partners: [Int?], emphasis: Int) -> 
 }
 
 // A count that's spread from a climb borrows a climb, which starts on the first word's row.
-pub proof fn spread_climbs(original: Melody, line: [Syllable], partners: [Int?], emphasis: Int) {
-  require climbs_by_word(original.notes), counts.leads_to(line, emphasis)
+pub proof fn spread_climbs(
+  original: Melody,
+  sentence: [Syllable],
+  partners: [Int?],
+  emphasis: Int,
+) {
+  require climbs_by_word(original.notes), counts.leads_to(sentence, emphasis)
   require counts.leads_to(counts.said_in(original), original.emphasis)
-  require counts.follows_steps(partners, counts.said_in(original), line)
+  require counts.follows_steps(partners, counts.said_in(original), sentence)
   require counts.keeps_order(partners, counts.said_in(original))
   require pairing.keeps_sides(partners, original.emphasis, emphasis)
   claim borrows_climb(original, partners, emphasis)
@@ -87,8 +94,8 @@ pub proof fn spread_climbs(original: Melody, line: [Syllable], partners: [Int?],
     word_of(said, at) == word_of(said, original.emphasis)
   }
 
-  prove counts.is_paired(partners, line, 0)
-  prove every at in emphasis..line.size { word_of(line, at) > 0 }
+  prove counts.is_paired(partners, sentence, 0)
+  prove every at in emphasis..sentence.size { word_of(sentence, at) > 0 }
 }
 
 proof fn later_words_are_higher(original: Melody, at: Int, later: Int) {
@@ -120,12 +127,16 @@ pub proof fn both_end_on_rise(original: Melody, fitted: [Pitches], emphasis: Int
   }
 }
 
-// A line that never steps down ends on a rise, unless it's level.
-proof fn ends_on_rise(line: [Pitches], low: Int, high: Int) {
-  require never_steps_down(line), 0 <= low < high < line.size, line[low][0] < line[high][0]
-  claim melody.last_change(line.flat_map(each => each)) is :rise
-  decreases line.size
+// A sentence that never steps down ends on a rise, unless it's level.
+proof fn ends_on_rise(sentence: [Pitches], low: Int, high: Int) {
+  require never_steps_down(sentence),
+    0 <= low < high < sentence.size,
+    sentence[low][0] < sentence[high][0]
+  claim melody.last_change(sentence.flat_map(each => each)) is :rise
+  decreases sentence.size
 
-  last = line.size - 1
-  if line[last - 1][0] == line[last][0] { ends_on_rise(line[..last], low, min(high, last - 1)) }
+  last = sentence.size - 1
+  if sentence[last - 1][0] == sentence[last][0] {
+    ends_on_rise(sentence[..last], low, min(high, last - 1))
+  }
 }

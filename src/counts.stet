@@ -4,50 +4,50 @@ import ./melody { Melody }
 import ./script { Syllable, last_word, word_of }
 
 // Both sentences have to be counts, with their main emphasis in their last word.
-pub fn is_spread(original: Melody, line: [Syllable], emphasis: Size) -> Bool {
-  require emphasis < line.size
-  claim result == (leads_to(line, emphasis) and leads_to(said_in(original), original.emphasis))
+pub fn is_spread(original: Melody, sentence: [Syllable], emphasis: Size) -> Bool {
+  require emphasis < sentence.size
+  claim result == (leads_to(sentence, emphasis) and leads_to(said_in(original), original.emphasis))
 
-  counts_up_to(line, emphasis) and counts_up_to(original.syllables(), original.emphasis)
+  counts_up_to(sentence, emphasis) and counts_up_to(original.syllables(), original.emphasis)
 }
 
 // The same rule, from what's typed: the last word has a stress, and no earlier word has `**`.
-pub spec fn should_spread(original: Melody, line: [Syllable]) -> Bool {
+pub spec fn should_spread(original: Melody, sentence: [Syllable]) -> Bool {
   leads_to(said_in(original), original.emphasis)
-    and (any at, syllable in line { syllable.stress is not :plain and leads_to(line, at) })
-    and every at, syllable in line {
-      if syllable.stress is :main { leads_to(line, at) }
+    and (any at, syllable in sentence { syllable.stress is not :plain and leads_to(sentence, at) })
+    and every at, syllable in sentence {
+      if syllable.stress is :main { leads_to(sentence, at) }
     }
 }
 
 pub spec fn said_in(original: Melody) -> [Syllable] { original.notes.map(note => note.syllable) }
 
 // Whether it's a count, and `at` is in its last word.
-pub spec fn leads_to(line: [Syllable], at: Int) -> Bool {
-  has_commas(line) and word_of(line, at) == last_word(line)
+pub spec fn leads_to(sentence: [Syllable], at: Int) -> Bool {
+  has_commas(sentence) and word_of(sentence, at) == last_word(sentence)
 }
 
 // It has three or more words, with a comma after each but the last.
-spec fn has_commas(line: [Syllable]) -> Bool {
-  last_word(line) >= 2 and every next in 1..line.size {
-    if line[next].starts_word { line[next - 1].closing.has(',') }
+spec fn has_commas(sentence: [Syllable]) -> Bool {
+  last_word(sentence) >= 2 and every next in 1..sentence.size {
+    if sentence[next].starts_word { sentence[next - 1].closing.has(',') }
   }
 }
 
-fn counts_up_to(line: [Syllable], emphasis: Size) -> Bool {
-  require emphasis < line.size
-  claim result == leads_to(line, emphasis)
+fn counts_up_to(sentence: [Syllable], emphasis: Size) -> Bool {
+  require emphasis < sentence.size
+  claim result == leads_to(sentence, emphasis)
 
-  is_count(line) and not line[emphasis + 1..].any(syllable => syllable.starts_word)
+  is_count(sentence) and not sentence[emphasis + 1..].any(syllable => syllable.starts_word)
 }
 
-fn is_count(line: [Syllable]) -> Bool {
-  claim result == has_commas(line)
+fn is_count(sentence: [Syllable]) -> Bool {
+  claim result == has_commas(sentence)
 
   var commas = 0
-  for at in 1..line.size {
-    if not line[at].starts_word { continue }
-    if not line[at - 1].closing.has(',') { return false }
+  for at in 1..sentence.size {
+    if not sentence[at].starts_word { continue }
+    if not sentence[at - 1].closing.has(',') { return false }
     commas += 1
   }
 
@@ -69,29 +69,29 @@ pub spec fn step(i: Int, n: Int, p: Int) -> Int {
   if n > 0 { (i * p).floor_div(n) } else { 0 }
 }
 
-// Each word of `line` has some notes of the pictured word that it takes, and none of any other.
-pub spec fn follows_steps(partners: [Int?], said: [Syllable], line: [Syllable]) -> Bool {
-  partners.size == line.size
-    and stays_on_steps(partners, said, line)
-    and every word in 0..last_word(line) + 1 { is_paired(partners, line, word) }
+// Each word of `sentence` has some notes of the pictured word that it takes, and none of any other.
+pub spec fn follows_steps(partners: [Int?], said: [Syllable], sentence: [Syllable]) -> Bool {
+  partners.size == sentence.size
+    and stays_on_steps(partners, said, sentence)
+    and every word in 0..last_word(sentence) + 1 { is_paired(partners, sentence, word) }
 }
 
-pub spec fn stays_on_steps(partners: [Int?], said: [Syllable], line: [Syllable]) -> Bool {
+pub spec fn stays_on_steps(partners: [Int?], said: [Syllable], sentence: [Syllable]) -> Bool {
   every at, partner in partners {
     if partner is some(note) {
       0 <= note < said.size
-        and word_of(said, note) == step(word_of(line, at), last_word(line), last_word(said))
+        and word_of(said, note) == step(word_of(sentence, at), last_word(sentence), last_word(said))
     }
   }
 }
 
-pub spec fn is_paired(partners: [Int?], line: [Syllable], word: Int) -> Bool {
-  any at, partner in partners { partner is not none and word_of(line, at) == word }
+pub spec fn is_paired(partners: [Int?], sentence: [Syllable], word: Int) -> Bool {
+  any at, partner in partners { partner is not none and word_of(sentence, at) == word }
 }
 
-pub spec fn uses_words_in_order(partners: [Int?], said: [Syllable], line: [Syllable]) -> Bool {
+pub spec fn uses_words_in_order(partners: [Int?], said: [Syllable], sentence: [Syllable]) -> Bool {
   keeps_order(partners, said)
-    and if last_word(line) >= last_word(said) {
+    and if last_word(sentence) >= last_word(said) {
       every word in 0..last_word(said) + 1 { is_used(partners, said, word) }
     }
 }
@@ -111,26 +111,27 @@ spec fn is_used(partners: [Int?], said: [Syllable], word: Int) -> Bool {
   any partner in partners { partner is some(note) and word_of(said, note) == word }
 }
 
-pub proof fn steps_use_words_in_order(partners: [Int?], said: [Syllable], line: [Syllable]) {
-  require follows_steps(partners, said, line), last_word(line) > 0, last_word(said) > 0
-  claim uses_words_in_order(partners, said, line)
+pub proof fn steps_use_words_in_order(partners: [Int?], said: [Syllable], sentence: [Syllable]) {
+  require follows_steps(partners, said, sentence), last_word(sentence) > 0, last_word(said) > 0
+  claim uses_words_in_order(partners, said, sentence)
 
-  if last_word(line) >= last_word(said) { no_step_is_skipped(partners, said, line) }
-  prove every at in 0..line.size {
-    every later in at..line.size {
-      step(word_of(line, at), last_word(line), last_word(said))
-        <= step(word_of(line, later), last_word(line), last_word(said))
+  if last_word(sentence) >= last_word(said) { no_step_is_skipped(partners, said, sentence) }
+  prove every at in 0..sentence.size {
+    every later in at..sentence.size {
+      step(word_of(sentence, at), last_word(sentence), last_word(said))
+        <= step(word_of(sentence, later), last_word(sentence), last_word(said))
     }
   } by {
-    prove word_of(line, at) <= word_of(line, later)
+    prove word_of(sentence, at) <= word_of(sentence, later)
   }
 }
 
-proof fn no_step_is_skipped(partners: [Int?], said: [Syllable], line: [Syllable]) {
-  require follows_steps(partners, said, line), last_word(line) >= last_word(said) > 0
+proof fn no_step_is_skipped(partners: [Int?], said: [Syllable], sentence: [Syllable]) {
+  require follows_steps(partners, said, sentence), last_word(sentence) >= last_word(said) > 0
   claim every word in 0..last_word(said) + 1 { is_used(partners, said, word) } by {
     // This is the first new word that takes it.
-    spec first = (word * last_word(line)).ceil_div(last_word(said))
-    prove 0 <= first <= last_word(line) and step(first, last_word(line), last_word(said)) == word
+    spec first = (word * last_word(sentence)).ceil_div(last_word(said))
+    prove 0 <= first <= last_word(sentence)
+      and step(first, last_word(sentence), last_word(said)) == word
   }
 }

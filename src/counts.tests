@@ -1,6 +1,6 @@
 import ./typed { main_of, marked_melody }
 
-fn counts(line: Str) -> Bool { is_count(script.parse(line)) }
+fn counts(sentence: Str) -> Bool { is_count(script.parse(sentence)) }
 
 test "a count has three or more words, with a comma after each but the last" {
   expect counts(each("One, two, three!", "Red, green, blue, pink", "Twen-ty-one, -2, 1,000?"))
@@ -14,13 +14,13 @@ test "other marks may stand beside a count's commas, and its last word may have 
   )
 }
 
-// Two stars mark each line's main emphasis.
+// Two stars mark each sentence's main emphasis.
 fn spreads(said: Str, like: Str) -> Bool {
-  line = script.parse(like)
-  is_spread(marked_melody(said), line, main_of(line))
+  sentence = script.parse(like)
+  is_spread(marked_melody(said), sentence, main_of(sentence))
 }
 
-test "a count is spread if both lines are counts with the emphasis in their last word" {
+test "a count is spread if both sentences are counts with the emphasis in their last word" {
   good = each("1, 2, **3", "1, 2, 3, **sev-en", "1, 2, e-**lev-en")
   bad = each("1, **2, 3", "1, four-**teen, 3", "1, **2", "1, 2, and **3")
   expect spreads(good, "5, 6, 7, 8, **9") and spreads("5, 6, 7, 8, **9", good)

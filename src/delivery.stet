@@ -106,16 +106,16 @@ fn slide_directions(pitches: [Int]) -> Text {
 // Names syllables so that an actor can find them, as in `"ba-[na]-na"` or `the 2nd "no"`.
 // `keys` and `occurrences` have an item for each word, and `counts` says how many have each key.
 type Names {
-  line: List<Syllable>,
+  sentence: List<Syllable>,
   words: List<Span>,
   keys: List<Text>,
   occurrences: List<Int>,
   counts: Map<Text, Int>,
 }
 
-fn Names.new(take line: List<Syllable>) -> Names {
-  words = script.words(line)
-  keys = words.map(word => script.word_key(line[word.start..word.end]))
+fn Names.new(take sentence: List<Syllable>) -> Names {
+  words = script.words(sentence)
+  keys = words.map(word => script.word_key(sentence[word.start..word.end]))
   var occurrences = List<Int>(), counts = Map<Text, Int>()
   for key in keys {
     edit count = counts.get_or_insert(key, 0)
@@ -123,7 +123,7 @@ fn Names.new(take line: List<Syllable>) -> Names {
     occurrences.push(count)
   }
 
-  Names { line, words, keys, occurrences, counts }
+  Names { sentence, words, keys, occurrences, counts }
 }
 
 fn Names.one(self, at: Int) -> Text { @of(Span { start: at, end: at + 1 }) }
@@ -136,7 +136,7 @@ fn Names.of(self, span: Span) -> Text {
   if first == last { return "the {ordinal(@occurrences[first])} \"{text}\"" }
 
   // A key has `-` for either dash, and the actor looks for the script's.
-  word = if @line[@words[first].start].text.starts_with("–") {
+  word = if @sentence[@words[first].start].text.starts_with("–") {
     @keys[first].replace("-", "–")
   } else {
     @keys[first]
@@ -150,7 +150,7 @@ fn Names.quote(self, whole: Span, meant: Span) -> Text {
   is_partial = meant != whole
   var text = ""
   for at in whole.start..whole.end {
-    syllable = @line[at]
+    syllable = @sentence[at]
     if at > whole.start {
       text.add(if syllable.starts_word { " " } else { "-" })
     }

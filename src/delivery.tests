@@ -2,7 +2,7 @@ import ./melody { Pause }
 import ./samples { SampleMelody }
 import ./typed { read_sentence }
 
-fn advised(line: Str, rows: List<Text>) -> List<Text> { advice(read_sentence(line, rows)) }
+fn advised(sentence: Str, rows: List<Text>) -> List<Text> { advice(read_sentence(sentence, rows)) }
 
 test "steps in one direction are told together" {
   expect advised("an elephant?", ["        phant", "an     e", "   *el"]) == [
@@ -53,16 +53,16 @@ data Manner {
 }
 
 // Finds the syllables that a piece of advice names, as an actor would with only the script to hand.
-fn named_in(advice: Str, line: [Syllable]) -> List<Int> {
+fn named_in(advice: Str, sentence: [Syllable]) -> List<Int> {
   parts = advice.split('"').list()
   bare = parts[1].replace("[", "").replace("]", "")
   first_word = bare.cut(' ').0.replace("-", "").lower_ascii()
 
   var places = List<Int>()
-  for at, syllable in line {
+  for at, syllable in sentence {
     if not syllable.starts_word { continue }
     var word = copy syllable.text
-    for next in line[at + 1..] {
+    for next in sentence[at + 1..] {
       if next.starts_word { break }
       word.add(next.text)
     }
@@ -78,7 +78,7 @@ fn named_in(advice: Str, line: [Syllable]) -> List<Int> {
 
   var named = List<Int>(), is_inside = not parts[1].has('['), quoted = ""
   for offset, text in parts[1].replace("-", " ").words().list() {
-    syllable = line[start + offset]
+    syllable = sentence[start + offset]
     if offset > 0 {
       quoted.add(if syllable.starts_word { " " } else { "-" })
     }

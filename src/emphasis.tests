@@ -1,8 +1,8 @@
 import ./typed { pitched_notes }
 
 // `pitches` has a digit for each syllable.
-fn emphasized(line: Str, pitches: Str) -> Text {
-  notes = pitched_notes(line, pitches)
+fn emphasized(sentence: Str, pitches: Str) -> Text {
+  notes = pitched_notes(sentence, pitches)
   notes[find(notes)].syllable.text
 }
 

@@ -1,4 +1,4 @@
-// Works out the pitches of a new line's syllables, from the notes that they're paired with.
+// Works out the pitches of a new sentence's syllables, from the notes that they're paired with.
 import ./climbs
 import ./melody { Melody, Note, Pitches }
 import ./pairing { Pairs }
@@ -116,8 +116,9 @@ fn keep_dropped_ending(edit fitted: [List<Int>], notes: [Note], partners: [Int?]
   if path.size > 1 { fitted[last].push(path[path.size - 1]) }
 }
 
-// After the emphasis, a shorter line still makes every turn that the original does. It slides on
-// the syllable before the notes that it has no room for, unless they belong to the word after them.
+// After the emphasis, a shorter sentence still makes every turn that the original does. It slides
+// on the syllable before the notes that it has no room for, unless they belong to the word after
+// them.
 fn keep_dropped_turns(edit fitted: [List<Int>], original: Melody, pairs: Pairs, emphasis: Size) {
   claim every at in 0..min(emphasis, fitted.size) { fitted[at] == (old fitted)[at] }
   claim every at, each in old fitted { fitted[at].size >= each.size }
@@ -152,7 +153,7 @@ fn keep_dropped_turns(edit fitted: [List<Int>], original: Melody, pairs: Pairs, 
   }
 }
 
-// The pitches from the end of one note to the start of a later one, or to the end of the line.
+// The pitches from the end of one note to the start of a later one, or to the end of the sentence.
 fn path_between(notes: [Note], from: Int, to: Int) -> List<Int> {
   claim melody.spans(notes, result)
   claim if is_level_from(notes, from) { result.size == 1 }
@@ -184,7 +185,8 @@ fn last_paired(partners: [Int?]) -> Int {
   partners.find_last_where(partner => partner is not none) else panic("the emphasis has a partner")
 }
 
-// If the new line runs on past the last borrowed note, that note's move is spread out to the end.
+// If the new sentence runs on past the last borrowed note, that note's move is spread out to the
+// end.
 fn spread_last_move(edit fitted: [List<Int>], original: Melody, partners: [Int?]) {
   proved require partners.size == fitted.size
   proved require every at, partner in partners {

@@ -1,7 +1,7 @@
 import ./script { Syllable }
 
 // Each word of `tune` is a note's pitches. `partners` has each new syllable's note, or _ for none,
-// and in both lines the emphasis is on note 1.
+// and in both sentences the emphasis is on note 1.
 fn fit(tune: Str, partners: Str) -> Text {
   notes = tune.words().map(word => Note {
     syllable: Syllable { text: "la", starts_word: true },

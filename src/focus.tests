@@ -4,8 +4,8 @@ import ./typed { pitched_notes }
 fn chosen(said: Str, like: Str) -> Text {
   notes = pitched_notes(said)
   emphasis = notes.find_where(note => note.syllable.stress is :stressed) else panic("no star")
-  line = script.parse(like)
-  line[choose(Melody { notes, emphasis }, line)].text
+  sentence = script.parse(like)
+  sentence[choose(Melody { notes, emphasis }, sentence)].text
 }
 
 test "the emphasis stays on the same word" {
@@ -23,7 +23,7 @@ test "or else it goes to the nearest place" {
   expect chosen("Is that a *cat?", "*Where is the *dog now?") == "dog"
 }
 
-test "a place is counted from the nearer end of the line, or from the end if it's the middle" {
+test "a place is counted from the nearer end of the sentence, or from the end if it's the middle" {
   count = "*one *two *three *four *five *six"
   expect chosen("a *b c d", count) == "two"
   expect chosen("a b *c d", count) == "five"

@@ -124,7 +124,7 @@ pub fn last_move(pitches: [Int]) -> (Int, Int) {
 
   to = pitches[pitches.size - 1]
   for at, pitch in reverse pitches {
-    // The line is level from here to its end.
+    // The pitch is level from here to the end.
     invariant every done in at..pitches.size { pitches[done] == to }
 
     if pitch != to { return (pitch, to) }

@@ -1,4 +1,4 @@
-// Pairs a new line's syllables with the notes of the melody that it borrows. Pairs never cross,
+// Pairs a new sentence's syllables with the notes of the melody that it borrows. Pairs never cross,
 // except where a count repeats a word, and whichever side is longer has some left over.
 import ./counts
 import ./glyphs
@@ -8,8 +8,8 @@ import ./spans { Span }
 
 type Side = before_emphasis | after_emphasis
 
-// What a line has on one side of its main emphasis. `main_word` is the part of the emphasized word
-// that's on this side, and `words` are the others.
+// What a sentence has on one side of its main emphasis. `main_word` is the part of the emphasized
+// word that's on this side, and `words` are the others.
 data Half { all: Span, main_word: Span, words: List<Span> }
 
 // Whether each syllable on this side of the emphasis is a word by itself.
@@ -26,17 +26,17 @@ spec fn Half.holds_words(self) -> Bool {
     and every word in @words { @all.start <= word.start < word.end <= @all.end }
 }
 
-fn half_of(line: [Syllable], emphasis: Size, side: Side) -> Half {
-  claim if emphasis < line.size { result.holds_words() }
-  claim if emphasis < line.size and every syllable in line { syllable.starts_word } {
+fn half_of(sentence: [Syllable], emphasis: Size, side: Side) -> Half {
+  claim if emphasis < sentence.size { result.holds_words() }
+  claim if emphasis < sentence.size and every syllable in sentence { syllable.starts_word } {
     result.is_by_syllable()
   }
 
-  words = script.words(line)
+  words = script.words(sentence)
   main = words.count(word => word.end <= emphasis)
-  prove if emphasis < line.size {
+  prove if emphasis < sentence.size {
     every n in 0..words.size + 1 {
-      words[..n].count(word => word.end <= emphasis) == min(n, script.word_of(line, emphasis))
+      words[..n].count(word => word.end <= emphasis) == min(n, script.word_of(sentence, emphasis))
     }
   }
 
@@ -47,7 +47,7 @@ fn half_of(line: [Syllable], emphasis: Size, side: Side) -> Half {
       words: copy words[..main],
     }
     :after_emphasis => Half {
-      all: Span { start: emphasis + 1, end: line.size },
+      all: Span { start: emphasis + 1, end: sentence.size },
       main_word: Span { ..words[main], start: emphasis + 1 },
       words: copy words[main + 1..],
     }
@@ -75,17 +75,18 @@ pub data Pairs {
 
 type Pairing {
   notes: [Note],
-  line: [Syllable],
+  sentence: [Syllable],
   partners: List<Int?>,
   homes: List<Span?>,
   sources: List<Span?>,
 }
 
-// Both lines have the same number of words, all of one syllable, and every new word is stressed.
-pub spec fn is_word_for_word(notes: [Note], line: [Syllable]) -> Bool {
-  notes.size == line.size
+// Both sentences have the same number of words, all of one syllable, and every new word is
+// stressed.
+pub spec fn is_word_for_word(notes: [Note], sentence: [Syllable]) -> Bool {
+  notes.size == sentence.size
     and every note in notes { note.syllable.starts_word }
-    and every syllable in line { syllable.starts_word and syllable.stress is not :plain }
+    and every syllable in sentence { syllable.starts_word and syllable.stress is not :plain }
 }
 
 // Each syllable's partner is the note in its own place.
@@ -93,49 +94,49 @@ pub spec fn are_in_place(partners: [Int?], note_count: Int) -> Bool {
   partners.size == note_count and every at, partner in partners { partner == at }
 }
 
-pub fn pair(original: Melody, line: [Syllable], emphasis: Size) -> Pairs {
-  claim result.partners.size == line.size
-  claim if is_word_for_word(original.notes, line) and emphasis == original.emphasis {
+pub fn pair(original: Melody, sentence: [Syllable], emphasis: Size) -> Pairs {
+  claim result.partners.size == sentence.size
+  claim if is_word_for_word(original.notes, sentence) and emphasis == original.emphasis {
     are_in_place(result.partners, original.notes.size) and starts_in_place(result.sources)
   }
 
   claim keeps_sides(result.partners, original.emphasis, emphasis)
-  claim if counts.is_spread(original, line, emphasis) {
-    counts.follows_steps(result.partners, counts.said_in(original), line)
+  claim if counts.is_spread(original, sentence, emphasis) {
+    counts.follows_steps(result.partners, counts.said_in(original), sentence)
   } else {
     every source in result.sources { source is none }
   }
 
   var pairing = Pairing {
     notes: original.notes,
-    line,
-    partners: List.filled(line.size, none),
+    sentence,
+    partners: List.filled(sentence.size, none),
     homes: List.filled(original.notes.size, none),
-    sources: List.filled(line.size, none),
+    sources: List.filled(sentence.size, none),
   }
 
   pairing.partners[emphasis] = original.emphasis
-  old_line = original.syllables()
-  if counts.is_spread(original, line, emphasis) {
-    pairing.spread(old_line, original.emphasis, emphasis)
-    prove if is_word_for_word(original.notes, line) {
-      are_in_place(pairing.partners, line.size) and starts_in_place(pairing.sources)
+  said = original.syllables()
+  if counts.is_spread(original, sentence, emphasis) {
+    pairing.spread(said, original.emphasis, emphasis)
+    prove if is_word_for_word(original.notes, sentence) {
+      are_in_place(pairing.partners, sentence.size) and starts_in_place(pairing.sources)
     } by {
-      steps_in_place(pairing.partners, pairing.sources, old_line, line)
+      steps_in_place(pairing.partners, pairing.sources, said, sentence)
     }
 
     return pairing.finish()
   }
 
   for done, side in Side.all {
-    invariant if is_word_for_word(original.notes, line) and emphasis == original.emphasis {
+    invariant if is_word_for_word(original.notes, sentence) and emphasis == original.emphasis {
       every at, partner in pairing.partners {
         if at == emphasis or (at < emphasis and done > 0) or done > 1 { partner == at }
       }
     }
 
-    said = half_of(old_line, original.emphasis, side)
-    pairing.pair_side(said, half_of(line, emphasis, side), side)
+    said_half = half_of(said, original.emphasis, side)
+    pairing.pair_side(said_half, half_of(sentence, emphasis, side), side)
   }
 
   pairing.finish()
@@ -153,19 +154,24 @@ pub spec fn starts_in_place(sources: [Span?]) -> Bool {
 }
 
 // Between counts of one size, whose words all have one syllable, each word takes its own place.
-proof fn steps_in_place(partners: [Int?], sources: [Span?], said: [Syllable], line: [Syllable]) {
-  require said.size == line.size, script.last_word(line) > 0
+proof fn steps_in_place(
+  partners: [Int?],
+  sources: [Span?],
+  said: [Syllable],
+  sentence: [Syllable],
+) {
+  require said.size == sentence.size, script.last_word(sentence) > 0
   require every each in said { each.starts_word }
-  require every each in line { each.starts_word }
-  require counts.follows_steps(partners, said, line), sources.size == line.size
+  require every each in sentence { each.starts_word }
+  require counts.follows_steps(partners, said, sentence), sources.size == sentence.size
   require every at, source in sources {
-    if source is some(notes) { starts_step(said, line, notes, at) }
+    if source is some(notes) { starts_step(said, sentence, notes, at) }
   }
 
-  claim are_in_place(partners, line.size) and starts_in_place(sources)
+  claim are_in_place(partners, sentence.size) and starts_in_place(sources)
 
-  prove every at in 0..line.size {
-    script.word_of(line, at) == at and script.word_of(said, at) == at
+  prove every at in 0..sentence.size {
+    script.word_of(sentence, at) == at and script.word_of(said, at) == at
   }
 }
 
@@ -180,25 +186,25 @@ pub spec fn keeps_sides(partners: [Int?], old_emphasis: Int, emphasis: Int) -> B
 
 // A count's words pair up in order, but a pictured word may be repeated or skipped. It's paired
 // afresh each time, so that its accent is always where it was drawn.
-fn Pairing.spread(edit self, old_line: [Syllable], old_emphasis: Size, emphasis: Size) {
-  proved require counts.leads_to(old_line, old_emphasis), counts.leads_to(@line, emphasis)
-  proved require @partners.size == @line.size, keeps_sides(@partners, old_emphasis, emphasis)
+fn Pairing.spread(edit self, said: [Syllable], old_emphasis: Size, emphasis: Size) {
+  proved require counts.leads_to(said, old_emphasis), counts.leads_to(@sentence, emphasis)
+  proved require @partners.size == @sentence.size, keeps_sides(@partners, old_emphasis, emphasis)
   proved require every at, partner in @partners { at == emphasis or partner is none }
   proved require every source in @sources { source is none }
-  claim counts.follows_steps(@partners, old_line, old @line)
+  claim counts.follows_steps(@partners, said, old @sentence)
   claim keeps_sides(@partners, old_emphasis, emphasis) and @sources.size == old @sources.size
   claim every at, source in @sources {
-    if source is some(notes) { starts_step(old_line, old @line, notes, at) }
+    if source is some(notes) { starts_step(said, old @sentence, notes, at) }
   }
 
-  said = script.words(old_line)
-  like = script.words(@line)
+  said_words = script.words(said)
+  like = script.words(@sentence)
   for at, word in like {
-    invariant @partners.size == @line.size and keeps_sides(@partners, old_emphasis, emphasis)
-    invariant counts.stays_on_steps(@partners, old_line, @line)
-    invariant every done in 0..at { counts.is_paired(@partners, @line, done) }
+    invariant @partners.size == @sentence.size and keeps_sides(@partners, old_emphasis, emphasis)
+    invariant counts.stays_on_steps(@partners, said, @sentence)
+    invariant every done in 0..at { counts.is_paired(@partners, @sentence, done) }
 
-    source = said[counts.step_for(at, like.size - 1, said.size - 1)]
+    source = said_words[counts.step_for(at, like.size - 1, said_words.size - 1)]
     @sources[word.start] = source
     if word.end <= emphasis {
       @pair_word(source, word, :before_emphasis)
@@ -218,14 +224,14 @@ fn Pairing.spread(edit self, old_line: [Syllable], old_emphasis: Size, emphasis:
 
   // Any word before the last may be a repeat, so they're all one home.
   @set_home(
-    Span { start: 0, end: said[said.size - 1].start },
+    Span { start: 0, end: said_words[said_words.size - 1].start },
     Span { start: 0, end: like[like.size - 1].start },
   )
 }
 
-spec fn starts_step(said: [Syllable], line: [Syllable], notes: Span, at: Int) -> Bool {
+spec fn starts_step(said: [Syllable], sentence: [Syllable], notes: Span, at: Int) -> Bool {
   script.word_of(said, notes.start)
-    == counts.step(script.word_of(line, at), script.last_word(line), script.last_word(said))
+    == counts.step(script.word_of(sentence, at), script.last_word(sentence), script.last_word(said))
 }
 
 // Only `syllables` have new partners, and those are among `notes`.
@@ -241,8 +247,8 @@ spec fn Pairing.has_only_paired(self, notes: Span, syllables: Span, before: [Int
 fn Pairing.pair_side(edit self, said: Half, like: Half, side: Side) {
   proved require said.holds_words(), like.holds_words()
   claim @has_only_paired(said.all, like.all, old @partners)
-  claim @notes == old @notes and @line == old @line and @partners.size == old @partners.size
-  claim if is_word_for_word(@notes, @line) and are_alike(said, like) {
+  claim @notes == old @notes and @sentence == old @sentence and @partners.size == old @partners.size
+  claim if is_word_for_word(@notes, @sentence) and are_alike(said, like) {
     @has_put_in_place(like.all, old @partners)
   }
 
@@ -289,7 +295,7 @@ fn Pairing.set_home(edit self, notes: Span, home: Span) {
   for note in notes.start..notes.end { @homes[note] = home }
 }
 
-// Words that both lines share next to the emphasized word keep their notes, and the rest of the
+// Words that both sentences share next to the emphasized word keep their notes, and the rest of the
 // side is paired by syllables.
 fn Pairing.pair_unevenly(edit self, said: Half, like: Half, side: Side) {
   proved require said.holds_words(), like.holds_words()
@@ -319,7 +325,7 @@ fn Pairing.pair_unevenly(edit self, said: Half, like: Half, side: Side) {
 fn Pairing.misplaces_accent(self, said: [Span], like: [Span]) -> Bool {
   require said.size == like.size
   claim if every word in like { word.start < word.end }
-      and every syllable in @line { syllable.stress is not :plain } {
+      and every syllable in @sentence { syllable.stress is not :plain } {
     not result
   }
 
@@ -362,7 +368,7 @@ fn Pairing.pair_word(edit self, notes: Span, word: Span, side: Side) {
   }
 }
 
-// Syllables that both lines share at either end keep their notes. Between those, the melody's
+// Syllables that both sentences share at either end keep their notes. Between those, the melody's
 // highest accent goes to the first stressed syllable, and the rest pair up from the outside in.
 fn Pairing.pair_syllables(edit self, all_notes: Span, all_syllables: Span, side: Side) {
   claim if all_syllables.start == all_syllables.end { @partners == old @partners }
@@ -393,12 +399,12 @@ fn Pairing.pair_syllables(edit self, all_notes: Span, all_syllables: Span, side:
 }
 
 fn Pairing.is_same(self, note: Int, syllable: Int) -> Bool {
-  glyphs.key(@notes[note].syllable.text) == glyphs.key(@line[syllable].text)
+  glyphs.key(@notes[note].syllable.text) == glyphs.key(@sentence[syllable].text)
 }
 
 fn Pairing.is_same_word(self, notes: Span, word: Span) -> Bool {
   said = @notes[notes.start..notes.end].map(note => note.syllable)
-  script.word_key(said) == script.word_key(@line[word.start..word.end])
+  script.word_key(said) == script.word_key(@sentence[word.start..word.end])
 }
 
 fn Pairing.has_same_syllables(self, notes: Span, word: Span) -> Bool {
@@ -418,7 +424,8 @@ fn Pairing.highest_accent_in(self, span: Span) -> Int? {
 }
 
 fn Pairing.first_stress_in(self, span: Span) -> Int? {
-  span.start + try @line[span.start..span.end].find_where(syllable => syllable.stress is not :plain)
+  span.start
+    + try @sentence[span.start..span.end].find_where(syllable => syllable.stress is not :plain)
 }
 
 fn Pairing.pair_around(edit self, accent: Int, notes: Span, stressed: Int, syllables: Span) {

@@ -1,11 +1,11 @@
-import ./samples { SampleLine, SampleMelody }
+import ./samples { SampleSentence, SampleMelody }
 import ./typed { main_of, marked_melody }
 
-// Two stars mark each line's main emphasis. Returns each new syllable's partner, or _ for none.
+// Two stars mark each sentence's main emphasis. Returns each new syllable's partner, or _ for none.
 fn paired(said: Str, pitches: Str, like: Str) -> Text {
   original = marked_melody(said, pitches)
-  line = script.parse(like)
-  pair(original, line, main_of(line)).partners
+  sentence = script.parse(like)
+  pair(original, sentence, main_of(sentence)).partners
     .map(partner => if partner is some(at) { original.notes[at].syllable.text } else { "_" })
     .join(" ")
 }
@@ -50,7 +50,7 @@ test "a partner with no accent still reaches the stress" {
   expect paired("**Go ti-ger", "311", "**Go *el-e-phant") == "Go ti ger _"
 }
 
-test "a word that's in both lines keeps each syllable's note" {
+test "a word that's in both sentences keeps each syllable's note" {
   expect paired("a ti-ger **ran", "2134", "the *ti-ger **hid") == "a ti ger ran"
 }
 
@@ -103,8 +103,9 @@ test "a count's words keep their places, even if the highest accent misses a str
   expect paired("a, b, c, **go", "1312", "*d, e, f, **g") == "a b c go"
 }
 
-test "pairs never cross" (sample: SampleMelody, new_line: SampleLine) {
-  found = pair(sample.build(), new_line.build(), new_line.before.size).partners.filter_map(at => at)
+test "pairs never cross" (sample: SampleMelody, new_sentence: SampleSentence) {
+  found = pair(sample.build(), new_sentence.build(), new_sentence.before.size).partners
+    .filter_map(at => at)
   for at in 1..found.size { expect found[at - 1] < found[at] }
 }
 
@@ -121,16 +122,16 @@ fn with_joined_opening(original: Melody, count: JoinedSyllables) -> Melody {
   Melody { notes, emphasis: original.emphasis }
 }
 
-// The slow model puts one more word before both lines, so that the opening is in mid-sentence. The
-// voice steps up from that word if the opening is a peak, and otherwise stays level.
+// The slow model puts one more word before both sentences, so that the opening is in mid-sentence.
+// The voice steps up from that word if the opening is a peak, and otherwise stays level.
 test "an opening peak is paired as if the voice stepped up to it, and no other opening is" (
   sample: SampleMelody,
   joined: JoinedSyllables,
-  new_line: SampleLine,
+  new_sentence: SampleSentence,
 ) {
   original = with_joined_opening(sample.build(), joined)
-  line = new_line.build()
-  emphasis = new_line.before.size
+  sentence = new_sentence.build()
+  emphasis = new_sentence.before.size
 
   // The first word's steps include the one that leaves it.
   first_word = script.words(original.syllables())[0]
@@ -142,11 +143,11 @@ test "an opening peak is paired as if the voice stepped up to it, and no other o
 
   well = Syllable { text: "Well", starts_word: true }
   pitch = original.notes[0].first_pitch() - if is_peak { 1 } else { 0 }
-  var notes = copy original.notes, longer = copy line
+  var notes = copy original.notes, longer = copy sentence
   notes.insert(0, Note { syllable: well, pitches: [pitch], beats: [0] })
   longer.insert(0, well)
   model = pair(Melody { notes, emphasis: original.emphasis + 1 }, longer, emphasis + 1)
 
-  expect pair(original, line, emphasis).partners
+  expect pair(original, sentence, emphasis).partners
     == model.partners[1..].map(partner => partner.map(at => at - 1))
 }

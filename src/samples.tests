@@ -1,11 +1,12 @@
-// Small generated lines and melodies, for other modules' tests.
+// Small generated sentences and melodies, for other modules' tests.
 import ./melody { Melody, Note, Pause }
 import ./script { Stress, Syllable }
 
 // A generated list with at least `least` items, and at most `most`.
 pub type Few<T, least, most> = List<T> where least <= it.size <= most
 
-// There are few of these, so that two lines often share some, and neighbors often share a letter.
+// There are few of these, so that two sentences often share some, and neighbors often share a
+// letter.
 pub table Spelling | text: Str {
   a                | "a"
   at               | "at"
@@ -52,29 +53,29 @@ pub fn SampleMelody.build(self) -> Melody {
   Melody { emphasis: Int(@emphasis) % notes.size, notes }
 }
 
-pub data SampleLine {
+pub data SampleSentence {
   before: List<SampleSyllable>,
   stressed: Spelling,
   after: List<SampleSyllable>,
 }
 
-// The line has a stressed syllable at `before.size`, and no other is marked with `**`.
-pub fn SampleLine.build(self) -> List<Syllable> {
-  var line = @before.map(syllable => syllable.build(false))
-  line.push(Syllable { text: @stressed.text, starts_word: false, stress: :stressed })
-  line.append(@after.map(syllable => syllable.build(false)))
-  line[0].starts_word = true
-  for edit syllable in line {
+// The sentence has a stressed syllable at `before.size`, and no other is marked with `**`.
+pub fn SampleSentence.build(self) -> List<Syllable> {
+  var sentence = @before.map(syllable => syllable.build(false))
+  sentence.push(Syllable { text: @stressed.text, starts_word: false, stress: :stressed })
+  sentence.append(@after.map(syllable => syllable.build(false)))
+  sentence[0].starts_word = true
+  for edit syllable in sentence {
     if syllable.stress is :main { syllable.stress = :plain }
   }
 
-  line
+  sentence
 }
 
 pub data SampleWord { first: SampleNote, rest: Few<SampleNote, 0, 2> }
 
-pub fn SampleWord.build(self, opens_line: Bool) -> List<Note> {
-  var notes: List<Note> = [@first.build(opens_line)]
+pub fn SampleWord.build(self, opens_sentence: Bool) -> List<Note> {
+  var notes: List<Note> = [@first.build(opens_sentence)]
   for note in @rest { notes.push(note.build(false)) }
   for at, edit note in notes { note.syllable.starts_word = at == 0 }
   notes

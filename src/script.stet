@@ -4,7 +4,7 @@ import ./glyphs
 import ./signs
 import ./spans { Span }
 
-// A syllable is marked as stressed with `*`, and as the line's main emphasis with `**`.
+// A syllable is marked as stressed with `*`, and as its sentence's main emphasis with `**`.
 pub table Stress | rank: Int {
   plain          | 0
   stressed       | 1
@@ -225,25 +225,29 @@ spec fn has_marks_of(syllable: Syllable, first: Letter) -> Bool {
 pub fn parse(line: Str) -> List<Syllable> { syllables(letters(line)) }
 
 // The index of the word that a syllable is in.
-pub spec fn word_of(line: [Syllable], at: Int) -> Int {
-  if 0 <= at < line.size { line[1..at + 1].count(syllable => syllable.starts_word) } else { -1 }
+pub spec fn word_of(sentence: [Syllable], at: Int) -> Int {
+  if 0 <= at < sentence.size {
+    sentence[1..at + 1].count(syllable => syllable.starts_word)
+  } else {
+    -1
+  }
 }
 
-pub spec fn last_word(line: [Syllable]) -> Int { word_of(line, line.size - 1) }
+pub spec fn last_word(sentence: [Syllable]) -> Int { word_of(sentence, sentence.size - 1) }
 
 // Returns the syllables of each word.
-pub fn words(line: [Syllable]) -> List<Span> {
-  claim if every syllable in line { syllable.starts_word } {
-    result.size == line.size
+pub fn words(sentence: [Syllable]) -> List<Span> {
+  claim if every syllable in sentence { syllable.starts_word } {
+    result.size == sentence.size
       and every at, word in result { word.start == at and word.end == at + 1 }
   }
 
-  claim result.size == last_word(line) + 1
-  claim every at, word in result { is_word(line, at, word) }
+  claim result.size == last_word(sentence) + 1
+  claim every at, word in result { is_word(sentence, at, word) }
 
   var found = List<Span>(), start = 0
-  for end in 1..=line.size {
-    if end == line.size or line[end].starts_word {
+  for end in 1..=sentence.size {
+    if end == sentence.size or sentence[end].starts_word {
       found.push(Span { start, end })
       start = end
     }
@@ -253,10 +257,10 @@ pub fn words(line: [Syllable]) -> List<Span> {
 }
 
 // Whether a word has just the syllables of `span`.
-pub spec fn is_word(line: [Syllable], word: Int, span: Span) -> Bool {
-  0 <= span.start < span.end <= line.size and every at in 0..line.size {
-    (word_of(line, at) < word) == (at < span.start)
-      and (word_of(line, at) > word) == (at >= span.end)
+pub spec fn is_word(sentence: [Syllable], word: Int, span: Span) -> Bool {
+  0 <= span.start < span.end <= sentence.size and every at in 0..sentence.size {
+    (word_of(sentence, at) < word) == (at < span.start)
+      and (word_of(sentence, at) > word) == (at >= span.end)
   }
 }
 

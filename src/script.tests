@@ -1,4 +1,4 @@
-import ./samples { Few, SampleLine }
+import ./samples { Few, SampleSentence }
 
 fn texts(line: Str) -> List<Text> {
   parse(line).map(syllable => syllable.text + syllable.closing)
@@ -104,7 +104,7 @@ table Mark | text: Str {
 data Break { closing: Mark, has_ellipsis: Bool }
 
 test "a typed line is read into the syllables and marks that were meant" (
-  sample: SampleLine,
+  sample: SampleSentence,
   has_main: Bool,
   breaks: List<Break>,
 ) {
