@@ -38,7 +38,7 @@ pub fn carry(original: Melody, sentence: [Syllable]) -> Melody {
   // Whatever the lengths of the sentences, the melody comes from the notes that syllables are
   // paired with.
   claim if succeeds and pairing.pair(original, sentence, result.emphasis) returns pairs {
-    follows_partners(result, original.notes, pairs.partners)
+    follows_pairs(result, original.notes, pairs.note_of)
   }
 
   // Word for word, and with the emphasis in the same place, it's exactly the melody that was drawn.
@@ -59,14 +59,14 @@ pub fn carry(original: Melody, sentence: [Syllable]) -> Melody {
       and pairing.pair(original, sentence, result.emphasis) returns pairs {
     counts.leads_to(sentence, result.emphasis)
       and focus.is_last_stress(sentence, result.emphasis)
-      and counts.follows_steps(pairs.partners, counts.said_in(original), sentence)
+      and counts.follows_steps(pairs.note_of, counts.said_in(original), sentence)
   }
 
   // It takes the pictured words in order, and uses every one unless it has fewer words.
   claim if succeeds
       and counts.should_spread(original, sentence)
       and pairing.pair(original, sentence, result.emphasis) returns pairs {
-    counts.uses_words_in_order(pairs.partners, counts.said_in(original), sentence)
+    counts.uses_words_in_order(pairs.note_of, counts.said_in(original), sentence)
   }
 
   // If its picture climbs word by word, it never steps down.
@@ -96,9 +96,9 @@ pub fn carry(original: Melody, sentence: [Syllable]) -> Melody {
   emphasis = focus.choose(original, sentence)
   pairs = pairing.pair(original, sentence, emphasis)
   prove if counts.should_spread(original, sentence) {
-    counts.uses_words_in_order(pairs.partners, counts.said_in(original), sentence)
+    counts.uses_words_in_order(pairs.note_of, counts.said_in(original), sentence)
   } by {
-    counts.steps_use_words_in_order(pairs.partners, counts.said_in(original), sentence)
+    counts.steps_use_words_in_order(pairs.note_of, counts.said_in(original), sentence)
   }
 
   fitted = fitting.pitches(original, pairs, emphasis)
@@ -111,7 +111,7 @@ pub fn carry(original: Melody, sentence: [Syllable]) -> Melody {
   prove if counts.should_spread(original, sentence) and climbs.climbs_by_word(original.notes) {
     climbs.never_steps_down(fitted) and ending_of(fitted) == melody.ends(original.notes)
   } by {
-    climbs.spread_climbs(original, sentence, pairs.partners, emphasis)
+    climbs.spread_climbs(original, sentence, pairs.note_of, emphasis)
     climbs.both_end_on_rise(original, fitted, emphasis)
   }
 
@@ -120,8 +120,8 @@ pub fn carry(original: Melody, sentence: [Syllable]) -> Melody {
   notes = List.filled_by(sentence.size, at => Note {
     syllable: sentence[at],
     pitches: pitches[at],
-    beats: if pairs.partners[at] is some(partner) {
-      carried_beats(original.notes[partner], pitches[at])
+    beats: if pairs.note_of[at] is some(taken) {
+      carried_beats(original.notes[taken], pitches[at])
     } else {
       List.filled(pitches[at].size, 0)
     },
@@ -132,24 +132,24 @@ pub fn carry(original: Melody, sentence: [Syllable]) -> Melody {
   Melody { notes, emphasis }
 }
 
-// On other pitches than its partner's, a syllable has all of its beats before its slides.
-fn carried_beats(partner: Note, pitches: Pitches) -> List<Size> {
-  if pitches == partner.pitches { return partner.beats }
+// On other pitches than its pictured note's, a syllable has all of its beats before its slides.
+fn carried_beats(pictured: Note, pitches: Pitches) -> List<Size> {
+  if pitches == pictured.pitches { return pictured.beats }
   var beats: List<Size> = List.filled(pitches.size, 0)
-  beats[0] = partner.stretch()
+  beats[0] = pictured.stretch()
   beats
 }
 
-// A syllable is held as long as its partner, and one with no partner isn't stretched. Before the
-// emphasis it has exactly its partner's pitches, or else stays level. That leaves out the syllable
-// just before the emphasis, which may have to start the final move.
-spec fn follows_partners(tune: Melody, drawn: [Note], partners: [Int?]) -> Bool {
-  partners.size == tune.notes.size and every at, note in tune.notes {
+// A syllable is held as long as the note that it takes, and an unpaired one isn't stretched. Before
+// the emphasis it has exactly that note's pitches, or else stays level. That leaves out the
+// syllable just before the emphasis, which may have to start the final move.
+spec fn follows_pairs(tune: Melody, drawn: [Note], note_of: [Int?]) -> Bool {
+  note_of.size == tune.notes.size and every at, note in tune.notes {
     is_early = at + 1 < tune.emphasis and melody.ends(drawn) is not :level
-    if partners[at] is some(partner) {
-      0 <= partner < drawn.size
-        and has_beats_of(note, drawn[partner])
-        and if is_early { note.pitches == drawn[partner].pitches }
+    if note_of[at] is some(taken) {
+      0 <= taken < drawn.size
+        and has_beats_of(note, drawn[taken])
+        and if is_early { note.pitches == drawn[taken].pitches }
     } else {
       note.beats.all(beats => beats == 0)
         and if is_early and at > 0 {
@@ -159,10 +159,10 @@ spec fn follows_partners(tune: Melody, drawn: [Note], partners: [Int?]) -> Bool 
   }
 }
 
-spec fn has_beats_of(note: Note, partner: Note) -> Bool {
-  note.beats.sum() == partner.beats.sum()
-    and if note.pitches == partner.pitches {
-      note.beats == partner.beats
+spec fn has_beats_of(note: Note, pictured: Note) -> Bool {
+  note.beats.sum() == pictured.beats.sum()
+    and if note.pitches == pictured.pitches {
+      note.beats == pictured.beats
     } else {
       every place in 1..note.beats.size { note.beats[place] == 0 }
     }
@@ -207,7 +207,7 @@ pub spec fn own_pause(syllable: Syllable) -> Pause {
   if syllable.follows_ellipsis { :short } else { :no_pause }
 }
 
-// A pause goes before the next syllable that has a partner. If it was between words, it stays so,
+// A pause goes before the next paired syllable. If it was between words, it stays so,
 // on its own side of the emphasis, and moves in by a word where it would open or close the
 // sentence. Where words pair up in order, one that was inside a word stays inside it, or is
 // dropped. A word of a spread count only has pauses from the word that it takes.
@@ -220,12 +220,12 @@ fn carried_pauses(
   claim result.size == sentence.size
   claim if sentence.size > 0 { result[0] == own_pause(sentence[0]) }
   claim if pairing.is_word_for_word(original.notes, sentence)
-      and pairing.are_in_place(pairs.partners, original.notes.size)
+      and pairing.are_in_place(pairs.note_of, original.notes.size)
       and pairing.starts_in_place(pairs.sources) {
     every at, pause in result { pause == kept_pause(original.notes, sentence, at) }
   }
 
-  claim if pairing.keeps_sides(pairs.partners, original.emphasis, emphasis)
+  claim if pairing.keeps_sides(pairs.note_of, original.emphasis, emphasis)
       and every source in pairs.sources { source is none } {
     keeps_pauses(original, sentence, result, emphasis, original.notes.size)
   }
@@ -235,9 +235,9 @@ fn carried_pauses(
     sentence.map(syllable => if syllable.follows_ellipsis { :short } else { :no_pause })
   var word_break = first_break(sentence, 1, emphasis + 1), next_note = 0
   spec is_exact = pairing.is_word_for_word(notes, sentence)
-    and pairing.are_in_place(pairs.partners, notes.size)
+    and pairing.are_in_place(pairs.note_of, notes.size)
     and pairing.starts_in_place(pairs.sources)
-  spec is_sided = pairing.keeps_sides(pairs.partners, original.emphasis, emphasis)
+  spec is_sided = pairing.keeps_sides(pairs.note_of, original.emphasis, emphasis)
     and every source in pairs.sources { source is none }
   for at, syllable in sentence {
     invariant if is_exact {
@@ -270,9 +270,9 @@ fn carried_pauses(
       }
     }
 
-    partner = pairs.partners[at] else continue
+    taken = pairs.note_of[at] else continue
     spec before = pauses
-    for from in next_note..partner + 1 {
+    for from in next_note..taken + 1 {
       invariant if is_exact {
         pauses
           == if from == at {
@@ -293,10 +293,10 @@ fn carried_pauses(
       if place > 0 { pauses[place] = pauses[place].or_longer(note.pause) }
     }
 
-    next_note = partner + 1
+    next_note = taken + 1
   }
 
-  // What's left of the original has no partner to pause before.
+  // What's left of the original has no paired syllable to pause before.
   last_word = sentence.find_last_where(syllable => syllable.starts_word) else return pauses
   if last_word <= emphasis { return pauses }
   for from in next_note..notes.size {

@@ -29,7 +29,7 @@ test "a fall survives losing the syllables that it fell to" {
     == "[2]A [3]*cat[1]! ↘"
 }
 
-test "beats come before the slides of a syllable whose pitches aren't its partner's" {
+test "beats come before the slides of a syllable whose pitches aren't its pictured note's" {
   expect carried("No way", ["*No~", "    ~~~", "        way"], "*Stop") == "[3]*Stop~~~[2][1] ↘"
   expect carried("Oh no", ["   *no~", "Oh     ~~~"], "*Go *a-way") == "[1]Go [2]*a~~~-[1]way ↘"
 }
@@ -50,14 +50,14 @@ test "a pause after the emphasized word doesn't jump in front of it" {
     == "[1]An [2]*el-[1]e-phant, ... no? ↘"
 }
 
-test "a pause with no partner after it goes before the last word" {
+test "a pause with no paired syllable after it goes before the last word" {
   rows: List<Text> = ["*Look", "      at ... me ...... now"]
   expect carried("Look at me now", rows, "*Look at") == "[2]*Look ...... [1]at ↘"
   expect carried("Look at me now", rows, "*Look at me") == "[2]*Look [1]at ...... me ↘"
   expect carried("Look at me now", rows, "*Lis-ten") == "[2]*Lis-[1]ten ↘"
 }
 
-test "a shorter word slides through its own partner's dip, and its neighbor doesn't" {
+test "a shorter word slides through its own pictured word's dip, and its neighbor doesn't" {
   said = "Look, a giraffe!"
   expect carried(said, ["*Look", "           raffe", "      a", "        gi"], "*See a *cow!")
     == "[4]*See [2]a [1]cow[3]! ↗"
@@ -65,7 +65,7 @@ test "a shorter word slides through its own partner's dip, and its neighbor does
     == "[4]*See [2]a [1]ti[2]-[3]ger! ↗"
 }
 
-test "a pause inside a partner doesn't come out between words" {
+test "a pause inside a pictured word doesn't come out between words" {
   rows: List<Text> = ["               *go", "Rea-... dy set"]
   expect carried("Ready, set, go", rows, "*One, *two, *jump") == "[1]One, two, [2]*jump ↗"
   expect carried("Ready, set, go", rows, "*Stead-y, *two, *jump")
@@ -247,7 +247,7 @@ data MatchingSentences {
   are_stressed: Bool,
 }
 
-data CarriedWord { notes: List<Note>, partner: List<Note> }
+data CarriedWord { notes: List<Note>, pictured: List<Note> }
 
 // Carries the melody, and returns every word but the emphasized one.
 fn MatchingSentences.lesser_words(self) -> List<CarriedWord> {
@@ -264,7 +264,7 @@ fn MatchingSentences.lesser_words(self) -> List<CarriedWord> {
 
   var words = List<CarriedWord>()
   for at, notes in carried_words(said, emphasis, like, stress) {
-    if at != main_at { words.push(CarriedWord { notes, partner: said[at] }) }
+    if at != main_at { words.push(CarriedWord { notes, pictured: said[at] }) }
   }
 
   words
@@ -274,34 +274,34 @@ fn CarriedWord.stressed(self) -> Note {
   @notes.first_where(note => note.syllable.stress is :stressed) else @notes[0]
 }
 
-test "a word's stress gets a note of its own partner" (sentences: MatchingSentences) {
+test "a word's stress gets a note of its own pictured word" (sentences: MatchingSentences) {
   for word in sentences.lesser_words() {
-    if not sentences.are_stressed and word.partner.size > 1 { continue }
+    if not sentences.are_stressed and word.pictured.size > 1 { continue }
     stressed = word.stressed()
-    expect word.partner.any(
+    expect word.pictured.any(
       note => stressed.pitches.has(note.first_pitch()) and stressed.stretch() == note.stretch()
     )
   }
 }
 
-test "a word's slides, stretches and pauses all come from its own partner" (
+test "a word's slides, stretches and pauses all come from its own pictured word" (
   sentences: MatchingSentences,
 ) {
   for word in sentences.lesser_words() {
-    expect word.notes[0].pause == word.partner[0].pause
-    drawn = melody.contour(word.partner)
+    expect word.notes[0].pause == word.pictured[0].pause
+    drawn = melody.contour(word.pictured)
     for at, note in word.notes {
       if note.pitches.size > 1 { expect note.pitches.all(pitch => drawn.has(pitch)) }
       if note.stretch() > 0 {
-        expect word.partner.any(each => each.stretch() == note.stretch())
+        expect word.pictured.any(each => each.stretch() == note.stretch())
       }
 
       if at > 0 and note.pause is not :no_pause {
-        expect word.partner[1..].any(each => each.pause == note.pause)
+        expect word.pictured[1..].any(each => each.pause == note.pause)
       }
     }
 
-    if word.partner is [only] {
+    if word.pictured is [only] {
       expect word.stressed().pitches == only.pitches
       expect word.stressed().beats == only.beats
     }

@@ -45,16 +45,16 @@ pub spec fn rises_to(notes: [Note], top: Int) -> Bool {
 }
 
 // The melody rises to its emphasis, and the notes that are borrowed from it never go down.
-pub spec fn borrows_climb(original: Melody, partners: [Int?], emphasis: Int) -> Bool {
+pub spec fn borrows_climb(original: Melody, note_of: [Int?], emphasis: Int) -> Bool {
   notes = original.notes
   rises_to(notes, original.emphasis)
-    and pairing.keeps_sides(partners, original.emphasis, emphasis)
-    and (every partner in partners {
-      if partner is some(note) { 0 <= note < notes.size }
+    and pairing.keeps_sides(note_of, original.emphasis, emphasis)
+    and (every taken in note_of {
+      if taken is some(note) { 0 <= note < notes.size }
     })
-    and every at in 0..partners.size {
-      every later in at..partners.size {
-        if partners[at] is some(one) and partners[later] is some(other) {
+    and every at in 0..note_of.size {
+      every later in at..note_of.size {
+        if note_of[at] is some(one) and note_of[later] is some(other) {
           notes[one].pitches[0] <= notes[other].pitches[0]
         }
       }
@@ -62,20 +62,15 @@ pub spec fn borrows_climb(original: Melody, partners: [Int?], emphasis: Int) -> 
 }
 
 // A count that's spread from a climb borrows a climb, which starts on the first word's row.
-pub proof fn spread_climbs(
-  original: Melody,
-  sentence: [Syllable],
-  partners: [Int?],
-  emphasis: Int,
-) {
+pub proof fn spread_climbs(original: Melody, sentence: [Syllable], note_of: [Int?], emphasis: Int) {
   require climbs_by_word(original.notes), counts.leads_to(sentence, emphasis)
   require counts.leads_to(counts.said_in(original), original.emphasis)
-  require counts.follows_steps(partners, counts.said_in(original), sentence)
-  require counts.keeps_order(partners, counts.said_in(original))
-  require pairing.keeps_sides(partners, original.emphasis, emphasis)
-  claim borrows_climb(original, partners, emphasis)
+  require counts.follows_steps(note_of, counts.said_in(original), sentence)
+  require counts.keeps_order(note_of, counts.said_in(original))
+  require pairing.keeps_sides(note_of, original.emphasis, emphasis)
+  claim borrows_climb(original, note_of, emphasis)
   claim any at in 0..emphasis {
-    partners[at] is some(note) and original.notes[note].pitches[0] == original.notes[0].pitches[0]
+    note_of[at] is some(note) and original.notes[note].pitches[0] == original.notes[0].pitches[0]
   }
 
   notes = original.notes
@@ -94,7 +89,7 @@ pub proof fn spread_climbs(
     word_of(said, at) == word_of(said, original.emphasis)
   }
 
-  prove counts.is_paired(partners, sentence, 0)
+  prove counts.is_paired(note_of, sentence, 0)
   prove every at in emphasis..sentence.size { word_of(sentence, at) > 0 }
 }
 

@@ -70,52 +70,52 @@ pub spec fn step(i: Int, n: Int, p: Int) -> Int {
 }
 
 // Each word of `sentence` has some notes of the pictured word that it takes, and none of any other.
-pub spec fn follows_steps(partners: [Int?], said: [Syllable], sentence: [Syllable]) -> Bool {
-  partners.size == sentence.size
-    and stays_on_steps(partners, said, sentence)
-    and every word in 0..last_word(sentence) + 1 { is_paired(partners, sentence, word) }
+pub spec fn follows_steps(note_of: [Int?], said: [Syllable], sentence: [Syllable]) -> Bool {
+  note_of.size == sentence.size
+    and stays_on_steps(note_of, said, sentence)
+    and every word in 0..last_word(sentence) + 1 { is_paired(note_of, sentence, word) }
 }
 
-pub spec fn stays_on_steps(partners: [Int?], said: [Syllable], sentence: [Syllable]) -> Bool {
-  every at, partner in partners {
-    if partner is some(note) {
+pub spec fn stays_on_steps(note_of: [Int?], said: [Syllable], sentence: [Syllable]) -> Bool {
+  every at, taken in note_of {
+    if taken is some(note) {
       0 <= note < said.size
         and word_of(said, note) == step(word_of(sentence, at), last_word(sentence), last_word(said))
     }
   }
 }
 
-pub spec fn is_paired(partners: [Int?], sentence: [Syllable], word: Int) -> Bool {
-  any at, partner in partners { partner is not none and word_of(sentence, at) == word }
+pub spec fn is_paired(note_of: [Int?], sentence: [Syllable], word: Int) -> Bool {
+  any at, taken in note_of { taken is not none and word_of(sentence, at) == word }
 }
 
-pub spec fn uses_words_in_order(partners: [Int?], said: [Syllable], sentence: [Syllable]) -> Bool {
-  keeps_order(partners, said)
+pub spec fn uses_words_in_order(note_of: [Int?], said: [Syllable], sentence: [Syllable]) -> Bool {
+  keeps_order(note_of, said)
     and if last_word(sentence) >= last_word(said) {
-      every word in 0..last_word(said) + 1 { is_used(partners, said, word) }
+      every word in 0..last_word(said) + 1 { is_used(note_of, said, word) }
     }
 }
 
 // No syllable takes from an earlier pictured word than one before it does.
-pub spec fn keeps_order(partners: [Int?], said: [Syllable]) -> Bool {
-  every at in 0..partners.size {
-    every later in at..partners.size {
-      if partners[at] is some(one) and partners[later] is some(other) {
+pub spec fn keeps_order(note_of: [Int?], said: [Syllable]) -> Bool {
+  every at in 0..note_of.size {
+    every later in at..note_of.size {
+      if note_of[at] is some(one) and note_of[later] is some(other) {
         word_of(said, one) <= word_of(said, other)
       }
     }
   }
 }
 
-spec fn is_used(partners: [Int?], said: [Syllable], word: Int) -> Bool {
-  any partner in partners { partner is some(note) and word_of(said, note) == word }
+spec fn is_used(note_of: [Int?], said: [Syllable], word: Int) -> Bool {
+  any taken in note_of { taken is some(note) and word_of(said, note) == word }
 }
 
-pub proof fn steps_use_words_in_order(partners: [Int?], said: [Syllable], sentence: [Syllable]) {
-  require follows_steps(partners, said, sentence), last_word(sentence) > 0, last_word(said) > 0
-  claim uses_words_in_order(partners, said, sentence)
+pub proof fn steps_use_words_in_order(note_of: [Int?], said: [Syllable], sentence: [Syllable]) {
+  require follows_steps(note_of, said, sentence), last_word(sentence) > 0, last_word(said) > 0
+  claim uses_words_in_order(note_of, said, sentence)
 
-  if last_word(sentence) >= last_word(said) { no_step_is_skipped(partners, said, sentence) }
+  if last_word(sentence) >= last_word(said) { no_step_is_skipped(note_of, said, sentence) }
   prove every at in 0..sentence.size {
     every later in at..sentence.size {
       step(word_of(sentence, at), last_word(sentence), last_word(said))
@@ -126,9 +126,9 @@ pub proof fn steps_use_words_in_order(partners: [Int?], said: [Syllable], senten
   }
 }
 
-proof fn no_step_is_skipped(partners: [Int?], said: [Syllable], sentence: [Syllable]) {
-  require follows_steps(partners, said, sentence), last_word(sentence) >= last_word(said) > 0
-  claim every word in 0..last_word(said) + 1 { is_used(partners, said, word) } by {
+proof fn no_step_is_skipped(note_of: [Int?], said: [Syllable], sentence: [Syllable]) {
+  require follows_steps(note_of, said, sentence), last_word(sentence) >= last_word(said) > 0
+  claim every word in 0..last_word(said) + 1 { is_used(note_of, said, word) } by {
     // This is the first new word that takes it.
     spec first = (word * last_word(sentence)).ceil_div(last_word(said))
     prove 0 <= first <= last_word(sentence)

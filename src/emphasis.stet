@@ -20,13 +20,13 @@ pub fn find(notes: [Note]) -> Int {
     else panic("some word has the strongest mark")
 
   // In the word, marks count first, then stretches, and then the shape of the pitch.
-  accent = accent_of_word(notes, word)
+  by_pitch = stress_by_pitch(notes, word)
   best = notes[word.start..word.end].find_max_by(
     note => (note.syllable.stress.rank, note.stretch())
   ) else panic("a word has a syllable")
-  is_accent_best = notes[accent].syllable.stress.rank == rank
-    and notes[accent].stretch() == notes[word.start + best].stretch()
-  if is_accent_best { accent } else { word.start + best }
+  is_by_pitch_best = notes[by_pitch].syllable.stress.rank == rank
+    and notes[by_pitch].stretch() == notes[word.start + best].stretch()
+  if is_by_pitch_best { by_pitch } else { word.start + best }
 }
 
 // Says how much each note stands out. Each row that the voice moves, and each beat that it's held,
@@ -54,7 +54,7 @@ fn rows_slid(note: Note) -> Int {
 
 // A level word is stressed on its first syllable, one that climbs where the climb begins, and any
 // other at its top.
-fn accent_of_word(notes: [Note], word: Span) -> Int {
+fn stress_by_pitch(notes: [Note], word: Span) -> Int {
   if melody.ending(melody.contour(notes[word.start..word.end])) is :level { return word.start }
 
   places = word.indexes()

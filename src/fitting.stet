@@ -5,32 +5,32 @@ import ./pairing { Pairs }
 
 pub fn pitches(original: Melody, pairs: Pairs, emphasis: Size) -> List<Pitches> {
   require are_in_order(pairs, original.notes.size)
-  require emphasis < pairs.partners.size and pairs.partners[emphasis] == original.emphasis
-  claim result.size == pairs.partners.size
+  require emphasis < pairs.note_of.size and pairs.note_of[emphasis] == original.emphasis
+  claim result.size == pairs.note_of.size
   claim every each in result { melody.spans(original.notes, each) }
   claim every at in 0..emphasis {
-    if pairs.partners[at] is some(partner) {
-      result[at] == original.notes[partner].pitches
+    if pairs.note_of[at] is some(taken) {
+      result[at] == original.notes[taken].pitches
     } else if at > 0 {
       stays_level(result[at - 1], result[at])
     }
   }
 
-  claim if pairing.are_in_place(pairs.partners, original.notes.size) {
+  claim if pairing.are_in_place(pairs.note_of, original.notes.size) {
     every at, note in original.notes { result[at] == note.pitches }
   }
 
-  claim if climbs.borrows_climb(original, pairs.partners, emphasis) {
+  claim if climbs.borrows_climb(original, pairs.note_of, emphasis) {
     climbs.never_steps_down(result) and original.notes[0].pitches[0] < result[emphasis][0]
   }
 
-  var fitted = pairs.partners.map(partner => borrowed(original.notes, partner))
-  spec is_climb = climbs.borrows_climb(original, pairs.partners, emphasis)
+  var fitted = pairs.note_of.map(taken => borrowed(original.notes, taken))
+  spec is_climb = climbs.borrows_climb(original, pairs.note_of, emphasis)
   spec at_first = fitted
   prove if is_climb { climbs.ascends(fitted) }
-  keep_dropped_ending(edit fitted, original.notes, pairs.partners)
+  keep_dropped_ending(edit fitted, original.notes, pairs.note_of)
   prove if is_climb { fitted == at_first }
-  spread_last_move(edit fitted, original, pairs.partners)
+  spread_last_move(edit fitted, original, pairs.note_of)
   prove if is_climb {
     climbs.ascends(fitted)
       and fitted[emphasis].size == 1
@@ -61,9 +61,9 @@ spec fn is_level_from(notes: [Note], from: Int) -> Bool {
     and every at in from..notes.size { notes[at].pitches == [notes[from].pitches[0]] }
 }
 
-spec fn are_borrowed(fitted: [List<Int>], notes: [Note], partners: [Int?]) -> Bool {
-  fitted.size == partners.size and every at, partner in partners {
-    if partner is some(note) {
+spec fn are_borrowed(fitted: [List<Int>], notes: [Note], note_of: [Int?]) -> Bool {
+  fitted.size == note_of.size and every at, taken in note_of {
+    if taken is some(note) {
       0 <= note < notes.size and fitted[at] == notes[note].pitches
     } else {
       fitted[at].size == 0
@@ -71,20 +71,20 @@ spec fn are_borrowed(fitted: [List<Int>], notes: [Note], partners: [Int?]) -> Bo
   }
 }
 
-// Nothing has changed before the last syllable that has a partner.
-spec fn keeps_all_but_ending(before: [List<Int>], after: [List<Int>], partners: [Int?]) -> Bool {
+// Nothing has changed before the last paired syllable.
+spec fn keeps_all_but_ending(before: [List<Int>], after: [List<Int>], note_of: [Int?]) -> Bool {
   after.size == before.size and every at in 0..after.size {
-    after[at] == before[at] or every later in at + 1..partners.size { partners[later] is none }
+    after[at] == before[at] or every later in at + 1..note_of.size { note_of[later] is none }
   }
 }
 
-// Each partner is one of the notes, and a later one than the partner before it. Each word of a
-// spread count starts again from the word that it takes.
+// Each paired syllable takes one of the notes, and a later one than the syllable before it. Each
+// word of a spread count starts again from the word that it takes.
 fn are_in_order(pairs: Pairs, note_count: Int) -> Bool {
   var previous = -1
-  for syllable, partner in pairs.partners {
+  for syllable, taken in pairs.note_of {
     if pairs.sources[syllable] is some(source) { previous = source.start - 1 }
-    at = partner else continue
+    at = taken else continue
     if not (previous < at < note_count) { return false }
     previous = at
   }
@@ -92,26 +92,26 @@ fn are_in_order(pairs: Pairs, note_count: Int) -> Bool {
   true
 }
 
-// A syllable with no partner is a gap, and has no pitches yet.
-fn borrowed(notes: [Note], partner: Int?) -> List<Int> {
-  if partner is some(at) { notes[at].pitches } else { [] }
+// An unpaired syllable is a gap, and has no pitches yet.
+fn borrowed(notes: [Note], taken: Int?) -> List<Int> {
+  if taken is some(at) { notes[at].pitches } else { [] }
 }
 
 // A shorter ending slides through the turns that it has no room for, and finishes on the same
 // pitch.
-fn keep_dropped_ending(edit fitted: [List<Int>], notes: [Note], partners: [Int?]) {
-  claim keeps_all_but_ending(old fitted, fitted, partners)
+fn keep_dropped_ending(edit fitted: [List<Int>], notes: [Note], note_of: [Int?]) {
+  claim keeps_all_but_ending(old fitted, fitted, note_of)
   claim if stays_within(notes, old fitted) { stays_within(notes, fitted) }
-  claim if pairing.are_in_place(partners, notes.size) { fitted == old fitted }
-  claim if last_paired(partners) returns at
-      and partners[at] is some(note)
+  claim if pairing.are_in_place(note_of, notes.size) { fitted == old fitted }
+  claim if last_paired(note_of) returns at
+      and note_of[at] is some(note)
       and is_level_from(notes, note) {
     fitted == old fitted
   }
 
-  last = last_paired(partners)
-  partner = partners[last] else panic("it's paired")
-  path = path_between(notes, partner, notes.size)
+  last = last_paired(note_of)
+  taken = note_of[last] else panic("it's paired")
+  path = path_between(notes, taken, notes.size)
   fitted[last].append(turns_in(path))
   if path.size > 1 { fitted[last].push(path[path.size - 1]) }
 }
@@ -123,22 +123,21 @@ fn keep_dropped_turns(edit fitted: [List<Int>], original: Melody, pairs: Pairs, 
   claim every at in 0..min(emphasis, fitted.size) { fitted[at] == (old fitted)[at] }
   claim every at, each in old fitted { fitted[at].size >= each.size }
   claim if stays_within(original.notes, old fitted) { stays_within(original.notes, fitted) }
-  claim if pairing.are_in_place(pairs.partners, original.notes.size)
+  claim if pairing.are_in_place(pairs.note_of, original.notes.size)
       and emphasis == original.emphasis {
     fitted == old fitted
   }
 
-  claim if climbs.borrows_climb(original, pairs.partners, emphasis) { fitted == old fitted }
+  claim if climbs.borrows_climb(original, pairs.note_of, emphasis) { fitted == old fitted }
 
   notes = original.notes
   var previous = emphasis, from = original.emphasis
   for at in emphasis + 1..fitted.size {
-    invariant if pairing.are_in_place(pairs.partners, notes.size)
-        and emphasis == original.emphasis {
+    invariant if pairing.are_in_place(pairs.note_of, notes.size) and emphasis == original.emphasis {
       from == at - 1 and fitted == old fitted
     }
 
-    to = pairs.partners[at] else continue
+    to = pairs.note_of[at] else continue
     if to > from + 1 {
       dropped = pairs.homes[from + 1..to]
       border = to - dropped.count(home => home is some(word) and word.start > previous)
@@ -181,53 +180,53 @@ fn turns_in(path: [Int]) -> List<Int> {
   turns
 }
 
-fn last_paired(partners: [Int?]) -> Int {
-  partners.find_last_where(partner => partner is not none) else panic("the emphasis has a partner")
+fn last_paired(note_of: [Int?]) -> Int {
+  note_of.find_last_where(taken => taken is not none) else panic("the emphasis is paired")
 }
 
 // If the new sentence runs on past the last borrowed note, that note's move is spread out to the
 // end.
-fn spread_last_move(edit fitted: [List<Int>], original: Melody, partners: [Int?]) {
-  proved require partners.size == fitted.size
-  proved require every at, partner in partners {
-    if partner == original.notes.size - 1 and fitted[at].size == 1 {
+fn spread_last_move(edit fitted: [List<Int>], original: Melody, note_of: [Int?]) {
+  proved require note_of.size == fitted.size
+  proved require every at, taken in note_of {
+    if taken == original.notes.size - 1 and fitted[at].size == 1 {
       fitted[at][0] == original.notes[original.notes.size - 1].pitches[0]
     }
   }
 
   claim if stays_within(original.notes, old fitted) { stays_within(original.notes, fitted) }
-  claim keeps_all_but_ending(old fitted, fitted, partners)
+  claim keeps_all_but_ending(old fitted, fitted, note_of)
   claim every at, each in old fitted {
     if each.size > 0 { fitted[at].size > 0 }
   }
 
-  claim if pairing.are_in_place(partners, original.notes.size) { fitted == old fitted }
-  claim every emphasis in 0..partners.size {
-    if climbs.borrows_climb(original, partners, emphasis)
-        and are_borrowed(old fitted, original.notes, partners) {
+  claim if pairing.are_in_place(note_of, original.notes.size) { fitted == old fitted }
+  claim every emphasis in 0..note_of.size {
+    if climbs.borrows_climb(original, note_of, emphasis)
+        and are_borrowed(old fitted, original.notes, note_of) {
       climbs.ascends(fitted)
         and fitted[emphasis].size == 1
         and original.notes[0].pitches[0] < fitted[emphasis][0]
     }
   }
 
-  last = last_paired(partners)
-  if last == partners.size - 1 { return }
+  last = last_paired(note_of)
+  if last == note_of.size - 1 { return }
 
   // Half of a final step stays where it was, so that the syllable still stands out.
   final_note = original.notes.size - 1
-  if partners[last] == final_note and fitted[last].size == 1 {
+  if note_of[last] == final_note and fitted[last].size == 1 {
     rest_of_step = melody.step_to(original.notes, final_note) / 2
     if rest_of_step != 0 { fitted[last].insert(0, fitted[last][0] - rest_of_step) }
   }
 
   spec before = fitted
-  for at in reverse last + 1..partners.size {
-    invariant if at == partners.size or before[last].size == 1 { fitted == before }
-    invariant if at < partners.size and before[last].size == 2 {
+  for at in reverse last + 1..note_of.size {
+    invariant if at == note_of.size or before[last].size == 1 { fitted == before }
+    invariant if at < note_of.size and before[last].size == 2 {
       fitted[last] == [before[last][0]]
-        and fitted[partners.size - 1] == [before[last][1]]
-        and every other in 0..partners.size - 1 { other == last or fitted[other] == before[other] }
+        and fitted[note_of.size - 1] == [before[last][1]]
+        and every other in 0..note_of.size - 1 { other == last or fitted[other] == before[other] }
     }
 
     if fitted[last].size == 1 { return }

@@ -1,18 +1,18 @@
 import ./script { Syllable }
 
-// Each word of `tune` is a note's pitches. `partners` has each new syllable's note, or _ for none,
+// Each word of `tune` is a note's pitches. `note_of` has each new syllable's note, or _ for none,
 // and in both sentences the emphasis is on note 1.
-fn fit(tune: Str, partners: Str) -> Text {
+fn fit(tune: Str, note_of: Str) -> Text {
   notes = tune.words().map(word => Note {
     syllable: Syllable { text: "la", starts_word: true },
     pitches: word.bytes.map(digit => Int(digit - '0')),
     beats: List.filled(word.size, 0),
   })
 
-  paired = partners.words().map(word => word.to_int())
-  emphasis = paired.find(1) else panic("the emphasis has no partner")
+  paired = note_of.words().map(word => word.to_int())
+  emphasis = paired.find(1) else panic("the emphasis isn't paired")
   pairs = Pairs {
-    partners: paired,
+    note_of: paired,
     homes: List.filled(notes.size, none),
     sources: List.filled(paired.size, none),
   }

@@ -68,7 +68,7 @@ fn Half.beyond(self, word: Span, side: Side) -> Span {
 }
 
 pub data Pairs {
-  partners: List<Int?>,  // The index of each syllable's note, if it has one.
+  note_of: List<Int?>,   // The index of the note that each syllable takes, if it's paired.
   homes: List<Span?>,    // Where words pair up in order, the syllables that each note may go to.
   sources: List<Span?>,  // At the start of each word of a spread count, the notes that it takes.
 }
@@ -76,7 +76,7 @@ pub data Pairs {
 type Pairing {
   notes: [Note],
   sentence: [Syllable],
-  partners: List<Int?>,
+  note_of: List<Int?>,
   homes: List<Span?>,
   sources: List<Span?>,
 }
@@ -89,20 +89,20 @@ pub spec fn is_word_for_word(notes: [Note], sentence: [Syllable]) -> Bool {
     and every syllable in sentence { syllable.starts_word and syllable.stress is not :plain }
 }
 
-// Each syllable's partner is the note in its own place.
-pub spec fn are_in_place(partners: [Int?], note_count: Int) -> Bool {
-  partners.size == note_count and every at, partner in partners { partner == at }
+// Each syllable takes the note in its own place.
+pub spec fn are_in_place(note_of: [Int?], note_count: Int) -> Bool {
+  note_of.size == note_count and every at, taken in note_of { taken == at }
 }
 
 pub fn pair(original: Melody, sentence: [Syllable], emphasis: Size) -> Pairs {
-  claim result.partners.size == sentence.size
+  claim result.note_of.size == sentence.size
   claim if is_word_for_word(original.notes, sentence) and emphasis == original.emphasis {
-    are_in_place(result.partners, original.notes.size) and starts_in_place(result.sources)
+    are_in_place(result.note_of, original.notes.size) and starts_in_place(result.sources)
   }
 
-  claim keeps_sides(result.partners, original.emphasis, emphasis)
+  claim keeps_sides(result.note_of, original.emphasis, emphasis)
   claim if counts.is_spread(original, sentence, emphasis) {
-    counts.follows_steps(result.partners, counts.said_in(original), sentence)
+    counts.follows_steps(result.note_of, counts.said_in(original), sentence)
   } else {
     every source in result.sources { source is none }
   }
@@ -110,19 +110,19 @@ pub fn pair(original: Melody, sentence: [Syllable], emphasis: Size) -> Pairs {
   var pairing = Pairing {
     notes: original.notes,
     sentence,
-    partners: List.filled(sentence.size, none),
+    note_of: List.filled(sentence.size, none),
     homes: List.filled(original.notes.size, none),
     sources: List.filled(sentence.size, none),
   }
 
-  pairing.partners[emphasis] = original.emphasis
+  pairing.note_of[emphasis] = original.emphasis
   said = original.syllables()
   if counts.is_spread(original, sentence, emphasis) {
     pairing.spread(said, original.emphasis, emphasis)
     prove if is_word_for_word(original.notes, sentence) {
-      are_in_place(pairing.partners, sentence.size) and starts_in_place(pairing.sources)
+      are_in_place(pairing.note_of, sentence.size) and starts_in_place(pairing.sources)
     } by {
-      steps_in_place(pairing.partners, pairing.sources, said, sentence)
+      steps_in_place(pairing.note_of, pairing.sources, said, sentence)
     }
 
     return pairing.finish()
@@ -130,8 +130,8 @@ pub fn pair(original: Melody, sentence: [Syllable], emphasis: Size) -> Pairs {
 
   for done, side in Side.all {
     invariant if is_word_for_word(original.notes, sentence) and emphasis == original.emphasis {
-      every at, partner in pairing.partners {
-        if at == emphasis or (at < emphasis and done > 0) or done > 1 { partner == at }
+      every at, taken in pairing.note_of {
+        if at == emphasis or (at < emphasis and done > 0) or done > 1 { taken == at }
       }
     }
 
@@ -143,7 +143,7 @@ pub fn pair(original: Melody, sentence: [Syllable], emphasis: Size) -> Pairs {
 }
 
 fn Pairing.finish(take self) -> Pairs {
-  Pairs { partners: @partners, homes: @homes, sources: @sources }
+  Pairs { note_of: @note_of, homes: @homes, sources: @sources }
 }
 
 // No word of a count starts from a note other than its own.
@@ -154,21 +154,16 @@ pub spec fn starts_in_place(sources: [Span?]) -> Bool {
 }
 
 // Between counts of one size, whose words all have one syllable, each word takes its own place.
-proof fn steps_in_place(
-  partners: [Int?],
-  sources: [Span?],
-  said: [Syllable],
-  sentence: [Syllable],
-) {
+proof fn steps_in_place(note_of: [Int?], sources: [Span?], said: [Syllable], sentence: [Syllable]) {
   require said.size == sentence.size, script.last_word(sentence) > 0
   require every each in said { each.starts_word }
   require every each in sentence { each.starts_word }
-  require counts.follows_steps(partners, said, sentence), sources.size == sentence.size
+  require counts.follows_steps(note_of, said, sentence), sources.size == sentence.size
   require every at, source in sources {
     if source is some(notes) { starts_step(said, sentence, notes, at) }
   }
 
-  claim are_in_place(partners, sentence.size) and starts_in_place(sources)
+  claim are_in_place(note_of, sentence.size) and starts_in_place(sources)
 
   prove every at in 0..sentence.size {
     script.word_of(sentence, at) == at and script.word_of(said, at) == at
@@ -176,9 +171,9 @@ proof fn steps_in_place(
 }
 
 // The two emphases are paired, and no pair crosses that one.
-pub spec fn keeps_sides(partners: [Int?], old_emphasis: Int, emphasis: Int) -> Bool {
-  partners.get(emphasis) == some(some(old_emphasis)) and every at, partner in partners {
-    if partner is some(note) {
+pub spec fn keeps_sides(note_of: [Int?], old_emphasis: Int, emphasis: Int) -> Bool {
+  note_of.get(emphasis) == some(some(old_emphasis)) and every at, taken in note_of {
+    if taken is some(note) {
       (note < old_emphasis) == (at < emphasis) and (note > old_emphasis) == (at > emphasis)
     }
   }
@@ -188,11 +183,11 @@ pub spec fn keeps_sides(partners: [Int?], old_emphasis: Int, emphasis: Int) -> B
 // afresh each time, so that its accent is always where it was drawn.
 fn Pairing.spread(edit self, said: [Syllable], old_emphasis: Size, emphasis: Size) {
   proved require counts.leads_to(said, old_emphasis), counts.leads_to(@sentence, emphasis)
-  proved require @partners.size == @sentence.size, keeps_sides(@partners, old_emphasis, emphasis)
-  proved require every at, partner in @partners { at == emphasis or partner is none }
+  proved require @note_of.size == @sentence.size, keeps_sides(@note_of, old_emphasis, emphasis)
+  proved require every at, taken in @note_of { at == emphasis or taken is none }
   proved require every source in @sources { source is none }
-  claim counts.follows_steps(@partners, said, old @sentence)
-  claim keeps_sides(@partners, old_emphasis, emphasis) and @sources.size == old @sources.size
+  claim counts.follows_steps(@note_of, said, old @sentence)
+  claim keeps_sides(@note_of, old_emphasis, emphasis) and @sources.size == old @sources.size
   claim every at, source in @sources {
     if source is some(notes) { starts_step(said, old @sentence, notes, at) }
   }
@@ -200,9 +195,9 @@ fn Pairing.spread(edit self, said: [Syllable], old_emphasis: Size, emphasis: Siz
   said_words = script.words(said)
   like = script.words(@sentence)
   for at, word in like {
-    invariant @partners.size == @sentence.size and keeps_sides(@partners, old_emphasis, emphasis)
-    invariant counts.stays_on_steps(@partners, said, @sentence)
-    invariant every done in 0..at { counts.is_paired(@partners, @sentence, done) }
+    invariant @note_of.size == @sentence.size and keeps_sides(@note_of, old_emphasis, emphasis)
+    invariant counts.stays_on_steps(@note_of, said, @sentence)
+    invariant every done in 0..at { counts.is_paired(@note_of, @sentence, done) }
 
     source = said_words[counts.step_for(at, like.size - 1, said_words.size - 1)]
     @sources[word.start] = source
@@ -234,22 +229,22 @@ spec fn starts_step(said: [Syllable], sentence: [Syllable], notes: Span, at: Int
     == counts.step(script.word_of(sentence, at), script.last_word(sentence), script.last_word(said))
 }
 
-// Only `syllables` have new partners, and those are among `notes`.
+// Only `syllables` are newly paired, and only with `notes`.
 spec fn Pairing.has_only_paired(self, notes: Span, syllables: Span, before: [Int?]) -> Bool {
-  @partners.size == before.size and every at, partner in @partners {
-    partner == before[at]
+  @note_of.size == before.size and every at, taken in @note_of {
+    taken == before[at]
       or (syllables.start <= at < syllables.end
-        and partner is some(note)
+        and taken is some(note)
         and notes.start <= note < notes.end)
   }
 }
 
 fn Pairing.pair_side(edit self, said: Half, like: Half, side: Side) {
   proved require said.holds_words(), like.holds_words()
-  claim @has_only_paired(said.all, like.all, old @partners)
-  claim @notes == old @notes and @sentence == old @sentence and @partners.size == old @partners.size
+  claim @has_only_paired(said.all, like.all, old @note_of)
+  claim @notes == old @notes and @sentence == old @sentence and @note_of.size == old @note_of.size
   claim if is_word_for_word(@notes, @sentence) and are_alike(said, like) {
-    @has_put_in_place(like.all, old @partners)
+    @has_put_in_place(like.all, old @note_of)
   }
 
   if said.words.size == like.words.size and not @misplaces_accent(said.words, like.words) {
@@ -265,20 +260,20 @@ spec fn are_alike(said: Half, like: Half) -> Bool {
 
 // Each syllable of `span` has the note in its own place, and the others are paired as `before`.
 spec fn Pairing.has_put_in_place(self, span: Span, before: [Int?]) -> Bool {
-  @partners.size == before.size and every at, partner in @partners {
-    if span.start <= at < span.end { partner == at } else { partner == before[at] }
+  @note_of.size == before.size and every at, taken in @note_of {
+    if span.start <= at < span.end { taken == at } else { taken == before[at] }
   }
 }
 
 fn Pairing.pair_in_order(edit self, said: Half, like: Half, side: Side) {
   proved require said.holds_words(), like.holds_words()
-  claim @has_only_paired(said.all, like.all, old @partners)
-  claim if are_alike(said, like) { @has_put_in_place(like.all, old @partners) }
+  claim @has_only_paired(said.all, like.all, old @note_of)
+  claim if are_alike(said, like) { @has_put_in_place(like.all, old @note_of) }
 
   @pair_syllables(said.main_word, like.main_word, side)
   for at, word in like.words {
     invariant if are_alike(said, like) {
-      @has_put_in_place(Span { ..like.all, end: like.all.start + at }, old @partners)
+      @has_put_in_place(Span { ..like.all, end: like.all.start + at }, old @note_of)
     }
 
     @pair_word(said.words[at], word, side)
@@ -299,7 +294,7 @@ fn Pairing.set_home(edit self, notes: Span, home: Span) {
 // side is paired by syllables.
 fn Pairing.pair_unevenly(edit self, said: Half, like: Half, side: Side) {
   proved require said.holds_words(), like.holds_words()
-  claim @has_only_paired(said.all, like.all, old @partners)
+  claim @has_only_paired(said.all, like.all, old @note_of)
 
   var notes = said.all, syllables = like.all
   for count in 0..min(said.words.size, like.words.size) {
@@ -337,13 +332,13 @@ fn Pairing.misplaces_accent(self, said: [Span], like: [Span]) -> Bool {
 
 // Fits one word's notes inside another word. A word that's repeated keeps them as they were drawn.
 fn Pairing.pair_word(edit self, notes: Span, word: Span, side: Side) {
-  claim if notes == word and word.end == word.start + 1 { @has_put_in_place(word, old @partners) }
+  claim if notes == word and word.end == word.start + 1 { @has_put_in_place(word, old @note_of) }
   claim if notes.start < notes.end and word.start < word.end {
-    @has_only_paired(notes, word, old @partners)
+    @has_only_paired(notes, word, old @note_of)
   }
 
-  claim if notes.start < notes.end and 0 <= word.start < word.end <= @partners.size {
-    any at in word.start..word.end { @partners[at] is not none }
+  claim if notes.start < notes.end and 0 <= word.start < word.end <= @note_of.size {
+    any at in word.start..word.end { @note_of[at] is not none }
   }
 
   if @has_same_syllables(notes, word) {
@@ -371,12 +366,12 @@ fn Pairing.pair_word(edit self, notes: Span, word: Span, side: Side) {
 // Syllables that both sentences share at either end keep their notes. Between those, the melody's
 // highest accent goes to the first stressed syllable, and the rest pair up from the outside in.
 fn Pairing.pair_syllables(edit self, all_notes: Span, all_syllables: Span, side: Side) {
-  claim if all_syllables.start == all_syllables.end { @partners == old @partners }
-  claim @has_only_paired(all_notes, all_syllables, old @partners)
+  claim if all_syllables.start == all_syllables.end { @note_of == old @note_of }
+  claim @has_only_paired(all_notes, all_syllables, old @note_of)
 
   var notes = all_notes, syllables = all_syllables
   while notes.size() > 0 and syllables.size() > 0 and @is_same(notes.start, syllables.start) {
-    @partners[syllables.start] = notes.start
+    @note_of[syllables.start] = notes.start
     notes.start += 1
     syllables.start += 1
   }
@@ -384,7 +379,7 @@ fn Pairing.pair_syllables(edit self, all_notes: Span, all_syllables: Span, side:
   while notes.size() > 0 and syllables.size() > 0 and @is_same(notes.end - 1, syllables.end - 1) {
     notes.end -= 1
     syllables.end -= 1
-    @partners[syllables.end] = notes.end
+    @note_of[syllables.end] = notes.end
   }
 
   if @highest_accent_in(notes) is some(accent) and @first_stress_in(syllables) is some(stressed) {
@@ -429,39 +424,39 @@ fn Pairing.first_stress_in(self, span: Span) -> Int? {
 }
 
 fn Pairing.pair_around(edit self, accent: Int, notes: Span, stressed: Int, syllables: Span) {
-  @partners[stressed] = accent
+  @note_of[stressed] = accent
   @pair_from_start(Span { ..notes, end: accent }, Span { ..syllables, end: stressed })
   @pair_from_end(Span { ..notes, start: accent + 1 }, Span { ..syllables, start: stressed + 1 })
 }
 
 fn Pairing.pair_from_start(edit self, notes: Span, syllables: Span) {
-  claim @partners.size == old @partners.size
-  claim every at, partner in @partners {
+  claim @note_of.size == old @note_of.size
+  claim every at, taken in @note_of {
     offset = at - syllables.start
     if 0 <= offset and at < syllables.end and notes.start + offset < notes.end {
-      partner == notes.start + offset
+      taken == notes.start + offset
     } else {
-      partner == (old @partners)[at]
+      taken == (old @note_of)[at]
     }
   }
 
   for offset in 0..min(notes.size(), syllables.size()) {
-    @partners[syllables.start + offset] = notes.start + offset
+    @note_of[syllables.start + offset] = notes.start + offset
   }
 }
 
 fn Pairing.pair_from_end(edit self, notes: Span, syllables: Span) {
-  claim @partners.size == old @partners.size
-  claim every at, partner in @partners {
+  claim @note_of.size == old @note_of.size
+  claim every at, taken in @note_of {
     offset = syllables.end - at
     if 0 < offset and syllables.start <= at and notes.start <= notes.end - offset {
-      partner == notes.end - offset
+      taken == notes.end - offset
     } else {
-      partner == (old @partners)[at]
+      taken == (old @note_of)[at]
     }
   }
 
   for offset in 1..=min(notes.size(), syllables.size()) {
-    @partners[syllables.end - offset] = notes.end - offset
+    @note_of[syllables.end - offset] = notes.end - offset
   }
 }

@@ -1,12 +1,13 @@
 import ./samples { SampleSentence, SampleMelody }
 import ./typed { main_of, marked_melody }
 
-// Two stars mark each sentence's main emphasis. Returns each new syllable's partner, or _ for none.
+// Two stars mark each sentence's main emphasis. Returns the pictured syllable that each new one
+// takes, or _ for none.
 fn paired(said: Str, pitches: Str, like: Str) -> Text {
   original = marked_melody(said, pitches)
   sentence = script.parse(like)
-  pair(original, sentence, main_of(sentence)).partners
-    .map(partner => if partner is some(at) { original.notes[at].syllable.text } else { "_" })
+  pair(original, sentence, main_of(sentence)).note_of
+    .map(taken => if taken is some(at) { original.notes[at].syllable.text } else { "_" })
     .join(" ")
 }
 
@@ -27,13 +28,13 @@ test "a lesser accent goes to a stressed syllable" {
   expect paired("Look at **me", "324", "Now *point to **him") == "_ Look at me"
 }
 
-test "a partner of one syllable goes to the first stress, or else the first syllable" {
+test "a pictured word of one syllable goes to the first stress, or else the first syllable" {
   expect paired("six ten **go", "123", "six-*teen *hip-po-*pot-a-mus **go")
     == "_ six ten _ _ _ _ go"
   expect paired("**go six ten", "321", "**go un-der a-*gain") == "go six _ _ ten"
 }
 
-test "a longer partner's accent goes to the stress" {
+test "a longer pictured word's accent goes to the stress" {
   expect paired("a gi-raffe **ran", "2134", "a *el-e-phant **ran") == "a raffe _ _ ran"
   expect paired("a ti-ger **ran", "1324", "a ba-*na-na **ran") == "a _ ti ger ran"
   expect paired("a thir-teen **ran", "1324", "a four-*teen **ran") == "a _ thir ran"
@@ -44,7 +45,7 @@ test "with no stress to go to, an accent stays as near to its place as it can" {
   expect paired("a gi-raffe **ran", "2134", "a cow **ran") == "a raffe ran"
 }
 
-test "a partner with no accent still reaches the stress" {
+test "a pictured word with no accent still reaches the stress" {
   expect paired("ti-ger **ran", "113", "gi-*raffe **ran") == "ti ger ran"
   expect paired("ti-ger **ran", "113", "kan-ga-*roo **ran") == "_ ti ger ran"
   expect paired("**Go ti-ger", "311", "**Go *el-e-phant") == "Go ti ger _"
@@ -104,7 +105,7 @@ test "a count's words keep their places, even if the highest accent misses a str
 }
 
 test "pairs never cross" (sample: SampleMelody, new_sentence: SampleSentence) {
-  found = pair(sample.build(), new_sentence.build(), new_sentence.before.size).partners
+  found = pair(sample.build(), new_sentence.build(), new_sentence.before.size).note_of
     .filter_map(at => at)
   for at in 1..found.size { expect found[at - 1] < found[at] }
 }
@@ -148,6 +149,6 @@ test "an opening peak is paired as if the voice stepped up to it, and no other o
   longer.insert(0, well)
   model = pair(Melody { notes, emphasis: original.emphasis + 1 }, longer, emphasis + 1)
 
-  expect pair(original, sentence, emphasis).partners
-    == model.partners[1..].map(partner => partner.map(at => at - 1))
+  expect pair(original, sentence, emphasis).note_of
+    == model.note_of[1..].map(taken => taken.map(at => at - 1))
 }

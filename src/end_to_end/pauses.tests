@@ -2,7 +2,7 @@
 import server/scenarios
 import ../main { expect_printed }
 
-test "each word keeps its partner's stretch and pause" with scenarios {
+test "each word keeps its pictured word's stretch and pause" with scenarios {
   input = """
     say: Ready, set, go!
     |                        *go!
