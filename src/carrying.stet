@@ -231,8 +231,7 @@ fn carried_pauses(
   }
 
   notes = original.notes
-  var pauses: List<Pause> =
-    sentence.map(syllable => if syllable.follows_ellipsis { :short } else { :no_pause })
+  var pauses = sentence.map(syllable => melody.scripted_pause(syllable))
   var word_break = first_break(sentence, 1, emphasis + 1), next_note = 0
   spec is_exact = pairing.is_word_for_word(notes, sentence)
     and pairing.are_in_place(pairs.note_of, notes.size)

@@ -12,6 +12,11 @@ pub fn Pause.or_longer(self, other: Pause) -> Pause {
   if Int(other) > Int(self) { other } else { self }
 }
 
+// An ellipsis in a `say:` or `like:` line is a short pause.
+pub fn scripted_pause(syllable: Syllable) -> Pause {
+  if syllable.follows_ellipsis { :short } else { :no_pause }
+}
+
 // A syllable starts on the first pitch, and slides through any others. 1 is a picture's lowest row.
 // A slide has to move, or else the picture would show it as a stretch.
 pub type Pitches = List<Int> where it.size > 0 and every at in 1..it.size { it[at] != it[at - 1] }

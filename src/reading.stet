@@ -247,12 +247,7 @@ fn notes_of(
         :no_pause
       }
 
-      pause = if typed_pause is :no_pause and syllable.follows_ellipsis {
-        :short
-      } else {
-        typed_pause
-      }
-
+      pause = typed_pause.or_longer(melody.scripted_pause(syllable))
       notes.push(Note { syllable, pitches: [piece.pitch], beats: [0], pause })
     } else {
       edit note = notes[notes.size - 1]
