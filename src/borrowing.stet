@@ -1,4 +1,5 @@
 // Gives each sentence of a new line the melody of its partner in the picture.
+import ./carried_pauses
 import ./carrying
 import ./focus
 import ./melody { Melody }
@@ -90,7 +91,7 @@ fn carry_sentence(partner: Melody, sentence: [Syllable], opens_line: Bool) -> Me
       == if not opens_line and partner.notes[0].pause is not :no_pause {
         partner.notes[0].pause
       } else {
-        carrying.own_pause(sentence[0])
+        carried_pauses.own_pause(sentence[0])
       }
   }
 

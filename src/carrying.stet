@@ -1,10 +1,11 @@
 // Carries one sentence's melody onto another, as if each were a line by itself.
+import ./carried_pauses
 import ./climbs
 import ./counts
 import ./fitting
 import ./focus
-import ./melody { Direction, Melody, Note, Pause, Pitches }
-import ./pairing { Pairs }
+import ./melody { Direction, Melody, Note, Pitches }
+import ./pairing
 import ./script { Syllable }
 
 pub fn carry(original: Melody, sentence: [Syllable]) -> Melody {
@@ -48,7 +49,7 @@ pub fn carry(original: Melody, sentence: [Syllable]) -> Melody {
     every at, drawn in original.notes {
       result.notes[at].pitches == drawn.pitches
         and result.notes[at].beats == drawn.beats
-        and result.notes[at].pause == kept_pause(original.notes, sentence, at)
+        and result.notes[at].pause == carried_pauses.kept_pause(original.notes, sentence, at)
     }
   }
 
@@ -79,17 +80,18 @@ pub fn carry(original: Melody, sentence: [Syllable]) -> Melody {
   // Outside a spread count, a pause between words is only dropped if the new sentence has no word
   // on that side of its emphasized word.
   claim if succeeds and not counts.should_spread(original, sentence) {
-    keeps_pauses(
+    carried_pauses.are_kept(
       original,
       sentence,
       result.notes.map(note => note.pause),
       result.emphasis,
-      original.notes.size,
     )
   }
 
   // No pause of the original's opens the new sentence.
-  claim if succeeds { result.notes[0].pause == own_pause(sentence[0]) }
+  claim if succeeds {
+    result.notes[0].pause == carried_pauses.own_pause(sentence[0])
+  }
 
   claim succeeds == focus.is_marked_well(sentence)
 
@@ -116,7 +118,7 @@ pub fn carry(original: Melody, sentence: [Syllable]) -> Melody {
   }
 
   pitches = with_ending(fitted, emphasis, melody.contour(original.notes))
-  pauses = carried_pauses(original, sentence, pairs, emphasis)
+  pauses = carried_pauses.place(original, sentence, pairs, emphasis)
   notes = List.filled_by(sentence.size, at => Note {
     syllable: sentence[at],
     pitches: pitches[at],
@@ -166,160 +168,6 @@ spec fn has_beats_of(note: Note, pictured: Note) -> Bool {
     } else {
       every place in 1..note.beats.size { note.beats[place] == 0 }
     }
-}
-
-// The pause that was drawn, unless it would open the sentence, or else the new sentence's own
-// ellipsis.
-spec fn kept_pause(drawn: [Note], sentence: [Syllable], at: Int) -> Pause {
-  require 0 <= at < drawn.size, at < sentence.size
-
-  if at > 0 and drawn[at].pause is not :no_pause { return drawn[at].pause }
-  own_pause(sentence[at])
-}
-
-// For each pause between words in the original's first `count` notes, there's one at least as long
-// between the new sentence's words, on the same side of the emphasis, if any word is on that side.
-spec fn keeps_pauses(
-  original: Melody,
-  sentence: [Syllable],
-  pauses: [Pause],
-  emphasis: Int,
-  count: Int,
-) -> Bool {
-  every from, drawn in original.notes {
-    is_early = from <= original.emphasis
-    if 0 < from < count
-        and drawn.syllable.starts_word
-        and any at in 0..sentence.size { is_break(sentence, at) and (at <= emphasis) == is_early } {
-      any at, pause in pauses {
-        is_break(sentence, at) and (at <= emphasis) == is_early and Int(pause) >= Int(drawn.pause)
-      }
-    }
-  }
-}
-
-// Whether one word ends and another starts before the syllable at `at`.
-spec fn is_break(sentence: [Syllable], at: Int) -> Bool {
-  0 < at < sentence.size and sentence[at].starts_word
-}
-
-pub spec fn own_pause(syllable: Syllable) -> Pause {
-  if syllable.follows_ellipsis { :short } else { :no_pause }
-}
-
-// A pause goes before the next paired syllable. If it was between words, it stays so,
-// on its own side of the emphasis, and moves in by a word where it would open or close the
-// sentence. Where words pair up in order, one that was inside a word stays inside it, or is
-// dropped. A word of a spread count only has pauses from the word that it takes.
-fn carried_pauses(
-  original: Melody,
-  sentence: [Syllable],
-  pairs: Pairs,
-  emphasis: Size,
-) -> List<Pause> {
-  claim result.size == sentence.size
-  claim if sentence.size > 0 { result[0] == own_pause(sentence[0]) }
-  claim if pairing.is_word_for_word(original.notes, sentence)
-      and pairing.are_in_place(pairs.note_of, original.notes.size)
-      and pairing.starts_in_place(pairs.sources) {
-    every at, pause in result { pause == kept_pause(original.notes, sentence, at) }
-  }
-
-  claim if pairing.keeps_sides(pairs.note_of, original.emphasis, emphasis)
-      and every source in pairs.sources { source is none } {
-    keeps_pauses(original, sentence, result, emphasis, original.notes.size)
-  }
-
-  notes = original.notes
-  var pauses = sentence.map(syllable => melody.scripted_pause(syllable))
-  var word_break = first_break(sentence, 1, emphasis + 1), next_note = 0
-  spec is_exact = pairing.is_word_for_word(notes, sentence)
-    and pairing.are_in_place(pairs.note_of, notes.size)
-    and pairing.starts_in_place(pairs.sources)
-  spec is_sided = pairing.keeps_sides(pairs.note_of, original.emphasis, emphasis)
-    and every source in pairs.sources { source is none }
-  for at, syllable in sentence {
-    invariant if is_exact {
-      next_note == at and every done in 0..at { pauses[done] == kept_pause(notes, sentence, done) }
-    }
-
-    invariant if is_exact {
-      every later in at..sentence.size { pauses[later] == own_pause(sentence[later]) }
-    }
-
-    invariant if is_sided {
-      (at <= emphasis) == (next_note <= original.emphasis)
-        and keeps_pauses(original, sentence, pauses, emphasis, next_note)
-    }
-
-    invariant is_break_on_side(sentence, word_break, emphasis, at <= emphasis + 1)
-
-    if at > 0 and syllable.starts_word {
-      word_break = at
-    } else if at == emphasis + 1 {
-      word_break = first_break(sentence, at, sentence.size)
-    }
-
-    if pairs.sources[at] is some(source) {
-      next_note = source.start
-
-      // The first pictured word has no pause of its own, so its repeats take the second word's.
-      if source.start == 0 and at > 0 and notes[source.end].pause is not :no_pause {
-        pauses[at] = notes[source.end].pause
-      }
-    }
-
-    taken = pairs.note_of[at] else continue
-    spec before = pauses
-    for from in next_note..taken + 1 {
-      invariant if is_exact {
-        pauses
-          == if from == at {
-            before
-          } else {
-            before.with_item_at(at, kept_pause(notes, sentence, at))
-          }
-      }
-
-      invariant if is_sided { keeps_pauses(original, sentence, pauses, emphasis, from) }
-
-      if from == 0 { continue }
-      note = notes[from]
-      is_outside = pairs.homes[from] is some(home)
-        and (syllable.starts_word or not (home.start < at < home.end))
-      if is_outside and not note.syllable.starts_word { continue }
-      place = (if note.syllable.starts_word { word_break } else { some(at) }) else continue
-      if place > 0 { pauses[place] = pauses[place].or_longer(note.pause) }
-    }
-
-    next_note = taken + 1
-  }
-
-  // What's left of the original has no paired syllable to pause before.
-  last_word = sentence.find_last_where(syllable => syllable.starts_word) else return pauses
-  if last_word <= emphasis { return pauses }
-  for from in next_note..notes.size {
-    invariant if is_sided { keeps_pauses(original, sentence, pauses, emphasis, from) }
-
-    note = notes[from]
-    if note.syllable.starts_word { pauses[last_word] = pauses[last_word].or_longer(note.pause) }
-  }
-
-  pauses
-}
-
-// The first syllable from `start` to `end` that starts a word.
-fn first_break(sentence: [Syllable], start: Int, end: Int) -> Int? {
-  start + try sentence[start..end].find_where(syllable => syllable.starts_word)
-}
-
-// It's a break on the given side of the emphasis, or none if that side has no break.
-spec fn is_break_on_side(sentence: [Syllable], place: Int?, emphasis: Int, is_early: Bool) -> Bool {
-  if place is some(at) {
-    is_break(sentence, at) and (at <= emphasis) == is_early
-  } else {
-    not any at in 0..sentence.size { is_break(sentence, at) and (at <= emphasis) == is_early }
-  }
 }
 
 // The original's last move may have come before its emphasis, or onto it, from a syllable that the

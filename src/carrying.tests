@@ -1,3 +1,4 @@
+import ./melody { Pause }
 import ./notation
 import ./samples { SampleSentence, SampleMelody, SampleNewWord, SampleWord, Spelling }
 import ./script { Stress }

@@ -4,7 +4,7 @@ import ./melody { Melody, Note, Pitches }
 import ./pairing { Pairs }
 
 pub fn pitches(original: Melody, pairs: Pairs, emphasis: Size) -> List<Pitches> {
-  require are_in_order(pairs, original.notes.size)
+  require pairs.are_in_order(original.notes.size)
   require emphasis < pairs.note_of.size and pairs.note_of[emphasis] == original.emphasis
   claim result.size == pairs.note_of.size
   claim every each in result { melody.spans(original.notes, each) }
@@ -78,20 +78,6 @@ spec fn keeps_all_but_ending(before: [List<Int>], after: [List<Int>], note_of: [
   }
 }
 
-// Each paired syllable takes one of the notes, and a later one than the syllable before it. Each
-// word of a spread count starts again from the word that it takes.
-fn are_in_order(pairs: Pairs, note_count: Int) -> Bool {
-  var previous = -1
-  for syllable, taken in pairs.note_of {
-    if pairs.sources[syllable] is some(source) { previous = source.start - 1 }
-    at = taken else continue
-    if not (previous < at < note_count) { return false }
-    previous = at
-  }
-
-  true
-}
-
 // An unpaired syllable is a gap, and has no pitches yet.
 fn borrowed(notes: [Note], taken: Int?) -> List<Int> {
   if taken is some(at) { notes[at].pitches } else { [] }
@@ -139,8 +125,13 @@ fn keep_dropped_turns(edit fitted: [List<Int>], original: Melody, pairs: Pairs, 
 
     to = pairs.note_of[at] else continue
     if to > from + 1 {
-      dropped = pairs.homes[from + 1..to]
-      border = to - dropped.count(home => home is some(word) and word.start > previous)
+      // Where words pair up in order, the dropped notes from `border` on are this word's own.
+      border = if pairs.word_with(at) is some(word) and word.notes.start > from {
+        word.notes.start
+      } else {
+        to
+      }
+
       turns = turns_in(path_between(notes, from, to))
       before_border = turns_in(path_between(notes, from, border)).size
       fitted[previous].extend(turns[..before_border])

@@ -1,4 +1,5 @@
 import ./script { Syllable }
+import ./spans { Span }
 
 // Each word of `tune` is a note's pitches. `note_of` has each new syllable's note, or _ for none,
 // and in both sentences the emphasis is on note 1.
@@ -13,8 +14,12 @@ fn fit(tune: Str, note_of: Str) -> Text {
   emphasis = paired.find(1) else panic("the emphasis isn't paired")
   pairs = Pairs {
     note_of: paired,
-    homes: List.filled(notes.size, none),
-    sources: List.filled(paired.size, none),
+    words: [],
+    rest: pairing.SpanPair {
+      notes: Span { start: 0, end: notes.size },
+      syllables: Span { start: 0, end: paired.size },
+    },
+    is_spread: false,
   }
 
   pitches(Melody { notes, emphasis: 1 }, pairs, emphasis)

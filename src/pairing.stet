@@ -67,18 +67,58 @@ fn Half.beyond(self, word: Span, side: Side) -> Span {
   }
 }
 
+// Some of the new sentence's syllables, and the notes that they may take.
+pub data SpanPair { notes: Span, syllables: Span }
+
 pub data Pairs {
-  note_of: List<Int?>,   // The index of the note that each syllable takes, if it's paired.
-  homes: List<Span?>,    // Where words pair up in order, the syllables that each note may go to.
-  sources: List<Span?>,  // At the start of each word of a spread count, the notes that it takes.
+  note_of: List<Int?>,    // The index of the note that each syllable takes, if it's paired.
+  words: List<SpanPair>,  // The words that pair up in order, other than the emphasized word.
+  rest: SpanPair,         // The emphasized word, with any side of it where words don't pair up.
+  is_spread: Bool,        // It's a spread count, so a pictured word may be repeated or skipped.
 }
 
+// Every word of a spread count. The last is the emphasized word.
+pub fn Pairs.counted_words(self) -> List<SpanPair> {
+  require @is_spread
+
+  @words + [@rest]
+}
+
+// Returns the one of `words` that has a syllable, if any does.
+pub fn Pairs.word_with(self, syllable: Int) -> SpanPair? {
+  word = try @words.get(@words.partition_point(word => word.syllables.end <= syllable))
+  if word.syllables.start <= syllable { word } else { none }
+}
+
+// Whether no pairs cross. A spread count may repeat words, so there each word is taken by itself.
+pub fn Pairs.are_in_order(self, note_count: Int) -> Bool {
+  if not @is_spread {
+    return go_through(@note_of, Span { start: 0, end: note_count })
+  }
+
+  @counted_words()
+    .all(word => go_through(@note_of[word.syllables.start..word.syllables.end], word.notes))
+}
+
+// Each paired syllable takes one of `notes`, and a later one than the syllable before it.
+fn go_through(note_of: [Int?], notes: Span) -> Bool {
+  var next = notes.start
+  for taken in note_of {
+    note = taken else continue
+    if not (next <= note < notes.end) { return false }
+    next = note + 1
+  }
+
+  true
+}
+
+// The pairs so far. `rest` starts as all of both sentences, and shrinks as words pair up.
 type Pairing {
   notes: [Note],
   sentence: [Syllable],
   note_of: List<Int?>,
-  homes: List<Span?>,
-  sources: List<Span?>,
+  words: List<SpanPair> = [],
+  rest: SpanPair,
 }
 
 // Both sentences have the same number of words, all of one syllable, and every new word is
@@ -94,25 +134,37 @@ pub spec fn are_in_place(note_of: [Int?], note_count: Int) -> Bool {
   note_of.size == note_count and every at, taken in note_of { taken == at }
 }
 
+// So does each word, if it's a spread count.
+pub spec fn Pairs.is_in_place(self, note_count: Int) -> Bool {
+  are_in_place(@note_of, note_count)
+    and if @is_spread { start_in_place(@words + [@rest], note_count) }
+}
+
+pub spec fn start_in_place(words: [SpanPair], note_count: Int) -> Bool {
+  words.size == note_count
+    and every at, word in words { word.notes.start == at and word.syllables.start == at }
+}
+
 pub fn pair(original: Melody, sentence: [Syllable], emphasis: Size) -> Pairs {
   claim result.note_of.size == sentence.size
   claim if is_word_for_word(original.notes, sentence) and emphasis == original.emphasis {
-    are_in_place(result.note_of, original.notes.size) and starts_in_place(result.sources)
+    result.is_in_place(original.notes.size)
   }
 
   claim keeps_sides(result.note_of, original.emphasis, emphasis)
-  claim if counts.is_spread(original, sentence, emphasis) {
+  claim result.is_spread == counts.is_spread(original, sentence, emphasis)
+  claim if result.is_spread {
     counts.follows_steps(result.note_of, counts.said_in(original), sentence)
-  } else {
-    every source in result.sources { source is none }
   }
 
   var pairing = Pairing {
     notes: original.notes,
     sentence,
     note_of: List.filled(sentence.size, none),
-    homes: List.filled(original.notes.size, none),
-    sources: List.filled(sentence.size, none),
+    rest: SpanPair {
+      notes: Span { start: 0, end: original.notes.size },
+      syllables: Span { start: 0, end: sentence.size },
+    },
   }
 
   pairing.note_of[emphasis] = original.emphasis
@@ -120,12 +172,13 @@ pub fn pair(original: Melody, sentence: [Syllable], emphasis: Size) -> Pairs {
   if counts.is_spread(original, sentence, emphasis) {
     pairing.spread(said, original.emphasis, emphasis)
     prove if is_word_for_word(original.notes, sentence) {
-      are_in_place(pairing.note_of, sentence.size) and starts_in_place(pairing.sources)
+      are_in_place(pairing.note_of, sentence.size)
+        and start_in_place(pairing.words + [pairing.rest], sentence.size)
     } by {
-      steps_in_place(pairing.note_of, pairing.sources, said, sentence)
+      steps_in_place(pairing.note_of, pairing.words + [pairing.rest], said, sentence)
     }
 
-    return pairing.finish()
+    return pairing.finish(is_spread: true)
   }
 
   for done, side in Side.all {
@@ -139,31 +192,25 @@ pub fn pair(original: Melody, sentence: [Syllable], emphasis: Size) -> Pairs {
     pairing.pair_side(said_half, half_of(sentence, emphasis, side), side)
   }
 
-  pairing.finish()
+  pairing.finish(is_spread: false)
 }
 
-fn Pairing.finish(take self) -> Pairs {
-  Pairs { note_of: @note_of, homes: @homes, sources: @sources }
-}
-
-// No word of a count starts from a note other than its own.
-pub spec fn starts_in_place(sources: [Span?]) -> Bool {
-  every at, source in sources {
-    if source is some(notes) { notes.start == at }
-  }
+fn Pairing.finish(take self, is_spread: Bool) -> Pairs {
+  Pairs { note_of: @note_of, words: @words, rest: @rest, is_spread }
 }
 
 // Between counts of one size, whose words all have one syllable, each word takes its own place.
-proof fn steps_in_place(note_of: [Int?], sources: [Span?], said: [Syllable], sentence: [Syllable]) {
+proof fn steps_in_place(
+  note_of: [Int?],
+  words: [SpanPair],
+  said: [Syllable],
+  sentence: [Syllable],
+) {
   require said.size == sentence.size, script.last_word(sentence) > 0
   require every each in said { each.starts_word }
   require every each in sentence { each.starts_word }
-  require counts.follows_steps(note_of, said, sentence), sources.size == sentence.size
-  require every at, source in sources {
-    if source is some(notes) { starts_step(said, sentence, notes, at) }
-  }
-
-  claim are_in_place(note_of, sentence.size) and starts_in_place(sources)
+  require counts.follows_steps(note_of, said, sentence), are_steps(words, said, sentence)
+  claim are_in_place(note_of, sentence.size) and start_in_place(words, sentence.size)
 
   prove every at in 0..sentence.size {
     script.word_of(sentence, at) == at and script.word_of(said, at) == at
@@ -185,12 +232,10 @@ fn Pairing.spread(edit self, said: [Syllable], old_emphasis: Size, emphasis: Siz
   proved require counts.leads_to(said, old_emphasis), counts.leads_to(@sentence, emphasis)
   proved require @note_of.size == @sentence.size, keeps_sides(@note_of, old_emphasis, emphasis)
   proved require every at, taken in @note_of { at == emphasis or taken is none }
-  proved require every source in @sources { source is none }
+  proved require @words.size == 0
   claim counts.follows_steps(@note_of, said, old @sentence)
-  claim keeps_sides(@note_of, old_emphasis, emphasis) and @sources.size == old @sources.size
-  claim every at, source in @sources {
-    if source is some(notes) { starts_step(said, old @sentence, notes, at) }
-  }
+  claim keeps_sides(@note_of, old_emphasis, emphasis)
+  claim are_steps(@words + [@rest], said, old @sentence)
 
   said_words = script.words(said)
   like = script.words(@sentence)
@@ -198,12 +243,16 @@ fn Pairing.spread(edit self, said: [Syllable], old_emphasis: Size, emphasis: Siz
     invariant @note_of.size == @sentence.size and keeps_sides(@note_of, old_emphasis, emphasis)
     invariant counts.stays_on_steps(@note_of, said, @sentence)
     invariant every done in 0..at { counts.is_paired(@note_of, @sentence, done) }
+    invariant @words.size == min(at, like.size - 1)
+    invariant every done, each in @words { is_step(each, done, said, @sentence) }
+    invariant if at == like.size { is_step(@rest, at - 1, said, @sentence) }
 
     source = said_words[counts.step_for(at, like.size - 1, said_words.size - 1)]
-    @sources[word.start] = source
     if word.end <= emphasis {
+      @words.push(SpanPair { notes: source, syllables: word })
       @pair_word(source, word, :before_emphasis)
     } else {
+      @rest = SpanPair { notes: source, syllables: word }
       @pair_syllables(
         Span { ..source, end: old_emphasis },
         Span { ..word, end: emphasis },
@@ -216,17 +265,18 @@ fn Pairing.spread(edit self, said: [Syllable], old_emphasis: Size, emphasis: Siz
       )
     }
   }
-
-  // Any word before the last may be a repeat, so they're all one home.
-  @set_home(
-    Span { start: 0, end: said_words[said_words.size - 1].start },
-    Span { start: 0, end: like[like.size - 1].start },
-  )
 }
 
-spec fn starts_step(said: [Syllable], sentence: [Syllable], notes: Span, at: Int) -> Bool {
-  script.word_of(said, notes.start)
-    == counts.step(script.word_of(sentence, at), script.last_word(sentence), script.last_word(said))
+// There's a pair for each new word, with the pictured word that the rule gives it.
+spec fn are_steps(words: [SpanPair], said: [Syllable], sentence: [Syllable]) -> Bool {
+  words.size == script.last_word(sentence) + 1
+    and every at, word in words { is_step(word, at, said, sentence) }
+}
+
+spec fn is_step(word: SpanPair, at: Int, said: [Syllable], sentence: [Syllable]) -> Bool {
+  script.word_of(sentence, word.syllables.start) == at
+    and script.word_of(said, word.notes.start)
+      == counts.step(at, script.last_word(sentence), script.last_word(said))
 }
 
 // Only `syllables` are newly paired, and only with `notes`.
@@ -277,17 +327,19 @@ fn Pairing.pair_in_order(edit self, said: Half, like: Half, side: Side) {
     }
 
     @pair_word(said.words[at], word, side)
-    @set_home(said.words[at], word)
+    @words.push(SpanPair { notes: said.words[at], syllables: word })
   }
 
-  // What's left over from the end of the emphasized word mustn't reach the next word either.
-  if side is :after_emphasis {
-    @set_home(said.main_word, Span { ..like.main_word, start: like.main_word.start - 1 })
+  match side {
+    :before_emphasis => {
+      @rest.notes.start = said.main_word.start
+      @rest.syllables.start = like.main_word.start
+    }
+    :after_emphasis => {
+      @rest.notes.end = said.main_word.end
+      @rest.syllables.end = like.main_word.end
+    }
   }
-}
-
-fn Pairing.set_home(edit self, notes: Span, home: Span) {
-  for note in notes.start..notes.end { @homes[note] = home }
 }
 
 // Words that both sentences share next to the emphasized word keep their notes, and the rest of the
