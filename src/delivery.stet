@@ -1,5 +1,6 @@
 // Tells an actor in words how to say a line.
 import ./cues { Cue }
+import ./glyphs
 import ./melody { Direction, Melody, Note, Pause }
 import ./script { Syllable }
 import ./spans { Span }
@@ -135,13 +136,7 @@ fn Names.of(self, span: Span) -> Text {
   if @counts.get(@keys[first]) == 1 { return "\"{text}\"" }
   if first == last { return "the {ordinal(@occurrences[first])} \"{text}\"" }
 
-  // A key has `-` for either dash, and the actor looks for the script's.
-  word = if @sentence[@words[first].start].text.starts_with("–") {
-    @keys[first].replace("-", "–")
-  } else {
-    @keys[first]
-  }
-
+  word = glyphs.label(script.spelling(@sentence[@words[first].start..@words[first].end]))
   "\"{text}\" (from the {ordinal(@occurrences[first])} \"{word}\")"
 }
 

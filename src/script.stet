@@ -264,7 +264,8 @@ pub spec fn is_word(sentence: [Syllable], word: Int, span: Span) -> Bool {
   }
 }
 
+// A word as it's written with no hyphens or stars.
+pub fn spelling(word: [Syllable]) -> Text { word.map(syllable => syllable.text).join("") }
+
 // A word has the same key however it's hyphenated or capitalized.
-pub fn word_key(word: [Syllable]) -> Text {
-  glyphs.key(word.map(syllable => syllable.text).join(""))
-}
+pub fn word_key(word: [Syllable]) -> Text { glyphs.key(spelling(word)) }

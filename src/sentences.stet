@@ -93,7 +93,7 @@ fn ends_before(word: [Syllable], next: Syllable) -> Bool {
   if next.text.chars.first() is some(first) and unicode.is_lower(first) { return false }
 
   // A title's own full stop doesn't count, but a mark after it does.
-  is_title = titles.has(word.map(syllable => syllable.text).join(""))
+  is_title = titles.has(script.spelling(word))
   not is_title or has_stop(closing.trim_prefix("."))
 }
 

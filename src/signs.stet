@@ -4,10 +4,7 @@ import ./glyphs
 import ./pieces { Piece, Row }
 import ./script { Letter }
 
-pub fn is_sign(glyph: Str) -> Bool { is_minus(glyph) or glyph == "/" }
-
-// Word processors put an en dash in place of a `-`.
-fn is_minus(glyph: Str) -> Bool { glyph == "-" or glyph == "–" }
+pub fn is_sign(glyph: Str) -> Bool { glyphs.is_minus(glyph) or glyph == "/" }
 
 // Returns the indexes of the signs among a script line's glyphs. A sign stands by itself between
 // two words that have digits, or it's a minus that opens a word, straight before a digit.
@@ -66,7 +63,7 @@ fn is_word_edge(typed: [Str], from: Int, step: Int) -> Bool {
 // that's refused.
 fn minus_before(typed: [Str], gap_start: Int, digit: Int) -> Int? {
   at = try typed[..digit].find_last_where(glyph => glyph != "*")
-  if not is_minus(typed[at]) { return none }
+  if not glyphs.is_minus(typed[at]) { return none }
   if typed.get(at - 1) is some(before) and (before == "-" or before == typed[at]) { return none }
   if gap_start > 0 and script.start_after(typed[gap_start..at].join("")) is not :word {
     return none
@@ -110,13 +107,13 @@ fn is_whole_word(letters: [Letter], sign: Int) -> Bool { letters[sign + 1].start
 // A piece that `leads_number` is a `-` straight before a digit, with any star or punctuation.
 type Placed { piece: Piece, row: Int, leads_number: Bool, order: (Int, Bool) }
 
-// Cuts the rows as if they had no signs, with `-` for each en dash, and lists the pieces in
+// Cuts the rows as if they had no signs, with `-` for either minus, and lists the pieces in
 // speaking order. A `-` stays with its digit, even if another row has a piece that starts between
 // them.
 fn placed(rows: [Row]) -> List<Placed> {
   var found = List<Placed>()
   for row in 0..rows.size {
-    text = rows[row].text.replace("–", "-")
+    text = glyphs.with_minus(rows[row].text, :plain)
     cut = pieces.every_piece(Row { line_number: rows[row].line_number, text }, 0)
     for at, piece in cut {
       leads_number = cut.get(at + 1) is some(after) and is_minus_of(piece, after)
