@@ -21,13 +21,6 @@ pub fn kind(glyph: Str) -> Kind {
   }
 }
 
-// A dot that's beside another is part of an ellipsis.
-pub fn kind_at(typed: [Str], at: Int) -> Kind {
-  is_in_dots =
-    typed[at] == "." and (typed.get(at - 1) is some(".") or typed.get(at + 1) is some("."))
-  if is_in_dots { :ellipsis } else { kind(typed[at]) }
-}
-
 pub fn is_digit(glyph: Str) -> Bool { glyph.chars.any(c => unicode.is_digit(c)) }
 
 // Unicode doesn't count straight quotes, or their full-width forms, as opening or closing.

@@ -1,4 +1,5 @@
 // Finds the pauses in a picture.
+import ./dots
 import ./melody { Pause }
 import ./pieces { Piece }
 
@@ -38,10 +39,10 @@ fn Gap.fill(edit self, piece: Piece) {
   if piece.trails_off { @has_ellipsis = true }
 }
 
-// Dots stand for a gap, even as ". . .", so their columns count as empty.
+// A mark fills its columns, unless it's only dots. A piece that's just an ellipsis has no width.
 fn Gap.pass(edit self, mark: Piece) {
   if mark.trails_off { @has_ellipsis = true }
-  if mark.width == 0 or mark.text == "." { return }
+  if mark.width == 0 or dots.is_blank(mark.text) { return }
   @reach(mark.column)
   @fill(mark)
 }

@@ -1,5 +1,6 @@
 // Cuts a picture's rows into the pieces that were typed on them, and puts those in speaking order.
 import unicode
+import ./dots
 import ./glyphs
 import ./mistakes { Mistake }
 import ./signs
@@ -132,7 +133,7 @@ pub fn every_piece(row: Row, pitch: Int) -> List<Piece> {
     kind: glyphs.Kind = if row.signs.has(column) and signs.is_sign(glyph) {
       :letter
     } else {
-      glyphs.kind_at(typed, at)
+      dots.kind_at(typed, at)
     }
 
     width = unicode.display_width(glyph)
@@ -141,7 +142,7 @@ pub fn every_piece(row: Row, pitch: Int) -> List<Piece> {
     }
 
     is_blank =
-      kind is :space or (kind is :ellipsis and at > 0 and glyphs.kind_at(typed, at - 1) == kind)
+      kind is :space or (kind is :ellipsis and at > 0 and dots.kind_at(typed, at - 1) == kind)
     if not is_blank {
       if not is_open or kind is :dash {
         found.push(Piece { line_number: row.line_number, pitch, column })

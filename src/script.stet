@@ -1,5 +1,6 @@
 // Reads a line of the script, such as `Is that an *el-e-phant?`, into letters and syllables.
 import unicode
+import ./dots
 import ./glyphs
 import ./signs
 import ./spans { Span }
@@ -65,7 +66,7 @@ pub fn letters(line: Str) -> List<Letter> {
       }
     }
 
-    follows_ellipsis = not found.is_empty() and has_ellipsis(gap)
+    follows_ellipsis = not found.is_empty() and dots.has_ellipsis(gap)
     stress = stress_after(gap)
     found.push(Letter { text: glyph, key: glyphs.key(glyph), starts, stress, follows_ellipsis })
     gap = ""
@@ -80,7 +81,9 @@ pub fn letters(line: Str) -> List<Letter> {
 // A gap is whatever stands between two letters.
 pub fn start_after(gap: Str) -> Start {
   kinds = unicode.graphemes(gap).map(glyph => glyphs.kind(glyph))
-  if kinds.has(:space) or kinds.has(:dash) or gap.contains("--") or has_dots(gap) { return :word }
+  if kinds.has(:space) or kinds.has(:dash) or gap.contains("--") or dots.part_words(gap) {
+    return :word
+  }
 
   if kinds.has(:hyphen) or kinds.has(:star) { :syllable } else { :nothing }
 }
@@ -93,14 +96,6 @@ fn stress_after(gap: Str) -> Stress {
 
   if after_star.contains("*") { :main } else { :stressed }
 }
-
-// Two dots or more always part words, whether or not they make an ellipsis.
-fn has_dots(text: Str) -> Bool { text.count(".") >= 2 or text.contains("…") }
-
-fn has_ellipsis(gap: Str) -> Bool { has_dots(gap) and parts_of(gap).any(part => has_dots(part)) }
-
-// Dots with a quote or bracket between them are never one ellipsis, so each part is read by itself.
-fn parts_of(gap: Str) -> List<Str> { unicode.split_where(gap, c => glyphs.is_quote_or_bracket(c)) }
 
 // Hyphens and stars only mark syllables. Tildes and square brackets are left out too, or the
 // notation would show them as a stretch or a slide.
@@ -118,29 +113,13 @@ fn inner_marks(gap: Str) -> Text {
 
 // An ellipsis is left out, since it's shown as a pause. Only the first full stop is kept.
 fn closing_marks(gap: Str) -> Text {
-  var marks = "", has_stop = false, is_on_word = true
-  for part in parts_of(gap) {
-    is_stop = not has_dots(part) or (is_on_word and stops_before_ellipsis(part))
-    for c in part.chars {
-      if c is '?' | '!' | ',' | ';' | ':' { marks.push_char(c) }
-      if c.is_space() { is_on_word = false }
-      if c == '.' and is_stop and not has_stop {
-        marks.push_char(c)
-        has_stop = true
-      }
-    }
+  full_stop = dots.find_full_stop(gap)
+  var marks = ""
+  for (at, c) in unicode.char_indices(gap) {
+    if c is '?' | '!' | ',' | ';' | ':' or full_stop == at { marks.push_char(c) }
   }
 
   marks
-}
-
-// Whether the part's first dot is a full stop, as in "cat. ... Can", and not part of the ellipsis.
-fn stops_before_ellipsis(part: Str) -> Bool {
-  (on_word, rest) = unicode.split_prefix_where(part, c => not c.is_space())
-  next = unicode.trim(rest)
-  on_word.ends_with(".")
-    and not has_dots(on_word)
-    and (next.starts_with("...") or next.starts_with("…"))
 }
 
 pub spec fn syllable_count(spelled: [Letter]) -> Int {

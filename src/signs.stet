@@ -1,5 +1,6 @@
 // Tells minus and divide signs, which are said aloud, from the hyphens and slashes that aren't.
 import unicode
+import ./dots
 import ./glyphs
 import ./pieces { Piece, Row }
 import ./script { Letter }
@@ -48,7 +49,7 @@ fn stands_alone(typed: [Str], at: Int) -> Bool {
 fn is_word_edge(typed: [Str], from: Int, step: Int) -> Bool {
   var at = from
   while 0 <= at < typed.size and not is_sign(typed[at]) {
-    match glyphs.kind_at(typed, at) {
+    match dots.kind_at(typed, at) {
       :space | :ellipsis => return true
       :letter | :hyphen | :dash => return false
       :dot | :star | :tilde | :punctuation => at += step
