@@ -201,8 +201,6 @@ spec fn has_marks_of(syllable: Syllable, first: Letter) -> Bool {
     and syllable.follows_ellipsis == first.follows_ellipsis
 }
 
-pub fn parse(line: Str) -> List<Syllable> { syllables(letters(line)) }
-
 // The index of the word that a syllable is in.
 pub spec fn word_of(sentence: [Syllable], at: Int) -> Int {
   if 0 <= at < sentence.size {

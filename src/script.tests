@@ -1,5 +1,8 @@
 import ./samples { SampleSentence }
 
+// Other modules' tests use this too.
+pub fn parse(line: Str) -> List<Syllable> { syllables(letters(line)) }
+
 pub fn texts(line: Str) -> List<Text> {
   parse(line).map(syllable => syllable.text + syllable.closing)
 }
