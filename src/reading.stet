@@ -22,38 +22,27 @@ pub fn read(letters: [Letter], rows: [Row], line_number: Int) -> List<Melody> {
 
   // Each syllable has the pitches of the rows that its own letters and tildes were typed on, and
   // each beat is on the pitch where it was typed.
-  claim if succeeds
-      and signs.in_picture(rows, letters) returns signed
-      and pieces.from_rows(signed) returns typed
-      and matching.against_script(typed, letters, line_number) returns matches
-      and as_typed(letters, matches) returns parted {
-    follows_picture(notes_in(result), parted, typed, matches)
+  claim if succeeds and line_up(letters, rows, line_number) returns picture {
+    follows_picture(notes_in(result), picture.parted, picture.typed, picture.matches)
   }
 
   // There's one melody for each of the script's sentences.
   claim if succeeds
-      and signs.in_picture(rows, letters) returns signed
-      and pieces.from_rows(signed) returns typed
-      and matching.against_script(typed, letters, line_number) returns matches
-      and as_typed(letters, matches) returns parted
-      and script.syllables(parted) returns syllables
-      and sentences.find(syllables) returns sentence_spans {
-    result.size == sentence_spans.size
-      and every at, span in sentence_spans { result[at].notes.size == span.end - span.start }
+      and line_up(letters, rows, line_number) returns picture
+      and script.syllables(picture.parted) returns syllables
+      and sentences.find(syllables) returns found {
+    result.size == found.size
+      and every at, span in found { result[at].notes.size == span.end - span.start }
   }
 
   // No `**` of the script's and no `*` of the picture's is ignored. Each is on a main syllable, and
   // every one of those has its sentence's emphasis.
-  claim if succeeds
-      and signs.in_picture(rows, letters) returns signed
-      and pieces.from_rows(signed) returns typed
-      and matching.against_script(typed, letters, line_number) returns matches
-      and as_typed(letters, matches) returns parted {
+  claim if succeeds and line_up(letters, rows, line_number) returns picture {
     marks.all_point_to(
       notes_in(result).map(note => note.syllable.stress is :main),
-      parted,
-      typed,
-      matches,
+      picture.parted,
+      picture.typed,
+      picture.matches,
     )
   }
 
@@ -68,10 +57,7 @@ pub fn read(letters: [Letter], rows: [Row], line_number: Int) -> List<Melody> {
 
   claim if succeeds { result.size > 0 and result[0].notes[0].pause is :no_pause }
 
-  signed = signs.in_picture(rows, letters)
-  typed = pieces.from_rows(signed)
-  matches = matching.against_script(typed, letters, line_number)
-  parted = as_typed(letters, matches)
+  Picture { signed, typed, matches, parted } = line_up(letters, rows, line_number)
   proof flat_map_same(parted, letter => letter.text.bytes, letters, letter => letter.text.bytes)
 
   syllables = script.syllables(parted)
@@ -82,6 +68,32 @@ pub fn read(letters: [Letter], rows: [Row], line_number: Int) -> List<Melody> {
   notes = notes_of(parted, syllables, stresses, typed, pieces.silent_ones(signed), matches)
   proof mains_are_apart(notes, is_main, sentence_of, sentence_spans)
   melodies_of(notes, sentence_spans)
+}
+
+// A picture that has been lined up with its script.
+data Picture {
+  signed: List<Row>,     // Its rows, with their minus and divide signs marked.
+  typed: List<Piece>,    // Its pieces, in speaking order.
+  matches: List<Match>,  // The script's letter for each of its letters and tildes.
+  parted: List<Letter>,  // The script's letters, with the syllable breaks that the picture adds.
+}
+
+fn line_up(letters: [Letter], rows: [Row], line_number: Int) -> Picture {
+  // The claims of `read` start from here, so this ties them to the rows and letters that it's
+  // given.
+  claim if succeeds
+      and signs.in_picture(rows, letters) returns signed
+      and pieces.from_rows(signed) returns typed
+      and matching.against_script(typed, letters, line_number) returns matches
+      and as_typed(letters, matches) returns parted {
+    result.typed == typed and result.matches == matches and result.parted == parted
+  }
+
+  signed = signs.in_picture(rows, letters)
+  typed = pieces.from_rows(signed)
+  matches = matching.against_script(typed, letters, line_number)
+  parted = as_typed(letters, matches)
+  Picture { signed, typed, matches, parted }
 }
 
 fn melodies_of(take notes: List<Note>, sentence_spans: [Span]) -> List<Melody> {
