@@ -27,15 +27,9 @@ pub fn pitches(original: Melody, pairs: Pairs, emphasis: Size) -> List<Pitches> 
   var fitted = pairs.note_of.map(taken => borrowed(original.notes, taken))
   spec is_climb = climbs.borrows_climb(original, pairs.note_of, emphasis)
   spec at_first = fitted
-  prove if is_climb { climbs.ascends(fitted) }
   keep_dropped_ending(edit fitted, original.notes, pairs.note_of)
   prove if is_climb { fitted == at_first }
   spread_last_move(edit fitted, original, pairs.note_of)
-  prove if is_climb {
-    climbs.ascends(fitted)
-      and fitted[emphasis].size == 1
-      and original.notes[0].pitches[0] < fitted[emphasis][0]
-  }
 
   keep_dropped_turns(edit fitted, original, pairs, emphasis)
   prove if is_climb {

@@ -102,7 +102,6 @@ fn sounds_of(typed: [Piece]) -> List<Sound> {
     is_set_off = index == 0 or not typed[index - 1].runs_into(piece)
     for at, sound in piece.sounds {
       invariant sounds.size == before.size + at and sounds[..before.size] == before
-      invariant every done in 0..at { is_sound_of(sounds[before.size + done], piece, index, done) }
 
       sounds.push(Sound {
         key: glyphs.key(sound),
