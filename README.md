@@ -1,14 +1,16 @@
 # Words That Rise and Fall
 
-`risefall` reads dialogue whose syllables are typed higher or lower to show pitch. For each line it
-prints a tidy pitch picture, a compact notation for the script, and delivery notes for the actor. It
-can also carry the line's melody onto similar lines.
+`risefall` helps a director show voice actors how to say a line. The director types the line's
+syllables higher or lower, to show their pitch. The program then prints a tidy pitch picture, a compact
+notation for the script, and delivery notes for the actor. It can also carry the line's melody onto
+similar lines, such as the same question about a longer animal name.
 
-    stet release -o out/risefall                    # builds it
-    out/risefall examples/animals.txt               # with no file, it reads standard input
-    out/risefall --notation examples/animals.txt    # prints only the notation
+Its main rules are proved, and the rest are tested. [The summary](#whats-proved-and-whats-tested)
+says which are which.
 
-This sheet:
+## Running it
+
+The input is a text file, called a sheet. This one is examples/cat.txt:
 
     say: Is that a cat?
     |           caaat?
@@ -16,7 +18,12 @@ This sheet:
     | Is that a
     like: Is that an *el-e-phant?
 
-prints:
+Build the program, and run it on that sheet:
+
+    stet release -o out/risefall
+    out/risefall examples/cat.txt
+
+It prints:
 
     Is that a cat?
       |           *cat~~?
@@ -39,10 +46,30 @@ prints:
       - Step up on "el-e-[phant]".
       - End on a rise.
 
+`out/risefall --notation examples/cat.txt` prints only the notation:
+
+    [1]Is that a [3]*cat~~? ↗
+    [1]Is that an [2]*el~~-e-[3]phant? ↗
+
+With no file, the program reads standard input. examples/animals.txt is a longer sheet to try.
+
+If the sheet has mistakes, they're reported with their line numbers, nothing is printed, and the exit
+code is 1. It's 2 for a wrong option or an unreadable file, and 3 if the output couldn't be written.
+
 ## Writing a sheet
 
-`say:` gives a line of the script. The rows of its picture come next, and each starts with `|`. Then
-come any `like:` lines that should have the same melody. A line that starts with `#` is a comment.
+A sheet has four kinds of line:
+- `say:` gives a line of the script.
+- The rows of its picture come next, and each starts with `|`.
+- Then come any `like:` lines that should have the same melody.
+- A line that starts with `#` is a comment.
+
+In a `like:` line, put hyphens between syllables, and `*` before each stressed one. Each sentence
+needs at least one of those, and one of them gets its main emphasis. To choose it yourself, mark it
+with `**`, as in `Is that a **big *dog?`
+
+The picture has to spell the `say:` line, apart from capitals and punctuation. It's read from left to
+right, whatever row each syllable is on.
 
 | To show | Type in the picture |
 |-|-|
@@ -52,6 +79,24 @@ come any `like:` lines that should have the same melody. A line that starts with
 | A hold after a slide | More tildes or letters on the new row. The first is the slide itself, and each of the others is a beat on that pitch. |
 | A pause | `...`, or three columns that are empty on every row. Six make a long pause. |
 | The main emphasis | `*` before the syllable, or CAPITALS where the `say:` line has none. Otherwise it's judged from pitch and length. |
+
+So `No` with `oo` or `~` on the row below is a slide, but with a single `o` it spells "Noo", and is
+refused. Digits only stretch or slide with a `~`.
+
+## Reading the notation
+
+| Sign | Meaning |
+|-|-|
+| `[3]` before a syllable | Go to pitch 3, and stay there. 1 is the picture's bottom row. Every sentence opens with one. |
+| `[3]` after a syllable | Slide to pitch 3 while saying it. |
+| `*` | The sentence's main emphasis |
+| `~` | One extra beat, on the pitch before it. `[2]No~[1]~~` has one beat high and two low. |
+| `...` and `......` | A pause and a long pause |
+| `↗` `↘` `→` | The sentence ends on a rise, ends on a fall, or is level throughout. |
+
+That's all that most sheets need. The next five sections give the finer rules, and their limits.
+
+## The main emphasis
 
 With nothing marked, a word is weighed the same with or without hyphens between its syllables on one
 row. If the emphasized word is all on one row, with no slide, its first syllable takes the emphasis,
@@ -64,31 +109,18 @@ syllables that are typed together, as in `*giraffe`, agrees with a `**` on any o
 it goes to the first of them that the `say:` line stresses, or to the first if it stresses none. A
 picture's `*gi-raffe` means "gi".
 
-The picture has to spell the `say:` line, apart from capitals and punctuation. So `No` with `oo` or
-`~` on the row below is a slide, but with a single `o` it spells "Noo", and is refused. Digits only
-slide with a `~`.
+## Carrying a melody
 
-A `-` or `/` that stands by itself between two numbers is a word, as `+` is. A number is any word
-with a digit in it, so the dashes in `3 - 2 - 1` count as words too. A `-` that opens a word,
-straight before a digit, is part of that word, and its star goes in front, as in `*-3`. The picture
-has to have these signs too. Other hyphens and slashes aren't said, as in `Wait - is it 3?`, `1-2-3`
-and `x - 2`. Nor are the dashes in `5 — 2`, `5- 2` and `5 - _`. To have one of those said, write `−`
-or `÷`.
+Each sentence of a `like:` line takes the melody of one pictured sentence, which is its partner (see
+Sentences). Keeping the partner's final rise or fall comes before all of the rules below, and a count
+has rules of its own (see Counts).
 
-An en dash is said wherever a `-` in its place would be, as in `5 – 2` and `*–3`. In a picture, either
-dash matches either, and the script's is printed. Any other en dash only parts two words, as in `1–3`
-and `Wait – is it 3?`
-
-In a `like:` line, put hyphens between syllables, and `*` before each stressed one. Each sentence
-needs at least one of those, and one of them gets its main emphasis. To choose it yourself, mark it
-with `**`, as in `Is that a **big *dog?`
-
-Each sentence takes the melody of one pictured sentence, its partner (see Sentences). If both have
-the same number of words on one side of the emphasized word, each of those words takes the melody of
-the word in its place. The exception is when that side's highest accent would land on a word with no
-`*`, while another has one. Then the accent moves to a stressed syllable. Where words don't pair up,
-those that both share next to the emphasized word keep their pitch and length. A count has rules of
-its own (see Counts). Keeping the final rise or fall comes before all of this.
+If both sentences have the same number of words on one side of the emphasized word, those words pair
+up in order. Each takes the pitches, slides and stretches of the pictured word in its place, and the
+pause before it. The exception is when that side's highest accent would land on a word with no `*`,
+while another has one. Then the words don't pair up, and the accent moves to a stressed syllable. Where
+words don't pair up, those that both sentences share next to the emphasized word keep their pitch and
+length.
 
 An accent is a syllable that the voice steps up to, or the first syllable of a peak that opens the
 sentence. A sentence opens with a peak if its first word starts with one or more syllables that have no
@@ -103,11 +135,8 @@ after its first word, and one that would close it goes before its last. Each kee
 that meet become the longer. Where words don't pair up, a pause may miss its comma: from
 `Look, ... it's a cat!`, the line `*Look at *that, it's *Max!` pauses after "Look".
 
-A syllable that gets exactly its partner's pitches keeps each beat on its own pitch. Otherwise all of
-those beats come before its slides.
-
-If the sheet has mistakes, they're reported with their line numbers, nothing is printed, and the exit
-code is 1. It's 2 for a wrong option or an unreadable file, and 3 if the output couldn't be written.
+A syllable that gets exactly the pitches of the pictured syllable that it takes keeps each beat on its
+own pitch. Otherwise all of those beats come before its slides.
 
 ## Sentences
 
@@ -202,20 +231,36 @@ sentence:
 The words needn't be numbers, so `Red, green, blue!` and `Well, yes, Max!` are counts too. A spread
 count never gains rows, so ten words on a picture of five rows climb in pairs and threes.
 
-## Reading the notation
+## Minus and divide signs
 
-| Sign | Meaning |
-|-|-|
-| `[3]` before a syllable | Go to pitch 3, and stay there. 1 is the picture's bottom row. Every sentence opens with one. |
-| `[3]` after a syllable | Slide to pitch 3 while saying it. |
-| `*` | The sentence's main emphasis |
-| `~` | One extra beat, on the pitch before it. `[2]No~[1]~~` has one beat high and two low. |
-| `...` and `......` | A pause and a long pause |
-| `↗` `↘` `→` | The sentence ends on a rise, ends on a fall, or is level throughout. |
+A `-` or `/` that stands by itself between two numbers is a word, as `+` is. A number is any word
+with a digit in it, so the dashes in `3 - 2 - 1` count as words too. A `-` that opens a word,
+straight before a digit, is part of that word, and its star goes in front, as in `*-3`. The picture
+has to have these signs too. Other hyphens and slashes aren't said, as in `Wait - is it 3?`, `1-2-3`
+and `x - 2`. Nor are the dashes in `5 — 2`, `5- 2` and `5 - _`. To have one of those said, write `−`
+or `÷`.
+
+An en dash is said wherever a `-` in its place would be, as in `5 – 2` and `*–3`. In a picture, either
+dash matches either, and the script's is printed. Any other en dash only parts two words, as in `1–3`
+and `Wait – is it 3?`
 
 ## What's proved, and what's tested
 
-The proofs cover every input on which the program finishes. That it never crashes is only tested.
+In short, these are proved:
+- A picture is read in column order, and is only accepted if it spells the script. Each syllable gets
+  the pitches and beats that were typed for it.
+- A carried sentence has each of its syllables once, in order. Its main emphasis is on a stressed
+  syllable, it ends on the same rise or fall as its partner, and it stays within its partner's rows.
+- The printed picture and the notation show the same melody, and there's a delivery note for each
+  pause, step, stretch and slide inside a sentence.
+
+These are only tested:
+- Splitting the typed text into letters, words, marks and pauses, and choosing where a sentence ends.
+- Which syllable gets the main emphasis, in most cases where no `**` names it.
+- Most of the choice of which new syllable takes which pictured one, and exactly where a pause lands.
+- The wording of the delivery notes, the exit codes, and that the program never crashes.
+
+The rest of this section gives the details. The proofs cover every input on which the program finishes.
 
 They start from text that has already been split up. Finding a sheet's lines, and each line's letters,
 words, stress marks, punctuation and ellipses, is only tested. So is telling minus and divide signs
@@ -266,37 +311,37 @@ that's only said between two numbers.
 
 ### Carrying a melody
 
-This is proved of each sentence, so here a line is one sentence, and the original is its partner. To
-carry a melody, the program pairs new syllables with pictured ones, and may leave some of either over.
-- A carried melody has each of the new line's syllables exactly once, in order.
+To carry a melody, the program pairs a new sentence's syllables with its partner's, and may leave some
+of either over. This is proved of each sentence:
+- A carried melody has each of the new sentence's syllables exactly once, in order.
 - Its main emphasis is on a syllable that's marked as stressed, and on the one with `**` if there is
-  one. That syllable is stretched as much as the original's emphasis.
-- Its last change of pitch goes the same way as the original's, and a level line stays level.
-- It stays within the original's rows.
-- If both lines have the same number of words, all of one syllable, with every new word stressed and
-  the emphasis in the same place, it has exactly the pitches, slides, beats and pauses that were
-  drawn. The new line's own ellipsis adds a pause where there was none.
+  one. That syllable is stretched as much as its partner's emphasis.
+- Its last change of pitch goes the same way as its partner's, and a level sentence stays level.
+- It stays within its partner's rows.
+- If both sentences have the same number of words, all of one syllable, with every new word stressed
+  and the emphasis in the same place, it has exactly the pitches, slides, beats and pauses that were
+  drawn. The new sentence's own ellipsis adds a pause where there was none.
 - A paired syllable has as many extra beats as its pictured one, and an unpaired one has none. If it
   has exactly the same pitches, each beat is on its own pitch. Otherwise they all come before its
   slides.
 - Before the emphasis, a paired syllable has exactly its pictured one's pitches, and an unpaired one
   stays level with the one before. That leaves out the syllable just before the emphasis, which may
   have to start the final rise or fall.
-- Outside a spread count, if a pause is drawn between words and the new line has a word on that side
-  of its emphasized word, it has a pause between words on that side that's at least as long.
-- Carrying refuses a line's syllables only if none is stressed, or if more than one has `**`.
+- Outside a spread count, if a pause is drawn between words and the new sentence has a word on that
+  side of its emphasized word, it has a pause between words on that side that's at least as long.
+- Carrying refuses a sentence's syllables only if none is stressed, or if more than one has `**`.
 
-Apart from those lines of one-syllable words, these are only tested:
+Apart from those sentences of one-syllable words, these are only tested:
 - Which syllables are accents, and which are paired, beyond what's proved of counts below.
 - Which words a pause goes between, that it gets no longer, that several stay apart where there's room,
   and what becomes of one inside a word.
-- The exact pitches from the syllable before the emphasis to the end of the line.
+- The exact pitches from the syllable before the emphasis to the end of the sentence.
 - Which stress gets the main emphasis, if there's no `**` and it isn't a spread count.
 
-Tests on generated lines check that a melody is unchanged on its own line, that paired words take
-their pitches, slides, stretches and pauses from their own partners, that shared words next to the
-emphasized word keep their pitch and length, that a pause stays on its side of the emphasis, and that
-an opening peak is carried like an accent in mid-sentence.
+Tests on generated sentences check that a melody is unchanged on its own sentence, that paired words
+take their pitches, slides, stretches and pauses from their own pictured words, that shared words
+next to the emphasized word keep their pitch and length, that a pause stays on its side of the
+emphasis, and that an opening peak is carried like an accent in mid-sentence.
 
 ### Spreading a count
 
@@ -342,3 +387,13 @@ an actor would, with only the script to hand.
 The program stops with a panic, and prints no sheet, if a carried sentence would take pictured
 syllables out of order, or if a syllable would slide to the pitch that it's already on. A spread count
 may repeat words, so there the order is only checked within each word. No test has made it stop.
+
+## Working on it
+
+`stet prove` proves the claims, and `stet test --scripts` runs the tests. NOTES.md has the rules that
+must always hold, and the small ones that this page leaves out.
+
+To follow the code, start from src/report.stet. It reads each picture by reading.stet, carries it onto
+each `like:` line by borrowing.stet, and prints by drawing.stet, notation.stet and delivery.stet. A
+module's tests are beside it, and share the helpers in samples.tests and typed.tests. Those in
+src/end_to_end/ run whole sheets, by topic, and the scripts in test/ run the built program.
