@@ -80,8 +80,9 @@ right, whatever row each syllable is on.
 | A pause | `...`, or three columns that are empty on every row. Six make a long pause. |
 | The main emphasis | `*` before the syllable, or CAPITALS where the `say:` line has none. Otherwise it's judged from pitch and length. |
 
-So `No` with `oo` or `~` on the row below is a slide, but with a single `o` it spells "Noo", and is
-refused. Digits only stretch or slide with a `~`.
+A doubled letter is a misspelling, so "hoop" doesn't match "hop". In the same way, `No` with `oo` or `~`
+on the row below is a slide, but with a single `o` it spells "Noo", and is refused. Digits only stretch
+or slide with a `~`.
 
 ## Reading the notation
 
