@@ -99,7 +99,7 @@ fn carry_sentence(partner: Melody, sentence: [Syllable], opens_line: Bool) -> Me
   claim if succeeds { sentence[result.emphasis].stress is not :plain }
   claim if succeeds { melody.ends(result.notes) == melody.ends(partner.notes) }
   claim if succeeds {
-    every note in result.notes { melody.spans(partner.notes, note.pitches) }
+    every note in result.notes { melody.are_in_range(partner.notes, note.pitches) }
   }
 
   claim succeeds == focus.is_marked_well(sentence)

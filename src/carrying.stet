@@ -33,7 +33,7 @@ pub fn carry(original: Melody, sentence: [Syllable]) -> Melody {
 
   // It stays within the original's rows.
   claim if succeeds {
-    every note in result.notes { melody.spans(original.notes, note.pitches) }
+    every note in result.notes { melody.are_in_range(original.notes, note.pitches) }
   }
 
   // Whatever the lengths of the sentences, the melody comes from the notes that syllables are

@@ -7,7 +7,7 @@ pub fn pitches(original: Melody, pairs: Pairs, emphasis: Size) -> List<Pitches> 
   require pairs.are_in_order(original.notes.size)
   require emphasis < pairs.note_of.size and pairs.note_of[emphasis] == original.emphasis
   claim result.size == pairs.note_of.size
-  claim every each in result { melody.spans(original.notes, each) }
+  claim every each in result { melody.are_in_range(original.notes, each) }
   claim every at in 0..emphasis {
     if pairs.note_of[at] is some(taken) {
       result[at] == original.notes[taken].pitches
@@ -47,7 +47,7 @@ pub spec fn stays_level(before: [Int], next: [Int]) -> Bool {
 }
 
 spec fn stays_within(notes: [Note], fitted: [List<Int>]) -> Bool {
-  every each in fitted { melody.spans(notes, each) }
+  every each in fitted { melody.are_in_range(notes, each) }
 }
 
 spec fn is_level_from(notes: [Note], from: Int) -> Bool {
@@ -139,7 +139,7 @@ fn keep_dropped_turns(edit fitted: [List<Int>], original: Melody, pairs: Pairs, 
 
 // The pitches from the end of one note to the start of a later one, or to the end of the sentence.
 fn path_between(notes: [Note], from: Int, to: Int) -> List<Int> {
-  claim melody.spans(notes, result)
+  claim melody.are_in_range(notes, result)
   claim if is_level_from(notes, from) { result.size == 1 }
 
   var path: List<Int> = [notes[from].last_pitch()]

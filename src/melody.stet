@@ -101,7 +101,7 @@ pub fn direction(from: Int, to: Int) -> Direction {
 pub fn contour(notes: [Note]) -> List<Int> { notes.flat_map(note => note.pitches) }
 
 // Whether none of `pitches` is below the lowest pitch of `notes`, or above their highest.
-pub spec fn spans(notes: [Note], pitches: [Int]) -> Bool {
+pub spec fn are_in_range(notes: [Note], pitches: [Int]) -> Bool {
   every pitch in pitches { is_in_range(notes, pitch) }
 }
 
