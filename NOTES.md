@@ -55,8 +55,8 @@ These add to README.md, and use its terms.
 - Digits and symbols such as `&` count as letters.
 - Straight and curly apostrophes count as the same, and so do `-3` and `–3`. Each is printed as it was
   typed.
-- An ellipsis between two words is a short pause. Any dot beside it is part of it, unless README.md
-  makes that dot a full stop. More spaces or a longer ellipsis after a full stop make no difference.
+- An ellipsis between two words is a short pause, and `. . .` is one ellipsis. A dot beside it is part
+  of it, unless it's a full stop. More spaces or a longer ellipsis after a full stop make no difference.
 - A dot that a quote or bracket parts from an ellipsis is a full stop even if it comes after it, as in
   `(a cat...). Go`. Such dots part two words even with no space, as in `etc.).Can`.
 - Only a title's own full stop is passed over, so "Is it the Dr.? Yes!" is two sentences.

@@ -53,8 +53,8 @@ pub fn carry(original: Melody, sentence: [Syllable]) -> Melody {
     }
   }
 
-  // A count leads to the last stress of its last word, and its word i takes pictured word i × P ÷
-  // N.
+  // A count leads to the last stress of its last word, and its word i takes pictured word
+  // i × P ÷ N.
   claim if succeeds
       and counts.should_spread(original, sentence)
       and pairing.pair(original, sentence, result.emphasis) returns pairs {

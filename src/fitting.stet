@@ -30,7 +30,6 @@ pub fn pitches(original: Melody, pairs: Pairs, emphasis: Size) -> List<Pitches> 
   keep_dropped_ending(edit fitted, original.notes, pairs.note_of)
   prove if is_climb { fitted == at_first }
   spread_last_move(edit fitted, original, pairs.note_of)
-
   keep_dropped_turns(edit fitted, original, pairs, emphasis)
   prove if is_climb {
     climbs.ascends(fitted)

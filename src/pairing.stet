@@ -84,7 +84,7 @@ pub fn Pairs.counted_words(self) -> List<SpanPair> {
   @words + [@rest]
 }
 
-// Returns the one of `words` that has a syllable, if any does.
+// Returns the word that a syllable is in, if it's one of those that pair up in order.
 pub fn Pairs.word_with(self, syllable: Int) -> SpanPair? {
   word = try @words.get(@words.partition_point(word => word.syllables.end <= syllable))
   if word.syllables.start <= syllable { word } else { none }
@@ -134,7 +134,7 @@ pub spec fn are_in_place(note_of: [Int?], note_count: Int) -> Bool {
   note_of.size == note_count and every at, taken in note_of { taken == at }
 }
 
-// So does each word, if it's a spread count.
+// Each syllable is in place, and in a spread count so is each word.
 pub spec fn Pairs.is_in_place(self, note_count: Int) -> Bool {
   are_in_place(@note_of, note_count)
     and if @is_spread { start_in_place(@words + [@rest], note_count) }

@@ -212,7 +212,7 @@ pub spec fn word_of(sentence: [Syllable], at: Int) -> Int {
 
 pub spec fn last_word(sentence: [Syllable]) -> Int { word_of(sentence, sentence.size - 1) }
 
-// Returns the syllables of each word.
+// Returns the span of syllables that each word has.
 pub fn words(sentence: [Syllable]) -> List<Span> {
   claim if every syllable in sentence { syllable.starts_word } {
     result.size == sentence.size

@@ -5,7 +5,7 @@ import ./spans { Span }
 
 const titles: List<Text> = ["Mr", "Mrs", "Ms", "Dr"]
 
-// Returns the syllables of each sentence.
+// Returns the span of syllables that each sentence has.
 pub fn find(line: [Syllable]) -> List<Span> {
   claim cover(result, line.size)
 
